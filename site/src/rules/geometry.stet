@@ -1,0 +1,100 @@
+// Points and lines on the panel. Every length in the program is a whole number of hundredths of a
+// millimetre, measured from the panel's top left corner.
+import json { Json }
+
+pub const mm = 100
+
+// At this size a guide prints at full scale on one sheet of A4 or Letter paper.
+pub const panel_width = 240 * mm
+pub const panel_height = 160 * mm
+
+pub data Point { x: Int, y: Int }
+pub Point is Json
+
+// A closed line, whose last point is joined to its first.
+pub type Loop = List<Point>
+
+pub fn rounded(length: F64) -> Int { length.round().to_int_clamped() }
+
+// Writes a length in millimetres, to the nearest tenth.
+pub fn in_mm(length: Size) -> Text {
+  tenths = (length + 5) / 10
+  if tenths % 10 == 0 { "{tenths / 10} mm" } else { "{tenths / 10}.{tenths % 10} mm" }
+}
+
+pub fn Point.plus(self, other: Point) -> Point { Point { x: @x + other.x, y: @y + other.y } }
+pub fn Point.minus(self, other: Point) -> Point { Point { x: @x - other.x, y: @y - other.y } }
+pub fn Point.dot(self, other: Point) -> Int { @x * other.x + @y * other.y }
+
+// This is positive if `other` points to the right of this direction, as seen on the screen.
+pub fn Point.cross(self, other: Point) -> Int { @x * other.y - @y * other.x }
+
+pub fn Point.squared_distance(self, other: Point) -> Int {
+  (@x - other.x) * (@x - other.x) + (@y - other.y) * (@y - other.y)
+}
+
+pub fn Point.distance(self, other: Point) -> F64 { F64(@squared_distance(other)).sqrt() }
+
+// The point that is this share of the way to `other`. The share may be outside 0 to 1.
+pub fn Point.toward(self, other: Point, share: F64) -> Point {
+  Point { x: @x + rounded(F64(other.x - @x) * share), y: @y + rounded(F64(other.y - @y) * share) }
+}
+
+pub fn Point.is_on_panel(self) -> Bool { 0 <= @x <= panel_width and 0 <= @y <= panel_height }
+
+pub fn Point.kept_on_panel(self) -> Point {
+  claim result.is_on_panel()
+  claim if @is_on_panel() { result == self }
+
+  Point { x: @x.clamp(0, panel_width), y: @y.clamp(0, panel_height) }
+}
+
+pub fn Point.distance_to_segment(self, from: Point, to: Point) -> F64 {
+  (run, rise) = (F64(to.x - from.x), F64(to.y - from.y))
+  (x, y) = (F64(@x - from.x), F64(@y - from.y))
+  share = ((x * run + y * rise) / max(run * run + rise * rise, 1.0)).clamp(0.0, 1.0)
+  (across, down) = (x - run * share, y - rise * share)
+  (across * across + down * down).sqrt()
+}
+
+// Where a segment crosses a level line. Its lower end doesn't count, so that a loop always crosses
+// the line an even number of times.
+pub fn crossing(from: Point, to: Point, y: Int) -> Int? {
+  if (from.y > y) == (to.y > y) { return none }
+  from.x + (to.x - from.x) * (y - from.y) / (to.y - from.y)
+}
+
+// Every place where a loop crosses a level line, in no particular order.
+pub fn crossings(points: [Point], y: Int) -> List<Int> {
+  var found = List<Int>()
+  for i, point in points {
+    if crossing(point, points[(i + 1) % points.size], y) is some(x) { found.push(x) }
+  }
+
+  found
+}
+
+pub fn surrounds(points: [Point], point: Point) -> Bool {
+  crossings(points, point.y).count(x => x <= point.x) % 2 == 1
+}
+
+// The smallest upright box round some points.
+pub data Bounds { left: Int, top: Int, right: Int, bottom: Int }
+
+pub fn bounds(points: [Point]) -> Bounds {
+  require not points.is_empty()
+
+  var box = Bounds { left: points[0].x, top: points[0].y, right: points[0].x, bottom: points[0].y }
+  for point in points {
+    box = Bounds {
+      left: min(box.left, point.x),
+      top: min(box.top, point.y),
+      right: max(box.right, point.x),
+      bottom: max(box.bottom, point.y),
+    }
+  }
+
+  box
+}
+
+pub fn Bounds.middle(self) -> Point { Point { x: (@left + @right) / 2, y: (@top + @bottom) / 2 } }

@@ -1,0 +1,135 @@
+// One figure that the artisan has drawn, and the channels that nest round it.
+import json { Json }
+import ./curves
+import ./geometry { Point, bounds, mm, panel_height, panel_width, surrounds }
+
+pub const most_layers = 5
+pub const most_channels = 5
+pub const most_points = 120
+pub const most_repeats = 24
+pub const least_width = 1 * mm
+pub const most_width = 30 * mm
+
+// A place in the stack of cloth, where 0 is the top.
+pub type Depth = Int where 0 <= it < most_layers
+pub type Width = Int where least_width <= it <= most_width
+pub type Repeats = Int where 1 <= it <= most_repeats
+
+// A band that runs right round a shape. Every layer above the one that it `shows` is cut from it.
+pub data Channel { width: Width, shows: Depth }
+
+// An outline encloses an area. A stroke is a line of some width, or a dot if it has one point.
+pub type Form = outline | stroke(Width)
+
+pub table Mirror | label: Str {
+  off            | "Off"
+  across         | "Left and right"
+  down           | "Top and bottom"
+  both           | "Four ways"
+}
+
+pub data Shape {
+  key id: Int,
+  name: Text,
+  form: Form,
+  points: List<Point>,
+  fill: Depth,
+  channels: List<Channel> = [],  // These go from the fill outward.
+  is_smooth: Bool = false,
+  mirror: Mirror = :off,
+  repeats: Repeats = 1,
+  spacing: Width = 10 * mm,  // Each repeat is this far to the right of the last.
+}
+  where 1 <= points.size <= most_points
+    and channels.size <= most_channels
+    and points.all(point => point.is_on_panel())
+
+pub Channel is Json
+pub Form is Json
+pub Mirror is Json
+pub Shape is Json
+
+// Everything that is nearer than `reach` to the drawn line, or inside an outline.
+pub data Ring { reach: Int, shows: Depth }
+
+// The fill and then each channel. A ring is hidden wherever an earlier one covers it.
+pub fn Shape.rings(self) -> List<Ring> {
+  claim result.size == @channels.size + 1 and result[0].shows == @fill
+  claim every i, channel in @channels {
+    result[i + 1] == Ring { reach: result[i].reach + channel.width, shows: channel.shows }
+  }
+
+  var reach = if @form is :stroke(width) { width / 2 } else { 0 }
+  var rings: List<Ring> = [Ring { reach, shows: @fill }]
+  for channel in @channels {
+    reach += channel.width
+    rings.push(Ring { reach, shows: channel.shows })
+  }
+
+  rings
+}
+
+pub fn Shape.reach(self) -> Int { @rings()[@channels.size].reach }
+pub fn Shape.is_closed(self) -> Bool { @form is :outline }
+
+// The line as she drew it, before it is repeated or mirrored.
+pub fn Shape.line(self) -> List<Point> {
+  if @is_smooth { curves.smoothed(@points, @is_closed()) } else { @points }
+}
+
+// The drawn line, with all its repeats and mirror images.
+pub fn Shape.lines(self) -> List<List<Point>> {
+  line = @line()
+  var lines = List.filled_by(@repeats, n => line.map(p => Point { x: p.x + n * @spacing, y: p.y }))
+  if @mirror is :across | :both {
+    lines += lines.map(each => each.map(p => Point { x: panel_width - p.x, y: p.y }))
+  }
+
+  if @mirror is :down | :both {
+    lines += lines.map(each => each.map(p => Point { x: p.x, y: panel_height - p.y }))
+  }
+
+  lines
+}
+
+// The straight pieces of one of the shape's lines. A dot has a single piece of no length.
+pub fn Shape.segments(self, line: [Point]) -> List<(Point, Point)> {
+  count = if @is_closed() or line.size < 2 { line.size } else { line.size - 1 }
+  List.filled_by(count, i => (line[i], line[(i + 1) % line.size]))
+}
+
+// How far a point is from one of the shape's lines. It's negative inside an outline.
+pub fn Shape.distance_from(self, line: [Point], point: Point) -> F64 {
+  gaps = @segments(line).map(((from, to)) => point.distance_to_segment(from, to))
+  gap = gaps.min() else F64.infinity()
+  if @is_closed() and surrounds(line, point) { -gap } else { gap }
+}
+
+// Whether a point is in the fill or a channel of any of the shape's copies, or within `slack`.
+pub fn Shape.reaches(self, point: Point, slack: Int) -> Bool {
+  limit = F64(@reach() + slack)
+  @lines().any(line => @distance_from(line, point) < limit)
+}
+
+// The shape slides as far as it can, and stops when one of its points meets the panel's edge.
+pub fn Shape.moved(self, offset: Point) -> Shape {
+  box = bounds(@points)
+  allowed = Point {
+    x: max(-box.left, min(offset.x, panel_width - box.right)),
+    y: max(-box.top, min(offset.y, panel_height - box.bottom)),
+  }
+
+  Shape { ..self, points: @points.map(point => point.plus(allowed)) }
+}
+
+pub fn Shape.with_point(self, at: Int, point: Point) -> Shape {
+  require 0 <= at < @points.size
+
+  var points = @points
+  points[at] = point.kept_on_panel()
+  Shape { ..self, points }
+}
+
+pub fn Shape.fits_stack(self, layer_count: Int) -> Bool {
+  @fill < layer_count and @channels.all(channel => channel.shows < layer_count)
+}
