@@ -1,4 +1,5 @@
 // Short ways to write designs in tests. Their lengths are in millimetres.
+import ./design { Allowance, Design }
 import ./geometry { Point, rounded }
 import ./shape { Channel, Depth, Shape }
 
@@ -22,4 +23,11 @@ pub fn box(
 
 pub fn stroke(points: List<Point>, width: F64, fill: Depth, channels: List<Channel> = []) -> Shape {
   Shape { id: 0, name: "Line", form: :stroke(rounded(width * 100.0)), points, fill, channels }
+}
+
+// From the top, the stack is red, yellow, green and black. The shapes' ids count from 1.
+pub fn design_of(shapes: [Shape], allowance: Allowance = 150) -> Design {
+  var design = Design("Test", [:red, :yellow, :green, :black], allowance: allowance)
+  for shape in shapes { design.add(shape) }
+  design
 }

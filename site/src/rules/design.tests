@@ -1,0 +1,53 @@
+import ./helpers { at, box, channel, design_of }
+
+fn colors(design: Design) -> List<Dye> {
+  design.shapes[0].rings().map(ring => design.layers[ring.shows].dye)
+}
+
+fn striped() -> Design {
+  design_of([box(20, 20, 60, 60, 3, channels: [channel(3, 2), channel(3, 1), channel(3, 0)])])
+}
+
+test "removing a cloth leaves the other channels their colors" {
+  var design = striped()
+  design.remove_layer(1)
+  expect colors(design) == [:black, :green, :green, :red]
+  design.remove_layer(3)
+  expect colors(design) == [:green, :green, :green, :red]
+  design.remove_layer(0)
+  expect design.dyes() == [:red, :green]
+}
+
+test "a new cloth is a new color, goes underneath, and stops at five" {
+  var design = striped()
+  design.add_layer()
+  design.add_layer()
+  expect design.dyes() == [:red, :yellow, :green, :black, :maroon]
+  expect colors(design) == colors(striped())
+}
+
+test "moving a cloth in the stack recolors the design" {
+  var design = striped()
+  design.move_layer(3, 0)
+  expect colors(design) == [:green, :yellow, :red, :black]
+}
+
+test "the shape at a point is the one in front" {
+  var design = design_of([box(20, 20, 60, 60, 1), box(40, 40, 80, 80, 2)])
+  expect design.shape_at(at(50, 50)) == 2 and design.shape_at(at(90, 90)) is none
+  design.raise(1, 1)
+  expect design.shape_at(at(50, 50)) == 1
+}
+
+test "a design reads back from JSON, unless it breaks a limit" {
+  text = json.encode(striped())
+  expect from_json(text) == striped()
+  expect from_json(text.replace(`"allowance":150`, `"allowance":0`)) is none
+  expect from_json(text.replace(`"fill":3`, `"fill":4`)) is none
+  expect from_json(text.replace(`"x":2000`, `"x":-1`)) is none
+}
+
+test "a file whose shapes share an id is renumbered" {
+  design = design_of([box(20, 20, 60, 60, 1), box(40, 40, 80, 80, 2)])
+  expect from_json(json.encode(design).replace(`"id":2,"name"`, `"id":1,"name"`)) == design
+}
