@@ -1,6 +1,6 @@
 // Traces the folded edges of one layer, from its field.
 import ./field { Field, columns, node, pitch, rows }
-import ./geometry { Loop, Point }
+import ./geometry { Loop, Point, bounds }
 
 // Points that are any closer than this would give an edge's direction badly.
 const least_step = pitch / 2
@@ -41,7 +41,11 @@ pub fn openings(field: Field) -> List<Opening> {
   found
 }
 
-fn is_speck(points: Loop) -> Bool { points.size < 3 }
+// The tip of a corner can leave a loop round a single node, which is no part of the design.
+fn is_speck(points: Loop) -> Bool {
+  box = bounds(points)
+  points.size < 3 or max(box.right - box.left, box.bottom - box.top) < 3 * pitch / 2
+}
 
 // Goes once round an edge, and marks it as belonging to this opening.
 fn follow(field: Field, start: Gap, opening: Int, edit traced: [Int]) -> Loop {

@@ -1,0 +1,106 @@
+// Turns a design into its cuts. One cut is all that one shape opens in one layer.
+import ./contour
+import ./design { Allowance, Design }
+import ./edge { EdgePoint, Survey, edge_points }
+import ./field { Relief }
+import ./geometry { Loop }
+import ./narrows { Pinch, is_marked, is_narrow, limit_for }
+import ./shape { Depth }
+
+// One closed edge, as it is folded and as it is first cut. The two loops match point for point.
+pub data Edge { fold: Loop, cutting_line: Loop, is_island: Bool }
+
+// `shape` is a shape's id. `points` has those of all the folds, and `pinches` the narrow places
+// that start from them.
+pub data Cut {
+  layer: Depth,
+  shape: Int,
+  points: List<EdgePoint>,
+  edges: List<Edge>,
+  pinches: List<Pinch>,
+}
+
+// The same, before the edges have been measured against the others in their layer.
+data Tracing { shape: Int, loops: List<TracedLoop> }
+data TracedLoop { points: List<EdgePoint>, is_island: Bool }
+
+fn Tracing.points(self) -> List<EdgePoint> { @loops.flat_map(traced => traced.points) }
+
+// Every narrow place between two edges of a layer is marked on the cut that makes each of them.
+pub spec fn are_marked(cuts: [Cut], allowance: Allowance) -> Bool {
+  every cut in cuts {
+    every other in cuts {
+      if other.layer == cut.layer { is_marked_against(cut, other.points, allowance) }
+    }
+  }
+}
+
+spec fn is_marked_against(cut: Cut, others: [EdgePoint], allowance: Allowance) -> Bool {
+  every from in cut.points {
+    every to in others {
+      if is_narrow(from, to, limit_for(allowance)) { is_marked(cut.pinches, from, to) }
+    }
+  }
+}
+
+// The cuts in the order that they're made: from the top layer down, and shape by shape.
+pub fn cuts_for(design: Design) -> List<Cut> {
+  claim are_marked(result, design.allowance)
+  claim every cut in result { cut.layer < design.base() }
+
+  relief = Relief(design)
+  var cuts = List<Cut>()
+  for layer in 0..design.base() {
+    cuts += measured(trace_layer(design, relief, layer), layer, design.allowance)
+  }
+
+  cuts
+}
+
+fn trace_layer(design: Design, relief: Relief, layer: Depth) -> List<Tracing> {
+  var tracings = design.shapes.map(shape => Tracing { shape: shape.id, loops: [] })
+  for opening in contour.openings(relief.fields[layer]) {
+    edit loops = tracings[relief.owner(opening.inside)].loops
+    for i, points in [opening.rim] + opening.islands {
+      loops.push(TracedLoop {
+        points: edge_points(points, point => design.shapes[relief.owner(point, spread: 1)].id),
+        is_island: i > 0,
+      })
+    }
+  }
+
+  tracings.retain(tracing => not tracing.loops.is_empty())
+  tracings
+}
+
+fn measured(tracings: [Tracing], layer: Depth, allowance: Allowance) -> List<Cut> {
+  claim every cut in result { cut.layer == layer }
+  claim are_marked(result, allowance)
+
+  survey = Survey(tracings.flat_map(tracing => tracing.points()))
+  tracings.map(tracing => cut_along(tracing, layer, survey, allowance))
+}
+
+fn cut_along(tracing: Tracing, layer: Depth, survey: Survey, allowance: Allowance) -> Cut {
+  claim result.layer == layer and result.points == tracing.points()
+  claim is_marked_against(result, survey.points, allowance)
+
+  (points, limit) = (tracing.points(), limit_for(allowance))
+  edges = tracing.loops.map(traced => Edge {
+    fold: traced.points.map(point => point.at),
+    cutting_line: traced.points.map(point => survey.cutting_point(point, allowance)),
+    is_island: traced.is_island,
+  })
+
+  small_pieces = tracing.loops.filter_map(traced => {
+    narrows.pinch_of_whole(traced.points, if traced.is_island { :strip } else { :channel }, limit)
+  })
+
+  Cut {
+    layer,
+    shape: tracing.shape,
+    points,
+    edges,
+    pinches: narrows.pinches(points, survey, limit) + small_pieces,
+  }
+}

@@ -1,0 +1,144 @@
+// Finds the places in a layer that are too narrow to hem.
+import ./design { Allowance }
+import ./edge { EdgePoint, Survey }
+import ./geometry { Point, rounded }
+
+// What lies between two edges. A strip of cloth needs room to hide a hem from each side, and a
+// channel has to hold enough cloth to make them.
+pub type Side = strip | channel
+
+// A line across a narrow place, from one edge to the other.
+pub data Pinch { from: EdgePoint, to: EdgePoint, side: Side, width: Size }
+
+pub fn Pinch.squared_length(self) -> Int { @from.at.squared_distance(@to.at) }
+pub fn Pinch.middle(self) -> Point { @from.at.toward(@to.at, 0.5) }
+
+// A place is too narrow if it's under this. Widths are taken to the nearest tenth of a millimetre,
+// so that one of exactly two allowances passes.
+pub fn limit_for(allowance: Allowance) -> Size { 2 * allowance - 5 }
+
+// Whether two points are on edges that face each other, less than `limit` apart.
+pub fn is_narrow(from: EdgePoint, to: EdgePoint, limit: Size) -> Bool {
+  // Wherever two edges come closest, any gap under the limit counts, whatever their angles.
+  claim if is_neck(from, to) and from.at.squared_distance(to.at) < limit * limit { result }
+  claim if result { from.at.squared_distance(to.at) < limit * limit }
+
+  from.at.squared_distance(to.at) < limit * limit
+    and not from.is_beside(to)
+    and faces(from.at, from.before, to.at, limit)
+    and faces(from.at, from.after, to.at, limit)
+    and faces(to.at, to.before, from.at, limit)
+    and faces(to.at, to.after, from.at, limit)
+}
+
+// The points aren't just the two sides of a corner, and no step along either edge brings them
+// closer.
+pub spec fn is_neck(from: EdgePoint, to: EdgePoint) -> Bool {
+  gap = from.at.squared_distance(to.at)
+  not from.is_beside(to)
+    and from.before.squared_distance(to.at) >= gap
+    and from.after.squared_distance(to.at) >= gap
+    and to.before.squared_distance(from.at) >= gap
+    and to.after.squared_distance(from.at) >= gap
+}
+
+// Whether the piece of edge from `here` to `neighbor` faces the point `across`. It does if it leads
+// away from that point. It may also slant toward it by about 20 degrees, so that a long taper
+// counts and an ordinary corner doesn't. Then the circle that touches it and passes through
+// `across` has to be under the limit too, or the round end of a wide enough channel would count.
+fn faces(here: Point, neighbor: Point, across: Point, limit: Size) -> Bool {
+  gap = here.squared_distance(across)
+  if neighbor.squared_distance(across) >= gap { return true }
+
+  (step, line) = (neighbor.minus(here), across.minus(here))
+  (along, aside) = (step.dot(line), step.cross(line))
+  8 * along * along <= aside * aside and gap * gap * step.dot(step) < limit * limit * aside * aside
+}
+
+// Where the edges slant, the width is that of the largest of those circles, and not of the line.
+fn width_between(from: EdgePoint, to: EdgePoint) -> Size {
+  rounded(
+    max(
+      max(circle_width(from.at, from.before, to.at), circle_width(from.at, from.after, to.at)),
+      max(circle_width(to.at, to.before, from.at), circle_width(to.at, to.after, from.at)),
+    )
+  )
+}
+
+fn circle_width(here: Point, neighbor: Point, across: Point) -> F64 {
+  gap = here.squared_distance(across)
+  if neighbor.squared_distance(across) >= gap { return here.distance(across) }
+  F64(gap) * here.distance(neighbor) / F64(neighbor.minus(here).cross(across.minus(here)).abs())
+}
+
+pub fn side_between(from: EdgePoint, to: EdgePoint) -> Side {
+  if from.after.minus(from.before).cross(to.at.minus(from.at)) > 0 { :strip } else { :channel }
+}
+
+// Whether one of the pinches starts at `from`, on the same side as `to` and no wider than the gap.
+pub spec fn is_marked(pinches: [Pinch], from: EdgePoint, to: EdgePoint) -> Bool {
+  any pinch in pinches {
+    pinch.from == from
+      and pinch.side == side_between(from, to)
+      and pinch.squared_length() <= from.at.squared_distance(to.at)
+  }
+}
+
+// For each of these points, the narrowest line across the cloth and across the opening, if those
+// are too narrow.
+pub fn pinches(points: [EdgePoint], layer: Survey, limit: Size) -> List<Pinch> {
+  claim every from in points {
+    every to in layer.points {
+      if is_narrow(from, to, limit) { is_marked(result, from, to) }
+    }
+  }
+
+  claim every pinch in result { is_narrow(pinch.from, pinch.to, limit) }
+
+  points.flat_map(point => pinches_at(point, layer, limit))
+}
+
+fn pinches_at(from: EdgePoint, layer: Survey, limit: Size) -> List<Pinch> {
+  claim every to in layer.points {
+    if is_narrow(from, to, limit) { is_marked(result, from, to) }
+  }
+
+  claim every pinch in result { is_narrow(pinch.from, pinch.to, limit) }
+
+  var found = List<Pinch>()
+  (start, end) = layer.near(from.at, limit)
+  for to in layer.points[start..end] {
+    if not is_narrow(from, to, limit) { continue }
+    pinch = Pinch { from, to, side: side_between(from, to), width: width_between(from, to) }
+    if found.find_where(other => other.side == pinch.side) is some(at) {
+      if pinch.squared_length() < found[at].squared_length() { found[at] = pinch }
+    } else {
+      found.push(pinch)
+    }
+  }
+
+  found
+}
+
+// A loop with more points than this is long, so if it's thin too, its sides face each other.
+const small_loop = 100
+
+// A small triangle has no two edges that face each other, and yet can be too narrow to hem. So a
+// small loop is also measured whole, as calipers would measure it.
+pub fn pinch_of_whole(points: [EdgePoint], side: Side, limit: Size) -> Pinch? {
+  if points.size > small_loop { return none }
+  spans = points.filter_map(point => span_from(point, points, side))
+  narrowest = try spans.min_by(span => span.squared_length())
+  if narrowest.squared_length() < limit * limit { narrowest } else { none }
+}
+
+// A line across the whole loop, square to its edge at one point.
+fn span_from(point: EdgePoint, points: [EdgePoint], side: Side) -> Pinch? {
+  along = point.after.minus(point.before)
+  if along.dot(along) == 0 { return none }
+  from = try points.min_by(other => along.cross(other.at))
+  to = try points.max_by(other => along.cross(other.at))
+  share = F64(along.cross(to.at.minus(from.at))) / F64(along.dot(along))
+  across = from.at.toward(from.at.plus(Point { x: -along.y, y: along.x }), share)
+  Pinch { from, to: EdgePoint { ..to, at: across }, side, width: rounded(from.at.distance(across)) }
+}
