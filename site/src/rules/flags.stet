@@ -1,0 +1,42 @@
+// Gathers the pinches into flags, one for each thing that the artisan would have to change.
+import ./cuts { Cut }
+import ./narrows { Pinch, Side }
+import ./shape { Depth }
+
+// `shapes` has the ids of the shapes on the two sides, which may be the same one.
+pub data Cause { layer: Depth, side: Side, shapes: (Int, Int) }
+
+// `cuts` has the position of each cut that makes an edge of the narrow place.
+pub data Flag { cause: Cause, cuts: List<Int>, pinches: List<Pinch>, narrowest: Pinch }
+
+pub spec fn is_flagged(flags: [Flag], cut: Int, pinch: Pinch) -> Bool {
+  any flag in flags { flag.cuts.has(cut) and flag.pinches.has(pinch) }
+}
+
+// The flags come in the order of their first cuts.
+pub fn flags_for(cuts: [Cut]) -> List<Flag> {
+  claim every position, cut in cuts {
+    every pinch in cut.pinches { is_flagged(result, position, pinch) }
+  }
+
+  var flags = List<Flag>()
+  for position, cut in cuts {
+    for pinch in cut.pinches { add(edit flags, cut.layer, position, pinch) }
+  }
+
+  flags
+}
+
+fn add(edit flags: List<Flag>, layer: Depth, cut: Int, pinch: Pinch) {
+  (from, to) = (pinch.from.shape, pinch.to.shape)
+  cause = Cause { layer, side: pinch.side, shapes: (min(from, to), max(from, to)) }
+  at = flags.find_where(flag => flag.cause == cause) else {
+    flags.push(Flag { cause, cuts: [cut], pinches: [pinch], narrowest: pinch })
+    return
+  }
+
+  edit flag = flags[at]
+  flag.cuts.push_unique(cut)
+  flag.pinches.push(pinch)
+  if pinch.width < flag.narrowest.width { flag.narrowest = pinch }
+}

@@ -1,0 +1,106 @@
+// A design worked out as steps. Each cut is made, folded and sewn before the next is begun.
+import ./cloth { Cloth }
+import ./cuts { Cut, Edge, are_marked, cuts_for }
+import ./design { Allowance, Design }
+import ./flags { Flag, flags_for, is_flagged }
+import ./geometry { Loop }
+
+pub type Act = cut | fold | sew
+pub const steps_per_cut = 3
+
+// Time is counted in hundredths of a step, so that a step can be shown partly done.
+pub const ticks_per_step = 100
+pub type Percent = Int where 0 <= it <= 100
+
+pub data Step { cut: Size, act: Act }
+
+pub fn step_at(number: Size) -> Step {
+  Step { cut: number / steps_per_cut, act: Act.all[number % steps_per_cut] }
+}
+
+pub fn Step.number(self) -> Int { @cut * steps_per_cut + Int(@act) }
+
+pub fn Step.done_by(self, time: Int) -> Percent {
+  (time - @number() * ticks_per_step).clamp(0, 100)
+}
+
+pub type Pattern {
+  pub readonly layer_count: Size,
+  pub readonly allowance: Allowance,
+  pub readonly cuts: List<Cut>,
+  pub readonly flags: List<Flag>,
+}
+  // The base is never cut.
+  claim @layer_count >= 2 and every cut in @cuts { cut.layer < @layer_count - 1 }
+  // Every narrow place is marked on its cuts, and every mark is in a flag for that cut.
+  claim are_marked(@cuts, @allowance)
+  claim every position, cut in @cuts {
+    every pinch in cut.pinches { is_flagged(@flags, position, pinch) }
+  }
+
+pub fn Pattern.new(design: Design) -> Pattern {
+  claim result.layer_count == design.layers.size and result.allowance == design.allowance
+
+  cuts = cuts_for(design)
+  Pattern {
+    layer_count: design.layers.size,
+    allowance: design.allowance,
+    flags: flags_for(cuts),
+    cuts,
+  }
+}
+
+pub fn Pattern.step_count(self) -> Size { @cuts.size * steps_per_cut }
+pub fn Pattern.end(self) -> Int { @step_count() * ticks_per_step }
+
+// The flags to show before a step is taken.
+pub fn Pattern.warnings(self, step: Step) -> List<Flag> {
+  claim if step.act is :cut and step.cut < @cuts.size {
+    every pinch in @cuts[step.cut].pinches { is_flagged(result, step.cut, pinch) }
+  }
+
+  @flags.filter(flag => step.act is :cut and flag.cuts.has(step.cut))
+}
+
+// How far a cut's edges have been turned under, or none if the scissors haven't finished it.
+pub fn turned(cut: Size, time: Int) -> Percent? {
+  if (Step { cut, act: :cut }).done_by(time) < 100 { return none }
+  Step { cut, act: :fold }.done_by(time)
+}
+
+// An edge draws back from the cutting line to the fold as its hem rolls under.
+pub fn edge_at(edge: Edge, turn: Percent) -> Loop {
+  if turn == 100 { return edge.fold }
+  List.filled_by(edge.fold.size, i => edge.cutting_line[i].toward(edge.fold[i], F64(turn) / 100.0))
+}
+
+pub fn Pattern.cloth(self, layer: Size, time: Int) -> Cloth {
+  Cloth { holes: List.filled_by(@cuts.size, cut => @holes(cut, layer, time)).flatten() }
+}
+
+fn Pattern.holes(self, cut: Size, layer: Size, time: Int) -> List<Loop> {
+  require cut < @cuts.size
+
+  if @cuts[cut].layer != layer { return [] }
+  turn = turned(cut, time) else return []
+  @cuts[cut].edges.map(edge => edge_at(edge, turn))
+}
+
+pub fn Pattern.stack(self, time: Int) -> List<Cloth> {
+  List.filled_by(@layer_count, layer => @cloth(layer, time))
+}
+
+// How many steps at the start are the same in both patterns, and so needn't be done again.
+pub fn Pattern.steps_shared(self, other: Pattern) -> Size {
+  claim result <= @step_count() and result <= other.step_count()
+  claim every cut in 0..result / steps_per_cut { are_alike(@cuts[cut], other.cuts[cut]) }
+
+  var shared = 0
+  while shared < min(@cuts.size, other.cuts.size) and are_alike(@cuts[shared], other.cuts[shared]) {
+    shared += 1
+  }
+
+  shared * steps_per_cut
+}
+
+fn are_alike(cut: Cut, other: Cut) -> Bool { cut.layer == other.layer and cut.edges == other.edges }

@@ -1,0 +1,104 @@
+import ./cloth { topmost }
+import ./field
+import ./geometry { Point }
+import ./helpers { at, box, channel, design_of, stroke }
+import ./shape { Channel, Depth, Mirror, Shape }
+
+// The box is green, in a yellow channel that is 5 mm wide. Each allowance is 2 mm.
+fn nested() -> Pattern {
+  Pattern(design_of([box(50, 50, 80, 80, 2, channels: [channel(5, 1)])], allowance: 200))
+}
+
+// The layers that show at 1 mm steps, going in through the left side of the box.
+fn shown(pattern: Pattern, time: Int) -> Text {
+  stack = pattern.stack(time)
+  List.filled_by(10, i => "{topmost(stack, at(44.5 + F64(i), 65)) else 9}").join("")
+}
+
+test "a cut opens all but the allowance, and the fold opens the rest" {
+  pattern = nested()
+  expect [0, 99, 100, 150, 200, 300, 400, 500, 600].map(time => shown(pattern, time)) == [
+    "0000000000", "0000000000", "0001111111", "0011111111", "0111111111", "0111111111",
+    "0111111122", "0111112222", "0111112222",
+  ]
+}
+
+test "a strip is flagged before each cut that makes it, and before no other step" {
+  pattern =
+    Pattern(design_of([box(100, 20, 120, 40, 1), box(20, 20, 40, 40, 1), box(42, 20, 60, 40, 1)]))
+  expect pattern.flags.map(flag => (flag.cause.shapes, flag.narrowest.width / 10)) == [((2, 3), 20)]
+  expect List.filled_by(9, n => pattern.warnings(step_at(n)).size) == [0, 0, 0, 1, 0, 0, 1, 0, 0]
+}
+
+test "a flag gives the width of the channel, even at its round ends" {
+  pattern = Pattern(design_of([stroke([at(30, 50), at(70, 63)], 5, 1)], allowance: 400))
+  expect pattern.flags.map(flag => geometry.in_mm(flag.narrowest.width)) == ["5 mm"]
+}
+
+test "only the steps before the first changed cut are shared" {
+  first = Pattern(design_of([box(20, 20, 40, 40, 2), box(60, 20, 80, 40, 1)]))
+  second = Pattern(design_of([box(20, 20, 40, 40, 2), box(61, 20, 80, 40, 1)]))
+  expect first.steps_shared(second) == 3 and first.steps_shared(first) == 9
+}
+
+type Across = Int where 0 <= it <= 12
+type Millimetres = Int where 1 <= it <= 8
+type InStack = Int where 0 <= it <= 3
+
+// A small shape on a coarse grid in the panel's corner, where it overlaps others and the border.
+data Doodle {
+  points: [(Across, Across); 4],
+  line_width: Millimetres?,
+  is_smooth: Bool,
+  mirror: Mirror,
+  fill: InStack,
+  channels: [(Millimetres, InStack); 2],
+}
+
+fn Doodle.shape(self) -> Shape {
+  Shape {
+    id: 0,
+    name: "Doodle",
+    form: if @line_width is some(width) { :stroke(width * 100) } else { :outline },
+    points: @points.map(((x, y)) => Point { x: x * 710, y: y * 530 }),
+    fill: @fill,
+    channels: @channels.map(((width, shows)) => Channel { width: width * 100, shows }),
+    is_smooth: @is_smooth,
+    mirror: @mirror,
+  }
+}
+
+// A slow model of the finished face, with no grid and no edges. It's none near the edge of a ring.
+fn intended(shapes: [Shape], point: Point) -> Depth? {
+  var shows: Depth = 0
+  for shape in shapes {
+    distances = shape.lines().map(line => shape.distance_from(line, point))
+    rings = shape.rings()
+    if rings.any(ring => distances.any(each => each.is_near(F64(ring.reach), 75.0))) { return none }
+    if rings.first_where(ring => distances.any(each => each < F64(ring.reach))) is some(ring) {
+      shows = ring.shows
+    }
+  }
+
+  if min(point.x, point.y) > 875 { shows } else if min(point.x, point.y) < 800 { 0 } else { none }
+}
+
+test "the finished face has the colors that she designed" (doodles: [Doodle; 3]) {
+  set_time_limit(180s)
+  shapes = doodles.map(doodle => doodle.shape())
+  pattern = Pattern(design_of(shapes))
+  stack = pattern.stack(pattern.end())
+  for i in 0..300 {
+    point = Point { x: 31 + i * 3571 % 10_000, y: 17 + i * 27 }
+    if intended(shapes, point) is some(layer) { expect topmost(stack, point) == layer }
+  }
+}
+
+test "the scissors never have to go through a layer above" (doodles: [Doodle; 3]) {
+  set_time_limit(180s)
+  relief = field.Relief(design_of(doodles.map(doodle => doodle.shape())))
+  for layer in 1..relief.fields.size {
+    (upper, lower) = (relief.fields[layer - 1].clearances, relief.fields[layer].clearances)
+    expect upper.size.all_below(at => upper[at] <= lower[at])
+  }
+}
