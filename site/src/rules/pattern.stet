@@ -90,6 +90,14 @@ pub fn Pattern.stack(self, time: Int) -> List<Cloth> {
   List.filled_by(@layer_count, layer => @cloth(layer, time))
 }
 
+// The nearest time to this at which a layer is being worked. The layer looks the same then, so it
+// needn't be drawn again while the others are.
+pub fn Pattern.time_for(self, layer: Size, time: Int) -> Int {
+  start = @cuts.count(cut => cut.layer < layer) * steps_per_cut * ticks_per_step
+  end = @cuts.count(cut => cut.layer <= layer) * steps_per_cut * ticks_per_step
+  max(start, min(time, end))
+}
+
 // How many steps at the start are the same in both patterns, and so needn't be done again.
 pub fn Pattern.steps_shared(self, other: Pattern) -> Size {
   claim result <= @step_count() and result <= other.step_count()

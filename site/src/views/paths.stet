@@ -1,0 +1,24 @@
+// Writes lines as the `d` of an SVG path.
+import ../rules/geometry { Loop, Point, panel_height, panel_width }
+
+pub const whole_panel = "M0 0 {panel_width} 0 {panel_width} {panel_height} 0 {panel_height}Z"
+
+pub fn line(points: [Point]) -> Text {
+  var path = ""
+  for i, point in points {
+    path.add("{if i == 0 { "M" } else { " " }}{point.x} {point.y}")
+  }
+
+  path
+}
+
+pub fn loops(all: [Loop]) -> Text { all.map(points => "{line(points)}Z").join("") }
+
+// The first part of the way round a loop.
+pub fn part_of(points: Loop, percent: Size) -> List<Point> {
+  if percent >= 100 {
+    points + points.first_items(1).list()
+  } else {
+    points.first_items(points.size * percent / 100).list()
+  }
+}
