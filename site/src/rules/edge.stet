@@ -1,5 +1,5 @@
 // The points along a layer's folded edges, and a quick way to find those that are near each other.
-import ./geometry { Loop, Point, mm }
+import ./geometry { Loop, Point, mm, panel_height }
 
 // A point of a folded edge, with its neighbors. The cloth is on the right, going from `before` to
 // `after`. `shape` is the id of the shape that puts the edge here.
@@ -27,26 +27,46 @@ pub fn edge_points(points: Loop, shape_at: fn(Point) -> Int) -> List<EdgePoint> 
   })
 }
 
-// Every edge point of one layer, from left to right.
-pub type Survey { pub readonly points: List<EdgePoint> }
-  claim @points.is_sorted_by(point => point.at.x)
+const lane_width = 8 * mm
+
+// The panel is divided into upright lanes. This orders points by their lane, and then down it.
+fn rank(lane: Int, y: Int) -> Int { lane * 2 * panel_height + y }
+fn rank_of(point: EdgePoint) -> Int { rank(point.at.x / lane_width, point.at.y) }
+
+// Every edge point of one layer.
+pub type Survey { pub readonly points: List<EdgePoint>, ranks: List<Int> }
+  claim @ranks == @points.map(rank_of) and @ranks.is_sorted()
 
 pub fn Survey.new(take points: List<EdgePoint>) -> Survey {
   claim every point in points { result.points.has(point) }
 
-  Survey { points: points.sorted_by(point => point.at.x) }
+  var sorted = points
+  sorted.sort_by_int(rank_of)
+  Survey { ranks: sorted.map(rank_of), points: sorted }
 }
 
-// The start and end of a run of `points` that has all those within `reach` of a place.
-pub fn Survey.near(self, place: Point, reach: Size) -> (Size, Size) {
-  claim result.0 <= result.1 <= @points.size
-  claim every i, point in @points {
-    if place.x - reach <= point.at.x <= place.x + reach { result.0 <= i < result.1 }
+// All the points that are within `reach` of a place both ways, and some that are farther.
+pub fn Survey.near(self, place: Point, reach: Size) -> List<EdgePoint> {
+  claim every point in @points {
+    if (point.at.x - place.x).abs() <= reach and (point.at.y - place.y).abs() <= reach {
+      result.has(point)
+    }
   }
 
-  start = @points.partition_point(point => point.at.x < place.x - reach)
-  end = @points.partition_point(point => point.at.x <= place.x + reach)
-  (start, end)
+  var found = List<EdgePoint>()
+  for lane in (place.x - reach) / lane_width..=(place.x + reach) / lane_width {
+    found.extend(@between(rank(lane, place.y - reach), rank(lane, place.y + reach)))
+  }
+
+  found
+}
+
+fn Survey.between(self, low: Int, high: Int) -> [EdgePoint] {
+  require low <= high
+
+  start = @ranks.partition_point(each => each < low)
+  end = @ranks.partition_point(each => each <= high)
+  @points[start..end]
 }
 
 // Traced edges wobble by about this much, which mustn't be taken for a tight curve.
@@ -63,9 +83,7 @@ pub fn Survey.cutting_point(self, point: EdgePoint, allowance: Size) -> Point {
 
   // This shrinks to the radius of the largest empty circle that touches the edge here.
   var room = F64(allowance)
-  (start, end) = @near(point.at, 2 * allowance)
-  for other in @points[start..end] {
-    if (other.at.y - point.at.y).abs() > 2 * allowance { continue }
+  for other in @near(point.at, 2 * allowance) {
     ahead = F64(inward.dot(other.at.minus(point.at))) / length - wobble
     if ahead > 0.0 {
       room = min(room, F64(point.at.squared_distance(other.at)) / (2.0 * ahead))

@@ -106,8 +106,7 @@ fn pinches_at(from: EdgePoint, layer: Survey, limit: Size) -> List<Pinch> {
   claim every pinch in result { is_narrow(pinch.from, pinch.to, limit) }
 
   var found = List<Pinch>()
-  (start, end) = layer.near(from.at, limit)
-  for to in layer.points[start..end] {
+  for to in layer.near(from.at, limit) {
     if not is_narrow(from, to, limit) { continue }
     pinch = Pinch { from, to, side: side_between(from, to), width: width_between(from, to) }
     if found.find_where(other => other.side == pinch.side) is some(at) {
