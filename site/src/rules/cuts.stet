@@ -4,7 +4,8 @@ import ./design { Allowance, Design }
 import ./edge { EdgePoint, Survey, edge_points }
 import ./field { Relief }
 import ./geometry { Loop }
-import ./narrows { Pinch, is_marked, is_narrow, limit_for }
+import ./narrows { Pinch, limit_for }
+import ./necks { marks_every_neck }
 import ./shape { Depth }
 
 // One closed edge, as it is folded and as it is first cut. The two loops match point for point.
@@ -30,15 +31,9 @@ fn Tracing.points(self) -> List<EdgePoint> { @loops.flat_map(traced => traced.po
 pub spec fn are_marked(cuts: [Cut], allowance: Allowance) -> Bool {
   every cut in cuts {
     every other in cuts {
-      if other.layer == cut.layer { is_marked_against(cut, other.points, allowance) }
-    }
-  }
-}
-
-spec fn is_marked_against(cut: Cut, others: [EdgePoint], allowance: Allowance) -> Bool {
-  every from in cut.points {
-    every to in others {
-      if is_narrow(from, to, limit_for(allowance)) { is_marked(cut.pinches, from, to) }
+      if other.layer == cut.layer {
+        marks_every_neck(cut.pinches, cut.points, other.points, 2 * allowance - 5)
+      }
     }
   }
 }
@@ -83,7 +78,7 @@ fn measured(tracings: [Tracing], layer: Depth, allowance: Allowance) -> List<Cut
 
 fn cut_along(tracing: Tracing, layer: Depth, survey: Survey, allowance: Allowance) -> Cut {
   claim result.layer == layer and result.points == tracing.points()
-  claim is_marked_against(result, survey.points, allowance)
+  claim marks_every_neck(result.pinches, result.points, survey.points, 2 * allowance - 5)
 
   (points, limit) = (tracing.points(), limit_for(allowance))
   edges = tracing.loops.map(traced => Edge {

@@ -35,7 +35,10 @@ fn rank_of(point: EdgePoint) -> Int { rank(point.at.x / lane_width, point.at.y) 
 
 // Every edge point of one layer.
 pub type Survey { pub readonly points: List<EdgePoint>, ranks: List<Int> }
-  claim @ranks == @points.map(rank_of) and @ranks.is_sorted()
+  claim @ranks.size == @points.size and @ranks.is_sorted()
+  claim every i, point in @points {
+    @ranks[i] == point.at.x / lane_width * 2 * panel_height + point.at.y
+  }
 
 pub fn Survey.new(take points: List<EdgePoint>) -> Survey {
   claim every point in points { result.points.has(point) }
@@ -48,21 +51,30 @@ pub fn Survey.new(take points: List<EdgePoint>) -> Survey {
 // All the points that are within `reach` of a place both ways, and some that are farther.
 pub fn Survey.near(self, place: Point, reach: Size) -> List<EdgePoint> {
   claim every point in @points {
-    if (point.at.x - place.x).abs() <= reach and (point.at.y - place.y).abs() <= reach {
-      result.has(point)
-    }
+    if is_within(point.at, place, reach) { result.has(point) }
   }
 
   var found = List<EdgePoint>()
   for lane in (place.x - reach) / lane_width..=(place.x + reach) / lane_width {
+    invariant every point in @points {
+      if is_within(point.at, place, reach) and point.at.x / lane_width < lane { found.has(point) }
+    }
+
     found.extend(@between(rank(lane, place.y - reach), rank(lane, place.y + reach)))
   }
 
   found
 }
 
+spec fn is_within(point: Point, place: Point, reach: Int) -> Bool {
+  -reach <= point.x - place.x <= reach and -reach <= point.y - place.y <= reach
+}
+
 fn Survey.between(self, low: Int, high: Int) -> [EdgePoint] {
   require low <= high
+  claim every i, point in @points {
+    if low <= @ranks[i] <= high { result.has(point) }
+  }
 
   start = @ranks.partition_point(each => each < low)
   end = @ranks.partition_point(each => each <= high)

@@ -13,21 +13,39 @@ pub spec fn is_flagged(flags: [Flag], cut: Int, pinch: Pinch) -> Bool {
   any flag in flags { flag.cuts.has(cut) and flag.pinches.has(pinch) }
 }
 
+pub spec fn are_flagged(flags: [Flag], cuts: [Cut]) -> Bool {
+  every position, cut in cuts {
+    every pinch in cut.pinches { is_flagged(flags, position, pinch) }
+  }
+}
+
 // The flags come in the order of their first cuts.
 pub fn flags_for(cuts: [Cut]) -> List<Flag> {
-  claim every position, cut in cuts {
-    every pinch in cut.pinches { is_flagged(result, position, pinch) }
-  }
+  claim are_flagged(result, cuts)
 
   var flags = List<Flag>()
   for position, cut in cuts {
-    for pinch in cut.pinches { add(edit flags, cut.layer, position, pinch) }
+    invariant are_flagged(flags, cuts[..position])
+
+    for done, pinch in cut.pinches {
+      invariant are_flagged(flags, cuts[..position])
+      invariant every earlier in cut.pinches[..done] { is_flagged(flags, position, earlier) }
+
+      add(edit flags, cut.layer, position, pinch)
+    }
   }
 
   flags
 }
 
 fn add(edit flags: List<Flag>, layer: Depth, cut: Int, pinch: Pinch) {
+  claim is_flagged(flags, cut, pinch)
+  claim every position: Int {
+    every other: Pinch {
+      if is_flagged(old flags, position, other) { is_flagged(flags, position, other) }
+    }
+  }
+
   (from, to) = (pinch.from.shape, pinch.to.shape)
   cause = Cause { layer, side: pinch.side, shapes: (min(from, to), max(from, to)) }
   at = flags.find_where(flag => flag.cause == cause) else {

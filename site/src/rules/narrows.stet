@@ -2,6 +2,7 @@
 import ./design { Allowance }
 import ./edge { EdgePoint, Survey }
 import ./geometry { Point, rounded }
+import ./necks { is_marked, is_narrow_neck, is_on_cloth_side, marks_every_neck, squared_gap }
 
 // What lies between two edges. A strip of cloth needs room to hide a hem from each side, and a
 // channel has to hold enough cloth to make them.
@@ -10,7 +11,7 @@ pub type Side = strip | channel
 // A line across a narrow place, from one edge to the other.
 pub data Pinch { from: EdgePoint, to: EdgePoint, side: Side, width: Size }
 
-pub fn Pinch.squared_length(self) -> Int { @from.at.squared_distance(@to.at) }
+fn Pinch.squared_length(self) -> Int { @from.at.squared_distance(@to.at) }
 pub fn Pinch.middle(self) -> Point { @from.at.toward(@to.at, 0.5) }
 
 // A place is too narrow if it's under this. Widths are taken to the nearest tenth of a millimetre,
@@ -18,10 +19,9 @@ pub fn Pinch.middle(self) -> Point { @from.at.toward(@to.at, 0.5) }
 pub fn limit_for(allowance: Allowance) -> Size { 2 * allowance - 5 }
 
 // Whether two points are on edges that face each other, less than `limit` apart.
-pub fn is_narrow(from: EdgePoint, to: EdgePoint, limit: Size) -> Bool {
-  // Wherever two edges come closest, any gap under the limit counts, whatever their angles.
-  claim if is_neck(from, to) and from.at.squared_distance(to.at) < limit * limit { result }
-  claim if result { from.at.squared_distance(to.at) < limit * limit }
+fn is_narrow(from: EdgePoint, to: EdgePoint, limit: Size) -> Bool {
+  claim if is_narrow_neck(from, to, limit) { result }
+  claim if result { squared_gap(from.at, to.at) < limit * limit }
 
   from.at.squared_distance(to.at) < limit * limit
     and not from.is_beside(to)
@@ -29,17 +29,6 @@ pub fn is_narrow(from: EdgePoint, to: EdgePoint, limit: Size) -> Bool {
     and faces(from.at, from.after, to.at, limit)
     and faces(to.at, to.before, from.at, limit)
     and faces(to.at, to.after, from.at, limit)
-}
-
-// The points aren't just the two sides of a corner, and no step along either edge brings them
-// closer.
-pub spec fn is_neck(from: EdgePoint, to: EdgePoint) -> Bool {
-  gap = from.at.squared_distance(to.at)
-  not from.is_beside(to)
-    and from.before.squared_distance(to.at) >= gap
-    and from.after.squared_distance(to.at) >= gap
-    and to.before.squared_distance(from.at) >= gap
-    and to.after.squared_distance(from.at) >= gap
 }
 
 // Whether the piece of edge from `here` to `neighbor` faces the point `across`. It does if it leads
@@ -71,42 +60,45 @@ fn circle_width(here: Point, neighbor: Point, across: Point) -> F64 {
   F64(gap) * here.distance(neighbor) / F64(neighbor.minus(here).cross(across.minus(here)).abs())
 }
 
-pub fn side_between(from: EdgePoint, to: EdgePoint) -> Side {
-  if from.after.minus(from.before).cross(to.at.minus(from.at)) > 0 { :strip } else { :channel }
-}
+fn side_between(from: EdgePoint, to: EdgePoint) -> Side {
+  claim (result is :strip) == is_on_cloth_side(from, to.at)
 
-// Whether one of the pinches starts at `from`, on the same side as `to` and no wider than the gap.
-pub spec fn is_marked(pinches: [Pinch], from: EdgePoint, to: EdgePoint) -> Bool {
-  any pinch in pinches {
-    pinch.from == from
-      and pinch.side == side_between(from, to)
-      and pinch.squared_length() <= from.at.squared_distance(to.at)
-  }
+  if from.after.minus(from.before).cross(to.at.minus(from.at)) > 0 { :strip } else { :channel }
 }
 
 // For each of these points, the narrowest line across the cloth and across the opening, if those
 // are too narrow.
 pub fn pinches(points: [EdgePoint], layer: Survey, limit: Size) -> List<Pinch> {
-  claim every from in points {
-    every to in layer.points {
-      if is_narrow(from, to, limit) { is_marked(result, from, to) }
-    }
-  }
-
-  claim every pinch in result { is_narrow(pinch.from, pinch.to, limit) }
+  claim marks_every_neck(result, points, layer.points, limit)
+  claim every pinch in result { squared_gap(pinch.from.at, pinch.to.at) < limit * limit }
 
   points.flat_map(point => pinches_at(point, layer, limit))
 }
 
 fn pinches_at(from: EdgePoint, layer: Survey, limit: Size) -> List<Pinch> {
   claim every to in layer.points {
-    if is_narrow(from, to, limit) { is_marked(result, from, to) }
+    if is_narrow_neck(from, to, limit) { is_marked(result, from, to) }
   }
 
-  claim every pinch in result { is_narrow(pinch.from, pinch.to, limit) }
+  claim every pinch in result { squared_gap(pinch.from.at, pinch.to.at) < limit * limit }
+
+  nearby = layer.near(from.at, limit)
+  prove every to in layer.points {
+    if is_narrow_neck(from, to, limit) { nearby.has(to) }
+  } by {
+    within_both_ways(from.at, to.at, limit)
+  }
 
   var found = List<Pinch>()
-  for to in layer.near(from.at, limit) {
+  for done, to in nearby {
+    invariant every i in 0..done {
+      if is_narrow_neck(from, nearby[i], limit) { is_marked(found, from, nearby[i]) }
+    }
+
+    invariant every pinch in found {
+      pinch.from == from and squared_gap(from.at, pinch.to.at) < limit * limit
+    }
+
     if not is_narrow(from, to, limit) { continue }
     pinch = Pinch { from, to, side: side_between(from, to), width: width_between(from, to) }
     if found.find_where(other => other.side == pinch.side) is some(at) {
@@ -117,6 +109,12 @@ fn pinches_at(from: EdgePoint, layer: Survey, limit: Size) -> List<Pinch> {
   }
 
   found
+}
+
+proof fn within_both_ways(from: Point, to: Point, limit: Size) {
+  claim if squared_gap(from, to) < limit * limit {
+    -limit <= to.x - from.x <= limit and -limit <= to.y - from.y <= limit
+  }
 }
 
 // A loop with more points than this is long, so if it's thin too, its sides face each other.

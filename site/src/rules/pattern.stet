@@ -2,7 +2,7 @@
 import ./cloth { Cloth }
 import ./cuts { Cut, Edge, are_marked, cuts_for }
 import ./design { Allowance, Design }
-import ./flags { Flag, flags_for, is_flagged }
+import ./flags { Flag, are_flagged, flags_for, is_flagged }
 import ./geometry { Loop }
 
 pub type Act = cut | fold | sew
@@ -34,9 +34,7 @@ pub type Pattern {
   claim @layer_count >= 2 and every cut in @cuts { cut.layer < @layer_count - 1 }
   // Every narrow place is marked on its cuts, and every mark is in a flag for that cut.
   claim are_marked(@cuts, @allowance)
-  claim every position, cut in @cuts {
-    every pinch in cut.pinches { is_flagged(@flags, position, pinch) }
-  }
+  claim are_flagged(@flags, @cuts)
 
 pub fn Pattern.new(design: Design) -> Pattern {
   claim result.layer_count == design.layers.size and result.allowance == design.allowance
@@ -86,7 +84,28 @@ fn Pattern.holes(self, cut: Size, layer: Size, time: Int) -> List<Loop> {
   @cuts[cut].edges.map(edge => edge_at(edge, turn))
 }
 
+// Nothing that happens during a step changes any layer but the one that its cut is in.
+pub proof fn a_step_changes_only_its_layer(
+  pattern: Pattern,
+  number: Size,
+  part: Percent,
+  layer: Size,
+) {
+  require number < pattern.cuts.size * 3 and pattern.cuts[number / 3].layer != layer
+  claim if pattern.cloth(layer, number * 100) returns before {
+    if pattern.cloth(layer, number * 100 + part) returns after { after == before }
+  }
+}
+
 pub fn Pattern.stack(self, time: Int) -> List<Cloth> {
+  claim result.size == @layer_count
+
+  // The base stays whole, so some cloth shows at every point. Before the first step, all are whole.
+  claim result[@layer_count - 1].holes.is_empty()
+  claim if time <= 0 {
+    every cloth in result { cloth.holes.is_empty() }
+  }
+
   List.filled_by(@layer_count, layer => @cloth(layer, time))
 }
 
