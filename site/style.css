@@ -1,7 +1,60 @@
 @import "stet/look";
 
-/* The build works out the page's colors from this one. `stet doc PAGE-PARTS.look` has the other settings, and the classes. */
-@palette { color: #2a5bd7 }
+@palette { color: #b0182b; gray: warm }
 
-.face { width: 1100px }
-.stitches { fill: none; stroke-width: 70; stroke-dasharray: 22 190 }
+:root {
+  --font-heading: "Iowan Old Style", "Palatino Linotype", Palatino, Georgia, serif;
+  --table: light-dark(#efe6d6, #2b2522);
+  --paper: light-dark(#fbf7ef, #38312d);
+  --outline: light-dark(rgb(0 0 0 / 0.3), rgb(255 255 255 / 0.4));
+  --flag: #e8590c;
+}
+
+.app { display: flex; flex-direction: column; min-height: 100dvh }
+
+/* The bar is edged with the sawtooth that borders many molas. */
+.bar {
+  display: flex;
+  flex-wrap: wrap;
+  align-items: center;
+  gap: 4px 24px;
+  padding: 6px 16px 14px;
+  background:
+    conic-gradient(from 135deg at 50% 0, #b0182b 90deg, #fcd01f 0) bottom / 16px 8px repeat-x,
+    var(--background);
+}
+
+.bar h1 { font-size: 1.25rem; white-space: nowrap }
+
+/* On a phone these are one column. */
+.workroom { display: flex; flex: 1; flex-direction: column }
+.table { display: flex; padding: 12px; background: var(--table) }
+.controls { display: grid; gap: 8px; padding: 12px 16px 8px }
+.panel { display: flex; flex-direction: column; gap: 16px; padding: 8px 16px 24px }
+.panel h3 { display: flex; align-items: center; gap: 8px; margin-bottom: 6px; font-size: 1rem }
+
+@media screen and (min-width: 860px) {
+  .app { height: 100dvh; min-height: 560px }
+
+  .workroom {
+    display: grid;
+    min-height: 0;
+    grid-template:
+      "table controls" auto
+      "table panel" minmax(0, 1fr)
+      "section panel" auto / minmax(0, 1fr) 368px;
+  }
+
+  .table { grid-area: table; container-type: size; padding: 14px 20px }
+  .controls { grid-area: controls }
+  .panel { grid-area: panel; position: relative; overflow-y: auto }
+}
+
+.swatch {
+  display: inline-block;
+  flex: none;
+  width: 1.1em;
+  height: 1.1em;
+  border-radius: 3px;
+  box-shadow: inset 0 0 0 1px var(--outline);
+}

@@ -1,17 +1,15 @@
-import ./rules/geometry { panel_height, panel_width }
-import ./rules/pattern { Pattern }
-import ./rules/samples { Sample }
-import ./views/face { Face }
-
-var sample = Sample.fish
-live design = @sample.design()
-live worked = Pattern(@design)
+import widgets/tooltips
+import ./views/board { Board }
+import ./views/steps { StepCard, StepList, Transport }
 
 view Page() {
-  <main>
-    for each in Sample.all { <button on.click={@sample = each}>{each.label}</button> }
-    <svg class="face" viewBox="0 0 {panel_width} {panel_height}" role="img" aria-label="The face">
-      <Face pattern={@worked} dyes={@design.dyes()} time={@worked.end()}/>
-    </svg>
-  </main>
+  <div class="app">
+    <header class="bar"><h1>"Cutting Through Cloth Layers"</h1></header>
+    <main class="workroom">
+      <div class="controls"><Transport/></div>
+      <div class="table"><Board/></div>
+      <div class="panel"><StepCard/><StepList/></div>
+    </main>
+    <tooltips.Tooltips/>
+  </div>
 }

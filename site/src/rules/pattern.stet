@@ -60,6 +60,23 @@ pub fn Pattern.warnings(self, step: Step) -> List<Flag> {
   @flags.filter(flag => step.act is :cut and flag.cuts.has(step.cut))
 }
 
+pub fn Pattern.has_warnings(self, number: Size) -> Bool {
+  not @warnings(step_at(number)).is_empty()
+}
+
+// The first flagged step after this one, or else the end of the work.
+pub fn Pattern.next_stop(self, number: Size) -> Size {
+  claim result <= @step_count()
+  claim every passed in number + 1..result { not @has_warnings(passed) }
+  claim result == @step_count() or (result > number and @has_warnings(result))
+
+  for later in number + 1..@step_count() {
+    if @has_warnings(later) { return later }
+  }
+
+  @step_count()
+}
+
 // How far a cut's edges have been turned under, or none if the scissors haven't finished it.
 pub fn turned(cut: Size, time: Int) -> Percent? {
   if (Step { cut, act: :cut }).done_by(time) < 100 { return none }

@@ -1,0 +1,12 @@
+.board {
+  width: min(100%, 150cqh);
+  margin: auto;
+  box-shadow: 0 0 0 1px var(--outline), 0 6px 18px rgb(40 20 10 / 0.25);
+}
+
+svg { display: block; width: 100% }
+
+.chalk-shadow, .chalk, .snipped { fill: none; stroke-linejoin: round; pointer-events: none }
+.chalk-shadow { stroke: rgb(0 0 0 / 0.55); stroke-width: 55 }
+.chalk { stroke: white; stroke-width: 40; stroke-dasharray: 130 90 }
+.snipped { stroke: white; stroke-width: 65; stroke-linecap: round }

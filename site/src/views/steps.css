@@ -1,0 +1,57 @@
+.transport { display: flex; gap: 6px }
+.transport .next { flex: 1 }
+.transport .play { min-width: 5.6rem }
+
+.timeline { position: relative; height: 30px }
+.track { position: absolute; inset: 11px 5px 7px; display: flex; gap: 1px }
+.track span { position: relative; flex: 1; box-shadow: inset 0 0 0 1px var(--outline) }
+
+.track .flagged::before {
+  content: "";
+  position: absolute;
+  top: -9px;
+  left: -5px;
+  border: 5px solid transparent;
+  border-top: 8px solid var(--flag);
+}
+
+.timeline input {
+  position: absolute;
+  inset: 4px 0 0;
+  width: 100%;
+  height: 26px;
+  margin: 0;
+  appearance: none;
+  background: none;
+  cursor: pointer;
+}
+
+.timeline input::-webkit-slider-thumb {
+  appearance: none;
+  width: 10px;
+  height: 24px;
+  border: 2px solid var(--foreground);
+  border-radius: 5px;
+  background: var(--background);
+}
+
+.timeline input::-moz-range-thumb {
+  width: 6px;
+  height: 20px;
+  border: 2px solid var(--foreground);
+  border-radius: 5px;
+  background: var(--background);
+}
+
+/* The card keeps its height from step to step, so that the list below it stays still. */
+.step { display: grid; gap: 4px; align-content: start; min-height: 7.4rem }
+.step h2 { font-size: 1.25rem; overflow-wrap: anywhere }
+.step p { margin: 0 }
+.count { font-size: 0.8rem }
+
+.layer-steps ol { margin: 0; padding: 0; list-style: none }
+.layer-steps li { display: flex; align-items: center; gap: 2px; margin: 0 }
+.layer-steps .name { flex: 1; min-width: 0; overflow-wrap: anywhere }
+.layer-steps .badge { margin-left: 6px }
+.layer-steps .done { color: var(--muted-foreground); text-decoration: line-through }
+.layer-steps [aria-current="step"] { background: var(--foreground); color: var(--background) }

@@ -1,0 +1,118 @@
+// The controls for stepping through the work, and the list of its steps.
+import icons { Icon }
+import ../rules/cuts { Cut }
+import ../rules/pattern { Act, Step }
+import ../state/bench
+import ../state/studio
+import ./swatch { Swatch }
+import ./words
+
+pub view Transport() {
+  live is_flagged = not bench.is_moving and studio.pattern.has_warnings(bench.steps_done)
+
+  <div class="transport">
+    <button
+      class="icon"
+      aria-label="Rewind to the start"
+      data-tip="Rewind to the start"
+      disabled={bench.time == 0}
+      on.click={bench.go_to(0)}
+    >
+      <Icon name={icons.skip_back}/>
+    </button>
+    <button disabled={bench.time == 0} on.click={bench.back()}>"Back"</button>
+    <button class="primary next" disabled={bench.step is none} on.click={bench.next()}>
+      if @is_flagged { "Cut anyway" } else { "Next step" }
+    </button>
+    <button class="play" disabled={studio.pattern.cuts.is_empty()} on.click={bench.play_or_pause()}>
+      if bench.is_playing {
+        <Icon name={icons.pause}/>"Pause"
+      } else {
+        <Icon name={icons.play}/>"Play"
+      }
+    </button>
+  </div>
+  <Timeline/>
+}
+
+// A slider over a bar that has each cut in its cloth's color.
+view Timeline() {
+  <div class="timeline">
+    <div class="track">
+      for position, cut in studio.pattern.cuts key position {
+        <span
+          style.background-color={studio.dyes[cut.layer].color}
+          class.flagged={not cut.pinches.is_empty()}
+        ></span>
+      }
+    </div>
+    <input
+      type="range"
+      aria-label="Steps done"
+      min="0"
+      max={studio.pattern.step_count()}
+      value={Int(bench.steps_done)}
+      on.input={bench.go_to(value)}
+    />
+  </div>
+}
+
+pub view StepCard() {
+  <div class="step" role="status">
+    if bench.step is some(step) {
+      cut = studio.pattern.cuts[step.cut]
+      <p class="muted count">
+        if bench.is_moving { "Now" } else { "Next" }
+        ": step {step.number() + 1} of {studio.pattern.step_count()}"
+      </p>
+      <h2>
+        "{words.verb(step.act)} “{words.shape_name(studio.design, cut.shape)}” in layer {cut.layer + 1}"
+      </h2>
+      <p class="instruction">{words.instruction(studio.design, cut, step.act)}</p>
+    } else if studio.pattern.cuts.is_empty() {
+      <h2>"Nothing to cut yet"</h2>
+      <p>"Draw a shape that shows a lower cloth, and its steps will be here."</p>
+    } else {
+      <p class="muted count">"All {studio.pattern.step_count()} steps are done"</p>
+      <h2>"The mola is finished"</h2>
+      <p>"Rewind to any step, or print a guide for each layer."</p>
+    }
+  </div>
+}
+
+pub view StepList() {
+  for layer in 0..studio.design.base() {
+    if not studio.pattern.cuts.any(cut => cut.layer == layer) { continue }
+    <section class="layer-steps">
+      <h3><Swatch dye={studio.dyes[layer]}/>{words.layer_name(studio.design, layer)}</h3>
+      <ol>
+        for position, cut in studio.pattern.cuts key position {
+          if cut.layer == layer { <CutRow position={position} cut={cut}/> }
+        }
+      </ol>
+    </section>
+  }
+}
+
+view CutRow(position: Size, cut: Cut) {
+  live name = words.shape_name(studio.design, cut.shape)
+
+  <li>
+    <span class="name">
+      {@name}
+      if not cut.pinches.is_empty() { <span class="badge warning">"narrow"</span> }
+    </span>
+    for act in Act.all {
+      number = Step { cut: position, act }.number()
+      <button
+        class="small ghost"
+        class.done={number < bench.steps_done}
+        aria-label="{words.verb(act)} {@name} in layer {cut.layer + 1}"
+        aria-current={if number == bench.steps_done { "step" } else { "false" }}
+        on.click={bench.go_to(number)}
+      >
+        {words.verb(act)}
+      </button>
+    }
+  </li>
+}

@@ -1,0 +1,104 @@
+import test_tabs { BrowserTab, css, wait }
+import ../rules/helpers { box, channel, design_of }
+import ../visitor { colors_at, crowded, green, open_with, red, window, yellow }
+
+with test_tabs
+
+fn heading(tab: BrowserTab) -> List<Text> { tab.texts(css(".step .count, .step h2")) }
+
+fn take_step(tab: BrowserTab) {
+  tab.click("Next step")
+  wait(2s)
+}
+
+test "each step changes the face as its words say" {
+  tab = open_with(window())
+
+  // These are in the red hem, in the channel, in the yellow hem and in the window.
+  places = [46.0, 48.5, 51.0, 60.0]
+  expect heading(tab) == ["Next: step 1 of 6", "Cut “Window” in layer 1"]
+  expect tab.is_visible(
+    "Lift the red cloth and cut it alone along the marked line, to show the yellow below."
+  )
+  expect colors_at(tab, places, 65) == [red, red, red, red]
+  take_step(tab)
+  expect tab.is_visible("Roll 2 mm of the red edge under with the needle, back to the marked line.")
+  expect colors_at(tab, places, 65) == [red, yellow, yellow, yellow]
+  take_step(tab)
+
+  // Four sides of 30 mm and a circle of radius 5 mm come to 151 mm.
+  expect tab.is_visible("Hem 16 cm of fold with small stitches in red thread.")
+  expect colors_at(tab, places, 65) == [yellow, yellow, yellow, yellow]
+  expect tab.count(css(`.stitches:not([d=""])`)) == 0
+  take_step(tab)
+  expect tab.count(css(`.stitches:not([d=""])`)) == 1
+  take_step(tab)
+  expect heading(tab) == ["Next: step 5 of 6", "Fold “Window” in layer 2"]
+  expect colors_at(tab, places, 65) == [yellow, yellow, yellow, green]
+  take_step(tab)
+  take_step(tab)
+  expect colors_at(tab, places, 65) == [yellow, yellow, green, green]
+  expect heading(tab) == ["All 6 steps are done", "The mola is finished"]
+    and tab.is_disabled("Next step")
+}
+
+test "rewinding puts the cloth back" {
+  tab = open_with(window())
+  tab.type("Steps done", "4")
+  expect colors_at(tab, [60.0], 65) == [green]
+  tab.click("Back")
+  expect colors_at(tab, [60.0], 65) == [yellow]
+  tab.click("Rewind to the start")
+  expect colors_at(tab, [60.0], 65) == [red] and tab.is_disabled("Back")
+  tab.click("Sew Window in layer 2")
+  expect heading(tab) == ["Next: step 6 of 6", "Sew “Window” in layer 2"]
+}
+
+test "going back in the middle of a step undoes just that step, and stops" {
+  tab = open_with(window())
+  take_step(tab)
+  tab.click("Next step")
+  wait(500ms)
+  expect heading(tab)[0] == "Now: step 2 of 6"
+  tab.click("Back")
+  wait(3s)
+  expect heading(tab)[0] == "Next: step 2 of 6"
+}
+
+test "playing stops before each flagged cut, and pausing finishes the step" {
+  tab = open_with(crowded())
+  tab.click("Play")
+  wait(600ms)
+  tab.click("Pause")
+  wait(5s)
+  expect heading(tab)[0] == "Next: step 2 of 9"
+  tab.click("Play")
+  wait(20s)
+  expect heading(tab) == ["Next: step 4 of 9", "Cut “Left” in layer 1"]
+  expect colors_at(tab, [30.0], 30) == [red] and tab.is_visible("Cut anyway")
+  tab.click("Play")
+  wait(20s)
+  expect heading(tab)[0] == "Next: step 7 of 9"
+}
+
+test "hurried clicks don't run past a flag before it's shown" {
+  tab = open_with(crowded())
+  for _ in 0..4 { tab.click("Next step") }
+  wait(5s)
+  expect heading(tab)[0] == "Next: step 4 of 9"
+  tab.click("Cut anyway")
+  wait(2s)
+  expect colors_at(tab, [30.0], 30) == [yellow]
+}
+
+test "an island is basted before it's cut free" {
+  tab = open_with(design_of([box(50, 50, 80, 80, 0, channels: [channel(5, 1)])]))
+  expect tab.has_text(css(".instruction"), "Baste the 1 island that this cut sets free.")
+}
+
+test "a blank panel has no steps" {
+  tab = open_with(design_of([]))
+  expect tab.is_visible("Nothing to cut yet")
+    and tab.is_disabled("Play")
+    and tab.is_disabled("Next step")
+}
