@@ -7,9 +7,10 @@
   --table: light-dark(#efe6d6, #2b2522);
   --paper: light-dark(#fbf7ef, #38312d);
   --outline: light-dark(rgb(0 0 0 / 0.3), rgb(255 255 255 / 0.4));
-  --flag: #e8590c;
+  --flag: #c2410c;
 }
 
+.app :is(h1, h2, h3) { margin-block: 0 }
 .app { display: flex; flex-direction: column; min-height: 100dvh }
 
 /* The bar is edged with the sawtooth that borders many molas. */
@@ -31,7 +32,7 @@
 .table { display: flex; padding: 12px; background: var(--table) }
 .controls { display: grid; gap: 8px; padding: 12px 16px 8px }
 .panel { display: flex; flex-direction: column; gap: 16px; padding: 8px 16px 24px }
-.panel h3 { display: flex; align-items: center; gap: 8px; margin-bottom: 6px; font-size: 1rem }
+.app .panel h3 { display: flex; align-items: center; gap: 8px; margin-bottom: 6px; font-size: 1rem }
 
 @media screen and (min-width: 860px) {
   .app { height: 100dvh; min-height: 560px }

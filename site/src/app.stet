@@ -1,5 +1,7 @@
 import widgets/tooltips
+import ./state/bench
 import ./views/board { Board }
+import ./views/cross_section { CrossSection }
 import ./views/steps { StepCard, StepList, Transport }
 
 view Page() {
@@ -8,6 +10,7 @@ view Page() {
     <main class="workroom">
       <div class="controls"><Transport/></div>
       <div class="table"><Board/></div>
+      <CrossSection time={bench.time}/>
       <div class="panel"><StepCard/><StepList/></div>
     </main>
     <tooltips.Tooltips/>

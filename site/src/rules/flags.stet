@@ -58,3 +58,24 @@ fn add(edit flags: List<Flag>, layer: Depth, cut: Int, pinch: Pinch) {
   flag.pinches.push(pinch)
   if pinch.width < flag.narrowest.width { flag.narrowest = pinch }
 }
+
+// The pinch to point at, which is halfway along the longest stretch that is about the narrowest.
+// The very narrowest of a straight strip may be at its end, where there's least to see.
+pub fn worst_spot(pinches: [Pinch]) -> Pinch? {
+  least = try pinches.map(pinch => pinch.width).min()
+  var stretches = List<List<Pinch>>()
+  for pinch in pinches {
+    if pinch.width > least + 4 { continue }
+    if edit stretches.last() is some(stretch)
+        and stretch[stretch.size - 1].from.is_beside(pinch.from) {
+      stretch.push(pinch)
+    } else {
+      stretches.push([pinch])
+    }
+  }
+
+  longest = try stretches.max_by(stretch => stretch.size)
+  longest[longest.size / 2]
+}
+
+pub fn Flag.spot(self) -> Pinch { worst_spot(@pinches) else @narrowest }

@@ -98,3 +98,11 @@ pub fn bounds(points: [Point]) -> Bounds {
 }
 
 pub fn Bounds.middle(self) -> Point { Point { x: (@left + @right) / 2, y: (@top + @bottom) / 2 } }
+
+// As much of an offset as leaves the box on the panel.
+pub fn Bounds.limit(self, offset: Point) -> Point {
+  Point {
+    x: max(-@left, min(offset.x, panel_width - @right)),
+    y: max(-@top, min(offset.y, panel_height - @bottom)),
+  }
+}

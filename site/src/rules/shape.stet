@@ -113,12 +113,7 @@ pub fn Shape.reaches(self, point: Point, slack: Int) -> Bool {
 
 // The shape slides as far as it can, and stops when one of its points meets the panel's edge.
 pub fn Shape.moved(self, offset: Point) -> Shape {
-  box = bounds(@points)
-  allowed = Point {
-    x: max(-box.left, min(offset.x, panel_width - box.right)),
-    y: max(-box.top, min(offset.y, panel_height - box.bottom)),
-  }
-
+  allowed = bounds(@points).limit(offset)
   Shape { ..self, points: @points.map(point => point.plus(allowed)) }
 }
 

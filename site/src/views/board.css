@@ -10,3 +10,10 @@ svg { display: block; width: 100% }
 .chalk-shadow { stroke: rgb(0 0 0 / 0.55); stroke-width: 55 }
 .chalk { stroke: white; stroke-width: 40; stroke-dasharray: 130 90 }
 .snipped { stroke: white; stroke-width: 65; stroke-linecap: round }
+
+.section-shadow { stroke: rgb(0 0 0 / 0.7); stroke-width: 70 }
+.section-line { stroke: white; stroke-width: 30 }
+.section-end { cursor: move }
+.section-end circle { fill: white; stroke: #222; stroke-width: 35 }
+
+text { fill: #222; font-size: 350px; font-weight: 700; text-anchor: middle; dominant-baseline: central }

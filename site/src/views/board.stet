@@ -1,7 +1,9 @@
 // The panel on the table: its face, and the marks that lie over it.
 import ../rules/geometry { panel_height, panel_width }
 import ../rules/pattern { Step }
+import ../rules/section { Line }
 import ../state/bench
+import ../state/slice
 import ../state/studio
 import ./face { Face }
 import ./paths
@@ -16,6 +18,7 @@ pub view Board() {
     >
       <Face pattern={studio.pattern} dyes={studio.dyes} time={bench.time}/>
       if bench.step is some(step) { <StepMarks step={step}/> }
+      <SectionLine line={slice.line}/>
     </svg>
   </div>
 }
@@ -34,5 +37,16 @@ view StepMarks(step: Step) {
       class="snipped"
       d={@lines.map(line => paths.line(paths.part_of(line, @percent))).join("")}
     />
+  }
+}
+
+view SectionLine(line: Line) {
+  <path class="section-shadow" d={paths.line([line.from, line.to])}/>
+  <path class="section-line" d={paths.line([line.from, line.to])}/>
+  for (letter, end) in [("A", line.from), ("B", line.to)] key letter {
+    <g class="section-end" transform="translate({end.x} {end.y})">
+      <circle r="280"/>
+      <text>{letter}</text>
+    </g>
   }
 }

@@ -32,7 +32,8 @@
   height: 24px;
   border: 2px solid var(--foreground);
   border-radius: 5px;
-  background: var(--background);
+  background: white;
+  box-shadow: none;
 }
 
 .timeline input::-moz-range-thumb {

@@ -1,0 +1,152 @@
+// What a slice through the panel shows. Places in it are distances from the start of its line.
+import ./cuts { Edge }
+import ./flags { Flag }
+import ./geometry { Loop, Point, bounds, crossings, mm, panel_height, panel_width, rounded }
+import ./narrows { Pinch }
+import ./pattern { Pattern, Percent, Step, edge_at, turned }
+
+const shortest = 10 * mm
+
+pub data Line { from: Point, to: Point }
+
+pub fn Line.length(self) -> Int { rounded(@from.distance(@to)) }
+pub fn Line.middle(self) -> Point { @from.toward(@to, 0.5) }
+
+pub fn Line.is_usable(self) -> Bool {
+  @length() >= shortest and @from.is_on_panel() and @to.is_on_panel()
+}
+
+fn Line.along(self, point: Point) -> F64 {
+  F64(@to.minus(@from).dot(point.minus(@from))) / @from.distance(@to)
+}
+
+fn Line.aside(self, point: Point) -> Int { @to.minus(@from).cross(point.minus(@from)) }
+
+// The line slides as far as it can without leaving the panel.
+pub fn Line.moved(self, offset: Point) -> Line {
+  allowed = bounds([@from, @to]).limit(offset)
+  Line { from: @from.plus(allowed), to: @to.plus(allowed) }
+}
+
+// A level line that enters a loop halfway down its left side.
+pub fn line_into(points: Loop) -> Line {
+  middle = bounds(points).middle()
+  side = crossings(points, middle.y).min() else middle.x
+  start = Point { x: min(max(side - 8 * mm, 0), panel_width - 50 * mm), y: middle.y }
+  Line { from: start, to: Point { x: start.x + 50 * mm, y: start.y } }
+}
+
+// A line that goes straight across a narrow place, from left to right.
+pub fn line_across(pinch: Pinch) -> Line {
+  (middle, span) = (pinch.middle(), pinch.to.at.minus(pinch.from.at))
+  if span.dot(span) == 0 { return line_into([middle]) }
+
+  // Near the panel's edge the line is shorter, since to bend it would make the place look wider.
+  room = min(min(middle.x, panel_width - middle.x), min(middle.y, panel_height - middle.y))
+  share = F64(min(room, 16 * mm)) / pinch.from.at.distance(pinch.to.at)
+  (ahead, behind) =
+    (middle.toward(middle.plus(span), share), middle.toward(middle.minus(span), share))
+  if ahead.x < behind.x {
+    Line { from: ahead, to: behind }
+  } else {
+    Line { from: behind, to: ahead }
+  }
+}
+
+// Where a layer's cloth stops, and how much of it is turned under there.
+pub data End { at: Int, hem: Int = 0, is_sewn: Bool = false }
+
+// An unbroken run of one layer. Its ends may be beyond those of the line.
+pub data Piece { start: End, end: End }
+
+pub fn Piece.has_clashing_hems(self) -> Bool { @start.hem + @end.hem > @end.at - @start.at + 5 }
+
+pub fn pieces(pattern: Pattern, layer: Size, time: Int, line: Line) -> List<Piece> {
+  // The whole panel is within this distance, so these two ends are always out of sight.
+  var ends: List<End> = [End { at: -2 * panel_width }, End { at: 2 * panel_width }]
+  for position, cut in pattern.cuts {
+    if cut.layer != layer { continue }
+    turn = turned(position, time) else continue
+    sewn = Step { cut: position, act: :sew }.done_by(time)
+    for edge in cut.edges { ends += ends_on(edge, turn, sewn, line) }
+  }
+
+  ends.sort_by(end => end.at)
+  all = List.filled_by(ends.size / 2, i => Piece { start: ends[2 * i], end: ends[2 * i + 1] })
+  all.filter(piece => piece.end.at > 0 and piece.start.at < line.length())
+}
+
+fn ends_on(edge: Edge, turn: Percent, sewn: Percent, line: Line) -> List<End> {
+  points = edge_at(edge, turn)
+  var ends = List<End>()
+  for i, from in points {
+    to = points[(i + 1) % points.size]
+    (first, second) = (line.aside(from), line.aside(to))
+    if (first > 0) == (second > 0) { continue }
+
+    // A hem looks longer where the line meets it at a slant, up to a limit at a glancing one.
+    squareness = F64((first - second).abs()) / (from.distance(to) * line.from.distance(line.to))
+    ends.push(End {
+      at: rounded(line.along(from.toward(to, F64(first) / F64(first - second)))),
+      hem: rounded(edge.cutting_line[i].distance(from) / max(squareness, 0.4)),
+      is_sewn: i * 100 < points.size * sewn,
+    })
+  }
+
+  ends
+}
+
+// The places where a cut that hasn't been made yet will cross the line.
+pub fn cutting_places(edges: [Edge], line: Line) -> List<Int> {
+  places = edges.flat_map(edge => ends_on(edge, 0, 0, line)).map(end => end.at)
+  places.filter(at => 0 <= at <= line.length()).sorted()
+}
+
+// A stretch of the line along which one layer shows.
+pub data Band { from: Int, to: Int, layer: Size }
+
+// What is seen from above, given each layer's pieces from the top down.
+pub fn bands(layers: [List<Piece>], length: Int) -> List<Band> {
+  var stops = layers.flatten().flat_map(piece => [piece.start.at, piece.end.at])
+  stops = ([0, length] + stops.filter(at => 0 < at < length)).sorted()
+  stops.dedup()
+
+  var found = List<Band>()
+  for i in 1..stops.size {
+    (from, to) = (stops[i - 1], stops[i])
+    layer = layers.find_where(
+      each => each.any(piece => piece.start.at <= from and to <= piece.end.at)
+    ) else continue
+    if edit found.last() is some(band) and band.layer == layer {
+      band.to = to
+    } else {
+      found.push(Band { from, to, layer })
+    }
+  }
+
+  found
+}
+
+// A narrow place that the line passes through.
+pub data Squeeze { at: Int, width: Size }
+
+pub fn squeezes(flags: [Flag], layer: Size, line: Line) -> List<Squeeze> {
+  var crossed = List<Pinch>()
+  for flag in flags {
+    if flag.cause.layer != layer { continue }
+    crossed += flag.pinches.filter(
+      pinch => pinch.middle().distance_to_segment(line.from, line.to) < 40.0
+    )
+  }
+
+  // Several pinches cross each place, and the narrowest stands for them all.
+  var found = List<Squeeze>()
+  for pinch in crossed.sorted_by(each => each.width) {
+    at = rounded(line.along(pinch.middle()))
+    if found.all(other => (other.at - at).abs() > pinch.width + mm) {
+      found.push(Squeeze { at, width: pinch.width })
+    }
+  }
+
+  found
+}

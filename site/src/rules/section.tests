@@ -1,0 +1,70 @@
+import ./cloth { topmost }
+import ./helpers { at, box, channel, design_of, stroke }
+
+fn level(from: F64, to: F64, y: F64) -> Line { Line { from: at(from, y), to: at(to, y) } }
+fn tenths(length: Int) -> Int { rounded(F64(length) / 10.0) }
+
+// Each end that's in sight, with its hem, in tenths of a millimetre.
+fn ends(pattern: Pattern, layer: Size, time: Int, line: Line) -> List<(Int, Int, Bool)> {
+  all = pieces(pattern, layer, time, line).flat_map(piece => [piece.start, piece.end])
+  all
+    .filter(end => 0 <= end.at <= line.length())
+    .map(end => (tenths(end.at), tenths(end.hem), end.is_sewn))
+}
+
+test "an edge draws back by as much as its hem grows" {
+  pattern = Pattern(design_of([box(50, 50, 80, 80, 1)], allowance: 200))
+  line = level(40, 70, 65.2)
+  expect [0, 100, 150, 200, 300].map(time => ends(pattern, 0, time, line))
+    == [[], [(120, 0, false)], [(110, 10, false)], [(100, 20, false)], [(100, 20, true)]]
+  expect ends(pattern, 1, 300, line) == []
+  expect cutting_places(pattern.cuts[0].edges, line).map(tenths) == [120]
+}
+
+test "the hems clash under a narrow strip, and just meet under one of two allowances" {
+  pattern =
+    Pattern(design_of([box(20, 20, 40, 40, 1), box(42, 20, 60, 40, 1), box(63, 20, 80, 40, 1)]))
+  line = level(30, 70, 30.2)
+  expect pieces(pattern, 0, pattern.end(), line).map(piece => piece.has_clashing_hems())
+    == [true, false]
+  expect squeezes(pattern.flags, 0, line).map(each => (tenths(each.at), tenths(each.width)))
+    == [(110, 20)]
+  expect squeezes(pattern.flags, 1, line) == []
+}
+
+test "the line across a narrow place is square to it" {
+  pattern = Pattern(design_of([box(20, 20, 40, 40, 1), box(20, 42, 40, 60, 1)]))
+  line = line_across(pattern.flags[0].spot())
+  expect line.from.x == line.to.x and tenths(line.middle().y) == 410 and line.is_usable()
+  expect 2800 < line.from.x < 3200
+}
+
+type Near = Int where 3000 <= it <= 11_000
+type Time = Int where 0 <= it <= 1800
+
+test "at any time and angle, the section shows the colors that the face does" (
+  from: (Near, Near),
+  to: (Near, Near),
+  time: Time,
+) {
+  set_time_limit(120s)
+  line = Line { from: Point { x: from.0, y: from.1 }, to: Point { x: to.0, y: to.1 } }
+  if not line.is_usable() { return }
+  pattern = Pattern(design_of([
+    stroke([at(65, 65)], 20, 3, channels: [channel(6, 0), channel(7, 2), channel(5, 1)]),
+    stroke([at(40, 95), at(100, 70)], 9, 1, channels: [channel(5, 3)]),
+  ]))
+
+  stack = pattern.stack(time)
+  found = bands(List.filled_by(4, layer => pieces(pattern, layer, time, line)), line.length())
+  expect found.sum(band => band.to - band.from) == line.length()
+  for band in found {
+    point = line.from.toward(line.to, F64(band.from + band.to) / F64(2 * line.length()))
+
+    // A line that grazes an edge is within rounding of both cloths.
+    around = [(0, 0), (2, 0), (-2, 0), (0, 2), (0, -2)].map(
+      ((x, y)) => topmost(stack, point.plus(Point { x, y }))
+    )
+    expect around.has(band.layer) or band.to - band.from <= 4
+  }
+}

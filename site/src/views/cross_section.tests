@@ -1,0 +1,37 @@
+import test_tabs { BrowserTab, css }
+import ../visitor { crowded, open_with, window }
+
+with test_tabs
+
+// Where the only match starts in its lane and how wide it is, in whole percent.
+fn span(tab: BrowserTab, selector: Str) -> List<Text> {
+  style = tab.attribute(css(selector), "style") else ""
+  ["left: ", "width: "].map(name => {
+    value = style.cut_text(name).1 else "0%"
+    (value.cut('%').0.to_float() else never).to_fixed(0)
+  })
+}
+
+// The line is 50 mm long, and starts 8 mm before the red edge. So 2% is a millimetre.
+test "the section shows where the scissors go, then the hem, and then the stitch" {
+  tab = open_with(window())
+  expect tab.has_text(css(".cross-section header"), "50 mm from A to B.")
+  expect tab.count(css(`.lane[data-layer="0"] .snip`)) == 2
+  expect span(tab, ".piece + .snip")[0] == "20"
+  tab.type("Steps done", "2")
+  expect span(tab, ".hem:not(.left)") == ["12", "4"] and tab.count(css(".sewn, .snip")) == 0
+  tab.type("Steps done", "6")
+  expect span(tab, `.lane[data-layer="1"] .hem.sewn:not(.left)`) == ["22", "4"]
+  expect tab.texts(css(".band span")) == ["5", "30", "5"]
+  expect tab.count(css(`.lane[data-layer="2"] > *`)) == 1
+}
+
+test "before a flagged cut, the section is across the narrow place" {
+  tab = open_with(crowded())
+  expect tab.count(css(".squeeze")) == 0
+  tab.type("Steps done", "3")
+  expect tab.texts(css(`.lane[data-layer="0"] .squeeze`)) == ["2 mm"]
+  expect span(tab, ".squeeze") == ["50", "6"] and tab.count(css(".clashes")) == 0
+  tab.type("Steps done", "8")
+  expect tab.count(css(".clashes")) == 1
+}
