@@ -25,7 +25,11 @@
     var(--background);
 }
 
+.bar .actions { display: flex; gap: 2px; margin-left: auto }
+.bar [role="tablist"] { margin: 0 }
 .bar h1 { font-size: 1.25rem; white-space: nowrap }
+
+main, [role="tabpanel"] { display: flex; flex: 1; flex-direction: column; min-height: 0; margin: 0; padding: 0 }
 
 /* On a phone these are one column. */
 .workroom { display: flex; flex: 1; flex-direction: column }
@@ -59,3 +63,7 @@
   border-radius: 3px;
   box-shadow: inset 0 0 0 1px var(--outline);
 }
+
+.panel h3 .end { margin-left: auto; font-weight: 400; letter-spacing: 0 }
+.hint { margin: 0; color: var(--muted-foreground); font-size: 0.82rem }
+.cloths > li { margin: 0; padding-block: 2px }

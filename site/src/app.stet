@@ -1,18 +1,39 @@
+import widgets/tabs
+import widgets/toasts
 import widgets/tooltips
-import ./state/bench
+import ./state/room
 import ./views/board { Board }
+import ./views/cloth_stack { AllowanceField, ClothStack }
 import ./views/cross_section { CrossSection }
 import ./views/steps { StepCard, StepList, Transport }
+import ./views/top_bar { TopBar }
 
 view Page() {
   <div class="app">
-    <header class="bar"><h1>"Cutting Through Cloth Layers"</h1></header>
-    <main class="workroom">
-      <div class="controls"><Transport/></div>
-      <div class="table"><Board/></div>
-      <CrossSection time={bench.time}/>
-      <div class="panel"><StepCard/><StepList/></div>
+    <TopBar/>
+    <main>
+      <tabs.Panel id="modes"><Workroom/></tabs.Panel>
     </main>
+    <toasts.ToastList/>
     <tooltips.Tooltips/>
+  </div>
+}
+
+view Workroom() {
+  <div class="workroom">
+    <div class="controls">
+      if room.mode is :steps { <Transport/> }
+    </div>
+    <div class="table"><Board/></div>
+    <CrossSection/>
+    <div class="panel">
+      if room.mode is :steps {
+        <StepCard/>
+        <StepList/>
+      } else {
+        <ClothStack/>
+        <AllowanceField/>
+      }
+    </div>
   </div>
 }

@@ -19,6 +19,12 @@ pub fn open_with(design: Design) -> BrowserTab {
   tab
 }
 
+pub fn open_steps(design: Design) -> BrowserTab {
+  tab = open_with(design)
+  tab.click("Step through")
+  tab
+}
+
 // A green window in a yellow channel 5 mm wide, with an allowance of 2 mm.
 pub fn window() -> Design {
   design_of(

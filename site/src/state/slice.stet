@@ -3,12 +3,12 @@ import ../rules/flags { worst_spot }
 import ../rules/geometry { Point, panel_height, panel_width }
 import ../rules/pattern { Pattern }
 import ../rules/section { Line, line_across, line_into }
-import ./bench
+import ./room
 import ./studio
 
 pub var chosen: Line? = none
 
-live cut_in_hand: Int = bench.step?.cut else 0
+live cut_in_hand: Int = room.step?.cut else 0
 pub live line: Line = @chosen else line_for(studio.pattern, @cut_in_hand)
 
 // Across the cut's narrow place if it has one. Otherwise it's where the shape was first cut, so

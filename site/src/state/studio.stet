@@ -1,12 +1,54 @@
-// The design that is open, and the pattern that is worked out from it.
+// The design that is open, its history, and the pattern that is worked out from it.
 import storage
+import extra/undo
+import ../rules/design { Design, from_json }
 import ../rules/dye { Dye }
 import ../rules/pattern { Pattern }
 import ../rules/samples { Sample }
-import ../rules/design { from_json }
+import ./bench
 
-live saved = storage.slot("design", Sample.fish.design(), from_text: from_json)
+live saved = storage.slot(
+  "design",
+  Sample.fish.design(),
+  from_text: from_json,
+  on.outside_change: start_over(),
+)
+
+var history = undo.History<Design>.new(max_steps: 200)
 
 pub live design = @saved.value
 pub live dyes: List<Dye> = @design.dyes()
 pub live pattern = Pattern(@design)
+pub live can_undo = @history.can_undo()
+pub live can_redo = @history.can_redo()
+
+pub fn change(make_change: fn(edit Design)) {
+  var next = copy @design
+  make_change(edit next)
+  if next == @design { return }
+  @history.record(@design)
+  show(next)
+}
+
+pub fn undo_change() {
+  var next = copy @design
+  if @history.undo(edit next) { show(next) }
+}
+
+pub fn redo_change() {
+  var next = copy @design
+  if @history.redo(edit next) { show(next) }
+}
+
+// Cloth can't be uncut, so the work rewinds to before the first cut that the change alters.
+fn show(next: Design) {
+  before = copy @pattern
+  @saved.set(next)
+  bench.go_to(min(bench.steps_done, before.steps_shared(@pattern)))
+}
+
+// Another tab has saved a design, which Undo mustn't erase.
+fn start_over() {
+  @history.clear()
+  bench.go_to(0)
+}

@@ -2,7 +2,7 @@
 import ../rules/geometry { panel_height, panel_width }
 import ../rules/pattern { Step }
 import ../rules/section { Line }
-import ../state/bench
+import ../state/room
 import ../state/slice
 import ../state/studio
 import ./face { Face }
@@ -16,8 +16,8 @@ pub view Board() {
       role="img"
       aria-label="The face of the panel"
     >
-      <Face pattern={studio.pattern} dyes={studio.dyes} time={bench.time}/>
-      if bench.step is some(step) { <StepMarks step={step}/> }
+      <Face pattern={studio.pattern} dyes={studio.dyes} time={room.time}/>
+      if room.step is some(step) { <StepMarks step={step}/> }
       <SectionLine line={slice.line}/>
     </svg>
   </div>
@@ -28,7 +28,7 @@ view StepMarks(step: Step) {
   live cut = studio.pattern.cuts[step.cut]
   live lines = @cut.edges.map(edge => if step.act is :cut { edge.cutting_line } else { edge.fold })
   live guide = paths.loops(@lines)
-  live percent = step.done_by(bench.time)
+  live percent = step.done_by(room.time)
 
   <path class="chalk-shadow" d={@guide}/>
   <path class="chalk" d={@guide}/>

@@ -3,16 +3,16 @@ import icons { Icon }
 import ../rules/dye { Dye }
 import ../rules/geometry { in_mm }
 import ../rules/section { End, Line, Piece, bands, cutting_places, pieces, squeezes }
-import ../state/bench
+import ../state/room
 import ../state/slice
 import ../state/studio
 import ./words
 
-pub view CrossSection(time: Int) {
+pub view CrossSection() {
   live length = slice.line.length()
   live layers = List.filled_by(
     studio.pattern.layer_count,
-    layer => pieces(studio.pattern, layer, time, slice.line),
+    layer => pieces(studio.pattern, layer, room.time, slice.line),
   )
 
   <section class="cross-section" aria-label="Cross section">
@@ -48,7 +48,7 @@ pub view CrossSection(time: Int) {
           for i, piece in found key i {
             <Run piece={piece} dye={studio.dyes[layer]} length={@length}/>
           }
-          <Marks layer={layer} time={time} line={slice.line}/>
+          <Marks layer={layer} line={slice.line}/>
         </div>
       }
     </div>
@@ -95,7 +95,7 @@ view Hem(end: End, is_left: Bool, dye: Dye, length: Int, clashes: Bool) {
 }
 
 // A layer's narrow places, and where the scissors are about to go.
-view Marks(layer: Size, time: Int, line: Line) {
+view Marks(layer: Size, line: Line) {
   for i, squeeze in squeezes(studio.pattern.flags, layer, line) key i {
     <span
       class="squeeze"
@@ -106,7 +106,7 @@ view Marks(layer: Size, time: Int, line: Line) {
     </span>
   }
 
-  if time == bench.time and bench.step is some(step) and step.act is :cut {
+  if room.step is some(step) and step.act is :cut {
     cut = studio.pattern.cuts[step.cut]
     if cut.layer == layer {
       for i, at in cutting_places(cut.edges, line) key i {

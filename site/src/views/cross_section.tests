@@ -1,5 +1,5 @@
 import test_tabs { BrowserTab, css }
-import ../visitor { crowded, open_with, window }
+import ../visitor { crowded, open_steps, window }
 
 with test_tabs
 
@@ -14,7 +14,7 @@ fn span(tab: BrowserTab, selector: Str) -> List<Text> {
 
 // The line is 50 mm long, and starts 8 mm before the red edge. So 2% is a millimetre.
 test "the section shows where the scissors go, then the hem, and then the stitch" {
-  tab = open_with(window())
+  tab = open_steps(window())
   expect tab.has_text(css(".cross-section header"), "50 mm from A to B.")
   expect tab.count(css(`.lane[data-layer="0"] .snip`)) == 2
   expect span(tab, ".piece + .snip")[0] == "20"
@@ -27,7 +27,7 @@ test "the section shows where the scissors go, then the hem, and then the stitch
 }
 
 test "before a flagged cut, the section is across the narrow place" {
-  tab = open_with(crowded())
+  tab = open_steps(crowded())
   expect tab.count(css(".squeeze")) == 0
   tab.type("Steps done", "3")
   expect tab.texts(css(`.lane[data-layer="0"] .squeeze`)) == ["2 mm"]

@@ -1,6 +1,6 @@
 import test_tabs { BrowserTab, css, wait }
 import ../rules/helpers { box, channel, design_of }
-import ../visitor { colors_at, crowded, green, open_with, red, window, yellow }
+import ../visitor { colors_at, crowded, green, open_steps, red, window, yellow }
 
 with test_tabs
 
@@ -12,7 +12,7 @@ fn take_step(tab: BrowserTab) {
 }
 
 test "each step changes the face as its words say" {
-  tab = open_with(window())
+  tab = open_steps(window())
 
   // These are in the red hem, in the channel, in the yellow hem and in the window.
   places = [46.0, 48.5, 51.0, 60.0]
@@ -43,7 +43,7 @@ test "each step changes the face as its words say" {
 }
 
 test "rewinding puts the cloth back" {
-  tab = open_with(window())
+  tab = open_steps(window())
   tab.type("Steps done", "4")
   expect colors_at(tab, [60.0], 65) == [green]
   tab.click("Back")
@@ -55,7 +55,7 @@ test "rewinding puts the cloth back" {
 }
 
 test "going back in the middle of a step undoes just that step, and stops" {
-  tab = open_with(window())
+  tab = open_steps(window())
   take_step(tab)
   tab.click("Next step")
   wait(500ms)
@@ -66,7 +66,7 @@ test "going back in the middle of a step undoes just that step, and stops" {
 }
 
 test "playing stops before each flagged cut, and pausing finishes the step" {
-  tab = open_with(crowded())
+  tab = open_steps(crowded())
   tab.click("Play")
   wait(600ms)
   tab.click("Pause")
@@ -82,7 +82,7 @@ test "playing stops before each flagged cut, and pausing finishes the step" {
 }
 
 test "hurried clicks don't run past a flag before it's shown" {
-  tab = open_with(crowded())
+  tab = open_steps(crowded())
   for _ in 0..4 { tab.click("Next step") }
   wait(5s)
   expect heading(tab)[0] == "Next: step 4 of 9"
@@ -92,12 +92,12 @@ test "hurried clicks don't run past a flag before it's shown" {
 }
 
 test "an island is basted before it's cut free" {
-  tab = open_with(design_of([box(50, 50, 80, 80, 0, channels: [channel(5, 1)])]))
+  tab = open_steps(design_of([box(50, 50, 80, 80, 0, channels: [channel(5, 1)])]))
   expect tab.has_text(css(".instruction"), "Baste the 1 island that this cut sets free.")
 }
 
 test "a blank panel has no steps" {
-  tab = open_with(design_of([]))
+  tab = open_steps(design_of([]))
   expect tab.is_visible("Nothing to cut yet")
     and tab.is_disabled("Play")
     and tab.is_disabled("Next step")
