@@ -5,6 +5,9 @@ import ./state/room
 import ./views/board { Board }
 import ./views/cloth_stack { AllowanceField, ClothStack }
 import ./views/cross_section { CrossSection }
+import ./views/inspector { Inspector }
+import ./views/shape_list { ShapeList }
+import ./state/selection
 import ./views/steps { StepCard, StepList, Transport }
 import ./views/top_bar { TopBar }
 
@@ -30,7 +33,10 @@ view Workroom() {
       if room.mode is :steps {
         <StepCard/>
         <StepList/>
+      } else if selection.shape is some(shape) {
+        <Inspector key={shape.id} shape={shape}/>
       } else {
+        <ShapeList/>
         <ClothStack/>
         <AllowanceField/>
       }

@@ -128,3 +128,23 @@ pub fn Shape.with_point(self, at: Int, point: Point) -> Shape {
 pub fn Shape.fits_stack(self, layer_count: Int) -> Bool {
   @fill < layer_count and @channels.all(channel => channel.shows < layer_count)
 }
+
+// A new outermost channel shows the next cloth up, so that a shape steps down from the top.
+pub fn Shape.with_channel(self, width: Width) -> Shape {
+  if @channels.size == most_channels { return self }
+  outermost = @rings()[@channels.size].shows
+  Shape {
+    ..self,
+    channels: @channels
+      + [Channel { width, shows: if outermost == 0 { 1 } else { outermost - 1 } }],
+  }
+}
+
+// Puts one channel, or none, in the place of another.
+pub fn Shape.replacing(self, at: Size, replacement: Channel?) -> Shape {
+  require at < @channels.size
+
+  var channels = @channels
+  if replacement is some(channel) { channels[at] = channel } else { channels.remove(at) }
+  Shape { ..self, channels }
+}

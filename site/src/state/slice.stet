@@ -4,11 +4,19 @@ import ../rules/geometry { Point, panel_height, panel_width }
 import ../rules/pattern { Pattern }
 import ../rules/section { Line, line_across, line_into }
 import ./room
+import ./selection
 import ./studio
 
 pub var chosen: Line? = none
 
-live cut_in_hand: Int = room.step?.cut else 0
+// This is the cut of the next step or, while she's designing, the selected shape's first one.
+live cut_in_hand: Int = if room.mode is :steps {
+  room.step?.cut else 0
+} else {
+  studio.pattern.cuts.find_where(cut => cut.points.any(point => point.shape == selection.shape?.id))
+    else 0
+}
+
 pub live line: Line = @chosen else line_for(studio.pattern, @cut_in_hand)
 
 // Across the cut's narrow place if it has one. Otherwise it's where the shape was first cut, so

@@ -25,6 +25,10 @@ pub live can_redo = @history.can_redo()
 pub fn change(make_change: fn(edit Design)) {
   var next = copy @design
   make_change(edit next)
+  replace_with(next)
+}
+
+pub fn replace_with(next: Design) {
   if next == @design { return }
   @history.record(@design)
   show(next)
