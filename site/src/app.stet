@@ -6,6 +6,7 @@ import ./views/board { Board }
 import ./views/cloth_stack { AllowanceField, ClothStack }
 import ./views/cross_section { CrossSection }
 import ./views/inspector { Inspector }
+import ./views/narrow_places { FlagList, Verdict }
 import ./views/shape_list { ShapeList }
 import ./state/selection
 import ./views/steps { StepCard, StepList, Transport }
@@ -25,17 +26,20 @@ view Page() {
 view Workroom() {
   <div class="workroom">
     <div class="controls">
-      if room.mode is :steps { <Transport/> }
+      if room.mode is :steps { <Transport/> } else { <Verdict/> }
     </div>
     <div class="table"><Board/></div>
     <CrossSection/>
     <div class="panel">
       if room.mode is :steps {
         <StepCard/>
+        <FlagList/>
         <StepList/>
       } else if selection.shape is some(shape) {
         <Inspector key={shape.id} shape={shape}/>
+        <FlagList/>
       } else {
+        <FlagList/>
         <ShapeList/>
         <ClothStack/>
         <AllowanceField/>

@@ -79,3 +79,8 @@ pub fn worst_spot(pinches: [Pinch]) -> Pinch? {
 }
 
 pub fn Flag.spot(self) -> Pinch { worst_spot(@pinches) else @narrowest }
+
+pub fn Flag.shape_ids(self) -> List<Int> {
+  (first, second) = @cause.shapes
+  if first == second { [first] } else { [first, second] }
+}

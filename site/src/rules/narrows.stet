@@ -14,6 +14,13 @@ pub data Pinch { from: EdgePoint, to: EdgePoint, side: Side, width: Size }
 fn Pinch.squared_length(self) -> Int { @from.at.squared_distance(@to.at) }
 pub fn Pinch.middle(self) -> Point { @from.at.toward(@to.at, 0.5) }
 
+// The way across that is square to both edges. The line between the two points can be well off
+// that.
+pub fn Pinch.direction(self) -> Point {
+  along = @from.after.minus(@from.before).minus(@to.after.minus(@to.before))
+  Point { x: -along.y, y: along.x }
+}
+
 // A place is too narrow if it's under this. Widths are taken to the nearest tenth of a millimetre,
 // so that one of exactly two allowances passes.
 pub fn limit_for(allowance: Allowance) -> Size { 2 * allowance - 5 }

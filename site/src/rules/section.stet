@@ -38,12 +38,12 @@ pub fn line_into(points: Loop) -> Line {
 
 // A line that goes straight across a narrow place, from left to right.
 pub fn line_across(pinch: Pinch) -> Line {
-  (middle, span) = (pinch.middle(), pinch.to.at.minus(pinch.from.at))
+  (middle, span) = (pinch.middle(), pinch.direction())
   if span.dot(span) == 0 { return line_into([middle]) }
 
   // Near the panel's edge the line is shorter, since to bend it would make the place look wider.
   room = min(min(middle.x, panel_width - middle.x), min(middle.y, panel_height - middle.y))
-  share = F64(min(room, 16 * mm)) / pinch.from.at.distance(pinch.to.at)
+  share = F64(min(room, 16 * mm)) / F64(span.dot(span)).sqrt()
   (ahead, behind) =
     (middle.toward(middle.plus(span), share), middle.toward(middle.minus(span), share))
   if ahead.x < behind.x {
@@ -134,9 +134,7 @@ pub fn squeezes(flags: [Flag], layer: Size, line: Line) -> List<Squeeze> {
   var crossed = List<Pinch>()
   for flag in flags {
     if flag.cause.layer != layer { continue }
-    crossed += flag.pinches.filter(
-      pinch => pinch.middle().distance_to_segment(line.from, line.to) < 40.0
-    )
+    crossed += flag.pinches.filter(pinch => line.goes_across(pinch))
   }
 
   // Several pinches cross each place, and the narrowest stands for them all.
@@ -149,4 +147,11 @@ pub fn squeezes(flags: [Flag], layer: Size, line: Line) -> List<Squeeze> {
   }
 
   found
+}
+
+// A line that runs along a narrow strip doesn't show its width.
+fn Line.goes_across(self, pinch: Pinch) -> Bool {
+  (heading, direction) = (@to.minus(@from), pinch.direction())
+  pinch.middle().distance_to_segment(@from, @to) < 40.0
+    and heading.dot(direction).abs() >= heading.cross(direction).abs()
 }

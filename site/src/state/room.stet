@@ -1,6 +1,10 @@
 // Which part of the job is showing.
 import ../rules/pattern { Step }
+import ../rules/flags { Flag }
+import ../rules/section { line_across }
 import ./bench
+import ./selection
+import ./slice
 import ./studio
 
 pub table Mode | label: Str {
@@ -17,5 +21,15 @@ pub live step: Step? = if @mode is :steps { bench.step } else { none }
 
 pub fn enter(next: Mode) {
   bench.go_to(bench.steps_done)
+  slice.choose(none)
   @mode = next
+}
+
+// Rewinds to before a narrow place was cut, and opens one of its shapes. The section stays across
+// the place, so that she can watch it widen.
+pub fn adjust(flag: Flag, shape: Int) {
+  bench.go_to(min(bench.steps_done, Step { cut: flag.cuts[0], act: :cut }.number()))
+  enter(:design)
+  selection.select(shape)
+  slice.choose(line_across(flag.spot()))
 }

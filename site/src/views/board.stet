@@ -6,6 +6,7 @@ import ../state/room
 import ../state/slice
 import ../state/studio
 import ./face { Face }
+import ./narrow_places { FlagMark }
 import ./paths
 
 pub view Board() {
@@ -18,6 +19,7 @@ pub view Board() {
     >
       <Face pattern={studio.pattern} dyes={studio.dyes} time={room.time}/>
       if room.step is some(step) { <StepMarks step={step}/> }
+      for i, flag in studio.pattern.flags key i { <FlagMark number={i + 1} flag={flag}/> }
       <SectionLine line={slice.line}/>
     </svg>
   </div>

@@ -50,7 +50,7 @@ header p { flex: 1 1 14rem; margin: 0; font-size: 0.8rem }
   inset: -12px -3px auto auto;
   width: 7px;
   height: 34px;
-  border: 2px solid var(--foreground);
+  border: 1.5px solid #8c8378;
   border-left: 0;
   border-radius: 0 8px 8px 0;
 }

@@ -21,7 +21,8 @@
 .picker .on-light { color: black }
 .picker [aria-pressed="false"] { scale: 0.75 }
 
-.setting { display: grid; grid-template-columns: 151px 1fr; gap: 0; align-items: center; min-height: 28px; font-weight: 400 }
-.setting select { min-height: 0; padding-block: 3px }
+.setting > span:first-child { flex: none; width: 151px }
+.setting { display: flex; gap: 0; align-items: center; min-height: 28px; font-weight: 400 }
+.setting select { flex: 1; width: 0; min-height: 0; padding-block: 3px }
 .commands { display: flex; flex-wrap: wrap; gap: 4px }
 .commands button { flex: auto }

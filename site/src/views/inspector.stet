@@ -116,7 +116,7 @@ view ClothPicker(label: Str, depth: Depth, on.pick: Depth) {
 view Layout(shape: Shape) {
   <div class="rows">
     <label class="setting">
-      "Mirror"
+      <span>"Mirror"</span>
       <select
         value={shape.mirror}
         on.change={selection.change(it => Shape { ..it, mirror: value })}
@@ -125,7 +125,7 @@ view Layout(shape: Shape) {
       </select>
     </label>
     <label class="setting">
-      "In a row of"
+      <span>"In a row of"</span>
       <select
         value={Int(shape.repeats)}
         on.change={selection.change(it => Shape { ..it, repeats: value })}
@@ -135,7 +135,7 @@ view Layout(shape: Shape) {
     </label>
     if shape.repeats > 1 {
       <div class="setting">
-        "One every"
+        <span>"One every"</span>
         <LengthField
           label="Spacing"
           length={shape.spacing}
@@ -147,7 +147,7 @@ view Layout(shape: Shape) {
     }
     if shape.points.size > 2 {
       <label class="setting">
-        "Smooth curves"
+        <span>"Smooth curves"</span>
         <input
           type="checkbox"
           role="switch"

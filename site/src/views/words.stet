@@ -1,6 +1,7 @@
 // The sentences that describe a design's layers and steps.
 import ../rules/cuts { Cut }
 import ../rules/design { Design }
+import ../rules/flags { Flag }
 import ../rules/geometry { in_mm }
 import ../rules/pattern { Act }
 
@@ -41,4 +42,24 @@ fn basting(cut: Cut) -> Text {
 pub fn seam_length(cut: Cut) -> Text {
   length = cut.points.sum(point => point.at.distance(point.after))
   "{(length / 1000.0).ceil().to_fixed(0)} cm"
+}
+
+pub fn flag_title(design: Design, flag: Flag) -> Text {
+  "{in_mm(flag.narrowest.width)} {flag.cause.side.name} in {layer_name(design, flag.cause.layer).lower_ascii()}"
+}
+
+pub fn flag_reason(design: Design, flag: Flag) -> Text {
+  (first, second) =
+    (shape_name(design, flag.cause.shapes.0), shape_name(design, flag.cause.shapes.1))
+  place = if flag.shape_ids().size == 1 {
+    "In “{first}”"
+  } else {
+    "Between “{first}” and “{second}”"
+  }
+
+  needed = in_mm(2 * design.allowance)
+  match flag.cause.side {
+    :strip => "{place}. It needs {needed} to hide both hems."
+    :channel => "{place}. It needs {needed} of cloth to make both hems."
+  }
 }

@@ -1,0 +1,38 @@
+.verdict { display: flex; align-items: center; gap: 6px; margin: 0; font-weight: 600; color: light-dark(var(--flag), #ffa36b) }
+.verdict.clear { color: light-dark(#0b6b3b, #7fdca8) }
+
+.flags { display: grid; gap: 8px; margin: 0; padding: 0; list-style: none }
+
+.flags li {
+  display: flex;
+  gap: 10px;
+  margin: 0;
+  padding: 10px;
+  border-radius: var(--radius);
+  background: color-mix(in srgb, var(--flag) 12%, var(--background));
+  overflow-wrap: anywhere;
+}
+
+.flags p { margin: 0 0 8px; font-size: 0.85rem }
+.remedies { display: flex; flex-wrap: wrap; gap: 4px }
+.remedies button { background: var(--background); white-space: normal }
+
+.number-disc {
+  flex: none;
+  width: 22px;
+  height: 22px;
+  border-radius: 50%;
+  background: var(--flag);
+  color: white;
+  font-size: 0.8rem;
+  font-weight: 700;
+  line-height: 22px;
+  text-align: center;
+}
+
+.flag-mark { pointer-events: none }
+.halo { stroke: white; stroke-width: 90; stroke-linecap: round }
+.pinches { stroke: var(--flag); stroke-width: 22 }
+.leader { stroke: white; stroke-width: 45 }
+circle { fill: var(--flag); stroke: white; stroke-width: 55 }
+text { fill: white; font-size: 380px; font-weight: 700; text-anchor: middle; dominant-baseline: central }

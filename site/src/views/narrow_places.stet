@@ -1,0 +1,87 @@
+// The flags, as a list and as marks on the face.
+import icons { Icon }
+import ../rules/flags { Flag }
+import ../rules/geometry { Point, in_mm, panel_height }
+import ../rules/section { line_across }
+import ../state/room
+import ../state/slice
+import ../state/studio
+import ./paths
+import ./words
+
+// One line, which stays put while she changes widths below it.
+pub view Verdict() {
+  live count = studio.pattern.flags.size
+
+  <p class="verdict" class.clear={@count == 0} role="status">
+    if @count == 0 {
+      <Icon name={icons.circle_check}/>
+      "Every strip and channel has its {in_mm(2 * studio.design.allowance)}"
+    } else {
+      <Icon name={icons.triangle_alert}/>
+      "{@count.with_noun("place")} too narrow to hem"
+    }
+  </p>
+}
+
+// While she steps through, only the flags for the coming step are listed.
+pub view FlagList() {
+  live shown = if room.mode is :design {
+    studio.pattern.flags
+  } else if room.step is some(step) {
+    studio.pattern.warnings(step)
+  } else {
+    List<Flag>()
+  }
+
+  if not @shown.is_empty() {
+    <ol class="flags" aria-label="Narrow places">
+      for i, flag in studio.pattern.flags key i {
+        if @shown.any(other => other.cause == flag.cause) { <FlagCard number={i + 1} flag={flag}/> }
+      }
+    </ol>
+  }
+}
+
+view FlagCard(number: Int, flag: Flag) {
+  <li>
+    <span class="number-disc">"{number}"</span>
+    <div>
+      <strong>{words.flag_title(studio.design, flag)}</strong>
+      <p>{words.flag_reason(studio.design, flag)}</p>
+      <div class="remedies">
+        <button
+          class="small"
+          aria-label="Look at place {number}"
+          on.click={slice.choose(line_across(flag.spot()))}
+        >
+          "Look"
+        </button>
+        for id in flag.shape_ids() {
+          <button class="small" on.click={room.adjust(flag, id)}>
+            "Adjust {words.shape_name(studio.design, id)}"
+          </button>
+        }
+      </div>
+    </div>
+  </li>
+}
+
+// This goes inside an <svg> whose units are the panel's. `scale` is the size of its number.
+pub view FlagMark(number: Int, flag: Flag, scale: F64 = 1.0) {
+  live spot = flag.spot().middle()
+  live lines = flag.pinches.map(pinch => paths.line([pinch.from.at, pinch.to.at])).join("")
+
+  // The number stands clear of the place, on the side that has room.
+  live pin = Point { x: 450, y: if @spot.y > panel_height / 8 { -750 } else { 750 } }
+
+  <g class="flag-mark">
+    <path class="halo" d={@lines}/>
+    <path class="pinches" d={@lines}/>
+    <g transform="translate({@spot.x} {@spot.y}) scale({scale})">
+      <path class="leader" d="M0 0 {@pin.x} {@pin.y}"/>
+      <circle cx={@pin.x} cy={@pin.y} r="310"/>
+      <text x={@pin.x} y={@pin.y}>"{number}"</text>
+    </g>
+  </g>
+}

@@ -1,0 +1,61 @@
+import test_tabs { css, role }
+import ../rules/helpers { at, box, channel, design_of }
+import ../rules/shape { Shape }
+import ../visitor { crowded, loops_in, open_steps, open_with }
+
+with test_tabs
+
+test "a narrow strip is listed with its width, and marked where it is" {
+  tab = open_with(crowded())
+  expect tab.texts(css(".verdict, .flags strong, .flags p")) == [
+    "1 place too narrow to hem",
+    "2 mm strip in layer 1, red",
+    "Between “Left” and “Right”. It needs 3 mm to hide both hems.",
+  ]
+
+  marks = loops_in(tab, "#face .pinches").flatten()
+  expect marks.size > 100
+    and marks.all(point => point.distance_to_segment(at(41, 20), at(41, 40)) < 150.0)
+  tab.click("Decrease Folding allowance")
+  expect tab.texts(css(".verdict")) == ["Every strip and channel has its 2 mm"]
+  expect tab.count(css(".flag-mark, .flags")) == 0
+}
+
+test "a step lists only the flags that it would cut" {
+  tab = open_steps(crowded())
+  for steps in 0..=9 {
+    tab.type("Steps done", "{steps}")
+    expect tab.count(css(".flags li")) == if steps is 3 | 6 { 1 } else { 0 }
+  }
+}
+
+test "she rewinds from a flag, widens the channel, and goes on from where she was" {
+  ring = Shape { ..box(20, 20, 60, 60, 0, channels: [channel(2.5, 1)]), name: "Ring" }
+  tab = open_steps(design_of([box(100, 20, 120, 40, 1), ring]))
+  tab.type("Steps done", "3")
+  expect tab.is_visible("2.5 mm channel in layer 1, red")
+  expect tab.is_visible("In “Ring”. It needs 3 mm of cloth to make both hems.")
+  tab.click("Adjust Ring")
+  expect tab.texts(css(".squeeze")) == ["2.5 mm"]
+  tab.click("Increase Channel 1 width")
+  expect tab.count(css(".squeeze, .flags")) == 0
+  tab.click("Step through")
+  expect tab.value("Steps done") == "3" and tab.is_enabled("Next step")
+}
+
+test "adjusting at the second cut of a strip rewinds to before the first" {
+  tab = open_steps(crowded())
+  tab.type("Steps done", "6")
+  tab.click("Adjust Right")
+  expect tab.value("Shape's name") == "Right"
+  tab.click("Step through")
+  expect tab.value("Steps done") == "3"
+}
+
+test "Look takes the section to the place, until she follows the work again" {
+  tab = open_with(crowded())
+  tab.click("Look at place 1")
+  expect tab.texts(css(".squeeze")) == ["2 mm"]
+  tab.click("Follow the work")
+  expect tab.count(css(".squeeze")) == 0
+}
