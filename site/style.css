@@ -33,7 +33,7 @@ main, [role="tabpanel"] { display: flex; flex: 1; flex-direction: column; min-he
 
 /* On a phone these are one column. */
 .workroom { display: flex; flex: 1; flex-direction: column }
-.table { display: flex; padding: 12px; background: var(--table) }
+.table { position: relative; display: flex; padding: 12px 12px 50px; background: var(--table) }
 .controls { display: grid; gap: 8px; padding: 12px 16px 8px }
 .panel { display: flex; flex-direction: column; gap: 16px; padding: 8px 16px 24px }
 .app .panel h3 { display: flex; align-items: center; gap: 8px; margin-bottom: 6px; font-size: 1rem }
@@ -50,7 +50,7 @@ main, [role="tabpanel"] { display: flex; flex: 1; flex-direction: column; min-he
       "section panel" auto / minmax(0, 1fr) 368px;
   }
 
-  .table { grid-area: table; container-type: size; padding: 14px 20px }
+  .table { grid-area: table; container-type: size; padding: 14px 50px }
   .controls { grid-area: controls }
   .panel { grid-area: panel; position: relative; overflow-y: auto }
 }
@@ -67,3 +67,11 @@ main, [role="tabpanel"] { display: flex; flex: 1; flex-direction: column; min-he
 .panel h3 .end { margin-left: auto; font-weight: 400; letter-spacing: 0 }
 .hint { margin: 0; color: var(--muted-foreground); font-size: 0.82rem }
 .cloths > li { margin: 0; padding-block: 2px }
+
+/* The zoom buttons sit on the table, where they hide none of the cloth. */
+.table .zoomable { position: static }
+.table .zoomable-frame { border-radius: 0 }
+
+@media screen and (min-width: 860px) {
+  .table .zoomable-buttons { flex-direction: column }
+}

@@ -66,3 +66,20 @@ pub fn colors_at(tab: BrowserTab, xs: [F64], y: F64) -> List<Text> {
 
   colors
 }
+
+pub fn point_to(tab: BrowserTab, x: F64, y: F64) {
+  tab.point_at(css("#face"), x * 100.0, y * 100.0)
+}
+
+// Presses at the first place and moves through the others, without letting go.
+pub fn hold_through(tab: BrowserTab, places: [(F64, F64)]) {
+  for i, (x, y) in places {
+    point_to(tab, x, y)
+    if i == 0 { tab.pointer_down() }
+  }
+}
+
+pub fn drag_through(tab: BrowserTab, places: [(F64, F64)]) {
+  hold_through(tab, places)
+  tab.pointer_up()
+}

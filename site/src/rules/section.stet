@@ -22,12 +22,6 @@ fn Line.along(self, point: Point) -> F64 {
 
 fn Line.aside(self, point: Point) -> Int { @to.minus(@from).cross(point.minus(@from)) }
 
-// The line slides as far as it can without leaving the panel.
-pub fn Line.moved(self, offset: Point) -> Line {
-  allowed = bounds([@from, @to]).limit(offset)
-  Line { from: @from.plus(allowed), to: @to.plus(allowed) }
-}
-
 // A level line that enters a loop halfway down its left side.
 pub fn line_into(points: Loop) -> Line {
   middle = bounds(points).middle()

@@ -3,6 +3,7 @@ import ../rules/pattern { Step }
 import ../rules/flags { Flag }
 import ../rules/section { line_across }
 import ./bench
+import ./hand
 import ./selection
 import ./slice
 import ./studio
@@ -21,6 +22,7 @@ pub live step: Step? = if @mode is :steps { bench.step } else { none }
 
 pub fn enter(next: Mode) {
   bench.go_to(bench.steps_done)
+  hand.abandon()
   slice.choose(none)
   @mode = next
 }

@@ -6,6 +6,7 @@ import ../rules/dye { Dye }
 import ../rules/pattern { Pattern }
 import ../rules/samples { Sample }
 import ./bench
+import ./hand
 
 live saved = storage.slot(
   "design",
@@ -46,6 +47,7 @@ pub fn redo_change() {
 
 // Cloth can't be uncut, so the work rewinds to before the first cut that the change alters.
 fn show(next: Design) {
+  hand.abandon()
   before = copy @pattern
   @saved.set(next)
   bench.go_to(min(bench.steps_done, before.steps_shared(@pattern)))
@@ -54,5 +56,6 @@ fn show(next: Design) {
 // Another tab has saved a design, which Undo mustn't erase.
 fn start_over() {
   @history.clear()
+  hand.abandon()
   bench.go_to(0)
 }

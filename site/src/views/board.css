@@ -4,7 +4,7 @@
   box-shadow: 0 0 0 1px var(--outline), 0 6px 18px rgb(40 20 10 / 0.25);
 }
 
-svg { display: block; width: 100% }
+svg { display: block; width: 100%; user-select: none; touch-action: none }
 
 .chalk-shadow, .chalk, .snipped { fill: none; stroke-linejoin: round; pointer-events: none }
 .chalk-shadow { stroke: rgb(0 0 0 / 0.55); stroke-width: 55 }

@@ -1,28 +1,65 @@
 // The panel on the table: its face, and the marks that lie over it.
+import extra/zoomable { Zoom, Zoomable }
 import ../rules/geometry { panel_height, panel_width }
 import ../rules/pattern { Step }
 import ../rules/section { Line }
+import ../state/hand
 import ../state/room
+import ../state/selection
 import ../state/slice
 import ../state/studio
 import ./face { Face }
 import ./narrow_places { FlagMark }
 import ./paths
+import ./sketch { Handles, QuickFace }
 
 pub view Board() {
+  var zoom = Zoom.new()
+
+  // Handles and numbers keep their size on the screen.
+  live scale = 1.0 / @zoom.scale
+
+  // A press that takes hold of nothing is left to the frame round the face, which pans.
+  fn press(event: PointerEvent) {
+    if hand.take_hold(event) {
+      event.stop_propagation()
+    } else if @zoom.scale == 1.0 and room.mode is :design {
+      selection.select(none)
+    }
+  }
+
   <div class="board">
-    <svg
-      id="face"
-      viewBox="0 0 {panel_width} {panel_height}"
-      role="img"
-      aria-label="The face of the panel"
-    >
-      <Face pattern={studio.pattern} dyes={studio.dyes} time={room.time}/>
-      if room.step is some(step) { <StepMarks step={step}/> }
-      for i, flag in studio.pattern.flags key i { <FlagMark number={i + 1} flag={flag}/> }
-      <SectionLine line={slice.line}/>
-    </svg>
+    <Zoomable label="The panel" zoom={edit @zoom}>
+      <svg
+        id="face"
+        viewBox="0 0 {panel_width} {panel_height}"
+        role="img"
+        aria-label="The face of the panel"
+        on.pointerdown={press(event)}
+        on.pointermove={hand.follow(event)}
+        on.pointerup={hand.let_go(event)}
+        on.pointercancel={hand.abandon()}
+        on.dblclick={hand.toggle_point(event)}
+      >
+        <Face pattern={studio.pattern} dyes={studio.dyes} time={room.time}/>
+        if hand.held is some(shape) {
+          <QuickFace design={studio.design} held={shape}/>
+          <Handles shape={shape} scale={@scale}/>
+        } else {
+          <Marks scale={@scale}/>
+        }
+      </svg>
+    </Zoomable>
   </div>
+}
+
+view Marks(scale: F64) {
+  if room.step is some(step) { <StepMarks step={step}/> }
+  for i, flag in studio.pattern.flags key i { <FlagMark number={i + 1} flag={flag} scale={scale}/> }
+  <SectionLine line={slice.line} scale={scale}/>
+  if room.mode is :design and selection.shape is some(shape) {
+    <Handles shape={shape} scale={scale}/>
+  }
 }
 
 // The line that the step will follow, and as much of it as the scissors have cut.
@@ -42,11 +79,11 @@ view StepMarks(step: Step) {
   }
 }
 
-view SectionLine(line: Line) {
+view SectionLine(line: Line, scale: F64) {
   <path class="section-shadow" d={paths.line([line.from, line.to])}/>
   <path class="section-line" d={paths.line([line.from, line.to])}/>
   for (letter, end) in [("A", line.from), ("B", line.to)] key letter {
-    <g class="section-end" transform="translate({end.x} {end.y})">
+    <g class="section-end" transform="translate({end.x} {end.y}) scale({scale})">
       <circle r="280"/>
       <text>{letter}</text>
     </g>

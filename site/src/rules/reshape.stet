@@ -1,0 +1,42 @@
+// What dragging or clicking on a shape does to it.
+import ./geometry { Point }
+import ./shape { Shape, most_points }
+
+// Moves a shape so that the copy which was grabbed follows the pointer, even if it's a mirror
+// image.
+pub fn dragged(shape: Shape, from: Point, to: Point) -> Shape {
+  nearest = shape.lines().find_min_by(line => shape.distance_from(line, from)) else 0
+  image = nearest / shape.repeats
+  (flips_x, flips_y) = match shape.mirror {
+    :off => (false, false)
+    :across => (image == 1, false)
+    :down => (false, image == 1)
+    :both => (image % 2 == 1, image >= 2)
+  }
+
+  offset = to.minus(from)
+  shape.moved(Point {
+    x: if flips_x { -offset.x } else { offset.x },
+    y: if flips_y { -offset.y } else { offset.y },
+  })
+}
+
+// The nearest of some points to a place, if it's within reach.
+pub fn point_near(points: [Point], place: Point, reach: F64) -> Int? {
+  at = try points.find_min_by(point => point.squared_distance(place))
+  if points[at].distance(place) <= reach { at } else { none }
+}
+
+// Removes the point that's at a place, or else adds one there if that's on the drawn line.
+pub fn with_point_toggled(shape: Shape, place: Point, reach: F64) -> Shape {
+  var points = shape.points
+  if point_near(points, place, reach) is some(at) {
+    if points.size > (if shape.is_closed() { 3 } else { 2 }) { points.remove(at) }
+  } else if points.size < most_points and shape.distance_from(shape.line(), place).abs() <= reach {
+    side =
+      shape.segments(points).find_min_by(((from, to)) => place.distance_to_segment(from, to)) else 0
+    points.insert(side + 1, place.kept_on_panel())
+  }
+
+  Shape { ..shape, points }
+}

@@ -1,0 +1,99 @@
+import test_tabs { css, wait }
+import ../rules/cloth { topmost }
+import ../rules/helpers { at }
+import ../rules/pattern { Pattern }
+import ../rules/samples { Sample }
+import ../visitor {
+  colors_at, crowded, drag_through, green, open_steps, open_with, point_to, red, window, yellow,
+}
+
+with test_tabs
+
+test "the path that the browser finds on top is the topmost cloth, at each stage" {
+  set_time_limit(180s)
+  design = Sample.turtle.design()
+  (tab, pattern) = (open_steps(design), Pattern(design))
+  tab.set_reduced_motion(true)
+  for steps in [1, 14, 35, pattern.step_count()] {
+    tab.type("Steps done", "{steps}")
+    stack = pattern.stack(steps * 100)
+    for (x, y) in [
+      (120.0, 88.0), (131.7, 90.0), (142.0, 92.0), (152.0, 80.0), (176.0, 44.0), (214.0, 134.0),
+      (204.0, 90.0), (194.0, 57.0),
+    ] {
+      point_to(tab, x, y)
+      layer = topmost(stack, at(x, y)) else never
+      expect tab.attribute(css(".cloth:hover"), "fill") == design.dyes()[layer].color
+    }
+  }
+}
+
+test "dragging a shape clear of its neighbor clears the flag, as one change" {
+  tab = open_with(crowded())
+  drag_through(tab, [(50, 25), (53, 25), (56, 25)])
+  expect colors_at(tab, [47.0, 49.0, 65.0], 30) == [red, yellow, yellow]
+  expect tab.count(css(".flags")) == 0 and tab.value("Shape's name") == "Right"
+  tab.click("Undo")
+  expect tab.count(css(".flags")) == 1 and tab.is_disabled("Undo")
+}
+
+test "a click selects a shape without moving it, and one on bare cloth lets it go" {
+  tab = open_with(window())
+  drag_through(tab, [(60, 55), (60.5, 55)])
+  expect tab.count(css(".handle")) == 4 and tab.is_disabled("Undo")
+  drag_through(tab, [(150, 30)])
+  expect tab.count(css(".handle")) == 0
+}
+
+test "a mirror image follows the pointer" {
+  tab = open_with(window())
+  tab.click("Window")
+  tab.type("Mirror", "Four ways")
+  drag_through(tab, [(175, 100), (195, 120)])
+  expect colors_at(tab, [195.0, 45.0, 170.0], 120) == [green, green, red]
+}
+
+test "a point can be dragged, added and removed, but an outline keeps three" {
+  tab = open_with(window())
+  tab.click("Window")
+  drag_through(tab, [(80, 50), (120, 50)])
+  expect colors_at(tab, [105.0], 55) == [green]
+  for (x, y, count) in [(65.0, 80.0, 5), (65.0, 80.0, 4), (50.0, 80.0, 3), (50.0, 50.0, 3)] {
+    point_to(tab, x, y)
+    tab.double_click(css("#face"))
+    expect tab.count(css(".handle")) == count
+  }
+}
+
+test "a drag that is interrupted changes nothing, and a second finger doesn't steer it" {
+  tab = open_with(window())
+  tab.finger_down(css("#face"), 6000, 5600)
+  tab.finger_move(css("#face"), 12_000, 5600)
+  expect tab.count(css(".quick-face")) == 1
+  tab.cancel_touch()
+  expect tab.count(css(".quick-face")) == 0 and tab.is_disabled("Undo")
+  tab.finger_down(css("#face"), 6500, 5800)
+  tab.finger_down(css("#face"), 20_000, 12_000, finger: 2)
+  tab.finger_move(css("#face"), 16_500, 5800)
+  tab.finger_move(css("#face"), 20_000, 3000, finger: 2)
+  tab.finger_up(finger: 2)
+  tab.finger_up()
+  expect colors_at(tab, [65.0, 165.0], 65) == [red, green]
+}
+
+test "the section's ends can be dragged, but not together, and shapes stay put while stepping" {
+  tab = open_steps(window())
+  drag_through(tab, [(87, 65), (67, 65), (38, 65)])
+  length = (tab.texts(css(".cross-section header p"))[0].cut(' ').0).to_float() else never
+  expect length.is_near(30.0, 0.6)
+  drag_through(tab, [(60, 55), (100, 55)])
+  expect tab.is_disabled("Undo")
+}
+
+test "a shape follows the pointer when the face is zoomed" {
+  tab = open_with(window())
+  tab.click("Zoom in")
+  wait(1s)
+  drag_through(tab, [(75, 55), (105, 55)])
+  expect colors_at(tab, [74.0, 76.0, 81.0, 109.0, 111.0], 65) == [red, yellow, green, green, yellow]
+}

@@ -1,0 +1,62 @@
+// What is drawn over the face while she designs. It all goes in an <svg> in the panel's units.
+import ../rules/design { Design }
+import ../rules/field { border }
+import ../rules/geometry { Point, panel_height, panel_width }
+import ../rules/shape { Shape }
+import ./paths
+
+// The finished face, painted straight from the shapes as wide strokes. Working out the cuts takes
+// too long to do at every move of a drag, so this stands in until the shape is let go.
+pub view QuickFace(design: Design, held: Shape) {
+  live top = design.layers[0].dye.color
+
+  <g class="quick-face">
+    <rect width={panel_width} height={panel_height} fill={@top}/>
+    for shape in design.shapes {
+      <PaintedShape design={design} shape={if shape.id == held.id { held } else { shape }}/>
+    }
+    <rect
+      width={panel_width}
+      height={panel_height}
+      fill="none"
+      stroke={@top}
+      stroke-width={2 * border}
+    />
+  </g>
+}
+
+view PaintedShape(design: Design, shape: Shape) {
+  live lines = shape.lines().map(line => path_of(shape, line))
+
+  for i, ring in reverse shape.rings() key i {
+    color = design.layers[ring.shows].dye.color
+    for n, line in @lines key n {
+      <path
+        d={line}
+        stroke={color}
+        stroke-width={2 * ring.reach}
+        fill={if shape.is_closed() { color } else { "none" }}
+      />
+    }
+  }
+}
+
+// A dot's path is closed too, since one with a single point and no length isn't drawn.
+fn path_of(shape: Shape, line: [Point]) -> Text {
+  if shape.is_closed() or line.size == 1 { "{paths.line(line)}Z" } else { paths.line(line) }
+}
+
+// The selected shape's line, and its points. `scale` is the size of a handle.
+pub view Handles(shape: Shape, scale: F64) {
+  live lines = shape.lines().map(line => path_of(shape, line)).join("")
+
+  <path class="drawn-shadow" d={@lines}/>
+  <path class="drawn" d={@lines}/>
+  <Points points={shape.points} scale={scale}/>
+}
+
+view Points(points: [Point], scale: F64) {
+  for i, point in points key i {
+    <circle class="handle" cx={point.x} cy={point.y} r={140.0 * scale}/>
+  }
+}
