@@ -10,6 +10,7 @@ import ./views/narrow_places { FlagList, Verdict }
 import ./views/shape_list { ShapeList }
 import ./state/selection
 import ./views/steps { StepCard, StepList, Transport }
+import ./views/tools { Tools }
 import ./views/top_bar { TopBar }
 
 view Page() {
@@ -26,7 +27,7 @@ view Page() {
 view Workroom() {
   <div class="workroom">
     <div class="controls">
-      if room.mode is :steps { <Transport/> } else { <Verdict/> }
+      if room.mode is :steps { <Transport/> } else { <Tools/><Verdict/> }
     </div>
     <div class="table"><Board/></div>
     <CrossSection/>

@@ -7,14 +7,15 @@ pub fn smoothed(points: [Point], is_closed: Bool) -> List<Point> {
 
   var curve = List<Point>()
   for i in 0..(if is_closed { points.size } else { points.size - 1 }) {
-    [before, from, to, after] =
-      [-1, 0, 1, 2].map(n => neighbor(points, i + n, is_closed)) else never
+    (from, to) = (points[i], neighbor(points, i + 1, is_closed))
+    leaving = heading(neighbor(points, i - 1, is_closed), from, to)
+    arriving = heading(neighbor(points, i + 2, is_closed), to, from)
     pieces = (rounded(from.distance(to)) / (2 * mm)).clamp(4, 24)
     for piece in 0..pieces {
       share = F64(piece) / F64(pieces)
       curve.push(Point {
-        x: spline(before.x, from.x, to.x, after.x, share),
-        y: spline(before.y, from.y, to.y, after.y, share),
+        x: spline(from.x, to.x, leaving.x, -arriving.x, share),
+        y: spline(from.y, to.y, leaving.y, -arriving.y, share),
       })
     }
   }
@@ -29,12 +30,18 @@ fn neighbor(points: [Point], at: Int, is_closed: Bool) -> Point {
   points[if is_closed { at.floor_mod(points.size) } else { at.clamp(0, points.size - 1) }]
 }
 
-// One coordinate of a Catmull-Rom spline, on its way between `from` and `to`.
-fn spline(before: Int, from: Int, to: Int, after: Int, share: F64) -> Int {
-  linear = F64(to - before)
-  square = F64(2 * before - 5 * from + 4 * to - after)
-  cube = F64(3 * (from - to) + after - before)
-  from + rounded(((cube * share + square) * share + linear) * share / 2.0)
+// The way that the curve leaves `from` for `to`. It's shorter for a shorter side, so that a short
+// side next to a long one doesn't loop.
+fn heading(before: Point, from: Point, to: Point) -> Point {
+  share = from.distance(to) / max(before.distance(from) + from.distance(to), 1.0)
+  before.toward(to, share).minus(before)
+}
+
+// One coordinate of a cubic curve, which has these slopes at its two ends.
+fn spline(from: Int, to: Int, leaving: Int, arriving: Int, share: F64) -> Int {
+  square = F64(3 * (to - from) - 2 * leaving - arriving)
+  cube = F64(2 * (from - to) + leaving + arriving)
+  from + rounded(((cube * share + square) * share + F64(leaving)) * share)
 }
 
 // Keeps the ends of a line, and as few of its other points as leave it within `tolerance` of where

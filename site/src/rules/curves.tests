@@ -21,3 +21,8 @@ test "a simplified line stays near every point of the original" (places: List<(u
     point.distance_to_segment(kept[i], kept[i + 1]) <= 10.0
   }))
 }
+
+test "a short side between two long ones doesn't double back" {
+  curve = smoothed([at(0, 0), at(60, 0), at(62, 0), at(120, 0)], false)
+  expect curve.is_sorted_by(point => point.x)
+}

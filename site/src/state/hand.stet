@@ -3,6 +3,7 @@ import ../rules/geometry { Point, panel_height, panel_width, rounded }
 import ../rules/reshape
 import ../rules/section { Line }
 import ../rules/shape { Shape }
+import ./pen
 import ./room
 import ./selection
 import ./slice
@@ -19,6 +20,7 @@ type Grip =
   | section_end(fixed: Point)
   | whole(Shape)
   | corner(Shape, Int)
+  | drawing
 
 data Press { grip: Grip, pointer: Int, from: Point, has_moved: Bool = false }
 
@@ -26,6 +28,12 @@ var press: Press? = none
 
 // The shape that's being dragged, as it would be if it were let go now.
 pub var held: Shape? = none
+
+// Where the pointer has been since it was pressed, while she draws.
+pub var trail = List<Point>()
+
+// The shapes that were selected when the last two presses began.
+var were_selected: (Int?, Int?) = (none, none)
 
 fn place_of(event: PointerEvent) -> Point {
   Point {
@@ -46,12 +54,15 @@ pub fn take_hold(event: PointerEvent) -> Bool {
   if @press is some(first) and first.pointer != event.id { return true }
   from = place_of(event)
   grip = grip_at(from, reach(event)) else return false
+  @were_selected = (@were_selected.1, selection.shape?.id)
+  if grip is :drawing { @trail = [from] }
   if grip is :whole(shape) { selection.select(shape.id) }
   @press = Press { grip, pointer: event.id, from }
   true
 }
 
 fn grip_at(place: Point, within: F64) -> Grip? {
+  if pen.kind is not none { return :drawing }
   if room.mode is :design and selection.shape is some(shape) {
     if reshape.point_near(shape.points, place, within) is some(at) { return :corner(shape, at) }
   }
@@ -75,6 +86,7 @@ pub fn follow(event: PointerEvent) {
   match current.grip {
     :section_start(fixed) => aim_section(Line { from: to, to: fixed })
     :section_end(fixed) => aim_section(Line { from: fixed, to })
+    :drawing => @trail.push(to)
     :whole(shape) => @held = reshape.dragged(shape, current.from, to)
     :corner(shape, at) =>
       @held = shape.with_point(at, shape.points[at].plus(to.minus(current.from)))
@@ -88,17 +100,28 @@ fn aim_section(line: Line) {
 }
 
 pub fn let_go(event: PointerEvent) {
-  if @press?.pointer != event.id { return }
-  dropped = @held.take()
+  ended = copy (@press else return)
+  if ended.pointer != event.id { return }
+  (dropped, drawn) = (@held.take(), @trail.take())
   @press = none
-
-  // Only the points are taken, since a width that she had half typed may have been kept meanwhile.
-  if dropped is some(shape) { selection.change(it => Shape { ..it, points: shape.points }) }
+  if ended.grip is :drawing {
+    if ended.has_moved {
+      pen.trace(drawn, reach(event))
+    } else {
+      pen.click(ended.from, reach(event))
+    }
+  } else if dropped is some(shape) {
+    // Only the points are taken, since a width that she had half typed may have been kept
+    // meanwhile.
+    selection.change(it => Shape { ..it, points: shape.points })
+  }
 }
 
-pub fn abandon() { (@press, @held) = (none, none) }
+pub fn abandon() { (@press, @held, @trail) = (none, none, []) }
 
+// The shape has to have been selected already. Otherwise the double click that finishes a new shape
+// would remove its last point.
 pub fn toggle_point(event: PointerEvent) {
-  if room.mode is not :design { return }
+  if room.mode is not :design or @were_selected.0 != selection.shape?.id { return }
   selection.change(shape => reshape.with_point_toggled(shape, place_of(event), reach(event)))
 }

@@ -3,7 +3,7 @@ import ../rules/pattern { Step }
 import ../rules/flags { Flag }
 import ../rules/section { line_across }
 import ./bench
-import ./hand
+import ./pen
 import ./selection
 import ./slice
 import ./studio
@@ -22,7 +22,7 @@ pub live step: Step? = if @mode is :steps { bench.step } else { none }
 
 pub fn enter(next: Mode) {
   bench.go_to(bench.steps_done)
-  hand.abandon()
+  pen.pick_up(none)
   slice.choose(none)
   @mode = next
 }

@@ -17,3 +17,4 @@ svg { display: block; width: 100%; user-select: none; touch-action: none }
 .section-end circle { fill: white; stroke: #222; stroke-width: 35 }
 
 text { fill: #222; font-size: 350px; font-weight: 700; text-anchor: middle; dominant-baseline: central }
+.drawing { cursor: crosshair }

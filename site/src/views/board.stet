@@ -4,6 +4,7 @@ import ../rules/geometry { panel_height, panel_width }
 import ../rules/pattern { Step }
 import ../rules/section { Line }
 import ../state/hand
+import ../state/pen
 import ../state/room
 import ../state/selection
 import ../state/slice
@@ -11,7 +12,7 @@ import ../state/studio
 import ./face { Face }
 import ./narrow_places { FlagMark }
 import ./paths
-import ./sketch { Handles, QuickFace }
+import ./sketch { Draft, Handles, QuickFace }
 
 pub view Board() {
   var zoom = Zoom.new()
@@ -32,6 +33,7 @@ pub view Board() {
     <Zoomable label="The panel" zoom={edit @zoom}>
       <svg
         id="face"
+        class.drawing={pen.kind is not none}
         viewBox="0 0 {panel_width} {panel_height}"
         role="img"
         aria-label="The face of the panel"
@@ -45,6 +47,8 @@ pub view Board() {
         if hand.held is some(shape) {
           <QuickFace design={studio.design} held={shape}/>
           <Handles shape={shape} scale={@scale}/>
+        } else if pen.kind is not none {
+          <Draft corners={pen.corners} trail={hand.trail} scale={@scale}/>
         } else {
           <Marks scale={@scale}/>
         }

@@ -1,4 +1,5 @@
 import ../rules/shape { Shape }
+import ../state/pen
 import ../state/selection
 import ../state/studio
 
@@ -11,7 +12,13 @@ pub view ShapeList() {
     <ul class="shapes">
       for shape in studio.design.shapes {
         <li>
-          <button class="small" on.click={selection.select(shape.id)}>
+          <button
+            class="small"
+            on.click={
+              pen.pick_up(none)
+              selection.select(shape.id)
+            }
+          >
             <Rings shape={shape}/>{shape.name}
           </button>
         </li>

@@ -60,3 +60,12 @@ view Points(points: [Point], scale: F64) {
     <circle class="handle" cx={point.x} cy={point.y} r={140.0 * scale}/>
   }
 }
+
+// The shape that she is drawing. A freehand `trail` has no handles.
+pub view Draft(corners: [Point], trail: [Point], scale: F64) {
+  live line = paths.line(if corners.is_empty() { trail } else { corners })
+
+  <path class="drawn-shadow" d={@line}/>
+  <path class="drawn" d={@line}/>
+  <Points points={corners} scale={scale}/>
+}

@@ -1,0 +1,78 @@
+import test_tabs { BrowserTab, css }
+import ../rules/helpers { box, design_of }
+import ../visitor { colors_at, drag_through, green, open_with, point_to, red, yellow }
+
+with test_tabs
+
+fn open_blank(tool: Str) -> BrowserTab {
+  tab = open_with(design_of([]))
+  tab.click(tool)
+  tab
+}
+
+fn click_each(tab: BrowserTab, places: [(F64, F64)]) {
+  for place in places { drag_through(tab, [place]) }
+}
+
+test "an outline is clicked out corner by corner, and closed at its first" {
+  tab = open_blank("Outline")
+  click_each(tab, [(50, 50), (100, 50), (50, 50)])
+  expect tab.is_visible("2 corners so far") and tab.is_disabled("Finish")
+  click_each(tab, [(150, 120)])
+  tab.click("Take one back")
+  click_each(tab, [(100, 100), (50, 100), (50, 50)])
+  expect tab.value("Shape's name") == "Outline 1"
+  expect colors_at(tab, [45.0, 48.5, 75.0, 110.0], 95) == [red, yellow, green, red]
+}
+
+test "a double click finishes a line, and keeps its last corner" {
+  tab = open_blank("Line")
+  click_each(tab, [(50, 50), (100, 50)])
+  point_to(tab, 100, 100)
+  tab.double_click(css("#face"))
+  expect tab.count(css(".handle")) == 3
+  expect colors_at(tab, [75.0, 96.5, 100.0], 80) == [red, yellow, green]
+}
+
+test "a freehand loop becomes a smooth outline" {
+  tab = open_blank("Outline")
+  drag_through(tab, List.filled_by(25, i => {
+    angle = F64(i * 15).to_radians()
+    (120.0 + 30.0 * angle.cos(), 80.0 + 30.0 * angle.sin())
+  }))
+
+  expect tab.is_checked("Smooth curves") and tab.count(css(".flags")) == 0
+  expect colors_at(tab, [85.0, 88.5, 92.0, 148.0, 155.0], 80) == [red, yellow, green, green, red]
+}
+
+test "a straight drag makes no outline, and she's told why" {
+  tab = open_blank("Outline")
+  drag_through(tab, [(50, 50), (80, 50), (110, 50)])
+  expect tab.has_text(css(".toasts"), "An outline has to go round some cloth.")
+    and tab.is_disabled("Undo")
+}
+
+test "each dot gets its own name, and a double click leaves it a dot" {
+  tab = open_blank("Dot")
+  click_each(tab, [(50, 50)])
+  tab.click("Dot")
+  point_to(tab, 90, 50)
+  tab.double_click(css("#face"))
+  expect tab.value("Shape's name") == "Dot 2" and tab.count(css(".handle")) == 1
+}
+
+test "a half-drawn shape is dropped when she goes to step through" {
+  tab = open_blank("Outline")
+  click_each(tab, [(50, 50), (100, 50)])
+  tab.click("Step through")
+  click_each(tab, [(100, 100)])
+  tab.click("Design")
+  expect tab.count(css(".handle")) == 0 and tab.is_disabled("Undo")
+}
+
+test "a full panel says so" {
+  tab = open_with(design_of(List.filled(60, box(20, 20, 30, 30, 1))))
+  tab.click("Dot")
+  click_each(tab, [(100, 100)])
+  expect tab.has_text(css(".toasts"), "A panel can have 60 shapes.") and tab.is_disabled("Undo")
+}
