@@ -75,3 +75,10 @@ main, [role="tabpanel"] { display: flex; flex: 1; flex-direction: column; min-he
 @media screen and (min-width: 860px) {
   .table .zoomable-buttons { flex-direction: column }
 }
+
+@page { size: landscape; margin: 9mm }
+
+@media print {
+  .app, main, [role="tabpanel"] { display: block; min-height: 0 }
+  .bar { display: none }
+}

@@ -5,6 +5,7 @@ import ./state/room
 import ./views/board { Board }
 import ./views/cloth_stack { AllowanceField, ClothStack }
 import ./views/cross_section { CrossSection }
+import ./views/guides { Guides }
 import ./views/inspector { Inspector }
 import ./views/narrow_places { FlagList, Verdict }
 import ./views/shape_list { ShapeList }
@@ -17,7 +18,7 @@ view Page() {
   <div class="app">
     <TopBar/>
     <main>
-      <tabs.Panel id="modes"><Workroom/></tabs.Panel>
+      <tabs.Panel id="modes">if room.mode is :guides { <Guides/> } else { <Workroom/> }</tabs.Panel>
     </main>
     <toasts.ToastList/>
     <tooltips.Tooltips/>

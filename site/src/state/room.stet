@@ -11,6 +11,7 @@ import ./studio
 pub table Mode | label: Str {
   design       | "Design"
   steps        | "Step through"
+  guides | "Print guides"
 }
 
 pub var mode = Mode.design

@@ -1,0 +1,69 @@
+.sheet { box-sizing: content-box; width: 240mm; background: white; color: black; font-size: 10pt; print-color-adjust: exact }
+.sheet :is(h2, h3) { display: flex; align-items: center; gap: 2mm; overflow-wrap: anywhere }
+.sheet p { margin: 0 }
+
+.summary { display: grid; grid-template-columns: 3fr 2fr; gap: 10mm }
+.summary h2 { font-size: 20pt }
+.summary h3 { font-size: 11pt }
+.summary ol { margin: 1mm 0 3mm; padding-left: 7mm }
+.summary li { margin: 0 }
+.summary .cautions { margin-top: 3mm; color: var(--flag); font-weight: 600 }
+.finished { display: block; width: 100%; margin-block: 3mm }
+
+header { display: flex; align-items: center; justify-content: space-between; gap: 6mm; min-height: 11mm }
+header h2 { flex: none; font-size: 15pt }
+.template { display: block; width: 240mm; max-width: none; height: 160mm; --mark: #f6b48c }
+
+.panel-edge { fill: none; stroke: black; stroke-width: 50 }
+.basting { fill: none; stroke: #777; stroke-width: 20; stroke-dasharray: 500 300 }
+.hem { fill-rule: evenodd; fill-opacity: 0.25 }
+.waste { fill: #ddd; fill-rule: evenodd }
+.cutting { fill: none; stroke: black; stroke-width: 25; stroke-linejoin: round }
+.folding { fill: none; stroke: black; stroke-width: 15; stroke-dasharray: 110 70 }
+.above { fill: none; stroke: #999; stroke-width: 20; stroke-dasharray: 20 70 }
+.whole { fill: #555; font-size: 800px; text-anchor: middle }
+
+.cut-number {
+  font-size: 280px;
+  font-weight: 700;
+  text-anchor: middle;
+  stroke: white;
+  stroke-width: 70;
+  paint-order: stroke;
+}
+
+footer { display: flex; align-items: center; gap: 5mm; height: 10mm; font-size: 8.5pt; white-space: nowrap }
+footer i { display: inline-block; width: 6mm; margin-right: 1.5mm; vertical-align: middle }
+.key-cutting { border-top: 0.4mm solid black }
+.key-folding { border-top: 0.2mm dashed black }
+.key-waste { height: 3mm; background: #ddd }
+.key-above { border-top: 0.3mm dotted #999 }
+.key-basting { height: 0.3mm; background: linear-gradient(90deg, #777 40%, white 0 60%, #777 0) }
+footer .key-flag { width: 3mm; height: 3mm; border-radius: 50%; background: var(--flag) }
+
+.ruler {
+  flex: none;
+  box-sizing: border-box;
+  width: 50mm;
+  margin-left: auto;
+  border: solid black;
+  border-width: 0 1px 1px;
+  text-align: center;
+}
+
+@media screen {
+  .guides { display: flex; flex: 1; flex-direction: column; min-height: 0; background: var(--table) }
+  .print-bar { display: flex; flex-wrap: wrap; align-items: center; gap: 8px 16px; padding: 10px 16px; background: var(--background) }
+  .print-bar .hint { flex: 1 1 14rem }
+  .sheets { padding: 0 16px; overflow: auto }
+  .sheet { margin: 20px auto; padding: 8mm 10mm; box-shadow: 0 2px 10px rgb(40 20 10 / 0.25) }
+}
+
+@media screen and (max-width: 1030px) { .sheet { zoom: 0.55 } }
+@media screen and (max-width: 590px) { .sheet { zoom: 0.33 } }
+
+@media print {
+  .print-bar { display: none }
+  .sheet { margin-inline: auto }
+  .guide { break-before: page; break-inside: avoid }
+}
