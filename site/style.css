@@ -25,7 +25,7 @@
     var(--background);
 }
 
-.bar .actions { display: flex; gap: 2px; margin-left: auto }
+.bar .actions { display: flex; flex: 1 1 21rem; gap: 2px; max-width: 30rem; margin-left: auto }
 .bar [role="tablist"] { margin: 0 }
 .bar h1 { font-size: 1.25rem; white-space: nowrap }
 
@@ -65,6 +65,7 @@ main, [role="tabpanel"] { display: flex; flex: 1; flex-direction: column; min-he
 }
 
 .panel h3 .end { margin-left: auto; font-weight: 400; letter-spacing: 0 }
+.name-field { flex: 1; width: 0; min-width: 5rem; font-weight: 600 }
 .hint { margin: 0; color: var(--muted-foreground); font-size: 0.82rem }
 .cloths > li { margin: 0; padding-block: 2px }
 

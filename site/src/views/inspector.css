@@ -1,6 +1,5 @@
 .inspector { display: grid; gap: 12px }
 .heading { display: flex; gap: 6px }
-.heading input { flex: 1; min-width: 0; font-weight: 600 }
 
 .rows { display: grid; gap: 5px }
 .band { display: flex; align-items: center; gap: 4px; min-height: 28px }

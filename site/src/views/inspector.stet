@@ -6,24 +6,16 @@ import ../rules/shape {
 import ../state/selection
 import ../state/studio
 import ./length_field { LengthField }
+import ./name_field { NameField }
 import ./words
 
 pub view Inspector(shape: Shape) {
-  var typed_name: Text? = none
-
-  fn rename(name: Str) {
-    @typed_name = none
-    if not name.is_blank() { selection.change(it => Shape { ..it, name: name.trim() }) }
-  }
-
   <section class="inspector">
     <div class="heading">
-      <input
-        aria-label="Shape's name"
-        maxlength="40"
-        value={@typed_name else shape.name}
-        on.input={@typed_name = value}
-        on.change={rename(value)}
+      <NameField
+        label="Shape's name"
+        name={shape.name}
+        on.rename={selection.change(it => Shape { ..it, name: value })}
       />
       <button on.click={selection.select(none)}>"Done"</button>
     </div>

@@ -2,6 +2,7 @@ import icons { Icon }
 import widgets/tabs
 import ../state/room { Mode }
 import ../state/studio
+import ./design_menu { DesignMenu }
 
 pub view TopBar() {
   <header class="bar">
@@ -16,6 +17,7 @@ pub view TopBar() {
       view label(mode) { {mode.label} }
     </tabs.Tabs>
     <div class="actions">
+      <DesignMenu/>
       <button
         class="icon ghost"
         aria-label="Undo"

@@ -1,0 +1,38 @@
+import test_tabs { css, open_blank_tab, role }
+import ../visitor { open_with, window }
+
+with test_tabs
+
+test "a sample replaces the design, and Undo brings hers back" {
+  tab = open_with(window())
+  tab.click("Window")
+  tab.click("New")
+  tab.click(role(:menuitem, "First lesson"))
+  expect tab.texts(css(".shapes li")) == ["Diamond", "Suns"]
+  tab.click("Undo")
+  expect tab.texts(css(".shapes li")) == ["Window"]
+}
+
+test "a saved file opens again, and any other is refused" {
+  tab = open_with(window())
+  tab.type("Design's title", "Lesson 2")
+  tab.click("Save to a file")
+  [file] = tab.downloads() else never
+  expect file.name == "Lesson 2.mola.json"
+  tab.click("New")
+  tab.click(role(:menuitem, "Blank panel"))
+  tab.add_file("notes.json", "application/json", `{"title":"Notes"}`)
+  tab.type(css("input[type=file]"), "notes.json")
+  expect tab.has_text(css(".toasts"), "That file isn't a design")
+    and tab.value("Design's title") == "My mola"
+  tab.add_file("lesson.json", "application/json", file.body)
+  tab.type(css("input[type=file]"), "lesson.json")
+  expect tab.value("Design's title") == "Lesson 2" and tab.texts(css(".shapes li")) == ["Window"]
+}
+
+test "a first visit, or storage that can't be read, opens on the fish" {
+  tab = open_blank_tab()
+  tab.store(:local, "design", "[1, 2")
+  tab.visit("/")
+  expect tab.value("Design's title") == "Reef fish"
+}
