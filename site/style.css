@@ -10,7 +10,7 @@
   --flag: #c2410c;
 }
 
-.app :is(h1, h2, h3) { margin-block: 0 }
+:is(.bar, main) :is(h1, h2, h3) { margin-block: 0 }
 .app { display: flex; flex-direction: column; min-height: 100dvh }
 
 /* The bar is edged with the sawtooth that borders many molas. */

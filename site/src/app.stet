@@ -6,6 +6,8 @@ import ./views/board { Board }
 import ./views/cloth_stack { AllowanceField, ClothStack }
 import ./views/cross_section { CrossSection }
 import ./views/guides { Guides }
+import ./state/commands
+import ./views/help { Help }
 import ./views/inspector { Inspector }
 import ./views/narrow_places { FlagList, Verdict }
 import ./views/shape_list { ShapeList }
@@ -15,11 +17,14 @@ import ./views/tools { Tools }
 import ./views/top_bar { TopBar }
 
 view Page() {
-  <div class="app">
+  <div class="app" on.keydown={commands.press(event)}>
     <TopBar/>
     <main>
-      <tabs.Panel id="modes">if room.mode is :guides { <Guides/> } else { <Workroom/> }</tabs.Panel>
+      <tabs.Panel id="modes">
+        if room.mode is :guides { <Guides/> } else { <Workroom/> }
+      </tabs.Panel>
     </main>
+    if commands.shows_help { <Help/> }
     <toasts.ToastList/>
     <tooltips.Tooltips/>
   </div>

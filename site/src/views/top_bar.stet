@@ -1,5 +1,6 @@
 import icons { Icon }
 import widgets/tabs
+import ../state/commands
 import ../state/room { Mode }
 import ../state/studio
 import ./design_menu { DesignMenu }
@@ -35,6 +36,9 @@ pub view TopBar() {
         on.click={studio.redo_change()}
       >
         <Icon name={icons.redo_2}/>
+      </button>
+      <button class="icon ghost" aria-label="Help" data-tip="Help" on.click={commands.show_help(true)}>
+        <Icon name={icons.circle_question_mark}/>
       </button>
     </div>
   </header>
