@@ -1,5 +1,6 @@
 // Traces the folded edges of one layer, from its field.
-import ./field { Field, columns, node, pitch, rows }
+import ./field { Field }
+import ./grid { columns, node, pitch, rows }
 import ./geometry { Loop, Point, bounds }
 
 // Points that are any closer than this would give an edge's direction badly.

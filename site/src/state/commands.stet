@@ -9,7 +9,19 @@ import ./room
 import ./selection
 import ./studio
 
-pub type Action = undo | redo | print | help | cancel | finish | delete | tool(Kind?) | nudge(Int, Int) | next | back | play
+pub type Action =
+  | undo
+  | redo
+  | print
+  | help
+  | cancel
+  | finish
+  | delete
+  | tool(Kind?)
+  | nudge(Int, Int)
+  | next
+  | back
+  | play
 
 pub var shows_help = false
 var listener = shortcuts.Listener()
@@ -29,7 +41,9 @@ const designing: List<Command<Action>> = [
   Command { id: :cancel, label: "Cancel, or let go of the shape", keys: "escape" },
 ]
 
-const drawing: List<Command<Action>> = [Command { id: :finish, label: "Finish the shape", keys: "enter" }]
+const drawing: List<Command<Action>> = [
+  Command { id: :finish, label: "Finish the shape", keys: "enter" },
+]
 
 const with_selection: List<Command<Action>> = [
   Command { id: :nudge(-1, 0), label: "Move the shape left", keys: "left" },

@@ -19,7 +19,9 @@ pub fn open(next: Design) {
   slice.choose(none)
   bench.go_to(0)
   studio.replace_with(next)
-  if has_changed { toasts.show("Opened “{next.title}”. Undo brings back the design before it.") }
+  if has_changed {
+    toasts.show("Opened “{next.title}”. Undo brings back the design before it.")
+  }
 }
 
 pub action open_file(file: File) {
@@ -33,4 +35,6 @@ pub action open_file(file: File) {
   }
 }
 
-pub fn save() { Files.download(File([json.encode(studio.design)], "{studio.design.title}.mola.json")) }
+pub fn save() {
+  Files.download(File([json.encode(studio.design)], "{studio.design.title}.mola.json"))
+}

@@ -11,7 +11,7 @@ import ./studio
 pub table Mode | label: Str {
   design       | "Design"
   steps        | "Step through"
-  guides | "Print guides"
+  guides       | "Print guides"
 }
 
 pub var mode = Mode.design

@@ -11,9 +11,18 @@ pub view Help() {
       "That one is then cut inside the opening, and so on down."
     </p>
     <ol>
-      <li><b>"Design. "</b>"Draw shapes, and give each its channels. What you draw is the folded edge, as it will be seen."</li>
-      <li><b>"Step through. "</b>"Watch each cut, fold and seam. Playing stops before a cut that would leave too little to hem."</li>
-      <li><b>"Print guides. "</b>"Each layer has a sheet at full size, with its cutting and folding lines."</li>
+      <li>
+        <b>"Design. "</b>
+        "Draw shapes, and give each its channels. What you draw is the folded edge, as it will be seen."
+      </li>
+      <li>
+        <b>"Step through. "</b>
+        "Watch each cut, fold and seam. Playing stops before a cut that would leave too little to hem."
+      </li>
+      <li>
+        <b>"Print guides. "</b>
+        "Each layer has a sheet at full size, with its cutting and folding lines."
+      </li>
     </ol>
     <h3>"Keys that work now"</h3>
     <shortcuts.Sheet commands={commands.available}/>

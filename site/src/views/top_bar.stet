@@ -37,7 +37,12 @@ pub view TopBar() {
       >
         <Icon name={icons.redo_2}/>
       </button>
-      <button class="icon ghost" aria-label="Help" data-tip="Help" on.click={commands.show_help(true)}>
+      <button
+        class="icon ghost"
+        aria-label="Help"
+        data-tip="Help"
+        on.click={commands.show_help(true)}
+      >
         <Icon name={icons.circle_question_mark}/>
       </button>
     </div>
