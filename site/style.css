@@ -83,3 +83,4 @@ main, [role="tabpanel"] { display: flex; flex: 1; flex-direction: column; min-he
   .app, main, [role="tabpanel"] { display: block; min-height: 0 }
   .bar { display: none }
 }
+dialog h2:focus-visible { outline: none }

@@ -137,3 +137,27 @@ test "the corners of a large triangle are never marked" (
     }
   )
 }
+
+type Gap = Int where 60 <= it <= 400
+type Radius = Int where 200 <= it <= 1500
+
+test "the gap between two dots is marked if it's narrow, and measured to a tenth" (
+  turn: Turn,
+  gap: Gap,
+  radius: Radius,
+) {
+  set_time_limit(120s)
+  (angle, apart) = (F64(turn).to_radians(), F64(300 + gap + radius))
+  second = Point {
+    x: 12_000 + rounded(apart * angle.cos()),
+    y: 8000 + rounded(apart * angle.sin()),
+  }
+
+  design = design_of([stroke([at(120, 80)], 6, 1), stroke([second], F64(radius) / 50.0, 1)])
+  widths = cuts_for(design).map(cut => cut.pinches.map(pinch => pinch.width).min())
+  if gap <= 285 {
+    expect widths.size == 2 and widths.all(width => ((width else 9999) - gap).abs() <= 10)
+  }
+
+  if gap >= 300 { expect widths == [none, none] }
+}

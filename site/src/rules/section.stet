@@ -22,11 +22,15 @@ fn Line.along(self, point: Point) -> F64 {
 
 fn Line.aside(self, point: Point) -> Int { @to.minus(@from).cross(point.minus(@from)) }
 
-// A level line that enters a loop halfway down its left side.
-pub fn line_into(points: Loop) -> Line {
+// A level line that enters a loop halfway down its left side, through a margin round it.
+pub fn line_into(points: Loop, margin: Int = 0) -> Line {
   middle = bounds(points).middle()
   side = crossings(points, middle.y).min() else middle.x
-  start = Point { x: min(max(side - 8 * mm, 0), panel_width - 50 * mm), y: middle.y }
+  start = Point {
+    x: min(max(side - margin - 8 * mm, 0), panel_width - 50 * mm),
+    y: middle.y,
+  }.kept_on_panel()
+
   Line { from: start, to: Point { x: start.x + 50 * mm, y: start.y } }
 }
 

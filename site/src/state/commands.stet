@@ -51,6 +51,7 @@ const with_selection: List<Command<Action>> = [
   Command { id: :nudge(0, -1), label: "Move the shape up", keys: "up" },
   Command { id: :nudge(0, 1), label: "Move the shape down", keys: "down" },
   Command { id: :delete, label: "Delete the shape", keys: "delete" },
+  Command { id: :delete, label: "Delete the shape, on a Mac", keys: "backspace" },
 ]
 
 const stepping: List<Command<Action>> = [

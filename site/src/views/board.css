@@ -18,3 +18,9 @@ svg { display: block; width: 100%; user-select: none; touch-action: none }
 
 text { fill: #222; font-size: 350px; font-weight: 700; text-anchor: middle; dominant-baseline: central }
 .drawing { cursor: crosshair }
+
+@media (max-width: 600px) {
+  .section-end > * { scale: 1.8 }
+  .chalk-shadow, .snipped { stroke-width: 100 }
+  .chalk { stroke-width: 75; stroke-dasharray: 240 140 }
+}

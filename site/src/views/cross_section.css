@@ -1,8 +1,8 @@
 .cross-section { grid-area: section; padding: 6px 20px 10px; background: var(--paper) }
 
-header { display: flex; flex-wrap: wrap; align-items: center; gap: 0 12px; min-height: 32px }
+header { display: flex; flex-wrap: wrap; align-items: center; gap: 0 12px; min-height: 32px; margin-bottom: 2px }
 header h2 { font-size: 1rem }
-header p { flex: 1 1 14rem; margin: 0; font-size: 0.8rem }
+header p { flex: 1 1 18rem; margin: 0; font-size: 0.8rem }
 
 .rows { display: grid; grid-template-columns: auto minmax(0, 1fr); gap: 0 10px }
 .label { font-size: 0.75rem; line-height: 12px; text-align: end; color: var(--muted-foreground) }
@@ -12,7 +12,7 @@ header p { flex: 1 1 14rem; margin: 0; font-size: 0.8rem }
 .lane:last-child { height: 12px }
 .lane > span { position: absolute; box-sizing: border-box }
 
-.lane.above { display: flex; height: 20px; margin-bottom: 12px; outline: 1px solid var(--outline) }
+.lane.above { display: flex; height: 20px; margin-bottom: 16px; outline: 1px solid var(--outline) }
 .lane .band { position: static; container-type: inline-size; color: white; font-size: 0.72rem }
 .lane .band.on-light { color: black }
 .band span { display: block; line-height: 20px; text-align: center }
@@ -72,14 +72,15 @@ header p { flex: 1 1 14rem; margin: 0; font-size: 0.8rem }
 
 .squeeze span {
   position: absolute;
-  bottom: -2px;
-  left: calc(100% + 2px);
+  top: -10px;
+  left: 50%;
   padding: 0 4px;
-  border-radius: 0 4px 4px 0;
+  border-radius: 4px;
+  translate: -50%;
   background: var(--flag);
   color: white;
   font-size: 0.7rem;
   font-weight: 600;
-  line-height: 15px;
+  line-height: 13px;
   white-space: nowrap;
 }

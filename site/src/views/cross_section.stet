@@ -26,7 +26,7 @@ pub view CrossSection() {
       }
     </header>
     <div class="rows">
-      <span class="label">"From above"</span>
+      <span class="label">"From above, mm"</span>
       <div class="lane above">
         for i, band in bands(@layers, @length) key i {
           <span

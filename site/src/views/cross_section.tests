@@ -1,5 +1,5 @@
 import test_tabs { BrowserTab, css }
-import ../visitor { crowded, open_steps, window }
+import ../visitor { crowded, open_steps, open_with, window }
 
 with test_tabs
 
@@ -22,7 +22,7 @@ test "the section shows where the scissors go, then the hem, and then the stitch
   expect span(tab, ".hem:not(.left)") == ["12", "4"] and tab.count(css(".sewn, .snip")) == 0
   tab.type("Steps done", "6")
   expect span(tab, `.lane[data-layer="1"] .hem.sewn:not(.left)`) == ["22", "4"]
-  expect tab.texts(css(".band span")) == ["5", "30", "5"]
+  expect tab.texts(css(".above .band span")) == ["5", "30", "5"]
   expect tab.count(css(`.lane[data-layer="2"] > *`)) == 1
 }
 
@@ -34,4 +34,11 @@ test "before a flagged cut, the section is across the narrow place" {
   expect span(tab, ".squeeze") == ["50", "6"] and tab.count(css(".clashes")) == 0
   tab.type("Steps done", "8")
   expect tab.count(css(".clashes")) == 1
+}
+
+test "while she designs, the section goes to the shape that she selects" {
+  tab = open_with(crowded())
+  expect tab.texts(css(".above .band span")) == ["20"]
+  tab.click("Right")
+  expect tab.texts(css(".above .band span")) == ["2"] and tab.texts(css(".squeeze")) == ["2 mm"]
 }

@@ -4,7 +4,7 @@ import ../state/commands
 
 pub view Help() {
   <dialog.Dialog aria-label="Help" on.close={commands.show_help(false)}>
-    <h2>"How a mola is cut"</h2>
+    <h2 tabindex="-1" autofocus>"How a mola is cut"</h2>
     <p>
       "The Guna of Panama make molas by reverse appliqué. Cloths of several colors are basted in a "
       "stack. The top one is cut, and its edges are turned under and sewn, to show the cloth below. "

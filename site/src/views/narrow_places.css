@@ -36,3 +36,7 @@
 .leader { stroke: var(--mark, white); stroke-width: 45 }
 circle { fill: var(--flag); stroke: white; stroke-width: 55 }
 text { fill: white; font-size: 380px; font-weight: 700; text-anchor: middle; dominant-baseline: central }
+
+@media screen and (max-width: 600px) {
+  .pin > * { scale: 1.7 }
+}

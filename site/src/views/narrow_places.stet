@@ -1,7 +1,8 @@
 // The flags, as a list and as marks on the face.
 import icons { Icon }
 import ../rules/flags { Flag }
-import ../rules/geometry { Point, in_mm, panel_height }
+import ../rules/geometry { Point, in_mm, panel_height, panel_width }
+import ../rules/narrows { Pinch }
 import ../rules/section { line_across }
 import ../state/room
 import ../state/slice
@@ -72,16 +73,25 @@ pub view FlagMark(number: Int, flag: Flag, scale: F64 = 1.0) {
   live spot = flag.spot().middle()
   live lines = flag.pinches.map(pinch => paths.line([pinch.from.at, pinch.to.at])).join("")
 
-  // The number stands clear of the place, on the side that has room.
-  live pin = Point { x: 450, y: if @spot.y > panel_height / 8 { -750 } else { 750 } }
+  live pin = pin_offset(flag.spot())
 
   <g class="flag-mark">
     <path class="halo" d={@lines}/>
     <path class="pinches" d={@lines}/>
-    <g transform="translate({@spot.x} {@spot.y}) scale({scale})">
+    <g class="pin" transform="translate({@spot.x} {@spot.y}) scale({scale})">
       <path class="leader" d="M0 0 {@pin.x} {@pin.y}"/>
       <circle cx={@pin.x} cy={@pin.y} r="310"/>
       <text x={@pin.x} y={@pin.y}>"{number}"</text>
     </g>
   </g>
+}
+
+// The number stands to one side of the line across the place, which the section takes. It's on the
+// side that's nearer the middle of the panel, so that it isn't cut off.
+fn pin_offset(spot: Pinch) -> Point {
+  (origin, across) = (Point { x: 0, y: 0 }, spot.direction())
+  aside = Point { x: -across.y, y: across.x }
+  inward = Point { x: panel_width / 2, y: panel_height / 2 }.minus(spot.middle())
+  distance = if aside.dot(inward) < 0 { -900.0 } else { 900.0 }
+  origin.toward(aside, distance / max(origin.distance(aside), 1.0))
 }

@@ -21,6 +21,8 @@
   width: 100%;
   height: 26px;
   margin: 0;
+  border-radius: 0;
+  overflow: visible;
   appearance: none;
   background: none;
   cursor: pointer;
@@ -44,8 +46,8 @@
   background: var(--background);
 }
 
-/* The card keeps its height from step to step, so that the list below it stays still. */
-.step { display: grid; gap: 4px; align-content: start; min-height: 7.4rem }
+/* Most instructions fit this height, so the list below doesn't jump at every step. */
+.step { display: grid; gap: 4px; align-content: start; min-height: 8.6rem }
 .step h2 { font-size: 1.25rem; overflow-wrap: anywhere }
 .step p { margin: 0 }
 .count { font-size: 0.8rem }

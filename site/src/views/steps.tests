@@ -1,5 +1,6 @@
 import test_tabs { BrowserTab, css, wait }
 import ../rules/helpers { box, channel, design_of }
+import ../rules/shape { Shape }
 import ../visitor { colors_at, crowded, green, open_steps, red, window, yellow }
 
 with test_tabs
@@ -101,4 +102,13 @@ test "a blank panel has no steps" {
   expect tab.is_visible("Nothing to cut yet")
     and tab.is_disabled("Play")
     and tab.is_disabled("Next step")
+}
+
+test "shapes that run together are one cut, which names them all" {
+  tab = open_steps(design_of([
+    box(50, 50, 80, 80, 1),
+    Shape { ..box(70, 60, 120, 70, 1), name: "Arm" },
+  ]))
+  expect heading(tab) == ["Next: step 1 of 3", "Cut “Box” in layer 1"]
+  expect tab.has_text(css(".instruction"), "The line also follows “Arm”.")
 }

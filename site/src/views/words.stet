@@ -22,11 +22,21 @@ pub fn instruction(design: Design, cut: Cut, act: Act) -> Text {
   (dye, below) = (design.layers[cut.layer].dye.name, design.layers[cut.layer + 1].dye.name)
   match act {
     :cut => "{basting(cut)}Lift the {dye} cloth and cut it alone along the marked line, "
-      + "to show the {below} below."
+      + "to show the {below} below.{neighbors(design, cut)}"
     :fold => "Roll {in_mm(design.allowance)} of the {dye} edge under with the needle, "
       + "back to the marked line."
     :sew => "Hem {seam_length(cut)} of fold with small stitches in {dye} thread."
   }
+}
+
+// Shapes that touch or lie inside this one share its opening, and so are cut along with it.
+fn neighbors(design: Design, cut: Cut) -> Text {
+  others = design.shapes.filter(
+    shape => shape.id != cut.shape and cut.points.any(point => point.shape == shape.id)
+  )
+  var names = others.map(shape => "“{shape.name}”")
+  last = names.pop() else return ""
+  " The line also follows {if names.is_empty() { last } else { "{names.join(", ")} and {last}" }}."
 }
 
 fn basting(cut: Cut) -> Text {
