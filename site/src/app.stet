@@ -1,17 +1,17 @@
 import widgets/tabs
 import widgets/toasts
 import widgets/tooltips
+import ./state/commands
 import ./state/room
+import ./state/selection
 import ./views/board { Board }
 import ./views/cloth_stack { AllowanceField, ClothStack }
 import ./views/cross_section { CrossSection }
 import ./views/guides { Guides }
-import ./state/commands
 import ./views/help { Help }
 import ./views/inspector { Inspector }
 import ./views/narrow_places { FlagList, Verdict }
 import ./views/shape_list { ShapeList }
-import ./state/selection
 import ./views/steps { StepCard, StepList, Transport }
 import ./views/tools { Tools }
 import ./views/top_bar { TopBar }

@@ -1,7 +1,7 @@
 // Traces the folded edges of one layer, from its field.
 import ./field { Field }
-import ./grid { columns, node, pitch, rows }
 import ./geometry { Loop, Point, bounds }
+import ./grid { columns, node, pitch, rows }
 
 // Points that are any closer than this would give an edge's direction badly.
 const least_step = pitch / 2

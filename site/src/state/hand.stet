@@ -111,9 +111,7 @@ pub fn let_go(event: PointerEvent) {
       pen.click(ended.from, reach(event))
     }
   } else if dropped is some(shape) {
-    // Only the points are taken, since a width that she had half typed may have been kept
-    // meanwhile.
-    selection.change(it => Shape { ..it, points: shape.points })
+    studio.change(design => design.update(shape))
   }
 }
 

@@ -1,6 +1,6 @@
 // Which part of the job is showing.
-import ../rules/pattern { Step }
 import ../rules/flags { Flag }
+import ../rules/pattern { Step }
 import ../rules/section { line_across }
 import ./bench
 import ./pen

@@ -22,12 +22,11 @@ pub live line: Line = @chosen else @following
 pub fn choose(next: Line?) { @chosen = next }
 
 fn line_for_shape(shape: Shape) -> Line {
-  flag = studio.pattern.flags.first_where(each => each.shape_ids().has(shape.id))
-  if flag is some(found) {
-    line_across(found.spot())
-  } else {
-    line_into(shape.line(), margin: shape.reach())
+  for flag in studio.pattern.flags {
+    if flag.shape_ids().has(shape.id) { return line_across(flag.spot()) }
   }
+
+  line_into(shape.line(), margin: shape.reach())
 }
 
 // Across the cut's narrow place if it has one. Otherwise it's where the shape was first cut, so

@@ -1,5 +1,7 @@
 import test_tabs { BrowserTab, css, role }
-import ../visitor { black, colors_at, green, open_with, red, window, yellow }
+import ../rules/helpers { box, channel, design_of }
+import ../rules/shape { Shape }
+import ../visitor { black, colors_at, drag_through, green, open_with, red, window, yellow }
 
 with test_tabs
 
@@ -59,4 +61,20 @@ test "a blank name is refused" {
   tab.type("Shape's name", "Door")
   tab.click("Done")
   expect tab.is_visible(role(:button, "Door"))
+}
+
+test "a half-typed width or name never lands on the next shape that she clicks" {
+  tab = open_with(design_of([
+    box(20, 20, 40, 40, 2, channels: [channel(5, 1)]),
+    Shape { ..box(100, 20, 140, 40, 2, channels: [channel(4, 1)]), name: "Other" },
+  ]))
+
+  // A setting that needs Chromium takes the test there, where events come in their real order.
+  tab.set_reduced_motion(true)
+  for (field, typed, kept) in [("Channel 1 width", "9", "4"), ("Shape's name", "First", "Other")] {
+    drag_through(tab, [(30, 24)])
+    tab.type(field, typed)
+    drag_through(tab, [(120, 24)])
+    expect tab.value(field) == kept
+  }
 }
