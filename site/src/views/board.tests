@@ -4,7 +4,8 @@ import ../rules/helpers { at }
 import ../rules/pattern { Pattern }
 import ../rules/samples { Sample }
 import ../visitor {
-  colors_at, crowded, drag_through, green, open_steps, open_with, point_to, red, window, yellow,
+  colors_at, crowded, drag_through, green, hold_through, loops_in, open_steps, open_with, point_to,
+  red, window, yellow,
 }
 
 with test_tabs
@@ -96,4 +97,17 @@ test "a shape follows the pointer when the face is zoomed" {
   wait(1s)
   drag_through(tab, [(75, 55), (105, 55)])
   expect colors_at(tab, [74.0, 76.0, 81.0, 109.0, 111.0], 65) == [red, yellow, green, green, yellow]
+}
+
+test "a shape is painted where it's held, and the design waits until it's let go" {
+  tab = open_with(window())
+  hold_through(tab, [(60, 55), (160, 55)])
+  for (part, color, width) in [(1, yellow, "1000"), (2, green, "0")] {
+    path = ".quick-face path:nth-of-type({part})"
+    expect tab.attribute(css(path), "fill") == color
+      and tab.attribute(css(path), "stroke-width") == width
+    expect loops_in(tab, path)[0][0].distance(at(150, 50)) < 40.0
+  }
+
+  expect tab.is_disabled("Undo")
 }

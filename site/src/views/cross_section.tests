@@ -42,3 +42,19 @@ test "while she designs, the section goes to the shape that she selects" {
   tab.click("Right")
   expect tab.texts(css(".above .band span")) == ["2"] and tab.texts(css(".squeeze")) == ["2 mm"]
 }
+
+fn has_color(tab: BrowserTab, selector: Str, rgb: Str) -> Bool {
+  tab.count(css(selector)) > 0 and tab.count(css("{selector}:not([style*=\"{rgb}\"])")) == 0
+}
+
+test "each layer and each band is in its own cloth's color" {
+  tab = open_with(window())
+  for layer, rgb in ["196, 24, 44", "252, 208, 31", "14, 138, 76"] {
+    expect has_color(tab, ".lane[data-layer=\"{layer}\"] > :is(.piece, .hem)", rgb)
+    expect has_color(
+      tab,
+      ".above > :is(:nth-child({layer + 1}), :nth-last-child({layer + 1}))",
+      rgb,
+    )
+  }
+}

@@ -55,6 +55,5 @@
 .layer-steps ol { margin: 0; padding: 0; list-style: none }
 .layer-steps li { display: flex; align-items: center; gap: 2px; margin: 0 }
 .layer-steps .name { flex: 1; min-width: 0; overflow-wrap: anywhere }
-.layer-steps .badge { margin-left: 6px }
 .layer-steps .done { color: var(--muted-foreground); text-decoration: line-through }
 .layer-steps [aria-current="step"] { background: var(--foreground); color: var(--background) }

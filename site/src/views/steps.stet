@@ -99,7 +99,7 @@ view CutRow(position: Size, cut: Cut) {
 
   <li>
     <span class="name">
-      {@name}
+      "{@name} "
       if not cut.pinches.is_empty() { <span class="badge warning">"narrow"</span> }
     </span>
     for act in Act.all {

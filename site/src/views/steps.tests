@@ -1,7 +1,8 @@
 import test_tabs { BrowserTab, css, wait }
+import ../rules/geometry { crossings, in_mm }
 import ../rules/helpers { box, channel, design_of }
 import ../rules/shape { Shape }
-import ../visitor { colors_at, crowded, green, open_steps, red, window, yellow }
+import ../visitor { colors_at, crowded, green, loops_in, open_steps, red, window, yellow }
 
 with test_tabs
 
@@ -111,4 +112,19 @@ test "shapes that run together are one cut, which names them all" {
   ]))
   expect heading(tab) == ["Next: step 1 of 3", "Cut “Box” in layer 1"]
   expect tab.has_text(css(".instruction"), "The line also follows “Arm”.")
+}
+
+test "the marked line is the cutting line for a cut, and the fold after that" {
+  tab = open_steps(window())
+  for (steps, side) in [(0, "47 mm"), (1, "45 mm"), (3, "52 mm"), (5, "50 mm")] {
+    tab.type("Steps done", "{steps}")
+    expect loops_in(tab, ".chalk").map(line => in_mm(crossings(line, 6500).min() else never))
+      == [side]
+  }
+}
+
+test "the timeline and the list point out the flagged cuts" {
+  tab = open_steps(crowded())
+  expect [1, 2, 3].map(n => tab.count(css(".track .flagged:nth-child({n})"))) == [0, 1, 1]
+  expect tab.texts(css(".layer-steps li:has(.badge) .name")) == ["Left narrow", "Right narrow"]
 }
