@@ -35,7 +35,7 @@ pub var trail = List<Point>()
 // The shapes that were selected when the last two presses began.
 var were_selected: (Int?, Int?) = (none, none)
 
-fn place_of(event: PointerEvent) -> Point {
+pub fn place_of(event: PointerEvent) -> Point {
   Point {
     x: rounded(event.x * F64(panel_width) / event.width),
     y: rounded(event.y * F64(panel_height) / event.height),

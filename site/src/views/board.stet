@@ -1,6 +1,6 @@
 // The panel on the table: its face, and the marks that lie over it.
 import extra/zoomable { Zoom, Zoomable }
-import ../rules/geometry { panel_height, panel_width }
+import ../rules/geometry { Point, panel_height, panel_width }
 import ../rules/pattern { Step }
 import ../rules/section { Line }
 import ../state/hand
@@ -12,10 +12,12 @@ import ../state/studio
 import ./face { Face }
 import ./narrow_places { FlagMark }
 import ./paths
+import ./probe { Probe }
 import ./sketch { Draft, Handles, QuickFace }
 
 pub view Board() {
   var zoom = Zoom.new()
+  var hovered: Point? = none
 
   // Handles and numbers keep their size on the screen.
   live scale = 1.0 / @zoom.scale
@@ -38,7 +40,11 @@ pub view Board() {
         role="img"
         aria-label="The face of the panel"
         on.pointerdown={press(event)}
-        on.pointermove={hand.follow(event)}
+        on.pointermove={
+          hand.follow(event)
+          @hovered = hand.place_of(event)
+        }
+        on.pointerleave={@hovered = none}
         on.pointerup={hand.let_go(event)}
         on.pointercancel={hand.abandon()}
         on.dblclick={hand.toggle_point(event)}
@@ -54,6 +60,7 @@ pub view Board() {
         }
       </svg>
     </Zoomable>
+    if @hovered is some(point) and hand.held is none { <Probe point={point}/> }
   </div>
 }
 

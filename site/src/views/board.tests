@@ -111,3 +111,15 @@ test "a shape is painted where it's held, and the design waits until it's let go
 
   expect tab.is_disabled("Undo")
 }
+
+test "the cloth under the pointer is named, as it is at this step" {
+  tab = open_steps(window())
+  for (steps, name) in [(0, "Layer 1, red"), (1, "Layer 2, yellow"), (4, "Layer 3, green")] {
+    tab.type("Steps done", "{steps}")
+    point_to(tab, 60.0 + F64(steps), 58)
+    expect tab.texts(css(".probe")) == [name]
+  }
+
+  tab.hover("Play")
+  expect tab.count(css(".probe")) == 0
+}
