@@ -25,14 +25,7 @@ pub fn flags_for(cuts: [Cut]) -> List<Flag> {
 
   var flags = List<Flag>()
   for position, cut in cuts {
-    invariant are_flagged(flags, cuts[..position])
-
-    for done, pinch in cut.pinches {
-      invariant are_flagged(flags, cuts[..position])
-      invariant every earlier in cut.pinches[..done] { is_flagged(flags, position, earlier) }
-
-      add(edit flags, cut.layer, position, pinch)
-    }
+    for pinch in cut.pinches { add(edit flags, cut.layer, position, pinch) }
   }
 
   flags

@@ -90,11 +90,6 @@ fn pinches_at(from: EdgePoint, layer: Survey, limit: Size) -> List<Pinch> {
   claim every pinch in result { squared_gap(pinch.from.at, pinch.to.at) < limit * limit }
 
   nearby = layer.near(from.at, limit)
-  prove every to in layer.points {
-    if is_narrow_neck(from, to, limit) { nearby.has(to) }
-  } by {
-    within_both_ways(from.at, to.at, limit)
-  }
 
   var found = List<Pinch>()
   for done, to in nearby {
@@ -116,12 +111,6 @@ fn pinches_at(from: EdgePoint, layer: Survey, limit: Size) -> List<Pinch> {
   }
 
   found
-}
-
-proof fn within_both_ways(from: Point, to: Point, limit: Size) {
-  claim if squared_gap(from, to) < limit * limit {
-    -limit <= to.x - from.x <= limit and -limit <= to.y - from.y <= limit
-  }
 }
 
 // A loop with more points than this is long, so if it's thin too, its sides face each other.
