@@ -161,3 +161,11 @@ test "the gap between two dots is marked if it's narrow, and measured to a tenth
 
   if gap >= 300 { expect widths == [none, none] }
 }
+
+test "a very thin neck is measured between its edges, and not between their points" {
+  dots = [stroke([at(120, 80)], 6, 1), stroke([at(115.16, 82.91)], 4, 1)]
+  widths = cuts_for(design_of(dots)).flat_map(cut => cut.pinches).map(pinch => pinch.width)
+
+  // The dots are 0.65 mm apart, and their nearest traced points are over a tenth farther.
+  expect 60 <= (widths.min() else never) <= 72
+}

@@ -51,19 +51,28 @@ fn faces(here: Point, neighbor: Point, across: Point, limit: Size) -> Bool {
   8 * along * along <= aside * aside and gap * gap * step.dot(step) < limit * limit * aside * aside
 }
 
-// Where the edges slant, the width is that of the largest of those circles, and not of the line.
+// Where the edges slant, the width is that of the largest of those circles. At a neck it's the
+// least distance between the edges, which may lie between their points.
 fn width_between(from: EdgePoint, to: EdgePoint) -> Size {
-  rounded(
-    max(
-      max(circle_width(from.at, from.before, to.at), circle_width(from.at, from.after, to.at)),
-      max(circle_width(to.at, to.before, from.at), circle_width(to.at, to.after, from.at)),
-    )
-  )
+  steps = [
+    (from.at, from.before, to.at),
+    (from.at, from.after, to.at),
+    (to.at, to.before, from.at),
+    (to.at, to.after, from.at),
+  ]
+  var circle = 0.0, least = from.at.distance(to.at)
+  for (here, neighbor, across) in steps {
+    circle = max(circle, circle_width(here, neighbor, across) else 0.0)
+    least = min(least, across.distance_to_segment(here, neighbor))
+  }
+
+  rounded(if circle > 0.0 { circle } else { least })
 }
 
-fn circle_width(here: Point, neighbor: Point, across: Point) -> F64 {
+// This is none if the edge leads away from `across`.
+fn circle_width(here: Point, neighbor: Point, across: Point) -> F64? {
   gap = here.squared_distance(across)
-  if neighbor.squared_distance(across) >= gap { return here.distance(across) }
+  if neighbor.squared_distance(across) >= gap { return none }
   F64(gap) * here.distance(neighbor) / F64(neighbor.minus(here).cross(across.minus(here)).abs())
 }
 
