@@ -1,5 +1,5 @@
 import ./geometry { Bounds, Point, bounds, in_mm, rounded }
-import ./helpers { at, box, channel, design_of, stroke }
+import ./helpers { at, box, channel, design_of, outline, stroke }
 import ./narrows { Side }
 import ./shape { Shape }
 
@@ -12,8 +12,6 @@ fn narrowest(shapes: [Shape], side: Side, allowance: Allowance = 150) -> Text? {
 fn is_clear(shapes: [Shape], allowance: Allowance = 150) -> Bool {
   cuts_for(design_of(shapes, allowance: allowance)).all(cut => cut.pinches.is_empty())
 }
-
-fn outline(points: List<Point>, fill: Depth) -> Shape { Shape { ..box(0, 0, 1, 1, fill), points } }
 
 // The left, top, right and bottom of a loop, in tenths of a millimetre.
 fn extent(points: Loop) -> List<Int> {

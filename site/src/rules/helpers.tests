@@ -21,6 +21,10 @@ pub fn box(
   Shape { id: 0, name: "Box", form: :outline, points, fill, channels }
 }
 
+pub fn outline(points: List<Point>, fill: Depth) -> Shape {
+  Shape { ..box(0, 0, 1, 1, fill), points }
+}
+
 pub fn stroke(points: List<Point>, width: F64, fill: Depth, channels: List<Channel> = []) -> Shape {
   Shape { id: 0, name: "Line", form: :stroke(rounded(width * 100.0)), points, fill, channels }
 }

@@ -1,7 +1,7 @@
-import test_tabs { css, role }
-import ../rules/helpers { at, box, channel, design_of }
+import test_tabs { css, role, wait }
+import ../rules/helpers { at, box, channel, design_of, outline }
 import ../rules/shape { Shape }
-import ../visitor { crowded, loops_in, open_steps, open_with }
+import ../visitor { colors_at, crowded, loops_in, open_steps, open_with, red, yellow }
 
 with test_tabs
 
@@ -58,4 +58,28 @@ test "Look takes the section to the place, until she follows the work again" {
   expect tab.texts(css(".squeeze")) == ["2 mm"]
   tab.click("Follow the work")
   expect tab.count(css(".squeeze")) == 0
+}
+
+test "a strip between two points stops Play, and the section and the guide reach both points" {
+  tab = open_steps(design_of([
+    outline([at(25, 33.2), at(40.1, 40.2), at(25, 47.2)], 1),
+    outline([at(57.4, 33.2), at(42.3, 40.2), at(57.4, 47.2)], 1),
+  ]))
+
+  expect tab.texts(css(".flags strong")) == ["2.2 mm strip in layer 1, red"]
+  tab.click(css(".play"))
+  wait(10s)
+  expect tab.value("Steps done") == "3"
+  expect tab.texts(css(".flags strong, .squeeze")).sorted()
+    == ["2.2 mm", "2.2 mm strip in layer 1, red"]
+  tab.click("Look at place 1")
+  tab.type("Steps done", "6")
+  expect tab.texts(css(".above .band span")).has("2.2")
+  expect colors_at(tab, [40.0, 40.2, 42.2, 42.4], 40.2) == [yellow, red, red, yellow]
+
+  tab.click("Print guides")
+  folds = loops_in(tab, `.guide[data-layer="0"] .folding`).flatten()
+  expect [at(40.1, 40.2), at(42.3, 40.2)].all(
+    tip => folds.any(point => point.distance(tip) <= 10.0)
+  )
 }
