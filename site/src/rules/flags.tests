@@ -1,7 +1,8 @@
 import ./design { Allowance }
-import ./geometry { in_mm }
-import ./helpers { at, box, design_of, outline }
+import ./geometry { Point, in_mm, rounded }
+import ./helpers { at, box, design_of, outline, stroke }
 import ./pattern { Pattern, step_at }
+import ./section
 import ./shape { Shape }
 
 // These two triangles point at each other, 2.2 mm apart.
@@ -49,4 +50,112 @@ test "points in a lower layer are flagged there alone" {
 
 test "a channel between two points of cloth is flagged" {
   expect titles([window(), left(0), right(0)]) == ["2.2 mm channel in layer 1"]
+}
+
+// A shift moves a place off the grid. Turns and angles are in degrees.
+type Shift = Int where 0 <= it < 50
+type Turn = Int where 0 <= it < 360
+type Tenths = Int where 10 <= it <= 40
+
+// A lean turns a corner off the line of its gap, by up to all that leaves its point nearest.
+type Lean = Int where -100 <= it <= 100
+
+// The sharpest corners are the hardest, so half of those that are drawn have 40 degrees. A straight
+// edge has 180.
+type Angle = Int where -100 <= it <= 180
+
+type Making = drawn | bend | crossing
+
+fn place(shift: (Shift, Shift)) -> Point { Point { x: 12_000 + shift.0, y: 8000 + shift.1 } }
+
+fn polar(from: Point, degrees: F64, length: F64) -> Point {
+  angle = degrees.to_radians()
+  from.plus(Point { x: rounded(length * angle.cos()), y: rounded(length * angle.sin()) })
+}
+
+// Shapes that leave a corner of `fill` at `tip`, which opens toward `turn`. A bend or a crossing is
+// made by lines of the other cloth, which trim a larger corner down to this one.
+fn corner(making: Making, tip: Point, turn: F64, angle: F64, fill: Depth) -> List<Shape> {
+  trim = if making is :drawn { 0.0 } else { 100.0 / (angle / 2.0).to_radians().sin() }
+  apex = polar(tip, turn, -trim)
+  [first, far, second] =
+    [-0.5, 0.0, 0.5].map(share => polar(apex, turn + share * angle, 3000.0)) else never
+  piece = outline([apex, first, far, second], fill)
+  match making {
+    :drawn => [piece]
+    :bend => [piece, stroke([first, apex, second], 2, 1 - fill)]
+    :crossing => [piece, stroke([first, apex], 2, 1 - fill), stroke([apex, second], 2, 1 - fill)]
+  }
+}
+
+// Pieces of red lie in a yellow window, and pieces of yellow are holes in the red.
+fn pattern_of(shapes: List<Shape>, fill: Depth, allowance: Allowance) -> Pattern {
+  ground = box(70, 30, 170, 130, 1 - fill)
+  Pattern(design_of([ground] + shapes, allowance: allowance))
+}
+
+fn reaches(pattern: Pattern, tip: Point) -> Bool {
+  pattern.cuts.any(
+    cut => cut.points.any(point => tip.distance_to_segment(point.at, point.after) <= 10.0)
+  )
+}
+
+// How wide the finished panel's band is in the middle of the section across a flag.
+fn width_in_section(pattern: Pattern, flag: Flag) -> Int {
+  line = section.line_across(flag.spot())
+  layers = List.filled_by(4, layer => section.pieces(pattern, layer, pattern.end(), line))
+  band = section.bands(layers, line.length()).first_where(each => 2 * each.to >= line.length())
+    else never
+  band.to - band.from
+}
+
+type Fill = Int where 0 <= it <= 1
+type Percent = Int where 0 <= it <= 100
+
+test "a gap at a corner is measured from its very point, and a full one passes" (
+  shift: (Shift, Shift),
+  turn: Turn,
+  corners: [(Angle, Lean); 2],
+  making: Making,
+  fill: Fill,
+  tenths: Tenths,
+  narrowing: Percent,
+) {
+  set_time_limit(240s)
+  needed = 20 * tenths
+  for gap in [needed + 1, needed - 20, needed - 20 - (needed - 40) * narrowing / 100] {
+    tips = [place(shift), polar(place(shift), F64(turn), F64(gap))]
+    var shapes = List<Shape>()
+    for i, (drawn, lean) in corners {
+      angle = F64(max(drawn, 40))
+      facing = F64(turn + 180 * (1 - i)) + (90.0 - angle / 2.0) * F64(lean) / 100.0
+      shapes += corner(if i == 0 { making } else { :drawn }, tips[i], facing, angle, fill)
+    }
+
+    pattern = pattern_of(shapes, fill, 10 * tenths)
+    expect tips.all(tip => reaches(pattern, tip))
+    expect pattern.flags.is_empty() == (gap > needed)
+    expect pattern.flags.all(flag => (flag.cause.side is :strip) == (fill == 1))
+    flag = pattern.flags.min_by(each => each.narrowest.width) else continue
+    expect (flag.narrowest.width - gap).abs() <= 10
+    expect (width_in_section(pattern, flag) - gap).abs() <= 10
+    expect pattern.cuts.size.all_below(cut => pattern.has_warnings(3 * cut))
+  }
+}
+
+type Taper = Int where 5 <= it <= 35
+
+test "a corner of 40 degrees is no narrow place, and a sharper taper is" (
+  shift: (Shift, Shift),
+  turn: Turn,
+  making: Making,
+  fill: Fill,
+  tenths: Tenths,
+  taper: Taper,
+) {
+  set_time_limit(240s)
+  wide = pattern_of(corner(making, place(shift), F64(turn), 40.0, fill), fill, 10 * tenths)
+  expect wide.flags.is_empty() and reaches(wide, place(shift))
+  sharp = pattern_of(corner(:drawn, place(shift), F64(turn), F64(taper), fill), fill, 10 * tenths)
+  expect sharp.flags.map(flag => flag.cause.side is :strip) == [fill == 0]
 }
