@@ -52,6 +52,16 @@ test "a channel between two points of cloth is flagged" {
   expect titles([window(), left(0), right(0)]) == ["2.2 mm channel in layer 1"]
 }
 
+test "a round island of two allowances passes, and a smaller one is flagged" {
+  ground = box(20, 20, 60, 60, 1)
+  expect titles([ground, stroke([at(40.2, 40.1)], 3, 0)]) == []
+  expect titles([ground, stroke([at(40.2, 40.1)], 2.8, 0)]) == ["2.8 mm strip in layer 1"]
+}
+
+test "a round hole of two allowances passes" {
+  expect titles([stroke([at(40.3, 40.4)], 2, 1)], allowance: 100) == []
+}
+
 // A shift moves a place off the grid. Turns and angles are in degrees.
 type Shift = Int where 0 <= it < 50
 type Turn = Int where 0 <= it < 360

@@ -83,3 +83,9 @@ test "a strip between two points stops Play, and the section and the guide reach
     tip => folds.any(point => point.distance(tip) <= 10.0)
   )
 }
+
+test "a flag asks for more than it names, even if a file gives an allowance in hundredths" {
+  tab = open_with(design_of([box(20, 20, 40, 40, 1), box(42.97, 20, 60, 40, 1)], allowance: 152))
+  expect tab.texts(css(".flags strong, .flags p"))
+    == ["3 mm strip in layer 1, red", "Between “Box” and “Box”. It needs 3.1 mm to hide both hems."]
+}
