@@ -5,7 +5,7 @@ import ./edge { EdgePoint, Survey, edge_points }
 import ./field { Relief }
 import ./geometry { Loop }
 import ./narrows { Pinch, limit_for }
-import ./necks { marks_every_neck }
+import ./necks { fall_short, marks_every_neck }
 import ./shape { Depth }
 
 // One closed edge, as it is folded and as it is first cut. The two loops match point for point.
@@ -42,6 +42,7 @@ pub spec fn are_marked(cuts: [Cut], allowance: Allowance) -> Bool {
 pub fn cuts_for(design: Design) -> List<Cut> {
   claim are_marked(result, design.allowance)
   claim every cut in result { cut.layer < design.base() }
+  claim every cut in result { fall_short(cut.pinches, design.allowance) }
 
   relief = Relief(design)
   var cuts = List<Cut>()
@@ -71,6 +72,7 @@ fn trace_layer(design: Design, relief: Relief, layer: Depth) -> List<Tracing> {
 fn measured(tracings: [Tracing], layer: Depth, allowance: Allowance) -> List<Cut> {
   claim every cut in result { cut.layer == layer }
   claim are_marked(result, allowance)
+  claim every cut in result { fall_short(cut.pinches, allowance) }
 
   survey = Survey(tracings.flat_map(tracing => tracing.points()))
   tracings.map(tracing => cut_along(tracing, layer, survey, allowance))
@@ -79,6 +81,7 @@ fn measured(tracings: [Tracing], layer: Depth, allowance: Allowance) -> List<Cut
 fn cut_along(tracing: Tracing, layer: Depth, survey: Survey, allowance: Allowance) -> Cut {
   claim result.layer == layer and result.points == tracing.points()
   claim marks_every_neck(result.pinches, result.points, survey.points, 2 * allowance - 5)
+  claim fall_short(result.pinches, allowance)
 
   (points, limit) = (tracing.points(), limit_for(allowance))
   edges = tracing.loops.map(traced => Edge {

@@ -22,6 +22,10 @@ pub spec fn are_flagged(flags: [Flag], cuts: [Cut]) -> Bool {
 // The flags come in the order of their first cuts.
 pub fn flags_for(cuts: [Cut]) -> List<Flag> {
   claim are_flagged(result, cuts)
+  claim every flag in result {
+    flag.pinches.has(flag.narrowest)
+      and every pinch in flag.pinches { cuts.any(cut => cut.pinches.has(pinch)) }
+  }
 
   var flags = List<Flag>()
   for position, cut in cuts {

@@ -169,3 +169,24 @@ test "a corner of 40 degrees is no narrow place, and a sharper taper is" (
   sharp = pattern_of(corner(:drawn, place(shift), F64(turn), F64(taper), fill), fill, 10 * tenths)
   expect sharp.flags.map(flag => flag.cause.side is :strip) == [fill == 0]
 }
+
+test "wherever it sits, a dot of two allowances passes and one that's 0.2 mm smaller is flagged" (
+  shift: (Shift, Shift),
+  fill: Fill,
+  tenths: Tenths,
+) {
+  set_time_limit(120s)
+  for less in [0, 20] {
+    width = 20 * tenths - less
+    dot = stroke([place(shift)], F64(width) / 100.0, fill)
+
+    // Each repeat sits differently on the grid.
+    flags = pattern_of([Shape { ..dot, repeats: 3, spacing: 1717 }], fill, 10 * tenths).flags
+    expect flags.size == if less == 0 { 0 } else { 1 }
+    for flag in flags {
+      expect (flag.narrowest.width - width).abs() <= 10
+        and (flag.cause.side is :strip) == (fill == 0)
+      expect Set.of(flag.pinches.map(pinch => pinch.from.place.edge)).size == 3
+    }
+  }
+}

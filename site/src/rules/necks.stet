@@ -52,3 +52,8 @@ pub spec fn marks_every_neck(
     }
   }
 }
+
+// Each pinch's width, to the nearest tenth of a millimetre, is less than two allowances.
+pub spec fn fall_short(pinches: [Pinch], allowance: Int) -> Bool {
+  every pinch in pinches { (pinch.width + 5) / 10 * 10 < 2 * allowance }
+}

@@ -4,6 +4,7 @@ import ./cuts { Cut, Edge, are_marked, cuts_for }
 import ./design { Allowance, Design }
 import ./flags { Flag, are_flagged, flags_for, is_flagged }
 import ./geometry { Loop }
+import ./necks { fall_short }
 
 pub type Act = cut | fold | sew
 pub const steps_per_cut = 3
@@ -35,6 +36,10 @@ pub type Pattern {
   // Every narrow place is marked on its cuts, and every mark is in a flag for that cut.
   claim are_marked(@cuts, @allowance)
   claim are_flagged(@flags, @cuts)
+  // No flag names a width that would be enough.
+  claim every flag in @flags {
+    fall_short(flag.pinches, @allowance) and flag.pinches.has(flag.narrowest)
+  }
 
 pub fn Pattern.new(design: Design) -> Pattern {
   claim result.layer_count == design.layers.size and result.allowance == design.allowance
