@@ -1,3 +1,4 @@
+import site
 import widgets/tabs
 import widgets/toasts
 import widgets/tooltips
@@ -15,6 +16,8 @@ import ./views/shape_list { ShapeList }
 import ./views/steps { StepCard, StepList, Transport }
 import ./views/tools { Tools }
 import ./views/top_bar { TopBar }
+
+const config = site.Config { wasm: ["site/src/rules/tracing"] }
 
 view Page() {
   <div class="app" on.keydown={commands.press(event)}>

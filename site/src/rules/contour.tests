@@ -1,10 +1,10 @@
 import ./field { Relief }
 import ./geometry { Bounds, bounds, rounded }
-import ./helpers { at, box, channel, design_of, stroke }
+import ./helpers { at, box, channel, stroke }
 import ./shape { Shape }
 
 fn traced(shapes: [Shape], layer: Int) -> List<Opening> {
-  openings(Relief(design_of(shapes)).fields[layer])
+  openings(Relief(shapes, 3).fields[layer])
 }
 
 // The left, top, right and bottom of a loop, in tenths of a millimetre.

@@ -1,12 +1,11 @@
 // Turns a design into its cuts. One cut is all that one shape opens in one layer.
-import ./contour
 import ./design { Allowance, Design }
 import ./edge { EdgePoint, Survey, edge_points }
-import ./field { Relief }
 import ./geometry { Loop }
 import ./narrows { Pinch, limit_for }
 import ./necks { fall_short, marks_every_neck }
 import ./shape { Depth }
+import ./tracing { Fold, folds_by_layer }
 
 // One closed edge, as it is folded and as it is first cut. The two loops match point for point.
 pub data Edge { fold: Loop, cutting_line: Loop, is_island: Bool }
@@ -44,25 +43,20 @@ pub fn cuts_for(design: Design) -> List<Cut> {
   claim every cut in result { cut.layer < design.base() }
   claim every cut in result { fall_short(cut.pinches, design.allowance) }
 
-  relief = Relief(design)
+  folds = folds_by_layer(design.shapes, design.base())
   var cuts = List<Cut>()
   for layer in 0..design.base() {
-    cuts += measured(trace_layer(design, relief, layer), layer, design.allowance)
+    cuts += measured(by_shape(design, folds[layer]), layer, design.allowance)
   }
 
   cuts
 }
 
-fn trace_layer(design: Design, relief: Relief, layer: Depth) -> List<Tracing> {
+fn by_shape(design: Design, folds: [Fold]) -> List<Tracing> {
   var tracings = design.shapes.map(shape => Tracing { shape: shape.id, loops: [] })
-  for opening in contour.openings(relief.fields[layer]) {
-    edit loops = tracings[relief.owner(opening.inside)].loops
-    for i, points in [opening.rim] + opening.islands {
-      loops.push(TracedLoop {
-        points: edge_points(points, point => design.shapes[relief.owner(point, spread: 1)].id),
-        is_island: i > 0,
-      })
-    }
+  for fold in folds {
+    points = edge_points(fold.points, fold.makers)
+    tracings[fold.opener].loops.push(TracedLoop { points, is_island: fold.is_island })
   }
 
   tracings.retain(tracing => not tracing.loops.is_empty())

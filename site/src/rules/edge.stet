@@ -17,12 +17,12 @@ pub fn EdgePoint.is_beside(self, other: EdgePoint) -> Bool {
   @place.edge == other.place.edge and min(steps, @place.count - steps) <= corner_points
 }
 
-pub fn edge_points(points: Loop, shape_at: fn(Point) -> Int) -> List<EdgePoint> {
+pub fn edge_points(points: Loop, shapes: [Int]) -> List<EdgePoint> {
   List.filled_by(points.size, i => EdgePoint {
     at: points[i],
     before: points[(i + points.size - 1) % points.size],
     after: points[(i + 1) % points.size],
-    shape: shape_at(points[i]),
+    shape: shapes[i],
     place: Place { edge: points[0], index: i, count: points.size },
   })
 }

@@ -1,8 +1,7 @@
 // Works out where each layer has cloth in the finished panel, at each node of the grid.
-import ./design { Design }
 import ./geometry { Point, mm }
 import ./grid { columns, far, measure, pitch, rows, unreached }
-import ./shape { Depth, Ring }
+import ./shape { Depth, Ring, Shape }
 
 // No cut comes this near the panel's edge, where the layers are basted together. It's twice the
 // largest allowance, so the border is never too narrow.
@@ -19,11 +18,11 @@ pub fn Field.has_cloth(self, column: Int, row: Int) -> Bool { @at(column, row) >
 // reaches each node, or -1.
 pub type Relief { pub readonly fields: List<Field>, owners: List<Int> }
 
-pub fn Relief.new(design: Design) -> Relief {
-  var fields = List.filled(design.base(), Field { clearances: List.filled(columns * rows, far) })
+pub fn Relief.new(shapes: [Shape], base: Depth) -> Relief {
+  var fields = List.filled(base, Field { clearances: List.filled(columns * rows, far) })
   var owners = List.filled(columns * rows, -1)
   var distances = List.filled(columns * rows, unreached)
-  for position, shape in design.shapes {
+  for position, shape in shapes {
     (rings, reach) = (shape.rings(), shape.reach())
     measure(edit distances, shape)
     for at in 0..distances.size {

@@ -96,7 +96,7 @@ test "the finished face has the colors that she designed" (doodles: [Doodle; 3])
 
 test "the scissors never have to go through a layer above" (doodles: [Doodle; 3]) {
   set_time_limit(180s)
-  relief = field.Relief(design_of(doodles.map(doodle => doodle.shape())))
+  relief = field.Relief(doodles.map(doodle => doodle.shape()), 3)
   for layer in 1..relief.fields.size {
     (upper, lower) = (relief.fields[layer - 1].clearances, relief.fields[layer].clearances)
     expect upper.size.all_below(at => upper[at] <= lower[at])

@@ -1,0 +1,29 @@
+// Finds each layer's folded edges, and the shapes that make them. That's most of the work in an
+// edit, so the page runs this module as Wasm.
+import ./contour
+import ./field { Field, Relief }
+import ./geometry { Loop }
+import ./shape { Depth, Shape }
+
+// One closed edge. `opener` is the position of the shape whose opening it bounds, and `makers` has
+// for each point the id of the shape that puts the edge there.
+pub data Fold { opener: Int, points: Loop, makers: List<Int>, is_island: Bool }
+
+// The folds of each layer above the base.
+export fn folds_by_layer(shapes: [Shape], base: Depth) -> List<List<Fold>> {
+  relief = Relief(shapes, base)
+  relief.fields.map(field => folds_in(field, relief, shapes))
+}
+
+fn folds_in(field: Field, relief: Relief, shapes: [Shape]) -> List<Fold> {
+  var folds = List<Fold>()
+  for opening in contour.openings(field) {
+    opener = relief.owner(opening.inside)
+    for i, points in [opening.rim] + opening.islands {
+      makers = points.map(point => shapes[relief.owner(point, spread: 1)].id)
+      folds.push(Fold { opener, points, makers, is_island: i > 0 })
+    }
+  }
+
+  folds
+}
