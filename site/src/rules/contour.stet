@@ -77,7 +77,7 @@ fn Gap.next(self, field: Field) -> Gap {
 
 // The place between the two nodes where the clearance runs out.
 fn Gap.edge(self, field: Field) -> Point {
-  (high, low) = (field.at(@cloth.x, @cloth.y), field.at(@open.x, @open.y))
+  (high, low) = (field.at(node(@cloth.x, @cloth.y)), field.at(node(@open.x, @open.y)))
   share = (F64(high) - 0.5) / F64(high - low)
   node(@cloth.x, @cloth.y).toward(node(@open.x, @open.y), share)
 }

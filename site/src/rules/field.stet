@@ -1,5 +1,7 @@
-// Works out where each layer has cloth in the finished panel, at each node of the grid.
-import ./geometry { Point, mm }
+// Works out where each layer has cloth in the finished panel. That's kept for each node of the
+// grid, and found afresh for a point between them.
+import ./closeup { Closeup, Nearby }
+import ./geometry { Point, mm, panel_height, panel_width }
 import ./grid { columns, far, measure, pitch, rows, unreached }
 import ./shape { Depth, Ring, Shape }
 
@@ -9,51 +11,69 @@ pub const border = 8 * mm
 
 // How far each node of one layer is from a folded edge. That's positive where there is cloth, and
 // zero or negative in an opening.
-pub data Field { clearances: List<Int> }
+pub data Field { clearances: List<Int>, layer: Depth, closeup: Frozen<Closeup> }
 
-pub fn Field.at(self, column: Int, row: Int) -> Int { @clearances[row * columns + column] }
-pub fn Field.has_cloth(self, column: Int, row: Int) -> Bool { @at(column, row) > 0 }
+pub fn Field.has_cloth(self, column: Int, row: Int) -> Bool {
+  @clearances[row * columns + column] > 0
+}
 
-// `fields` has each layer but the base. `owners` has the position of the frontmost shape that
-// reaches each node, or -1.
-pub type Relief { pub readonly fields: List<Field>, owners: List<Int> }
+// The clearance at any point, whether or not it's a node.
+pub fn Field.at(self, point: Point) -> Int {
+  if point.x % pitch == 0 and point.y % pitch == 0 {
+    return @clearances[point.y / pitch * columns + point.x / pitch]
+  }
+
+  @among(@closeup.near(point), point)
+}
+
+// The clearance that just these shapes give.
+pub fn Field.among(self, shapes: [Nearby], point: Point) -> Int {
+  var clearance = far
+  for shape in shapes {
+    distance = @closeup.distance(shape, point)
+    if distance != unreached {
+      clearance = layered(clearance, @closeup.rings(shape), distance, @layer)
+    }
+  }
+
+  with_border(clearance, point.x, point.y)
+}
+
+// `fields` has each layer but the base.
+pub type Relief { pub readonly fields: List<Field>, closeup: Frozen<Closeup> }
 
 pub fn Relief.new(shapes: [Shape], base: Depth) -> Relief {
-  var fields = List.filled(base, Field { clearances: List.filled(columns * rows, far) })
-  var owners = List.filled(columns * rows, -1)
+  var layers = List.filled(base, List.filled(columns * rows, far))
+  var closeup = Closeup()
   var distances = List.filled(columns * rows, unreached)
-  for position, shape in shapes {
-    (rings, reach) = (shape.rings(), shape.reach())
-    measure(edit distances, shape)
+  for shape in shapes {
+    rings = shape.rings()
+    tiles = measure(edit distances, shape)
+    closeup.add(shape, tiles, distances)
     for at in 0..distances.size {
       distance = replace(edit distances[at], unreached)
       if distance == unreached { continue }
-      if distance < reach { owners[at] = position }
-      for layer in 0..fields.size {
-        edit clearance = fields[layer].clearances[at]
+      for layer in 0..layers.size {
+        edit clearance = layers[layer][at]
         clearance = layered(clearance, rings, distance, layer)
       }
     }
   }
 
-  for edit field in fields { keep_border(edit field) }
-  Relief { fields, owners }
-}
-
-// The position of the frontmost shape that reaches the node nearest to a point, or any node that is
-// up to `spread` nodes from that one.
-pub fn Relief.owner(self, point: Point, spread: Size = 0) -> Int {
-  (column, row) = ((point.x + pitch / 2) / pitch, (point.y + pitch / 2) / pitch)
-  var owner = -1
-  for y in row - spread..=row + spread {
-    for x in column - spread..=column + spread { owner = max(owner, @owners[y * columns + x]) }
+  shared = Frozen.of(closeup)
+  var fields = List<Field>()
+  for layer, clearances in take layers {
+    fields.push(Field { clearances, layer, closeup: shared })
+    keep_border(edit fields[layer])
   }
 
-  owner
+  Relief { fields, closeup: shared }
 }
 
-// A node's clearance in one layer, once a shape has been laid over what was there. `distance` is
-// how far the node is from the shape's line.
+pub fn Relief.owner(self, point: Point, slack: Size = 0) -> Int { @closeup.owner(point, slack) }
+
+// A point's clearance in one layer, once a shape has been laid over what was there. `distance` is
+// how far the point is from the shape's line.
 fn layered(before: Int, rings: [Ring], distance: Int, layer: Depth) -> Int {
   // Inside the shape, a layer keeps its cloth unless the innermost ring there shows a lower one.
   claim every i, ring in rings {
@@ -81,9 +101,13 @@ fn layered(before: Int, rings: [Ring], distance: Int, layer: Depth) -> Int {
 fn keep_border(edit field: Field) {
   for row in 0..rows {
     for column in 0..columns {
-      from_edge = min(min(column, columns - 1 - column), min(row, rows - 1 - row)) * pitch
       edit clearance = field.clearances[row * columns + column]
-      clearance = max(clearance, border + 1 - from_edge)
+      clearance = with_border(clearance, column * pitch, row * pitch)
     }
   }
+}
+
+fn with_border(clearance: Int, x: Int, y: Int) -> Int {
+  from_edge = min(min(x, panel_width - x), min(y, panel_height - y))
+  max(clearance, border + 1 - from_edge)
 }

@@ -14,6 +14,8 @@ pub Point is Json
 // A closed line, whose last point is joined to its first.
 pub type Loop = List<Point>
 
+pub type Segment = (Point, Point)
+
 pub fn rounded(length: F64) -> Int { length.round().to_int_clamped() }
 
 // Writes a length in millimetres, to the nearest tenth.

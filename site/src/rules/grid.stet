@@ -1,5 +1,5 @@
 // A fine grid over the panel, and the distance from each of its nodes to a shape.
-import ./geometry { Point, bounds, crossings, mm, panel_height, panel_width }
+import ./geometry { Point, Segment, bounds, crossings, mm, panel_height, panel_width }
 import ./shape { Shape }
 
 pub const pitch = mm / 2
@@ -13,68 +13,92 @@ pub const unreached = 1 << 30
 
 pub fn node(column: Int, row: Int) -> Point { Point { x: column * pitch, y: row * pitch } }
 
+// A square of the grid, from this node rightward and down. `picks` has the position of each of a
+// shape's segments that could be the nearest to a point in it.
+pub data Tile { column: Int, row: Int, picks: List<u32> }
+
+pub const tile_side = 4
+
 // Fills in the distance to the shape's nearest line, at each node that the shape reaches or nearly
-// does. It's negative inside an outline. The other nodes are left as they were.
-pub fn measure(edit distances: [Int], shape: Shape) {
-  lines = shape.lines()
+// does. It's negative inside an outline. The other nodes are left as they were. Returns the tiles
+// that are near a line.
+pub fn measure(edit distances: [Int], shape: Shape) -> ignorable List<Tile> {
+  (segments, margin) = (shape.all_segments(), shape.reach() + far)
   whole = Block { column: 0, row: 0, side: 512 }
-  measure_block(
-    edit distances,
-    whole,
-    lines.flat_map(line => shape.segments(line)),
-    shape.reach() + far,
-  )
-  if not shape.is_closed() { return }
-  for line in lines { mark_inside(edit distances, line) }
+  var tiles = List<Tile>()
+  find_tiles(edit tiles, whole, segments, List.filled_by(segments.size, i => u32(i)), margin)
+  for tile in tiles { measure_nodes(edit distances, tile, segments, margin) }
+  if shape.is_closed() {
+    for line in shape.lines() { mark_inside(edit distances, line) }
+  }
+
+  tiles
 }
 
-// A square of nodes, whose side is a power of two.
-data Block { column: Int, row: Int, side: Int }
+// How far a point is from the nearest of the picked segments, if that's less than the margin.
+pub fn distance_within(point: Point, segments: [Segment], picks: [u32], margin: Int) -> Int {
+  var nearest = F64(margin)
+  for pick in picks {
+    (from, to) = segments[pick]
+    nearest = min(nearest, point.distance_to_segment(from, to))
+  }
 
-const smallest_side = 4
+  if nearest < F64(margin) { nearest.to_int_clamped(0, margin) } else { unreached }
+}
 
-// Each quarter of a block tries only the segments that could be the nearest to one of its nodes. So
-// the time taken hardly depends on how wide the channels are, or how often the shape is repeated.
-fn measure_block(edit distances: [Int], block: Block, segments: [(Point, Point)], margin: Int) {
+// The same distance, for a point that is inside an outline.
+pub fn sunk(distance: Int) -> Int { -1 - min(distance, far) }
+
+// A square of the grid, whose side is a power of two.
+pub data Block { column: Int, row: Int, side: Int }
+
+// Each quarter of a block tries only the segments that could be the nearest to one of its points.
+// So the time taken hardly depends on how wide the channels are, or how often the shape is
+// repeated.
+fn find_tiles(
+  edit tiles: List<Tile>,
+  block: Block,
+  segments: [Segment],
+  picks: [u32],
+  margin: Int,
+) {
   if block.column >= columns or block.row >= rows { return }
-  candidates = block.candidates(segments, margin)
+  candidates = block.candidates(segments, picks, margin)
   if candidates.is_empty() { return }
-  if block.side <= smallest_side {
-    return measure_nodes(edit distances, block, candidates, margin)
+  if block.side <= tile_side {
+    return tiles.push(Tile { column: block.column, row: block.row, picks: candidates })
   }
 
   side = block.side / 2
   for quarter in 0..4 {
     (column, row) = (block.column + quarter % 2 * side, block.row + quarter / 2 * side)
-    measure_block(edit distances, Block { column, row, side }, candidates, margin)
+    find_tiles(edit tiles, Block { column, row, side }, segments, candidates, margin)
   }
 }
 
-fn Block.candidates(self, segments: [(Point, Point)], margin: Int) -> List<(Point, Point)> {
-  half = (@side - 1) * pitch / 2
+// Those of the picked segments that could be the nearest to a point of the block, within the
+// margin.
+pub fn Block.candidates(self, segments: [Segment], picks: [u32], margin: Int) -> List<u32> {
+  half = @side * pitch / 2
   middle = node(@column, @row).plus(Point { x: half, y: half })
-  gaps = segments.map(((from, to)) => middle.distance_to_segment(from, to))
+  gaps = picks.map(pick => middle.distance_to_segment(segments[pick].0, segments[pick].1))
 
-  // No node of the block is as far as this from its middle.
+  // No point of the block is as far as this from its middle.
   radius = 1.42 * F64(half)
   limit = min((gaps.min() else 0.0) + 2.0 * radius, F64(margin) + radius)
-  var kept = List<(Point, Point)>()
+  var kept = List<u32>()
   for i, gap in gaps {
-    if gap <= limit { kept.push(segments[i]) }
+    if gap <= limit { kept.push(picks[i]) }
   }
 
   kept
 }
 
-fn measure_nodes(edit distances: [Int], block: Block, segments: [(Point, Point)], margin: Int) {
-  for row in block.row..min(block.row + block.side, rows) {
-    for column in block.column..min(block.column + block.side, columns) {
-      place = node(column, row)
-      var nearest = F64(margin)
-      for (from, to) in segments { nearest = min(nearest, place.distance_to_segment(from, to)) }
-      if nearest < F64(margin) {
-        distances[row * columns + column] = nearest.to_int_clamped(0, margin)
-      }
+fn measure_nodes(edit distances: [Int], tile: Tile, segments: [Segment], margin: Int) {
+  for row in tile.row..min(tile.row + tile_side, rows) {
+    for column in tile.column..min(tile.column + tile_side, columns) {
+      distances[row * columns + column] =
+        distance_within(node(column, row), segments, tile.picks, margin)
     }
   }
 }
@@ -86,7 +110,7 @@ fn mark_inside(edit distances: [Int], line: [Point]) {
     for span in crossings(line, row * pitch).sorted().chunks(2) {
       for column in first_node(span[0])..end_node(span[1], columns) {
         edit distance = distances[row * columns + column]
-        if distance >= 0 { distance = -1 - min(distance, far) }
+        if distance >= 0 { distance = sunk(distance) }
       }
     }
   }

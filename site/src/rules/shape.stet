@@ -1,7 +1,7 @@
 // One figure that the artisan has drawn, and the channels that nest round it.
 import json { Json }
 import ./curves
-import ./geometry { Point, bounds, mm, panel_height, panel_width, surrounds }
+import ./geometry { Point, Segment, bounds, mm, panel_height, panel_width, surrounds }
 
 pub const most_layers = 5
 pub const most_channels = 5
@@ -93,10 +93,12 @@ pub fn Shape.lines(self) -> List<List<Point>> {
 }
 
 // The straight pieces of one of the shape's lines. A dot has a single piece of no length.
-pub fn Shape.segments(self, line: [Point]) -> List<(Point, Point)> {
+pub fn Shape.segments(self, line: [Point]) -> List<Segment> {
   count = if @is_closed() or line.size < 2 { line.size } else { line.size - 1 }
   List.filled_by(count, i => (line[i], line[(i + 1) % line.size]))
 }
+
+pub fn Shape.all_segments(self) -> List<Segment> { @lines().flat_map(line => @segments(line)) }
 
 // How far a point is from one of the shape's lines. It's negative inside an outline.
 pub fn Shape.distance_from(self, line: [Point], point: Point) -> F64 {

@@ -9,6 +9,9 @@ import ./shape { Depth, Shape }
 // for each point the id of the shape that puts the edge there.
 pub data Fold { opener: Int, points: Loop, makers: List<Int>, is_island: Bool }
 
+// A traced point is within this of the true edge.
+const slack = 5
+
 // The folds of each layer above the base.
 export fn folds_by_layer(shapes: [Shape], base: Depth) -> List<List<Fold>> {
   relief = Relief(shapes, base)
@@ -20,7 +23,7 @@ fn folds_in(field: Field, relief: Relief, shapes: [Shape]) -> List<Fold> {
   for opening in contour.openings(field) {
     opener = relief.owner(opening.inside)
     for i, points in [opening.rim] + opening.islands {
-      makers = points.map(point => shapes[relief.owner(point, spread: 1)].id)
+      makers = points.map(point => shapes[relief.owner(point, slack: slack)].id)
       folds.push(Fold { opener, points, makers, is_island: i > 0 })
     }
   }

@@ -1,0 +1,113 @@
+// The distance from any point of the panel to the shapes that are near it. The grid has that only
+// at its nodes, and a corner may lie between them.
+import ./geometry { Point, Segment, bounds, crossing }
+import ./grid { Tile, columns, distance_within, far, node, pitch, rows, sunk, tile_side }
+import ./shape { Ring, Shape }
+
+const tile_width = tile_side * pitch
+const tile_diagonal = 3 * tile_width / 2
+const tile_columns = columns / tile_side + 1
+const tile_rows = rows / tile_side + 1
+
+// `tiles` has the shapes that are near each tile, from the back to the front.
+pub type Closeup { figures: List<Figure>, tiles: List<List<Nearby>> }
+
+// `slices` has what each row of tiles holds of the shape's outlines.
+data Figure { rings: List<Ring>, reach: Int, segments: List<Segment>, slices: List<List<Slice>> }
+
+// The sides of one outline that pass through a row of tiles.
+data Slice { left: Int, right: Int, sides: List<Segment> }
+
+// `position` is the shape's. It has no segments to pick if the tile is deep inside it.
+pub data Nearby { position: Int, picks: List<u32> }
+
+pub fn Closeup.new() -> Closeup {
+  Closeup { figures: [], tiles: List.filled(tile_columns * tile_rows, List<Nearby>()) }
+}
+
+// Adds the next shape, given what the grid has measured of it. Where it covers a tile with room to
+// spare, the shapes behind it are forgotten, so that a pile of them isn't slow.
+pub fn Closeup.add(edit self, shape: Shape, take tiles: List<Tile>, distances: [Int]) {
+  (position, reach) = (@figures.size, shape.reach())
+  @figures.push(Figure {
+    rings: shape.rings(),
+    reach,
+    segments: shape.all_segments(),
+    slices: slices_of(shape),
+  })
+
+  for Tile { column, row, picks } in take tiles {
+    edit shapes = @tiles[tile_at(node(column, row))]
+    if distances[row * columns + column] + tile_diagonal + far < reach { shapes.clear() }
+    shapes.push(Nearby { position, picks })
+  }
+
+  for row in 0..rows by tile_side {
+    for column in 0..columns by tile_side {
+      if distances[row * columns + column] >= 0 { continue }
+      edit shapes = @tiles[tile_at(node(column, row))]
+      if shapes.last()?.position != position { shapes = [Nearby { position, picks: [] }] }
+    }
+  }
+}
+
+fn tile_at(point: Point) -> Int { point.y / tile_width * tile_columns + point.x / tile_width }
+
+fn slices_of(shape: Shape) -> List<List<Slice>> {
+  var slices = List.filled(tile_rows, List<Slice>())
+  if not shape.is_closed() { return slices }
+  for line in shape.lines() {
+    var passing = List.filled(tile_rows, List<Segment>())
+    for (from, to) in shape.segments(line) {
+      (top, bottom) = (min(from.y, to.y) / tile_width, max(from.y, to.y) / tile_width)
+      for row in max(top, 0)..=min(bottom, tile_rows - 1) { passing[row].push((from, to)) }
+    }
+
+    box = bounds(line)
+    for row, sides in passing {
+      if not sides.is_empty() {
+        slices[row].push(Slice { left: box.left, right: box.right, sides })
+      }
+    }
+  }
+
+  slices
+}
+
+fn Figure.holds(self, point: Point) -> Bool {
+  @slices[point.y / tile_width].any(slice => slice.holds(point))
+}
+
+// As on the grid, a point on a side is inside, so that outlines which share one leave no crack.
+fn Slice.holds(self, point: Point) -> Bool {
+  if point.x < @left or point.x > @right { return false }
+  var is_inside = false
+  for (from, to) in @sides {
+    x = crossing(from, to, point.y) else continue
+    if x == point.x { return true }
+    if x < point.x { is_inside = not is_inside }
+  }
+
+  is_inside
+}
+
+pub fn Closeup.near(self, point: Point) -> [Nearby] { @tiles[tile_at(point)] }
+pub fn Closeup.rings(self, shape: Nearby) -> [Ring] { @figures[shape.position].rings }
+
+// It's negative inside an outline, and `unreached` far from the shape.
+pub fn Closeup.distance(self, shape: Nearby, point: Point) -> Int {
+  figure = @figures[shape.position]
+  distance = distance_within(point, figure.segments, shape.picks, figure.reach + far)
+  if figure.holds(point) { sunk(distance) } else { distance }
+}
+
+// The position of the frontmost shape that reaches a point of an opening or its edge, give or take
+// `slack`, or else of the one that comes nearest.
+pub fn Closeup.owner(self, point: Point, slack: Size) -> Int {
+  nearest = @near(point).min_by(shape => {
+    beyond = @distance(shape, point) + 1 - @figures[shape.position].reach
+    (max(beyond, slack), -shape.position)
+  }) else panic("only a shape makes an opening")
+
+  nearest.position
+}
