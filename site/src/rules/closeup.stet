@@ -1,7 +1,7 @@
 // The distance from any point of the panel to the shapes that are near it. The grid has that only
 // at its nodes, and a corner may lie between them.
 import ./geometry { Point, Segment, bounds, crossing }
-import ./grid { Tile, columns, distance_within, far, node, pitch, rows, sunk, tile_side }
+import ./grid { Block, Tile, columns, distance_within, far, node, pitch, rows, sunk, tile_side }
 import ./shape { Ring, Shape }
 
 const tile_width = tile_side * pitch
@@ -92,6 +92,18 @@ fn Slice.holds(self, point: Point) -> Bool {
 }
 
 pub fn Closeup.near(self, point: Point) -> [Nearby] { @tiles[tile_at(point)] }
+
+// The same for one cell, with only the segments that could decide whether a point of it has cloth.
+pub fn Closeup.deciding(self, column: Int, row: Int) -> List<Nearby> {
+  @near(node(column, row)).filter_map(shape => {
+    figure = @figures[shape.position]
+    picks =
+      Block { column, row, side: 1 }.candidates(figure.segments, shape.picks, figure.reach + 3)
+    if picks.is_empty() and not figure.holds(node(column, row)) { return none }
+    Nearby { position: shape.position, picks }
+  })
+}
+
 pub fn Closeup.rings(self, shape: Nearby) -> [Ring] { @figures[shape.position].rings }
 
 // It's negative inside an outline, and `unreached` far from the shape.

@@ -1,83 +1,131 @@
-// Traces the folded edges of one layer, from its field.
+// Traces the folded edges of one layer. The grid finds each edge, and gives a shortcut across a
+// cell where it's smooth. Anywhere else it's followed a hundredth of a millimetre at a time, so
+// that it reaches the very point of a corner, and doesn't jump to another edge that's near.
+import ./curves { evened }
 import ./field { Field }
-import ./geometry { Loop, Point, bounds }
-import ./grid { columns, node, pitch, rows }
+import ./gap { Gap, gates_in_rows }
+import ./geometry { Bounds, Loop, Point, bounds, rounded, surrounds }
+import ./grid { pitch }
 
-// Points that are any closer than this would give an edge's direction badly.
-const least_step = pitch / 2
+// An edge counts as straight for as long as it strays by no more than this.
+const tolerance = 1.5
 
 // One connected hole in a layer. Each loop runs with the cloth on its right. An island is a piece
 // of the layer that is left standing in the hole, and `inside` is any point that is cut away.
 pub data Opening { rim: Loop, islands: List<Loop> = [], inside: Point }
 
-// Two nodes side by side, with an edge between them. These points count columns and rows.
-data Gap { open: Point, cloth: Point }
+// Once round an edge, from a gate. `area` is twice what it encloses, and is negative for an island.
+data Trail { start: Gap, points: Loop, box: Bounds, area: Int }
 
 pub fn openings(field: Field) -> List<Opening> {
-  var found = List<Opening>()
-
-  // For each node, the opening whose edge has been traced just to the left of it.
-  var traced = List.filled(columns * rows, -1)
-  for row in 0..rows {
-    // The opening that the row entered last. Any new edge by which it leaves that is an island's.
-    var current = -1
-    for column in 1..columns {
-      is_leaving = field.has_cloth(column, row)
-      if is_leaving == field.has_cloth(column - 1, row) { continue }
-      (left, right) = (Point { x: column - 1, y: row }, Point { x: column, y: row })
-      if traced[row * columns + column] >= 0 {
-        current = traced[row * columns + column]
-      } else if is_leaving {
-        island = follow(field, Gap { open: left, cloth: right }, current, edit traced)
-        if not is_speck(island) { found[current].islands.push(island) }
-      } else {
-        current = found.size
-        rim = follow(field, Gap { open: right, cloth: left }, current, edit traced)
-        found.push(Opening { rim, inside: node(column, row) })
-      }
+  all = trails(field).filter(trail => not is_speck(trail.box))
+  rims = all.filter(trail => trail.area > 0)
+  var found = rims.map(rim => Opening { rim: rim.fold(), inside: rim.start.in_opening() })
+  for island in all {
+    if island.area >= 0 { continue }
+    if innermost(rims, island.start.on_cloth()) is some(at) {
+      found[at].islands.push(island.fold())
     }
   }
 
-  found.retain(opening => not is_speck(opening.rim))
   found
 }
 
-// The tip of a corner can leave a loop round a single node, which is no part of the design.
-fn is_speck(points: Loop) -> Bool {
-  box = bounds(points)
-  points.size < 3 or max(box.right - box.left, box.bottom - box.top) < 3 * pitch / 2
+fn Trail.fold(self) -> Loop { evened(@points, tolerance, F64(pitch)) }
+
+// Shapes that almost meet can leave a crumb between them, which is no part of the design.
+fn is_speck(box: Bounds) -> Bool {
+  max(box.right - box.left, box.bottom - box.top) < 3 * pitch / 2
 }
 
-// Goes once round an edge, and marks it as belonging to this opening.
-fn follow(field: Field, start: Gap, opening: Int, edit traced: [Int]) -> Loop {
-  var points: Loop = [start.edge(field)]
-  var gap = start
-  loop {
-    if gap.open.y == gap.cloth.y {
-      traced[gap.open.y * columns + max(gap.open.x, gap.cloth.x)] = opening
-    }
+// The position of the smallest rim that surrounds a point.
+fn innermost(rims: [Trail], point: Point) -> Int? {
+  var found: Int? = none
+  for at, rim in rims {
+    if found is some(other) and rims[other].area < rim.area { continue }
+    if rim.box.has(point) and surrounds(rim.points, point) { found = at }
+  }
 
-    gap = gap.next(field)
-    if gap == start { return points }
-    point = gap.edge(field)
-    if is_step(points[points.size - 1], point) and is_step(points[0], point) { points.push(point) }
+  found
+}
+
+// `starts` has the gates to set out from, and the sets have gates' numbers. Only one way leads to a
+// gate, unless a shortcut has missed a hairline. No shortcut is then taken to that gate again.
+data Walk { starts: List<Gap>, passed: Set<Int> = Set(), doubted: Set<Int> = Set() }
+
+// The tracing begins again for as long as it raises new doubts, which is seldom.
+fn trails(field: Field) -> List<Trail> {
+  var walk = Walk { starts: gates_in_rows(field) }
+  loop {
+    doubts = walk.doubted.size
+    found = walk.follow_all(field)
+    if walk.doubted.size == doubts { return found }
+    walk.passed.clear()
   }
 }
 
-fn is_step(from: Point, to: Point) -> Bool { from.squared_distance(to) >= least_step * least_step }
+fn Walk.follow_all(edit self, field: Field) -> List<Trail> {
+  var found = List<Trail>()
+  var at = 0
+  while at < @starts.size {
+    start = copy @starts[at]
+    if not @passed.has(start.number()) { found.push(@follow(field, start)) }
+    at += 1
+  }
 
-// Cloth that touches only at a corner counts as joined, so that a thin strip is kept and flagged.
-fn Gap.next(self, field: Field) -> Gap {
-  forward = Point { x: @cloth.y - @open.y, y: @open.x - @cloth.x }
-  (left, right) = (@open.plus(forward), @cloth.plus(forward))
-  if field.has_cloth(left.x, left.y) { return Gap { open: @open, cloth: left } }
-  if field.has_cloth(right.x, right.y) { return Gap { open: left, cloth: right } }
-  Gap { open: right, cloth: @cloth }
+  found
 }
 
-// The place between the two nodes where the clearance runs out.
-fn Gap.edge(self, field: Field) -> Point {
-  (high, low) = (field.at(node(@cloth.x, @cloth.y)), field.at(node(@open.x, @open.y)))
-  share = (F64(high) - 0.5) / F64(high - low)
-  node(@cloth.x, @cloth.y).toward(node(@open.x, @open.y), share)
+fn Walk.follow(edit self, field: Field, start: Gap) -> Trail {
+  var points: Loop = []
+  var gate = start
+  while @passed.add(gate.number()) {
+    gate = @shortcut(field, gate, edit points) else gate.creep(field, edit points, edit @starts)
+  }
+
+  if gate.number() != start.number() { @doubted.add(gate.number()) }
+  area = List.filled_by(points.size, i => points[(i + 1) % points.size].cross(points[i])).sum()
+  Trail { start, box: bounds(points), area, points }
+}
+
+// Crosses a cell in a few strides if the edge is smooth there, and returns the gate by which it
+// leaves.
+fn Walk.shortcut(self, field: Field, gate: Gap, edit points: Loop) -> Gap? {
+  exit = try gate.likely_exit(field)
+  if @doubted.has(exit.number()) { return none }
+  count = points.size
+  if stride(field, gate.edge(), exit.edge(), edit points) { return exit }
+  points.truncate(count)
+  none
+}
+
+const shortest_stride = 20.0
+
+// Tries to join two points of an edge by straight pieces, halving them where it curves.
+fn stride(field: Field, from: Point, to: Point, edit points: Loop) -> Bool {
+  if from == to or (is_clear(field, from, to, probe) and is_clear(field, from, to, -probe)) {
+    points.push(from)
+    return true
+  }
+
+  if from.distance(to) < shortest_stride { return false }
+  middle = beside(from, to, 0.5 - F64(field.at(from.toward(to, 0.5))))
+  stride(field, from, middle, edit points) and stride(field, middle, to, edit points)
+}
+
+// This is over half the pitch, so that it notices any sliver that could pass between two nodes.
+const probe = 35.0
+
+// Whether the clearance this far to the right of a line is what a straight edge would leave. A
+// bend, or another edge that's near, would change it.
+fn is_clear(field: Field, from: Point, to: Point, aside: F64) -> Bool {
+  point = beside(from, to, aside)
+  expected = F64(to.minus(from).cross(point.minus(from))) / from.distance(to)
+  (F64(field.at(point)) - 0.5).is_near(expected, tolerance)
+}
+
+// The point that is this far to the right of the middle of a line.
+fn beside(from: Point, to: Point, aside: F64) -> Point {
+  (run, rise, share) = (F64(to.x - from.x), F64(to.y - from.y), aside / from.distance(to))
+  from.plus(Point { x: rounded(run / 2.0 - rise * share), y: rounded(rise / 2.0 + run * share) })
 }

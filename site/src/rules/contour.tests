@@ -1,6 +1,7 @@
+import ./cloth { Cloth }
 import ./field { Relief }
 import ./geometry { Bounds, bounds, rounded }
-import ./helpers { at, box, channel, stroke }
+import ./helpers { at, box, channel, outline, stroke }
 import ./shape { Shape }
 
 fn traced(shapes: [Shape], layer: Int) -> List<Opening> {
@@ -49,4 +50,56 @@ test "the border is never cut" {
 test "a dot's edge is a circle, to a twentieth of a millimetre" {
   [opening] = traced([stroke([at(50.13, 60.37)], 6, 1)], 0) else never
   expect opening.rim.all(point => point.distance(at(50.13, 60.37)).is_near(300.0, 5.0))
+}
+
+type Hairline = Int where 2 <= it < 50
+type Shift = Int where 0 <= it < 50
+
+test "a sliver that passes between the nodes is kept, and so is what it surrounds" (
+  gap: Hairline,
+  shift: (Shift, Shift),
+) {
+  set_time_limit(120s)
+  tiles = List.filled_by(3, row => {
+    tile = box(20, 20, 25, 25, 1).moved(Point { x: shift.0, y: shift.1 + row * (500 + gap) })
+    Shape { ..tile, repeats: 3, spacing: 500 + gap }
+  })
+
+  found = traced(tiles, 0)
+  expect found.size == 9 and found.all(opening => opening.islands.is_empty())
+}
+
+test "outlines that share a side leave no crack" {
+  halves = [
+    outline([at(20, 20), at(50.3, 20), at(20, 41.7)], 1),
+    outline([at(50.3, 20), at(50.3, 41.7), at(20, 41.7)], 1),
+  ]
+
+  expect traced(halves, 0).map(opening => extent(opening.rim)) == [[200, 200, 503, 417]]
+}
+
+type Place = Int where 0 <= it <= 30
+
+// These overlap at every angle, and leave spikes, crumbs and hairlines.
+test "in a tangle of shapes, every edge is traced to a twentieth of a millimetre" (
+  places: [(Place, Place); 12],
+  is_smooth: Bool,
+) {
+  set_time_limit(120s)
+  points = places.map(((x, y)) => Point { x: 1000 + x * 70, y: 1000 + y * 50 })
+  shapes = [
+    Shape { ..outline(points[..5].list(), 1), repeats: 2, spacing: 130 },
+    Shape { ..stroke(points[5..9].list(), 1, 0, channels: [channel(1, 1)]), is_smooth },
+    outline(points[9..].list(), 0),
+  ]
+
+  field = Relief(shapes, 1).fields[0]
+  face = Cloth { holes: openings(field).flat_map(opening => [opening.rim] + opening.islands) }
+  expect face.holes.flatten().all(point => field.at(point).abs() <= 5)
+
+  // A crumb that's dropped has no point this far from its edge.
+  for i in 0..400 {
+    point = Point { x: 810 + i * 3571 % 2600, y: 810 + i * 5 }
+    if field.at(point).abs() > 40 { expect face.covers(point) == (field.at(point) > 0) }
+  }
 }

@@ -1,5 +1,5 @@
 // Rounds the corners off a line, and takes the spare points out of one.
-import ./geometry { Point, mm, rounded }
+import ./geometry { Loop, Point, mm, rounded }
 
 // A smooth curve that passes through every one of the points.
 pub fn smoothed(points: [Point], is_closed: Bool) -> List<Point> {
@@ -47,16 +47,21 @@ fn spline(from: Int, to: Int, leaving: Int, arriving: Int, share: F64) -> Int {
 // Keeps the ends of a line, and as few of its other points as leave it within `tolerance` of where
 // it was. This is the method of Ramer, Douglas and Peucker.
 pub fn simplified(points: [Point], tolerance: F64) -> List<Point> {
-  if points.size < 3 { return points.list() }
+  turns(points, tolerance).map(at => points[at])
+}
 
-  var kept: List<Point> = [points[0]]
+// The positions of those points.
+fn turns(points: [Point], tolerance: F64) -> List<Int> {
+  if points.size < 3 { return List.filled_by(points.size, at => at) }
+
+  var kept: List<Int> = [0]
   var from = 0
   var ends: List<Int> = [points.size - 1]
   while ends.last() is some(to) {
     if farthest(points[from..to + 1], tolerance) is some(at) {
       ends.push(from + at)
     } else {
-      kept.push(points[to])
+      kept.push(to)
       from = to
       ends.pop()
     }
@@ -75,4 +80,51 @@ fn farthest(points: [Point], tolerance: F64) -> Int? {
   }
 
   found
+}
+
+// The same loop to within about `tolerance`. It has a point at each turn, starting with the
+// highest, and the others are spread evenly between those, about `step` apart.
+pub fn evened(points: Loop, tolerance: F64, step: F64) -> Loop {
+  kept = loop_turns(points, tolerance, step)
+  first = List.filled_by(kept.size, i => i).min_by(i => (points[kept[i]].y, points[kept[i]].x))
+    else return []
+  twice = points + points
+  var found: Loop = []
+  for i in first..first + kept.size {
+    (from, to) = (kept[i % kept.size], kept[(i + 1) % kept.size])
+    spread(edit found, twice[from..(if to > from { to } else { to + points.size }) + 1], step)
+  }
+
+  found
+}
+
+// The search can settle on a point just short of a corner before it finds the corner itself, and
+// this leaves such points out.
+fn loop_turns(points: Loop, tolerance: F64, step: F64) -> List<Int> {
+  var kept = turns(points + [points[0]], tolerance)
+  kept.pop()
+  for i in reverse 0..kept.size {
+    [before, point, after] =
+      [-1, 0, 1].map(by => points[kept[(i + by).floor_mod(kept.size)]]) else never
+    is_crowded = min(point.distance(before), point.distance(after)) < step
+    if is_crowded and point.distance_to_segment(before, after) <= tolerance { kept.remove(i) }
+  }
+
+  kept
+}
+
+// Adds evenly spaced points of a line that's nearly straight, from its start to just short of its
+// end.
+fn spread(edit found: Loop, line: [Point], step: F64) {
+  (start, end) = (line[0], line[line.size - 1])
+  whole = end.minus(start)
+  pieces = rounded(start.distance(end) / step)
+  found.push(start)
+  var at = 0
+  for piece in 1..pieces {
+    goal = whole.dot(start) + whole.dot(whole) * piece / pieces
+    while whole.dot(line[at + 1]) < goal { at += 1 }
+    (behind, ahead) = (whole.dot(line[at]), whole.dot(line[at + 1]))
+    found.push(line[at].toward(line[at + 1], F64(goal - behind) / F64(ahead - behind)))
+  }
 }

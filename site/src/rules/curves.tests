@@ -26,3 +26,8 @@ test "a short side between two long ones doesn't double back" {
   curve = smoothed([at(0, 0), at(60, 0), at(62, 0), at(120, 0)], false)
   expect curve.is_sorted_by(point => point.x)
 }
+
+test "an evened loop starts at its highest corner, and has even steps between its corners" {
+  points = [at(0, 1), at(0.1, 1), at(1.9, 1), at(2, 1), at(2, 0), at(1, 0.5)]
+  expect evened(points, 1.5, 100.0) == [at(2, 0), at(1, 0.5), at(0, 1), at(1, 1), at(2, 1)]
+}

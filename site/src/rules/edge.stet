@@ -17,6 +17,12 @@ pub fn EdgePoint.is_beside(self, other: EdgePoint) -> Bool {
   @place.edge == other.place.edge and min(steps, @place.count - steps) <= corner_points
 }
 
+// The way that the edge runs here. At a corner that's midway between its two sides, however far
+// along them the neighbors are.
+pub fn EdgePoint.heading(self) -> Point {
+  @at.stepped(@after, 1000.0).minus(@at.stepped(@before, 1000.0))
+}
+
 pub fn edge_points(points: Loop, shapes: [Int]) -> List<EdgePoint> {
   List.filled_by(points.size, i => EdgePoint {
     at: points[i],
@@ -88,9 +94,9 @@ const wobble = F64(mm) / 25.0
 // the middle of the opening comes first. So a narrow channel is slit along its middle, and the cut
 // runs into each corner, which is the snip that lets the cloth turn there.
 pub fn Survey.cutting_point(self, point: EdgePoint, allowance: Size) -> Point {
-  length = point.before.distance(point.after)
+  along = point.heading()
+  length = F64(along.dot(along)).sqrt()
   if length == 0.0 { return point.at }
-  along = point.after.minus(point.before)
   inward = Point { x: along.y, y: -along.x }
 
   // This shrinks to the radius of the largest empty circle that touches the edge here.

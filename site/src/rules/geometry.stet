@@ -42,6 +42,11 @@ pub fn Point.toward(self, other: Point, share: F64) -> Point {
   Point { x: @x + rounded(F64(other.x - @x) * share), y: @y + rounded(F64(other.y - @y) * share) }
 }
 
+// The point that is this far toward `other`, or this one if they're the same.
+pub fn Point.stepped(self, other: Point, length: F64) -> Point {
+  @toward(other, length / max(@distance(other), 1.0))
+}
+
 pub fn Point.is_on_panel(self) -> Bool { 0 <= @x <= panel_width and 0 <= @y <= panel_height }
 
 pub fn Point.kept_on_panel(self) -> Point {
@@ -97,6 +102,10 @@ pub fn bounds(points: [Point]) -> Bounds {
   }
 
   box
+}
+
+pub fn Bounds.has(self, point: Point) -> Bool {
+  @left <= point.x <= @right and @top <= point.y <= @bottom
 }
 
 pub fn Bounds.middle(self) -> Point { Point { x: (@left + @right) / 2, y: (@top + @bottom) / 2 } }

@@ -51,8 +51,9 @@ pub fn line_across(pinch: Pinch) -> Line {
   }
 }
 
-// Where a layer's cloth stops, and how much of it is turned under there.
-pub data End { at: Int, hem: Int = 0, is_sewn: Bool = false }
+// Where a layer's cloth stops, and how much of it is turned under there. Tracing may have
+// moved the place by up to `blur`.
+pub data End { at: Int, hem: Int = 0, is_sewn: Bool = false, blur: Int = 0 }
 
 // An unbroken run of one layer. Its ends may be beyond those of the line.
 pub data Piece { start: End, end: End }
@@ -88,6 +89,7 @@ fn ends_on(edge: Edge, turn: Percent, sewn: Percent, line: Line) -> List<End> {
       at: rounded(line.along(from.toward(to, F64(first) / F64(first - second)))),
       hem: rounded(edge.cutting_line[i].distance(from) / max(squareness, 0.4)),
       is_sewn: i * 100 < points.size * sewn,
+      blur: rounded(3.0 / squareness),
     })
   }
 
@@ -104,7 +106,8 @@ pub fn cutting_places(edges: [Edge], line: Line) -> List<Int> {
 pub data Band { from: Int, to: Int, layer: Size }
 
 // What is seen from above, given each layer's pieces from the top down.
-pub fn bands(layers: [List<Piece>], length: Int) -> List<Band> {
+pub fn bands(traced: [List<Piece>], length: Int) -> List<Band> {
+  layers = lined_up(traced)
   var stops = layers.flatten().flat_map(piece => [piece.start.at, piece.end.at])
   stops = ([0, length] + stops.filter(at => 0 < at < length)).sorted()
   stops.dedup()
@@ -123,6 +126,27 @@ pub fn bands(layers: [List<Piece>], length: Int) -> List<Band> {
   }
 
   found
+}
+
+// Layers that are cut along one line are each traced afresh, and may differ by a hair. That's no
+// band.
+fn lined_up(layers: [List<Piece>]) -> List<List<Piece>> {
+  var done = List<List<Piece>>()
+  for layer in layers {
+    above = done.flatten()
+    (starts, ends) = (above.map(piece => piece.start), above.map(piece => piece.end))
+    done.push(layer.map(piece => Piece {
+      start: piece.start.among(starts),
+      end: piece.end.among(ends),
+    }))
+  }
+
+  done
+}
+
+// The one of these that can't be told from this end, or else this end.
+fn End.among(self, others: [End]) -> End {
+  others.first_where(other => (other.at - @at).abs() <= min(other.blur, @blur)) else self
 }
 
 // A narrow place that the line passes through.

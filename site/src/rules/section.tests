@@ -68,3 +68,14 @@ test "at any time and angle, the section shows the colors that the face does" (
     expect around.has(band.layer) or band.to - band.from <= 4
   }
 }
+
+test "an edge that two layers share has no band of the lower one along it" {
+  pattern = Pattern(design_of([
+    stroke([at(65, 65)], 20, 3, channels: [channel(6, 0), channel(7, 2), channel(5, 1)]),
+    stroke([at(40, 95), at(100, 70)], 9, 1, channels: [channel(5, 3)]),
+  ]))
+
+  line = Line { from: at(57.42, 98.9), to: at(107.57, 74.05) }
+  found = bands(List.filled_by(4, layer => pieces(pattern, layer, 500, line)), line.length())
+  expect found.map(band => band.layer) == [0, 2]
+}
