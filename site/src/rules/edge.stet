@@ -23,6 +23,19 @@ pub fn EdgePoint.heading(self) -> Point {
   @at.stepped(@after, 1000.0).minus(@at.stepped(@before, 1000.0))
 }
 
+// Whether the edge turns here by more than about ten degrees.
+pub fn EdgePoint.is_corner(self) -> Bool {
+  (arriving, leaving) = (@at.minus(@before), @after.minus(@at))
+  6 * arriving.cross(leaving).abs() > arriving.dot(leaving)
+}
+
+// The point itself, or at a corner one that's a hair inside it. A line through the very point could
+// touch the corner and never enter it.
+pub fn EdgePoint.just_inside(self) -> Point {
+  if not @is_corner() { return @at }
+  @at.stepped(@at.stepped(@before, 1000.0).toward(@at.stepped(@after, 1000.0), 0.5), 3.0)
+}
+
 pub fn edge_points(points: Loop, shapes: [Int]) -> List<EdgePoint> {
   List.filled_by(points.size, i => EdgePoint {
     at: points[i],

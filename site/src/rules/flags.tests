@@ -62,6 +62,11 @@ test "a round hole of two allowances passes" {
   expect titles([stroke([at(40.3, 40.4)], 2, 1)], allowance: 100) == []
 }
 
+test "a line through a corner and on to the next shape isn't a second narrow place" {
+  shapes = [box(20, 22.1, 40, 40, 1), outline([at(40.6, 20), at(60, 39.4), at(40.6, 50)], 1)]
+  expect titles(shapes) == ["0.6 mm strip in layer 1"]
+}
+
 // A shift moves a place off the grid. Turns and angles are in degrees.
 type Shift = Int where 0 <= it < 50
 type Turn = Int where 0 <= it < 360

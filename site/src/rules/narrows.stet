@@ -12,11 +12,12 @@ pub type Side = strip | channel
 pub data Pinch { from: EdgePoint, to: EdgePoint, side: Side, width: Size }
 
 fn Pinch.squared_length(self) -> Int { @from.at.squared_distance(@to.at) }
-pub fn Pinch.middle(self) -> Point { @from.at.toward(@to.at, 0.5) }
+pub fn Pinch.middle(self) -> Point { @from.just_inside().toward(@to.just_inside(), 0.5) }
 
 // The way across that is square to both edges. The line between the two points can be well off
-// that.
+// that, but at a corner it's the only one that shows the width.
 pub fn Pinch.direction(self) -> Point {
+  if @from.is_corner() or @to.is_corner() { return @to.just_inside().minus(@from.just_inside()) }
   along = @from.after.minus(@from.before).minus(@to.after.minus(@to.before))
   Point { x: -along.y, y: along.x }
 }
@@ -25,13 +26,32 @@ pub fn Pinch.direction(self) -> Point {
 // so that one of exactly two allowances passes.
 pub fn limit_for(allowance: Allowance) -> Size { 2 * allowance - 5 }
 
-// Whether two points are on edges that face each other, less than `limit` apart.
+// Whether two points are on edges that face each other, less than `limit` apart. A line that goes
+// through a corner and on to another edge is part strip and part channel, and measures neither.
 fn is_narrow(from: EdgePoint, to: EdgePoint, limit: Size) -> Bool {
   claim if is_narrow_neck(from, to, limit) { result }
   claim if result { squared_gap(from.at, to.at) < limit * limit }
 
   from.at.squared_distance(to.at) < limit * limit
     and not from.is_beside(to)
+    and (is_neck(from, to) or is_taper(from, to, limit))
+    and (from.place.edge == to.place.edge or side_between(from, to) == side_between(to, from))
+}
+
+// No step along either edge narrows the gap.
+fn is_neck(from: EdgePoint, to: EdgePoint) -> Bool {
+  gap = from.at.squared_distance(to.at)
+  from.before.squared_distance(to.at) >= gap
+    and from.after.squared_distance(to.at) >= gap
+    and to.before.squared_distance(from.at) >= gap
+    and to.after.squared_distance(from.at) >= gap
+}
+
+// The edges face each other, and part at less than 38 degrees. Their directions are known to about
+// a degree, so that a corner of 40 never counts.
+fn is_taper(from: EdgePoint, to: EdgePoint, limit: Size) -> Bool {
+  (one, other) = (from.after.minus(from.before), to.before.minus(to.after))
+  100 * one.cross(other).abs() < 78 * one.dot(other)
     and faces(from.at, from.before, to.at, limit)
     and faces(from.at, from.after, to.at, limit)
     and faces(to.at, to.before, from.at, limit)
@@ -39,16 +59,16 @@ fn is_narrow(from: EdgePoint, to: EdgePoint, limit: Size) -> Bool {
 }
 
 // Whether the piece of edge from `here` to `neighbor` faces the point `across`. It does if it leads
-// away from that point. It may also slant toward it by about 20 degrees, so that a long taper
-// counts and an ordinary corner doesn't. Then the circle that touches it and passes through
-// `across` has to be under the limit too, or the round end of a wide enough channel would count.
+// away from that point. It may also slant toward it by about 25 degrees. Then the circle that
+// touches it and passes through `across` has to be under the limit too, or the round end of a wide
+// enough channel would count.
 fn faces(here: Point, neighbor: Point, across: Point, limit: Size) -> Bool {
   gap = here.squared_distance(across)
   if neighbor.squared_distance(across) >= gap { return true }
 
   (step, line) = (neighbor.minus(here), across.minus(here))
   (along, aside) = (step.dot(line), step.cross(line))
-  8 * along * along <= aside * aside and gap * gap * step.dot(step) < limit * limit * aside * aside
+  4 * along * along <= aside * aside and gap * gap * step.dot(step) < limit * limit * aside * aside
 }
 
 // Where the edges slant, the width is that of the largest of those circles. At a neck it's the
@@ -76,10 +96,15 @@ fn circle_width(here: Point, neighbor: Point, across: Point) -> F64? {
   F64(gap) * here.distance(neighbor) / F64(neighbor.minus(here).cross(across.minus(here)).abs())
 }
 
+// A corner that turns toward the cloth has cloth only between its two sides.
 fn side_between(from: EdgePoint, to: EdgePoint) -> Side {
   claim (result is :strip) == is_on_cloth_side(from, to.at)
 
-  if from.after.minus(from.before).cross(to.at.minus(from.at)) > 0 { :strip } else { :channel }
+  (arriving, leaving, line) =
+    (from.at.minus(from.before), from.after.minus(from.at), to.at.minus(from.at))
+  (first, second) = (arriving.cross(line) > 0, leaving.cross(line) > 0)
+  is_cloth = if arriving.cross(leaving) > 0 { first and second } else { first or second }
+  if is_cloth { :strip } else { :channel }
 }
 
 // For each of these points, the narrowest line across the cloth and across the opening, if those

@@ -14,6 +14,7 @@ pub spec fn is_narrow_neck(from: EdgePoint, to: EdgePoint, limit: Int) -> Bool {
   gap = squared_gap(from.at, to.at)
   gap < limit * limit
     and not is_same_corner(from, to)
+    and not is_screened(from, to)
     and squared_gap(from.before, to.at) >= gap
     and squared_gap(from.after, to.at) >= gap
     and squared_gap(to.before, from.at) >= gap
@@ -26,9 +27,25 @@ spec fn is_same_corner(from: EdgePoint, to: EdgePoint) -> Bool {
   from.place.edge == to.place.edge and (steps <= 6 or from.place.count - steps <= 6)
 }
 
+// A line between two edges that leaves one into cloth and the other into an opening has crossed an
+// edge on the way. The narrow place is then the shorter gap that ends there.
+spec fn is_screened(from: EdgePoint, to: EdgePoint) -> Bool {
+  from.place.edge != to.place.edge
+    and is_on_cloth_side(from, to.at) != is_on_cloth_side(to, from.at)
+}
+
+// The cloth is on an edge's right. So it's the inside of a corner that turns right, and the outside
+// of one that turns left.
 pub spec fn is_on_cloth_side(from: EdgePoint, point: Point) -> Bool {
-  (from.after.x - from.before.x) * (point.y - from.at.y)
-    > (from.after.y - from.before.y) * (point.x - from.at.x)
+  if is_right_of(from.before, from.at, from.after) {
+    is_right_of(from.before, from.at, point) and is_right_of(from.at, from.after, point)
+  } else {
+    is_right_of(from.before, from.at, point) or is_right_of(from.at, from.after, point)
+  }
+}
+
+spec fn is_right_of(start: Point, end: Point, point: Point) -> Bool {
+  (end.x - start.x) * (point.y - start.y) > (end.y - start.y) * (point.x - start.x)
 }
 
 // One of the pinches starts at `from`, on the same side as `to`, and is no longer than the gap.
