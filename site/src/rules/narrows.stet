@@ -1,7 +1,7 @@
 // Finds the places in a layer that are too narrow to hem.
 import ./design { Allowance }
 import ./edge { EdgePoint, Survey }
-import ./geometry { Point, rounded }
+import ./geometry { Point, mm, rounded }
 import ./necks { is_marked, is_narrow_neck, is_on_cloth_side, marks_every_neck, squared_gap }
 
 // What lies between two edges. A strip of cloth needs room to hide a hem from each side, and a
@@ -107,11 +107,17 @@ fn side_between(from: EdgePoint, to: EdgePoint) -> Side {
   if is_cloth { :strip } else { :channel }
 }
 
+// The place is known to be under the limit, and rounding mustn't bring it up to that.
+fn pinch_between(from: EdgePoint, to: EdgePoint, limit: Size) -> Pinch {
+  Pinch { from, to, side: side_between(from, to), width: min(width_between(from, to), limit - 1) }
+}
+
 // For each of these points, the narrowest line across the cloth and across the opening, if those
 // are too narrow.
 pub fn pinches(points: [EdgePoint], layer: Survey, limit: Size) -> List<Pinch> {
   claim marks_every_neck(result, points, layer.points, limit)
   claim every pinch in result { squared_gap(pinch.from.at, pinch.to.at) < limit * limit }
+  claim every pinch in result { pinch.width < limit }
 
   points.flat_map(point => pinches_at(point, layer, limit))
 }
@@ -122,6 +128,7 @@ fn pinches_at(from: EdgePoint, layer: Survey, limit: Size) -> List<Pinch> {
   }
 
   claim every pinch in result { squared_gap(pinch.from.at, pinch.to.at) < limit * limit }
+  claim every pinch in result { pinch.width < limit }
 
   nearby = layer.near(from.at, limit)
 
@@ -132,40 +139,54 @@ fn pinches_at(from: EdgePoint, layer: Survey, limit: Size) -> List<Pinch> {
     }
 
     invariant every pinch in found {
-      pinch.from == from and squared_gap(from.at, pinch.to.at) < limit * limit
+      pinch.from == from
+        and squared_gap(from.at, pinch.to.at) < limit * limit
+        and pinch.width < limit
     }
 
     if not is_narrow(from, to, limit) { continue }
-    pinch = Pinch { from, to, side: side_between(from, to), width: width_between(from, to) }
-    if found.find_where(other => other.side == pinch.side) is some(at) {
-      if pinch.squared_length() < found[at].squared_length() { found[at] = pinch }
+    side = side_between(from, to)
+    if found.find_where(other => other.side == side) is some(at) {
+      if from.at.squared_distance(to.at) < found[at].squared_length() {
+        found[at] = pinch_between(from, to, limit)
+      }
     } else {
-      found.push(pinch)
+      found.push(pinch_between(from, to, limit))
     }
   }
 
   found
 }
 
-// A loop with more points than this is long, so if it's thin too, its sides face each other.
-const small_loop = 100
+// A loop that's any longer than this is long, so if it's thin too, its sides face each other.
+const small_loop = 50.0 * F64(mm)
 
 // A small triangle has no two edges that face each other, and yet can be too narrow to hem. So a
 // small loop is also measured whole, as calipers would measure it.
 pub fn pinch_of_whole(points: [EdgePoint], side: Side, limit: Size) -> Pinch? {
-  if points.size > small_loop { return none }
-  spans = points.filter_map(point => span_from(point, points, side))
-  narrowest = try spans.min_by(span => span.squared_length())
-  if narrowest.squared_length() < limit * limit { narrowest } else { none }
+  claim if result is some(pinch) { pinch.width < limit }
+
+  if points.sum(point => point.at.distance(point.after)) > small_loop { return none }
+  spans = points.filter_map(point => span_from(point, points, side, limit))
+  narrowest = try spans.min_by(span => span.width)
+  if narrowest.width < limit { narrowest } else { none }
 }
 
-// A line across the whole loop, square to its edge at one point.
-fn span_from(point: EdgePoint, points: [EdgePoint], side: Side) -> Pinch? {
-  along = point.after.minus(point.before)
-  if along.dot(along) == 0 { return none }
-  from = try points.min_by(other => along.cross(other.at))
-  to = try points.max_by(other => along.cross(other.at))
-  share = F64(along.cross(to.at.minus(from.at))) / F64(along.dot(along))
-  across = from.at.toward(from.at.plus(Point { x: -along.y, y: along.x }), share)
-  Pinch { from, to: EdgePoint { ..to, at: across }, side, width: rounded(from.at.distance(across)) }
+// A line across the whole loop, square to its edge at one point, unless that's over the limit. It
+// starts from the far side, which may be a corner.
+fn span_from(point: EdgePoint, points: [EdgePoint], side: Side, limit: Size) -> Pinch? {
+  heading = point.heading()
+  along = if side is :strip { Point { x: -heading.x, y: -heading.y } } else { heading }
+  length = F64(along.dot(along)).sqrt()
+  var farthest = 0, least = along.cross(points[0].at), most = least
+  for i, other in points {
+    aside = along.cross(other.at)
+    if aside < least { (farthest, least) = (i, aside) }
+    most = max(most, aside)
+    if F64(most - least) >= F64(limit) * length { return none }
+  }
+
+  (from, width) = (points[farthest], F64(most - least) / length)
+  across = from.at.stepped(from.at.plus(Point { x: -along.y, y: along.x }), width)
+  Pinch { from, to: EdgePoint { ..point, at: across }, side, width: rounded(width) }
 }

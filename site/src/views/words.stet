@@ -67,7 +67,8 @@ pub fn flag_reason(design: Design, flag: Flag) -> Text {
     "Between “{first}” and “{second}”"
   }
 
-  needed = in_mm(2 * design.allowance)
+  // This is rounded up, so that to give a place this much is always enough.
+  needed = in_mm((2 * design.allowance).ceil_div(10) * 10)
   match flag.cause.side {
     :strip => "{place}. It needs {needed} to hide both hems."
     :channel => "{place}. It needs {needed} of cloth to make both hems."
