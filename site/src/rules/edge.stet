@@ -114,7 +114,8 @@ pub fn Survey.cutting_point(self, point: EdgePoint, allowance: Size) -> Point {
 
   // This shrinks to the radius of the largest empty circle that touches the edge here.
   var room = F64(allowance)
-  for other in @near(point.at, 2 * allowance) {
+  center = point.at.toward(point.at.plus(inward), room / length)
+  for other in @near(center, allowance) {
     ahead = F64(inward.dot(other.at.minus(point.at))) / length - wobble
     if ahead > 0.0 {
       room = min(room, F64(point.at.squared_distance(other.at)) / (2.0 * ahead))
