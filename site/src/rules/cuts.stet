@@ -37,8 +37,15 @@ pub spec fn are_marked(cuts: [Cut], allowance: Allowance) -> Bool {
   }
 }
 
+pub spec fn go_downward(cuts: [Cut]) -> Bool {
+  every later in 0..cuts.size {
+    every earlier in 0..later { cuts[earlier].layer <= cuts[later].layer }
+  }
+}
+
 // The cuts in the order that they're made: from the top layer down, and shape by shape.
 pub fn cuts_for(design: Design) -> List<Cut> {
+  claim go_downward(result)
   claim are_marked(result, design.allowance)
   claim every cut in result { cut.layer < design.base() }
   claim every cut in result { fall_short(cut.pinches, design.allowance) }

@@ -1,6 +1,6 @@
 // A design worked out as steps. Each cut is made, folded and sewn before the next is begun.
 import ./cloth { Cloth }
-import ./cuts { Cut, Edge, are_marked, cuts_for }
+import ./cuts { Cut, Edge, are_marked, cuts_for, go_downward }
 import ./design { Allowance, Design }
 import ./flags { Flag, are_flagged, flags_for, is_flagged }
 import ./geometry { Loop }
@@ -33,6 +33,8 @@ pub type Pattern {
 }
   // The base is never cut.
   claim @layer_count >= 2 and every cut in @cuts { cut.layer < @layer_count - 1 }
+  // A layer is finished before any below it is cut.
+  claim go_downward(@cuts)
   // Every narrow place is marked on its cuts, and every mark is in a flag for that cut.
   claim are_marked(@cuts, @allowance)
   claim are_flagged(@flags, @cuts)
@@ -133,10 +135,25 @@ pub fn Pattern.stack(self, time: Int) -> List<Cloth> {
 
 // The nearest time to this at which a layer is being worked. The layer looks the same then, so it
 // needn't be drawn again while the others are.
-pub fn Pattern.time_for(self, layer: Size, time: Int) -> Int {
-  start = @cuts.count(cut => cut.layer < layer) * steps_per_cut * ticks_per_step
-  end = @cuts.count(cut => cut.layer <= layer) * steps_per_cut * ticks_per_step
+pub fn Pattern.time_for(self, layer: Size, time: Size) -> Int {
+  // Each of the layer's cuts, folds and seams is just as far along.
+  claim every position, cut in @cuts {
+    every act: Act {
+      step = Step { cut: position, act }
+      if cut.layer == layer { step.done_by(result) == step.done_by(time) }
+    }
+  }
+
+  start = @cuts.partition_point(cut => cut.layer < layer) * steps_per_cut * ticks_per_step
+  end = @cuts.partition_point(cut => cut.layer <= layer) * steps_per_cut * ticks_per_step
   max(start, min(time, end))
+}
+
+// The face draws each layer at its own time, and so has the cloth that's really there.
+pub proof fn the_face_has_the_cloth_that_remains(pattern: Pattern, layer: Size, time: Size) {
+  claim if pattern.cloth(layer, pattern.time_for(layer, time)) returns drawn {
+    if pattern.cloth(layer, time) returns remaining { drawn == remaining }
+  }
 }
 
 // How many steps at the start are the same in both patterns, and so needn't be done again.

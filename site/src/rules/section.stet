@@ -75,6 +75,20 @@ pub fn pieces(pattern: Pattern, layer: Size, time: Int, line: Line) -> List<Piec
   all.filter(piece => piece.end.at > 0 and piece.start.at < line.length())
 }
 
+// Nothing that happens during a step changes the section of any layer but its own.
+pub proof fn a_step_changes_only_its_row(
+  pattern: Pattern,
+  number: Size,
+  part: Percent,
+  layer: Size,
+  line: Line,
+) {
+  require number < pattern.cuts.size * 3 and pattern.cuts[number / 3].layer != layer
+  claim if pieces(pattern, layer, number * 100, line) returns before {
+    if pieces(pattern, layer, number * 100 + part, line) returns after { after == before }
+  }
+}
+
 fn ends_on(edge: Edge, turn: Percent, sewn: Percent, line: Line) -> List<End> {
   points = edge_at(edge, turn)
   var ends = List<End>()

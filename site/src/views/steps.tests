@@ -44,6 +44,29 @@ test "each step changes the face as its words say" {
     and tab.is_disabled("Next step")
 }
 
+// Each layer's holes and stitches as the face draws them, from the top cloth down.
+fn sheets(tab: BrowserTab) -> List<(Text?, Text?)> {
+  [0, 1, 2, 3].list().map(layer => {
+    cloth = "#face .cloth[data-layer=\"{layer}\"]"
+    (tab.attribute(css(cloth), "d"), tab.attribute(css("{cloth} + .stitches"), "d"))
+  })
+}
+
+test "each step changes its own layer on the face, and no other" {
+  // The deeper shape is drawn second, and yet its lower cuts have to come last.
+  tab = open_steps(design_of([box(20, 20, 30, 30, 2), box(40, 20, 50, 30, 3)]))
+  var changed = ""
+  for steps in 1..=15 {
+    before = sheets(tab)
+    tab.type("Steps done", "{steps}")
+    for layer, sheet in sheets(tab) {
+      if sheet != before[layer] { changed.add("{layer}") }
+    }
+  }
+
+  expect changed == "000000111111222" and tab.is_visible("The mola is finished")
+}
+
 test "rewinding puts the cloth back" {
   tab = open_steps(window())
   tab.type("Steps done", "4")
