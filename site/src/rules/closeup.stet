@@ -78,14 +78,12 @@ fn Figure.holds(self, point: Point) -> Bool {
   @slices[point.y / tile_width].any(slice => slice.holds(point))
 }
 
-// As on the grid, a point on a side is inside, so that outlines which share one leave no crack.
 fn Slice.holds(self, point: Point) -> Bool {
   if point.x < @left or point.x > @right { return false }
   var is_inside = false
   for (from, to) in @sides {
     x = crossing(from, to, point.y) else continue
-    if x == point.x { return true }
-    if x < point.x { is_inside = not is_inside }
+    if x <= point.x { is_inside = not is_inside }
   }
 
   is_inside

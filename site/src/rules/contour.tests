@@ -78,6 +78,22 @@ test "outlines that share a side leave no crack" {
   expect traced(halves, 0).map(opening => extent(opening.rim)) == [[200, 200, 503, 417]]
 }
 
+test "a line leaves no crack where it meets a side, a slanting line or one of an odd width" {
+  upright = [at(30, 20), at(30, 40)].list()
+  expect [
+    [box(20, 20, 40, 40, 1), stroke([at(20, 42), at(40, 42)], 4, 1)],
+    [stroke([at(20, 20), at(50, 60)], 5, 1), stroke([at(24, 17), at(54, 57)], 5, 1)],
+    [stroke(upright, 3.01, 1), stroke(upright, 3.01, 1).moved(at(3.01, 0))],
+  ].map(shapes => traced(shapes, 0).size) == [1, 1, 1]
+}
+
+test "a shape that's covered exactly, or has no area, leaves no hairline" {
+  corners = [at(20, 20), at(50.3, 23), at(27, 41.7)].list()
+  expect traced([outline(corners, 1), outline(corners.reversed(), 0)], 0) == []
+  expect traced([box(20, 20, 26, 40, 1), stroke([at(23, 10), at(23, 50)], 6, 0)], 0) == []
+  expect traced([outline([at(20, 20), at(20, 30), at(20, 40)], 1)], 0) == []
+}
+
 type Place = Int where 0 <= it <= 30
 
 // These overlap at every angle, and leave spikes, crumbs and hairlines.

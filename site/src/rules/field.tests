@@ -1,19 +1,5 @@
+import ./drawing { Drawing, spot_at }
 import ./helpers { channel, outline, stroke }
-
-// A slow model of whether the top layer has cloth, which is none within rounding of a ring's edge.
-fn has_top_cloth(shapes: [Shape], point: Point) -> Bool? {
-  var has_cloth = true
-  for shape in shapes {
-    distances = shape.lines().map(line => shape.distance_from(line, point))
-    rings = shape.rings()
-    if rings.any(ring => distances.any(each => each.is_near(F64(ring.reach), 2.0))) { return none }
-    if rings.first_where(ring => distances.any(each => each < F64(ring.reach))) is some(ring) {
-      has_cloth = ring.shows == 0
-    }
-  }
-
-  has_cloth
-}
 
 test "between the nodes, the cloth is just where the shapes leave it" (
   places: [(u8, u8); 8],
@@ -28,9 +14,13 @@ test "between the nodes, the cloth is just where the shapes leave it" (
   ]
 
   if is_line_in_front { shapes.reverse() }
-  field = Relief(shapes, 1).fields[0]
+  (field, drawing) = (Relief(shapes, 1).fields[0], Drawing(shapes))
   for i in 0..1500 {
     point = Point { x: 810 + i * 3571 % 5000, y: 810 + i * 3 }
-    if has_top_cloth(shapes, point) is some(has_cloth) { expect (field.at(point) > 0) == has_cloth }
+    (spot, has_cloth) = (spot_at(point), field.at(point) > 0)
+
+    // Rounding can move an edge by two hundredths.
+    expect drawing.has_cloth(0, spot) == has_cloth
+      or spot.around(2.0).any(near => drawing.has_cloth(0, near) == has_cloth)
   }
 }

@@ -67,6 +67,12 @@ test "a line through a corner and on to the next shape isn't a second narrow pla
   expect titles(shapes) == ["0.6 mm strip in layer 1"]
 }
 
+test "two lines that meet exactly leave no strip between them" {
+  lines = [stroke([at(190, 0), at(190, 160)], 6, 1), stroke([at(196, 0), at(196, 160)], 6, 2)]
+  expect titles(lines) == []
+  expect Pattern(design_of(lines)).cuts.map(cut => (cut.layer, cut.edges.size)) == [(0, 1), (1, 1)]
+}
+
 // A shift moves a place off the grid. Turns and angles are in degrees.
 type Shift = Int where 0 <= it < 50
 type Turn = Int where 0 <= it < 360

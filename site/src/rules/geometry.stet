@@ -57,18 +57,30 @@ pub fn Point.kept_on_panel(self) -> Point {
 }
 
 pub fn Point.distance_to_segment(self, from: Point, to: Point) -> F64 {
-  (run, rise) = (F64(to.x - from.x), F64(to.y - from.y))
-  (x, y) = (F64(@x - from.x), F64(@y - from.y))
+  distance_to_offset(F64(@x - from.x), F64(@y - from.y), to.minus(from))
+}
+
+// The same from a hair to the right of the point, and far less below it. A point can be on an edge,
+// but that place never is. So it's in just one of two shapes that meet, and they leave no crack.
+pub fn Point.nudged_distance_to_segment(self, from: Point, to: Point) -> F64 {
+  distance_to_offset(F64(@x - from.x) + 1e-5, F64(@y - from.y) + 1e-8, to.minus(from))
+}
+
+// How far (x, y) is from a segment that starts at the origin.
+fn distance_to_offset(x: F64, y: F64, end: Point) -> F64 {
+  (run, rise) = (F64(end.x), F64(end.y))
   share = ((x * run + y * rise) / max(run * run + rise * rise, 1.0)).clamp(0.0, 1.0)
   (across, down) = (x - run * share, y - rise * share)
   (across * across + down * down).sqrt()
 }
 
 // Where a segment crosses a level line. Its lower end doesn't count, so that a loop always crosses
-// the line an even number of times.
+// the line an even number of times. It's rounded up, so a point is past the crossing just when the
+// place that it's nudged to is.
 pub fn crossing(from: Point, to: Point, y: Int) -> Int? {
   if (from.y > y) == (to.y > y) { return none }
-  from.x + (to.x - from.x) * (y - from.y) / (to.y - from.y)
+  (top, bottom) = if from.y < to.y { (from, to) } else { (to, from) }
+  top.x + ((bottom.x - top.x) * (y - top.y)).ceil_div(bottom.y - top.y)
 }
 
 // Every place where a loop crosses a level line, in no particular order.

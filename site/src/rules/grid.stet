@@ -40,7 +40,7 @@ pub fn distance_within(point: Point, segments: [Segment], picks: [u32], margin: 
   var nearest = F64(margin)
   for pick in picks {
     (from, to) = segments[pick]
-    nearest = min(nearest, point.distance_to_segment(from, to))
+    nearest = min(nearest, point.nudged_distance_to_segment(from, to))
   }
 
   if nearest < F64(margin) { nearest.to_int_clamped(0, margin) } else { unreached }
@@ -106,9 +106,9 @@ fn measure_nodes(edit distances: [Int], tile: Tile, segments: [Segment], margin:
 // A node that's inside another copy of the shape is negative already, and stays so.
 fn mark_inside(edit distances: [Int], line: [Point]) {
   box = bounds(line)
-  for row in first_node(box.top)..end_node(box.bottom, rows) {
+  for row in first_node(box.top)..min(first_node(box.bottom), rows) {
     for span in crossings(line, row * pitch).sorted().chunks(2) {
-      for column in first_node(span[0])..end_node(span[1], columns) {
+      for column in first_node(span[0])..min(first_node(span[1]), columns) {
         edit distance = distances[row * columns + column]
         if distance >= 0 { distance = sunk(distance) }
       }
@@ -117,4 +117,3 @@ fn mark_inside(edit distances: [Int], line: [Point]) {
 }
 
 fn first_node(from: Int) -> Int { max(from.ceil_div(pitch), 0) }
-fn end_node(to: Int, count: Int) -> Int { min(to.floor_div(pitch) + 1, count) }

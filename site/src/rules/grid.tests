@@ -1,3 +1,4 @@
+import ./drawing { Drawing, Spot, spot_at }
 import ./helpers { channel, stroke }
 import ./shape { Mirror }
 
@@ -13,10 +14,9 @@ test "every distance is the one that trying each segment gives" (
   var distances = List.filled(columns * rows, unreached)
   measure(edit distances, shape)
 
-  lines = shape.lines()
+  (drawing, nudge) = (Drawing([shape]), Spot { x: 1e-5, y: 1e-8 })
   for at in 0..distances.size by 173 {
-    gap = lines.map(each => shape.distance_from(each, node(at % columns, at / columns))).min()
-      else never
+    gap = drawing.distance(0, spot_at(node(at % columns, at / columns)).moved(nudge, 1.0))
     expect distances[at]
       == if gap < F64(shape.reach() + far) { gap.to_int_clamped() } else { unreached }
   }

@@ -1,8 +1,10 @@
 import ./cloth { topmost }
+import ./drawing { Drawing, spot_at }
 import ./field
 import ./geometry { Point }
 import ./helpers { at, box, channel, design_of, stroke }
 import ./shape { Channel, Depth, Mirror, Shape }
+import ./tangles { tangle }
 
 // The box is green, in a yellow channel that is 5 mm wide. Each allowance is 2 mm.
 fn nested() -> Pattern {
@@ -92,6 +94,32 @@ test "the finished face has the colors that she designed" (doodles: [Doodle; 3])
     point = Point { x: 31 + i * 3571 % 10_000, y: 17 + i * 27 }
     if intended(shapes, point) is some(layer) { expect topmost(stack, point) == layer }
   }
+}
+
+// The places on a fold that have no edge of the drawn design within 0.1 mm.
+fn invented(design: Design) -> List<Point> {
+  (drawing, pattern) = (Drawing(design.shapes), Pattern(design))
+  var found = List<Point>()
+  for layer in 0..design.base() {
+    outline = drawing.outline(layer)
+    for fold in pattern.cloth(layer, pattern.end()).holes {
+      for i, point in fold {
+        for spot in [
+          spot_at(point),
+          spot_at(point).mixed(spot_at(fold[(i + 1) % fold.size]), 0.5),
+        ] {
+          if outline.near(spot, 10.0).is_empty() { found.push(spot.point()) }
+        }
+      }
+    }
+  }
+
+  found
+}
+
+test "every fold lies along an edge that she drew" (seed: u32) {
+  set_time_limit(240s)
+  expect invented(tangle(seed)) == []
 }
 
 test "the scissors never have to go through a layer above" (doodles: [Doodle; 3]) {

@@ -59,7 +59,8 @@ pub fn Shape.rings(self) -> List<Ring> {
     result[i + 1] == Ring { reach: result[i].reach + channel.width, shows: channel.shows }
   }
 
-  var reach = if @form is :stroke(width) { width / 2 } else { 0 }
+  // Half of an odd width is rounded up, so that lines which meet leave no crack.
+  var reach = if @form is :stroke(width) { (width + 1) / 2 } else { 0 }
   var rings: List<Ring> = [Ring { reach, shows: @fill }]
   for channel in @channels {
     reach += channel.width

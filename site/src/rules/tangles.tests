@@ -1,0 +1,62 @@
+// Random designs for tests, which are small and crowded so that their shapes meet in every way.
+import random { Rng }
+import ./design { Design }
+import ./geometry { Point, mm }
+import ./helpers { design_of }
+import ./shape { Channel, Mirror, Shape }
+
+// In one design of two every length is a whole number of millimetres, so that edges meet exactly.
+// Some lie over the border, and the others where they can run into their mirror images.
+pub fn tangle(seed: Int) -> Design {
+  var rng = random.new(seed)
+  grain = if rng.chance(0.5) { mm } else { 1 }
+  is_central = rng.chance(0.5)
+  corner = if is_central { Point { x: 100 * mm, y: 60 * mm } } else { Point { x: 500, y: 500 } }
+  shapes = List.filled_by(1 + rng.below(4), _ => {
+    shape = any_shape(edit rng, grain).moved(corner)
+    if is_central and rng.chance(0.2) {
+      Shape { ..shape, mirror: Mirror.all[rng.below(4)] }
+    } else {
+      shape
+    }
+  })
+
+  design_of(shapes, allowance: length(edit rng, 1, 4, max(grain / 2, 1)))
+}
+
+fn any_shape(edit rng: Rng, grain: Int) -> Shape {
+  (first, second) = (any_point(edit rng, grain), any_point(edit rng, grain))
+  is_line = rng.chance(0.5)
+  points: List<Point> = match rng.below(5) {
+    0 if is_line => [first, Point { x: first.x, y: second.y }]
+    0 => [first, Point { x: second.x, y: first.y }, second, Point { x: first.x, y: second.y }]
+    1 if is_line => [first, Point { x: second.x, y: first.y }]
+    1 => [first, second, second.plus(Point { x: 0, y: length(edit rng, 0, 3, grain) })]
+    else =>
+      List.filled_by(rng.below(3) + if is_line { 1 } else { 3 }, _ => any_point(edit rng, grain))
+  }
+
+  Shape {
+    id: 0,
+    name: "Tangle",
+    form: if is_line { :stroke(length(edit rng, 1, 8, grain)) } else { :outline },
+    points,
+    fill: rng.below(4),
+    channels: List.filled_by(rng.below(3), _ => {
+      Channel { width: length(edit rng, 1, 5, grain), shows: rng.below(4) }
+    }),
+    is_smooth: rng.chance(0.25),
+    repeats: if rng.chance(0.25) { 2 } else { 1 },
+    spacing: length(edit rng, 1, 12, grain),
+  }
+}
+
+fn any_point(edit rng: Rng, grain: Int) -> Point {
+  step = if grain == 1 { 1 } else { 2 * grain }
+  Point { x: length(edit rng, 0, 24, step), y: length(edit rng, 0, 24, step) }
+}
+
+// From `least` to `most` millimetres.
+fn length(edit rng: Rng, least: Int, most: Int, grain: Int) -> Int {
+  least * mm + rng.below((most - least) * mm / grain + 1) * grain
+}
