@@ -3,7 +3,7 @@
 // that it reaches the very point of a corner, and doesn't jump to another edge that's near.
 import ./curves { evened }
 import ./field { Field }
-import ./gap { Gap, gates_in_rows }
+import ./gap { Gap, gates_in_rows, gates_of_slivers }
 import ./geometry { Bounds, Loop, Point, bounds, rounded, surrounds }
 import ./grid { pitch }
 
@@ -55,7 +55,7 @@ data Walk { starts: List<Gap>, passed: Set<Int> = Set(), doubted: Set<Int> = Set
 
 // The tracing begins again for as long as it raises new doubts, which is seldom.
 fn trails(field: Field) -> List<Trail> {
-  var walk = Walk { starts: gates_in_rows(field) }
+  var walk = Walk { starts: gates_in_rows(field) + gates_of_slivers(field) }
   loop {
     doubts = walk.doubted.size
     found = walk.follow_all(field)

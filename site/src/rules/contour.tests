@@ -69,6 +69,24 @@ test "a sliver that passes between the nodes is kept, and so is what it surround
   expect found.size == 9 and found.all(opening => opening.islands.is_empty())
 }
 
+type Sliver = Int where 10 <= it < 50
+
+test "a sliver is kept though it lies by itself between the nodes" (
+  width: Sliver,
+  shift: Shift,
+  is_upright: Bool,
+) {
+  (start, end) = (F64(3000 + shift) / 100.0, F64(3000 + shift + width) / 100.0)
+  sliver = if is_upright { box(start, 25, end, 35, 1) } else { box(25, start, 35, end, 1) }
+  expect traced([sliver], 0).size == 1
+  expect traced([box(20, 20, 40, 40, 1), Shape { ..sliver, fill: 0 }], 0)[0].islands.size == 1
+}
+
+test "a sliver is kept where it lies along an edge, between the same two rows" {
+  [opening] = traced([box(20, 20.1, 40, 40, 1), box(25, 20.2, 35, 20.45, 0)], 0) else never
+  expect opening.islands.map(extent) == [[250, 202, 350, 205]]
+}
+
 test "outlines that share a side leave no crack" {
   halves = [
     outline([at(20, 20), at(50.3, 20), at(20, 41.7)], 1),

@@ -147,16 +147,19 @@ fn Figure.distance(self, spot: Spot) -> F64 {
 }
 
 // Whether a spot is in an island or a hole that's under 0.75 mm across, which the page leaves out.
+// A join of a few hundredths doesn't make it part of a larger one.
 pub fn Drawing.is_crumb(self, layer: Int, spot: Spot) -> Bool {
   is_cloth = @has_cloth(layer, spot)
   var waiting: List<(Int, Int)> = [(0, 0)]
   var seen = Set.of(waiting)
   var left = 0, top = 0, right = 0, bottom = 0
   while waiting.pop() is some((x, y)) {
-    if @has_cloth(layer, spot.moved(Spot { x: F64(x), y: F64(y) }, 2.0)) != is_cloth { continue }
+    sides = [(x - 1, y), (x + 1, y), (x, y - 1), (x, y + 1)]
+    spots = sides.map(((column, row)) => spot.moved(Spot { x: F64(column), y: F64(row) }, 2.0))
+    if spots.any(side => @has_cloth(layer, side) != is_cloth) { continue }
     (left, top, right, bottom) = (min(left, x), min(top, y), max(right, x), max(bottom, y))
     if 2 * max(right - left, bottom - top) > 75 { return false }
-    waiting += [(x - 1, y), (x + 1, y), (x, y - 1), (x, y + 1)].filter(next => seen.add(next))
+    waiting += sides.filter(next => seen.add(next))
   }
 
   true

@@ -35,6 +35,66 @@ pub fn gates_in_rows(field: Field) -> List<Gap> {
   gates
 }
 
+// The gates of each sliver that crosses a line of the grid between two nodes.
+pub fn gates_of_slivers(field: Field) -> List<Gap> {
+  var gates = List<Gap>()
+  for at, clearance in field.clearances {
+    // This also passes over the last row and column, which are deep in the border.
+    if clearance.abs() >= pitch { continue }
+    first = Spot { at: node(at % columns, at / columns), clearance }
+    for next in [at + 1, at + columns] {
+      second = Spot { at: node(next % columns, next / columns), clearance: field.clearances[next] }
+      look_between(field, first, second, edit gates)
+    }
+  }
+
+  gates
+}
+
+fn look_between(field: Field, first: Spot, second: Spot, edit gates: List<Gap>) {
+  if between(first, second) is none {
+    sliver =
+      sliver_between(field, first, second, if first.clearance > 0 { -1 } else { 1 }) else return
+    for end in [first, second] {
+      gates.push((between(end, sliver) else never).narrowed(field))
+    }
+
+    return
+  }
+
+  // What seems to be one edge may be three.
+  middle = halfway(field, first, second)
+  if is_even(first, middle, second) { return }
+  for (from, to) in [(first, middle), (middle, second)] {
+    if between(from, to) is some(half) { gates.push(half.narrowed(field)) }
+    look_between(field, from, to, edit gates)
+  }
+}
+
+// A curve that only grazes a line of the grid doesn't cross it by this much.
+const sliver_depth = 3
+
+// A spot between two others that's well into cloth if `sign` is 1, or into an opening if it's -1.
+fn sliver_between(field: Field, first: Spot, second: Spot, sign: Int) -> Spot? {
+  // The clearance changes no faster than the distance, so there may be no room for one.
+  width = second.at.x - first.at.x + second.at.y - first.at.y
+  if sign * (first.clearance + second.clearance) + width <= 2 * sliver_depth { return none }
+
+  middle = halfway(field, first, second)
+  if sign * middle.clearance >= sliver_depth { return middle }
+  if is_even(first, middle, second) { return none }
+  sliver_between(field, first, middle, sign) else sliver_between(field, middle, second, sign)
+}
+
+fn halfway(field: Field, first: Spot, second: Spot) -> Spot {
+  spot(first.at.toward(second.at, 0.5), point => field.at(point))
+}
+
+// Near a single straight edge the clearance changes evenly, and nothing more can lie between.
+fn is_even(first: Spot, middle: Spot, second: Spot) -> Bool {
+  middle == second or (2 * middle.clearance - first.clearance - second.clearance).abs() <= 2
+}
+
 pub fn Gap.in_opening(self) -> Point { @open.at }
 pub fn Gap.on_cloth(self) -> Point { @cloth.at }
 

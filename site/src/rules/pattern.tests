@@ -1,5 +1,5 @@
 import ./cloth { topmost }
-import ./drawing { Drawing, spot_at }
+import ./drawing { Drawing, Spot, spot_at }
 import ./field
 import ./geometry { Point }
 import ./helpers { at, box, channel, design_of, stroke }
@@ -70,30 +70,43 @@ fn Doodle.shape(self) -> Shape {
   }
 }
 
-// A slow model of the finished face, with no grid and no edges. It's none near the edge of a ring.
-fn intended(shapes: [Shape], point: Point) -> Depth? {
-  var shows: Depth = 0
-  for shape in shapes {
-    distances = shape.lines().map(line => shape.distance_from(line, point))
-    rings = shape.rings()
-    if rings.any(ring => distances.any(each => each.is_near(F64(ring.reach), 75.0))) { return none }
-    if rings.first_where(ring => distances.any(each => each < F64(ring.reach))) is some(ring) {
-      shows = ring.shows
+// Spots all over the panel's corner, and others that are just over 0.1 mm to each side of an edge.
+fn spots_to_try(drawing: Drawing) -> List<Spot> {
+  var spots = List.filled_by(300, i => Spot { x: F64(31 + i * 3571 % 10_000), y: F64(17 + i * 27) })
+  traces = drawing.traces()
+  for i in 0..400 {
+    brink = traces[i * 3571 % traces.size].brink(F64(i * 61 % 101) / 100.0)
+    spots += [-11.0, 11.0].map(aside => brink.at.moved(brink.across, aside))
+  }
+
+  spots
+}
+
+// Where a layer of the finished panel differs from the drawing, more than 0.1 mm from its edge.
+fn miscut(design: Design) -> List<(Int, Point)> {
+  (drawing, pattern) = (Drawing(design.shapes), Pattern(design))
+  points = spots_to_try(drawing).map(spot => spot.point())
+  var found = List<(Int, Point)>()
+  for layer, cloth in pattern.stack(pattern.end()) {
+    for point in points {
+      (spot, has_cloth) = (spot_at(point), cloth.covers(point))
+      if drawing.has_cloth(layer, spot) == has_cloth { continue }
+      is_at_edge = spot.around(10.0).any(near => drawing.has_cloth(layer, near) == has_cloth)
+      if not is_at_edge and not drawing.is_crumb(layer, spot) { found.push((layer, point)) }
     }
   }
 
-  if min(point.x, point.y) > 875 { shows } else if min(point.x, point.y) < 800 { 0 } else { none }
+  found
 }
 
 test "the finished face has the colors that she designed" (doodles: [Doodle; 3]) {
   set_time_limit(180s)
-  shapes = doodles.map(doodle => doodle.shape())
-  pattern = Pattern(design_of(shapes))
-  stack = pattern.stack(pattern.end())
-  for i in 0..300 {
-    point = Point { x: 31 + i * 3571 % 10_000, y: 17 + i * 27 }
-    if intended(shapes, point) is some(layer) { expect topmost(stack, point) == layer }
-  }
+  expect miscut(design_of(doodles.map(doodle => doodle.shape()))) == []
+}
+
+test "a tangle of shapes has the colors that she designed" (seed: u32) {
+  set_time_limit(180s)
+  expect miscut(tangle(seed)) == []
 }
 
 // The places on a fold that have no edge of the drawn design within 0.1 mm.
