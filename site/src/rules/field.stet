@@ -17,6 +17,12 @@ pub fn Field.has_cloth(self, column: Int, row: Int) -> Bool {
   @clearances[row * columns + column] > 0
 }
 
+// Whether the clearance changes evenly through a node, from the one that's `step` positions before
+// it to the one that's as many after. It does near a single edge that's nearly straight.
+pub fn Field.is_even_at(self, node: Int, step: Int) -> Bool {
+  (@clearances[node - step] + @clearances[node + step] - 2 * @clearances[node]).abs() <= 4
+}
+
 // The clearance at any point, whether or not it's a node.
 pub fn Field.at(self, point: Point) -> Int {
   if point.x % pitch == 0 and point.y % pitch == 0 {

@@ -39,10 +39,11 @@ pub fn gates_in_rows(field: Field) -> List<Gap> {
 pub fn gates_of_slivers(field: Field) -> List<Gap> {
   var gates = List<Gap>()
   for at, clearance in field.clearances {
-    // This also passes over the last row and column, which are deep in the border.
+    // This also passes over the outermost rows and columns, which are deep in the border.
     if clearance.abs() >= pitch { continue }
     first = Spot { at: node(at % columns, at / columns), clearance }
     for next in [at + 1, at + columns] {
+      if field.is_even_at(at, next - at) and field.is_even_at(next, next - at) { continue }
       second = Spot { at: node(next % columns, next / columns), clearance: field.clearances[next] }
       look_between(field, first, second, edit gates)
     }
@@ -72,7 +73,7 @@ fn look_between(field: Field, first: Spot, second: Spot, edit gates: List<Gap>) 
 }
 
 // A curve that only grazes a line of the grid doesn't cross it by this much.
-const sliver_depth = 3
+const sliver_depth = 4
 
 // A spot between two others that's well into cloth if `sign` is 1, or into an opening if it's -1.
 fn sliver_between(field: Field, first: Spot, second: Spot, sign: Int) -> Spot? {
