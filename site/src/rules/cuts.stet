@@ -4,6 +4,7 @@ import ./edge { EdgePoint, Survey, edge_points }
 import ./geometry { Loop }
 import ./narrows { Pinch, limit_for }
 import ./necks { fall_short, marks_every_neck }
+import ./scissors { cutting_point }
 import ./shape { Depth }
 import ./tracing { Fold, folds_by_layer }
 
@@ -87,7 +88,7 @@ fn cut_along(tracing: Tracing, layer: Depth, survey: Survey, allowance: Allowanc
   (points, limit) = (tracing.points(), limit_for(allowance))
   edges = tracing.loops.map(traced => Edge {
     fold: traced.points.map(point => point.at),
-    cutting_line: traced.points.map(point => survey.cutting_point(point, allowance)),
+    cutting_line: traced.points.map(point => cutting_point(point, survey, allowance)),
     is_island: traced.is_island,
   })
 

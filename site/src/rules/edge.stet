@@ -17,6 +17,11 @@ pub fn EdgePoint.is_beside(self, other: EdgePoint) -> Bool {
   @place.edge == other.place.edge and min(steps, @place.count - steps) <= corner_points
 }
 
+// Whether two points are the ends of one step.
+pub fn EdgePoint.is_neighbor(self, other: EdgePoint) -> Bool {
+  (@after == other.at and other.before == @at) or (@before == other.at and other.after == @at)
+}
+
 // The way that the edge runs here. At a corner that's midway between its two sides, however far
 // along them the neighbors are.
 pub fn EdgePoint.heading(self) -> Point {
@@ -98,29 +103,4 @@ fn Survey.between(self, low: Int, high: Int) -> [EdgePoint] {
   start = @ranks.partition_point(each => each < low)
   end = @ranks.partition_point(each => each <= high)
   @points[start..end]
-}
-
-// Traced edges wobble by about this much, which mustn't be taken for a tight curve.
-const wobble = F64(mm) / 25.0
-
-// Where the scissors go, for this point of a fold. That's one allowance into the opening, unless
-// the middle of the opening comes first. So a narrow channel is slit along its middle, and the cut
-// runs into each corner, which is the snip that lets the cloth turn there.
-pub fn Survey.cutting_point(self, point: EdgePoint, allowance: Size) -> Point {
-  along = point.heading()
-  length = F64(along.dot(along)).sqrt()
-  if length == 0.0 { return point.at }
-  inward = Point { x: along.y, y: -along.x }
-
-  // This shrinks to the radius of the largest empty circle that touches the edge here.
-  var room = F64(allowance)
-  center = point.at.toward(point.at.plus(inward), room / length)
-  for other in @near(center, allowance) {
-    ahead = F64(inward.dot(other.at.minus(point.at))) / length - wobble
-    if ahead > 0.0 {
-      room = min(room, F64(point.at.squared_distance(other.at)) / (2.0 * ahead))
-    }
-  }
-
-  point.at.toward(point.at.plus(inward), room / length)
 }
