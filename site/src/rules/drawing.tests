@@ -6,6 +6,8 @@ import ./shape { Shape }
 
 pub data Spot { x: F64, y: F64 }
 
+pub const origin = Spot { x: 0.0, y: 0.0 }
+
 pub fn spot_at(point: Point) -> Spot { Spot { x: F64(point.x), y: F64(point.y) } }
 
 pub fn Spot.point(self) -> Point {
@@ -267,7 +269,7 @@ fn Drawing.edge_at(self, layer: Int, trace: Trace, share: F64) -> Brink? {
   Brink { at, across } = trace.brink(share.clamp(0.0001, 0.9999))
   is_ahead = @has_cloth(layer, at.moved(across, hair))
   if is_ahead == @has_cloth(layer, at.moved(across, -hair)) { return none }
-  Brink { at, across: if is_ahead { across } else { Spot { x: -across.x, y: -across.y } } }
+  Brink { at, across: if is_ahead { across } else { across.to(origin) } }
 }
 
 // Where an edge stops, between a share of the trace that's on it and one that's off it.

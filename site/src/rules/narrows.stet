@@ -59,16 +59,17 @@ fn is_taper(from: EdgePoint, to: EdgePoint, limit: Size) -> Bool {
 }
 
 // Whether the piece of edge from `here` to `neighbor` faces the point `across`. It does if it leads
-// away from that point. It may also slant toward it by about 25 degrees. Then the circle that
-// touches it and passes through `across` has to be under the limit too, or the round end of a wide
-// enough channel would count.
+// away from that point. It may also slant toward it by about 25 degrees, or pass straight across
+// from it. Then the circle that touches it and passes through `across` has to be under the limit
+// too, or the round end of a wide enough channel would count.
 fn faces(here: Point, neighbor: Point, across: Point, limit: Size) -> Bool {
   gap = here.squared_distance(across)
   if neighbor.squared_distance(across) >= gap { return true }
 
   (step, line) = (neighbor.minus(here), across.minus(here))
   (along, aside) = (step.dot(line), step.cross(line))
-  4 * along * along <= aside * aside and gap * gap * step.dot(step) < limit * limit * aside * aside
+  is_square = 4 * along * along <= aside * aside or along <= step.dot(step)
+  is_square and gap * gap * step.dot(step) < limit * limit * aside * aside
 }
 
 // Where the edges slant, the width is that of the largest of those circles. At a neck it's the

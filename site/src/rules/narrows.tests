@@ -1,0 +1,169 @@
+// Compares the flags with the design as she drew it.
+import ./design { Design }
+import ./drawing { Brink, Drawing, Outline, Spot, compass, origin, spot_at }
+import ./flags { Flag }
+import ./pattern { Pattern }
+import ./places { Place, breadth, places, stretch }
+import ./tangles { tangle }
+
+// Whether the cut that makes the edge at `end` warns of the place before it's begun. The warning
+// has to be of the right kind, be marked within 1 mm of the place, and not make a neck seem wider.
+fn is_warned(pattern: Pattern, layer: Int, place: Place, end: Spot) -> Bool {
+  pattern.cuts.size.any_below(position => {
+    cut = pattern.cuts[position]
+    cut.layer == layer
+      and cut.points.any(point => end.distance_to(spot_at(point.at), spot_at(point.after)) <= 25.0)
+      and pattern.flags.any(flag => flag.cuts.has(position) and describes(flag, place))
+  })
+}
+
+fn describes(flag: Flag, place: Place) -> Bool {
+  (flag.cause.side is :strip) == place.is_cloth
+    and (not place.is_neck or F64(flag.narrowest.width) <= place.width + 10.0)
+    and flag.pinches.any(pinch => {
+      place.center.distance_to(spot_at(pinch.from.at), spot_at(pinch.to.at))
+        <= place.width / 2.0 + 100.0
+    })
+}
+
+// A neck is only a corner if its ends are about 3 mm apart along one edge. A taper is if it's under
+// 3 mm long, or is a shallow bay with no length at all.
+fn is_in_corner(place: Place, others: [Place], outline: Outline) -> Bool {
+  if place.taper <= 5.0 { return stretch(outline, place.from, 450.0).has(place.to) }
+  stretch(outline, place.from, 600.0).has(place.to)
+    or others.all(other => not (100.0 < other.center.distance(place.center) < 150.0))
+}
+
+// Whether what lies beyond this end of a place is too slight for the page to keep: a crumb, a
+// sliver that's under 0.15 mm wide, or the last of a fine tip.
+fn ends_at_crumb(drawing: Drawing, layer: Int, outline: Outline, place: Place, end: Spot) -> Bool {
+  beyond = end.around(40.0).sorted_by(spot => spot.distance(end)).first_where(spot => {
+    outline.near(spot, 7.5).is_empty()
+      and 8.all_below(
+        i => drawing.has_cloth(layer, spot.mixed(end, F64(i) / 8.0)) != place.is_cloth
+      )
+  }) else return true
+
+  drawing.is_crumb(layer, beyond)
+}
+
+// The places that README.md promises a flag for, and that have none.
+fn missed(design: Design) -> List<(Int, Point)> {
+  (drawing, pattern) = (Drawing(design.shapes), Pattern(design))
+  var found = List<(Int, Point)>()
+  for layer in 0..design.base() {
+    outline = drawing.outline(layer)
+    narrow = places(drawing, layer, outline, F64(2 * design.allowance - 20))
+      .filter(place => place.width >= 15.0 and place.taper <= 35.0)
+    for place in narrow {
+      ends = [place.from, place.to]
+      is_fine = ends.all(end => is_warned(pattern, layer, place, end))
+        or is_in_corner(place, narrow, outline)
+        or ends.any(end => ends_at_crumb(drawing, layer, outline, place, end))
+      if not is_fine { found.push((layer, place.center.point())) }
+    }
+  }
+
+  found
+}
+
+test "every narrow place that she has drawn is flagged before its cuts" (seed: u32) {
+  set_time_limit(300s)
+  expect missed(tangle(seed)) == []
+}
+
+test "a thin strip is marked all along, though the points on its two sides are out of step" {
+  set_time_limit(120s)
+  expect missed(tangle(545)) == []
+}
+
+// The drawn edge at one end of a pinch. `ways` has its directions, within a step of there, into the
+// strip or the channel.
+data End { at: Spot, brinks: List<Brink>, ways: List<Spot> }
+
+fn end_at(point: Point, side: Side, outline: Outline) -> End {
+  brinks = outline.near(spot_at(point), 40.0)
+  ways = brinks.map(brink => origin.moved(brink.across, if side is :strip { 1.0 } else { -1.0 }))
+  End { at: spot_at(point), brinks, ways }
+}
+
+fn End.is_on_edge(self) -> Bool { @brinks.any(brink => brink.at.distance(@at) <= 10.0) }
+
+fn degrees_between(one: Spot, other: Spot) -> F64 {
+  (one.dot(other) / (one.dot(one) * other.dot(other)).sqrt()).clamp(-1.0, 1.0).acos().to_degrees()
+}
+
+fn End.faces(self, other: End, slant: F64) -> Bool {
+  @ways.any(way => degrees_between(way, @at.to(other.at)) <= slant)
+}
+
+// Whether the edge has a corner here, or a tip that's too fine to trace to its end.
+fn End.is_point(self) -> Bool {
+  close = @brinks.filter(brink => brink.at.distance(@at) <= 10.0)
+  close.any(one => close.any(other => degrees_between(one.across, other.across) > 15.0))
+    or @ways.any(one => @ways.any(other => degrees_between(one, other) > 155.0))
+}
+
+// Whether a pinch is between two drawn edges that are too near, in one of the ways that README.md
+// calls narrow.
+fn is_founded(pinch: Pinch, outline: Outline, needed: F64) -> Bool {
+  (from, to) =
+    (end_at(pinch.from.at, pinch.side, outline), end_at(pinch.to.at, pinch.side, outline))
+  if not from.is_on_edge() or not to.is_on_edge() { return false }
+  gaps = from.brinks.flat_map(one => to.brinks.map(other => one.at.distance(other.at)))
+  if gaps.all(gap => gap >= needed or gap > F64(pinch.width) + 10.0) { return false }
+
+  // The line can be off square by a step along the edge.
+  slant = 30.0 + 50.0.atan2(from.at.distance(to.at)).to_degrees()
+  angles = from.ways.flat_map(one => to.ways.map(other => degrees_between(one, other)))
+  is_square = [(from, to), (to, from)].all(((end, other)) => {
+    end.faces(other, if end.is_point() { 100.0 } else { slant })
+  })
+
+  // Beside the very neck, there's no telling how the edges slant.
+  is_tight = pinch.width < 80 and angles.any(angle => angle > 90.0)
+  is_tight
+    or (is_square and (from.is_point() or to.is_point() or angles.any(angle => angle > 140.0)))
+    or is_across_teeth(from, to, outline)
+}
+
+// A line across fine teeth leaves an edge on one side, and meets the same edge from the other.
+fn is_across_teeth(from: End, to: End, outline: Outline) -> Bool {
+  from.faces(to, 90.0)
+    and to.ways.any(way => degrees_between(way, from.at.to(to.at)) < 90.0)
+    and stretch(outline, from.at, F64.infinity()).any(spot => spot.distance(to.at) <= 10.0)
+}
+
+// Whether all of a fold is on drawn edges, which would fit between calipers that are this far
+// apart.
+fn is_tiny_piece(fold: [Point], outline: Outline, needed: F64) -> Bool {
+  drawn = fold.map(
+    point => outline.near(spot_at(point), 10.0)
+      .min_by(brink => brink.at.distance(spot_at(point)))?.at
+  )
+  spots = drawn.filter_map(spot => spot)
+  spots.size == fold.size and 360.any_below(i => breadth(spots, compass(F64(i) / 110.0)) < needed)
+}
+
+// The marks that have no narrow place under them.
+fn unfounded(design: Design) -> List<(Int, Point)> {
+  (drawing, pattern, needed) = (Drawing(design.shapes), Pattern(design), F64(2 * design.allowance))
+  var found = List<(Int, Point)>()
+  for layer in 0..design.base() {
+    (outline, folds) = (drawing.outline(layer), pattern.cloth(layer, pattern.end()).holes)
+    for pinch in pattern.flags
+        .filter(flag => flag.cause.layer == layer)
+        .flat_map(flag => flag.pinches) {
+      is_fine = is_founded(pinch, outline, needed)
+        or folds.any(fold => fold.has(pinch.from.at) and is_tiny_piece(fold, outline, needed))
+      if not is_fine { found.push((layer, pinch.middle())) }
+    }
+  }
+
+  found
+}
+
+test "every mark is on a narrow place that she has drawn" (seed: u32) {
+  set_time_limit(300s)
+  expect unfounded(tangle(seed)) == []
+}
