@@ -2,7 +2,10 @@
 import ./design { Allowance }
 import ./edge { EdgePoint, Survey }
 import ./geometry { Point, mm, rounded }
-import ./necks { is_marked, is_narrow_neck, is_on_cloth_side, marks_every_neck, squared_gap }
+import ./necks {
+  has_stand_in, is_answered, is_marked, is_narrow_neck, is_on_cloth_side, is_screened, is_too_short,
+  marks_every_neck, squared_gap,
+}
 
 // What lies between two edges. A strip of cloth needs room to hide a hem from each side, and a
 // channel has to hold enough cloth to make them.
@@ -26,16 +29,21 @@ pub fn Pinch.direction(self) -> Point {
 // so that one of exactly two allowances passes.
 pub fn limit_for(allowance: Allowance) -> Size { 2 * allowance - 5 }
 
-// Whether two points are on edges that face each other, less than `limit` apart. A line that goes
-// through a corner and on to another edge is part strip and part channel, and measures neither.
+// Whether two points are on edges that face each other, less than `limit` apart.
 fn is_narrow(from: EdgePoint, to: EdgePoint, limit: Size) -> Bool {
   claim if is_narrow_neck(from, to, limit) { result }
   claim if result { squared_gap(from.at, to.at) < limit * limit }
 
   from.at.squared_distance(to.at) < limit * limit
     and not from.is_beside(to)
-    and (is_neck(from, to) or is_taper(from, to, limit))
-    and (from.place.edge == to.place.edge or side_between(from, to) == side_between(to, from))
+    and (is_neck(from, to) or (is_taper(from, to, limit) and not changes_side(from, to)))
+}
+
+// A line that goes through a corner and on to another edge is part strip and part channel.
+fn changes_side(from: EdgePoint, to: EdgePoint) -> Bool {
+  claim result == is_screened(from, to)
+
+  from.place.edge != to.place.edge and side_between(from, to) != side_between(to, from)
 }
 
 // No step along either edge narrows the gap.
@@ -114,49 +122,133 @@ fn pinch_between(from: EdgePoint, to: EdgePoint, limit: Size) -> Pinch {
 }
 
 // For each of these points, the narrowest line across the cloth and across the opening, if those
-// are too narrow.
+// are too narrow. A line that changes side measures neither, so it's left out once the shorter gap
+// that it crosses is seen to be marked.
 pub fn pinches(points: [EdgePoint], layer: Survey, limit: Size) -> List<Pinch> {
   claim marks_every_neck(result, points, layer.points, limit)
-  claim every pinch in result { squared_gap(pinch.from.at, pinch.to.at) < limit * limit }
-  claim every pinch in result { pinch.width < limit }
+  claim every pinch in result { is_too_short(pinch, limit) }
 
-  points.flat_map(point => pinches_at(point, layer, limit))
-}
+  var marks = List<Pinch>(), doubts = List<Pinch>()
+  for done, point in points {
+    invariant every i in 0..done {
+      every to in layer.points {
+        if is_narrow_neck(points[i], to, limit) { is_noted(marks, doubts, points[i], to, limit) }
+      }
+    }
 
-fn pinches_at(from: EdgePoint, layer: Survey, limit: Size) -> List<Pinch> {
-  claim every to in layer.points {
-    if is_narrow_neck(from, to, limit) { is_marked(result, from, to) }
+    invariant every mark in marks {
+      is_too_short(mark, limit) and not is_screened(mark.from, mark.to)
+    }
+
+    invariant every doubt in doubts { is_too_short(doubt, limit) }
+
+    found = findings_at(point, layer, limit)
+    marks += found.marks
+    doubts += found.doubts
   }
 
-  claim every pinch in result { squared_gap(pinch.from.at, pinch.to.at) < limit * limit }
-  claim every pinch in result { pinch.width < limit }
+  settled(marks, doubts, limit)
+}
+
+// A neck has been dealt with, or else is still in doubt.
+spec fn is_noted(
+  marks: [Pinch],
+  doubts: [Pinch],
+  from: EdgePoint,
+  to: EdgePoint,
+  limit: Int,
+) -> Bool {
+  is_answered(marks, from, to, limit) or (is_screened(from, to) and is_marked(doubts, from, to))
+}
+
+// The marks, and each doubt that has no shorter mark near it.
+fn settled(marks: [Pinch], doubts: [Pinch], limit: Size) -> List<Pinch> {
+  proved require every mark in marks { not is_screened(mark.from, mark.to) }
+  claim every mark in marks { result.has(mark) }
+  claim every doubt in doubts {
+    result.has(doubt) or has_stand_in(marks, doubt.from, doubt.to, 2 * limit)
+  }
+
+  claim every pinch in result { marks.has(pinch) or doubts.has(pinch) }
+
+  marks.list() + doubts.filter(doubt => not marks.any(mark => {
+    mark.from.at.squared_distance(doubt.from.at) <= 4 * limit * limit
+      and mark.squared_length() < doubt.squared_length()
+  }))
+}
+
+// The lines from one point. `doubts` has those that change side, and have no shorter mark there.
+data Findings { marks: List<Pinch>, doubts: List<Pinch> }
+
+fn findings_at(from: EdgePoint, layer: Survey, limit: Size) -> Findings {
+  claim every to in layer.points {
+    if is_narrow_neck(from, to, limit) { is_noted(result.marks, result.doubts, from, to, limit) }
+  }
+
+  claim every pinch in result.marks {
+    is_too_short(pinch, limit) and not is_screened(pinch.from, pinch.to)
+  }
+
+  claim every pinch in result.doubts { is_too_short(pinch, limit) }
 
   nearby = layer.near(from.at, limit)
 
-  var found = List<Pinch>()
+  var marks = List<Pinch>(), screened = List<EdgePoint>()
   for done, to in nearby {
     invariant every i in 0..done {
-      if is_narrow_neck(from, nearby[i], limit) { is_marked(found, from, nearby[i]) }
+      if is_narrow_neck(from, nearby[i], limit) {
+        if is_screened(from, nearby[i]) {
+          screened.has(nearby[i])
+        } else {
+          is_marked(marks, from, nearby[i])
+        }
+      }
     }
 
-    invariant every pinch in found {
-      pinch.from == from
-        and squared_gap(from.at, pinch.to.at) < limit * limit
-        and pinch.width < limit
+    invariant every pinch in marks {
+      pinch.from == from and is_too_short(pinch, limit) and not is_screened(from, pinch.to)
     }
+
+    invariant every other in screened { squared_gap(from.at, other.at) < limit * limit }
 
     if not is_narrow(from, to, limit) { continue }
+    if changes_side(from, to) {
+      screened.push(to)
+      continue
+    }
+
     side = side_between(from, to)
-    if found.find_where(other => other.side == side) is some(at) {
-      if from.at.squared_distance(to.at) < found[at].squared_length() {
-        found[at] = pinch_between(from, to, limit)
+    if marks.find_where(other => other.side == side) is some(at) {
+      if from.at.squared_distance(to.at) < marks[at].squared_length() {
+        marks[at] = pinch_between(from, to, limit)
       }
     } else {
-      found.push(pinch_between(from, to, limit))
+      marks.push(pinch_between(from, to, limit))
     }
   }
 
-  found
+  Findings { doubts: doubts_at(from, screened, marks, limit), marks }
+}
+
+fn doubts_at(from: EdgePoint, screened: [EdgePoint], marks: [Pinch], limit: Size) -> List<Pinch> {
+  proved require every mark in marks { mark.from == from and not is_screened(from, mark.to) }
+  claim every to in screened {
+    is_marked(result, from, to) or has_stand_in(marks, from, to, 2 * limit)
+  }
+
+  claim every doubt in result {
+    doubt.from == from and screened.has(doubt.to) and doubt.width < limit
+  }
+
+  var doubts = List<Pinch>()
+  for to in screened {
+    gap = from.at.squared_distance(to.at)
+    if marks.all(mark => mark.squared_length() >= gap) {
+      doubts.push(pinch_between(from, to, limit))
+    }
+  }
+
+  doubts
 }
 
 // A loop that's any longer than this is long, so if it's thin too, its sides face each other.

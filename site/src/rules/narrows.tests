@@ -77,6 +77,15 @@ test "a thin strip is marked all along, though the points on its two sides are o
   expect missed(tangle(545)) == []
 }
 
+test "a line that changes side is marked when there's no shorter gap to stand for it" {
+  // A hairline's tip is traced inside out here, and is 2.35 mm from another edge.
+  pinches = Pattern(tangle(2947)).cuts.flat_map(cut => cut.pinches)
+  expect pinches
+      .filter(pinch => changes_side(pinch.from, pinch.to))
+      .map(pinch => (pinch.side, pinch.width))
+    == [(Side.strip, 235)]
+}
+
 // The drawn edge at one end of a pinch. `ways` has its directions, within a step of there, into the
 // strip or the channel.
 data End { at: Spot, brinks: List<Brink>, ways: List<Spot> }

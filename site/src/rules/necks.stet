@@ -14,7 +14,6 @@ pub spec fn is_narrow_neck(from: EdgePoint, to: EdgePoint, limit: Int) -> Bool {
   gap = squared_gap(from.at, to.at)
   gap < limit * limit
     and not is_same_corner(from, to)
-    and not is_screened(from, to)
     and squared_gap(from.before, to.at) >= gap
     and squared_gap(from.after, to.at) >= gap
     and squared_gap(to.before, from.at) >= gap
@@ -28,8 +27,8 @@ spec fn is_same_corner(from: EdgePoint, to: EdgePoint) -> Bool {
 }
 
 // A line between two edges that leaves one into cloth and the other into an opening has crossed an
-// edge on the way. The narrow place is then the shorter gap that ends there.
-spec fn is_screened(from: EdgePoint, to: EdgePoint) -> Bool {
+// edge on the way.
+pub spec fn is_screened(from: EdgePoint, to: EdgePoint) -> Bool {
   from.place.edge != to.place.edge
     and is_on_cloth_side(from, to.at) != is_on_cloth_side(to, from.at)
 }
@@ -57,6 +56,21 @@ pub spec fn is_marked(pinches: [Pinch], from: EdgePoint, to: EdgePoint) -> Bool 
   }
 }
 
+// One of the pinches is shorter than the gap, isn't screened, and starts within `reach` of `from`.
+pub spec fn has_stand_in(pinches: [Pinch], from: EdgePoint, to: EdgePoint, reach: Int) -> Bool {
+  any pinch in pinches {
+    squared_gap(pinch.from.at, pinch.to.at) < squared_gap(from.at, to.at)
+      and not is_screened(pinch.from, pinch.to)
+      and squared_gap(pinch.from.at, from.at) <= reach * reach
+  }
+}
+
+// A neck that's screened may have a shorter gap marked in its place.
+pub spec fn is_answered(pinches: [Pinch], from: EdgePoint, to: EdgePoint, limit: Int) -> Bool {
+  is_marked(pinches, from, to)
+    or (is_screened(from, to) and has_stand_in(pinches, from, to, 2 * limit))
+}
+
 pub spec fn marks_every_neck(
   pinches: [Pinch],
   points: [EdgePoint],
@@ -65,9 +79,14 @@ pub spec fn marks_every_neck(
 ) -> Bool {
   every from in points {
     every to in others {
-      if is_narrow_neck(from, to, limit) { is_marked(pinches, from, to) }
+      if is_narrow_neck(from, to, limit) { is_answered(pinches, from, to, limit) }
     }
   }
+}
+
+// The pinch's ends are less than `limit` apart, and it gives a width that's less too.
+pub spec fn is_too_short(pinch: Pinch, limit: Int) -> Bool {
+  squared_gap(pinch.from.at, pinch.to.at) < limit * limit and pinch.width < limit
 }
 
 // Each pinch's width, to the nearest tenth of a millimetre, is less than two allowances.

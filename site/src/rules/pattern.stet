@@ -2,9 +2,10 @@
 import ./cloth { Cloth }
 import ./cuts { Cut, Edge, are_marked, cuts_for, go_downward }
 import ./design { Allowance, Design }
+import ./edge { EdgePoint }
 import ./flags { Flag, are_flagged, flags_for, is_flagged }
 import ./geometry { Loop }
-import ./necks { fall_short }
+import ./necks { fall_short, is_narrow_neck }
 
 pub type Act = cut | fold | sew
 pub const steps_per_cut = 3
@@ -69,6 +70,21 @@ pub fn Pattern.warnings(self, step: Step) -> List<Flag> {
 
 pub fn Pattern.has_warnings(self, number: Size) -> Bool {
   not @warnings(step_at(number)).is_empty()
+}
+
+// No neck is let off. Whatever lies between its ends, there's a warning before its edge is cut.
+pub proof fn no_neck_is_cut_unwarned(
+  pattern: Pattern,
+  cut: Size,
+  other: Size,
+  from: EdgePoint,
+  to: EdgePoint,
+) {
+  require max(cut, other) < pattern.cuts.size
+    and pattern.cuts[cut].layer == pattern.cuts[other].layer
+  require pattern.cuts[cut].points.has(from) and pattern.cuts[other].points.has(to)
+  require is_narrow_neck(from, to, 2 * pattern.allowance - 5)
+  claim if pattern.warnings(Step { cut, act: :cut }) returns flags { not flags.is_empty() }
 }
 
 // The first flagged step after this one, or else the end of the work.
