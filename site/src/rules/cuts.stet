@@ -3,7 +3,7 @@ import ./design { Allowance, Design }
 import ./edge { EdgePoint, Survey, edge_points }
 import ./geometry { Loop }
 import ./narrows { Pinch, limit_for }
-import ./necks { fall_short, marks_every_neck }
+import ./necks { fall_short, is_point_of, marks_every_neck }
 import ./scissors { cutting_point }
 import ./shape { Depth }
 import ./tracing { Fold, folds_by_layer }
@@ -23,7 +23,9 @@ pub data Cut {
 
 // The same, before the edges have been measured against the others in their layer.
 data Tracing { shape: Int, loops: List<TracedLoop> }
-data TracedLoop { points: List<EdgePoint>, is_island: Bool }
+
+type TracedLoop { fold: Loop, points: List<EdgePoint>, is_island: Bool }
+  claim @points.size == @fold.size and every i, point in @points { is_point_of(point, @fold, i) }
 
 fn Tracing.points(self) -> List<EdgePoint> { @loops.flat_map(traced => traced.points) }
 
@@ -38,6 +40,15 @@ pub spec fn are_marked(cuts: [Cut], allowance: Allowance) -> Bool {
   }
 }
 
+// The points that were measured are those of the folds that the face and the guide show.
+pub spec fn measures_its_folds(cut: Cut) -> Bool {
+  every edge in cut.edges {
+    every index in 0..edge.fold.size {
+      any point in cut.points { is_point_of(point, edge.fold, index) }
+    }
+  }
+}
+
 pub spec fn go_downward(cuts: [Cut]) -> Bool {
   every later in 0..cuts.size {
     every earlier in 0..later { cuts[earlier].layer <= cuts[later].layer }
@@ -47,6 +58,7 @@ pub spec fn go_downward(cuts: [Cut]) -> Bool {
 // The cuts in the order that they're made: from the top layer down, and shape by shape.
 pub fn cuts_for(design: Design) -> List<Cut> {
   claim go_downward(result)
+  claim every cut in result { measures_its_folds(cut) }
   claim are_marked(result, design.allowance)
   claim every cut in result { cut.layer < design.base() }
   claim every cut in result { fall_short(cut.pinches, design.allowance) }
@@ -64,7 +76,11 @@ fn by_shape(design: Design, folds: [Fold]) -> List<Tracing> {
   var tracings = design.shapes.map(shape => Tracing { shape: shape.id, loops: [] })
   for fold in folds {
     points = edge_points(fold.points, fold.makers)
-    tracings[fold.opener].loops.push(TracedLoop { points, is_island: fold.is_island })
+    tracings[fold.opener].loops.push(TracedLoop {
+      fold: fold.points,
+      points,
+      is_island: fold.is_island,
+    })
   }
 
   tracings.retain(tracing => not tracing.loops.is_empty())
@@ -72,7 +88,7 @@ fn by_shape(design: Design, folds: [Fold]) -> List<Tracing> {
 }
 
 fn measured(tracings: [Tracing], layer: Depth, allowance: Allowance) -> List<Cut> {
-  claim every cut in result { cut.layer == layer }
+  claim every cut in result { cut.layer == layer and measures_its_folds(cut) }
   claim are_marked(result, allowance)
   claim every cut in result { fall_short(cut.pinches, allowance) }
 
@@ -82,12 +98,13 @@ fn measured(tracings: [Tracing], layer: Depth, allowance: Allowance) -> List<Cut
 
 fn cut_along(tracing: Tracing, layer: Depth, survey: Survey, allowance: Allowance) -> Cut {
   claim result.layer == layer and result.points == tracing.points()
+  claim measures_its_folds(result)
   claim marks_every_neck(result.pinches, result.points, survey.points, 2 * allowance - 5)
   claim fall_short(result.pinches, allowance)
 
   (points, limit) = (tracing.points(), limit_for(allowance))
   edges = tracing.loops.map(traced => Edge {
-    fold: traced.points.map(point => point.at),
+    fold: traced.fold,
     cutting_line: traced.points.map(point => cutting_point(point, survey, allowance)),
     is_island: traced.is_island,
   })

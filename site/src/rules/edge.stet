@@ -1,5 +1,6 @@
 // The points along a layer's folded edges, and a quick way to find those that are near each other.
 import ./geometry { Loop, Point, mm, panel_height }
+import ./necks { is_point_of }
 
 // A point of a folded edge, with its neighbors. The cloth is on the right, going from `before` to
 // `after`. `shape` is the id of the shape that puts the edge here.
@@ -42,6 +43,8 @@ pub fn EdgePoint.just_inside(self) -> Point {
 }
 
 pub fn edge_points(points: Loop, shapes: [Int]) -> List<EdgePoint> {
+  claim result.size == points.size and every i, point in result { is_point_of(point, points, i) }
+
   List.filled_by(points.size, i => EdgePoint {
     at: points[i],
     before: points[(i + points.size - 1) % points.size],

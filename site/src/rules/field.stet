@@ -104,6 +104,25 @@ fn layered(before: Int, rings: [Ring], distance: Int, layer: Depth) -> Int {
   clearance
 }
 
+// A shape that leaves cloth in one layer leaves it in those below, so no cut is under other cloth.
+pub proof fn openings_nest(
+  above: Int,
+  below: Int,
+  rings: [Ring],
+  distance: Int,
+  upper: Depth,
+  lower: Depth,
+) {
+  require upper <= lower and (above <= 0 or below > 0)
+  claim if layered(above, rings, distance, upper) returns top {
+    if layered(below, rings, distance, lower) returns bottom { top <= 0 or bottom > 0 }
+  }
+
+  if rings.find_where(ring => distance < ring.reach) is some(innermost) {
+    prove distance < rings[innermost].reach
+  }
+}
+
 fn keep_border(edit field: Field) {
   for row in 0..rows {
     for column in 0..columns {

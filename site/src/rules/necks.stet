@@ -8,6 +8,16 @@ pub spec fn squared_gap(a: Point, b: Point) -> Int {
   (a.x - b.x) * (a.x - b.x) + (a.y - b.y) * (a.y - b.y)
 }
 
+// The point is number `index` of a fold, and knows its true neighbors and its place.
+pub spec fn is_point_of(point: EdgePoint, fold: [Point], index: Int) -> Bool {
+  point.at == fold[index]
+    and point.before == fold[if index == 0 { fold.size - 1 } else { index - 1 }]
+    and point.after == fold[if index == fold.size - 1 { 0 } else { index + 1 }]
+    and point.place.edge == fold[0]
+    and point.place.index == index
+    and point.place.count == fold.size
+}
+
 // A neck is where two edges come closest, so no step along either of them narrows the gap. A strip
 // with parallel sides has necks all along it.
 pub spec fn is_narrow_neck(from: EdgePoint, to: EdgePoint, limit: Int) -> Bool {

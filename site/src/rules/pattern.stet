@@ -1,6 +1,6 @@
 // A design worked out as steps. Each cut is made, folded and sewn before the next is begun.
 import ./cloth { Cloth }
-import ./cuts { Cut, Edge, are_marked, cuts_for, go_downward }
+import ./cuts { Cut, Edge, are_marked, cuts_for, go_downward, measures_its_folds }
 import ./design { Allowance, Design }
 import ./edge { EdgePoint }
 import ./flags { Flag, are_flagged, flags_for, is_flagged }
@@ -37,6 +37,7 @@ pub type Pattern {
   // A layer is finished before any below it is cut.
   claim go_downward(@cuts)
   // Every narrow place is marked on its cuts, and every mark is in a flag for that cut.
+  claim every cut in @cuts { measures_its_folds(cut) }
   claim are_marked(@cuts, @allowance)
   claim are_flagged(@flags, @cuts)
   // No flag names a width that would be enough.
