@@ -15,7 +15,7 @@ const tolerance = 1.5
 pub data Opening { rim: Loop, islands: List<Loop> = [], inside: Point }
 
 // Once round an edge, from a gate. `area` is twice what it encloses, and is negative for an island.
-data Trail { start: Gap, points: Loop, box: Bounds, area: Int }
+data Trail { start: Gap, points: Loop, box: Bounds, area: Int, is_closed: Bool }
 
 pub fn openings(field: Field) -> List<Opening> {
   all = trails(field).filter(trail => not is_speck(trail.box))
@@ -53,14 +53,23 @@ fn innermost(rims: [Trail], point: Point) -> Int? {
 // gate, unless a shortcut has missed a hairline. No shortcut is then taken to that gate again.
 data Walk { starts: List<Gap>, passed: Set<Int> = Set(), doubted: Set<Int> = Set() }
 
-// The tracing begins again for as long as it raises new doubts, which is seldom.
 fn trails(field: Field) -> List<Trail> {
-  var walk = Walk { starts: gates_in_rows(field) + gates_of_slivers(field) }
+  var walk = Walk { starts: gates_in_rows(field) }
+  found = walk.follow_until_sure(field)
+
+  // What seemed a sliver may only be the fringe of an edge that's been traced, and then leads into
+  // it.
+  walk.starts = gates_of_slivers(field)
+  found + walk.follow_all(field).filter(trail => trail.is_closed)
+}
+
+// The tracing begins again for as long as it raises new doubts, which is seldom.
+fn Walk.follow_until_sure(edit self, field: Field) -> List<Trail> {
   loop {
-    doubts = walk.doubted.size
-    found = walk.follow_all(field)
-    if walk.doubted.size == doubts { return found }
-    walk.passed.clear()
+    doubts = @doubted.size
+    found = @follow_all(field)
+    if @doubted.size == doubts { return found }
+    @passed.clear()
   }
 }
 
@@ -83,9 +92,10 @@ fn Walk.follow(edit self, field: Field, start: Gap) -> Trail {
     gate = @shortcut(field, gate, edit points) else gate.creep(field, edit points, edit @starts)
   }
 
-  if gate.number() != start.number() { @doubted.add(gate.number()) }
+  is_closed = gate.number() == start.number()
+  if not is_closed { @doubted.add(gate.number()) }
   area = List.filled_by(points.size, i => points[(i + 1) % points.size].cross(points[i])).sum()
-  Trail { start, box: bounds(points), area, points }
+  Trail { start, box: bounds(points), area, points, is_closed }
 }
 
 // Crosses a cell in a few strides if the edge is smooth there, and returns the gate by which it

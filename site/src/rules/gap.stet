@@ -73,7 +73,7 @@ fn look_between(field: Field, first: Spot, second: Spot, edit gates: List<Gap>) 
 }
 
 // A curve that only grazes a line of the grid doesn't cross it by this much.
-const sliver_depth = 4
+const sliver_depth = 3
 
 // A spot between two others that's well into cloth if `sign` is 1, or into an opening if it's -1.
 fn sliver_between(field: Field, first: Spot, second: Spot, sign: Int) -> Spot? {
