@@ -1,9 +1,9 @@
 // Compares the flags with the design as she drew it.
 import ./design { Design }
-import ./drawing { Brink, Drawing, Outline, Spot, compass, origin, spot_at }
+import ./drawing { Brink, Drawing, Outline, Spot, origin, spot_at }
 import ./flags { Flag }
 import ./pattern { Pattern }
-import ./places { Place, breadth, places, stretch }
+import ./places { Place, fits_calipers, places, stretch }
 import ./tangles { tangle }
 
 // Whether the cut that makes the edge at `end` warns of the place before it's begun. The warning
@@ -34,6 +34,19 @@ fn is_in_corner(place: Place, others: [Place], outline: Outline) -> Bool {
     or others.all(other => not (100.0 < other.center.distance(place.center) < 150.0))
 }
 
+// Whether the place is in a piece that's too narrow as a whole, and yet has no mark anywhere on it.
+fn is_in_unmarked_piece(pattern: Pattern, layer: Int, place: Place, outline: Outline) -> Bool {
+  whole = stretch(outline, place.from, 800.0)
+  flags = pattern.flags.filter(
+    flag => flag.cause.layer == layer and (flag.cause.side is :strip) == place.is_cloth
+  )
+  whole.size == stretch(outline, place.from, 900.0).size
+    and fits_calipers(whole, F64(2 * pattern.allowance - 20))
+    and flags
+      .flat_map(flag => flag.pinches)
+      .all(pinch => whole.all(spot => spot.distance(spot_at(pinch.from.at)) > 10.0))
+}
+
 // Whether what lies beyond this end of a place is too slight for the page to keep: a crumb, a
 // sliver that's under 0.15 mm wide, or the last of a fine tip.
 fn ends_at_crumb(drawing: Drawing, layer: Int, outline: Outline, place: Place, end: Spot) -> Bool {
@@ -58,7 +71,9 @@ fn missed(design: Design) -> List<(Int, Point)> {
     for place in narrow {
       ends = [place.from, place.to]
       is_fine = ends.all(end => is_warned(pattern, layer, place, end))
-        or is_in_corner(place, narrow, outline)
+        or (is_in_corner(place, narrow, outline)
+          and not is_in_unmarked_piece(pattern, layer, place, outline))
+        or drawing.is_crumb(layer, place.center)
         or ends.any(end => ends_at_crumb(drawing, layer, outline, place, end))
       if not is_fine { found.push((layer, place.center.point())) }
     }
@@ -151,7 +166,7 @@ fn is_tiny_piece(fold: [Point], outline: Outline, needed: F64) -> Bool {
       .min_by(brink => brink.at.distance(spot_at(point)))?.at
   )
   spots = drawn.filter_map(spot => spot)
-  spots.size == fold.size and 360.any_below(i => breadth(spots, compass(F64(i) / 110.0)) < needed)
+  spots.size == fold.size and fits_calipers(spots, needed)
 }
 
 // The marks that have no narrow place under them.

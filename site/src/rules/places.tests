@@ -82,8 +82,11 @@ pub fn stretch(outline: Outline, start: Spot, length: F64) -> List<Spot> {
   found.map(((spot, _)) => spot)
 }
 
-// How wide some spots are, between calipers that are square to this direction.
-pub fn breadth(spots: [Spot], way: Spot) -> F64 {
-  lengths = spots.map(spot => spot.dot(way))
-  (lengths.max() else 0.0) - (lengths.min() else 0.0)
+// Whether some spots would pass, one way round or another, between jaws that are this far apart.
+pub fn fits_calipers(spots: [Spot], opening: F64) -> Bool {
+  360.any_below(half_degrees => {
+    way = compass((F64(half_degrees) / 2.0).to_radians())
+    lengths = spots.map(spot => spot.dot(way))
+    (lengths.max() else 0.0) - (lengths.min() else 0.0) < opening
+  })
 }
