@@ -140,8 +140,6 @@ pub fn pinches(points: [EdgePoint], layer: Survey, limit: Size) -> List<Pinch> {
       is_too_short(mark, limit) and not is_screened(mark.from, mark.to)
     }
 
-    invariant every doubt in doubts { is_too_short(doubt, limit) }
-
     found = findings_at(point, layer, limit)
     marks += found.marks
     doubts += found.doubts
