@@ -76,3 +76,10 @@ test "she can go on working when the browser won't save" {
   tab.click("Remove Layer 2")
   expect colors_at(tab, places, 65) == [red, green, green]
 }
+
+test "the guides have the allowance that she typed just before she printed" {
+  tab = open_with(window())
+  tab.type(role(:field, "Folding allowance"), "3")
+  tab.press("ctrl+p")
+  expect tab.has_text(css(".guide header"), "turn under 3 mm")
+}
