@@ -96,6 +96,9 @@ fn cancel() {
 action print_guides() {
   skip if running
 
+  // A field hands on what she has typed when it loses the focus, but not when it's removed.
+  Window.focus_match("[role=tab]", Int(room.Mode.guides))
+  await next_draw()
   room.enter(:guides)
   await next_draw()
   Window.print()

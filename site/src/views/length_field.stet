@@ -8,9 +8,9 @@ const step = mm / 2
 pub view LengthField(label: Str, length: Size, least: Size, most: Size, on.set: Int) {
   var typed: Text? = none
 
-  fn set(next: Int) {
-    @typed = none
-    on.set(next.clamp(least, most))
+  fn change_by(amount: Int) {
+    shown = read_length(@typed.take() else "") else length
+    on.set((shown + amount).clamp(least, most))
   }
 
   fn accept(text: Str) {
@@ -19,12 +19,20 @@ pub view LengthField(label: Str, length: Size, least: Size, most: Size, on.set: 
     toasts.show("{label} has to be from {in_mm(least)} to {in_mm(most)}.", kind: :warning)
   }
 
+  // A press on the face may remove the field, which then gets no change.
+  task accept_at_press {
+    run while @typed is not none
+
+    await Window.wait_for_press_outside(":focus")
+    accept(copy (@typed else return))
+  }
+
   <span class="length">
     <button
       class="icon small"
       aria-label="Decrease {label}"
       disabled={length <= least}
-      on.click={set(length - step)}
+      on.click={change_by(-step)}
     >
       <Icon name={icons.minus}/>
     </button>
@@ -35,15 +43,15 @@ pub view LengthField(label: Str, length: Size, least: Size, most: Size, on.set: 
       on.input={@typed = value}
       on.change={accept(value)}
       on.blur={@typed = none}
-      on.keydown.up.prevent={set(length + step)}
-      on.keydown.down.prevent={set(length - step)}
+      on.keydown.up.prevent={change_by(step)}
+      on.keydown.down.prevent={change_by(-step)}
     />
     <small>"mm"</small>
     <button
       class="icon small"
       aria-label="Increase {label}"
       disabled={length >= most}
-      on.click={set(length + step)}
+      on.click={change_by(step)}
     >
       <Icon name={icons.plus}/>
     </button>

@@ -7,6 +7,14 @@ pub view NameField(label: Str, name: Str, on.rename: Text) {
     if not text.is_blank() { on.rename(text.trim()) }
   }
 
+  // A press on the face may remove the field, which then gets no change.
+  task accept_at_press {
+    run while @typed is not none
+
+    await Window.wait_for_press_outside(":focus")
+    accept(copy (@typed else return))
+  }
+
   <input
     class="name-field"
     aria-label={label}
