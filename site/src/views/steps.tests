@@ -116,6 +116,15 @@ test "hurried clicks don't run past a flag before it's shown" {
   expect colors_at(tab, [30.0], 30) == [yellow]
 }
 
+test "holding the arrow stops at a flag" {
+  tab = open_steps(crowded())
+  tab.focus("Next step")
+  tab.key_down("right")
+  for _ in 0..12 { tab.key_repeat("right") }
+  wait(2s)
+  expect heading(tab)[0] == "Next: step 4 of 9"
+}
+
 test "an island is basted before it's cut free" {
   tab = open_steps(design_of([box(50, 50, 80, 80, 0, channels: [channel(5, 1)])]))
   expect tab.has_text(css(".instruction"), "Baste the 1 island that this cut sets free.")
