@@ -125,6 +125,28 @@ test "holding the arrow stops at a flag" {
   expect heading(tab)[0] == "Next: step 4 of 9"
 }
 
+test "whatever key she holds, only a fresh press begins a flagged cut" {
+  set_time_limit(120s)
+  tab = open_steps(crowded())
+  if each(false, true) { tab.set_reduced_motion(true) }
+  (control, key) =
+    each((".next", "enter"), (".play", "enter"), (".play", "p"), (".timeline input", "right"))
+
+  tab.type("Steps done", "2")
+  tab.focus(css(control))
+  tab.key_down(key)
+  for _ in 0..3 {
+    wait(2s)
+    tab.key_repeat(key)
+  }
+
+  tab.key_up(key)
+  expect heading(tab)[0] == "Next: step 4 of 9" and colors_at(tab, [30.0], 30) == [red]
+  tab.press(key)
+  wait(2s)
+  expect colors_at(tab, [30.0], 30) == [yellow]
+}
+
 test "an island is basted before it's cut free" {
   tab = open_steps(design_of([box(50, 50, 80, 80, 0, channels: [channel(5, 1)])]))
   expect tab.has_text(css(".instruction"), "Baste the 1 island that this cut sets free.")
