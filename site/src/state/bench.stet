@@ -13,6 +13,7 @@ var goal: Size = 0
 
 pub live steps_done: Size = @time / ticks_per_step
 pub live is_moving = @steps_done < @goal
+pub live is_at_flag = not @is_moving and studio.pattern.has_warnings(@steps_done)
 
 // The step that is under way or comes next, or none when the panel is finished.
 pub live step: Step? = if @steps_done < studio.pattern.step_count() {
@@ -51,7 +52,7 @@ pub fn back() { go_to(@time.ceil_div(ticks_per_step) - 1) }
 pub fn next() {
   if @is_moving {
     go_to(@steps_done + 1)
-    if studio.pattern.has_warnings(@steps_done) { return }
+    if @is_at_flag { return }
   }
 
   @goal = min(@steps_done + 1, studio.pattern.step_count())
@@ -67,7 +68,7 @@ pub fn play_or_pause() {
 
   if @step is none {
     go_to(0)
-    if studio.pattern.has_warnings(0) { return }
+    if @is_at_flag { return }
   }
 
   @goal = studio.pattern.next_stop(@steps_done)

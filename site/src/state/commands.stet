@@ -69,6 +69,8 @@ pub live available: List<Command<Action>> = match room.mode {
 }
 
 pub fn press(event: KeyEvent) {
+  if would_overrun_flag(event) { return event.prevent_default() }
+
   match @listener.press(event, @available) else return {
     :undo => if pen.corners.is_empty() { studio.undo_change() } else { pen.take_back_corner() }
     :redo => studio.redo_change()
@@ -83,6 +85,12 @@ pub fn press(event: KeyEvent) {
     :back => bench.back()
     :play => bench.play_or_pause()
   }
+}
+
+// A key that's held down would begin a flagged cut before she could read the flag.
+fn would_overrun_flag(event: KeyEvent) -> Bool {
+  goes_on = event.key is "ArrowRight" | "Enter" | "p" | "P" and not event.in_text_field
+  event.repeat and goes_on and room.mode is :steps and bench.is_at_flag
 }
 
 pub fn show_help(is_shown: Bool) { @shows_help = is_shown }

@@ -8,8 +8,6 @@ import ./swatch { Swatch }
 import ./words
 
 pub view Transport() {
-  live is_flagged = not bench.is_moving and studio.pattern.has_warnings(bench.steps_done)
-
   <div class="transport">
     <button
       class="icon"
@@ -22,7 +20,7 @@ pub view Transport() {
     </button>
     <button disabled={bench.time == 0} on.click={bench.back()}>"Back"</button>
     <button class="primary next" disabled={bench.step is none} on.click={bench.next()}>
-      if @is_flagged { "Cut anyway" } else { "Next step" }
+      if bench.is_at_flag { "Cut anyway" } else { "Next step" }
     </button>
     <button class="play" disabled={studio.pattern.cuts.is_empty()} on.click={bench.play_or_pause()}>
       if bench.is_playing {
