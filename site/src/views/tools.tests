@@ -70,6 +70,13 @@ test "a half-drawn shape is dropped when she goes to step through" {
   expect tab.count(css(".handle")) == 0 and tab.is_disabled("Undo")
 }
 
+test "her corners stay when she clicks the tool that she's already using" {
+  tab = open_blank("Line")
+  click_each(tab, [(50, 50), (100, 50), (100, 100)])
+  tab.click("Line")
+  expect tab.is_visible("3 corners so far")
+}
+
 test "a full panel says so" {
   tab = open_with(design_of(List.filled(60, box(20, 20, 30, 30, 1))))
   tab.click("Dot")
