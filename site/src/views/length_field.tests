@@ -66,3 +66,9 @@ test "an arrow steps from the length that she has typed" {
   tab.press(key)
   expect tab.value("Channel 1 width") == expected
 }
+
+test "the browser asks before a reload loses what she's typing" {
+  tab = typed_in(each(Field.title, Field.allowance))
+  tab.reload()
+  expect tab.browser_messages() == ["Leave site?"]
+}

@@ -1,4 +1,4 @@
-import test_tabs { BrowserTab, css }
+import test_tabs { BrowserTab, css, role }
 import ../rules/helpers { box, design_of }
 import ../visitor { colors_at, drag_through, green, open_with, point_to, red, yellow }
 
@@ -75,6 +75,43 @@ test "her corners stay when she clicks the tool that she's already using" {
   click_each(tab, [(50, 50), (100, 50), (100, 100)])
   tab.click("Line")
   expect tab.is_visible("3 corners so far")
+}
+
+// A triangle that she hasn't yet closed, beside a box.
+fn open_unfinished() -> BrowserTab {
+  tab = open_with(design_of([box(150, 20, 170, 40, 1)]))
+  tab.click("Outline")
+  click_each(tab, [(50, 50), (100, 50), (100, 100)])
+  tab
+}
+
+test "whatever she turns to, the corners that make a shape are kept as one" {
+  set_time_limit(120s)
+  tab = open_unfinished()
+  if each(true, false) {
+    tab.click(each("Select", "Line", "Dot", "Box", "Step through", "Print guides"))
+  } else {
+    tab.press(each("s", "l", "d", "ctrl+p"))
+  }
+
+  tab.reload()
+  expect colors_at(tab, [55.0, 90.0], 70) == [red, green] and tab.browser_messages() == []
+}
+
+test "the browser asks before a reload loses her corners, unless she has canceled them" {
+  tab = open_unfinished()
+  cancels = each(false, true)
+  if cancels { tab.press("escape") }
+  tab.reload()
+  expect tab.texts(css(".shapes li")) == ["Box"]
+  expect tab.browser_messages().has("Leave site?") == not cancels
+}
+
+test "a full panel says so before she has drawn anything" {
+  tab = open_with(design_of(List.filled(60, box(20, 20, 30, 30, 1))))
+  tab.click("Outline")
+  expect tab.attribute(role(:button, "Select"), "aria-pressed") == "true"
+  expect tab.has_text(css(".toasts"), "A panel can have 60 shapes.")
 }
 
 test "a full panel says so" {
