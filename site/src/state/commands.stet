@@ -98,7 +98,7 @@ pub fn show_help(is_shown: Bool) { @shows_help = is_shown }
 // A shape whose drag is canceled stays selected.
 fn cancel() {
   if hand.held is none { selection.select(none) }
-  pen.pick_up(none)
+  pen.cancel()
 }
 
 action print_guides() {

@@ -13,8 +13,8 @@ import ./studio
 const most_bytes = 1_000_000
 
 pub fn open(next: Design) {
-  has_changed = next != studio.design
   pen.pick_up(none)
+  has_changed = next != studio.design
   selection.select(none)
   slice.choose(none)
   bench.go_to(0)

@@ -1,4 +1,5 @@
 // The drawing of a new shape, either freehand or a corner at a time.
+import router
 import widgets/toasts
 import ../rules/drafting { Kind, new_shape, thinned }
 import ../rules/geometry { Point }
@@ -15,10 +16,26 @@ pub var corners = List<Point>()
 
 pub live can_finish = @kind is some(chosen) and @corners.size >= chosen.least_points
 
+task ask_before_losing_corners {
+  run while not @corners.is_empty()
+
+  await router.ask_before_leaving("Leave without finishing this shape?")
+}
+
+// The shape in hand is finished first, if it has enough corners.
 pub fn pick_up(next: Kind?) {
   hand.abandon()
-  (@kind, @corners) = (next, [])
-  if next is not none { selection.select(none) }
+  if next == @kind { return }
+  finish()
+  cancel()
+  if next is none or not selection.check_for_room() { return }
+  @kind = next
+  selection.select(none)
+}
+
+pub fn cancel() {
+  hand.abandon()
+  (@kind, @corners) = (none, [])
 }
 
 // A click on the first corner of an outline, or again on the last corner, finishes the shape.
@@ -51,6 +68,6 @@ fn make(points: [Point], is_smooth: Bool) {
     return
   }
 
-  pick_up(none)
+  cancel()
   selection.add(shape)
 }

@@ -17,17 +17,21 @@ pub fn change(make_change: fn(Shape) -> Shape) {
   studio.change(design => design.update(changed))
 }
 
+// Tells her if the panel is full, and then returns false.
+pub fn check_for_room() -> Bool {
+  if studio.design.shapes.size < most_shapes { return true }
+  toasts.show(
+    "A panel can have {most_shapes} shapes. Repeat or mirror one to fill it further.",
+    kind: :warning,
+  )
+  false
+}
+
 // Adds a shape to the design, and selects it.
 pub fn add(added: Shape) {
+  if not check_for_room() { return }
   var next = copy studio.design
-  new_id = next.add(added) else {
-    toasts.show(
-      "A panel can have {most_shapes} shapes. Repeat or mirror one to fill it further.",
-      kind: :warning,
-    )
-    return
-  }
-
+  new_id = next.add(added) else panic("a new shape shows only cloths of this stack")
   studio.replace_with(next)
   @id = new_id
 }

@@ -1,30 +1,23 @@
 import icons { Icon }
 import widgets/toasts
 import ../rules/geometry { in_mm, mm, rounded }
+import ./typing { typing }
 
 const step = mm / 2
 
 // A length to type in millimetres, or to change by half a millimetre at a time.
 pub view LengthField(label: Str, length: Size, least: Size, most: Size, on.set: Int) {
-  var typed: Text? = none
+  live typed = typing(on.accept: accept(value))
 
   fn change_by(amount: Int) {
-    shown = read_length(@typed.take() else "") else length
+    shown = read_length(@typed.text else "") else length
+    @typed.set(none)
     on.set((shown + amount).clamp(least, most))
   }
 
   fn accept(text: Str) {
-    @typed = none
     if read_length(text) is some(next) and least <= next <= most { return on.set(next) }
     toasts.show("{label} has to be from {in_mm(least)} to {in_mm(most)}.", kind: :warning)
-  }
-
-  // A press on the face may remove the field, which then gets no change.
-  task accept_at_press {
-    run while @typed is not none
-
-    await Window.wait_for_press_outside(":focus")
-    accept(copy (@typed else return))
   }
 
   <span class="length">
@@ -39,10 +32,10 @@ pub view LengthField(label: Str, length: Size, least: Size, most: Size, on.set: 
     <input
       inputmode="decimal"
       aria-label={label}
-      value={@typed else in_mm(length).replace(" mm", "")}
-      on.input={@typed = value}
-      on.change={accept(value)}
-      on.blur={@typed = none}
+      value={@typed.text else in_mm(length).replace(" mm", "")}
+      on.input={@typed.set(value)}
+      on.change={@typed.accept()}
+      on.blur={@typed.set(none)}
       on.keydown.up.prevent={change_by(step)}
       on.keydown.down.prevent={change_by(-step)}
     />
