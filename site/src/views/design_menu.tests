@@ -36,3 +36,11 @@ test "a first visit, or storage that can't be read, opens on the fish" {
   tab.visit("/")
   expect tab.value("Design's title") == "Reef fish"
 }
+
+test "a look at a sample doesn't cost her the design that she was making" {
+  tab = open_with(window())
+  tab.click("New")
+  tab.click(role(:menuitem, "Blank panel"))
+  tab.reload()
+  expect tab.texts(css(".shapes li")) == ["Window"]
+}
