@@ -1,4 +1,5 @@
-import test_tabs { css, open_blank_tab, role }
+import json
+import test_tabs { BrowserTab, css, open_blank_tab, role }
 import ../visitor { open_with, window }
 
 with test_tabs
@@ -43,4 +44,33 @@ test "a look at a sample doesn't cost her the design that she was making" {
   tab.click(role(:menuitem, "Blank panel"))
   tab.reload()
   expect tab.texts(css(".shapes li")) == ["Window"]
+}
+
+fn open_lesson(tab: BrowserTab, is_file: Bool) {
+  if is_file {
+    tab.add_file("lesson.json", "application/json", json.encode(Sample.lesson.design()))
+    tab.type(css("input[type=file]"), "lesson.json")
+  } else {
+    tab.click("New")
+    tab.click(role(:menuitem, "First lesson"))
+  }
+}
+
+test "a design that she has changed at all is replaced only if she agrees" {
+  set_time_limit(120s)
+  tab = open_with(Sample.blank.design())
+  tab.click(each("Add a cloth", "Increase Folding allowance"))
+  hers = tab.stored(:local, "design")
+  open_lesson(tab, each(false, true))
+  expect tab.stored(:local, "design") == hers
+  answer = each("Cancel", "Replace it")
+  tab.click(answer)
+  expect tab.stored(:local, "design")
+    == if answer == "Cancel" { hers } else { json.encode(Sample.lesson.design()) }
+}
+
+test "a sample that she hasn't changed is replaced with no question" {
+  tab = open_with(Sample.blank.design())
+  open_lesson(tab, each(false, true))
+  expect tab.value("Design's title") == "First lesson"
 }
