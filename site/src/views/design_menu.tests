@@ -9,6 +9,7 @@ test "a sample replaces the design, and Undo brings hers back" {
   tab.click("Window")
   tab.click("New")
   tab.click(role(:menuitem, "First lesson"))
+  tab.click("Replace it")
   expect tab.texts(css(".shapes li")) == ["Diamond", "Suns"]
   tab.click("Undo")
   expect tab.texts(css(".shapes li")) == ["Window"]
@@ -22,6 +23,7 @@ test "a saved file opens again, and any other is refused" {
   expect file.name == "Lesson 2.mola.json"
   tab.click("New")
   tab.click(role(:menuitem, "Blank panel"))
+  tab.click("Replace it")
   tab.add_file("notes.json", "application/json", `{"title":"Notes"}`)
   tab.type(css("input[type=file]"), "notes.json")
   expect tab.has_text(css(".toasts"), "That file isn't a design")
