@@ -1,5 +1,6 @@
+import json
 import test_tabs { css, open_tab, role }
-import ../visitor { black, colors_at, green, open_with, red, window, yellow }
+import ../visitor { black, colors_at, crowded, green, open_with, red, window, yellow }
 
 with test_tabs
 
@@ -68,6 +69,14 @@ test "a change in another tab shows here, and can't be undone from here" {
   tab.click("Add a cloth")
   open_tab("/").click("Remove Layer 2")
   expect colors_at(tab, places, 65) == [red, green, green] and tab.is_disabled("Undo")
+}
+
+test "a tab that slept through another's work doesn't write over it" {
+  tab = open_with(window())
+  tab.store(:local, "design", json.encode(crowded()), is_heard: false)
+  tab.click("Add a cloth")
+  tab.reload()
+  expect tab.texts(css(".shapes li")) == ["Alone", "Left", "Right"]
 }
 
 test "she can go on working when the browser won't save" {
