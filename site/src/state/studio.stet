@@ -1,6 +1,7 @@
 // The design that is open, its history, and the pattern that is worked out from it.
 import storage
 import extra/undo
+import widgets/toasts
 import ../rules/design { Design, from_json }
 import ../rules/dye { Dye }
 import ../rules/pattern { Pattern }
@@ -49,8 +50,22 @@ pub fn redo_change() {
 fn show(next: Design) {
   hand.abandon()
   before = copy @pattern
-  @saved.set(next)
+  if not save(next) {
+    toasts.show("The design was changed in another tab. Here it is as it stands.", kind: :warning)
+    return start_over()
+  }
+
   bench.go_to(min(bench.steps_done, before.steps_shared(@pattern)))
+}
+
+// A tab that was frozen may have missed another's save. This then returns false, and saves nothing.
+fn save(next: Design) -> Bool {
+  seen = copy @design
+  @saved.change(newest => {
+    is_current = newest == seen
+    if is_current { newest = copy next }
+    is_current
+  })
 }
 
 // Another tab has saved a design, which Undo mustn't erase.
