@@ -57,6 +57,11 @@ pub fn Pattern.new(design: Design) -> Pattern {
   }
 }
 
+// A design with its pattern. To have one shows that the design can be worked out.
+pub type Worked { pub readonly design: Design, pub readonly pattern: Pattern }
+
+pub fn Worked.new(design: Design) -> Worked { Worked { design, pattern: Pattern(design) } }
+
 pub fn Pattern.step_count(self) -> Size { @cuts.size * steps_per_cut }
 pub fn Pattern.end(self) -> Int { @step_count() * ticks_per_step }
 

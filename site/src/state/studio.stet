@@ -4,7 +4,7 @@ import extra/undo
 import widgets/toasts
 import ../rules/design { Design, from_json }
 import ../rules/dye { Dye }
-import ../rules/pattern { Pattern }
+import ../rules/pattern { Pattern, Worked }
 import ../rules/samples { Sample }
 import ./bench
 import ./hand
@@ -59,11 +59,12 @@ fn show(next: Design) {
 }
 
 // A tab that was frozen may have missed another's save. This then returns false, and saves nothing.
-fn save(next: Design) -> Bool {
+// It takes a design that has been worked out, so one that hangs the page is gone after a reload.
+fn save(next: Worked) -> Bool {
   seen = copy @design
   @saved.change(newest => {
     is_current = newest == seen
-    if is_current { newest = copy next }
+    if is_current { newest = copy next.design }
     is_current
   })
 }
