@@ -18,9 +18,18 @@ live saved = storage.slot(
 
 var history = undo.History<Design>.new(max_steps: 200)
 
+// The last change, which needn't be worked out again to be shown.
+var worked: Worked? = none
+
 pub live design = @saved.value
 pub live dyes: List<Dye> = @design.dyes()
-pub live pattern = Pattern(@design)
+
+pub live pattern = if @worked is some(last) and last.design == @design {
+  last.pattern
+} else {
+  Pattern(@design)
+}
+
 pub live can_undo = @history.can_undo()
 pub live can_redo = @history.can_redo()
 
@@ -49,13 +58,15 @@ pub fn redo_change() {
 // Cloth can't be uncut, so the work rewinds to before the first cut that the change alters.
 fn show(next: Design) {
   hand.abandon()
-  before = copy @pattern
-  if not save(next) {
+  ready = Worked(next)
+  steps = min(bench.steps_done, @pattern.steps_shared(ready.pattern))
+  if not save(ready) {
     toasts.show("The design was changed in another tab. Here it is as it stands.", kind: :warning)
     return start_over()
   }
 
-  bench.go_to(min(bench.steps_done, before.steps_shared(@pattern)))
+  @worked = ready
+  bench.go_to(steps)
 }
 
 // A tab that was frozen may have missed another's save. This then returns false, and saves nothing.
