@@ -7,21 +7,26 @@ pub fn smoothed(points: [Point], is_closed: Bool) -> List<Point> {
 
   var curve = List<Point>()
   for i in 0..(if is_closed { points.size } else { points.size - 1 }) {
-    (from, to) = (points[i], neighbor(points, i + 1, is_closed))
-    leaving = heading(neighbor(points, i - 1, is_closed), from, to)
-    arriving = heading(neighbor(points, i + 2, is_closed), to, from)
-    pieces = (rounded(from.distance(to)) / (2 * mm)).clamp(4, 24)
-    for piece in 0..pieces {
-      share = F64(piece) / F64(pieces)
-      curve.push(Point {
-        x: spline(from.x, to.x, leaving.x, -arriving.x, share),
-        y: spline(from.y, to.y, leaving.y, -arriving.y, share),
-      })
-    }
+    curve += smooth_side(points, i, is_closed)
   }
 
   if not is_closed { curve.push(points[points.size - 1]) }
   curve
+}
+
+// The part of that curve from one of the points to just short of the next.
+pub fn smooth_side(points: [Point], at: Size, is_closed: Bool) -> List<Point> {
+  (from, to) = (points[at], neighbor(points, at + 1, is_closed))
+  leaving = heading(neighbor(points, at - 1, is_closed), from, to)
+  arriving = heading(neighbor(points, at + 2, is_closed), to, from)
+  pieces = (rounded(from.distance(to)) / (2 * mm)).clamp(4, 24)
+  List.filled_by(pieces, piece => {
+    share = F64(piece) / F64(pieces)
+    Point {
+      x: spline(from.x, to.x, leaving.x, -arriving.x, share),
+      y: spline(from.y, to.y, leaving.y, -arriving.y, share),
+    }
+  })
 }
 
 fn neighbor(points: [Point], at: Int, is_closed: Bool) -> Point {

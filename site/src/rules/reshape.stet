@@ -33,8 +33,8 @@ pub fn with_point_toggled(shape: Shape, place: Point, reach: F64) -> Shape {
   if point_near(points, place, reach) is some(at) {
     if points.size > (if shape.is_closed() { 3 } else { 2 }) { points.remove(at) }
   } else if points.size < most_points and shape.distance_from(shape.line(), place).abs() <= reach {
-    side =
-      shape.segments(points).find_min_by(((from, to)) => place.distance_to_segment(from, to)) else 0
+    gaps = List.filled_by(shape.segments(points).size, i => shape.distance_from_side(i, place))
+    side = gaps.find_min_by(gap => gap) else panic("even a dot has a side")
     points.insert(side + 1, place.kept_on_panel())
   }
 

@@ -108,6 +108,14 @@ pub fn Shape.distance_from(self, line: [Point], point: Point) -> F64 {
   if @is_closed() and surrounds(line, point) { -gap } else { gap }
 }
 
+// How far a place is from the drawn line, between one of its points and the next.
+pub fn Shape.distance_from_side(self, side: Size, place: Point) -> F64 {
+  (from, to) = (@points[side], @points[(side + 1) % @points.size])
+  if not @is_smooth or @points.size < 3 { return place.distance_to_segment(from, to) }
+  line = curves.smooth_side(@points, side, @is_closed()) + [to]
+  List.filled_by(line.size - 1, i => place.distance_to_segment(line[i], line[i + 1])).min() else never
+}
+
 // Whether a point is in the fill or a channel of any of the shape's copies, or within `slack`.
 pub fn Shape.reaches(self, point: Point, slack: Int) -> Bool {
   limit = F64(@reach() + slack)
