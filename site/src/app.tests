@@ -48,6 +48,16 @@ test "a line is drawn with the keys' help" {
   expect tab.value("Shape's name") == "Line 1" and tab.count(css(".handle")) == 2
 }
 
+test "Enter on a button presses it, though there's a shape that could be finished" {
+  tab = open_with(window())
+  tab.click("Line")
+  for place in [(120.0, 30.0), (160.0, 30.0), (160.0, 90.0)] { drag_through(tab, [place]) }
+  (button, corners) =
+    each(("Take one back", 2), ("Help", 3), ("Save to a file", 3), ("Add a cloth", 3))
+  tab.press_in(button, "enter")
+  expect tab.count(css(".inspector")) == 0 and tab.count(css(".handle")) == corners
+}
+
 test "an arrow takes one step, wherever the focus is" {
   tab = open_steps(window())
   for steps, target in [css(".play"), css(".timeline input"), css(".zoomable-frame")] {
