@@ -70,6 +70,7 @@ pub live available: List<Command<Action>> = match room.mode {
 
 pub fn press(event: KeyEvent) {
   if would_overrun_flag(event) { return event.prevent_default() }
+  if event.key == "Enter" and not Window.find("button:focus", "").is_empty() { return }
 
   match @listener.press(event, @available) else return {
     :undo => if pen.corners.is_empty() { studio.undo_change() } else { pen.take_back_corner() }
