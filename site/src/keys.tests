@@ -30,3 +30,55 @@ test "each kind of shape can be drawn with the keys" {
     [at(119.5, 75), at(124.5, 75), at(124.5, 80.5)],
   ]
 }
+
+test "a shape can be picked and moved, and a point moved, added and removed" {
+  tab = open_with(square())
+  play(tab, "k space shift+right space")
+  expect saved_points(tab) == [[at(120, 75), at(135, 75), at(135, 85), at(120, 85)]]
+  play(tab, "shift+up a space up space")
+  expect saved_points(tab)[0][..3] == [at(120, 75), at(125, 74.5), at(135, 75)]
+  play(tab, "shift+left a")
+  expect saved_points(tab) == [[at(125, 74.5), at(135, 75), at(135, 85), at(120, 85)]]
+}
+
+test "Escape or Tab puts back what the keys are holding" {
+  tab = open_with(square())
+  play(tab, "k space shift+right")
+  expect tab.count(css(".quick-face")) == 1
+  tab.press(each("escape", "tab"))
+  expect tab.count(css(".quick-face")) == 0 and tab.is_disabled("Undo")
+}
+
+test "the keys move the section and name the cloth, and take no step meanwhile" {
+  tab = open_steps(square())
+  tab.type("Steps done", "2")
+  tab.press("k")
+  expect tab.texts(css(".probe")) == ["Layer 2, yellow"]
+
+  // The section starts 8 mm before the square.
+  play(tab, "shift+left shift+left shift+left right right right right")
+  expect tab.texts(css(".probe")) == ["Layer 1, red"]
+  play(tab, "space shift+left space")
+  expect tab.has_text(css(".cross-section header"), "55 mm from A to B.")
+  expect tab.value("Steps done") == "2"
+}
+
+test "the crosshair stays in sight when the face is zoomed" {
+  tab = open_with(square())
+  for _ in 0..3 { tab.click("Zoom in") }
+  play(tab, "k shift+left shift+left shift+left shift+left shift+up shift+up shift+up")
+  wait(1s)
+  expect tab.bounding_box(css(".crosshair")).overlaps(tab.bounding_box(css(".zoomable-frame")))
+}
+
+test "the mouse can take over from the keys, and the keys from the mouse" {
+  tab = open_with(square())
+  tab.set_reduced_motion(true)
+  tab.press("k")
+  drag_through(tab, [(122, 77), (122, 120)])
+  expect saved_points(tab)[0][0].distance(at(115, 118)) < 50.0
+  tab.click("Line")
+  for place in [(20.0, 30.0), (60.0, 30.0)] { drag_through(tab, [place]) }
+  tab.press("enter")
+  expect saved_points(tab).size == 2
+}
