@@ -14,6 +14,9 @@ const mouse_reach = 10.0
 const finger_reach = 18.0
 const least_drag = 4.0
 
+// Where a mouse, a finger or the crosshair is. It can take hold of what's within `reach`.
+pub data Contact { pointer: Int, at: Point, reach: F64, least_drag: F64 = 0.0 }
+
 // `fixed` is the end of the section that stays where it is.
 type Grip =
   | section_start(fixed: Point)
@@ -35,29 +38,29 @@ pub var trail = List<Point>()
 // The shapes that were selected when the last two presses began.
 var were_selected: (Int?, Int?) = (none, none)
 
-pub fn place_of(event: PointerEvent) -> Point {
-  Point {
-    x: rounded(event.x * F64(panel_width) / event.width),
-    y: rounded(event.y * F64(panel_height) / event.height),
-  }.kept_on_panel()
-}
+// The pointer that's pressing, if any is.
+pub live pointer: Int? = @press?.pointer
 
-fn from_pixels(pixels: F64, event: PointerEvent) -> F64 { pixels * F64(panel_width) / event.width }
-
-fn reach(event: PointerEvent) -> F64 {
-  from_pixels(if event.touch { finger_reach } else { mouse_reach }, event)
+pub fn contact_of(event: PointerEvent) -> Contact {
+  pixel = F64(panel_width) / event.width
+  at = Point { x: rounded(event.x * pixel), y: rounded(event.y * F64(panel_height) / event.height) }
+  Contact {
+    pointer: event.id,
+    at: at.kept_on_panel(),
+    reach: pixel * if event.touch { finger_reach } else { mouse_reach },
+    least_drag: pixel * least_drag,
+  }
 }
 
 // Returns false if there's nothing here to take hold of.
-pub fn take_hold(event: PointerEvent) -> Bool {
-  if event.button != 0 { return false }
-  if @press is some(first) and first.pointer != event.id { return true }
-  from = place_of(event)
-  grip = grip_at(from, reach(event)) else return false
+pub fn take_hold(contact: Contact) -> Bool {
+  if @press is some(first) and first.pointer != contact.pointer { return true }
+  from = contact.at
+  grip = grip_at(from, contact.reach) else return false
   @were_selected = (@were_selected.1, selection.shape?.id)
   if grip is :drawing { @trail = [from] }
   if grip is :whole(shape) { selection.select(shape.id) }
-  @press = Press { grip, pointer: event.id, from }
+  @press = Press { grip, pointer: contact.pointer, from }
   true
 }
 
@@ -77,11 +80,11 @@ fn grip_at(place: Point, within: F64) -> Grip? {
   :whole(try studio.design.shape(id))
 }
 
-pub fn follow(event: PointerEvent) {
+pub fn follow(contact: Contact) {
   var current = @press else return
-  to = place_of(event)
-  if current.pointer != event.id { return }
-  if not current.has_moved and to.distance(current.from) < from_pixels(least_drag, event) { return }
+  to = contact.at
+  if current.pointer != contact.pointer { return }
+  if not current.has_moved and to.distance(current.from) < contact.least_drag { return }
   current.has_moved = true
   match current.grip {
     :section_start(fixed) => aim_section(Line { from: to, to: fixed })
@@ -99,16 +102,16 @@ fn aim_section(line: Line) {
   if line.is_usable() { slice.choose(line) }
 }
 
-pub fn let_go(event: PointerEvent) {
+pub fn let_go(contact: Contact) {
   ended = copy (@press else return)
-  if ended.pointer != event.id { return }
+  if ended.pointer != contact.pointer { return }
   (dropped, drawn) = (@held.take(), @trail.take())
   @press = none
   if ended.grip is :drawing {
     if ended.has_moved {
-      pen.trace(drawn, reach(event))
+      pen.trace(drawn, contact.reach)
     } else {
-      pen.click(ended.from, reach(event))
+      pen.click(ended.from, contact.reach)
     }
   } else if dropped is some(shape) {
     studio.change(design => design.update(shape))
@@ -119,7 +122,11 @@ pub fn abandon() { (@press, @held, @trail) = (none, none, []) }
 
 // The shape has to have been selected already. Otherwise the double click that finishes a new shape
 // would remove its last point.
-pub fn toggle_point(event: PointerEvent) {
-  if room.mode is not :design or @were_selected.0 != selection.shape?.id { return }
-  selection.change(shape => reshape.with_point_toggled(shape, place_of(event), reach(event)))
+pub fn double_click(contact: Contact) {
+  if @were_selected.0 == selection.shape?.id { toggle_point(contact) }
+}
+
+pub fn toggle_point(contact: Contact) {
+  if room.mode is not :design { return }
+  selection.change(shape => reshape.with_point_toggled(shape, contact.at, contact.reach))
 }

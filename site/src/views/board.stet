@@ -3,7 +3,7 @@ import extra/zoomable { Zoom, Zoomable }
 import ../rules/geometry { Point, panel_height, panel_width }
 import ../rules/pattern { Step }
 import ../rules/section { Line }
-import ../state/hand
+import ../state/hand { contact_of }
 import ../state/pen
 import ../state/room
 import ../state/selection
@@ -24,7 +24,7 @@ pub view Board() {
 
   // A press that takes hold of nothing is left to the frame round the face, which pans.
   fn press(event: PointerEvent) {
-    if hand.take_hold(event) {
+    if event.button == 0 and hand.take_hold(contact_of(event)) {
       event.stop_propagation()
     } else if @zoom.scale == 1.0 and room.mode is :design {
       selection.select(none)
@@ -41,13 +41,13 @@ pub view Board() {
         aria-label="The face of the panel"
         on.pointerdown={press(event)}
         on.pointermove={
-          hand.follow(event)
-          @hovered = hand.place_of(event)
+          hand.follow(contact_of(event))
+          @hovered = contact_of(event).at
         }
         on.pointerleave={@hovered = none}
-        on.pointerup={hand.let_go(event)}
+        on.pointerup={hand.let_go(contact_of(event))}
         on.pointercancel={hand.abandon()}
-        on.dblclick={hand.toggle_point(event)}
+        on.dblclick={hand.double_click(contact_of(event))}
       >
         <Face pattern={studio.pattern} dyes={studio.dyes} time={room.time}/>
         if hand.held is some(shape) {
