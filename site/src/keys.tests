@@ -63,12 +63,14 @@ test "the keys move the section and name the cloth, and take no step meanwhile" 
   expect tab.value("Steps done") == "2"
 }
 
-test "the crosshair stays in sight when the face is zoomed" {
+test "the crosshair stays in sight at any zoom, and the face still fills its frame" {
   tab = open_with(square())
-  for _ in 0..3 { tab.click("Zoom in") }
+  for _ in 0..each(0, 3) { tab.click("Zoom in") }
   play(tab, "k shift+left shift+left shift+left shift+left shift+up shift+up shift+up")
   wait(1s)
-  expect tab.bounding_box(css(".crosshair")).overlaps(tab.bounding_box(css(".zoomable-frame")))
+  (face, frame) = (tab.bounding_box(css("#face")), tab.bounding_box(css(".zoomable-frame")))
+  expect tab.bounding_box(css(".crosshair")).overlaps(frame)
+  expect face.x <= frame.x + 1.0 and face.y <= frame.y + 1.0
 }
 
 test "the mouse can take over from the keys, and the keys from the mouse" {

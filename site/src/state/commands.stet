@@ -17,6 +17,7 @@ pub type Action =
   | cancel
   | finish
   | delete
+  | point
   | tool(Kind?)
   | nudge(Int, Int)
   | next
@@ -33,7 +34,10 @@ const anywhere: List<Command<Action>> = [
   Command { id: :help, label: "Help", keys: "?" },
 ]
 
+const point = Command { id: Action.point, label: "Point at the face with the keys", keys: "k" }
+
 const designing: List<Command<Action>> = [
+  point,
   Command { id: :tool(none), label: "Select", keys: "s" },
   Command { id: :tool(:outline), label: "Draw an outline", keys: "o" },
   Command { id: :tool(:line), label: "Draw a line", keys: "l" },
@@ -58,6 +62,7 @@ const stepping: List<Command<Action>> = [
   Command { id: :next, label: "Next step", keys: "right" },
   Command { id: :back, label: "Back a step", keys: "left" },
   Command { id: :play, label: "Play or pause", keys: "p" },
+  point,
 ]
 
 pub live available: List<Command<Action>> = match room.mode {
@@ -80,6 +85,7 @@ pub fn press(event: KeyEvent) {
     :cancel => cancel()
     :finish => pen.finish()
     :delete => selection.remove()
+    :point => Window.focus("crosshair-keys")
     :tool(kind) => pen.pick_up(kind)
     :nudge(x, y) => selection.change(shape => shape.moved(Point { x: x * mm / 2, y: y * mm / 2 }))
     :next => bench.next()

@@ -3,12 +3,14 @@ import extra/zoomable { Zoom, Zoomable }
 import ../rules/geometry { Point, panel_height, panel_width }
 import ../rules/pattern { Step }
 import ../rules/section { Line }
+import ../state/crosshair
 import ../state/hand { contact_of }
 import ../state/pen
 import ../state/room
 import ../state/selection
 import ../state/slice
 import ../state/studio
+import ./crosshair_keys { Crosshair, CrosshairKeys }
 import ./face { Face }
 import ./narrow_places { FlagMark }
 import ./paths
@@ -18,6 +20,9 @@ import ./sketch { Draft, Handles, QuickFace }
 pub view Board() {
   var zoom = Zoom.new()
   var hovered: Point? = none
+  var uses_keys = false
+
+  live probed: Point? = if @uses_keys { crosshair.at } else { @hovered }
 
   // Handles and numbers keep their size on the screen.
   live scale = 1.0 / @zoom.scale
@@ -29,6 +34,13 @@ pub view Board() {
     } else if @zoom.scale == 1.0 and room.mode is :design {
       selection.select(none)
     }
+  }
+
+  // The panel stops where its edge meets the frame's.
+  fn center_on_crosshair() {
+    half = 0.5 * @scale
+    (x, y) = (F64(crosshair.at.x) / F64(panel_width), F64(crosshair.at.y) / F64(panel_height))
+    @zoom = Zoom.new(scale: @zoom.scale, x: x.clamp(half, 1.0 - half), y: y.clamp(half, 1.0 - half))
   }
 
   <div class="board">
@@ -58,9 +70,11 @@ pub view Board() {
         } else {
           <Marks scale={@scale}/>
         }
+        if @uses_keys { <Crosshair scale={@scale}/> }
       </svg>
     </Zoomable>
-    if @hovered is some(point) and hand.held is none { <Probe point={point}/> }
+    <CrosshairKeys is_active={edit @uses_keys} on.key={center_on_crosshair()}/>
+    if @probed is some(point) and hand.held is none { <Probe point={point}/> }
   </div>
 }
 
