@@ -50,6 +50,8 @@ pub fn Design.shape_at(self, point: Point, slack: Int = 0) -> Int? {
 
 // Puts a shape in front of the others, and returns its new id, or none if it can't be added.
 pub fn Design.add(edit self, shape: Shape) -> ignorable Int? {
+  claim (result is none)
+    == ((old @shapes).size == most_shapes or not shape.fits_stack(@layers.size))
   claim if result is some(id) { @shapes == old @shapes + [Shape { ..shape, id }] }
   claim if result is some(id) {
     every other in old @shapes { other.id != id }

@@ -19,9 +19,22 @@ pub spec fn are_flagged(flags: [Flag], cuts: [Cut]) -> Bool {
   }
 }
 
+// A flag names the layer of each of its cuts, the side of each of its marks, and their least width.
+pub spec fn is_well_named(flag: Flag, cuts: [Cut]) -> Bool {
+  (every cut in flag.cuts { 0 <= cut < cuts.size and cuts[cut].layer == flag.cause.layer })
+    and every pinch in flag.pinches {
+      pinch.side == flag.cause.side and flag.narrowest.width <= pinch.width
+    }
+}
+
 // The flags come in the order of their first cuts.
 pub fn flags_for(cuts: [Cut]) -> List<Flag> {
   claim are_flagged(result, cuts)
+  claim every flag in result { is_well_named(flag, cuts) }
+  claim every flag in result {
+    every cut in flag.cuts { not cuts[cut].pinches.is_empty() }
+  }
+
   claim every flag in result {
     flag.pinches.has(flag.narrowest)
       and every pinch in flag.pinches { cuts.any(cut => cut.pinches.has(pinch)) }

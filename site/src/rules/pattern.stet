@@ -3,7 +3,7 @@ import ./cloth { Cloth }
 import ./cuts { Cut, Edge, are_marked, cuts_for, go_downward, measures_its_folds }
 import ./design { Allowance, Design }
 import ./edge { EdgePoint }
-import ./flags { Flag, are_flagged, flags_for, is_flagged }
+import ./flags { Flag, are_flagged, flags_for, is_flagged, is_well_named }
 import ./geometry { Loop }
 import ./necks { fall_short, is_narrow_neck }
 
@@ -40,6 +40,11 @@ pub type Pattern {
   claim every cut in @cuts { measures_its_folds(cut) }
   claim are_marked(@cuts, @allowance)
   claim are_flagged(@flags, @cuts)
+  // A flag is on the right layer's guide, and on no cut that has nothing marked.
+  claim every flag in @flags { is_well_named(flag, @cuts) }
+  claim every flag in @flags {
+    every cut in flag.cuts { not @cuts[cut].pinches.is_empty() }
+  }
   // No flag names a width that would be enough.
   claim every flag in @flags {
     fall_short(flag.pinches, @allowance) and flag.pinches.has(flag.narrowest)
@@ -75,6 +80,10 @@ pub fn Pattern.warnings(self, step: Step) -> List<Flag> {
 }
 
 pub fn Pattern.has_warnings(self, number: Size) -> Bool {
+  // That's so just before the scissors begin a cut that has a mark.
+  claim result
+    == (number % 3 == 0 and number / 3 < @cuts.size and not @cuts[number / 3].pinches.is_empty())
+
   not @warnings(step_at(number)).is_empty()
 }
 
@@ -119,11 +128,24 @@ pub fn edge_at(edge: Edge, turn: Percent) -> Loop {
 }
 
 pub fn Pattern.cloth(self, layer: Size, time: Int) -> Cloth {
+  // Every edge that has been folded in the layer is there.
+  claim every position, cut in @cuts {
+    if cut.layer == layer and time >= position * 300 + 200 {
+      every edge in cut.edges { result.holes.has(edge.fold) }
+    }
+  }
+
   Cloth { holes: List.filled_by(@cuts.size, cut => @holes(cut, layer, time)).flatten() }
 }
 
 fn Pattern.holes(self, cut: Size, layer: Size, time: Int) -> List<Loop> {
   require cut < @cuts.size
+
+  // A cut opens nothing until the scissors have finished it, and once it's folded, just its folds.
+  claim if @cuts[cut].layer != layer or time < cut * 300 + 100 { result.is_empty() }
+  claim if @cuts[cut].layer == layer and time >= cut * 300 + 200 {
+    result == @cuts[cut].edges.map(edge => edge.fold)
+  }
 
   if @cuts[cut].layer != layer { return [] }
   turn = turned(cut, time) else return []
@@ -145,6 +167,9 @@ pub proof fn a_step_changes_only_its_layer(
 
 pub fn Pattern.stack(self, time: Int) -> List<Cloth> {
   claim result.size == @layer_count
+  claim every layer, each in result {
+    if @cloth(layer, time) returns own { each == own }
+  }
 
   // The base stays whole, so some cloth shows at every point. Before the first step, all are whole.
   claim result[@layer_count - 1].holes.is_empty()
@@ -182,6 +207,9 @@ pub proof fn the_face_has_the_cloth_that_remains(pattern: Pattern, layer: Size, 
 pub fn Pattern.steps_shared(self, other: Pattern) -> Size {
   claim result <= @step_count() and result <= other.step_count()
   claim every cut in 0..result / steps_per_cut { are_alike(@cuts[cut], other.cuts[cut]) }
+  claim result % steps_per_cut == 0
+  claim result == min(@step_count(), other.step_count())
+    or not are_alike(@cuts[result / steps_per_cut], other.cuts[result / steps_per_cut])
 
   var shared = 0
   while shared < min(@cuts.size, other.cuts.size) and are_alike(@cuts[shared], other.cuts[shared]) {

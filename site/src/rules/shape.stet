@@ -113,7 +113,8 @@ pub fn Shape.distance_from_side(self, side: Size, place: Point) -> F64 {
   (from, to) = (@points[side], @points[(side + 1) % @points.size])
   if not @is_smooth or @points.size < 3 { return place.distance_to_segment(from, to) }
   line = curves.smooth_side(@points, side, @is_closed()) + [to]
-  List.filled_by(line.size - 1, i => place.distance_to_segment(line[i], line[i + 1])).min() else never
+  List.filled_by(line.size - 1, i => place.distance_to_segment(line[i], line[i + 1])).min()
+    else never
 }
 
 // Whether a point is in the fill or a channel of any of the shape's copies, or within `slack`.
