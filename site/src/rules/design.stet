@@ -85,7 +85,8 @@ pub fn Design.dye_layer(edit self, id: Int, dye: Dye) {
 // The new cloth goes underneath, so that the face looks as it did.
 pub fn Design.add_layer(edit self) {
   if @layers.size == most_layers { return }
-  dye = Dye.all.first_where(each => not @dyes().has(each)) else Dye.white
+  dye = Dye.all.first_where(each => not @dyes().has(each))
+    else panic("there are more dyes than layers")
   id = (@layers.map(layer => layer.id).max() else 0) + 1
   @layers.push(Layer { id, dye })
 }

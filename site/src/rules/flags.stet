@@ -88,7 +88,7 @@ pub fn worst_spot(pinches: [Pinch]) -> Pinch? {
   longest[longest.size / 2]
 }
 
-pub fn Flag.spot(self) -> Pinch { worst_spot(@pinches) else @narrowest }
+pub fn Flag.spot(self) -> Pinch { worst_spot(@pinches) else panic("a flag has a pinch") }
 
 pub fn Flag.shape_ids(self) -> List<Int> {
   (first, second) = @cause.shapes

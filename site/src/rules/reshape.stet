@@ -5,7 +5,8 @@ import ./shape { Shape, most_points }
 // Moves a shape so that the copy which was grabbed follows the pointer, even if it's a mirror
 // image.
 pub fn dragged(shape: Shape, from: Point, to: Point) -> Shape {
-  nearest = shape.lines().find_min_by(line => shape.distance_from(line, from)) else 0
+  nearest = shape.lines().find_min_by(line => shape.distance_from(line, from))
+    else panic("a shape has a line")
   image = nearest / shape.repeats
   (flips_x, flips_y) = match shape.mirror {
     :off => (false, false)

@@ -35,6 +35,6 @@ fn line_for_cut(position: Int) -> Line {
   cut = studio.pattern.cuts.get(position)
     else return line_into([Point { x: panel_width / 2, y: panel_height / 2 }])
   if worst_spot(cut.pinches) is some(pinch) { return line_across(pinch) }
-  first = studio.pattern.cuts.first_where(other => other.shape == cut.shape) else cut
+  first = studio.pattern.cuts.first_where(other => other.shape == cut.shape) else never
   line_into(first.edges[0].fold)
 }
