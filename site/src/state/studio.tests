@@ -1,5 +1,5 @@
 import json
-import test_tabs { css }
+import test_tabs { css, open_blank_tab }
 import ../visitor { crowded, open_with, window }
 
 with test_tabs
@@ -25,4 +25,14 @@ test "edits that the browser won't save still add up, and are saved once it will
 
   tab.reload()
   expect tab.has_text(css(".panel"), "needs to be 7 mm wide.")
+}
+
+test "the first edit is saved, though storage was empty or couldn't be read" {
+  set_time_limit(120s)
+  tab = open_blank_tab()
+  if each(false, true) { tab.store(:local, "design", "[1, 2") }
+  tab.visit("/")
+  tab.click("Decrease Folding allowance")
+  tab.reload()
+  expect tab.has_text(css(".panel"), "needs to be 2 mm wide.")
 }
