@@ -1,6 +1,6 @@
 import ./design { Allowance }
 import ./geometry { Point, in_mm, rounded }
-import ./helpers { at, box, design_of, outline, stroke }
+import ./helpers { at, box, design_of, full_triangle, outline, small_triangle, stroke }
 import ./pattern { Pattern, step_at }
 import ./section
 import ./shape { Shape }
@@ -71,6 +71,53 @@ test "two lines that meet exactly leave no strip between them" {
   lines = [stroke([at(190, 0), at(190, 160)], 6, 1), stroke([at(196, 0), at(196, 160)], 6, 2)]
   expect titles(lines) == []
   expect Pattern(design_of(lines)).cuts.map(cut => (cut.layer, cut.edges.size)) == [(0, 1), (1, 1)]
+}
+
+fn square_window() -> Shape { box(20, 20, 80, 80, 1) }
+
+test "an island with no room for a circle of two allowances is flagged with the one that fits" {
+  large = outline([at(45, 55), at(54.4, 55), at(49.7, 46.86)], 0)
+  expect titles([square_window(), large], allowance: 400) == ["5.4 mm strip in layer 1"]
+  expect titles([square_window(), small_triangle(0)]) == ["2.4 mm strip in layer 1"]
+}
+
+test "an island that a ruler shows to be too narrow is flagged with its circle too" {
+  tiny = outline([at(40, 50), at(43.6, 50), at(41.8, 47.6)], 0)
+  expect titles([square_window(), tiny]) == ["1.8 mm strip in layer 1"]
+}
+
+test "every hole in a row of small triangles is marked" {
+  row = Shape { ..small_triangle(1), repeats: 10, spacing: 900 }
+  expect titles([row]) == ["2.4 mm channel in layer 1"]
+  pinches = Pattern(design_of([row])).flags[0].pinches
+  for n in 0..10 {
+    expect pinches.any(pinch => pinch.middle().distance(at(42.4 + 9.0 * F64(n), 48.8)) < 10.0)
+  }
+}
+
+test "a triangle that just holds two allowances passes" {
+  expect titles([full_triangle(1)]) == []
+  expect titles([square_window(), full_triangle(0)]) == []
+  expect titles([full_triangle(1)], allowance: 200) == ["3 mm channel in layer 1"]
+}
+
+test "a small hole in a lower layer is flagged there alone, and Play stops before it" {
+  shapes = [square_window(), small_triangle(2)]
+  expect titles(shapes) == ["2.4 mm channel in layer 2"]
+  pattern = Pattern(design_of(shapes))
+  expect not pattern.has_warnings(0) and pattern.next_stop(0) == 3 and pattern.step_count() == 6
+}
+
+test "an island that a line leaves needs room as much as one that's drawn" {
+  line = stroke([at(40, 60), at(53.2, 60), at(46.6, 51.2), at(40, 60)], 4, 1)
+  expect titles([line]) == ["2.6 mm strip in layer 1"]
+}
+
+test "a tooth of 45 degrees needs no room of its own" {
+  points: List<Point> = [
+    at(20, 20), at(80, 20), at(80, 60), at(53.5, 60), at(50, 51.55), at(46.5, 60), at(20, 60),
+  ]
+  expect titles([outline(points, 1)], allowance: 400) == []
 }
 
 // A shift moves a place off the grid. Turns and angles are in degrees.

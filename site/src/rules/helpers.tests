@@ -35,3 +35,10 @@ pub fn design_of(shapes: [Shape], allowance: Allowance = 150) -> Design {
   for shape in shapes { design.add(shape) }
   design
 }
+
+// These two triangles hold circles of 2.4 and 3 mm. A ruler shows 3.2 and 4 mm across them.
+pub fn small_triangle(fill: Depth) -> Shape {
+  outline([at(40, 50), at(44.8, 50), at(42.4, 46.8)], fill)
+}
+
+pub fn full_triangle(fill: Depth) -> Shape { outline([at(40, 50), at(46, 50), at(43, 46)], fill) }
