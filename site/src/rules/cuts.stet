@@ -3,7 +3,7 @@ import ./design { Allowance, Design }
 import ./edge { EdgePoint, Survey, edge_points }
 import ./geometry { Loop }
 import ./narrows { Pinch, limit_for }
-import ./necks { fall_short, is_point_of, marks_every_neck }
+import ./necks { fall_short, has_room_or_mark, is_point_of, marks_every_neck }
 import ./scissors { cutting_point }
 import ./shape { Depth }
 import ./tracing { Fold, folds_by_layer }
@@ -40,6 +40,14 @@ pub spec fn are_marked(cuts: [Cut], allowance: Allowance) -> Bool {
   }
 }
 
+// Each island and hole that a cut makes is marked on it, unless it has room for a circle of two
+// allowances, less a tenth of a millimetre.
+pub spec fn marks_small_pieces(cut: Cut, allowance: Allowance) -> Bool {
+  every edge in cut.edges {
+    has_room_or_mark(edge.fold, edge.is_island, cut.pinches, 2 * allowance - 10)
+  }
+}
+
 // The points that were measured are those of the folds that the face and the guide show.
 pub spec fn measures_its_folds(cut: Cut) -> Bool {
   every edge in cut.edges {
@@ -60,6 +68,7 @@ pub fn cuts_for(design: Design) -> List<Cut> {
   claim go_downward(result)
   claim every cut in result { measures_its_folds(cut) }
   claim are_marked(result, design.allowance)
+  claim every cut in result { marks_small_pieces(cut, design.allowance) }
   claim every cut in result { cut.layer < design.base() }
   claim every cut in result { fall_short(cut.pinches, design.allowance) }
 
@@ -90,6 +99,7 @@ fn by_shape(design: Design, folds: [Fold]) -> List<Tracing> {
 fn measured(tracings: [Tracing], layer: Depth, allowance: Allowance) -> List<Cut> {
   claim every cut in result { cut.layer == layer and measures_its_folds(cut) }
   claim are_marked(result, allowance)
+  claim every cut in result { marks_small_pieces(cut, allowance) }
   claim every cut in result { fall_short(cut.pinches, allowance) }
 
   survey = Survey(tracings.flat_map(tracing => tracing.points()))
@@ -100,6 +110,7 @@ fn cut_along(tracing: Tracing, layer: Depth, survey: Survey, allowance: Allowanc
   claim result.layer == layer and result.points == tracing.points()
   claim measures_its_folds(result)
   claim marks_every_neck(result.pinches, result.points, survey.points, 2 * allowance - 5)
+  claim marks_small_pieces(result, allowance)
   claim fall_short(result.pinches, allowance)
 
   (points, limit) = (tracing.points(), limit_for(allowance))

@@ -248,3 +248,39 @@ test "wherever it sits, a dot of two allowances passes and one that's 0.2 mm sma
     }
   }
 }
+
+type Wide = Int where 40 <= it <= 70
+
+// A triangle whose sides touch a circle of this radius. Its third corner is 40 degrees or more too.
+fn triangle_round(center: Point, radius: F64, turn: Turn, angles: (Wide, Wide)) -> List<Point> {
+  var toward = F64(turn), points = List<Point>()
+  for angle in [angles.0, angles.1, 180 - angles.0 - angles.1] {
+    half = F64(angle) / 2.0
+    points.push(polar(center, toward + 90.0 - half, radius / half.to_radians().sin()))
+    toward += 180.0 - 2.0 * half
+  }
+
+  points
+}
+
+test "however a triangle lies, it passes with room for two allowances, and else gives its circle" (
+  shift: (Shift, Shift),
+  turn: Turn,
+  angles: (Wide, Wide),
+  fill: Fill,
+  tenths: Tenths,
+  narrowing: Percent,
+) {
+  set_time_limit(240s)
+  needed = 20 * tenths
+  for width in [needed, needed - 20, needed - 20 - (needed - 120) * narrowing / 100] {
+    piece = outline(triangle_round(place(shift), F64(width) / 2.0, turn, angles), fill)
+    flags = pattern_of([piece], fill, 10 * tenths).flags
+    expect flags.size == if width == needed { 0 } else { 1 }
+    for flag in flags {
+      expect ((flag.narrowest.width + 5) / 10 * 10 - width).abs() <= 10
+      expect (flag.cause.side is :strip) == (fill == 0)
+      expect section.line_across(flag.spot()).middle().distance(place(shift)) <= 10.0
+    }
+  }
+}

@@ -1,10 +1,11 @@
 // Compares the flags with the design as she drew it.
+import ./cuts { Edge }
 import ./design { Design }
 import ./drawing { Brink, Drawing, Outline, Spot, origin, spot_at }
 import ./flags { Flag }
-import ./pattern { Pattern }
-import ./places { Place, fits_calipers, places, stretch }
-import ./tangles { tangle }
+import ./pattern { Pattern, step_at }
+import ./places { Place, fits_calipers, places, stretch, tight_circle }
+import ./tangles { scrap, tangle }
 
 // Whether the cut that makes the edge at `end` warns of the place before it's begun. The warning
 // has to be of the right kind, be marked within 1 mm of the place, and not make a neck seem wider.
@@ -99,6 +100,50 @@ test "a line that changes side is marked when there's no shorter gap to stand fo
       .filter(pinch => changes_side(pinch.from, pinch.to))
       .map(pinch => (pinch.side, pinch.width))
     == [(Side.strip, 235)]
+}
+
+// The largest circle in the drawn island or hole that a fold goes round, if that's under `most`.
+fn room_in(edge: Edge, drawing: Drawing, layer: Int, outline: Outline, most: F64) -> F64? {
+  starts = edge.fold.flat_map(point => {
+    brink = outline.near(spot_at(point), 10.0).min_by(each => each.at.distance(spot_at(point)))
+      else return []
+    [brink.at.moved(brink.across, if edge.is_island { 5.0 } else { -5.0 })]
+  })
+
+  tight_circle(
+    outline,
+    starts.filter(spot => drawing.has_cloth(layer, spot) == edge.is_island),
+    most,
+  )
+}
+
+// The islands and holes that are 0.2 mm short of room, and have no flag of the right kind before
+// their cuts, or only one that makes them seem wider. Slivers under 0.15 mm wide are left out.
+fn missed_pieces(design: Design) -> List<(Int, Point)> {
+  (drawing, pattern) = (Drawing(design.shapes), Pattern(design))
+  outlines = List.filled_by(design.base(), layer => drawing.outline(layer))
+  var found = List<(Int, Point)>()
+  for position, cut in pattern.cuts {
+    for edge in cut.edges {
+      room = room_in(edge, drawing, cut.layer, outlines[cut.layer], F64(2 * design.allowance - 19))
+        else continue
+      is_flagged = pattern.warnings(step_at(3 * position)).any(flag => {
+        (flag.cause.side is :strip) == edge.is_island
+          and F64(flag.narrowest.width) <= room + 10.0
+          and flag.pinches.any(pinch => edge.fold.has(pinch.from.at))
+      })
+
+      if room >= 15.0 and not is_flagged { found.push((cut.layer, edge.fold[0])) }
+    }
+  }
+
+  found
+}
+
+test "every island and hole that has no room for its circle is flagged before its cut" (seed: u32) {
+  set_time_limit(300s)
+  expect missed_pieces(scrap(seed)) == []
+  expect missed_pieces(tangle(seed)) == []
 }
 
 // The drawn edge at one end of a pinch. `ways` has its directions, within a step of there, into the

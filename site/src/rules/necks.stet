@@ -1,7 +1,7 @@
 // What it means for every narrow place to be marked. This file is only for the claims, and shares
 // no code with the search that they check.
 import ./edge { EdgePoint }
-import ./geometry { Point }
+import ./geometry { Point, surrounds }
 import ./narrows { Pinch }
 
 pub spec fn squared_gap(a: Point, b: Point) -> Int {
@@ -92,6 +92,21 @@ pub spec fn marks_every_neck(
       if is_narrow_neck(from, to, limit) { is_answered(pinches, from, to, limit) }
     }
   }
+}
+
+// The circle is inside the fold, and has none of the fold's points inside it.
+pub spec fn holds_circle(fold: [Point], center: Point, width: Int) -> Bool {
+  surrounds(fold, center)
+    and every point in fold { 4 * squared_gap(point, center) >= width * width }
+}
+
+// An island's fold holds a circle this wide or is marked as a strip, and a hole's as a channel.
+pub spec fn has_room_or_mark(fold: [Point], is_island: Bool, pinches: [Pinch], width: Int) -> Bool {
+  fold.is_empty()
+    or (any center: Point { holds_circle(fold, center, width) })
+    or any pinch in pinches {
+      pinch.from.place.edge == fold[0] and (pinch.side is :strip) == is_island
+    }
 }
 
 // The pinch's ends are less than `limit` apart, and it gives a width that's less too.

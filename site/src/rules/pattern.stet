@@ -1,6 +1,8 @@
 // A design worked out as steps. Each cut is made, folded and sewn before the next is begun.
 import ./cloth { Cloth }
-import ./cuts { Cut, Edge, are_marked, cuts_for, go_downward, measures_its_folds }
+import ./cuts {
+  Cut, Edge, are_marked, cuts_for, go_downward, marks_small_pieces, measures_its_folds,
+}
 import ./design { Allowance, Design }
 import ./edge { EdgePoint }
 import ./flags { Flag, are_flagged, flags_for, is_flagged, is_well_named }
@@ -39,6 +41,7 @@ pub type Pattern {
   // Every narrow place is marked on its cuts, and every mark is in a flag for that cut.
   claim every cut in @cuts { measures_its_folds(cut) }
   claim are_marked(@cuts, @allowance)
+  claim every cut in @cuts { marks_small_pieces(cut, @allowance) }
   claim are_flagged(@flags, @cuts)
   // A flag is on the right layer's guide, and on no cut that has nothing marked.
   claim every flag in @flags { is_well_named(flag, @cuts) }

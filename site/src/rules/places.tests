@@ -90,3 +90,28 @@ pub fn fits_calipers(spots: [Spot], opening: F64) -> Bool {
     (lengths.max() else 0.0) - (lengths.min() else 0.0) < opening
   })
 }
+
+// How wide a circle can grow, from any of these spots, before the edges hem it in. It's none once
+// that's as much as `most`.
+pub fn tight_circle(outline: Outline, starts: [Spot], most: F64) -> F64? {
+  var widest = 0.0
+  for start in starts {
+    var center = start, radius = clearance(outline, start, most), step = radius / 2.0
+    while step > 0.5 and 2.0 * radius < most {
+      // No step is as long as the radius, so none crosses an edge.
+      tries = List.filled_by(24, i => center.moved(compass(F64(i)), step))
+      next = tries.max_by(spot => clearance(outline, spot, most)) else never
+      wider = clearance(outline, next, most)
+      if wider > radius + 0.1 { (center, radius) = (next, wider) } else { step /= 2.0 }
+    }
+
+    if 2.0 * radius >= most { return none }
+    widest = max(widest, 2.0 * radius)
+  }
+
+  widest
+}
+
+fn clearance(outline: Outline, spot: Spot, most: F64) -> F64 {
+  outline.near(spot, most / 2.0).map(brink => brink.at.distance(spot)).min() else most / 2.0
+}

@@ -1,8 +1,8 @@
 // Random designs for tests, which are small and crowded so that their shapes meet in every way.
 import random { Rng }
 import ./design { Design }
-import ./geometry { Point, mm }
-import ./helpers { design_of }
+import ./geometry { Point, mm, rounded }
+import ./helpers { box, design_of }
 import ./shape { Channel, Mirror, Shape }
 
 // In one design of two every length is a whole number of millimetres, so that edges meet exactly.
@@ -22,6 +22,31 @@ pub fn tangle(seed: Int) -> Design {
   })
 
   design_of(shapes, allowance: length(edit rng, 1, 4, max(grain / 2, 1)))
+}
+
+// An island or a hole of any outline, about as large as two allowances. Half of them are what's
+// left inside a line, and some have a dot taken out.
+pub fn scrap(seed: Int) -> Design {
+  var rng = random.new(seed)
+  (allowance, fill) = (length(edit rng, 1, 4, 1), rng.below(2))
+  middle = Point { x: length(edit rng, 40, 41, 1), y: length(edit rng, 40, 41, 1) }
+  (count, turn, is_left) = (3 + rng.below(1 + rng.below(10)), rng.float() * 360.0, rng.chance(0.5))
+  points = List.filled_by(count, i => {
+    angle = (turn + (F64(i) + rng.float() / 3.0) * 360.0 / F64(count)).to_radians()
+    radius = F64(allowance) * (0.7 + rng.float() * 4.0 / F64(min(count, 5) - 1))
+    reach = radius + if is_left { 100.0 } else { 0.0 }
+    middle.plus(Point { x: rounded(reach * angle.cos()), y: rounded(reach * angle.sin()) })
+  })
+
+  piece = Shape { ..box(0, 0, 1, 1, fill), points, is_smooth: rng.chance(0.25) }
+  var shapes: List<Shape> = [box(15, 15, 65, 65, 1 - fill), piece]
+  other = Shape { ..piece, form: :stroke(2 * mm), fill: 1 - fill }
+  if is_left { shapes.push(Shape { ..other, points: points + [points[0]] }) }
+  if rng.chance(0.2) {
+    shapes.push(Shape { ..other, points: [points[0].toward(middle, rng.float())] })
+  }
+
+  design_of(shapes, allowance: allowance)
 }
 
 fn any_shape(edit rng: Rng, grain: Int) -> Shape {
