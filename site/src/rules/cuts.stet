@@ -2,7 +2,7 @@
 import ./design { Allowance, Design }
 import ./edge { EdgePoint, Survey, edge_points }
 import ./geometry { Loop }
-import ./narrows { Pinch, limit_for }
+import ./narrows { Pinch, Side, limit_for }
 import ./necks { fall_short, has_room_or_mark, is_point_of, marks_every_neck }
 import ./scissors { cutting_point }
 import ./shape { Depth }
@@ -120,15 +120,13 @@ fn cut_along(tracing: Tracing, layer: Depth, survey: Survey, allowance: Allowanc
     is_island: traced.is_island,
   })
 
+  marks = narrows.pinches(points, survey, limit)
+  groups = narrows.by_edge(marks)
   small_pieces = tracing.loops.filter_map(traced => {
-    narrows.pinch_of_whole(traced.points, if traced.is_island { :strip } else { :channel }, limit)
+    side: Side = if traced.is_island { :strip } else { :channel }
+    own = groups.get((try traced.fold.first(), side)) else []
+    narrows.pinch_of_whole(traced.fold, traced.points, side, own, limit)
   })
 
-  Cut {
-    layer,
-    shape: tracing.shape,
-    points,
-    edges,
-    pinches: narrows.pinches(points, survey, limit) + small_pieces,
-  }
+  Cut { layer, shape: tracing.shape, points, edges, pinches: marks + small_pieces }
 }

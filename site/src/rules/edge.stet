@@ -29,6 +29,12 @@ pub fn EdgePoint.heading(self) -> Point {
   @at.stepped(@after, 1000.0).minus(@at.stepped(@before, 1000.0))
 }
 
+// The way that is square to the edge here, and leads into the cloth.
+pub fn EdgePoint.toward_cloth(self) -> Point {
+  along = @heading()
+  Point { x: -along.y, y: along.x }
+}
+
 // Whether the edge turns here by more than about ten degrees.
 pub fn EdgePoint.is_corner(self) -> Bool {
   (arriving, leaving) = (@at.minus(@before), @after.minus(@at))

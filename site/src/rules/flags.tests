@@ -284,3 +284,35 @@ test "however a triangle lies, it passes with room for two allowances, and else 
     }
   }
 }
+
+test "a slit or a ring that's flagged between its edges needs no circle" {
+  ring = [small_triangle(1), stroke([at(42.4, 48.8)], 1, 0)].list()
+  slit = [stroke([at(30, 50), at(70, 63)], 2, 1)].list()
+  for shapes in [ring, slit] {
+    flags = Pattern(design_of(shapes)).flags.filter(flag => flag.cause.side is :channel)
+    expect flags.size == 1 and flags[0].narrowest.width <= 200
+    expect not flags[0].pinches.any(pinch => pinch.is_circle())
+  }
+}
+
+test "a small piece with a taper is one flag, which gives the taper's width" {
+  [flag] =
+    Pattern(design_of([outline([at(40, 50), at(45, 48.6), at(45, 51.4)], 1)])).flags else never
+  circles = flag.pinches.filter(pinch => pinch.is_circle())
+  expect circles.map(circle => in_mm(circle.width)) == ["2.1 mm"] and flag.narrowest.width < 150
+}
+
+test "a piece that's just short between calipers is flagged, though it has no neck that is" {
+  leaning = outline([at(40, 50), at(43.5, 50), at(43.75, 51.94), at(40.25, 51.94)], 1)
+  expect titles([leaning], allowance: 100) == ["1.9 mm channel in layer 1"]
+}
+
+test "every copy of a hole that three shapes leave is in one flag" {
+  corners = [at(40, 60), at(49.6, 60), at(44.8, 53.6)]
+  sides = List.filled_by(3, i => stroke([corners[i], corners[(i + 1) % 3]], 2.4, 0))
+  shapes =
+    ([outline(corners, 1)] + sides).map(shape => Shape { ..shape, repeats: 8, spacing: 1717 })
+  flags = Pattern(design_of(shapes)).flags
+  expect flags.map(flag => (flag.cause.shapes, flag.pinches.size)) == [((2, 4), 8)]
+  expect titles(shapes) == ["2.4 mm channel in layer 1"]
+}

@@ -1,25 +1,32 @@
 // Finds the places in a layer that are too narrow to hem.
+import ./circle { Circle, largest_circle }
 import ./design { Allowance }
 import ./edge { EdgePoint, Survey }
-import ./geometry { Point, mm, rounded }
+import ./geometry { Point, mm, rounded, surrounds }
 import ./necks {
-  has_stand_in, is_answered, is_marked, is_narrow_neck, is_on_cloth_side, is_screened, is_too_short,
-  marks_every_neck, squared_gap,
+  has_stand_in, holds_circle, is_answered, is_marked, is_narrow_neck, is_on_cloth_side, is_screened,
+  is_too_short, marks_every_neck, squared_gap,
 }
 
 // What lies between two edges. A strip of cloth needs room to hide a hem from each side, and a
 // channel has to hold enough cloth to make them.
 pub type Side = strip | channel
 
-// A line across a narrow place, from one edge to the other.
-pub data Pinch { from: EdgePoint, to: EdgePoint, side: Side, width: Size }
+// A line across a narrow place, from one edge to the other. If it has a `center`, it's instead the
+// largest circle in a small island or hole, and the two points only name its edge and shapes.
+pub data Pinch { from: EdgePoint, to: EdgePoint, side: Side, width: Size, center: Point? = none }
 
 fn Pinch.squared_length(self) -> Int { @from.at.squared_distance(@to.at) }
-pub fn Pinch.middle(self) -> Point { @from.just_inside().toward(@to.just_inside(), 0.5) }
+pub fn Pinch.is_circle(self) -> Bool { @center is not none }
+
+pub fn Pinch.middle(self) -> Point {
+  @center else @from.just_inside().toward(@to.just_inside(), 0.5)
+}
 
 // The way across that is square to both edges. The line between the two points can be well off
 // that, but at a corner it's the only one that shows the width.
 pub fn Pinch.direction(self) -> Point {
+  if @is_circle() { return @from.toward_cloth() }
   if @from.is_corner() or @to.is_corner() { return @to.just_inside().minus(@from.just_inside()) }
   along = @from.after.minus(@from.before).minus(@to.after.minus(@to.before))
   Point { x: -along.y, y: along.x }
@@ -249,14 +256,72 @@ fn doubts_at(from: EdgePoint, screened: [EdgePoint], marks: [Pinch], limit: Size
   doubts
 }
 
+// The marks that start from each edge, on each side of it.
+pub fn by_edge(marks: [Pinch]) -> Map<(Point, Side), List<Pinch>> {
+  claim every key, group in result {
+    every mark in group { marks.has(mark) and (mark.from.place.edge, mark.side) == key }
+  }
+
+  var groups = Map<(Point, Side), List<Pinch>>()
+  for mark in marks {
+    groups.get_or_insert((mark.from.place.edge, mark.side), []).push(mark)
+  }
+
+  groups
+}
+
+// A fold cuts across a curve in short steps, so a circle in it can be a little narrower than the
+// one that fits what she drew. It counts as narrower than another width only by more than this.
+const lost_to_tracing = 5
+
+// Marks an island or a hole that has no room for a circle as wide as the limit, unless the `marks`
+// that start from its fold already give as small a width.
+pub fn pinch_of_whole(
+  fold: [Point],
+  points: [EdgePoint],
+  side: Side,
+  marks: [Pinch],
+  limit: Size,
+) -> Pinch? {
+  require not fold.is_empty() and limit > lost_to_tracing
+  require every mark in marks { mark.width < limit }
+  claim if result is some(pinch) {
+    pinch.width < limit and pinch.side == side and pinch.from.place.edge == fold[0]
+  } else {
+    not marks.is_empty()
+      or any center: Point { holds_circle(fold, center, limit - lost_to_tracing) }
+  }
+
+  // If another edge lies inside this one, the gap between them is no wider than the largest circle.
+  if marks.any(mark => mark.to.place.edge != fold[0] and surrounds(fold, mark.to.at)) {
+    return none
+  }
+
+  span = narrowest_span(points, side, limit)
+  enough = (span?.width else marks.map(mark => mark.width).min() else limit) - lost_to_tracing
+  inward = F64(enough / 2 + 2) * if side is :strip { 1.0 } else { -1.0 }
+  guesses = points.map(point => point.at.stepped(point.at.plus(point.toward_cloth()), inward))
+  circle = largest_circle(fold, guesses, enough)
+  if circle.width >= enough { return span }
+  (from, to) = span.map(each => (each.from, each.to)) else touching(circle, points)
+  Pinch { from, to, side, width: circle.width, center: circle.center }
+}
+
+// Two points by which a circle touches a fold. They're those of the newest and the oldest shape
+// that it touches, so that every copy of a piece is in one flag.
+fn touching(circle: Circle, points: [EdgePoint]) -> (EdgePoint, EdgePoint) {
+  reach = F64(circle.width / 2 + lost_to_tracing)
+  near = points.filter(point => circle.center.distance_to_segment(point.at, point.after) <= reach)
+  by_age = near.sorted_by(point => point.shape)
+  (by_age[0], by_age[by_age.size - 1])
+}
+
 // A loop that's any longer than this is long, so if it's thin too, its sides face each other.
 const small_loop = 50.0 * F64(mm)
 
-// A small triangle has no two edges that face each other, and yet can be too narrow to hem. So a
-// small loop is also measured whole, as calipers would measure it.
-pub fn pinch_of_whole(points: [EdgePoint], side: Side, limit: Size) -> Pinch? {
-  claim if result is some(pinch) { pinch.width < limit }
-
+// Measures a small loop as calipers would. A round or square piece is as wide as its circle, and
+// this gives that width more closely.
+fn narrowest_span(points: [EdgePoint], side: Side, limit: Size) -> Pinch? {
   if points.sum(point => point.at.distance(point.after)) > small_loop { return none }
   spans = points.filter_map(point => span_from(point, points, side, limit))
   narrowest = try spans.min_by(span => span.width)

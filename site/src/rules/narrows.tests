@@ -1,7 +1,7 @@
 // Compares the flags with the design as she drew it.
 import ./cuts { Edge }
 import ./design { Design }
-import ./drawing { Brink, Drawing, Outline, Spot, origin, spot_at }
+import ./drawing { Brink, Drawing, Outline, Spot, compass, origin, spot_at }
 import ./flags { Flag }
 import ./pattern { Pattern, step_at }
 import ./places { Place, fits_calipers, places, stretch, tight_circle }
@@ -102,6 +102,18 @@ test "a line that changes side is marked when there's no shorter gap to stand fo
     == [(Side.strip, 235)]
 }
 
+// The drawn edges that the page has kept. Crumbs and the thinnest slivers take no room from a
+// piece.
+fn kept_part(whole: Outline, pattern: Pattern, layer: Int) -> Outline {
+  points = pattern.cuts.filter(cut => cut.layer == layer).flat_map(cut => cut.points)
+  brinks = points.flat_map(point => {
+    (from, to) = (spot_at(point.at), spot_at(point.after))
+    whole.near(from, 90.0).filter(brink => brink.at.distance_to(from, to) <= 5.0)
+  })
+
+  Outline { ..whole, brinks: brinks.sorted_by(brink => brink.at.x) }
+}
+
 // The largest circle in the drawn island or hole that a fold goes round, if that's under `most`.
 fn room_in(edge: Edge, drawing: Drawing, layer: Int, outline: Outline, most: F64) -> F64? {
   starts = edge.fold.flat_map(point => {
@@ -121,7 +133,8 @@ fn room_in(edge: Edge, drawing: Drawing, layer: Int, outline: Outline, most: F64
 // their cuts, or only one that makes them seem wider. Slivers under 0.15 mm wide are left out.
 fn missed_pieces(design: Design) -> List<(Int, Point)> {
   (drawing, pattern) = (Drawing(design.shapes), Pattern(design))
-  outlines = List.filled_by(design.base(), layer => drawing.outline(layer))
+  outlines =
+    List.filled_by(design.base(), layer => kept_part(drawing.outline(layer), pattern, layer))
   var found = List<(Int, Point)>()
   for position, cut in pattern.cuts {
     for edge in cut.edges {
@@ -144,6 +157,11 @@ test "every island and hole that has no room for its circle is flagged before it
   set_time_limit(300s)
   expect missed_pieces(scrap(seed)) == []
   expect missed_pieces(tangle(seed)) == []
+}
+
+test "a piece is measured though a mark crosses it to an edge outside, or a lost sliver parts it" {
+  set_time_limit(120s)
+  expect missed_pieces(tangle(each(253, 1327))) == []
 }
 
 // The drawn edge at one end of a pinch. `ways` has its directions, within a step of there, into the
@@ -214,17 +232,41 @@ fn is_tiny_piece(fold: [Point], outline: Outline, needed: F64) -> Bool {
   spots.size == fold.size and fits_calipers(spots, needed)
 }
 
+// Whether a circle is in the drawn piece, and is as wide as one can grow there, to within 0.1 mm.
+// One under 0.15 mm wide only has to be beside an edge.
+fn is_largest_circle(
+  pinch: Pinch,
+  drawing: Drawing,
+  layer: Int,
+  outline: Outline,
+  needed: F64,
+) -> Bool {
+  (center, width) = (spot_at(pinch.middle()), F64(pinch.width))
+  if width < 15.0 { return not outline.near(center, 10.0).is_empty() }
+  room = tight_circle(outline, [center], needed) else return false
+  drawing.has_cloth(layer, center.moved(compass(1.0), 0.01)) == (pinch.side is :strip)
+    and outline.near(center, width / 2.0)
+      .all(brink => brink.at.distance(center) > width / 2.0 - 10.0)
+    and room.is_near(width, 10.0)
+}
+
 // The marks that have no narrow place under them.
 fn unfounded(design: Design) -> List<(Int, Point)> {
   (drawing, pattern, needed) = (Drawing(design.shapes), Pattern(design), F64(2 * design.allowance))
   var found = List<(Int, Point)>()
   for layer in 0..design.base() {
     (outline, folds) = (drawing.outline(layer), pattern.cloth(layer, pattern.end()).holes)
+    kept = kept_part(outline, pattern, layer)
     for pinch in pattern.flags
         .filter(flag => flag.cause.layer == layer)
         .flat_map(flag => flag.pinches) {
-      is_fine = is_founded(pinch, outline, needed)
-        or folds.any(fold => fold.has(pinch.from.at) and is_tiny_piece(fold, outline, needed))
+      is_fine = if pinch.is_circle() {
+        is_largest_circle(pinch, drawing, layer, kept, needed)
+      } else {
+        is_founded(pinch, outline, needed)
+          or folds.any(fold => fold.has(pinch.from.at) and is_tiny_piece(fold, outline, needed))
+      }
+
       if not is_fine { found.push((layer, pinch.middle())) }
     }
   }
@@ -235,4 +277,9 @@ fn unfounded(design: Design) -> List<(Int, Point)> {
 test "every mark is on a narrow place that she has drawn" (seed: u32) {
   set_time_limit(300s)
   expect unfounded(tangle(seed)) == []
+}
+
+test "every mark on a small piece is on a narrow place, or is the circle that fits" (seed: u32) {
+  set_time_limit(300s)
+  expect unfounded(scrap(seed)) == []
 }

@@ -94,24 +94,40 @@ pub fn fits_calipers(spots: [Spot], opening: F64) -> Bool {
 // How wide a circle can grow, from any of these spots, before the edges hem it in. It's none once
 // that's as much as `most`.
 pub fn tight_circle(outline: Outline, starts: [Spot], most: F64) -> F64? {
-  var widest = 0.0
+  var last = Disc { center: origin, radius: 0.0 }, widest = 0.0
   for start in starts {
-    var center = start, radius = clearance(outline, start, most), step = radius / 2.0
-    while step > 0.5 and 2.0 * radius < most {
-      // No step is as long as the radius, so none crosses an edge.
-      tries = List.filled_by(24, i => center.moved(compass(F64(i)), step))
-      next = tries.max_by(spot => clearance(outline, spot, most)) else never
-      wider = clearance(outline, next, most)
-      if wider > radius + 0.1 { (center, radius) = (next, wider) } else { step /= 2.0 }
-    }
-
-    if 2.0 * radius >= most { return none }
-    widest = max(widest, 2.0 * radius)
+    if start.distance(last.center) < 1.5 * last.radius { continue }
+    last = try grown(outline, start, most)
+    widest = max(widest, 2.0 * last.radius)
   }
 
   widest
 }
 
-fn clearance(outline: Outline, spot: Spot, most: F64) -> F64 {
-  outline.near(spot, most / 2.0).map(brink => brink.at.distance(spot)).min() else most / 2.0
+data Disc { center: Spot, radius: F64 }
+
+fn grown(outline: Outline, start: Spot, most: F64) -> Disc? {
+  var disc = disc_at(start, outline.near(start, most / 2.0))
+  var step = disc.radius / 2.0
+  while 2.0 * disc.radius < most {
+    if step < 0.5 { return disc }
+
+    // No step is as long as the radius, so none crosses an edge.
+    brinks = outline.near(disc.center, disc.radius + 2.0 * step)
+    tries = List.filled_by(24, i => disc_at(disc.center.moved(compass(F64(i)), step), brinks))
+    next = tries.max_by(each => each.radius) else never
+    if next.radius > disc.radius + 0.1 {
+      (disc, step) = (next, min(2.0 * step, next.radius / 2.0))
+    } else {
+      step /= 2.0
+    }
+  }
+
+  none
+}
+
+fn disc_at(center: Spot, brinks: [Brink]) -> Disc {
+  var radius = F64.infinity()
+  for brink in brinks { radius = min(radius, brink.at.distance(center)) }
+  Disc { center, radius }
 }
