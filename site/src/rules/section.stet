@@ -185,9 +185,9 @@ pub fn squeezes(flags: [Flag], layer: Size, line: Line) -> List<Squeeze> {
   found
 }
 
-// A line that runs along a narrow strip doesn't show its width.
+// A line that runs along a narrow strip doesn't show its width. A circle is as wide every way.
 fn Line.goes_across(self, pinch: Pinch) -> Bool {
   (heading, direction) = (@to.minus(@from), pinch.direction())
   pinch.middle().distance_to_segment(@from, @to) < 40.0
-    and heading.dot(direction).abs() >= heading.cross(direction).abs()
+    and (pinch.is_circle() or heading.dot(direction).abs() >= heading.cross(direction).abs())
 }

@@ -1,5 +1,5 @@
 import ./cloth { topmost }
-import ./helpers { at, box, channel, design_of, stroke }
+import ./helpers { at, box, channel, design_of, small_triangle, stroke }
 
 fn level(from: F64, to: F64, y: F64) -> Line { Line { from: at(from, y), to: at(to, y) } }
 fn tenths(length: Int) -> Int { rounded(F64(length) / 10.0) }
@@ -37,6 +37,13 @@ test "the line across a narrow place is square to it" {
   line = line_across(pattern.flags[0].spot())
   expect line.from.x == line.to.x and tenths(line.middle().y) == 410 and line.is_usable()
   expect 2800 < line.from.x < 3200
+}
+
+test "a small hole's circle shows in a section that goes through it any way" {
+  flags = Pattern(design_of([small_triangle(1)])).flags
+  line = each(level(32.4, 52.4, 48.8), Line { from: at(42.4, 38.8), to: at(42.4, 58.8) })
+  expect squeezes(flags, 0, line).map(each => (tenths(each.at), tenths(each.width))) == [(100, 24)]
+  expect squeezes(flags, 0, level(32.4, 52.4, 47.5)) == []
 }
 
 type Near = Int where 3000 <= it <= 11_000

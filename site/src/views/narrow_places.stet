@@ -71,7 +71,7 @@ view FlagCard(number: Int, flag: Flag) {
 // This goes inside an <svg> whose units are the panel's. `scale` is the size of its number.
 pub view FlagMark(number: Int, flag: Flag, scale: F64 = 1.0) {
   live spot = flag.spot().middle()
-  live lines = flag.pinches.map(pinch => paths.line([pinch.from.at, pinch.to.at])).join("")
+  live lines = flag.pinches.map(path_of).join("")
 
   live pin = pin_offset(flag.spot())
 
@@ -84,6 +84,14 @@ pub view FlagMark(number: Int, flag: Flag, scale: F64 = 1.0) {
       <text x={@pin.x} y={@pin.y}>"{number}"</text>
     </g>
   </g>
+}
+
+fn path_of(pinch: Pinch) -> Text {
+  if pinch.center is some(center) {
+    paths.circle(center, pinch.width)
+  } else {
+    paths.line([pinch.from.at, pinch.to.at])
+  }
 }
 
 // The number stands to one side of the line across the place, which the section takes. It's on the

@@ -1,7 +1,7 @@
 import test_tabs { css, role, wait }
-import ../rules/helpers { at, box, channel, design_of, outline }
+import ../rules/helpers { at, box, channel, design_of, outline, small_triangle }
 import ../rules/shape { Shape }
-import ../visitor { colors_at, crowded, loops_in, open_steps, open_with, red, yellow }
+import ../visitor { colors_at, crowded, green, loops_in, open_steps, open_with, red, yellow }
 
 with test_tabs
 
@@ -88,4 +88,53 @@ test "a flag asks for more than it names, even if a file gives an allowance in h
   tab = open_with(design_of([box(20, 20, 40, 40, 1), box(42.97, 20, 60, 40, 1)], allowance: 152))
   expect tab.texts(css(".flags strong, .flags p"))
     == ["3 mm strip in layer 1, red", "Between “Box” and “Box”. It needs 3.1 mm to hide both hems."]
+}
+
+test "a small island's flag says that a circle has to fit, and Look goes through it" {
+  triangle = Shape { ..outline([at(45, 55), at(54.4, 55), at(49.7, 46.86)], 0), name: "Peak" }
+  tab = open_with(design_of([box(20, 20, 80, 80, 1), triangle], allowance: 400))
+  expect tab.texts(css(".verdict, .flags strong, .flags p")) == [
+    "1 place too narrow to hem",
+    "5.4 mm strip in layer 1, red",
+    "In “Peak”. The island needs room for a circle 8 mm across, "
+      + "and the largest that fits is 5.4 mm.",
+  ]
+
+  tab.click("Look at place 1")
+  expect tab.texts(css(".squeeze")) == ["5.4 mm"]
+  expect tab.texts(css(".above .band span")).has("8.1")
+}
+
+test "each small hole in a row has its circle, on the face and on its layer's guide" {
+  tab = open_with(design_of([Shape { ..small_triangle(1), repeats: 10, spacing: 900 }]))
+  expect tab.texts(css(".flags strong")) == ["2.4 mm channel in layer 1, red"]
+  expect tab.has_text(css(".flags p"), "The hole needs room for a circle 3 mm across")
+  circles = loops_in(tab, "#face .pinches")
+  expect circles.size == 10
+  for n, circle in circles.sorted_by(each => each[0].x) {
+    expect circle.all(point => point.distance(at(42.4 + 9.0 * F64(n), 48.8)).is_near(120.0, 5.0))
+  }
+
+  tab.click("Print guides")
+  expect tab.count(css(".flag-mark")) == 1
+  expect loops_in(tab, `.guide[data-layer="0"] .pinches`) == circles
+}
+
+test "Play goes through the top layer, and stops before a small hole in the next" {
+  tab = open_steps(design_of([box(20, 20, 80, 80, 1), small_triangle(2)]))
+  tab.click(css(".play"))
+  wait(10s)
+  expect tab.value("Steps done") == "3" and colors_at(tab, [42.4], 48.8) == [yellow]
+  expect tab.texts(css(".flags strong")) == ["2.4 mm channel in layer 2, yellow"]
+  tab.click(css(".play"))
+  wait(10s)
+  expect colors_at(tab, [42.4], 48.8) == [green]
+}
+
+test "a flag that gives a taper's width also tells of the circle that it covers" {
+  tab = open_with(design_of([outline([at(40, 50), at(45, 48.6), at(45, 51.4)], 1)]))
+  expect tab.texts(css(".flags p")) == [
+    "In “Box”. It needs 3 mm of cloth to make both hems. "
+      + "Each hole also needs room for a circle that wide.",
+  ]
 }

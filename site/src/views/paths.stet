@@ -1,5 +1,5 @@
 // Writes lines as the `d` of an SVG path.
-import ../rules/geometry { Loop, Point, panel_height, panel_width }
+import ../rules/geometry { Loop, Point, panel_height, panel_width, rounded }
 
 pub const whole_panel = "M0 0 {panel_width} 0 {panel_width} {panel_height} 0 {panel_height}Z"
 
@@ -13,6 +13,15 @@ pub fn line(points: [Point]) -> Text {
 }
 
 pub fn loops(all: [Loop]) -> Text { all.map(points => "{line(points)}Z").join("") }
+
+pub fn circle(center: Point, width: Int) -> Text {
+  points = List.filled_by(24, i => {
+    (angle, radius) = (F64(15 * i).to_radians(), F64(width) / 2.0)
+    center.plus(Point { x: rounded(radius * angle.cos()), y: rounded(radius * angle.sin()) })
+  })
+
+  loops([points])
+}
 
 // The first part of the way round a loop.
 pub fn part_of(points: Loop, percent: Size) -> List<Point> {

@@ -69,8 +69,18 @@ pub fn flag_reason(design: Design, flag: Flag) -> Text {
 
   // This is rounded up, so that to give a place this much is always enough.
   needed = in_mm((2 * design.allowance).ceil_div(10) * 10)
-  match flag.cause.side {
-    :strip => "{place}. It needs {needed} to hide both hems."
-    :channel => "{place}. It needs {needed} of cloth to make both hems."
+  (piece, purpose) = match flag.cause.side {
+    :strip => ("island", "to hide both hems")
+    :channel => ("hole", "of cloth to make both hems")
   }
+
+  // A ruler across such a piece shows more than the flag's width.
+  if flag.narrowest.is_circle() {
+    return "{place}. The {piece} needs room for a circle {needed} across, "
+      + "and the largest that fits is {in_mm(flag.narrowest.width)}."
+  }
+
+  has_circle = flag.pinches.any(pinch => pinch.is_circle())
+  room = if has_circle { " Each {piece} also needs room for a circle that wide." } else { "" }
+  "{place}. It needs {needed} {purpose}.{room}"
 }
