@@ -18,7 +18,7 @@ import ./views/steps { StepCard, StepList, Transport }
 import ./views/tools { Tools }
 import ./views/top_bar { TopBar }
 
-const config = site.Config { wasm: ["site/src/rules/tracing"] }
+const config = site.Config { wasm: ["site/src/rules/tracing", "site/src/rules/circle"] }
 
 view Page() {
   <div class="app" on.keydown={commands.press(event)}>

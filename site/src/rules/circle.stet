@@ -1,13 +1,14 @@
-// Finds the largest circle that fits inside a fold.
+// Finds the largest circle that fits inside a fold. A panel can have thousands of small pieces to
+// measure, so the page runs this module as Wasm.
 import ./geometry { Point, bounds, surrounds }
 import ./necks { holds_circle }
 
 // A circle that touches the fold, and doesn't cross it. The width is negative if it's outside.
 pub data Circle { center: Point, width: Int }
 
-// The search stops at a circle that is `enough` wide. For most folds, one of the first `guesses`
-// is the center of one.
-pub fn largest_circle(fold: [Point], guesses: [Point], enough: Int) -> Circle {
+// The search stops at a circle that is `enough` wide. Most folds have one whose center is among the
+// first of the `guesses`.
+export fn largest_circle(fold: [Point], guesses: [Point], enough: Int) -> Circle {
   require not fold.is_empty()
   claim result.width <= 0 or holds_circle(fold, result.center, result.width)
 

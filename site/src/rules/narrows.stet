@@ -299,12 +299,20 @@ pub fn pinch_of_whole(
 
   span = narrowest_span(points, side, limit)
   enough = (span?.width else marks.map(mark => mark.width).min() else limit) - lost_to_tracing
-  inward = F64(enough / 2 + 2) * if side is :strip { 1.0 } else { -1.0 }
-  guesses = points.map(point => point.at.stepped(point.at.plus(point.toward_cloth()), inward))
-  circle = largest_circle(fold, guesses, enough)
+  circle = largest_circle(fold, centers_along(points, side, enough), enough)
   if circle.width >= enough { return span }
   (from, to) = span.map(each => (each.from, each.to)) else touching(circle, points)
   Pinch { from, to, side, width: circle.width, center: circle.center }
+}
+
+// The centers of circles that are a little wider than this, and are set against a fold every few
+// millimetres.
+fn centers_along(points: [EdgePoint], side: Side, width: Int) -> List<Point> {
+  inward = F64(width / 2 + 2) * if side is :strip { 1.0 } else { -1.0 }
+  List.filled_by(points.size / 8, i => {
+    point = points[8 * i + 4]
+    point.at.stepped(point.at.plus(point.toward_cloth()), inward)
+  })
 }
 
 // Two points by which a circle touches a fold. They're those of the newest and the oldest shape
