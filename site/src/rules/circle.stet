@@ -1,7 +1,7 @@
 // Finds the largest circle that fits inside a fold. A panel can have thousands of small pieces to
 // measure, so the page runs this module as Wasm.
 import ./geometry { Point, bounds, surrounds }
-import ./necks { holds_circle }
+import ./necks { holds_circle, squared_gap }
 
 // A circle that touches the fold, and doesn't cross it. The width is negative if it's outside.
 pub data Circle { center: Point, width: Int }
@@ -51,7 +51,9 @@ fn circle_at(fold: [Point], center: Point) -> Circle {
   claim result.width <= 0 or holds_circle(fold, result.center, result.width)
 
   var least = center.squared_distance(fold[0]), from = fold[fold.size - 1]
-  for to in fold {
+  for done, to in fold {
+    invariant every i in 0..done { least <= squared_gap(fold[i], center) }
+
     least = min(least, center.squared_distance(to))
 
     // The nearest point of a step may be between its ends.

@@ -121,12 +121,35 @@ fn cut_along(tracing: Tracing, layer: Depth, survey: Survey, allowance: Allowanc
   })
 
   marks = narrows.pinches(points, survey, limit)
-  groups = narrows.by_edge(marks)
-  small_pieces = tracing.loops.filter_map(traced => {
-    side: Side = if traced.is_island { :strip } else { :channel }
-    own = groups.get((try traced.fold.first(), side)) else []
-    narrows.pinch_of_whole(traced.fold, traced.points, side, own, limit)
-  })
+  pinches = with_small_pieces(marks, tracing.loops, limit)
+  Cut { layer, shape: tracing.shape, points, edges, pinches }
+}
 
-  Cut { layer, shape: tracing.shape, points, edges, pinches: marks + small_pieces }
+fn with_small_pieces(marks: [Pinch], loops: [TracedLoop], limit: Size) -> List<Pinch> {
+  proved require limit > 5 and every mark in marks { mark.width < limit }
+  claim every mark in marks { result.has(mark) }
+  claim every pinch in result { pinch.width < limit }
+  claim every traced in loops {
+    has_room_or_mark(traced.fold, traced.is_island, result, limit - 5)
+  }
+
+  groups = narrows.by_edge(marks)
+  var pinches = marks.list()
+  for done, traced in loops {
+    invariant every mark in marks { pinches.has(mark) }
+    invariant every pinch in pinches { pinch.width < limit }
+    invariant every i in 0..done {
+      has_room_or_mark(loops[i].fold, loops[i].is_island, pinches, limit - 5)
+    }
+
+    edge = traced.fold.first() else continue
+    side: Side = if traced.is_island { :strip } else { :channel }
+    own = groups.get((edge, side)) else []
+    prove own.is_empty() or pinches.has(own[0])
+    if narrows.pinch_of_whole(traced.fold, traced.points, side, own, limit) is some(pinch) {
+      pinches.push(pinch)
+    }
+  }
+
+  pinches
 }

@@ -283,8 +283,9 @@ pub fn pinch_of_whole(
   marks: [Pinch],
   limit: Size,
 ) -> Pinch? {
-  require not fold.is_empty() and limit > lost_to_tracing
-  require every mark in marks { mark.width < limit }
+  proved require not fold.is_empty() and limit > lost_to_tracing
+  proved require every point in points { point.place.edge == fold[0] }
+  proved require every mark in marks { mark.width < limit }
   claim if result is some(pinch) {
     pinch.width < limit and pinch.side == side and pinch.from.place.edge == fold[0]
   } else {

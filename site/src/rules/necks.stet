@@ -1,5 +1,5 @@
 // What it means for every narrow place to be marked. This file is only for the claims, and shares
-// no code with the search that they check.
+// no code with the search that they check, except for `surrounds`.
 import ./edge { EdgePoint }
 import ./geometry { Point, surrounds }
 import ./narrows { Pinch }
