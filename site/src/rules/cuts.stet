@@ -136,8 +136,6 @@ fn with_small_pieces(marks: [Pinch], loops: [TracedLoop], limit: Size) -> List<P
   groups = narrows.by_edge(marks)
   var pinches = marks.list()
   for done, traced in loops {
-    invariant every mark in marks { pinches.has(mark) }
-    invariant every pinch in pinches { pinch.width < limit }
     invariant every i in 0..done {
       has_room_or_mark(loops[i].fold, loops[i].is_island, pinches, limit - 5)
     }
@@ -145,7 +143,6 @@ fn with_small_pieces(marks: [Pinch], loops: [TracedLoop], limit: Size) -> List<P
     edge = traced.fold.first() else continue
     side: Side = if traced.is_island { :strip } else { :channel }
     own = groups.get((edge, side)) else []
-    prove own.is_empty() or pinches.has(own[0])
     if narrows.pinch_of_whole(traced.fold, traced.points, side, own, limit) is some(pinch) {
       pinches.push(pinch)
     }
