@@ -74,7 +74,8 @@ pub live available: List<Command<Action>> = match room.mode {
 }
 
 pub fn press(event: KeyEvent) {
-  if would_overrun_flag(event) { return event.prevent_default() }
+  is_at_flag = room.mode is :steps and bench.is_at_flag
+  if would_overrun_flag(event, is_at_flag) { return event.prevent_default() }
   if event.key == "Enter" and not Window.find("button:focus", "").is_empty() { return }
 
   match @listener.press(event, @available) else return {
@@ -95,9 +96,9 @@ pub fn press(event: KeyEvent) {
 }
 
 // A key that's held down would begin a flagged cut before she could read the flag.
-fn would_overrun_flag(event: KeyEvent) -> Bool {
+fn would_overrun_flag(event: KeyEvent, is_at_flag: Bool) -> Bool {
   goes_on = event.key is "ArrowRight" | "Enter" | "p" | "P" and not event.in_text_field
-  event.repeat and goes_on and room.mode is :steps and bench.is_at_flag
+  event.repeat and goes_on and is_at_flag
 }
 
 pub fn show_help(is_shown: Bool) { @shows_help = is_shown }

@@ -142,6 +142,7 @@ test "whatever key she holds, only a fresh press begins a flagged cut" {
 
   tab.key_up(key)
   expect heading(tab)[0] == "Next: step 4 of 9" and colors_at(tab, [30.0], 30) == [red]
+  expect tab.texts(css(".flags strong")) == ["2 mm strip in layer 1, red"]
   tab.press(key)
   wait(2s)
   expect colors_at(tab, [30.0], 30) == [yellow]
