@@ -129,8 +129,14 @@ test "whatever key she holds, only a fresh press begins a flagged cut" {
   set_time_limit(120s)
   tab = open_steps(crowded())
   if each(false, true) { tab.set_reduced_motion(true) }
-  (control, key) =
-    each((".next", "enter"), (".play", "enter"), (".play", "p"), (".timeline input", "right"))
+  (control, key) = each(
+    (".next", "enter"),
+    (".play", "enter"),
+    (".play", "p"),
+    (".timeline input", "right"),
+    (".timeline input", "up"),
+    (".timeline input", "pageup"),
+  )
 
   tab.type("Steps done", "2")
   tab.focus(css(control))
