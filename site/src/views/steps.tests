@@ -8,6 +8,8 @@ with test_tabs
 
 fn heading(tab: BrowserTab) -> List<Text> { tab.texts(css(".step .count, .step h2")) }
 
+fn steps_done(tab: BrowserTab) -> Int { tab.value("Steps done").to_int() else never }
+
 fn take_step(tab: BrowserTab) {
   tab.click("Next step")
   wait(2s)
@@ -152,6 +154,33 @@ test "whatever key she holds, only a fresh press begins a flagged cut" {
   tab.press(key)
   wait(2s)
   expect colors_at(tab, [30.0], 30) == [yellow]
+}
+
+test "no key that's held on any control gets past a flag, even in long strides" {
+  set_time_limit(240s)
+
+  // There are 30 steps, of which the 13th and the 16th are flagged. Page Up takes three at a time.
+  lefts = [10.0, 30.0, 50.0, 70.0, 90.0, 102.0, 130.0, 150.0, 170.0, 190.0]
+  tab = open_steps(design_of(lefts.map(left => box(left, 20, left + 10.0, 30, 1))))
+  tab.set_reduced_motion(true)
+  control = each(".next", ".play", ".timeline input", "#crosshair-keys")
+  var overrunning = List<Text>()
+  for key in ["enter", "space", "p", "left", "right", "up", "down", "pageup", "pagedown", "end"] {
+    tab.type("Steps done", "7")
+    tab.focus(css(control))
+    tab.key_down(key)
+    pressed = steps_done(tab)
+    for _ in 0..6 {
+      wait(1200ms)
+      tab.key_repeat(key)
+    }
+
+    tab.key_up(key)
+    wait(1200ms)
+    if steps_done(tab) > max(pressed, 12) { overrunning.push(key) }
+  }
+
+  expect overrunning == []
 }
 
 test "an island is basted before it's cut free" {
