@@ -51,8 +51,16 @@ view Timeline() {
       max={studio.pattern.step_count()}
       value={Int(bench.steps_done)}
       on.input={bench.go_to(value)}
+      on.keydown={hold_slider(event)}
     />
   </div>
+}
+
+// Left to the slider, these keys would run through a flagged cut when they're held down.
+fn hold_slider(event: KeyEvent) {
+  if not event.repeat or event.key is not "ArrowUp" | "PageUp" { return }
+  event.prevent_default()
+  bench.skim(if event.key == "PageUp" { max(studio.pattern.step_count() / 10, 1) } else { 1 })
 }
 
 pub view StepCard() {

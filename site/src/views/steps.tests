@@ -183,6 +183,17 @@ test "no key that's held on any control gets past a flag, even in long strides" 
   expect overrunning == []
 }
 
+test "a key that's held on the timeline goes on as far as the flag" {
+  tab = open_steps(crowded())
+  key = each("up", "pageup")
+  tab.focus("Steps done")
+  tab.key_down(key)
+  for steps in [2, 3, 3] {
+    tab.key_repeat(key)
+    expect steps_done(tab) == steps
+  }
+}
+
 test "an island is basted before it's cut free" {
   tab = open_steps(design_of([box(50, 50, 80, 80, 0, channels: [channel(5, 1)])]))
   expect tab.has_text(css(".instruction"), "Baste the 1 island that this cut sets free.")
