@@ -49,7 +49,9 @@ pub fn back() { go_to(@time.ceil_div(ticks_per_step) - 1) }
 
 // Jumps ahead by this many steps, or fewer so as to stop before a flagged cut.
 pub fn skim(steps: Size) {
-  if not @is_at_flag { go_to(min(@steps_done + steps, studio.pattern.next_stop(@steps_done))) }
+  if not @is_at_flag {
+    go_to(min(@steps_done + steps, studio.pattern.next_stop(@steps_done)))
+  }
 }
 
 // A step that's under way is finished at once. If the one after it is flagged, that isn't begun,
