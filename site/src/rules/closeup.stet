@@ -1,16 +1,17 @@
 // The distance from any point of the panel to the shapes that are near it. The grid has that only
 // at its nodes, and a corner may lie between them.
 import ./geometry { Point, Segment, bounds, crossing }
-import ./grid { Block, Tile, columns, distance_within, far, node, pitch, rows, sunk, tile_side }
+import ./grid { Block, Grid, Tile, distance_within, far, node, pitch, sunk, tile_side }
 import ./shape { Ring, Shape }
 
 const tile_width = tile_side * pitch
 const tile_diagonal = 3 * tile_width / 2
-const tile_columns = columns / tile_side + 1
-const tile_rows = rows / tile_side + 1
+
+fn tile_columns(grid: Grid) -> Size { grid.columns / tile_side + 1 }
+fn tile_rows(grid: Grid) -> Size { grid.rows / tile_side + 1 }
 
 // `tiles` has the shapes that are near each tile, from the back to the front.
-pub type Closeup { figures: List<Figure>, tiles: List<List<Nearby>> }
+pub type Closeup { grid: Grid, figures: List<Figure>, tiles: List<List<Nearby>> }
 
 // `slices` has what each row of tiles holds of the shape's outlines.
 data Figure { rings: List<Ring>, reach: Int, segments: List<Segment>, slices: List<List<Slice>> }
@@ -21,8 +22,12 @@ data Slice { left: Int, right: Int, sides: List<Segment> }
 // `position` is the shape's. It has no segments to pick if the tile is deep inside it.
 pub data Nearby { position: Int, picks: List<u32> }
 
-pub fn Closeup.new() -> Closeup {
-  Closeup { figures: [], tiles: List.filled(tile_columns * tile_rows, List<Nearby>()) }
+pub fn Closeup.new(grid: Grid) -> Closeup {
+  Closeup {
+    grid,
+    figures: [],
+    tiles: List.filled(tile_columns(grid) * tile_rows(grid), List<Nearby>()),
+  }
 }
 
 // Adds the next shape, given what the grid has measured of it. Where it covers a tile with room to
@@ -32,35 +37,37 @@ pub fn Closeup.add(edit self, shape: Shape, take tiles: List<Tile>, distances: [
   @figures.push(Figure {
     rings: shape.rings(),
     reach,
-    segments: shape.all_segments(),
-    slices: slices_of(shape),
+    segments: shape.all_segments(@grid.panel),
+    slices: slices_of(shape, @grid),
   })
 
   for Tile { column, row, picks } in take tiles {
-    edit shapes = @tiles[tile_at(node(column, row))]
-    if distances[row * columns + column] + tile_diagonal + far < reach { shapes.clear() }
+    edit shapes = @tiles[tile_at(node(column, row), @grid)]
+    if distances[row * @grid.columns + column] + tile_diagonal + far < reach { shapes.clear() }
     shapes.push(Nearby { position, picks })
   }
 
-  for row in 0..rows by tile_side {
-    for column in 0..columns by tile_side {
-      if distances[row * columns + column] >= 0 { continue }
-      edit shapes = @tiles[tile_at(node(column, row))]
+  for row in 0..@grid.rows by tile_side {
+    for column in 0..@grid.columns by tile_side {
+      if distances[row * @grid.columns + column] >= 0 { continue }
+      edit shapes = @tiles[tile_at(node(column, row), @grid)]
       if shapes.last()?.position != position { shapes = [Nearby { position, picks: [] }] }
     }
   }
 }
 
-fn tile_at(point: Point) -> Int { point.y / tile_width * tile_columns + point.x / tile_width }
+fn tile_at(point: Point, grid: Grid) -> Int {
+  point.y / tile_width * tile_columns(grid) + point.x / tile_width
+}
 
-fn slices_of(shape: Shape) -> List<List<Slice>> {
-  var slices = List.filled(tile_rows, List<Slice>())
+fn slices_of(shape: Shape, grid: Grid) -> List<List<Slice>> {
+  var slices = List.filled(tile_rows(grid), List<Slice>())
   if not shape.is_closed() { return slices }
-  for line in shape.lines() {
-    var passing = List.filled(tile_rows, List<Segment>())
+  for line in shape.lines(grid.panel) {
+    var passing = List.filled(tile_rows(grid), List<Segment>())
     for (from, to) in shape.segments(line) {
       (top, bottom) = (min(from.y, to.y) / tile_width, max(from.y, to.y) / tile_width)
-      for row in max(top, 0)..=min(bottom, tile_rows - 1) { passing[row].push((from, to)) }
+      for row in max(top, 0)..=min(bottom, tile_rows(grid) - 1) { passing[row].push((from, to)) }
     }
 
     box = bounds(line)
@@ -89,7 +96,7 @@ fn Slice.holds(self, point: Point) -> Bool {
   is_inside
 }
 
-pub fn Closeup.near(self, point: Point) -> [Nearby] { @tiles[tile_at(point)] }
+pub fn Closeup.near(self, point: Point) -> [Nearby] { @tiles[tile_at(point, @grid)] }
 
 // The same for one cell, with only the segments that could decide whether a point of it has cloth.
 pub fn Closeup.deciding(self, column: Int, row: Int) -> List<Nearby> {

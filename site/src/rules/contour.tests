@@ -2,10 +2,11 @@ import ./cloth { Cloth }
 import ./field { Relief }
 import ./geometry { Bounds, bounds, rounded }
 import ./helpers { at, box, channel, outline, stroke }
+import ./panel { usual_panel }
 import ./shape { Shape }
 
 fn traced(shapes: [Shape], layer: Int) -> List<Opening> {
-  openings(Relief(shapes, 3).fields[layer])
+  openings(Relief(shapes, 3, usual_panel).fields[layer])
 }
 
 // The left, top, right and bottom of a loop, in tenths of a millimetre.
@@ -61,7 +62,8 @@ test "a sliver that passes between the nodes is kept, and so is what it surround
 ) {
   set_time_limit(120s)
   tiles = List.filled_by(3, row => {
-    tile = box(20, 20, 25, 25, 1).moved(Point { x: shift.0, y: shift.1 + row * (500 + gap) })
+    tile = box(20, 20, 25, 25, 1)
+      .moved(Point { x: shift.0, y: shift.1 + row * (500 + gap) }, usual_panel)
     Shape { ..tile, repeats: 3, spacing: 500 + gap }
   })
 
@@ -101,7 +103,7 @@ test "a line leaves no crack where it meets a side, a slanting line or one of an
   expect [
     [box(20, 20, 40, 40, 1), stroke([at(20, 42), at(40, 42)], 4, 1)],
     [stroke([at(20, 20), at(50, 60)], 5, 1), stroke([at(24, 17), at(54, 57)], 5, 1)],
-    [stroke(upright, 3.01, 1), stroke(upright, 3.01, 1).moved(at(3.01, 0))],
+    [stroke(upright, 3.01, 1), stroke(upright, 3.01, 1).moved(at(3.01, 0), usual_panel)],
   ].map(shapes => traced(shapes, 0).size) == [1, 1, 1]
 }
 
@@ -127,7 +129,7 @@ test "in a tangle of shapes, every edge is traced to a twentieth of a millimetre
     outline(points[9..].list(), 0),
   ]
 
-  field = Relief(shapes, 1).fields[0]
+  field = Relief(shapes, 1, usual_panel).fields[0]
   face = Cloth { holes: openings(field).flat_map(opening => [opening.rim] + opening.islands) }
   expect face.holes.flatten().all(point => field.at(point).abs() <= 5)
 

@@ -72,7 +72,7 @@ pub fn cuts_for(design: Design) -> List<Cut> {
   claim every cut in result { cut.layer < design.base() }
   claim every cut in result { fall_short(cut.pinches, design.allowance) }
 
-  folds = folds_by_layer(design.shapes, design.base())
+  folds = folds_by_layer(design.shapes, design.base(), design.panel)
   var cuts = List<Cut>()
   for layer in 0..design.base() {
     cuts += measured(by_shape(design, folds[layer]), layer, design.allowance)

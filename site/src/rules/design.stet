@@ -1,7 +1,8 @@
-// All that the artisan decides: her stack of cloth, her folding allowance and her shapes.
+// All that the artisan decides: her cloths and their size, her folding allowance and her shapes.
 import json { Json }
 import ./dye { Dye }
 import ./geometry { Point, mm }
+import ./panel { Panel, usual_panel }
 import ./shape { Channel, Depth, Shape, most_layers }
 
 pub const least_layers = 2
@@ -19,19 +20,27 @@ pub Layer is Json
 pub type Design {
   pub title: Text,
   pub allowance: Allowance,
+  pub readonly panel: Panel = usual_panel,
   pub readonly layers: List<Layer>,
   pub readonly shapes: List<Shape>,
 }
   claim least_layers <= @layers.size <= most_layers and @shapes.size <= most_shapes
   // No shape asks for a cloth that isn't in the stack.
   claim every shape in @shapes { shape.fits_stack(@layers.size) }
+  // No point that she drew is off the panel.
+  claim every shape in @shapes { shape.is_on(@panel) }
 
 pub Design is Json
 
-pub fn Design.new(title: Str, dyes: [Dye], allowance: Allowance = 150) -> Design {
+pub fn Design.new(
+  title: Str,
+  dyes: [Dye],
+  allowance: Allowance = 150,
+  panel: Panel = usual_panel,
+) -> Design {
   require least_layers <= dyes.size <= most_layers
 
-  Design { title, allowance, layers: numbered(dyes), shapes: [] }
+  Design { title, allowance, panel, layers: numbered(dyes), shapes: [] }
 }
 
 fn numbered(dyes: [Dye]) -> List<Layer> {
@@ -45,19 +54,25 @@ pub fn Design.shape(self, id: Int) -> Shape? { @shapes[try @position(id)] }
 
 // The id of the frontmost shape that reaches a point.
 pub fn Design.shape_at(self, point: Point, slack: Int = 0) -> Int? {
-  @shapes.last_where(shape => shape.reaches(point, slack))?.id
+  @shapes.last_where(shape => shape.reaches(point, slack, @panel))?.id
+}
+
+fn Design.can_hold(self, shape: Shape) -> Bool {
+  shape.fits_stack(@layers.size) and shape.is_on(@panel)
 }
 
 // Puts a shape in front of the others, and returns its new id, or none if it can't be added.
 pub fn Design.add(edit self, shape: Shape) -> ignorable Int? {
   claim (result is none)
-    == ((old @shapes).size == most_shapes or not shape.fits_stack(@layers.size))
+    == ((old @shapes).size == most_shapes
+      or not shape.fits_stack(@layers.size)
+      or not shape.is_on(@panel))
   claim if result is some(id) { @shapes == old @shapes + [Shape { ..shape, id }] }
   claim if result is some(id) {
     every other in old @shapes { other.id != id }
   }
 
-  if @shapes.size == most_shapes or not shape.fits_stack(@layers.size) { return none }
+  if @shapes.size == most_shapes or not @can_hold(shape) { return none }
   id = (@shapes.map(other => other.id).max() else 0) + 1
   @shapes.push(Shape { ..shape, id })
   id
@@ -66,7 +81,7 @@ pub fn Design.add(edit self, shape: Shape) -> ignorable Int? {
 // Replaces the shape that has the same id.
 pub fn Design.update(edit self, shape: Shape) {
   at = @position(shape.id) else return
-  if shape.fits_stack(@layers.size) { @shapes[at] = shape }
+  if @can_hold(shape) { @shapes[at] = shape }
 }
 
 pub fn Design.remove(edit self, id: Int) { @shapes.retain(shape => shape.id != id) }
@@ -111,7 +126,7 @@ pub fn Design.remove_layer(edit self, id: Int) {
 }
 
 fn without_layer(shape: Shape, removed: Size, base: Depth) -> Shape {
-  claim result.fits_stack(base + 1)
+  claim result.fits_stack(base + 1) and result.points == shape.points
 
   channels = shape.channels.map(channel => {
     Channel { ..channel, shows: depth_without(channel.shows, removed, base) }

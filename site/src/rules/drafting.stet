@@ -34,7 +34,7 @@ pub fn new_shape(design: Design, kind: Kind, points: [Point], is_smooth: Bool = 
     id: 0,
     name: unused_name(design, kind),
     form,
-    points: points.map(point => point.kept_on_panel()),
+    points: points.map(point => design.panel.nearest(point)),
     fill,
     channels,
     is_smooth,

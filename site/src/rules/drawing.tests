@@ -2,6 +2,7 @@
 // calls none of the code that it checks, so that a slip there can't change both. Its lengths are in
 // hundredths of a millimetre.
 import ./geometry { Point }
+import ./panel { Panel }
 import ./shape { Shape }
 
 pub data Spot { x: F64, y: F64 }
@@ -41,11 +42,14 @@ pub fn compass(angle: F64) -> Spot { Spot { x: angle.cos(), y: angle.sin() } }
 data Figure { paths: List<List<Spot>>, is_filled: Bool, bands: List<Band> }
 data Band { outer: F64, shows: Int }
 
-pub type Drawing { figures: List<Figure> }
+pub type Drawing { figures: List<Figure>, far_corner: Spot }
 
-pub fn Drawing.new(shapes: [Shape]) -> Drawing { Drawing { figures: shapes.map(figure_of) } }
+pub fn Drawing.new(shapes: [Shape], panel: Panel) -> Drawing {
+  far_corner = Spot { x: F64(panel.width), y: F64(panel.height) }
+  Drawing { figures: shapes.map(shape => figure_of(shape, far_corner)), far_corner }
+}
 
-fn figure_of(shape: Shape) -> Figure {
+fn figure_of(shape: Shape, far_corner: Spot) -> Figure {
   var outer = if shape.form is :stroke(width) { F64(width) / 2.0 } else { 0.0 }
   var bands: List<Band> = [Band { outer, shows: shape.fill }]
   for channel in shape.channels {
@@ -66,8 +70,8 @@ fn figure_of(shape: Shape) -> Figure {
       paths.push(path_of(shape).map(spot => {
         x = spot.x + F64(repeat * shape.spacing)
         Spot {
-          x: if is_across { 24_000.0 - x } else { x },
-          y: if is_down { 16_000.0 - spot.y } else { spot.y },
+          x: if is_across { far_corner.x - x } else { x },
+          y: if is_down { far_corner.y - spot.y } else { spot.y },
         }
       }))
     }
@@ -112,7 +116,10 @@ fn curve(before: Spot, from: Spot, to: Spot, after: Spot) -> List<Spot> {
 
 // The layer that she means to show here. The 8 mm border is never cut.
 pub fn Drawing.shows(self, spot: Spot) -> Int {
-  if not (800.0 < spot.x < 23_200.0 and 800.0 < spot.y < 15_200.0) { return 0 }
+  if not (800.0 < spot.x < @far_corner.x - 800.0 and 800.0 < spot.y < @far_corner.y - 800.0) {
+    return 0
+  }
+
   for figure in reverse @figures {
     distance = figure.distance(spot)
     if figure.bands.first_where(band => distance < band.outer) is some(band) { return band.shows }
@@ -197,8 +204,9 @@ fn bearing(from: Spot, to: Spot) -> F64 { (to.y - from.y).atan2(to.x - from.x) +
 
 // The border and the rim of every band, whether or not anything covers it.
 pub fn Drawing.traces(self) -> List<Trace> {
-  corners = [(8, 8), (232, 8), (232, 152), (8, 152)].map(((x, y)) => {
-    Spot { x: F64(x * 100), y: F64(y * 100) }
+  (right, bottom) = (@far_corner.x - 800.0, @far_corner.y - 800.0)
+  corners = [(800.0, 800.0), (right, 800.0), (right, bottom), (800.0, bottom)].map(((x, y)) => {
+    Spot { x, y }
   })
 
   var traces = List.filled_by(4, i => Trace.straight(corners[i], corners[(i + 1) % 4]))

@@ -1,6 +1,7 @@
 // The points along a layer's folded edges, and a quick way to find those that are near each other.
-import ./geometry { Loop, Point, mm, panel_height }
+import ./geometry { Loop, Point, mm }
 import ./necks { is_point_of }
+import ./panel { most_side }
 
 // A point of a folded edge, with its neighbors. The cloth is on the right, going from `before` to
 // `after`. `shape` is the id of the shape that puts the edge here.
@@ -63,14 +64,14 @@ pub fn edge_points(points: Loop, shapes: [Int]) -> List<EdgePoint> {
 const lane_width = 8 * mm
 
 // The panel is divided into upright lanes. This orders points by their lane, and then down it.
-fn rank(lane: Int, y: Int) -> Int { lane * 2 * panel_height + y }
+fn rank(lane: Int, y: Int) -> Int { lane * 2 * most_side + y }
 fn rank_of(point: EdgePoint) -> Int { rank(point.at.x / lane_width, point.at.y) }
 
 // Every edge point of one layer.
 pub type Survey { pub readonly points: List<EdgePoint>, ranks: List<Int> }
   claim @ranks.size == @points.size and @ranks.is_sorted()
   claim every i, point in @points {
-    @ranks[i] == point.at.x / lane_width * 2 * panel_height + point.at.y
+    @ranks[i] == point.at.x / lane_width * 2 * most_side + point.at.y
   }
 
 pub fn Survey.new(take points: List<EdgePoint>) -> Survey {

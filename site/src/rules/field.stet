@@ -1,8 +1,9 @@
 // Works out where each layer has cloth in the finished panel. That's kept for each node of the
 // grid, and found afresh for a point between them.
 import ./closeup { Closeup, Nearby }
-import ./geometry { Point, mm, panel_height, panel_width }
-import ./grid { columns, far, measure, pitch, rows, unreached }
+import ./geometry { Point, mm }
+import ./grid { Grid, far, measure, node, pitch, unreached }
+import ./panel { Panel }
 import ./shape { Depth, Ring, Shape }
 
 // No cut comes this near the panel's edge, where the layers are basted together. It's twice the
@@ -11,22 +12,22 @@ pub const border = 8 * mm
 
 // How far each node of one layer is from a folded edge. That's positive where there is cloth, and
 // zero or negative in an opening.
-pub data Field { clearances: List<Int>, layer: Depth, closeup: Frozen<Closeup> }
+pub data Field { clearances: List<Int>, layer: Depth, grid: Grid, closeup: Frozen<Closeup> }
 
 pub fn Field.has_cloth(self, column: Int, row: Int) -> Bool {
-  @clearances[row * columns + column] > 0
+  @clearances[row * @grid.columns + column] > 0
 }
 
 // Whether the clearance changes evenly through a node, from the one that's `step` positions before
 // it to the one that's as many after. It does near a single edge that's nearly straight.
-pub fn Field.is_even_at(self, node: Int, step: Int) -> Bool {
-  (@clearances[node - step] + @clearances[node + step] - 2 * @clearances[node]).abs() <= 4
+pub fn Field.is_even_at(self, at: Int, step: Int) -> Bool {
+  (@clearances[at - step] + @clearances[at + step] - 2 * @clearances[at]).abs() <= 4
 }
 
 // The clearance at any point, whether or not it's a node.
 pub fn Field.at(self, point: Point) -> Int {
   if point.x % pitch == 0 and point.y % pitch == 0 {
-    return @clearances[point.y / pitch * columns + point.x / pitch]
+    return @clearances[point.y / pitch * @grid.columns + point.x / pitch]
   }
 
   @among(@closeup.near(point), point)
@@ -42,19 +43,20 @@ pub fn Field.among(self, shapes: [Nearby], point: Point) -> Int {
     }
   }
 
-  with_border(clearance, point.x, point.y)
+  with_border(clearance, point, @grid.panel)
 }
 
 // `fields` has each layer but the base.
 pub type Relief { pub readonly fields: List<Field>, closeup: Frozen<Closeup> }
 
-pub fn Relief.new(shapes: [Shape], base: Depth) -> Relief {
-  var layers = List.filled(base, List.filled(columns * rows, far))
-  var closeup = Closeup()
-  var distances = List.filled(columns * rows, unreached)
+pub fn Relief.new(shapes: [Shape], base: Depth, panel: Panel) -> Relief {
+  grid = Grid(panel)
+  var layers = List.filled(base, List.filled(grid.columns * grid.rows, far))
+  var closeup = Closeup(grid)
+  var distances = List.filled(grid.columns * grid.rows, unreached)
   for shape in shapes {
     rings = shape.rings()
-    tiles = measure(edit distances, shape)
+    tiles = measure(edit distances, shape, grid)
     closeup.add(shape, tiles, distances)
     for at in 0..distances.size {
       distance = replace(edit distances[at], unreached)
@@ -69,7 +71,7 @@ pub fn Relief.new(shapes: [Shape], base: Depth) -> Relief {
   shared = Frozen.of(closeup)
   var fields = List<Field>()
   for layer, clearances in take layers {
-    fields.push(Field { clearances, layer, closeup: shared })
+    fields.push(Field { clearances, layer, grid, closeup: shared })
     keep_border(edit fields[layer])
   }
 
@@ -124,15 +126,14 @@ pub proof fn openings_nest(
 }
 
 fn keep_border(edit field: Field) {
-  for row in 0..rows {
-    for column in 0..columns {
-      edit clearance = field.clearances[row * columns + column]
-      clearance = with_border(clearance, column * pitch, row * pitch)
+  for row in 0..field.grid.rows {
+    for column in 0..field.grid.columns {
+      edit clearance = field.clearances[row * field.grid.columns + column]
+      clearance = with_border(clearance, node(column, row), field.grid.panel)
     }
   }
 }
 
-fn with_border(clearance: Int, x: Int, y: Int) -> Int {
-  from_edge = min(min(x, panel_width - x), min(y, panel_height - y))
-  max(clearance, border + 1 - from_edge)
+fn with_border(clearance: Int, point: Point, panel: Panel) -> Int {
+  max(clearance, border + 1 - panel.depth_of(point))
 }

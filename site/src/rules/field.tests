@@ -1,5 +1,6 @@
 import ./drawing { Drawing, spot_at }
 import ./helpers { channel, outline, stroke }
+import ./panel { usual_panel }
 
 test "between the nodes, the cloth is just where the shapes leave it" (
   places: [(u8, u8); 8],
@@ -14,7 +15,7 @@ test "between the nodes, the cloth is just where the shapes leave it" (
   ]
 
   if is_line_in_front { shapes.reverse() }
-  (field, drawing) = (Relief(shapes, 1).fields[0], Drawing(shapes))
+  (field, drawing) = (Relief(shapes, 1, usual_panel).fields[0], Drawing(shapes, usual_panel))
   for i in 0..1500 {
     point = Point { x: 810 + i * 3571 % 5000, y: 810 + i * 3 }
     (spot, has_cloth) = (spot_at(point), field.at(point) > 0)

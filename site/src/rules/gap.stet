@@ -1,7 +1,8 @@
 // Small steps along a layer's folded edge.
 import ./field { Field }
-import ./geometry { Loop, Point, panel_width }
-import ./grid { columns, node, pitch, rows }
+import ./geometry { Loop, Point }
+import ./grid { node, pitch }
+import ./panel { most_side }
 
 data Spot { at: Point, clearance: Int }
 
@@ -24,8 +25,8 @@ fn wide_gap(field: Field, first: Point, second: Point) -> Gap? {
 // A gate wherever a row of nodes passes into an opening or out of one.
 pub fn gates_in_rows(field: Field) -> List<Gap> {
   var gates = List<Gap>()
-  for row in 0..rows {
-    for column in 1..columns {
+  for row in 0..field.grid.rows {
+    for column in 1..field.grid.columns {
       if field.has_cloth(column, row) == field.has_cloth(column - 1, row) { continue }
       wide = wide_gap(field, node(column - 1, row), node(column, row)) else never
       gates.push(wide.narrowed(field))
@@ -37,6 +38,7 @@ pub fn gates_in_rows(field: Field) -> List<Gap> {
 
 // The gates of each sliver that crosses a line of the grid between two nodes.
 pub fn gates_of_slivers(field: Field) -> List<Gap> {
+  columns = field.grid.columns
   var gates = List<Gap>()
   for at, clearance in field.clearances {
     // This also passes over the outermost rows and columns, which are deep in the border.
@@ -111,7 +113,7 @@ fn Gap.share(self) -> F64 {
 
 // No two fine gaps have the same number.
 pub fn Gap.number(self) -> Int {
-  (@open.at.y + @cloth.at.y) * 2 * panel_width + @open.at.x + @cloth.at.x
+  (@open.at.y + @cloth.at.y) * 2 * most_side + @open.at.x + @cloth.at.x
 }
 
 fn Gap.is_level(self) -> Bool { @open.at.y == @cloth.at.y }

@@ -4,10 +4,6 @@ import json { Json }
 
 pub const mm = 100
 
-// At this size a guide prints at full scale on one sheet of A4 or Letter paper.
-pub const panel_width = 240 * mm
-pub const panel_height = 160 * mm
-
 pub data Point { x: Int, y: Int }
 pub Point is Json
 
@@ -45,15 +41,6 @@ pub fn Point.toward(self, other: Point, share: F64) -> Point {
 // The point that is this far toward `other`, or this one if they're the same.
 pub fn Point.stepped(self, other: Point, length: F64) -> Point {
   @toward(other, length / max(@distance(other), 1.0))
-}
-
-pub fn Point.is_on_panel(self) -> Bool { 0 <= @x <= panel_width and 0 <= @y <= panel_height }
-
-pub fn Point.kept_on_panel(self) -> Point {
-  claim result.is_on_panel()
-  claim if @is_on_panel() { result == self }
-
-  Point { x: @x.clamp(0, panel_width), y: @y.clamp(0, panel_height) }
 }
 
 pub fn Point.distance_to_segment(self, from: Point, to: Point) -> F64 {
@@ -121,11 +108,3 @@ pub fn Bounds.has(self, point: Point) -> Bool {
 }
 
 pub fn Bounds.middle(self) -> Point { Point { x: (@left + @right) / 2, y: (@top + @bottom) / 2 } }
-
-// As much of an offset as leaves the box on the panel.
-pub fn Bounds.limit(self, offset: Point) -> Point {
-  Point {
-    x: max(-@left, min(offset.x, panel_width - @right)),
-    y: max(-@top, min(offset.y, panel_height - @bottom)),
-  }
-}

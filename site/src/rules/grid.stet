@@ -1,10 +1,16 @@
 // A fine grid over the panel, and the distance from each of its nodes to a shape.
-import ./geometry { Point, Segment, bounds, crossings, mm, panel_height, panel_width }
+import ./geometry { Point, Segment, bounds, crossings, mm }
+import ./panel { Panel }
 import ./shape { Shape }
 
 pub const pitch = mm / 2
-pub const columns = panel_width / pitch + 1
-pub const rows = panel_height / pitch + 1
+
+// A list of its nodes goes row by row.
+pub type Grid { pub readonly panel: Panel, pub readonly columns: Size, pub readonly rows: Size }
+
+pub fn Grid.new(panel: Panel) -> Grid {
+  Grid { panel, columns: panel.width / pitch + 1, rows: panel.height / pitch + 1 }
+}
 
 // Distances matter only between the two nodes on either side of an edge, so they stop this far
 // past.
@@ -22,14 +28,14 @@ pub const tile_side = 4
 // Fills in the distance to the shape's nearest line, at each node that the shape reaches or nearly
 // does. It's negative inside an outline. The other nodes are left as they were. Returns the tiles
 // that are near a line.
-pub fn measure(edit distances: [Int], shape: Shape) -> ignorable List<Tile> {
-  (segments, margin) = (shape.all_segments(), shape.reach() + far)
-  whole = Block { column: 0, row: 0, side: 512 }
+pub fn measure(edit distances: [Int], shape: Shape, grid: Grid) -> ignorable List<Tile> {
+  (segments, margin) = (shape.all_segments(grid.panel), shape.reach() + far)
+  whole = Block { column: 0, row: 0, side: 1 << max(grid.columns, grid.rows).bit_width() }
   var tiles = List<Tile>()
-  find_tiles(edit tiles, whole, segments, List.filled_by(segments.size, i => u32(i)), margin)
-  for tile in tiles { measure_nodes(edit distances, tile, segments, margin) }
+  find_tiles(edit tiles, whole, segments, List.filled_by(segments.size, i => u32(i)), margin, grid)
+  for tile in tiles { measure_nodes(edit distances, tile, segments, margin, grid) }
   if shape.is_closed() {
-    for line in shape.lines() { mark_inside(edit distances, line) }
+    for line in shape.lines(grid.panel) { mark_inside(edit distances, line, grid) }
   }
 
   tiles
@@ -61,8 +67,9 @@ fn find_tiles(
   segments: [Segment],
   picks: [u32],
   margin: Int,
+  grid: Grid,
 ) {
-  if block.column >= columns or block.row >= rows { return }
+  if block.column >= grid.columns or block.row >= grid.rows { return }
   candidates = block.candidates(segments, picks, margin)
   if candidates.is_empty() { return }
   if block.side <= tile_side {
@@ -72,7 +79,7 @@ fn find_tiles(
   side = block.side / 2
   for quarter in 0..4 {
     (column, row) = (block.column + quarter % 2 * side, block.row + quarter / 2 * side)
-    find_tiles(edit tiles, Block { column, row, side }, segments, candidates, margin)
+    find_tiles(edit tiles, Block { column, row, side }, segments, candidates, margin, grid)
   }
 }
 
@@ -94,22 +101,22 @@ pub fn Block.candidates(self, segments: [Segment], picks: [u32], margin: Int) ->
   kept
 }
 
-fn measure_nodes(edit distances: [Int], tile: Tile, segments: [Segment], margin: Int) {
-  for row in tile.row..min(tile.row + tile_side, rows) {
-    for column in tile.column..min(tile.column + tile_side, columns) {
-      distances[row * columns + column] =
+fn measure_nodes(edit distances: [Int], tile: Tile, segments: [Segment], margin: Int, grid: Grid) {
+  for row in tile.row..min(tile.row + tile_side, grid.rows) {
+    for column in tile.column..min(tile.column + tile_side, grid.columns) {
+      distances[row * grid.columns + column] =
         distance_within(node(column, row), segments, tile.picks, margin)
     }
   }
 }
 
 // A node that's inside another copy of the shape is negative already, and stays so.
-fn mark_inside(edit distances: [Int], line: [Point]) {
+fn mark_inside(edit distances: [Int], line: [Point], grid: Grid) {
   box = bounds(line)
-  for row in first_node(box.top)..min(first_node(box.bottom), rows) {
+  for row in first_node(box.top)..min(first_node(box.bottom), grid.rows) {
     for span in crossings(line, row * pitch).sorted().chunks(2) {
-      for column in first_node(span[0])..min(first_node(span[1]), columns) {
-        edit distance = distances[row * columns + column]
+      for column in first_node(span[0])..min(first_node(span[1]), grid.columns) {
+        edit distance = distances[row * grid.columns + column]
         if distance >= 0 { distance = sunk(distance) }
       }
     }

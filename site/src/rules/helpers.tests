@@ -1,9 +1,14 @@
 // Short ways to write designs in tests. Their lengths are in millimetres.
 import ./design { Allowance, Design }
 import ./geometry { Point, rounded }
+import ./panel { Panel, usual_panel }
 import ./shape { Channel, Depth, Shape }
 
 pub fn at(x: F64, y: F64) -> Point { Point { x: rounded(x * 100.0), y: rounded(y * 100.0) } }
+
+pub fn sized(width: Int, height: Int) -> Panel {
+  Panel { width: width * 100, height: height * 100 }
+}
 
 pub fn channel(width: F64, shows: Depth) -> Channel {
   Channel { width: rounded(width * 100.0), shows }
@@ -30,9 +35,16 @@ pub fn stroke(points: List<Point>, width: F64, fill: Depth, channels: List<Chann
 }
 
 // From the top, the stack is red, yellow, green and black. The shapes' ids count from 1.
-pub fn design_of(shapes: [Shape], allowance: Allowance = 150) -> Design {
-  var design = Design("Test", [:red, :yellow, :green, :black], allowance: allowance)
-  for shape in shapes { design.add(shape) }
+pub fn design_of(
+  shapes: [Shape],
+  allowance: Allowance = 150,
+  panel: Panel = usual_panel,
+) -> Design {
+  var design = Design("Test", [:red, :yellow, :green, :black], allowance: allowance, panel: panel)
+  for shape in shapes {
+    _ = design.add(shape) else panic("a test's shape fits its design")
+  }
+
   design
 }
 

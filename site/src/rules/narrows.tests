@@ -5,7 +5,7 @@ import ./drawing { Brink, Drawing, Outline, Spot, compass, origin, spot_at }
 import ./flags { Flag }
 import ./pattern { Pattern, step_at }
 import ./places { Place, fits_calipers, places, stretch, tight_circle }
-import ./tangles { scrap, tangle }
+import ./tangles { scrap, sized_tangle, tangle }
 
 // Whether the cut that makes the edge at `end` warns of the place before it's begun. The warning
 // has to be of the right kind, be marked within 1 mm of the place, and not make a neck seem wider.
@@ -63,7 +63,7 @@ fn ends_at_crumb(drawing: Drawing, layer: Int, outline: Outline, place: Place, e
 
 // The places that README.md promises a flag for, and that have none.
 fn missed(design: Design) -> List<(Int, Point)> {
-  (drawing, pattern) = (Drawing(design.shapes), Pattern(design))
+  (drawing, pattern) = (Drawing(design.shapes, design.panel), Pattern(design))
   var found = List<(Int, Point)>()
   for layer in 0..design.base() {
     outline = drawing.outline(layer)
@@ -132,7 +132,7 @@ fn room_in(edge: Edge, drawing: Drawing, layer: Int, outline: Outline, most: F64
 // The islands and holes that are 0.2 mm short of room, and have no flag of the right kind before
 // their cuts, or only one that makes them seem wider. Slivers under 0.15 mm wide are left out.
 fn missed_pieces(design: Design) -> List<(Int, Point)> {
-  (drawing, pattern) = (Drawing(design.shapes), Pattern(design))
+  (drawing, pattern) = (Drawing(design.shapes, design.panel), Pattern(design))
   outlines =
     List.filled_by(design.base(), layer => kept_part(drawing.outline(layer), pattern, layer))
   var found = List<(Int, Point)>()
@@ -252,7 +252,8 @@ fn is_largest_circle(
 
 // The marks that have no narrow place under them.
 fn unfounded(design: Design) -> List<(Int, Point)> {
-  (drawing, pattern, needed) = (Drawing(design.shapes), Pattern(design), F64(2 * design.allowance))
+  (drawing, pattern, needed) =
+    (Drawing(design.shapes, design.panel), Pattern(design), F64(2 * design.allowance))
   var found = List<(Int, Point)>()
   for layer in 0..design.base() {
     (outline, folds) = (drawing.outline(layer), pattern.cloth(layer, pattern.end()).holes)
@@ -282,4 +283,15 @@ test "every mark is on a narrow place that she has drawn" (seed: u32) {
 test "every mark on a small piece is on a narrow place, or is the circle that fits" (seed: u32) {
   set_time_limit(300s)
   expect unfounded(scrap(seed)) == []
+}
+
+test "at any size, every narrow place and small piece is flagged" (seed: u32) {
+  set_time_limit(400s)
+  design = sized_tangle(seed)
+  expect missed(design) == [] and missed_pieces(design) == []
+}
+
+test "at any size, every mark is on a narrow place that she has drawn" (seed: u32) {
+  set_time_limit(300s)
+  expect unfounded(sized_tangle(seed)) == []
 }

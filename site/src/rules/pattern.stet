@@ -8,6 +8,7 @@ import ./edge { EdgePoint }
 import ./flags { Flag, are_flagged, flags_for, is_flagged, is_well_named }
 import ./geometry { Loop }
 import ./necks { fall_short, is_narrow_neck }
+import ./panel { Panel }
 
 pub type Act = cut | fold | sew
 pub const steps_per_cut = 3
@@ -29,6 +30,7 @@ pub fn Step.done_by(self, time: Int) -> Percent {
 }
 
 pub type Pattern {
+  pub readonly panel: Panel,
   pub readonly layer_count: Size,
   pub readonly allowance: Allowance,
   pub readonly cuts: List<Cut>,
@@ -58,6 +60,7 @@ pub fn Pattern.new(design: Design) -> Pattern {
 
   cuts = cuts_for(design)
   Pattern {
+    panel: design.panel,
     layer_count: design.layers.size,
     allowance: design.allowance,
     flags: flags_for(cuts),

@@ -3,8 +3,9 @@ import ./drawing { Drawing, Spot, spot_at }
 import ./field
 import ./geometry { Point }
 import ./helpers { at, box, channel, design_of, stroke }
+import ./panel { usual_panel }
 import ./shape { Channel, Depth, Mirror, Shape }
-import ./tangles { tangle }
+import ./tangles { sized_tangle, tangle }
 
 // The box is green, in a yellow channel that is 5 mm wide. Each allowance is 2 mm.
 fn nested() -> Pattern {
@@ -84,7 +85,7 @@ fn spots_to_try(drawing: Drawing) -> List<Spot> {
 
 // Where a layer of the finished panel differs from the drawing, more than 0.1 mm from its edge.
 fn miscut(design: Design) -> List<(Int, Point)> {
-  (drawing, pattern) = (Drawing(design.shapes), Pattern(design))
+  (drawing, pattern) = (Drawing(design.shapes, design.panel), Pattern(design))
   points = spots_to_try(drawing).map(spot => spot.point())
   var found = List<(Int, Point)>()
   for layer, cloth in pattern.stack(pattern.end()) {
@@ -111,7 +112,7 @@ test "a tangle of shapes has the colors that she designed" (seed: u32) {
 
 // The places on a fold that have no edge of the drawn design within 0.1 mm.
 fn invented(design: Design) -> List<Point> {
-  (drawing, pattern) = (Drawing(design.shapes), Pattern(design))
+  (drawing, pattern) = (Drawing(design.shapes, design.panel), Pattern(design))
   var found = List<Point>()
   for layer in 0..design.base() {
     outline = drawing.outline(layer)
@@ -135,9 +136,15 @@ test "every fold lies along an edge that she drew" (seed: u32) {
   expect invented(tangle(seed)) == []
 }
 
+test "at any size, the colors and the folds are those that she drew" (seed: u32) {
+  set_time_limit(300s)
+  design = sized_tangle(seed)
+  expect miscut(design) == [] and invented(design) == []
+}
+
 test "the scissors never have to go through a layer above" (doodles: [Doodle; 3]) {
   set_time_limit(180s)
-  relief = field.Relief(doodles.map(doodle => doodle.shape()), 3)
+  relief = field.Relief(doodles.map(doodle => doodle.shape()), 3, usual_panel)
   for layer in 1..relief.fields.size {
     (upper, lower) = (relief.fields[layer - 1].clearances, relief.fields[layer].clearances)
     expect upper.size.all_below(at => upper[at] <= lower[at])

@@ -1,10 +1,11 @@
 import random
 import ./helpers { at, outline, stroke }
+import ./panel { usual_panel }
 
 test "a point that's added to a crescent's inner curve stays on the inside" {
   tips_and_middles = [at(50, 100), at(100, 50), at(150, 100), at(100, 60)].list()
   crescent = Shape { ..outline(tips_and_middles, 1), is_smooth: true }
-  expect with_point_toggled(crescent, at(131, 80), 100.0).points.find(at(131, 80)) == 3
+  expect with_point_toggled(crescent, at(131, 80), 100.0, usual_panel).points.find(at(131, 80)) == 3
 }
 
 test "a point is added between the two that the line was passing" (
@@ -27,7 +28,7 @@ test "a point is added between the two that the line was passing" (
     // Where two pieces meet or cross, she could mean either.
     if pieces.count(((start, end)) => place.distance_to_segment(start, end) <= 5.0) > 1 { continue }
     if point_near(points, place, 5.0) is not none { continue }
-    expect with_point_toggled(shape, place, 5.0).points
+    expect with_point_toggled(shape, place, 5.0, usual_panel).points
       == points[..passed].list() + [place] + points[passed..].list()
   }
 }

@@ -4,7 +4,7 @@ import ./drawing { Brink, Drawing, Outline, Spot, spot_at }
 import ./geometry { Loop }
 import ./helpers { at, design_of, outline }
 import ./pattern { edge_at }
-import ./tangles { tangle }
+import ./tangles { sized_tangle, tangle }
 
 // Spots all the way round a loop, at most 0.1 mm apart.
 fn along(points: Loop) -> List<Spot> {
@@ -19,7 +19,7 @@ fn along(points: Loop) -> List<Spot> {
 
 // Where an edge is over 0.05 mm into cloth that she means to keep, as it's cut or half folded.
 fn strays(design: Design) -> List<(Int, Point)> {
-  drawing = Drawing(design.shapes)
+  drawing = Drawing(design.shapes, design.panel)
   outlines = List.filled_by(design.base(), layer => drawing.outline(layer))
   var found = List<(Int, Point)>()
   for cut in cuts_for(design) {
@@ -71,7 +71,7 @@ fn has_room(drawing: Drawing, layer: Int, outline: Outline, fold: Spot, allowanc
 // The points of a fold whose hem is over the allowance, or is short of it though there's room. To
 // cut along the fold itself would keep out of the cloth, and leave nothing to turn under.
 fn wrong_hems(design: Design) -> List<(Int, Point)> {
-  (drawing, allowance) = (Drawing(design.shapes), F64(design.allowance))
+  (drawing, allowance) = (Drawing(design.shapes, design.panel), F64(design.allowance))
   outlines = List.filled_by(design.base(), layer => drawing.outline(layer))
   var found = List<(Int, Point)>()
   for cut in cuts_for(design) {
@@ -92,4 +92,10 @@ fn wrong_hems(design: Design) -> List<(Int, Point)> {
 test "a hem is one allowance wherever the opening has room for it" (seed: u32) {
   set_time_limit(240s)
   expect wrong_hems(tangle(seed)) == []
+}
+
+test "at any size, the scissors keep out of the cloth and leave a whole hem" (seed: u32) {
+  set_time_limit(300s)
+  design = sized_tangle(seed)
+  expect strays(design) == [] and wrong_hems(design) == []
 }

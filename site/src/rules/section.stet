@@ -1,8 +1,9 @@
 // What a slice through the panel shows. Places in it are distances from the start of its line.
 import ./cuts { Edge }
 import ./flags { Flag }
-import ./geometry { Loop, Point, bounds, crossings, mm, panel_height, panel_width, rounded }
+import ./geometry { Loop, Point, bounds, crossings, mm, rounded }
 import ./narrows { Pinch }
+import ./panel { Panel, most_side }
 import ./pattern { Pattern, Percent, Step, edge_at, turned }
 
 const shortest = 10 * mm
@@ -12,8 +13,8 @@ pub data Line { from: Point, to: Point }
 pub fn Line.length(self) -> Int { rounded(@from.distance(@to)) }
 pub fn Line.middle(self) -> Point { @from.toward(@to, 0.5) }
 
-pub fn Line.is_usable(self) -> Bool {
-  @length() >= shortest and @from.is_on_panel() and @to.is_on_panel()
+pub fn Line.is_usable(self, panel: Panel) -> Bool {
+  @length() >= shortest and panel.has(@from) and panel.has(@to)
 }
 
 fn Line.along(self, point: Point) -> F64 {
@@ -23,25 +24,24 @@ fn Line.along(self, point: Point) -> F64 {
 fn Line.aside(self, point: Point) -> Int { @to.minus(@from).cross(point.minus(@from)) }
 
 // A level line that enters a loop halfway down its left side, through a margin round it.
-pub fn line_into(points: Loop, margin: Int = 0) -> Line {
+pub fn line_into(points: Loop, panel: Panel, margin: Int = 0) -> Line {
   middle = bounds(points).middle()
   side = crossings(points, middle.y).min() else middle.x
-  start = Point {
-    x: min(max(side - margin - 8 * mm, 0), panel_width - 50 * mm),
+  start = panel.nearest(Point {
+    x: min(max(side - margin - 8 * mm, 0), panel.width - 50 * mm),
     y: middle.y,
-  }.kept_on_panel()
+  })
 
   Line { from: start, to: Point { x: start.x + 50 * mm, y: start.y } }
 }
 
 // A line that goes straight across a narrow place, from left to right.
-pub fn line_across(pinch: Pinch) -> Line {
+pub fn line_across(pinch: Pinch, panel: Panel) -> Line {
   (middle, span) = (pinch.middle(), pinch.direction())
-  if span.dot(span) == 0 { return line_into([middle]) }
+  if span.dot(span) == 0 { return line_into([middle], panel) }
 
   // Near the panel's edge the line is shorter, since to bend it would make the place look wider.
-  room = min(min(middle.x, panel_width - middle.x), min(middle.y, panel_height - middle.y))
-  share = F64(min(room, 16 * mm)) / F64(span.dot(span)).sqrt()
+  share = F64(min(panel.depth_of(middle), 16 * mm)) / F64(span.dot(span)).sqrt()
   (ahead, behind) =
     (middle.toward(middle.plus(span), share), middle.toward(middle.minus(span), share))
   if ahead.x < behind.x {
@@ -62,7 +62,7 @@ pub fn Piece.has_clashing_hems(self) -> Bool { @start.hem + @end.hem > @end.at -
 
 pub fn pieces(pattern: Pattern, layer: Size, time: Int, line: Line) -> List<Piece> {
   // The whole panel is within this distance, so these two ends are always out of sight.
-  var ends: List<End> = [End { at: -2 * panel_width }, End { at: 2 * panel_width }]
+  var ends: List<End> = [End { at: -2 * most_side }, End { at: 2 * most_side }]
   for position, cut in pattern.cuts {
     if cut.layer != layer { continue }
     turn = turned(position, time) else continue

@@ -1,5 +1,6 @@
 import ./cloth { topmost }
-import ./helpers { at, box, channel, design_of, small_triangle, stroke }
+import ./helpers { at, box, channel, design_of, sized, small_triangle, stroke }
+import ./panel { usual_panel }
 
 fn level(from: F64, to: F64, y: F64) -> Line { Line { from: at(from, y), to: at(to, y) } }
 fn tenths(length: Int) -> Int { rounded(F64(length) / 10.0) }
@@ -34,8 +35,8 @@ test "the hems clash under a narrow strip, and just meet under one of two allowa
 
 test "the line across a narrow place is square to it" {
   pattern = Pattern(design_of([box(20, 20, 40, 40, 1), box(20, 42, 40, 60, 1)]))
-  line = line_across(pattern.flags[0].spot())
-  expect line.from.x == line.to.x and tenths(line.middle().y) == 410 and line.is_usable()
+  line = line_across(pattern.flags[0].spot(), usual_panel)
+  expect line.from.x == line.to.x and tenths(line.middle().y) == 410 and line.is_usable(usual_panel)
   expect 2800 < line.from.x < 3200
 }
 
@@ -56,7 +57,7 @@ test "at any time and angle, the section shows the colors that the face does" (
 ) {
   set_time_limit(120s)
   line = Line { from: Point { x: from.0, y: from.1 }, to: Point { x: to.0, y: to.1 } }
-  if not line.is_usable() { return }
+  if not line.is_usable(usual_panel) { return }
   pattern = Pattern(design_of([
     stroke([at(65, 65)], 20, 3, channels: [channel(6, 0), channel(7, 2), channel(5, 1)]),
     stroke([at(40, 95), at(100, 70)], 9, 1, channels: [channel(5, 3)]),
@@ -85,4 +86,15 @@ test "an edge that two layers share has no band of the lower one along it" {
   line = Line { from: at(57.42, 98.9), to: at(107.57, 74.05) }
   found = bands(List.filled_by(4, layer => pieces(pattern, layer, 500, line)), line.length())
   expect found.map(band => band.layer) == [0, 2]
+}
+
+test "a section can run from corner to corner of the largest panel" {
+  pattern = Pattern(design_of([box(470, 470, 480, 480, 1)], panel: sized(500, 500)))
+  line = Line { from: at(0, 1), to: at(499, 500) }
+  found = bands(List.filled_by(4, layer => pieces(pattern, layer, 300, line)), line.length())
+  expect found.map(band => (band.layer, tenths(band.to))) == [(0, 6647), (1, 6774), (0, 7057)]
+}
+
+test "the line into a shape stays on the smallest panel" {
+  expect line_into(box(45, 45, 60, 60, 1).points, sized(60, 60)) == level(10, 60, 52.5)
 }

@@ -1,7 +1,8 @@
 // One figure that the artisan has drawn, and the channels that nest round it.
 import json { Json }
 import ./curves
-import ./geometry { Point, Segment, bounds, mm, panel_height, panel_width, surrounds }
+import ./geometry { Point, Segment, bounds, mm, surrounds }
+import ./panel { Panel }
 
 pub const most_layers = 5
 pub const most_channels = 5
@@ -39,10 +40,7 @@ pub data Shape {
   mirror: Mirror = :off,
   repeats: Repeats = 1,
   spacing: Width = 10 * mm,  // Each repeat is this far to the right of the last.
-}
-  where 1 <= points.size <= most_points
-    and channels.size <= most_channels
-    and points.all(point => point.is_on_panel())
+} where 1 <= points.size <= most_points and channels.size <= most_channels
 
 pub Channel is Json
 pub Form is Json
@@ -79,15 +77,15 @@ pub fn Shape.line(self) -> List<Point> {
 }
 
 // The drawn line, with all its repeats and mirror images.
-pub fn Shape.lines(self) -> List<List<Point>> {
+pub fn Shape.lines(self, panel: Panel) -> List<List<Point>> {
   line = @line()
   var lines = List.filled_by(@repeats, n => line.map(p => Point { x: p.x + n * @spacing, y: p.y }))
   if @mirror is :across | :both {
-    lines += lines.map(each => each.map(p => Point { x: panel_width - p.x, y: p.y }))
+    lines += lines.map(each => each.map(p => Point { x: panel.width - p.x, y: p.y }))
   }
 
   if @mirror is :down | :both {
-    lines += lines.map(each => each.map(p => Point { x: p.x, y: panel_height - p.y }))
+    lines += lines.map(each => each.map(p => Point { x: p.x, y: panel.height - p.y }))
   }
 
   lines
@@ -99,7 +97,9 @@ pub fn Shape.segments(self, line: [Point]) -> List<Segment> {
   List.filled_by(count, i => (line[i], line[(i + 1) % line.size]))
 }
 
-pub fn Shape.all_segments(self) -> List<Segment> { @lines().flat_map(line => @segments(line)) }
+pub fn Shape.all_segments(self, panel: Panel) -> List<Segment> {
+  @lines(panel).flat_map(line => @segments(line))
+}
 
 // How far a point is from one of the shape's lines. It's negative inside an outline.
 pub fn Shape.distance_from(self, line: [Point], point: Point) -> F64 {
@@ -118,24 +118,27 @@ pub fn Shape.distance_from_side(self, side: Size, place: Point) -> F64 {
 }
 
 // Whether a point is in the fill or a channel of any of the shape's copies, or within `slack`.
-pub fn Shape.reaches(self, point: Point, slack: Int) -> Bool {
+pub fn Shape.reaches(self, point: Point, slack: Int, panel: Panel) -> Bool {
   limit = F64(@reach() + slack)
-  @lines().any(line => @distance_from(line, point) < limit)
+  @lines(panel).any(line => @distance_from(line, point) < limit)
 }
 
 // The shape slides as far as it can, and stops when one of its points meets the panel's edge.
-pub fn Shape.moved(self, offset: Point) -> Shape {
-  allowed = bounds(@points).limit(offset)
+pub fn Shape.moved(self, offset: Point, panel: Panel) -> Shape {
+  allowed = panel.limit(bounds(@points), offset)
   Shape { ..self, points: @points.map(point => point.plus(allowed)) }
 }
 
-pub fn Shape.with_point(self, at: Int, point: Point) -> Shape {
+pub fn Shape.with_point(self, at: Int, point: Point, panel: Panel) -> Shape {
   require 0 <= at < @points.size
 
   var points = @points
-  points[at] = point.kept_on_panel()
+  points[at] = panel.nearest(point)
   Shape { ..self, points }
 }
+
+// Only the points that she drew have to be on the panel. Channels and copies stop at its border.
+pub fn Shape.is_on(self, panel: Panel) -> Bool { @points.all(point => panel.has(point)) }
 
 pub fn Shape.fits_stack(self, layer_count: Int) -> Bool {
   @fill < layer_count and @channels.all(channel => channel.shows < layer_count)

@@ -2,18 +2,34 @@
 import random { Rng }
 import ./design { Design }
 import ./geometry { Point, mm, rounded }
-import ./helpers { box, design_of }
+import ./helpers { box, design_of, sized }
+import ./panel { Panel, usual_panel }
 import ./shape { Channel, Mirror, Shape }
 
 // In one design of two every length is a whole number of millimetres, so that edges meet exactly.
 // Some lie over the border, and the others where they can run into their mirror images.
-pub fn tangle(seed: Int) -> Design {
+pub fn tangle(seed: Int) -> Design { tangle_on(usual_panel, Point { x: 500, y: 500 }, seed) }
+
+// The same on a panel of any size. Those that lie over the border do so at its far corner.
+pub fn sized_tangle(seed: Int) -> Design {
+  var rng = random.new(seed + 1)
+  [width, height] = List.filled_by(2, _ => [60, 500, 60 + rng.below(441)][rng.below(3)]) else never
+  panel = sized(width, height)
+  tangle_on(panel, Point { x: panel.width - 29 * mm, y: panel.height - 29 * mm }, seed)
+}
+
+fn tangle_on(panel: Panel, by_border: Point, seed: Int) -> Design {
   var rng = random.new(seed)
   grain = if rng.chance(0.5) { mm } else { 1 }
   is_central = rng.chance(0.5)
-  corner = if is_central { Point { x: 100 * mm, y: 60 * mm } } else { Point { x: 500, y: 500 } }
+  corner = if is_central {
+    panel.middle().minus(Point { x: 20 * mm, y: 20 * mm })
+  } else {
+    by_border
+  }
+
   shapes = List.filled_by(1 + rng.below(4), _ => {
-    shape = any_shape(edit rng, grain).moved(corner)
+    shape = any_shape(edit rng, grain).moved(corner, panel)
     if is_central and rng.chance(0.2) {
       Shape { ..shape, mirror: Mirror.all[rng.below(4)] }
     } else {
@@ -21,7 +37,7 @@ pub fn tangle(seed: Int) -> Design {
     }
   })
 
-  design_of(shapes, allowance: length(edit rng, 1, 4, max(grain / 2, 1)))
+  design_of(shapes, allowance: length(edit rng, 1, 4, max(grain / 2, 1)), panel: panel)
 }
 
 // An island or a hole of any outline, about as large as two allowances. Half of them are what's

@@ -3,6 +3,7 @@
 import ./contour
 import ./field { Field, Relief }
 import ./geometry { Loop }
+import ./panel { Panel }
 import ./shape { Depth, Shape }
 
 // One closed edge. `opener` is the position of the shape whose opening it bounds, and `makers` has
@@ -13,8 +14,8 @@ pub data Fold { opener: Int, points: Loop, makers: List<Int>, is_island: Bool }
 const slack = 5
 
 // The folds of each layer above the base.
-export fn folds_by_layer(shapes: [Shape], base: Depth) -> List<List<Fold>> {
-  relief = Relief(shapes, base)
+export fn folds_by_layer(shapes: [Shape], base: Depth, panel: Panel) -> List<List<Fold>> {
+  relief = Relief(shapes, base, panel)
   relief.fields.map(field => folds_in(field, relief, shapes))
 }
 

@@ -88,7 +88,8 @@ pub fn press(event: KeyEvent) {
     :delete => selection.remove()
     :point => Window.focus("crosshair-keys")
     :tool(kind) => pen.pick_up(kind)
-    :nudge(x, y) => selection.change(shape => shape.moved(Point { x: x * mm / 2, y: y * mm / 2 }))
+    :nudge(x, y) =>
+      selection.change(shape => shape.moved(Point { x: x * mm / 2, y: y * mm / 2 }, studio.panel))
     :next => bench.next()
     :back => bench.back()
     :play => bench.play_or_pause()

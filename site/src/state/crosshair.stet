@@ -1,7 +1,8 @@
 // A pointer that the keys move over the face, and that does whatever the mouse can there.
-import ../rules/geometry { Point, mm, panel_height, panel_width }
+import ../rules/geometry { Point, mm }
 import ./hand { Contact }
 import ./pen
+import ./studio
 
 // A browser never gives a pointer this id.
 const pointer = -2
@@ -9,7 +10,10 @@ const pointer = -2
 // This is about the size of a handle.
 const reach = 1.5 * F64(mm)
 
-pub var at = Point { x: panel_width / 2, y: panel_height / 2 }
+var moved_to: Point? = none
+
+// The panel may have shrunk since it was moved.
+pub live at: Point = studio.panel.nearest(@moved_to else studio.panel.middle())
 
 live contact = Contact { pointer, at: @at, reach }
 live is_holding = hand.pointer == pointer
@@ -32,7 +36,7 @@ pub fn press(event: KeyEvent) -> Bool {
 }
 
 fn move_by(x: Int, y: Int) {
-  @at = @at.plus(Point { x, y }).kept_on_panel()
+  @moved_to = studio.panel.nearest(@at.plus(Point { x, y }))
   hand.follow(@contact)
 }
 

@@ -1,5 +1,5 @@
 // What the pointer is doing on the face. A drag changes nothing in the design until it's let go.
-import ../rules/geometry { Point, panel_height, panel_width, rounded }
+import ../rules/geometry { Point, rounded }
 import ../rules/reshape
 import ../rules/section { Line }
 import ../rules/shape { Shape }
@@ -42,11 +42,12 @@ var were_selected: (Int?, Int?) = (none, none)
 pub live pointer: Int? = @press?.pointer
 
 pub fn contact_of(event: PointerEvent) -> Contact {
-  pixel = F64(panel_width) / event.width
-  at = Point { x: rounded(event.x * pixel), y: rounded(event.y * F64(panel_height) / event.height) }
+  panel = studio.panel
+  pixel = F64(panel.width) / event.width
+  at = Point { x: rounded(event.x * pixel), y: rounded(event.y * F64(panel.height) / event.height) }
   Contact {
     pointer: event.id,
-    at: at.kept_on_panel(),
+    at: panel.nearest(at),
     reach: pixel * if event.touch { finger_reach } else { mouse_reach },
     least_drag: pixel * least_drag,
   }
@@ -90,16 +91,16 @@ pub fn follow(contact: Contact) {
     :section_start(fixed) => aim_section(Line { from: to, to: fixed })
     :section_end(fixed) => aim_section(Line { from: fixed, to })
     :drawing => @trail.push(to)
-    :whole(shape) => @held = reshape.dragged(shape, current.from, to)
+    :whole(shape) => @held = reshape.dragged(shape, current.from, to, studio.panel)
     :corner(shape, at) =>
-      @held = shape.with_point(at, shape.points[at].plus(to.minus(current.from)))
+      @held = shape.with_point(at, shape.points[at].plus(to.minus(current.from)), studio.panel)
   }
 
   @press = current
 }
 
 fn aim_section(line: Line) {
-  if line.is_usable() { slice.choose(line) }
+  if line.is_usable(studio.panel) { slice.choose(line) }
 }
 
 pub fn let_go(contact: Contact) {
@@ -128,5 +129,7 @@ pub fn double_click(contact: Contact) {
 
 pub fn toggle_point(contact: Contact) {
   if room.mode is not :design { return }
-  selection.change(shape => reshape.with_point_toggled(shape, contact.at, contact.reach))
+  selection.change(
+    shape => reshape.with_point_toggled(shape, contact.at, contact.reach, studio.panel)
+  )
 }

@@ -34,5 +34,5 @@ pub fn adjust(flag: Flag, shape: Int) {
   bench.go_to(min(bench.steps_done, Step { cut: flag.cuts[0], act: :cut }.number()))
   enter(:design)
   selection.select(shape)
-  slice.choose(line_across(flag.spot()))
+  slice.choose(line_across(flag.spot(), studio.panel))
 }

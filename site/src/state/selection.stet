@@ -38,7 +38,10 @@ pub fn add(added: Shape) {
 
 pub fn duplicate() {
   original = @shape else return
-  add(Shape { ..original.moved(Point { x: 8 * mm, y: 8 * mm }), name: "{original.name} copy" })
+  add(Shape {
+    ..original.moved(Point { x: 8 * mm, y: 8 * mm }, studio.panel),
+    name: "{original.name} copy",
+  })
 }
 
 pub fn remove() {

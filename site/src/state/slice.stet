@@ -1,6 +1,5 @@
 // Where the cross section is taken. It follows the work until she moves it herself.
 import ../rules/flags { worst_spot }
-import ../rules/geometry { Point, panel_height, panel_width }
 import ../rules/section { Line, line_across, line_into }
 import ../rules/shape { Shape }
 import ./room
@@ -23,18 +22,18 @@ pub fn choose(next: Line?) { @chosen = next }
 
 fn line_for_shape(shape: Shape) -> Line {
   for flag in studio.pattern.flags {
-    if flag.shape_ids().has(shape.id) { return line_across(flag.spot()) }
+    if flag.shape_ids().has(shape.id) { return line_across(flag.spot(), studio.panel) }
   }
 
-  line_into(shape.line(), margin: shape.reach())
+  line_into(shape.line(), studio.panel, margin: shape.reach())
 }
 
 // Across the cut's narrow place if it has one. Otherwise it's where the shape was first cut, so
 // that the layers can be seen to open there one after another.
 fn line_for_cut(position: Int) -> Line {
   cut = studio.pattern.cuts.get(position)
-    else return line_into([Point { x: panel_width / 2, y: panel_height / 2 }])
-  if worst_spot(cut.pinches) is some(pinch) { return line_across(pinch) }
+    else return line_into([studio.panel.middle()], studio.panel)
+  if worst_spot(cut.pinches) is some(pinch) { return line_across(pinch, studio.panel) }
   first = studio.pattern.cuts.first_where(other => other.shape == cut.shape) else never
-  line_into(first.edges[0].fold)
+  line_into(first.edges[0].fold, studio.panel)
 }

@@ -22,6 +22,7 @@ var history = undo.History<Design>.new(max_steps: 200)
 var worked: Worked? = none
 
 pub live design = @saved.value
+pub live panel = @design.panel
 pub live dyes: List<Dye> = @design.dyes()
 
 pub live pattern = if @worked is some(last) and last.design == @design {

@@ -1,6 +1,6 @@
 // The panel on the table: its face, and the marks that lie over it.
 import extra/zoomable { Zoom, Zoomable }
-import ../rules/geometry { Point, panel_height, panel_width }
+import ../rules/geometry { Point }
 import ../rules/pattern { Step }
 import ../rules/section { Line }
 import ../state/crosshair
@@ -39,7 +39,10 @@ pub view Board() {
   // The panel stops where its edge meets the frame's.
   fn center_on_crosshair() {
     half = 0.5 * @scale
-    (x, y) = (F64(crosshair.at.x) / F64(panel_width), F64(crosshair.at.y) / F64(panel_height))
+    (x, y) = (
+      F64(crosshair.at.x) / F64(studio.panel.width),
+      F64(crosshair.at.y) / F64(studio.panel.height),
+    )
     @zoom = Zoom.new(scale: @zoom.scale, x: x.clamp(half, 1.0 - half), y: y.clamp(half, 1.0 - half))
   }
 
@@ -48,7 +51,7 @@ pub view Board() {
       <svg
         id="face"
         class.drawing={pen.kind is not none}
-        viewBox="0 0 {panel_width} {panel_height}"
+        viewBox="0 0 {studio.panel.width} {studio.panel.height}"
         role="img"
         aria-label="The face of the panel"
         on.pointerdown={press(event)}
@@ -64,7 +67,7 @@ pub view Board() {
         <Face pattern={studio.pattern} dyes={studio.dyes} time={room.time}/>
         if hand.held is some(shape) {
           <QuickFace design={studio.design} held={shape}/>
-          <Handles shape={shape} scale={@scale}/>
+          <Handles shape={shape} panel={studio.panel} scale={@scale}/>
         } else if pen.kind is not none {
           <Draft corners={pen.corners} trail={hand.trail} scale={@scale}/>
         } else {
@@ -83,7 +86,7 @@ view Marks(scale: F64) {
   for i, flag in studio.pattern.flags key i { <FlagMark number={i + 1} flag={flag} scale={scale}/> }
   <SectionLine line={slice.line} scale={scale}/>
   if room.mode is :design and selection.shape is some(shape) {
-    <Handles shape={shape} scale={scale}/>
+    <Handles shape={shape} panel={studio.panel} scale={scale}/>
   }
 }
 

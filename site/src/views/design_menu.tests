@@ -1,6 +1,7 @@
 import json
 import test_tabs { BrowserTab, css, open_blank_tab, role }
-import ../visitor { open_with, window }
+import ../rules/helpers { box, design_of, sized }
+import ../visitor { colors_at, open_with, red, window, yellow }
 
 with test_tabs
 
@@ -75,4 +76,36 @@ test "a sample that she hasn't changed is replaced with no question" {
   tab = open_with(Sample.blank.design())
   open_lesson(tab, each(false, true))
   expect tab.value("Design's title") == "First lesson"
+}
+
+// The page wrote this before a design had a size. It has a dot near the middle, and its mirror
+// image.
+const unsized = `{"title":"Old","allowance":150,"layers":[{"id":0,"dye":"red"},`
+  + `{"id":1,"dye":"yellow"}],"shapes":[{"id":1,"name":"Dot","form":{"stroke":1000},`
+  + `"points":[{"x":11400,"y":15000}],"fill":1,"channels":[],"is_smooth":false,`
+  + `"mirror":"across","repeats":1,"spacing":1000}]}`
+
+fn open_file(tab: BrowserTab, text: Str) {
+  tab.add_file("hers.json", "application/json", text)
+  tab.type(css("input[type=file]"), "hers.json")
+}
+
+test "a design that was saved with no size opens at 240 × 160, from the browser or a file" {
+  tab = open_blank_tab()
+  is_file = each(false, true)
+  tab.store(:local, "design", if is_file { json.encode(Sample.blank.design()) } else { unsized })
+  tab.visit("/")
+  if is_file { open_file(tab, unsized) }
+  expect tab.attribute(css("#face"), "viewBox") == "0 0 24000 16000"
+  expect colors_at(tab, [114.0, 120.0, 126.0], 151) == [yellow, red, yellow]
+  expect colors_at(tab, [114.0], 153) == [red]
+  expect tab.texts(css(".flags strong")) == ["2 mm strip in layer 1, red"]
+}
+
+test "a file with an impossible size, or a point off its own panel, is refused" {
+  tab = open_with(window())
+  text = json.encode(design_of([box(20, 20, 120, 60, 1)], panel: sized(400, 330)))
+  open_file(tab, text.replace(`"width":40000`, each(`"width":60000`, `"width":10000`)))
+  expect tab.has_text(css(".toasts"), "That file isn't a design")
+  expect tab.texts(css(".shapes li")) == ["Window"] and tab.is_disabled("Undo")
 }

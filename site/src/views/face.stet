@@ -18,7 +18,7 @@ view Sheet(pattern: Pattern, layer: Size, dye: Dye, time: Int) {
     data-layer={layer}
     fill={dye.color}
     fill-rule="evenodd"
-    d={paths.whole_panel + paths.loops(pattern.cloth(layer, time).holes)}
+    d={paths.whole(pattern.panel) + paths.loops(pattern.cloth(layer, time).holes)}
   />
   <path
     class="stitches"

@@ -2,7 +2,7 @@
 import icons { Icon }
 import ../rules/cuts { Cut }
 import ../rules/field { border }
-import ../rules/geometry { in_mm, mm, panel_height, panel_width }
+import ../rules/geometry { in_mm, mm }
 import ../state/studio
 import ./face { Face }
 import ./narrow_places { FlagMark, Verdict }
@@ -34,14 +34,14 @@ view Summary() {
       <h2>{studio.design.title}</h2>
       <svg
         class="finished"
-        viewBox="0 0 {panel_width} {panel_height}"
+        viewBox="0 0 {studio.panel.width} {studio.panel.height}"
         role="img"
         aria-label="The finished panel"
       >
         <Face pattern={studio.pattern} dyes={studio.dyes} time={studio.pattern.end()}/>
       </svg>
       <p>
-        "Stack {studio.dyes.size} cloths of {panel_width / mm} × {panel_height / mm} mm, and baste them "
+        "Stack {studio.dyes.size} cloths of {studio.panel.width / mm} × {studio.panel.height / mm} mm, and baste them "
         "round the border. Work from the top layer down. Fold and sew each cut before the next."
       </p>
       <ol class="cautions">
@@ -86,20 +86,20 @@ view Guide(layer: Size) {
     </header>
     <svg
       class="template"
-      viewBox="0 0 {panel_width} {panel_height}"
+      viewBox="0 0 {studio.panel.width} {studio.panel.height}"
       role="img"
       aria-label="Guide for {@name}"
     >
-      <rect class="panel-edge" width={panel_width} height={panel_height}/>
+      <rect class="panel-edge" width={studio.panel.width} height={studio.panel.height}/>
       <rect
         class="basting"
         x={border / 2}
         y={border / 2}
-        width={panel_width - border}
-        height={panel_height - border}
+        width={studio.panel.width - border}
+        height={studio.panel.height - border}
       />
       if @cuts.is_empty() {
-        <text class="whole" x={panel_width / 2} y={panel_height / 2}>
+        <text class="whole" x={studio.panel.width / 2} y={studio.panel.height / 2}>
           "Leave this cloth whole."
         </text>
       } else {

@@ -1,8 +1,9 @@
 // The flags, as a list and as marks on the face.
 import icons { Icon }
 import ../rules/flags { Flag }
-import ../rules/geometry { Point, in_mm, panel_height, panel_width }
+import ../rules/geometry { Point, in_mm }
 import ../rules/narrows { Pinch }
+import ../rules/panel { Panel }
 import ../rules/section { line_across }
 import ../state/room
 import ../state/slice
@@ -54,7 +55,7 @@ view FlagCard(number: Int, flag: Flag) {
         <button
           class="small"
           aria-label="Look at place {number}"
-          on.click={slice.choose(line_across(flag.spot()))}
+          on.click={slice.choose(line_across(flag.spot(), studio.panel))}
         >
           "Look"
         </button>
@@ -73,7 +74,7 @@ pub view FlagMark(number: Int, flag: Flag, scale: F64 = 1.0) {
   live spot = flag.spot().middle()
   live lines = flag.pinches.map(path_of).join("")
 
-  live pin = pin_offset(flag.spot())
+  live pin = pin_offset(flag.spot(), studio.panel)
 
   <g class="flag-mark">
     <path class="halo" d={@lines}/>
@@ -96,10 +97,10 @@ fn path_of(pinch: Pinch) -> Text {
 
 // The number stands to one side of the line across the place, which the section takes. It's on the
 // side that's nearer the middle of the panel, so that it isn't cut off.
-fn pin_offset(spot: Pinch) -> Point {
+fn pin_offset(spot: Pinch, panel: Panel) -> Point {
   (origin, across) = (Point { x: 0, y: 0 }, spot.direction())
   aside = Point { x: -across.y, y: across.x }
-  inward = Point { x: panel_width / 2, y: panel_height / 2 }.minus(spot.middle())
+  inward = panel.middle().minus(spot.middle())
   distance = if aside.dot(inward) < 0 { -900.0 } else { 900.0 }
   origin.toward(aside, distance / max(origin.distance(aside), 1.0))
 }

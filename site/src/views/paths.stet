@@ -1,7 +1,10 @@
 // Writes lines as the `d` of an SVG path.
-import ../rules/geometry { Loop, Point, panel_height, panel_width, rounded }
+import ../rules/geometry { Loop, Point, rounded }
+import ../rules/panel { Panel }
 
-pub const whole_panel = "M0 0 {panel_width} 0 {panel_width} {panel_height} 0 {panel_height}Z"
+pub fn whole(panel: Panel) -> Text {
+  "M0 0 {panel.width} 0 {panel.width} {panel.height} 0 {panel.height}Z"
+}
 
 pub fn line(points: [Point]) -> Text {
   var path = ""

@@ -1,7 +1,8 @@
 // What is drawn over the face while she designs. It all goes in an <svg> in the panel's units.
 import ../rules/design { Design }
 import ../rules/field { border }
-import ../rules/geometry { Point, panel_height, panel_width }
+import ../rules/geometry { Point }
+import ../rules/panel { Panel }
 import ../rules/shape { Shape }
 import ./paths
 
@@ -11,13 +12,13 @@ pub view QuickFace(design: Design, held: Shape) {
   live top = design.layers[0].dye.color
 
   <g class="quick-face">
-    <rect width={panel_width} height={panel_height} fill={@top}/>
+    <rect width={design.panel.width} height={design.panel.height} fill={@top}/>
     for shape in design.shapes {
       <PaintedShape design={design} shape={if shape.id == held.id { held } else { shape }}/>
     }
     <rect
-      width={panel_width}
-      height={panel_height}
+      width={design.panel.width}
+      height={design.panel.height}
       fill="none"
       stroke={@top}
       stroke-width={2 * border}
@@ -26,7 +27,7 @@ pub view QuickFace(design: Design, held: Shape) {
 }
 
 view PaintedShape(design: Design, shape: Shape) {
-  live lines = shape.lines().map(line => path_of(shape, line))
+  live lines = shape.lines(design.panel).map(line => path_of(shape, line))
 
   for i, ring in reverse shape.rings() key i {
     color = design.layers[ring.shows].dye.color
@@ -47,8 +48,8 @@ fn path_of(shape: Shape, line: [Point]) -> Text {
 }
 
 // The selected shape's line, and its points. `scale` is the size of a handle.
-pub view Handles(shape: Shape, scale: F64) {
-  live lines = shape.lines().map(line => path_of(shape, line)).join("")
+pub view Handles(shape: Shape, panel: Panel, scale: F64) {
+  live lines = shape.lines(panel).map(line => path_of(shape, line)).join("")
 
   <path class="drawn-shadow" d={@lines}/>
   <path class="drawn" d={@lines}/>
