@@ -2,7 +2,7 @@ import ./cloth { topmost }
 import ./drawing { Drawing, Spot, spot_at }
 import ./field
 import ./geometry { Point }
-import ./helpers { at, box, channel, design_of, stroke }
+import ./helpers { at, box, channel, design_of, outline, sized, stroke }
 import ./panel { usual_panel }
 import ./shape { Channel, Depth, Mirror, Shape }
 import ./tangles { sized_tangle, tangle }
@@ -42,6 +42,35 @@ test "only the steps before the first changed cut are shared" {
   first = Pattern(design_of([box(20, 20, 40, 40, 2), box(60, 20, 80, 40, 1)]))
   second = Pattern(design_of([box(20, 20, 40, 40, 2), box(61, 20, 80, 40, 1)]))
   expect first.steps_shared(second) == 3 and first.steps_shared(first) == 9
+}
+
+test "on the largest panel, mirrors, the border, a long row and a flag are all in their places" {
+  pattern = Pattern(
+    design_of(
+      [
+        Shape { ..stroke([at(30, 40)], 10, 1), mirror: :both },
+        box(480, 200, 500, 300, 1),
+        Shape { ..stroke([at(15, 100), at(15, 120)], 3, 1), repeats: 50, spacing: 900 },
+        outline([at(440, 450), at(444.8, 450), at(442.4, 446.8)], 1),
+      ],
+      panel: sized(500, 500),
+    )
+  )
+
+  stack = pattern.stack(pattern.end())
+  yellow = [at(30, 40), at(470, 40), at(30, 460), at(470, 460), at(491, 250), at(456, 110)]
+  expect yellow.all(point => topmost(stack, point) == 1)
+  expect [at(493, 250), at(465, 110), at(210, 40)].all(point => topmost(stack, point) == 0)
+  expect pattern.cuts.map(cut => cut.edges.size) == [4, 1, 50, 1]
+  expect pattern.flags.map(flag => {
+    "{geometry.in_mm(flag.narrowest.width)} {flag.cause.side.name} in {flag.cause.layer + 1}"
+  }) == ["2.4 mm channel in 1"]
+}
+
+test "a row that runs far off the panel stops at the border" {
+  row = Shape { ..box(20, 20, 30, 30, 1), repeats: 50, spacing: 10_000, mirror: :across }
+  pattern = Pattern(design_of([row], panel: sized(425, 60)))
+  expect pattern.cuts.map(cut => cut.edges.size) == [8] and pattern.flags.is_empty()
 }
 
 type Across = Int where 0 <= it <= 12

@@ -7,14 +7,17 @@ import ./panel { Panel }
 pub const most_layers = 5
 pub const most_channels = 5
 pub const most_points = 120
-pub const most_repeats = 24
+pub const most_repeats = 50
 pub const least_width = 1 * mm
 pub const most_width = 30 * mm
+pub const least_spacing = 1 * mm
+pub const most_spacing = 100 * mm
 
 // A place in the stack of cloth, where 0 is the top.
 pub type Depth = Int where 0 <= it < most_layers
 pub type Width = Int where least_width <= it <= most_width
 pub type Repeats = Int where 1 <= it <= most_repeats
+pub type Spacing = Int where least_spacing <= it <= most_spacing
 
 // A band that runs right round a shape. Every layer above the one that it `shows` is cut from it.
 pub data Channel { width: Width, shows: Depth }
@@ -39,7 +42,7 @@ pub data Shape {
   is_smooth: Bool = false,
   mirror: Mirror = :off,
   repeats: Repeats = 1,
-  spacing: Width = 10 * mm,  // Each repeat is this far to the right of the last.
+  spacing: Spacing = 10 * mm,  // Each repeat is this far to the right of the last.
 } where 1 <= points.size <= most_points and channels.size <= most_channels
 
 pub Channel is Json

@@ -1,7 +1,8 @@
 // The settings of the selected shape.
 import icons { Icon }
 import ../rules/shape {
-  Channel, Depth, Mirror, Shape, least_width, most_channels, most_repeats, most_width,
+  Channel, Depth, Mirror, Shape, least_spacing, least_width, most_channels, most_repeats,
+  most_spacing, most_width,
 }
 import ../state/selection
 import ../state/studio
@@ -131,8 +132,8 @@ view Layout(shape: Shape) {
         <LengthField
           label="Spacing"
           length={shape.spacing}
-          least={least_width}
-          most={most_width}
+          least={least_spacing}
+          most={most_spacing}
           on.set={selection.change(it => Shape { ..it, spacing: value })}
         />
       </div>

@@ -78,3 +78,17 @@ test "a half-typed width or name never lands on the next shape that she clicks" 
     expect tab.value(field) == kept
   }
 }
+
+test "a row can have 50 copies, and be spaced up to 100 mm" {
+  tab = open_with(window())
+  tab.click("Window")
+  expect tab.texts(css("option")).last() == "50"
+  tab.type("In a row of", "50")
+  for typed in ["100", "100.1"] {
+    tab.type("Spacing", typed)
+    tab.press("enter")
+  }
+
+  expect tab.has_text(css(".toasts"), "Spacing has to be from 1 mm to 100 mm.")
+  expect colors_at(tab, [65.0, 115.0, 165.0], 65) == [green, red, green]
+}
