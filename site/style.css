@@ -72,6 +72,7 @@ main, [role="tabpanel"] { display: flex; flex: 1; flex-direction: column; min-he
 /* The zoom buttons sit on the table, where they hide none of the cloth. */
 .table .zoomable { position: static }
 .table .zoomable-frame { border-radius: 0 }
+.table .zoomable-fit { width: var(--face-width); margin-inline: auto }
 
 @media screen and (min-width: 860px) {
   .table .zoomable-buttons { flex-direction: column }

@@ -4,7 +4,7 @@ import json
 import test_tabs { BrowserTab, css, wait }
 import ./rules/design { Design }
 import ./rules/geometry { Point }
-import ./rules/helpers { at, box, design_of }
+import ./rules/helpers { at, box, design_of, sized }
 import ./visitor { drag_through, open_steps, open_with }
 
 with test_tabs
@@ -83,4 +83,15 @@ test "the mouse can take over from the keys, and the keys from the mouse" {
   for place in [(20.0, 30.0), (60.0, 30.0)] { drag_through(tab, [place]) }
   tab.press("enter")
   expect saved_points(tab).size == 2
+}
+
+test "the crosshair starts in the middle of any panel, and is followed to its far corner" {
+  set_time_limit(120s)
+  tab = open_with(design_of([], panel: sized(60, 301)))
+  for _ in 0..3 { tab.click("Zoom in") }
+  play(tab, "k d space")
+  play(tab, "shift+right ".repeat(7) + "shift+down ".repeat(31) + "d space")
+  expect saved_points(tab) == [[at(30, 150.5)], [at(60, 301)]]
+  wait(1s)
+  expect tab.bounding_box(css(".crosshair")).overlaps(tab.bounding_box(css(".zoomable-frame")))
 }

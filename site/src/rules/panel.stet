@@ -16,6 +16,11 @@ pub const usual_panel = Panel { width: 240 * mm, height: 160 * mm }
 pub fn Panel.middle(self) -> Point { Point { x: @width / 2, y: @height / 2 } }
 pub fn Panel.has(self, point: Point) -> Bool { 0 <= point.x <= @width and 0 <= point.y <= @height }
 
+// How many times the usual panel would have to grow to hold this one.
+pub fn Panel.bulk(self) -> F64 {
+  max(F64(@width) / F64(usual_panel.width), F64(@height) / F64(usual_panel.height))
+}
+
 // The nearest point that's on the panel.
 pub fn Panel.nearest(self, point: Point) -> Point {
   claim @has(result)

@@ -7,15 +7,13 @@ import ./studio
 // A browser never gives a pointer this id.
 const pointer = -2
 
-// This is about the size of a handle.
-const reach = 1.5 * F64(mm)
-
 var moved_to: Point? = none
 
 // The panel may have shrunk since it was moved.
 pub live at: Point = studio.panel.nearest(@moved_to else studio.panel.middle())
 
-live contact = Contact { pointer, at: @at, reach }
+// Its reach is about the size of a handle.
+live contact = Contact { pointer, at: @at, reach: 1.5 * F64(mm) * studio.panel.bulk() }
 live is_holding = hand.pointer == pointer
 
 // Returns false if the key isn't one of the crosshair's.

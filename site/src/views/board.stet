@@ -1,6 +1,7 @@
 // The panel on the table: its face, and the marks that lie over it.
 import extra/zoomable { Zoom, Zoomable }
 import ../rules/geometry { Point }
+import ../rules/panel { usual_panel }
 import ../rules/pattern { Step }
 import ../rules/section { Line }
 import ../state/crosshair
@@ -24,8 +25,17 @@ pub view Board() {
 
   live probed: Point? = if @uses_keys { crosshair.at } else { @hovered }
 
-  // Handles and numbers keep their size on the screen.
-  live scale = 1.0 / @zoom.scale
+  // The frame has the usual panel's proportions, and any other is fitted into it. Handles and
+  // numbers keep their size on the screen, and lines grow with the zoom once they're at full size.
+  live bulk = studio.panel.bulk()
+  live scale = @bulk / @zoom.scale
+  live line_weight = max(@scale, min(@bulk, 1.0))
+
+  task show_whole_panel {
+    restart on studio.panel
+
+    @zoom = Zoom.new()
+  }
 
   // A press that takes hold of nothing is left to the frame round the face, which pans.
   fn press(event: PointerEvent) {
@@ -36,22 +46,26 @@ pub view Board() {
     }
   }
 
-  // The panel stops where its edge meets the frame's.
   fn center_on_crosshair() {
-    half = 0.5 * @scale
-    (x, y) = (
-      F64(crosshair.at.x) / F64(studio.panel.width),
-      F64(crosshair.at.y) / F64(studio.panel.height),
+    (panel, at) = (studio.panel, crosshair.at)
+    @zoom = Zoom.new(
+      scale: @zoom.scale,
+      x: centered(at.x, panel.width, F64(usual_panel.width) * @scale),
+      y: centered(at.y, panel.height, F64(usual_panel.height) * @scale),
     )
-    @zoom = Zoom.new(scale: @zoom.scale, x: x.clamp(half, 1.0 - half), y: y.clamp(half, 1.0 - half))
   }
 
-  <div class="board">
-    <Zoomable label="The panel" zoom={edit @zoom}>
+  <div
+    class="board"
+    style.--face-width="{100.0 * F64(studio.panel.width) / (F64(usual_panel.width) * @bulk)}%"
+    style.--face-height="{100.0 * F64(studio.panel.height) / (F64(usual_panel.height) * @bulk)}%"
+  >
+    <Zoomable class="frame" label="The panel" zoom={edit @zoom} most={8.0 * max(@bulk, 1.0)} fills>
       <svg
         id="face"
         class.drawing={pen.kind is not none}
         viewBox="0 0 {studio.panel.width} {studio.panel.height}"
+        style.--line-weight={@line_weight}
         role="img"
         aria-label="The face of the panel"
         on.pointerdown={press(event)}
@@ -79,6 +93,13 @@ pub view Board() {
     <CrosshairKeys is_active={edit @uses_keys} on.key={center_on_crosshair()}/>
     if @probed is some(point) and hand.held is none { <Probe point={point}/> }
   </div>
+}
+
+// The share of a side to put in the middle of the frame, which shows this much of it. The panel
+// stops where its edge meets the frame's.
+fn centered(place: Int, side: Int, shown: F64) -> F64 {
+  half = min(shown / F64(side), 1.0) / 2.0
+  (F64(place) / F64(side)).clamp(half, 1.0 - half)
 }
 
 view Marks(scale: F64) {

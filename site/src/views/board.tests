@@ -1,8 +1,9 @@
-import test_tabs { css, wait }
+import test_tabs { BoundingBox, css, wait }
 import ../rules/cloth { topmost }
-import ../rules/helpers { at }
+import ../rules/helpers { at, box, design_of, sized }
 import ../rules/pattern { Pattern }
 import ../rules/samples { Sample }
+import ../rules/shape { Shape }
 import ../visitor {
   colors_at, crowded, drag_through, green, hold_through, loops_in, open_steps, open_with, point_to,
   red, window, yellow,
@@ -122,4 +123,36 @@ test "the cloth under the pointer is named, as it is at this step" {
 
   tab.hover("Play")
   expect tab.count(css(".probe")) == 0
+}
+
+// The frame, the face, a handle, an end of the section and a flag's number, as the screen has them.
+fn boxes_at(panel: (Int, Int), window_size: (Int, Int)) -> List<BoundingBox> {
+  shapes = [box(10, 10, 28, 30, 1), Shape { ..box(30, 10, 50, 30, 1), name: "Right" }]
+  tab = open_with(design_of(shapes, panel: sized(panel.0, panel.1)))
+  tab.resize(window_size.0, window_size.1)
+  tab.click("Right")
+  parts = [".zoomable-frame", "#face", ".handle", ".section-end circle", ".pin circle"].list()
+  boxes = parts.map(part => tab.bounding_boxes(css(part))[0])
+  tab.close()
+  boxes
+}
+
+test "any panel is shown whole and in proportion, with handles and numbers of the same size" {
+  set_time_limit(180s)
+  window_size = each((1400, 900), (360, 740))
+  usual = boxes_at((240, 160), window_size)
+  for (width, height) in [(60, 60), (400, 330), (60, 500), (500, 60)] {
+    boxes = boxes_at((width, height), window_size)
+    (frame, face) = (boxes[0], boxes[1])
+    expect (face.width / face.height * F64(height) / F64(width)).is_near(1.0, 0.005)
+    expect max(face.width / frame.width, face.height / frame.height).is_near(1.0, 0.005)
+    for part in 2..5 { expect boxes[part].width.is_near(usual[part].width, 0.2) }
+  }
+}
+
+test "on a tall panel, a shape follows the pointer and stops at that panel's edge" {
+  tab = open_with(design_of([box(20, 300, 60, 340, 1)], panel: sized(100, 450)))
+  drag_through(tab, [(25, 305), (95, 385)])
+  expect colors_at(tab, [59.0, 61.0, 91.0, 93.0], 400) == [red, yellow, yellow, red]
+  expect colors_at(tab, [70.0], 378) == [red] and colors_at(tab, [70.0], 382) == [yellow]
 }

@@ -11,7 +11,8 @@ import ./paths
 pub view QuickFace(design: Design, held: Shape) {
   live top = design.layers[0].dye.color
 
-  <g class="quick-face">
+  // An <svg> of its own cuts off the copies that run past the panel.
+  <svg class="quick-face" width={design.panel.width} height={design.panel.height}>
     <rect width={design.panel.width} height={design.panel.height} fill={@top}/>
     for shape in design.shapes {
       <PaintedShape design={design} shape={if shape.id == held.id { held } else { shape }}/>
@@ -23,7 +24,7 @@ pub view QuickFace(design: Design, held: Shape) {
       stroke={@top}
       stroke-width={2 * border}
     />
-  </g>
+  </svg>
 }
 
 view PaintedShape(design: Design, shape: Shape) {
@@ -51,8 +52,10 @@ fn path_of(shape: Shape, line: [Point]) -> Text {
 pub view Handles(shape: Shape, panel: Panel, scale: F64) {
   live lines = shape.lines(panel).map(line => path_of(shape, line)).join("")
 
-  <path class="drawn-shadow" d={@lines}/>
-  <path class="drawn" d={@lines}/>
+  <svg width={panel.width} height={panel.height}>
+    <path class="drawn-shadow" d={@lines}/>
+    <path class="drawn" d={@lines}/>
+  </svg>
   <Points points={shape.points} scale={scale}/>
 }
 
