@@ -3,6 +3,7 @@ import json { Json }
 import ./dye { Dye }
 import ./geometry { Point, mm }
 import ./panel { Panel, usual_panel }
+import ./resizing { Fit, Resizing, is_same_but_for_place }
 import ./shape { Channel, Depth, Shape, most_layers }
 
 pub const least_layers = 2
@@ -90,6 +91,23 @@ pub fn Design.remove(edit self, id: Int) { @shapes.retain(shape => shape.id != i
 pub fn Design.raise(edit self, id: Int, places: Int) {
   at = @position(id) else return
   if 0 <= at + places < @shapes.size { @shapes.swap(at, at + places) }
+}
+
+// The same design on another panel. It fails with the first shape that's in the way.
+pub fn Design.resized(self, panel: Panel, fit: Fit) -> Design {
+  claim if succeeds {
+    result.panel == panel
+      and (result.title, result.allowance, result.layers) == (@title, @allowance, @layers)
+  }
+
+  // No shape is lost, and no line, dot or channel changes its width.
+  claim if succeeds {
+    result.shapes.size == @shapes.size
+      and every i, shape in @shapes { is_same_but_for_place(result.shapes[i], shape) }
+  }
+
+  resizing = Resizing { from: @panel, to: panel, fit }
+  Design { ..self, panel, shapes: @shapes.map(shape => resizing.shape(shape)) }
 }
 
 pub fn Design.dye_layer(edit self, id: Int, dye: Dye) {
