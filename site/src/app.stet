@@ -6,6 +6,7 @@ import widgets/tooltips
 import ./state/commands
 import ./state/room
 import ./state/selection
+import ./state/sizing
 import ./views/board { Board }
 import ./views/cloth_stack { AllowanceField, ClothStack }
 import ./views/cross_section { CrossSection }
@@ -13,6 +14,7 @@ import ./views/guides { Guides }
 import ./views/help { Help }
 import ./views/inspector { Inspector }
 import ./views/narrow_places { FlagList, Verdict }
+import ./views/panel_size { PanelSize, SizeDialog }
 import ./views/shape_list { ShapeList }
 import ./views/steps { StepCard, StepList, Transport }
 import ./views/tools { Tools }
@@ -29,6 +31,7 @@ view Page() {
       </tabs.Panel>
     </main>
     if commands.shows_help { <Help/> }
+    if sizing.is_asking { <SizeDialog/> }
     <dialog.ConfirmDialog/>
     <toasts.ToastList/>
     <tooltips.Tooltips/>
@@ -55,6 +58,7 @@ view Workroom() {
         <ShapeList/>
         <ClothStack/>
         <AllowanceField/>
+        <PanelSize/>
       }
     </div>
   </div>

@@ -1,12 +1,16 @@
 // Where the cross section is taken. It follows the work until she moves it herself.
 import ../rules/flags { worst_spot }
+import ../rules/panel { Panel }
 import ../rules/section { Line, line_across, line_into }
 import ../rules/shape { Shape }
 import ./room
 import ./selection
 import ./studio
 
-pub var chosen: Line? = none
+var choice: (Line, Panel)? = none
+
+// The drawing moves when the panel's size changes, so a line holds only for the panel that it was on.
+pub live chosen: Line? = if @choice is some((line, panel)) and panel == studio.panel { line } else { none }
 
 live cut_in_hand: Int = room.step?.cut else 0
 
@@ -18,7 +22,7 @@ live following: Line = if room.mode is :design and selection.shape is some(shape
 
 pub live line: Line = @chosen else @following
 
-pub fn choose(next: Line?) { @chosen = next }
+pub fn choose(next: Line?) { @choice = next.map(line => (line, studio.panel)) }
 
 fn line_for_shape(shape: Shape) -> Line {
   for flag in studio.pattern.flags {

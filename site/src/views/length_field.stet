@@ -51,8 +51,11 @@ pub view LengthField(label: Str, length: Size, least: Size, most: Size, on.set: 
   </span>
 }
 
-// Takes a decimal comma too, and rounds to a tenth of a millimetre.
-fn read_length(text: Str) -> Int? {
+// Rounds to a tenth of a millimetre.
+fn read_length(text: Str) -> Int? { rounded((try read_millimetres(text)) * 10.0) * mm / 10 }
+
+// Takes a decimal comma too.
+pub fn read_millimetres(text: Str) -> F64? {
   millimetres = try text.replace(",", ".").replace("mm", "").trim().to_float()
-  if 0.0 <= millimetres <= 1000.0 { rounded(millimetres * 10.0) * mm / 10 } else { none }
+  if 0.0 <= millimetres <= 1000.0 { millimetres } else { none }
 }

@@ -2,8 +2,11 @@
 import ../rules/cuts { Cut }
 import ../rules/design { Design }
 import ../rules/flags { Flag }
-import ../rules/geometry { in_mm }
+import ../rules/geometry { in_mm, mm }
+import ../rules/panel { Panel }
 import ../rules/pattern { Act }
+import ../rules/resizing { Obstacle }
+import ../rules/shape { least_spacing, most_spacing }
 
 pub table verb(act: Act) -> Str {
   :cut  => "Cut"
@@ -17,6 +20,18 @@ pub fn layer_name(design: Design, layer: Int) -> Text {
 }
 
 pub fn shape_name(design: Design, id: Int) -> Text { design.shape(id)?.name else "" }
+
+pub fn size(panel: Panel) -> Text { "{panel.width / mm} × {panel.height / mm} mm" }
+
+pub fn refusal(obstacle: Obstacle) -> Text {
+  match obstacle {
+    :off_panel(name) => "“{name}” would have a point off the panel. Move it, or scale the drawing."
+    :spacing(name, length) => {
+      limit = if length < least_spacing { "under {in_mm(least_spacing)}" } else { "over {in_mm(most_spacing)}" }
+      "The spacing of “{name}” would be {limit}. Change it, or keep the drawing's size."
+    }
+  }
+}
 
 pub fn instruction(design: Design, cut: Cut, act: Act) -> Text {
   (dye, below) = (design.layers[cut.layer].dye.name, design.layers[cut.layer + 1].dye.name)
