@@ -108,3 +108,16 @@ pub fn Bounds.has(self, point: Point) -> Bool {
 }
 
 pub fn Bounds.middle(self) -> Point { Point { x: (@left + @right) / 2, y: (@top + @bottom) / 2 } }
+
+pub fn Bounds.holds(self, inner: Bounds) -> Bool {
+  @left <= inner.left and inner.right <= @right and @top <= inner.top and inner.bottom <= @bottom
+}
+
+// Boxes that only touch don't overlap.
+pub fn Bounds.overlaps(self, other: Bounds) -> Bool {
+  @left < other.right and other.left < @right and @top < other.bottom and other.top < @bottom
+}
+
+pub fn Bounds.grown(self, by: Int) -> Bounds {
+  Bounds { left: @left - by, top: @top - by, right: @right + by, bottom: @bottom + by }
+}

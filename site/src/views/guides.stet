@@ -2,7 +2,8 @@
 import icons { Icon }
 import ../rules/cuts { Cut }
 import ../rules/field { border }
-import ../rules/geometry { in_mm, mm }
+import ../rules/geometry { in_mm }
+import ../rules/sheets { Part, join_marks, parts, sheet_height, sheet_width }
 import ../state/studio
 import ./face { Face }
 import ./narrow_places { FlagMark, Verdict }
@@ -16,6 +17,7 @@ pub view Guides() {
       <button class="primary" on.click={Window.print()}><Icon name={icons.printer}/>"Print"</button>
       <p class="hint">
         "Print sideways on A4 or Letter at 100%, and check the 50 mm bar with a ruler."
+        if is_split() { " Lay neighboring sheets so that their round marks match." }
       </p>
       <Verdict/>
     </div>
@@ -27,6 +29,13 @@ pub view Guides() {
 }
 
 fn cuts_in(layer: Int) -> List<Cut> { studio.pattern.cuts.filter(cut => cut.layer == layer) }
+
+fn is_split() -> Bool { parts(studio.panel).size > 1 }
+
+// A layer with no cuts has just one sheet, to say so.
+fn parts_of(layer: Int) -> List<Part> {
+  if cuts_in(layer).is_empty() { [Part { row: 0, column: 0 }] } else { parts(studio.panel) }
+}
 
 view Summary() {
   <article class="sheet summary light">
@@ -41,9 +50,15 @@ view Summary() {
         <Face pattern={studio.pattern} dyes={studio.dyes} time={studio.pattern.end()}/>
       </svg>
       <p>
-        "Stack {studio.dyes.size} cloths of {studio.panel.width / mm} × {studio.panel.height / mm} mm, and baste them "
+        "Stack {studio.dyes.size} cloths of {words.size(studio.panel)}, and baste them "
         "round the border. Work from the top layer down. Fold and sew each cut before the next."
       </p>
+      if is_split() {
+        <p class="joining">
+          "A guide's sheets overlap by 10 mm. Hold each pair to the light, match their round "
+          "marks, and tape them. A join is only in the paper, so don't cut the cloth there."
+        </p>
+      }
       <ol class="cautions">
         for i, flag in studio.pattern.flags key i {
           <li>
@@ -54,7 +69,10 @@ view Summary() {
     </div>
     <div>
       for layer, dye in studio.dyes key layer {
-        <h3><Swatch dye={dye}/>{words.layer_name(studio.design, layer)}</h3>
+        <h3>
+          <Swatch dye={dye}/>{words.layer_name(studio.design, layer)}
+          <small class="sheet-count">{parts_of(layer).size.with_noun("sheet")}</small>
+        </h3>
         if cuts_in(layer).is_empty() { <p>"Leave it whole."</p> }
         <ol class="order">
           for i, cut in cuts_in(layer) key i {
@@ -70,71 +88,132 @@ view Summary() {
 
 view Guide(layer: Size) {
   live cuts = cuts_in(layer)
-  live name = words.layer_name(studio.design, layer)
 
-  <article class="sheet guide light" data-layer={layer}>
+  for i, part in parts_of(layer) key i { <Sheet layer={layer} cuts={@cuts} part={part}/> }
+}
+
+view Sheet(layer: Size, cuts: [Cut], part: Part) {
+  live name = words.layer_name(studio.design, layer)
+  live is_part = parts_of(layer).size > 1
+  live place = "row {part.row + 1}, column {part.column + 1}"
+
+  <article
+    class="sheet guide light"
+    data-layer={layer}
+    data-row={part.row}
+    data-column={part.column}
+  >
     <header>
-      <h2><Swatch dye={studio.dyes[layer]}/>{@name}</h2>
+      <h2>
+        <Swatch dye={studio.dyes[layer]}/>{@name} if @is_part { " · {@place}" }
+      </h2>
       <p>
         "{studio.design.title} · "
-        if @cuts.is_empty() {
+        if cuts.is_empty() {
           "no cuts"
         } else {
-          "{@cuts.size.with_noun("cut")} · turn under {in_mm(studio.design.allowance)}"
+          "{cuts.size.with_noun("cut")} · turn under {in_mm(studio.design.allowance)}"
         }
       </p>
+      if @is_part { <PartMap part={part}/> }
     </header>
     <svg
       class="template"
-      viewBox="0 0 {studio.panel.width} {studio.panel.height}"
+      viewBox="{part.box().left} {part.box().top} {sheet_width} {sheet_height}"
       role="img"
-      aria-label="Guide for {@name}"
+      aria-label="Guide for {@name}{if @is_part { ", {@place}" } else { "" }}"
     >
-      <rect class="panel-edge" width={studio.panel.width} height={studio.panel.height}/>
-      <rect
-        class="basting"
-        x={border / 2}
-        y={border / 2}
-        width={studio.panel.width - border}
-        height={studio.panel.height - border}
-      />
-      if @cuts.is_empty() {
-        <text class="whole" x={studio.panel.width / 2} y={studio.panel.height / 2}>
-          "Leave this cloth whole."
-        </text>
+      if cuts.is_empty() {
+        <Uncut/>
       } else {
-        <Lines layer={layer} cuts={@cuts}/>
+        <Border/><Lines layer={layer} cuts={cuts} part={part}/>
       }
     </svg>
-    <Key/>
+    <Key has_joins={@is_part}/>
   </article>
 }
 
-view Lines(layer: Size, cuts: [Cut]) {
+// The whole panel in small, with this sheet's part filled in.
+view PartMap(part: Part) {
+  live panel = studio.panel
+
+  <svg
+    class="map"
+    viewBox="0 0 {@panel.width} {@panel.height}"
+    role="img"
+    aria-label="Where this sheet goes"
+  >
+    for i, other in parts(@panel) key i {
+      box = other.box()
+      <rect
+        class.here={other == part}
+        x={box.left}
+        y={box.top}
+        width={min(box.right, @panel.width) - box.left}
+        height={min(box.bottom, @panel.height) - box.top}
+      />
+    }
+  </svg>
+}
+
+view Border() {
+  <rect class="panel-edge" width={studio.panel.width} height={studio.panel.height}/>
+  <rect
+    class="basting"
+    x={border / 2}
+    y={border / 2}
+    width={studio.panel.width - border}
+    height={studio.panel.height - border}
+  />
+}
+
+// A border that the sheet can't hold is left out, so that a piece of it isn't taken for the whole.
+view Uncut() {
+  live width = if is_split() { sheet_width } else { studio.panel.width }
+  live height = if is_split() { sheet_height } else { studio.panel.height }
+
+  if not is_split() { <Border/> }
+  <text class="whole" x={@width / 2} y={@height / 2} font-size={min(@width / 14, 800)}>
+    "Leave this cloth whole."
+  </text>
+}
+
+view Lines(layer: Size, cuts: [Cut], part: Part) {
   live edges = cuts.flat_map(cut => cut.edges)
-  live folds = paths.loops(@edges.map(edge => edge.fold))
-  live cutting_lines = paths.loops(@edges.map(edge => edge.cutting_line))
+  live folds = paths.loops(part.loops_among(@edges.map(edge => edge.fold)))
+  live cutting_lines = paths.loops(part.loops_among(@edges.map(edge => edge.cutting_line)))
+  live above = cuts_in(layer - 1).flat_map(cut => cut.edges.map(edge => edge.fold))
 
   <path class="hem" d={@folds} fill={studio.dyes[layer].color}/>
   <path class="waste" d={@cutting_lines}/>
   for i, flag in studio.pattern.flags key i {
-    if flag.cause.layer == layer { <FlagMark number={i + 1} flag={flag} scale={0.8}/> }
+    if flag.cause.layer == layer and flag.pinches.any(pinch => part.may_show_mark(pinch)) {
+      <FlagMark number={i + 1} flag={flag} scale={0.8}/>
+    }
+  }
+  for i, mark in join_marks(studio.panel) key i {
+    if part.box().has(mark) {
+      <g class="join-mark" transform="translate({mark.x} {mark.y})"><JoinMark/></g>
+    }
   }
   <path class="cutting" d={@cutting_lines}/>
-  <path
-    class="above"
-    d={paths.loops(cuts_in(layer - 1).flat_map(cut => cut.edges.map(edge => edge.fold)))}
-  />
+  <path class="above" d={paths.loops(part.loops_among(@above))}/>
   <path class="folding" d={@folds}/>
   for i, cut in cuts key i {
     for n, edge in cut.edges key n {
-      if edge.is_island { continue }
+      if edge.is_island or not part.may_show(edge.fold) { continue }
       <text class="cut-number" x={edge.fold[0].x} y={edge.fold[0].y - 70}>"{i + 1}"</text>
     }
   }
 }
 
-view Key() {
+// A quartered disc has an exact center, and no line that could be taken for one to cut.
+view JoinMark() {
+  <circle class="join-disc" r="230"/>
+  <path class="join-quarters" d="M0 0H230A230 230 0 0 1 0 230V-230A230 230 0 0 0-230 0Z"/>
+}
+
+view Key(has_joins: Bool) {
   <footer>
     <span><i class="key-cutting"></i>"Cut"</span>
     <span><i class="key-folding"></i>"Fold and sew"</span>
@@ -142,6 +221,12 @@ view Key() {
     <span><i class="key-above"></i>"Edge of the layer above"</span>
     <span><i class="key-basting"></i>"Baste"</span>
     <span><i class="key-flag"></i>"Too narrow"</span>
+    if has_joins {
+      <span>
+        <svg class="key-join" viewBox="-230 -230 460 460" aria-hidden="true"><JoinMark/></svg>
+        "Line up"
+      </span>
+    }
     <span class="ruler">"50 mm"</span>
   </footer>
 }

@@ -1,6 +1,7 @@
 import test_tabs { BrowserTab, css }
 import ../rules/design { Design }
-import ../rules/geometry { crossings, in_mm }
+import ../rules/geometry { bounds, crossings, in_mm }
+import ../rules/helpers { box, design_of, sized }
 import ../visitor { crowded, loops_in, open_with, window }
 
 with test_tabs
@@ -59,4 +60,79 @@ test "on paper a guide is at full size and fits a sheet, even from a phone" {
   // A4 paper is 210 mm high on its side, and the margins take 18 of those.
   expect tab.bounding_boxes(css(".guide")).all(sheet => sheet.height * in_millimetres < 192.0)
   expect not tab.is_visible(css(".bar")) and not tab.is_visible(css(".print-bar"))
+}
+
+fn sheet(row: Int, column: Int) -> Text {
+  ".guide[data-layer=\"0\"][data-row=\"{row - 1}\"][data-column=\"{column - 1}\"]"
+}
+
+const six_sheets = [(1, 1), (1, 2), (2, 1), (2, 2), (3, 1), (3, 2)]
+
+// How many of these each of layer 1's sheets has, on a blouse panel.
+fn counts(tab: BrowserTab, selector: Str) -> List<Int> {
+  six_sheets.map(((row, column)) => tab.count(css("{sheet(row, column)} {selector}")))
+}
+
+fn box_on_a_corner() -> Design {
+  design_of([box(200, 130, 270, 180, 1)], panel: sized(400, 330))
+}
+
+test "a large guide comes row by row, and a layer with no cuts has one sheet" {
+  tab = open_guides(box_on_a_corner())
+  expect tab.count(css(".sheet")) == 10
+  expect tab.texts(css(".guide h2"))
+    == six_sheets.map(((row, column)) => "Layer 1, red · row {row}, column {column}")
+      + ["Layer 2, yellow", "Layer 3, green", "Base, black"]
+  expect tab.count(css(".whole")) == 3 and tab.count(css(".flag-mark")) == 0
+  expect tab.has_text(css(".summary"), "Stack 4 cloths of 400 × 330 mm")
+  expect tab.texts(css(".sheet-count")) == ["6 sheets", "1 sheet", "1 sheet", "1 sheet"]
+  expect tab.texts(css(".order li")) == ["Box, 24 cm of seam"]
+  for each_has in [".map .here", ".key-join", ".ruler"] {
+    expect counts(tab, each_has) == [1, 1, 1, 1, 1, 1]
+  }
+
+  expect ["x", "y", "width", "height"].map(
+    name => tab.attribute(css("{sheet(3, 2)} .here"), name) else ""
+  ) == ["23000", "30000", "17000", "3000"]
+}
+
+test "a box over a join is on each sheet that it crosses, in its place" {
+  tab = open_guides(box_on_a_corner())
+  expect counts(tab, `.cutting:not([d=""])`) == [1, 1, 1, 1, 0, 0]
+  expect tab.attribute(css("{sheet(2, 2)} .template"), "viewBox") == "23000 15000 24000 16000"
+  ([fold], [cut]) =
+    (loops_in(tab, "{sheet(2, 2)} .folding"), loops_in(tab, "{sheet(2, 2)} .cutting")) else never
+  expect [fold, cut].map(line => in_mm((crossings(line, 16_500).max() else never) - 23_000))
+    == ["40 mm", "38.5 mm"]
+  expect in_mm(bounds(fold).bottom - 15_000) == "30 mm"
+}
+
+test "on paper, a sheet's marks and lines are at full size from its corner, and it fits the page" {
+  set_time_limit(120s)
+  var design = box_on_a_corner()
+  design.title = "W".repeat(40)
+  tab = open_guides(design)
+  tab.set_printing(true)
+  in_millimetres = 25.4 / 96.0
+  for (row, column) in six_sheets[..4] {
+    template = tab.bounding_box(css("{sheet(row, column)} .template"))
+    (left, top) = (F64(column - 1) * 230.0, F64(row - 1) * 150.0)
+    middles = tab.bounding_boxes(css("{sheet(row, column)} :is(.hem, .join-disc)")).map(each => {
+      x = left + (each.x + each.width / 2.0 - template.x) * in_millimetres
+      y = top + (each.y + each.height / 2.0 - template.y) * in_millimetres
+      "{x.to_fixed(1)} {y.to_fixed(1)}"
+    })
+
+    expect ["235.0 155.0", "232.5 152.5", "237.5 157.5"].all(middle => middles.has(middle))
+  }
+
+  expect tab.bounding_boxes(css(".sheet")).all(each => each.height * in_millimetres < 192.0)
+  expect not tab.overflows_horizontally(css("{sheet(1, 1)} footer"))
+}
+
+test "the summary fits one sheet, whatever the panel's proportions" {
+  (width, height) = each((60, 500), (500, 60), (500, 500))
+  tab = open_guides(design_of([box(20, 20, 40, 40, 1)], panel: sized(width, height)))
+  tab.set_printing(true)
+  expect tab.bounding_box(css(".summary")).height * 25.4 / 96.0 < 192.0
 }

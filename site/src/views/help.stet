@@ -21,7 +21,8 @@ pub view Help() {
       </li>
       <li>
         <b>"Print guides. "</b>
-        "Each layer has a sheet at full size, with its cutting and folding lines."
+        "Each layer has a guide at full size, with its cutting and folding lines. A large one "
+        "takes several sheets, which you line up by their marks."
       </li>
     </ol>
     <h3>"Keys that work now"</h3>

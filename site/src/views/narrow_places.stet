@@ -72,19 +72,23 @@ view FlagCard(number: Int, flag: Flag) {
 // This goes inside an <svg> whose units are the panel's. `scale` is the size of its number.
 pub view FlagMark(number: Int, flag: Flag, scale: F64 = 1.0) {
   live spot = flag.spot().middle()
-  live lines = flag.pinches.map(path_of).join("")
-
   live pin = pin_offset(flag.spot(), studio.panel)
 
   <g class="flag-mark">
-    <path class="halo" d={@lines}/>
-    <path class="pinches" d={@lines}/>
+    <Pinches pinches={flag.pinches}/>
     <g class="pin" transform="translate({@spot.x} {@spot.y}) scale({scale})">
       <path class="leader" d="M0 0 {@pin.x} {@pin.y}"/>
       <circle cx={@pin.x} cy={@pin.y} r="310"/>
       <text x={@pin.x} y={@pin.y}>"{number}"</text>
     </g>
   </g>
+}
+
+pub view Pinches(pinches: [Pinch]) {
+  live lines = pinches.map(path_of).join("")
+
+  <path class="halo" d={@lines}/>
+  <path class="pinches" d={@lines}/>
 }
 
 fn path_of(pinch: Pinch) -> Text {

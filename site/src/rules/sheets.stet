@@ -1,0 +1,75 @@
+// How a layer's guide is split over sheets of paper.
+import ./geometry { Bounds, Loop, Point, bounds, mm }
+import ./narrows { Pinch }
+import ./panel { Extent, Panel }
+
+// This much of the panel prints at full size on A4 or Letter paper, sideways.
+pub const sheet_width = 240 * mm
+pub const sheet_height = 160 * mm
+const overlap = 10 * mm
+
+// One sheet's share of a guide. Rows and columns count from 0.
+pub data Part { row: Size, column: Size }
+
+// What the sheet has room for, which may run past the panel.
+pub fn Part.box(self) -> Bounds {
+  (left, top) = (@column * (sheet_width - overlap), @row * (sheet_height - overlap))
+  Bounds { left, top, right: left + sheet_width, bottom: top + sheet_height }
+}
+
+// The fewest parts that cover a panel, row by row.
+pub fn parts(panel: Panel) -> List<Part> {
+  columns = (panel.width - overlap).ceil_div(sheet_width - overlap)
+  rows = (panel.height - overlap).ceil_div(sheet_height - overlap)
+  List.filled_by(rows * columns, i => Part { row: i / columns, column: i % columns })
+}
+
+// No line is drawn wider than this to each side, and nor is a flag's mark.
+const line_reach = mm / 2
+
+// Whether a line through these points, or what it surrounds, could show on the sheet.
+pub fn Part.may_show(self, points: [Point]) -> Bool {
+  not points.is_empty() and bounds(points).grown(line_reach).overlaps(@box())
+}
+
+pub fn Part.may_show_mark(self, pinch: Pinch) -> Bool {
+  center = pinch.center else return @may_show([pinch.from.at, pinch.to.at])
+  bounds([center]).grown(pinch.width / 2 + line_reach).overlaps(@box())
+}
+
+// Each is kept whole, so that its dashes and its fill are the same on every sheet that has it.
+pub fn Part.loops_among(self, loops: [Loop]) -> List<Loop> { loops.filter(each => @may_show(each)) }
+
+// A mark for lining up two sheets fits in a square of this side.
+pub const mark_side = 5 * mm
+
+// The centers of those marks. There's one in the top left corner of each overlap, and one in the
+// bottom right. So they're far apart, and each is in the border or where four sheets meet.
+pub fn join_marks(panel: Panel) -> List<Point> {
+  inset = Point { x: mark_side / 2, y: mark_side / 2 }
+  var marks = List<Point>()
+  for part in parts(panel) {
+    Bounds { left, top, right, bottom } = part.box()
+    if part.column == 0 and part.row == 0 { continue }
+    marks.push_unique(Point { x: left, y: top }.plus(inset))
+    if part.column > 0 {
+      marks.push_unique(
+        Point { x: left + overlap, y: end_of(top, bottom, panel.height) }.minus(inset)
+      )
+    }
+
+    if part.row > 0 {
+      marks.push_unique(
+        Point { x: end_of(left, right, panel.width), y: top + overlap }.minus(inset)
+      )
+    }
+  }
+
+  marks
+}
+
+// Where a part ends, one way. If it's little more than its overlap, it makes do with the marks
+// there.
+fn end_of(start: Int, end: Int, side: Extent) -> Int {
+  if side < start + overlap + mark_side { start + overlap } else { min(end, side) }
+}
