@@ -40,6 +40,10 @@ header p { margin-left: auto }
   paint-order: stroke;
 }
 
+.leaders { fill: none; stroke: var(--mark); stroke-width: 36 }
+.flag-number circle { fill: var(--flag); stroke: white; stroke-width: 44 }
+.flag-number text { fill: white; font-size: 304px; font-weight: 700; text-anchor: middle; dominant-baseline: central }
+
 footer { display: flex; align-items: center; gap: 4mm; height: 10mm; font-size: 8.5pt; white-space: nowrap }
 footer i { display: inline-block; width: 6mm; margin-right: 1.5mm; vertical-align: middle }
 .key-cutting { border-top: 0.4mm solid black }

@@ -3,10 +3,12 @@ import icons { Icon }
 import ../rules/cuts { Cut }
 import ../rules/field { border }
 import ../rules/geometry { in_mm }
+import ../rules/layout { Label }
+import ../rules/numbering { labels_for }
 import ../rules/sheets { Part, join_marks, parts, sheet_height, sheet_width }
 import ../state/studio
 import ./face { Face }
-import ./narrow_places { FlagMark, Verdict }
+import ./narrow_places { Pinches, Verdict }
 import ./paths
 import ./swatch { Swatch }
 import ./words
@@ -88,11 +90,14 @@ view Summary() {
 
 view Guide(layer: Size) {
   live cuts = cuts_in(layer)
+  live labels = labels_for(studio.panel, layer, @cuts, studio.pattern.flags)
 
-  for i, part in parts_of(layer) key i { <Sheet layer={layer} cuts={@cuts} part={part}/> }
+  for i, part in parts_of(layer) key i {
+    <Sheet layer={layer} cuts={@cuts} labels={@labels} part={part}/>
+  }
 }
 
-view Sheet(layer: Size, cuts: [Cut], part: Part) {
+view Sheet(layer: Size, cuts: [Cut], labels: [Label], part: Part) {
   live name = words.layer_name(studio.design, layer)
   live is_part = parts_of(layer).size > 1
   live place = "row {part.row + 1}, column {part.column + 1}"
@@ -126,7 +131,7 @@ view Sheet(layer: Size, cuts: [Cut], part: Part) {
       if cuts.is_empty() {
         <Uncut/>
       } else {
-        <Border/><Lines layer={layer} cuts={cuts} part={part}/>
+        <Border/><Lines layer={layer} cuts={cuts} labels={labels} part={part}/>
       }
     </svg>
     <Key has_joins={@is_part}/>
@@ -178,7 +183,7 @@ view Uncut() {
   </text>
 }
 
-view Lines(layer: Size, cuts: [Cut], part: Part) {
+view Lines(layer: Size, cuts: [Cut], labels: [Label], part: Part) {
   live edges = cuts.flat_map(cut => cut.edges)
   live folds = paths.loops(part.loops_among(@edges.map(edge => edge.fold)))
   live cutting_lines = paths.loops(part.loops_among(@edges.map(edge => edge.cutting_line)))
@@ -187,10 +192,11 @@ view Lines(layer: Size, cuts: [Cut], part: Part) {
   <path class="hem" d={@folds} fill={studio.dyes[layer].color}/>
   <path class="waste" d={@cutting_lines}/>
   for i, flag in studio.pattern.flags key i {
-    if flag.cause.layer == layer and flag.pinches.any(pinch => part.may_show_mark(pinch)) {
-      <FlagMark number={i + 1} flag={flag} scale={0.8}/>
-    }
+    if flag.cause.layer != layer { continue }
+    pinches = flag.pinches.filter(pinch => part.may_show_mark(pinch))
+    if not pinches.is_empty() { <g class="flag-mark"><Pinches pinches={pinches}/></g> }
   }
+  <path class="leaders" d={leaders(labels, part)}/>
   for i, mark in join_marks(studio.panel) key i {
     if part.box().has(mark) {
       <g class="join-mark" transform="translate({mark.x} {mark.y})"><JoinMark/></g>
@@ -199,11 +205,29 @@ view Lines(layer: Size, cuts: [Cut], part: Part) {
   <path class="cutting" d={@cutting_lines}/>
   <path class="above" d={paths.loops(part.loops_among(@above))}/>
   <path class="folding" d={@folds}/>
-  for i, cut in cuts key i {
-    for n, edge in cut.edges key n {
-      if edge.is_island or not part.may_show(edge.fold) { continue }
-      <text class="cut-number" x={edge.fold[0].x} y={edge.fold[0].y - 70}>"{i + 1}"</text>
-    }
+
+  // These come last, so that no line hides them.
+  for i, label in labels key i {
+    if part.box().holds(label.box()) { <Number label={label}/> }
+  }
+}
+
+// A line from each number that isn't right beside what it's about.
+fn leaders(labels: [Label], part: Part) -> Text {
+  lines = labels
+    .filter(label => label.at.distance(label.target) > 300.0)
+    .map(label => [label.target, label.at].list())
+  lines.filter(line => part.may_show(line)).map(paths.line).join("")
+}
+
+view Number(label: Label) {
+  if label.subject is :cut(_) {
+    <text class="cut-number" x={label.at.x} y={label.at.y + 100}>{label.text()}</text>
+  } else {
+    <g class="flag-number">
+      <circle cx={label.at.x} cy={label.at.y} r={label.half_width() - 22}/>
+      <text x={label.at.x} y={label.at.y}>{label.text()}</text>
+    </g>
   }
 }
 

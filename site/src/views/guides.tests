@@ -1,8 +1,9 @@
-import test_tabs { BrowserTab, css }
+import test_tabs { BrowserTab, css, wait }
 import ../rules/design { Design }
 import ../rules/geometry { bounds, crossings, in_mm }
 import ../rules/helpers { box, design_of, sized }
-import ../visitor { crowded, loops_in, open_with, window }
+import ../rules/samples { Sample }
+import ../visitor { crowded, loops_in, open_steps, open_with, window }
 
 with test_tabs
 
@@ -43,6 +44,7 @@ test "a narrow place is on its own layer's guide, and the cuts are numbered in o
   ]
 
   expect tab.texts(css(".cut-number")) == ["1", "2", "3"]
+    and tab.texts(css(".flag-number")) == ["1"]
   expect tab.texts(css(".order li")).map(line => Text(line.cut(',').0))
     == ["Alone", "Left", "Right"]
 }
@@ -99,6 +101,9 @@ test "a large guide comes row by row, and a layer with no cuts has one sheet" {
 test "a box over a join is on each sheet that it crosses, in its place" {
   tab = open_guides(box_on_a_corner())
   expect counts(tab, `.cutting:not([d=""])`) == [1, 1, 1, 1, 0, 0]
+  expect counts(tab, ".cut-number").map(count => count > 0)
+    == [true, true, true, true, false, false]
+  expect tab.texts(css(".cut-number")).all(number => number == "1")
   expect tab.attribute(css("{sheet(2, 2)} .template"), "viewBox") == "23000 15000 24000 16000"
   ([fold], [cut]) =
     (loops_in(tab, "{sheet(2, 2)} .folding"), loops_in(tab, "{sheet(2, 2)} .cutting")) else never
@@ -135,4 +140,44 @@ test "the summary fits one sheet, whatever the panel's proportions" {
   tab = open_guides(design_of([box(20, 20, 40, 40, 1)], panel: sized(width, height)))
   tab.set_printing(true)
   expect tab.bounding_box(css(".summary")).height * 25.4 / 96.0 < 192.0
+}
+
+test "a strip that crosses a join is one flag, which is marked and numbered on both sheets" {
+  tab = open_steps(
+    design_of([box(200, 40, 270, 60, 1), box(200, 62, 270, 80, 1)], panel: sized(400, 330))
+  )
+  expect tab.texts(css(".flags strong")) == ["2 mm strip in layer 1, red"]
+    and tab.is_visible("Cut anyway")
+  tab.click(css(".play"))
+  wait(10s)
+  expect tab.value("Steps done") == "3"
+  tab.click("Print guides")
+  expect counts(tab, ".flag-mark") == [1, 1, 0, 0, 0, 0] and tab.count(css(".flag-mark")) == 2
+  expect counts(tab, ".flag-number").map(count => count > 0)
+    == [true, true, false, false, false, false]
+  expect tab.texts(css(".flag-number")).all(number => number == "1")
+
+  // Each sheet has the marks on its own side of the join, and both have those in the overlap.
+  [left, right] = [1, 2].map(column => loops_in(tab, "{sheet(1, column)} .pinches")) else never
+  expect bounds(left.flatten()).left <= 20_010 and bounds(right.flatten()).right >= 26_990
+  [on_left, on_right] =
+    [left, right].map(marks => marks.filter(mark => 23_000 <= mark[0].x <= 24_000)) else never
+  expect on_left == on_right and on_left.size >= 40
+}
+
+test "no line lies over a number, and no number over another or off its sheet" {
+  set_time_limit(120s)
+  tab = open_guides(Sample.fish.design().resized(sized(400, 330), :keep))
+  expect tab.count(css(".template > path ~ .flag-number")) > 0
+  expect tab.count(css(":is(.cut-number, .flag-number) ~ :not(.cut-number, .flag-number)")) == 0
+  tab.set_printing(true)
+  for (row, column) in six_sheets[..4] {
+    template = tab.bounding_box(css("{sheet(row, column)} .template"))
+    boxes = tab.bounding_boxes(css("{sheet(row, column)} :is(.cut-number, .flag-number)"))
+    for number in boxes {
+      expect boxes.count(other => other.overlaps(number)) == 1
+      expect template.x <= number.x <= template.x + template.width - number.width
+      expect template.y <= number.y <= template.y + template.height - number.height
+    }
+  }
 }

@@ -70,7 +70,7 @@ view FlagCard(number: Int, flag: Flag) {
 }
 
 // This goes inside an <svg> whose units are the panel's. `scale` is the size of its number.
-pub view FlagMark(number: Int, flag: Flag, scale: F64 = 1.0) {
+pub view FlagMark(number: Int, flag: Flag, scale: F64) {
   live spot = flag.spot().middle()
   live pin = pin_offset(flag.spot(), studio.panel)
 

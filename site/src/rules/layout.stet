@@ -1,0 +1,109 @@
+// Finds room for numbers on a layer's guide. They're laid out once for all its sheets, so that the
+// overlaps agree.
+import ./geometry { Bounds, Point, bounds, mm }
+import ./panel { Panel }
+import ./sheets { Part, join_marks, mark_side, parts }
+
+// A cut has its number within its layer, and a flag the one that it has in the summary.
+pub type Subject = cut(Int) | flag(Int)
+
+// A number that's centered `at` one place, and is about what's at `target`.
+pub data Label { subject: Subject, at: Point, target: Point }
+
+pub fn Label.text(self) -> Text {
+  match @subject {
+    :cut(number) | :flag(number) => "{number}"
+  }
+}
+
+// A flag's number is in a disc of this radius, which takes in its white rim.
+pub fn Label.half_width(self) -> Int {
+  digits = @text().size
+  if @subject is :cut(_) { 100 * digits + 35 } else { max(270, 120 * digits) }
+}
+
+pub fn Label.box(self) -> Bounds {
+  across = @half_width()
+  down = if @subject is :cut(_) { 165 } else { across }
+  Bounds { left: @at.x - across, top: @at.y - down, right: @at.x + across, bottom: @at.y + down }
+}
+
+// `taken` has the boxes of the numbers and the join marks, by the squares that their middles are in.
+// `ink` has the square millimetres that a line goes through.
+pub type Layout {
+  pub readonly labels: List<Label> = [],
+  parts: List<Part>,
+  taken: Map<Int, List<Bounds>> = Map(),
+  ink: Set<Int>,
+}
+
+// No box is as wide as this, so it can overlap only those in its own square and the next ones.
+const square_side = 10 * mm
+
+fn square_at(x: Int, y: Int, side: Int) -> Int { y / side * 1000 + x / side }
+
+pub fn Layout.new(panel: Panel, inked: [Point]) -> Layout {
+  var layout = Layout { parts: parts(panel), ink: Set.of(inked.map(point => square_at(point.x, point.y, mm))) }
+  for mark in join_marks(panel) { layout.reserve(bounds([mark]).grown(mark_side / 2)) }
+  layout
+}
+
+fn Layout.reserve(edit self, box: Bounds) {
+  @taken.get_or_insert(square_at(box.middle().x, box.middle().y, square_side), []).push(box)
+}
+
+pub fn Layout.add(edit self, label: Label) {
+  @reserve(label.box())
+  @labels.push(label)
+}
+
+// Whether a label would be clear of the others, and whole on each sheet that it touches. `homes` has
+// the sheets that its subject is on, and it may touch no other.
+pub fn Layout.has_room_for(self, label: Label, homes: [Part]) -> Bool {
+  (box, at) = (label.box(), label.at)
+  for y in [at.y - square_side, at.y, at.y + square_side] {
+    for x in [at.x - square_side, at.x, at.x + square_side] {
+      others = @taken.get(square_at(x, y, square_side)) else continue
+      if others.any(other => other.overlaps(box)) { return false }
+    }
+  }
+
+  @parts.all(part => not part.box().overlaps(box) or (part.box().holds(box) and homes.has(part)))
+}
+
+// The first of the choices that hide the least of the lines, out of those that have room.
+pub fn Layout.clearest(self, choices: [Label], homes: [Part]) -> Label? {
+  claim if result is some(label) { choices.has(label) }
+
+  choices.filter(label => @has_room_for(label, homes)).min_by(label => @ink_under(label.box()))
+}
+
+fn Layout.ink_under(self, box: Bounds) -> Int {
+  var count = 0
+  for y in box.top / mm..=box.bottom / mm {
+    for x in box.left / mm..=box.right / mm {
+      if @ink.has(square_at(x * mm, y * mm, mm)) { count += 1 }
+    }
+  }
+
+  count
+}
+
+const search_step = 2 * mm
+
+// The same label, moved to about the nearest room on a sheet. On one that's full it has to overlap.
+pub fn Layout.nearest_room(self, wanted: Label, part: Part, homes: [Part]) -> Label {
+  room = part.box().grown(-wanted.half_width() - mm)
+  start = Point { x: min(max(wanted.at.x, room.left), room.right), y: min(max(wanted.at.y, room.top), room.bottom) }
+  for ring in 0..=(room.right - room.left) / search_step {
+    for down in -ring..=ring {
+      sides = if down.abs() == ring { List.filled_by(2 * ring + 1, i => i - ring) } else { [-ring, ring].list() }
+      for across in sides {
+        at = start.plus(Point { x: across * search_step, y: down * search_step })
+        if room.has(at) and @has_room_for(Label { ..wanted, at }, homes) { return Label { ..wanted, at } }
+      }
+    }
+  }
+
+  Label { ..wanted, at: start }
+}

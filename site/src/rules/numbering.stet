@@ -1,0 +1,124 @@
+// Numbers the cuts and the flags on a layer's guide.
+import ./cuts { Cut, Edge }
+import ./flags { Flag, worst_spot }
+import ./geometry { Loop, Point, rounded }
+import ./layout { Label, Layout, Subject }
+import ./panel { Panel }
+import ./sheets { Part, parts }
+
+// `cuts` has the layer's, and `flags` the whole design's. The numbers that a sheet can't do without
+// are placed first, and then one for each other opening that has room.
+pub fn labels_for(panel: Panel, layer: Int, cuts: [Cut], flags: [Flag]) -> List<Label> {
+  var layout = Layout(panel, inked_points(cuts))
+  sheets = parts(panel)
+  homes = cuts.map(cut => sheets.filter(part => has_line_on(cut, part)))
+  for i, cut in cuts { number_cut(edit layout, i + 1, cut, homes[i]) }
+  for i, flag in flags {
+    if flag.cause.layer == layer { number_flag(edit layout, i + 1, flag, sheets) }
+  }
+
+  for i, cut in cuts { number_openings(edit layout, i + 1, cut, homes[i]) }
+  layout.labels
+}
+
+fn inked_points(cuts: [Cut]) -> List<Point> {
+  cuts.flat_map(cut => {
+    cut.edges.flat_map(edge => edge.fold + edge.cutting_line)
+      + cut.pinches.map(pinch => pinch.middle())
+  })
+}
+
+fn has_line_on(cut: Cut, part: Part) -> Bool {
+  cut.edges.any(edge => crosses(edge.fold, part) or crosses(edge.cutting_line, part))
+}
+
+// A loop can go right round a sheet, and have no line on it.
+fn crosses(line: Loop, part: Part) -> Bool {
+  part.may_show(line)
+    and line.size.any_below(i => part.may_show([line[i], line[(i + 1) % line.size]]))
+}
+
+fn is_numbered(labels: [Label], subject: Subject, part: Part) -> Bool {
+  labels.any(label => label.subject == subject and part.box().holds(label.box()))
+}
+
+fn within(part: Part, choices: [Label]) -> List<Label> {
+  choices.filter(label => part.box().holds(label.box()))
+}
+
+fn number_cut(edit layout: Layout, number: Int, cut: Cut, homes: [Part]) {
+  subject = Subject.cut(number)
+  for part in homes {
+    if is_numbered(layout.labels, subject, part) { continue }
+    tops = cut.edges.filter(edge => not edge.is_island).map(edge => above(subject, edge))
+    label = layout.clearest(within(part, tops), homes)
+      else layout.clearest(within(part, cut.edges.flat_map(edge => beside(subject, edge))), homes)
+      else layout.nearest_room(nearest_to(part, subject, cut), part, homes)
+    layout.add(label)
+  }
+}
+
+fn number_openings(edit layout: Layout, number: Int, cut: Cut, homes: [Part]) {
+  subject = Subject.cut(number)
+  targets = layout.labels.filter(label => label.subject == subject).map(label => label.target)
+  for edge in cut.edges {
+    if edge.is_island { continue }
+    if layout.has_room_for(above(subject, edge), homes) {
+      layout.add(above(subject, edge))
+    } else if not targets.any(target => edge.fold.has(target)) {
+      layout.add(layout.clearest(beside(subject, edge), homes) else continue)
+    }
+  }
+}
+
+// A fold starts at its highest point.
+fn above(subject: Subject, edge: Edge) -> Label {
+  Label { subject, at: edge.fold[0].minus(Point { x: 0, y: 170 }), target: edge.fold[0] }
+}
+
+// Places on the cloth, every few millimetres along a fold.
+fn beside(subject: Subject, edge: Edge) -> List<Label> {
+  List.filled_by(edge.fold.size.ceil_div(5), i => {
+    target = edge.fold[5 * i]
+    along = edge.fold[(5 * i + 1) % edge.fold.size].minus(target)
+    Label {
+      subject,
+      at: target.stepped(target.plus(Point { x: -along.y, y: along.x }), 240.0),
+      target,
+    }
+  })
+}
+
+// At the point of a cut's lines that's farthest onto a sheet, which may be just short of it.
+fn nearest_to(part: Part, subject: Subject, cut: Cut) -> Label {
+  box = part.box()
+  target = cut.edges.flat_map(edge => edge.fold + edge.cutting_line).max_by(point => {
+    min(min(point.x - box.left, box.right - point.x), min(point.y - box.top, box.bottom - point.y))
+  }) else panic("a cut that's on a sheet has a line")
+
+  Label { subject, at: target, target }
+}
+
+fn number_flag(edit layout: Layout, number: Int, flag: Flag, sheets: [Part]) {
+  subject = Subject.flag(number)
+  homes = sheets.filter(part => flag.pinches.any(pinch => part.may_show_mark(pinch)))
+  for part in homes {
+    if is_numbered(layout.labels, subject, part) { continue }
+    spot = worst_spot(flag.pinches.filter(pinch => part.box().has(pinch.middle())))
+      else flag.pinches.first_where(pinch => part.may_show_mark(pinch))
+      else panic("the flag is on this sheet")
+    target = spot.middle()
+    label = layout.clearest(within(part, around(subject, target)), homes)
+      else layout.nearest_room(Label { subject, at: target, target }, part, homes)
+    layout.add(label)
+  }
+}
+
+// Places on three rings round a target, from the nearest outward.
+fn around(subject: Subject, target: Point) -> List<Label> {
+  List.filled_by(48, i => {
+    (angle, radius) = ((22.5 * F64(i)).to_radians(), F64(700 + i / 16 * 300))
+    offset = Point { x: rounded(radius * angle.cos()), y: rounded(-radius * angle.sin()) }
+    Label { subject, at: target.plus(offset), target }
+  })
+}
