@@ -28,8 +28,8 @@ pub fn Label.box(self) -> Bounds {
   Bounds { left: @at.x - across, top: @at.y - down, right: @at.x + across, bottom: @at.y + down }
 }
 
-// `taken` has the boxes of the numbers and the join marks, by the squares that their middles are in.
-// `ink` has the square millimetres that a line goes through.
+// `taken` has the boxes of the numbers and the join marks, by the squares that their middles are
+// in. `ink` has the square millimetres that a line goes through.
 pub type Layout {
   pub readonly labels: List<Label> = [],
   parts: List<Part>,
@@ -43,7 +43,11 @@ const square_side = 10 * mm
 fn square_at(x: Int, y: Int, side: Int) -> Int { y / side * 1000 + x / side }
 
 pub fn Layout.new(panel: Panel, inked: [Point]) -> Layout {
-  var layout = Layout { parts: parts(panel), ink: Set.of(inked.map(point => square_at(point.x, point.y, mm))) }
+  var layout = Layout {
+    parts: parts(panel),
+    ink: Set.of(inked.map(point => square_at(point.x, point.y, mm))),
+  }
+
   for mark in join_marks(panel) { layout.reserve(bounds([mark]).grown(mark_side / 2)) }
   layout
 }
@@ -57,8 +61,8 @@ pub fn Layout.add(edit self, label: Label) {
   @labels.push(label)
 }
 
-// Whether a label would be clear of the others, and whole on each sheet that it touches. `homes` has
-// the sheets that its subject is on, and it may touch no other.
+// Whether a label would be clear of the others, and whole on each sheet that it touches. `homes`
+// has the sheets that its subject is on, and it may touch no other.
 pub fn Layout.has_room_for(self, label: Label, homes: [Part]) -> Bool {
   (box, at) = (label.box(), label.at)
   for y in [at.y - square_side, at.y, at.y + square_side] {
@@ -94,13 +98,24 @@ const search_step = 2 * mm
 // The same label, moved to about the nearest room on a sheet. On one that's full it has to overlap.
 pub fn Layout.nearest_room(self, wanted: Label, part: Part, homes: [Part]) -> Label {
   room = part.box().grown(-wanted.half_width() - mm)
-  start = Point { x: min(max(wanted.at.x, room.left), room.right), y: min(max(wanted.at.y, room.top), room.bottom) }
+  start = Point {
+    x: min(max(wanted.at.x, room.left), room.right),
+    y: min(max(wanted.at.y, room.top), room.bottom),
+  }
+
   for ring in 0..=(room.right - room.left) / search_step {
     for down in -ring..=ring {
-      sides = if down.abs() == ring { List.filled_by(2 * ring + 1, i => i - ring) } else { [-ring, ring].list() }
+      sides = if down.abs() == ring {
+        List.filled_by(2 * ring + 1, i => i - ring)
+      } else {
+        [-ring, ring].list()
+      }
+
       for across in sides {
         at = start.plus(Point { x: across * search_step, y: down * search_step })
-        if room.has(at) and @has_room_for(Label { ..wanted, at }, homes) { return Label { ..wanted, at } }
+        if room.has(at) and @has_room_for(Label { ..wanted, at }, homes) {
+          return Label { ..wanted, at }
+        }
       }
     }
   }

@@ -4,7 +4,6 @@ import ./geometry { Bounds }
 import ./helpers { at, box, design_of, sized, stroke }
 import ./pattern { Pattern }
 import ./samples { Sample }
-import ./shape { Shape }
 import ./sheets { join_marks }
 import ./tangles { tangle }
 

@@ -9,8 +9,13 @@ import ./studio
 
 var choice: (Line, Panel)? = none
 
-// The drawing moves when the panel's size changes, so a line holds only for the panel that it was on.
-pub live chosen: Line? = if @choice is some((line, panel)) and panel == studio.panel { line } else { none }
+// The drawing moves when the panel's size changes, so a line holds only for the panel that it was
+// on.
+pub live chosen: Line? = if @choice is some((line, panel)) and panel == studio.panel {
+  line
+} else {
+  none
+}
 
 live cut_in_hand: Int = room.step?.cut else 0
 

@@ -27,7 +27,12 @@ pub fn refusal(obstacle: Obstacle) -> Text {
   match obstacle {
     :off_panel(name) => "“{name}” would have a point off the panel. Move it, or scale the drawing."
     :spacing(name, length) => {
-      limit = if length < least_spacing { "under {in_mm(least_spacing)}" } else { "over {in_mm(most_spacing)}" }
+      limit = if length < least_spacing {
+        "under {in_mm(least_spacing)}"
+      } else {
+        "over {in_mm(most_spacing)}"
+      }
+
       "The spacing of “{name}” would be {limit}. Change it, or keep the drawing's size."
     }
   }
