@@ -75,11 +75,14 @@ pub fn Layout.has_room_for(self, label: Label, homes: [Part]) -> Bool {
   @parts.all(part => not part.box().overlaps(box) or (part.box().holds(box) and homes.has(part)))
 }
 
-// The first of the choices that hide the least of the lines, out of those that have room.
+// Of the choices that have room, the first with the least ink under it and round it. That hides
+// little, and is the least likely to be taken for a neighbor's number.
 pub fn Layout.clearest(self, choices: [Label], homes: [Part]) -> Label? {
   claim if result is some(label) { choices.has(label) }
 
-  choices.filter(label => @has_room_for(label, homes)).min_by(label => @ink_under(label.box()))
+  choices
+    .filter(label => @has_room_for(label, homes))
+    .min_by(label => @ink_under(label.box().grown(2 * mm)))
 }
 
 fn Layout.ink_under(self, box: Bounds) -> Int {
