@@ -16,15 +16,15 @@ pub fn Label.text(self) -> Text {
   }
 }
 
-// A flag's number is in a disc of this radius, which takes in its white rim.
-pub fn Label.half_width(self) -> Int {
+// A flag's number is on a badge, and this takes in its white rim.
+fn Label.half_width(self) -> Int {
   digits = @text().size
-  if @subject is :cut(_) { 100 * digits + 35 } else { max(270, 120 * digits) }
+  if @subject is :cut(_) { 100 * digits + 35 } else { max(270, 100 * digits + 60) }
 }
 
 pub fn Label.box(self) -> Bounds {
   across = @half_width()
-  down = if @subject is :cut(_) { 165 } else { across }
+  down = if @subject is :cut(_) { 165 } else { 270 }
   Bounds { left: @at.x - across, top: @at.y - down, right: @at.x + across, bottom: @at.y + down }
 }
 
@@ -83,6 +83,11 @@ pub fn Layout.clearest(self, choices: [Label], homes: [Part]) -> Label? {
   choices
     .filter(label => @has_room_for(label, homes))
     .min_by(label => @ink_under(label.box().grown(2 * mm)))
+}
+
+// Whether there's bare cloth on the far side of a label, so that only its own line is beside it.
+pub fn Layout.stands_apart(self, label: Label) -> Bool {
+  @ink_under(Label { ..label, at: label.target.toward(label.at, 1.7) }.box()) == 0
 }
 
 fn Layout.ink_under(self, box: Bounds) -> Int {

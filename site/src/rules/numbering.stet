@@ -50,12 +50,29 @@ fn number_cut(edit layout: Layout, number: Int, cut: Cut, homes: [Part]) {
   subject = Subject.cut(number)
   for part in homes {
     if is_numbered(layout.labels, subject, part) { continue }
-    tops = cut.edges.filter(edge => not edge.is_island).map(edge => above(subject, edge))
-    label = layout.clearest(within(part, tops), homes)
-      else layout.clearest(within(part, cut.edges.flat_map(edge => beside(subject, edge))), homes)
-      else layout.nearest_room(nearest_to(part, subject, cut), part, homes)
-    layout.add(label)
+    layout.add(cut_label(layout, subject, cut, part, homes))
   }
+}
+
+// It goes over an opening, or else beside a fold. Where it would be as near another cut's line, it
+// stands further off, and the guide joins it to its own.
+fn cut_label(layout: Layout, subject: Subject, cut: Cut, part: Part, homes: [Part]) -> Label {
+  tops = cut.edges.filter(edge => not edge.is_island).map(edge => above(subject, edge))
+  if layout.clearest(within(part, tops), homes) is some(label) { return label }
+  sides = within(part, cut.edges.flat_map(edge => beside(subject, edge)))
+  layout.clearest(sides.filter(label => layout.stands_apart(label)), homes)
+    else pointing_at(layout, subject, farthest_onto(part, cut), part, homes)
+}
+
+fn pointing_at(
+  layout: Layout,
+  subject: Subject,
+  target: Point,
+  part: Part,
+  homes: [Part],
+) -> Label {
+  choices = around(subject, target)
+  layout.clearest(within(part, choices), homes) else layout.nearest_room(choices[0], part, homes)
 }
 
 fn number_openings(edit layout: Layout, number: Int, cut: Cut, homes: [Part]) {
@@ -89,14 +106,12 @@ fn beside(subject: Subject, edge: Edge) -> List<Label> {
   })
 }
 
-// At the point of a cut's lines that's farthest onto a sheet, which may be just short of it.
-fn nearest_to(part: Part, subject: Subject, cut: Cut) -> Label {
+// The point of a cut's lines that's farthest onto a sheet, which may be just short of it.
+fn farthest_onto(part: Part, cut: Cut) -> Point {
   box = part.box()
-  target = cut.edges.flat_map(edge => edge.fold + edge.cutting_line).max_by(point => {
+  cut.edges.flat_map(edge => edge.fold + edge.cutting_line).max_by(point => {
     min(min(point.x - box.left, box.right - point.x), min(point.y - box.top, box.bottom - point.y))
   }) else panic("a cut that's on a sheet has a line")
-
-  Label { subject, at: target, target }
 }
 
 fn number_flag(edit layout: Layout, number: Int, flag: Flag, sheets: [Part]) {
@@ -107,10 +122,7 @@ fn number_flag(edit layout: Layout, number: Int, flag: Flag, sheets: [Part]) {
     spot = worst_spot(flag.pinches.filter(pinch => part.box().has(pinch.middle())))
       else flag.pinches.first_where(pinch => part.may_show_mark(pinch))
       else panic("the flag is on this sheet")
-    target = spot.middle()
-    label = layout.clearest(within(part, around(subject, target)), homes)
-      else layout.nearest_room(Label { subject, at: target, target }, part, homes)
-    layout.add(label)
+    layout.add(pointing_at(layout, subject, spot.middle(), part, homes))
   }
 }
 

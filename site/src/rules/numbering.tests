@@ -125,3 +125,11 @@ test "a sheet in the middle of an opening has no number, unless an island is on 
     expect faults(design) == []
   }
 }
+
+test "a number that's added for a sheet doesn't sit against another cut's line" {
+  shapes = [box(215, 100, 232, 120, 1), box(234, 90, 260, 130, 1)]
+  labels = labels_of(Pattern(design_of(shapes, panel: sized(400, 330))), 0)
+  second = Part { row: 0, column: 1 }.box()
+  [label] = labels.filter(each => each.subject == :cut(1) and second.holds(each.box())) else never
+  expect label.at.distance(label.target) > 500.0 or label.at.x < 23_200
+}

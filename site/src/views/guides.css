@@ -41,7 +41,7 @@ header p { margin-left: auto }
 }
 
 .leaders { fill: none; stroke: var(--mark); stroke-width: 36 }
-.flag-number circle { fill: var(--flag); stroke: white; stroke-width: 44 }
+.flag-number rect { fill: var(--flag); stroke: white; stroke-width: 44 }
 .flag-number text { fill: white; font-size: 304px; font-weight: 700; text-anchor: middle; dominant-baseline: central }
 
 footer { display: flex; align-items: center; gap: 4mm; height: 10mm; font-size: 8.5pt; white-space: nowrap }

@@ -225,7 +225,14 @@ view Number(label: Label) {
     <text class="cut-number" x={label.at.x} y={label.at.y + 100}>{label.text()}</text>
   } else {
     <g class="flag-number">
-      <circle cx={label.at.x} cy={label.at.y} r={label.half_width() - 22}/>
+      box = label.box().grown(-22)
+      <rect
+        x={box.left}
+        y={box.top}
+        width={box.right - box.left}
+        height={box.bottom - box.top}
+        rx="250"
+      />
       <text x={label.at.x} y={label.at.y}>{label.text()}</text>
     </g>
   }
