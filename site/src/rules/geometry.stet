@@ -89,6 +89,7 @@ pub data Bounds { left: Int, top: Int, right: Int, bottom: Int }
 
 pub fn bounds(points: [Point]) -> Bounds {
   require not points.is_empty()
+  claim every point in points { result.has(point) }
 
   var box = Bounds { left: points[0].x, top: points[0].y, right: points[0].x, bottom: points[0].y }
   for point in points {

@@ -57,6 +57,8 @@ fn Layout.reserve(edit self, box: Bounds) {
 }
 
 pub fn Layout.add(edit self, label: Label) {
+  claim @labels == old @labels + [label]
+
   @reserve(label.box())
   @labels.push(label)
 }
@@ -105,6 +107,8 @@ const search_step = 2 * mm
 
 // The same label, moved to about the nearest room on a sheet. On one that's full it has to overlap.
 pub fn Layout.nearest_room(self, wanted: Label, part: Part, homes: [Part]) -> Label {
+  claim result.subject == wanted.subject and part.box().holds(result.box())
+
   room = part.box().grown(-wanted.half_width() - mm)
   start = Point {
     x: min(max(wanted.at.x, room.left), room.right),

@@ -4,11 +4,26 @@ import ./flags { Flag, worst_spot }
 import ./geometry { Loop, Point, rounded }
 import ./layout { Label, Layout, Subject }
 import ./panel { Panel }
-import ./sheets { Part, parts }
+import ./sheets { Part, is_mark_on_sheet, is_on_sheet, parts }
 
 // `cuts` has the layer's, and `flags` the whole design's. The numbers that a sheet can't do without
 // are placed first, and then one for each other opening that has room.
 pub fn labels_for(panel: Panel, layer: Int, cuts: [Cut], flags: [Flag]) -> List<Label> {
+  // A sheet has the whole number of each cut and flag that's on it.
+  claim every part in parts(panel) {
+    every i, cut in cuts {
+      if is_cut_on_sheet(cut, part) { shows_number(result, :cut(i + 1), part) }
+    }
+  }
+
+  claim every part in parts(panel) {
+    every i, flag in flags {
+      if flag.cause.layer == layer and any pinch in flag.pinches { is_mark_on_sheet(pinch, part) } {
+        shows_number(result, :flag(i + 1), part)
+      }
+    }
+  }
+
   var layout = Layout(panel, inked_points(cuts))
   sheets = parts(panel)
   homes = cuts.map(cut => sheets.filter(part => has_line_on(cut, part)))
@@ -21,6 +36,17 @@ pub fn labels_for(panel: Panel, layer: Int, cuts: [Cut], flags: [Flag]) -> List<
   layout.labels
 }
 
+spec fn is_cut_on_sheet(cut: Cut, part: Part) -> Bool {
+  any edge in cut.edges {
+    (any point in edge.fold { is_on_sheet(point, part) })
+      or any point in edge.cutting_line { is_on_sheet(point, part) }
+  }
+}
+
+spec fn shows_number(labels: [Label], subject: Subject, part: Part) -> Bool {
+  any label in labels { label.subject == subject and part.box().holds(label.box()) }
+}
+
 fn inked_points(cuts: [Cut]) -> List<Point> {
   cuts.flat_map(cut => {
     cut.edges.flat_map(edge => edge.fold + edge.cutting_line)
@@ -29,6 +55,8 @@ fn inked_points(cuts: [Cut]) -> List<Point> {
 }
 
 fn has_line_on(cut: Cut, part: Part) -> Bool {
+  claim if is_cut_on_sheet(cut, part) { result }
+
   cut.edges.any(edge => crosses(edge.fold, part) or crosses(edge.cutting_line, part))
 }
 
@@ -47,6 +75,9 @@ fn within(part: Part, choices: [Label]) -> List<Label> {
 }
 
 fn number_cut(edit layout: Layout, number: Int, cut: Cut, homes: [Part]) {
+  claim every label in old layout.labels { layout.labels.has(label) }
+  claim every part in homes { shows_number(layout.labels, :cut(number), part) }
+
   subject = Subject.cut(number)
   for part in homes {
     if is_numbered(layout.labels, subject, part) { continue }
@@ -57,6 +88,8 @@ fn number_cut(edit layout: Layout, number: Int, cut: Cut, homes: [Part]) {
 // It goes over an opening, or else beside a fold. Where it would be as near another cut's line, it
 // stands further off, and the guide joins it to its own.
 fn cut_label(layout: Layout, subject: Subject, cut: Cut, part: Part, homes: [Part]) -> Label {
+  claim result.subject == subject and part.box().holds(result.box())
+
   tops = cut.edges.filter(edge => not edge.is_island).map(edge => above(subject, edge))
   if layout.clearest(within(part, tops), homes) is some(label) { return label }
   sides = within(part, cut.edges.flat_map(edge => beside(subject, edge)))
@@ -71,11 +104,15 @@ fn pointing_at(
   part: Part,
   homes: [Part],
 ) -> Label {
+  claim result.subject == subject and part.box().holds(result.box())
+
   choices = around(subject, target)
   layout.clearest(within(part, choices), homes) else layout.nearest_room(choices[0], part, homes)
 }
 
 fn number_openings(edit layout: Layout, number: Int, cut: Cut, homes: [Part]) {
+  claim every label in old layout.labels { layout.labels.has(label) }
+
   subject = Subject.cut(number)
   targets = layout.labels.filter(label => label.subject == subject).map(label => label.target)
   for edge in cut.edges {
@@ -115,9 +152,18 @@ fn farthest_onto(part: Part, cut: Cut) -> Point {
 }
 
 fn number_flag(edit layout: Layout, number: Int, flag: Flag, sheets: [Part]) {
+  claim every label in old layout.labels { layout.labels.has(label) }
+  claim every part in sheets {
+    if any pinch in flag.pinches { is_mark_on_sheet(pinch, part) } {
+      shows_number(layout.labels, :flag(number), part)
+    }
+  }
+
   subject = Subject.flag(number)
   homes = sheets.filter(part => flag.pinches.any(pinch => part.may_show_mark(pinch)))
-  for part in homes {
+  for done, part in homes {
+    invariant every i in 0..done { shows_number(layout.labels, subject, homes[i]) }
+
     if is_numbered(layout.labels, subject, part) { continue }
     spot = worst_spot(flag.pinches.filter(pinch => part.box().has(pinch.middle())))
       else flag.pinches.first_where(pinch => part.may_show_mark(pinch))

@@ -13,15 +13,62 @@ pub data Part { row: Size, column: Size }
 
 // What the sheet has room for, which may run past the panel.
 pub fn Part.box(self) -> Bounds {
+  claim every point: Point { result.has(point) == is_on_sheet(point, self) }
+
   (left, top) = (@column * (sheet_width - overlap), @row * (sheet_height - overlap))
   Bounds { left, top, right: left + sheet_width, bottom: top + sheet_height }
 }
 
 // The fewest parts that cover a panel, row by row.
 pub fn parts(panel: Panel) -> List<Part> {
+  // A part is there just if it's first in its row or the one before stops short of the panel's
+  // edge, and likewise in its column.
+  claim every part: Part {
+    result.has(part)
+      == ((part.column == 0 or part.column * 23_000 + 1000 < panel.width)
+        and (part.row == 0 or part.row * 15_000 + 1000 < panel.height))
+  }
+
+  claim every i in 1..result.size {
+    (result[i - 1].row, result[i - 1].column) < (result[i].row, result[i].column)
+  }
+
   columns = (panel.width - overlap).ceil_div(sheet_width - overlap)
   rows = (panel.height - overlap).ceil_div(sheet_height - overlap)
-  List.filled_by(rows * columns, i => Part { row: i / columns, column: i % columns })
+  var found = List<Part>()
+  for row in 0..rows {
+    invariant every part: Part {
+      found.has(part) == (part.row < row and part.column < columns)
+    }
+
+    for column in 0..columns {
+      invariant every part: Part {
+        found.has(part)
+          == ((part.row < row and part.column < columns)
+            or (part.row == row and part.column < column))
+      }
+
+      found.push(Part { row, column })
+    }
+  }
+
+  found
+}
+
+// Nothing falls between the sheets.
+pub proof fn every_point_is_on_a_sheet(panel: Panel, point: Point) {
+  require 0 <= point.x <= panel.width and 0 <= point.y <= panel.height
+  claim if parts(panel) returns all {
+    any part in all { is_on_sheet(point, part) }
+  }
+
+  spec home = Part { row: max(point.y - 1001, 0) / 15_000, column: max(point.x - 1001, 0) / 23_000 }
+  prove if parts(panel) returns all { all.has(home) and is_on_sheet(point, home) }
+}
+
+// Columns begin every 230 mm and rows every 150, and a sheet holds 240 × 160 mm.
+pub spec fn is_on_sheet(point: Point, part: Part) -> Bool {
+  0 <= point.x - part.column * 23_000 <= 24_000 and 0 <= point.y - part.row * 15_000 <= 16_000
 }
 
 // No line is drawn wider than this to each side, and nor is a flag's mark.
@@ -29,16 +76,38 @@ const line_reach = mm / 2
 
 // Whether a line through these points, or what it surrounds, could show on the sheet.
 pub fn Part.may_show(self, points: [Point]) -> Bool {
+  claim every point in points {
+    if is_on_sheet(point, self) { result }
+  }
+
   not points.is_empty() and bounds(points).grown(line_reach).overlaps(@box())
 }
 
 pub fn Part.may_show_mark(self, pinch: Pinch) -> Bool {
+  claim if is_mark_on_sheet(pinch, self) { result }
+
   center = pinch.center else return @may_show([pinch.from.at, pinch.to.at])
   bounds([center]).grown(pinch.width / 2 + line_reach).overlaps(@box())
 }
 
+// An end of the mark is on the sheet, or its center if it's a circle.
+pub spec fn is_mark_on_sheet(pinch: Pinch, part: Part) -> Bool {
+  if pinch.center is some(center) {
+    is_on_sheet(center, part)
+  } else {
+    is_on_sheet(pinch.from.at, part) or is_on_sheet(pinch.to.at, part)
+  }
+}
+
 // Each is kept whole, so that its dashes and its fill are the same on every sheet that has it.
-pub fn Part.loops_among(self, loops: [Loop]) -> List<Loop> { loops.filter(each => @may_show(each)) }
+pub fn Part.loops_among(self, loops: [Loop]) -> List<Loop> {
+  claim every line in result { loops.has(line) }
+  claim every line in loops {
+    if any point in line { is_on_sheet(point, self) } { result.has(line) }
+  }
+
+  loops.filter(each => @may_show(each))
+}
 
 // A mark for lining up two sheets fits in a square of this side.
 pub const mark_side = 5 * mm
