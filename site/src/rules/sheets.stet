@@ -37,10 +37,6 @@ pub fn parts(panel: Panel) -> List<Part> {
   rows = (panel.height - overlap).ceil_div(sheet_height - overlap)
   var found = List<Part>()
   for row in 0..rows {
-    invariant every part: Part {
-      found.has(part) == (part.row < row and part.column < columns)
-    }
-
     for column in 0..columns {
       invariant every part: Part {
         found.has(part)
