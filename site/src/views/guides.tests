@@ -2,6 +2,7 @@ import test_tabs { BrowserTab, css, wait }
 import ../rules/design { Design }
 import ../rules/geometry { bounds, crossings, in_mm }
 import ../rules/helpers { box, design_of, sized }
+import ../rules/pattern { Pattern }
 import ../rules/samples { Sample }
 import ../visitor { crowded, loops_in, open_steps, open_with, window }
 
@@ -64,8 +65,8 @@ test "on paper a guide is at full size and fits a sheet, even from a phone" {
   expect not tab.is_visible(css(".bar")) and not tab.is_visible(css(".print-bar"))
 }
 
-fn sheet(row: Int, column: Int) -> Text {
-  ".guide[data-layer=\"0\"][data-row=\"{row - 1}\"][data-column=\"{column - 1}\"]"
+fn sheet(row: Int, column: Int, layer: Int = 0) -> Text {
+  ".guide[data-layer=\"{layer}\"][data-row=\"{row - 1}\"][data-column=\"{column - 1}\"]"
 }
 
 const six_sheets = [(1, 1), (1, 2), (2, 1), (2, 2), (3, 1), (3, 2)]
@@ -178,6 +179,34 @@ test "no line lies over a number, and no number over another or off its sheet" {
       expect boxes.count(other => other.overlaps(number)) == 1
       expect template.x <= number.x <= template.x + template.width - number.width
       expect template.y <= number.y <= template.y + template.height - number.height
+    }
+  }
+}
+
+test "each of the blouse's sheets has every line of its layer that reaches it, and no other's" {
+  set_time_limit(240s)
+  design = Sample.blouse.design()
+  (tab, cuts) = (open_guides(design), Pattern(design).cuts)
+  expect tab.count(css(".sheet")) == 20
+  [upper, own] = [0, 1].map(
+    layer => cuts.filter(cut => cut.layer == layer).flat_map(cut => cut.edges)
+  ) else never
+  for (row, column) in six_sheets {
+    selector = sheet(row, column, layer: 1)
+    (left, top) = ((column - 1) * 23_000, (row - 1) * 15_000)
+    expect tab.attribute(css("{selector} .template"), "viewBox") == "{left} {top} 24000 16000"
+    for (class, lines) in [
+      ("folding", own.map(edge => edge.fold)),
+      ("cutting", own.map(edge => edge.cutting_line)),
+      ("above", upper.map(edge => edge.fold)),
+    ] {
+      drawn = loops_in(tab, "{selector} .{class}")
+      reaching = lines.filter(line => {
+        line.any(point => 0 <= point.x - left <= 24_000 and 0 <= point.y - top <= 16_000)
+      })
+
+      expect not reaching.is_empty() and reaching.all(line => drawn.has(line))
+      expect drawn.all(line => lines.has(line))
     }
   }
 }

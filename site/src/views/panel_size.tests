@@ -107,3 +107,12 @@ test "a shape in hand moves with the rest, and no key reaches it through the dia
   tab.press("enter")
   expect tab.value("Shape's name") == "Line 1" and colors_at(tab, [20.0, 50.0], 80) == [red, green]
 }
+
+test "the dialog fits a phone" {
+  tab = open_with(window())
+  tab.resize(360, 740)
+  resize(tab, "60", "60")
+  dialog = tab.bounding_box(role(:dialog))
+  expect dialog.x >= 0.0 and dialog.x + dialog.width <= 360.0 and dialog.height <= 740.0
+  expect not tab.overflows_horizontally(role(:dialog))
+}
