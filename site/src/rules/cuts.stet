@@ -1,24 +1,26 @@
 // Turns a design into its cuts. One cut is all that one shape opens in one layer.
 import ./design { Allowance, Design }
 import ./edge { EdgePoint, Survey, edge_points }
-import ./geometry { Loop }
+import ./geometry { Loop, Point }
 import ./narrows { Pinch, Side, limit_for }
 import ./necks { fall_short, has_room_or_mark, is_point_of, marks_every_neck }
 import ./scissors { cutting_point }
 import ./shape { Depth }
 import ./tracing { Fold, folds_by_layer }
+import ./uncovering { soundings }
 
 // One closed edge, as it is folded and as it is first cut. The two loops match point for point.
 pub data Edge { fold: Loop, cutting_line: Loop, is_island: Bool }
 
 // `shape` is a shape's id. `points` has those of all the folds, and `pinches` the narrow places
-// that start from them.
+// that start from them. `soundings` has a few points of the cutting lines, to tell what lies over it.
 pub data Cut {
   layer: Depth,
   shape: Int,
   points: List<EdgePoint>,
   edges: List<Edge>,
   pinches: List<Pinch>,
+  soundings: List<Point>,
 }
 
 // The same, before the edges have been measured against the others in their layer.
@@ -122,7 +124,7 @@ fn cut_along(tracing: Tracing, layer: Depth, survey: Survey, allowance: Allowanc
 
   marks = narrows.pinches(points, survey, limit)
   pinches = with_small_pieces(marks, tracing.loops, limit)
-  Cut { layer, shape: tracing.shape, points, edges, pinches }
+  Cut { layer, shape: tracing.shape, points, soundings: soundings(edges), edges, pinches }
 }
 
 fn with_small_pieces(marks: [Pinch], loops: [TracedLoop], limit: Size) -> List<Pinch> {
