@@ -12,18 +12,22 @@ import ./uncovering { soundings }
 // One closed edge, as it is folded and as it is first cut. The two loops match point for point.
 pub data Edge { fold: Loop, cutting_line: Loop, is_island: Bool }
 
-// `shape` is a shape's id. `points` has those of all the folds, and `pinches` the narrow places
+// `shape` is a shape's id, and `number` the cut's on its layer's guide. `points` has those of all the folds, and `pinches` the narrow places
 // that start from them. `soundings` has a few points of the cutting lines, to tell what lies over it.
 pub data Cut {
   layer: Depth,
   shape: Int,
+  number: Int,
   points: List<EdgePoint>,
   edges: List<Edge>,
   pinches: List<Pinch>,
   soundings: List<Point>,
 }
 
-// The same, before the edges have been measured against the others in their layer.
+// Whether the shape with this id puts any of the cut's edges where they are.
+pub fn Cut.follows(self, shape: Int) -> Bool { @points.any(point => point.shape == shape) }
+
+// A cut, before the edges have been measured against the others in their layer.
 data Tracing { shape: Int, loops: List<TracedLoop> }
 
 type TracedLoop { fold: Loop, points: List<EdgePoint>, is_island: Bool }
@@ -65,7 +69,7 @@ pub spec fn go_downward(cuts: [Cut]) -> Bool {
   }
 }
 
-// The cuts in the order that they're made: from the top layer down, and shape by shape.
+// The cuts layer by layer: from the top down, and within a layer in the order of their shapes.
 pub fn cuts_for(design: Design) -> List<Cut> {
   claim go_downward(result)
   claim every cut in result { measures_its_folds(cut) }
@@ -105,10 +109,10 @@ fn measured(tracings: [Tracing], layer: Depth, allowance: Allowance) -> List<Cut
   claim every cut in result { fall_short(cut.pinches, allowance) }
 
   survey = Survey(tracings.flat_map(tracing => tracing.points()))
-  tracings.map(tracing => cut_along(tracing, layer, survey, allowance))
+  List.filled_by(tracings.size, i => cut_along(tracings[i], layer, i + 1, survey, allowance))
 }
 
-fn cut_along(tracing: Tracing, layer: Depth, survey: Survey, allowance: Allowance) -> Cut {
+fn cut_along(tracing: Tracing, layer: Depth, number: Int, survey: Survey, allowance: Allowance) -> Cut {
   claim result.layer == layer and result.points == tracing.points()
   claim measures_its_folds(result)
   claim marks_every_neck(result.pinches, result.points, survey.points, 2 * allowance - 5)
@@ -124,7 +128,7 @@ fn cut_along(tracing: Tracing, layer: Depth, survey: Survey, allowance: Allowanc
 
   marks = narrows.pinches(points, survey, limit)
   pinches = with_small_pieces(marks, tracing.loops, limit)
-  Cut { layer, shape: tracing.shape, points, soundings: soundings(edges), edges, pinches }
+  Cut { layer, shape: tracing.shape, number, points, soundings: soundings(edges), edges, pinches }
 }
 
 fn with_small_pieces(marks: [Pinch], loops: [TracedLoop], limit: Size) -> List<Pinch> {

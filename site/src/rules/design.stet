@@ -1,4 +1,5 @@
-// All that the artisan decides: her cloths and their size, her folding allowance and her shapes.
+// All that the artisan decides: her cloths and their size, her folding allowance, her shapes
+// and the order that she works in.
 import json { Json }
 import ./dye { Dye }
 import ./geometry { Point, mm }
@@ -17,10 +18,18 @@ pub type Allowance = Int where least_allowance <= it <= most_allowance
 pub data Layer { key id: Int, dye: Dye }
 pub Layer is Json
 
+pub table Order | label: Str {
+  by_layer | "Layer by layer"
+  by_shape | "Shape by shape"
+}
+
+pub Order is Json
+
 // `layers` goes from the top cloth down to the base. A later shape covers an earlier one.
 pub type Design {
   pub title: Text,
   pub allowance: Allowance,
+  pub order: Order = :by_layer,
   pub readonly panel: Panel = usual_panel,
   pub readonly layers: List<Layer>,
   pub readonly shapes: List<Shape>,
@@ -98,6 +107,7 @@ pub fn Design.resized(self, panel: Panel, fit: Fit) -> Design {
   claim if succeeds {
     result.panel == panel
       and (result.title, result.allowance, result.layers) == (@title, @allowance, @layers)
+      and result.order == @order
   }
 
   // No shape is lost, and no line, dot or channel changes its width.

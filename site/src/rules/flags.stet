@@ -6,7 +6,7 @@ import ./shape { Depth }
 // `shapes` has the ids of the shapes on the two sides, which may be the same one.
 pub data Cause { layer: Depth, side: Side, shapes: (Int, Int) }
 
-// `cuts` has the position of each cut that makes an edge of the narrow place.
+// `cuts` has the position of each cut that makes an edge of the narrow place, from the first.
 pub data Flag { cause: Cause, cuts: List<Int>, pinches: List<Pinch>, narrowest: Pinch }
 
 pub spec fn is_flagged(flags: [Flag], cut: Int, pinch: Pinch) -> Bool {
@@ -86,6 +86,12 @@ pub fn worst_spot(pinches: [Pinch]) -> Pinch? {
 
   longest = try stretches.max_by(stretch => stretch.size)
   longest[longest.size / 2]
+}
+
+// The same flag, once the cuts at these positions have been put in this order.
+pub fn Flag.reordered(self, sequence: [Size]) -> Flag {
+  cuts = List.filled_by(sequence.size, i => i).filter(i => @cuts.has(sequence[i]))
+  Flag { ..self, cuts }
 }
 
 pub fn Flag.spot(self) -> Pinch { worst_spot(@pinches) else panic("a flag has a pinch") }

@@ -54,3 +54,28 @@ pub fn small_triangle(fill: Depth) -> Shape {
 }
 
 pub fn full_triangle(fill: Depth) -> Shape { outline([at(40, 50), at(46, 50), at(43, 46)], fill) }
+
+pub fn by_shape(take design: Design) -> Design {
+  design.order = :by_shape
+  design
+}
+
+pub fn named(name: Str, shape: Shape) -> Shape { Shape { ..shape, name } }
+
+// Left shows green and Right black, each in a yellow channel.
+pub fn two_windows() -> Design {
+  design_of([
+    named("Left", box(20, 20, 60, 60, 2, channels: [channel(4, 1)])),
+    named("Right", box(100, 20, 140, 60, 3, channels: [channel(4, 1)])),
+  ])
+}
+
+// Bar runs into the green box and starts higher, so their one opening in the top cloth is Bar's.
+// It's 2 mm from Near.
+pub fn run_together() -> Design {
+  design_of([
+    named("Deep", box(20, 40, 60, 80, 2)),
+    named("Near", box(92, 20, 130, 60, 1)),
+    named("Bar", box(50, 20, 90, 60, 1)),
+  ])
+}

@@ -8,6 +8,7 @@ import ./edge { EdgePoint }
 import ./flags { Flag, are_flagged, flags_for, is_flagged, is_well_named }
 import ./geometry { Loop }
 import ./necks { fall_short, is_narrow_neck }
+import ./ordering { are_uncovered_in_time, shape_by_shape }
 import ./panel { Panel }
 
 pub type Act = cut | fold | sew
@@ -29,6 +30,7 @@ pub fn Step.done_by(self, time: Int) -> Percent {
   (time - @number() * ticks_per_step).clamp(0, 100)
 }
 
+// `cuts` is in the order that they're made.
 pub type Pattern {
   pub readonly panel: Panel,
   pub readonly layer_count: Size,
@@ -38,8 +40,8 @@ pub type Pattern {
 }
   // The base is never cut.
   claim @layer_count >= 2 and every cut in @cuts { cut.layer < @layer_count - 1 }
-  // A layer is finished before any below it is cut.
-  claim go_downward(@cuts)
+  // The scissors never have to pass through a layer above.
+  claim are_uncovered_in_time(@cuts)
   // Every narrow place is marked on its cuts, and every mark is in a flag for that cut.
   claim every cut in @cuts { measures_its_folds(cut) }
   claim are_marked(@cuts, @allowance)
@@ -58,14 +60,36 @@ pub type Pattern {
 pub fn Pattern.new(design: Design) -> Pattern {
   claim result.layer_count == design.layers.size and result.allowance == design.allowance
 
+  // Layer by layer, each is finished before any below it is cut.
+  claim if design.order is :by_layer { go_downward(result.cuts) }
+
   cuts = cuts_for(design)
-  Pattern {
+  by_layer = Pattern {
     panel: design.panel,
     layer_count: design.layers.size,
     allowance: design.allowance,
     flags: flags_for(cuts),
     cuts,
   }
+
+  match design.order {
+    :by_layer => by_layer
+    :by_shape => by_layer.reordered(shape_by_shape(design.shapes, by_layer.cuts))
+  }
+}
+
+// The flags keep their places in the list, since the guides are numbered by those.
+fn Pattern.reordered(self, sequence: [Size]) -> Pattern {
+  Pattern {
+    ..self,
+    cuts: sequence.map(position => @cuts[position]),
+    flags: @flags.map(flag => flag.reordered(sequence)),
+  }
+}
+
+// A layer's cuts, as they're numbered on its guide.
+pub fn Pattern.cuts_in(self, layer: Int) -> List<Cut> {
+  @cuts.filter(cut => cut.layer == layer).sorted_by(cut => cut.number)
 }
 
 // A design with its pattern. To have one shows that the design can be worked out.
@@ -186,8 +210,8 @@ pub fn Pattern.stack(self, time: Int) -> List<Cloth> {
   List.filled_by(@layer_count, layer => @cloth(layer, time))
 }
 
-// The nearest time to this at which a layer is being worked. The layer looks the same then, so it
-// needn't be drawn again while the others are.
+// The last time, up to this one, at which a layer was being worked. The layer looks the same then,
+// so it needn't be drawn again while the others are.
 pub fn Pattern.time_for(self, layer: Size, time: Size) -> Int {
   // Each of the layer's cuts, folds and seams is just as far along.
   claim every position, cut in @cuts {
@@ -197,9 +221,10 @@ pub fn Pattern.time_for(self, layer: Size, time: Size) -> Int {
     }
   }
 
-  start = @cuts.partition_point(cut => cut.layer < layer) * steps_per_cut * ticks_per_step
-  end = @cuts.partition_point(cut => cut.layer <= layer) * steps_per_cut * ticks_per_step
-  max(start, min(time, end))
+  ticks_per_cut = steps_per_cut * ticks_per_step
+  begun = @cuts[..min(time.ceil_div(ticks_per_cut), @cuts.size)]
+  last = begun.find_last_where(cut => cut.layer == layer) else return 0
+  min(time, (last + 1) * ticks_per_cut)
 }
 
 // The face draws each layer at its own time, and so has the cloth that's really there.

@@ -30,7 +30,7 @@ pub view Guides() {
   </div>
 }
 
-fn cuts_in(layer: Int) -> List<Cut> { studio.pattern.cuts.filter(cut => cut.layer == layer) }
+fn cuts_in(layer: Int) -> List<Cut> { studio.pattern.cuts_in(layer) }
 
 fn is_split() -> Bool { parts(studio.panel).size > 1 }
 

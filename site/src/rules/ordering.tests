@@ -1,0 +1,160 @@
+import ./cloth { Cloth, topmost }
+import ./design { Design }
+import ./flags { Flag }
+import ./helpers { at, box, by_shape, channel, design_of, named, run_together, stroke, two_windows }
+import ./pattern { Pattern }
+import ./samples { Sample }
+import ./tangles
+
+fn listed(design: Design) -> Text {
+  Pattern(design).cuts
+    .map(cut => "{design.shape(cut.shape)?.name else ""} {cut.layer + 1}")
+    .join(", ")
+}
+
+fn in_turn(shapes: [Shape]) -> Text { listed(by_shape(design_of(shapes))) }
+
+test "each shape is finished before the next in the list" {
+  var design = by_shape(two_windows())
+  expect listed(two_windows()) == "Left 1, Right 1, Left 2, Right 2, Right 3"
+  expect listed(design) == "Left 1, Left 2, Right 1, Right 2, Right 3"
+  design.raise(1, 1)
+  expect listed(design) == "Right 1, Right 2, Right 3, Left 1, Left 2"
+  expect in_turn([]) == ""
+}
+
+test "a later shape's cut comes early if it uncovers an earlier one's, and no other does" {
+  expect listed(run_together()) == "Near 1, Bar 1, Deep 2"
+  expect listed(by_shape(run_together())) == "Bar 1, Deep 2, Near 1"
+}
+
+test "a cut that comes early has all its copies uncovered first, and leaves its deeper cuts" {
+  // The second Bar runs into Cap. Only the first runs into Deep, which is black.
+  bars = Shape { ..box(50, 30, 70, 60, 2), name: "Bars", repeats: 2, spacing: 6000 }
+  expect in_turn([
+    named("Deep", box(20, 40, 60, 80, 3)),
+    named("Apart", box(180, 20, 200, 40, 1)),
+    bars,
+    named("Cap", box(120, 20, 150, 40, 1)),
+    named("Pit", box(114, 48, 126, 56, 3)),
+  ]) == "Bars 1, Cap 1, Bars 2, Deep 3, Apart 1, Pit 3"
+}
+
+test "a shape is finished down to its deepest cloth, though that's opened by another's cut" {
+  // Fin starts above the green of Body, and below the top of its channel.
+  expect in_turn([
+    named("Body", box(20, 40, 60, 80, 2, channels: [channel(8, 1)])),
+    named("Slit", box(100, 20, 110, 60, 1)),
+    named("Fin", box(35, 36, 45, 50, 2)),
+  ]) == "Body 1, Fin 2, Slit 1"
+}
+
+test "a shape with no cut of its own brings nothing forward" {
+  expect in_turn([
+    named("Joined", box(20, 40, 60, 80, 1)),
+    named("Apart", box(120, 20, 140, 40, 1)),
+    named("Bar", box(50, 20, 90, 60, 1)),
+  ]) == "Apart 1, Bar 1"
+}
+
+test "a shape on a later ring's island needn't wait for the ring" {
+  ring = stroke([at(20, 20), at(80, 20), at(80, 80), at(20, 80), at(20, 20)], 4, 2)
+  expect in_turn([named("Inner", box(40, 40, 60, 60, 2)), named("Ring", ring)])
+    == "Inner 1, Inner 2, Ring 1, Ring 2"
+}
+
+test "the turtle's head is cut first, since that opens its flippers" {
+  expect listed(by_shape(Sample.turtle.design())).starts_with(
+    "Head 1, Front flippers 2, Front flippers 3, Back flippers 2, Back flippers 3, Head 2, Head 3, "
+  )
+}
+
+test "the blouse's fish are finished in nine steps, and its eyes come next" {
+  design = by_shape(Sample.blouse.design())
+  pattern = Pattern(design)
+  expect Sample.all.all(sample => sample.design().order is :by_layer)
+  expect pattern.step_count() == 69
+  expect listed(design).starts_with("Fish 1, Fish 2, Fish 3, Eyes 1, ")
+  expect [at(120, 67), at(154, 88), at(200, 165)].map(point => {
+    design.dyes()[topmost(pattern.stack(900), point) else never]
+  }) == [:turquoise, :maroon, :maroon]
+}
+
+// The layer and number of each of a flag's cuts.
+fn guide_numbers(flag: Flag, pattern: Pattern) -> List<(Int, Int)> {
+  flag.cuts.map(cut => (Int(pattern.cuts[cut].layer), pattern.cuts[cut].number)).sorted()
+}
+
+test "both orders have the same cuts, guides and flags, and end with the same panel" (seed: u32) {
+  set_time_limit(180s)
+  design = tangles.sized_tangle(seed)
+  (layers, shapes) = (Pattern(design), Pattern(by_shape(design)))
+  expect shapes.cuts.sorted_by(cut => (cut.layer, cut.number)) == layers.cuts
+  for layer in 0..4 {
+    guide = layers.cuts.filter(cut => cut.layer == layer)
+    expect shapes.cuts_in(layer) == guide and layers.cuts_in(layer) == guide
+    expect guide.map(cut => cut.number) == List.filled_by(guide.size, i => i + 1)
+    [first, second] = [layers, shapes].map(each => each.cloth(layer, each.end()).holes) else never
+    expect first.size == second.size and first.all(hole => second.has(hole))
+  }
+
+  expect shapes.flags.size == layers.flags.size
+  for i, flag in shapes.flags {
+    expect Flag { ..flag, cuts: layers.flags[i].cuts } == layers.flags[i] and flag.cuts.is_sorted()
+    expect guide_numbers(flag, shapes) == guide_numbers(layers.flags[i], layers)
+  }
+}
+
+test "when a cut begins, all that will ever be taken from over its line has been" (seed: u32) {
+  set_time_limit(180s)
+  pattern = Pattern(by_shape(tangles.tangle(seed)))
+  finished = pattern.stack(pattern.end())
+  for position, cut in pattern.cuts {
+    stack = pattern.stack(position * 300)
+    for point in cut.edges.flat_map(edge => edge.cutting_line) {
+      expect cut.layer.all_below(
+        layer => finished[layer].covers(point) or not stack[layer].covers(point)
+      )
+    }
+  }
+}
+
+// A slow version, which finishes a shape by making whatever is in the way of each of its cuts.
+fn slowly_ordered(design: Design) -> List<Cut> {
+  cuts = Pattern(design).cuts
+  var made = List<Cut>()
+  for shape in design.shapes {
+    if not cuts.any(cut => cut.shape == shape.id) { continue }
+    var needed = cuts.filter(cut => {
+      cut.shape == shape.id or cut.points.map(point => point.shape).has(shape.id)
+    })
+
+    for _ in design.layers {
+      needed = cuts.filter(cut => needed.any(other => other == cut or is_in_the_way(cut, other)))
+    }
+
+    made += needed.filter(cut => not made.has(cut))
+  }
+
+  made
+}
+
+fn is_in_the_way(upper: Cut, lower: Cut) -> Bool {
+  cloth = Cloth { holes: upper.edges.map(edge => edge.fold) }
+  upper.layer < lower.layer
+    and lower.edges.any(edge => edge.cutting_line.any(point => not cloth.covers(point)))
+}
+
+test "no cut comes before a shape that could be finished without it" (seed: u32) {
+  set_time_limit(180s)
+  design = tangles.tangle(seed)
+  expect Pattern(by_shape(design)).cuts == slowly_ordered(design)
+}
+
+test "a ground that's first in the list takes in none of the deeper cuts that lie on it" (
+  seed: u32,
+) {
+  set_time_limit(180s)
+  design = design_of([box(0, 0, 240, 160, 1)] + tangles.tangle(seed).shapes)
+  expect Pattern(design).cuts.all(cut => cut.layer == 0 or not cut.follows(1))
+}
