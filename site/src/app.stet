@@ -16,7 +16,7 @@ import ./views/inspector { Inspector }
 import ./views/narrow_places { FlagList, Verdict }
 import ./views/panel_size { PanelSize, SizeDialog }
 import ./views/shape_list { ShapeList }
-import ./views/steps { StepCard, StepList, Transport }
+import ./views/steps { OrderChoice, StepCard, StepList, Transport }
 import ./views/tools { Tools }
 import ./views/top_bar { TopBar }
 
@@ -41,7 +41,7 @@ view Page() {
 view Workroom() {
   <div class="workroom">
     <div class="controls">
-      if room.mode is :steps { <Transport/> } else { <Tools/><Verdict/> }
+      if room.mode is :steps { <OrderChoice/><Transport/> } else { <Tools/><Verdict/> }
     </div>
     <div class="table"><Board/></div>
     <CrossSection/>

@@ -17,7 +17,8 @@ pub view Help() {
       </li>
       <li>
         <b>"Step through. "</b>
-        "Watch each cut, fold and seam. Playing stops before a cut that would leave too little to hem."
+        "Watch each cut, fold and seam, layer by layer or shape by shape. Playing stops before a "
+        "cut that would leave too little to hem."
       </li>
       <li>
         <b>"Print guides. "</b>

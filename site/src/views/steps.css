@@ -1,3 +1,6 @@
+.orders { display: flex }
+.orders button { flex: 1 }
+
 .transport { display: flex; gap: 6px }
 .transport .next { flex: 1 }
 .transport .play { min-width: 5.6rem }
@@ -52,8 +55,10 @@
 .step p { margin: 0 }
 .count { font-size: 0.8rem }
 
-.layer-steps ol { margin: 0; padding: 0; list-style: none }
-.layer-steps li { display: flex; align-items: center; gap: 2px; margin: 0 }
-.layer-steps .name { flex: 1; min-width: 0; overflow-wrap: anywhere }
-.layer-steps .done { color: var(--muted-foreground); text-decoration: line-through }
-.layer-steps [aria-current="step"] { background: var(--foreground); color: var(--background) }
+.cut-steps ol { margin: 0; padding: 0; list-style: none }
+.cut-steps li { display: flex; align-items: center; gap: 2px; margin: 0 }
+.cut-steps .name { flex: 1; min-width: 0; overflow-wrap: anywhere }
+.cut-steps .name .swatch { margin-right: 8px; vertical-align: -0.2em }
+.cut-steps h3 { overflow-wrap: anywhere }
+.cut-steps .done { color: var(--muted-foreground); text-decoration: line-through }
+.cut-steps [aria-current="step"] { background: var(--foreground); color: var(--background) }

@@ -1,11 +1,25 @@
 // The controls for stepping through the work, and the list of its steps.
 import icons { Icon }
 import ../rules/cuts { Cut }
+import ../rules/design { Order }
 import ../rules/pattern { Act, Step }
 import ../state/bench
 import ../state/studio
 import ./swatch { Swatch }
 import ./words
+
+pub view OrderChoice() {
+  <div class="orders segmented" role="group" aria-label="Order of the work">
+    for order in Order.all {
+      <button
+        aria-pressed={studio.design.order == order}
+        on.click={studio.change(it => it.order = order)}
+      >
+        {order.label}
+      </button>
+    }
+  </div>
+}
 
 pub view Transport() {
   <div class="transport">
@@ -87,25 +101,65 @@ pub view StepCard() {
 }
 
 pub view StepList() {
+  match studio.design.order {
+    :by_layer => <StepsByLayer/>
+    :by_shape => <StepsByShape/>
+  }
+}
+
+view StepsByLayer() {
   for layer in 0..studio.design.base() {
     if not studio.pattern.cuts.any(cut => cut.layer == layer) { continue }
-    <section class="layer-steps">
+    <section class="cut-steps">
       <h3><Swatch dye={studio.dyes[layer]}/>{words.layer_name(studio.design, layer)}</h3>
       <ol>
         for position, cut in studio.pattern.cuts key position {
-          if cut.layer == layer { <CutRow position={position} cut={cut}/> }
+          if cut.layer == layer {
+            <CutRow position={position} cut={cut}>{words.shape_name(studio.design, cut.shape)}</CutRow>
+          }
         }
       </ol>
     </section>
   }
 }
 
-view CutRow(position: Size, cut: Cut) {
+view StepsByShape() {
+  live cuts = studio.pattern.cuts
+
+  if words.early_cuts(studio.design, @cuts) is some(reason) { <p class="hint">{reason}</p> }
+  for i, run in runs(@cuts) key i {
+    <section class="cut-steps">
+      <h3>{words.shape_name(studio.design, @cuts[run[0]].shape)}</h3>
+      <ol>
+        for position in run {
+          cut = @cuts[position]
+          <CutRow position={position} cut={cut}>
+            <Swatch dye={studio.dyes[cut.layer]}/>{words.layer_name(studio.design, cut.layer)}
+          </CutRow>
+        }
+      </ol>
+    </section>
+  }
+}
+
+// The positions of each shape's cuts. It has a second run if another's cut comes between two of them.
+fn runs(cuts: [Cut]) -> List<List<Size>> {
+  var found = List<List<Size>>()
+  for position, cut in cuts {
+    if position == 0 or cuts[position - 1].shape != cut.shape { found.push([]) }
+    found[found.size - 1].push(position)
+  }
+
+  found
+}
+
+view CutRow(position: Size, cut: Cut, children: view()) {
   live name = words.shape_name(studio.design, cut.shape)
 
   <li>
     <span class="name">
-      "{@name} "
+      children()
+      " "
       if not cut.pinches.is_empty() { <span class="badge warning">"narrow"</span> }
     </span>
     for act in Act.all {

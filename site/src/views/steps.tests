@@ -1,6 +1,6 @@
 import test_tabs { BrowserTab, css, wait }
 import ../rules/geometry { crossings, in_mm }
-import ../rules/helpers { box, channel, design_of }
+import ../rules/helpers { box, by_shape, channel, design_of }
 import ../rules/shape { Shape }
 import ../visitor { colors_at, crowded, green, loops_in, open_steps, red, window, yellow }
 
@@ -54,9 +54,7 @@ fn sheets(tab: BrowserTab) -> List<(Text?, Text?)> {
   })
 }
 
-test "each step changes its own layer on the face, and no other" {
-  // The deeper shape is drawn second, and yet its lower cuts have to come last.
-  tab = open_steps(design_of([box(20, 20, 30, 30, 2), box(40, 20, 50, 30, 3)]))
+fn layers_changed(tab: BrowserTab) -> Text {
   var changed = ""
   for steps in 1..=15 {
     before = sheets(tab)
@@ -66,7 +64,18 @@ test "each step changes its own layer on the face, and no other" {
     }
   }
 
-  expect changed == "000000111111222" and tab.is_visible("The mola is finished")
+  changed
+}
+
+test "each step changes its own layer on the face, and no other" {
+  // The deeper shape is drawn second, and yet its lower cuts have to come last.
+  tab = open_steps(design_of([box(20, 20, 30, 30, 2), box(40, 20, 50, 30, 3)]))
+  expect layers_changed(tab) == "000000111111222" and tab.is_visible("The mola is finished")
+}
+
+test "shape by shape too, each step changes its own layer and no other" {
+  tab = open_steps(by_shape(design_of([box(20, 20, 30, 30, 2), box(40, 20, 50, 30, 3)])))
+  expect layers_changed(tab) == "000111000111222" and tab.is_visible("The mola is finished")
 }
 
 test "rewinding puts the cloth back" {
@@ -227,5 +236,5 @@ test "the marked line is the cutting line for a cut, and the fold after that" {
 test "the timeline and the list point out the flagged cuts" {
   tab = open_steps(crowded())
   expect [1, 2, 3].map(n => tab.count(css(".track .flagged:nth-child({n})"))) == [0, 1, 1]
-  expect tab.texts(css(".layer-steps li:has(.badge) .name")) == ["Left narrow", "Right narrow"]
+  expect tab.texts(css(".cut-steps li:has(.badge) .name")) == ["Left narrow", "Right narrow"]
 }

@@ -59,6 +59,12 @@ fn neighbors(design: Design, cut: Cut) -> Text {
   " The line also follows {if names.is_empty() { last } else { "{names.join(", ")} and {last}" }}."
 }
 
+// Says why the cuts aren't in the order of their shapes, if they aren't.
+pub fn early_cuts(design: Design, cuts: [Cut]) -> Str? {
+  if cuts.filter_map(cut => design.position(cut.shape)).is_sorted() { return none }
+  "Where shapes run together, a later one's cut comes early if an earlier one can't be finished without it."
+}
+
 fn basting(cut: Cut) -> Text {
   islands = cut.edges.count(edge => edge.is_island)
   if islands == 0 {
