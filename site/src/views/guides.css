@@ -9,6 +9,8 @@
 .summary li { margin: 0 }
 .summary .cautions { margin-top: 3mm; color: var(--flag); font-weight: 600 }
 .summary .joining { margin-top: 2mm }
+.summary .by-shape { margin-top: 3mm }
+.summary .unnumbered { list-style: disc }
 .sheet-count { margin-left: auto; font-weight: 400 }
 .finished { display: block; width: 100%; aspect-ratio: 3 / 2; margin-block: 3mm }
 

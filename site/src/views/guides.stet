@@ -1,6 +1,7 @@
 // The sheets that she prints: a summary, and then a guide for each layer at full size.
 import icons { Icon }
 import ../rules/cuts { Cut }
+import ../rules/design { Order }
 import ../rules/field { border }
 import ../rules/geometry { in_mm }
 import ../rules/layout { Label }
@@ -53,7 +54,7 @@ view Summary() {
       </svg>
       <p>
         "Stack {studio.dyes.size} cloths of {words.size(studio.panel)}, and baste them "
-        "round the border. Work from the top layer down. Fold and sew each cut before the next."
+        "round the border. {advice(studio.design.order)} Fold and sew each cut before the next."
       </p>
       if is_split() {
         <p class="joining">
@@ -76,16 +77,40 @@ view Summary() {
           <small class="sheet-count">{parts_of(layer).size.with_noun("sheet")}</small>
         </h3>
         if cuts_in(layer).is_empty() { <p>"Leave it whole."</p> }
-        <ol class="order">
-          for i, cut in cuts_in(layer) key i {
-            <li>
-              "{words.shape_name(studio.design, cut.shape)}, {words.seam_length(cut)} of seam"
-            </li>
-          }
-        </ol>
+        if studio.design.order is :by_layer { <CutsOfLayer layer={layer}/> }
       }
+      if studio.design.order is :by_shape and not studio.pattern.cuts.is_empty() { <CutsByShape/> }
     </div>
   </article>
+}
+
+table advice(order: Order) -> Str {
+  :by_layer => "Work from the top layer down."
+  :by_shape => "Work one shape at a time, in the order listed, and find each cut by its number on its layer's guide."
+}
+
+view CutsOfLayer(layer: Size) {
+  <ol class="order">
+    for i, cut in cuts_in(layer) key i {
+      <li>"{words.shape_name(studio.design, cut.shape)}, {words.seam_length(cut)} of seam"</li>
+    }
+  </ol>
+}
+
+// The list has no numbers of its own, which could be taken for those on the guides.
+view CutsByShape() {
+  <h3 class="by-shape">"The cuts, in order"</h3>
+  if words.early_cuts(studio.design, studio.pattern.cuts) is some(reason) {
+    <p class="early">{reason}</p>
+  }
+  <ol class="order unnumbered">
+    for i, cut in studio.pattern.cuts key i {
+      <li>
+        "{words.shape_name(studio.design, cut.shape)} (layer {cut.layer + 1}, cut {cut.number}), "
+        "{words.seam_length(cut)} of seam"
+      </li>
+    }
+  </ol>
 }
 
 view Guide(layer: Size) {

@@ -1,7 +1,7 @@
 import test_tabs { BrowserTab, css, wait }
 import ../rules/design { Design }
 import ../rules/geometry { bounds, crossings, in_mm }
-import ../rules/helpers { box, design_of, sized }
+import ../rules/helpers { box, by_shape, design_of, named, run_together, sized, two_windows }
 import ../rules/pattern { Pattern }
 import ../rules/samples { Sample }
 import ../visitor { crowded, loops_in, open_steps, open_with, window }
@@ -209,4 +209,75 @@ test "each of the blouse's sheets has every line of its layer that reaches it, a
       expect drawn.all(line => lines.has(line))
     }
   }
+}
+
+test "shape by shape, the summary lists the cuts in order, and its advice fits" {
+  tab = open_guides(by_shape(two_windows()))
+  expect tab.texts(css(".order li")) == [
+    "Left (layer 1, cut 1), 19 cm of seam",
+    "Left (layer 2, cut 1), 16 cm of seam",
+    "Right (layer 1, cut 2), 19 cm of seam",
+    "Right (layer 2, cut 2), 16 cm of seam",
+    "Right (layer 3, cut 1), 16 cm of seam",
+  ]
+
+  expect tab.count(css(".sheet")) == 5 and tab.count(css(".early")) == 0
+  expect tab.texts(css(".sheet-count")) == ["1 sheet", "1 sheet", "1 sheet", "1 sheet"]
+  expect tab.has_text(css(".summary"), "Work one shape at a time")
+  expect not tab.has_text(css(".summary"), "from the top layer down")
+  expect open_guides(two_windows()).has_text(css(".summary"), "Work from the top layer down.")
+}
+
+test "a cut that comes early keeps the number that it has on its guide" {
+  tab = open_guides(by_shape(run_together()))
+  expect tab.texts(css(".order li")).map(line => Text(line.cut(')').0))
+    == ["Bar (layer 1, cut 2", "Deep (layer 2, cut 1", "Near (layer 1, cut 1"]
+  expect tab.has_text(css(".early"), "a later one's cut comes early")
+}
+
+// Every line on the guides, and each number with its place.
+fn drawn(tab: BrowserTab) -> List<Text?> {
+  var found = List<Text?>()
+  for layer in 0..2 {
+    guide = sheet(1, 1, layer: layer)
+    for class in [
+      "hem",
+      "waste",
+      "cutting",
+      "above",
+      "folding",
+      "leaders",
+      "flag-mark:first-of-type .pinches",
+    ] {
+      found.push(tab.attribute(css("{guide} .{class}"), "d"))
+    }
+
+    found.push(tab.texts(css("{guide} text")).join(" "))
+    for number in tab.bounding_boxes(css("{guide} text")) {
+      found.push("{number.x} {number.width}")
+    }
+  }
+
+  found
+}
+
+test "the guides and the flags' numbers are the same in either order" {
+  set_time_limit(120s)
+
+  // The slit is too narrow in both its layers. Its flags come before Near's by shape, but not by
+  // layer.
+  design = design_of([named("Slit", box(20, 100, 22, 130, 2))] + run_together().shapes)
+  tab = open_guides(design)
+  before = (drawn(tab), tab.texts(css(".cautions li")))
+  for control in ["Step through", "Shape by shape", "Print guides"] { tab.click(control) }
+  expect (drawn(tab), tab.texts(css(".cautions li"))) == before and before.1.size == 3
+}
+
+test "shape by shape, the blouse's summary counts its sheets, and fits on one" {
+  set_time_limit(240s)
+  tab = open_guides(by_shape(Sample.blouse.design()))
+  expect tab.texts(css(".sheet-count")) == ["6 sheets", "6 sheets", "6 sheets", "1 sheet"]
+  expect tab.count(css(".order li")) == 23
+  tab.set_printing(true)
+  expect tab.bounding_box(css(".summary")).height * 25.4 / 96.0 < 192.0
 }
