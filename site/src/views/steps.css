@@ -58,7 +58,6 @@
 .cut-steps ol { margin: 0; padding: 0; list-style: none }
 .cut-steps li { display: flex; align-items: center; gap: 2px; margin: 0 }
 .cut-steps .name { flex: 1; min-width: 0; overflow-wrap: anywhere }
-.cut-steps .name .swatch { margin-right: 8px; vertical-align: -0.2em }
 .cut-steps h3 { overflow-wrap: anywhere }
 .cut-steps .done { color: var(--muted-foreground); text-decoration: line-through }
 .cut-steps [aria-current="step"] { background: var(--foreground); color: var(--background) }
