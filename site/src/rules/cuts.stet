@@ -12,8 +12,9 @@ import ./uncovering { soundings }
 // One closed edge, as it is folded and as it is first cut. The two loops match point for point.
 pub data Edge { fold: Loop, cutting_line: Loop, is_island: Bool }
 
-// `shape` is a shape's id, and `number` the cut's on its layer's guide. `points` has those of all the folds, and `pinches` the narrow places
-// that start from them. `soundings` has a few points of the cutting lines, to tell what lies over it.
+// `shape` is a shape's id, and `number` the cut's on its layer's guide. `points` has those of all
+// the folds, and `pinches` the narrow places that start from them. `soundings` has a few points of
+// the cutting lines, to tell what lies over it.
 pub data Cut {
   layer: Depth,
   shape: Int,
@@ -112,7 +113,13 @@ fn measured(tracings: [Tracing], layer: Depth, allowance: Allowance) -> List<Cut
   List.filled_by(tracings.size, i => cut_along(tracings[i], layer, i + 1, survey, allowance))
 }
 
-fn cut_along(tracing: Tracing, layer: Depth, number: Int, survey: Survey, allowance: Allowance) -> Cut {
+fn cut_along(
+  tracing: Tracing,
+  layer: Depth,
+  number: Int,
+  survey: Survey,
+  allowance: Allowance,
+) -> Cut {
   claim result.layer == layer and result.points == tracing.points()
   claim measures_its_folds(result)
   claim marks_every_neck(result.pinches, result.points, survey.points, 2 * allowance - 5)

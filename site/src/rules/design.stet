@@ -19,8 +19,8 @@ pub data Layer { key id: Int, dye: Dye }
 pub Layer is Json
 
 pub table Order | label: Str {
-  by_layer | "Layer by layer"
-  by_shape | "Shape by shape"
+  by_layer      | "Layer by layer"
+  by_shape      | "Shape by shape"
 }
 
 pub Order is Json

@@ -90,6 +90,11 @@ pub fn worst_spot(pinches: [Pinch]) -> Pinch? {
 
 // The same flag, once the cuts at these positions have been put in this order.
 pub fn Flag.reordered(self, sequence: [Size]) -> Flag {
+  claim result == Flag { ..self, cuts: result.cuts }
+  claim every cut: Int {
+    result.cuts.has(cut) == (0 <= cut < sequence.size and @cuts.has(sequence[cut]))
+  }
+
   cuts = List.filled_by(sequence.size, i => i).filter(i => @cuts.has(sequence[i]))
   Flag { ..self, cuts }
 }

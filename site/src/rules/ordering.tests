@@ -12,7 +12,7 @@ fn listed(design: Design) -> Text {
     .join(", ")
 }
 
-fn in_turn(shapes: [Shape]) -> Text { listed(by_shape(design_of(shapes))) }
+fn listed_by_shape(shapes: [Shape]) -> Text { listed(by_shape(design_of(shapes))) }
 
 test "each shape is finished before the next in the list" {
   var design = by_shape(two_windows())
@@ -20,7 +20,7 @@ test "each shape is finished before the next in the list" {
   expect listed(design) == "Left 1, Left 2, Right 1, Right 2, Right 3"
   design.raise(1, 1)
   expect listed(design) == "Right 1, Right 2, Right 3, Left 1, Left 2"
-  expect in_turn([]) == ""
+  expect listed_by_shape([]) == ""
 }
 
 test "a later shape's cut comes early if it uncovers an earlier one's, and no other does" {
@@ -31,7 +31,7 @@ test "a later shape's cut comes early if it uncovers an earlier one's, and no ot
 test "a cut that comes early has all its copies uncovered first, and leaves its deeper cuts" {
   // The second Bar runs into Cap. Only the first runs into Deep, which is black.
   bars = Shape { ..box(50, 30, 70, 60, 2), name: "Bars", repeats: 2, spacing: 6000 }
-  expect in_turn([
+  expect listed_by_shape([
     named("Deep", box(20, 40, 60, 80, 3)),
     named("Apart", box(180, 20, 200, 40, 1)),
     bars,
@@ -42,7 +42,7 @@ test "a cut that comes early has all its copies uncovered first, and leaves its 
 
 test "a shape is finished down to its deepest cloth, though that's opened by another's cut" {
   // Fin starts above the green of Body, and below the top of its channel.
-  expect in_turn([
+  expect listed_by_shape([
     named("Body", box(20, 40, 60, 80, 2, channels: [channel(8, 1)])),
     named("Slit", box(100, 20, 110, 60, 1)),
     named("Fin", box(35, 36, 45, 50, 2)),
@@ -50,7 +50,7 @@ test "a shape is finished down to its deepest cloth, though that's opened by ano
 }
 
 test "a shape with no cut of its own brings nothing forward" {
-  expect in_turn([
+  expect listed_by_shape([
     named("Joined", box(20, 40, 60, 80, 1)),
     named("Apart", box(120, 20, 140, 40, 1)),
     named("Bar", box(50, 20, 90, 60, 1)),
@@ -59,7 +59,7 @@ test "a shape with no cut of its own brings nothing forward" {
 
 test "a shape on a later ring's island needn't wait for the ring" {
   ring = stroke([at(20, 20), at(80, 20), at(80, 80), at(20, 80), at(20, 20)], 4, 2)
-  expect in_turn([named("Inner", box(40, 40, 60, 60, 2)), named("Ring", ring)])
+  expect listed_by_shape([named("Inner", box(40, 40, 60, 60, 2)), named("Ring", ring)])
     == "Inner 1, Inner 2, Ring 1, Ring 2"
 }
 

@@ -8,8 +8,9 @@ import ./edge { EdgePoint }
 import ./flags { Flag, are_flagged, flags_for, is_flagged, is_well_named }
 import ./geometry { Loop }
 import ./necks { fall_short, is_narrow_neck }
-import ./ordering { are_uncovered_in_time, shape_by_shape }
+import ./ordering { are_uncovered_in_time, has_each_once, shape_by_shape }
 import ./panel { Panel }
+import ./uncovering { uncovers }
 
 pub type Act = cut | fold | sew
 pub const steps_per_cut = 3
@@ -60,6 +61,14 @@ pub type Pattern {
 pub fn Pattern.new(design: Design) -> Pattern {
   claim result.layer_count == design.layers.size and result.allowance == design.allowance
 
+  // Either order has the same cuts, each once.
+  claim if cuts_for(design) returns cuts {
+    result.cuts.size == cuts.size
+      and (every cut in cuts { result.cuts.has(cut) })
+      and (every cut in result.cuts { cuts.has(cut) })
+      and (design.order is :by_shape or result.cuts == cuts)
+  }
+
   // Layer by layer, each is finished before any below it is cut.
   claim if design.order is :by_layer { go_downward(result.cuts) }
 
@@ -80,6 +89,17 @@ pub fn Pattern.new(design: Design) -> Pattern {
 
 // The flags keep their places in the list, since the guides are numbered by those.
 fn Pattern.reordered(self, sequence: [Size]) -> Pattern {
+  proved require has_each_once(sequence, @cuts.size)
+  proved require every later in 0..sequence.size {
+    every earlier in 0..later {
+      not uncovers(@cuts[sequence[later]], @cuts[sequence[earlier]])
+    }
+  }
+
+  claim result.layer_count == @layer_count and result.allowance == @allowance
+  claim result.cuts.size == @cuts.size
+  claim every i, position in sequence { result.cuts[i] == @cuts[position] }
+
   Pattern {
     ..self,
     cuts: sequence.map(position => @cuts[position]),

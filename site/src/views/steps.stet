@@ -115,7 +115,9 @@ view StepsByLayer() {
       <ol>
         for position, cut in studio.pattern.cuts key position {
           if cut.layer == layer {
-            <CutRow position={position} cut={cut}>{words.shape_name(studio.design, cut.shape)}</CutRow>
+            <CutRow position={position} cut={cut}>
+              {words.shape_name(studio.design, cut.shape)}
+            </CutRow>
           }
         }
       </ol>
@@ -142,7 +144,8 @@ view StepsByShape() {
   }
 }
 
-// The positions of each shape's cuts. It has a second run if another's cut comes between two of them.
+// The positions of each shape's cuts. It has a second run if another's cut comes between two of
+// them.
 fn runs(cuts: [Cut]) -> List<List<Size>> {
   var found = List<List<Size>>()
   for position, cut in cuts {

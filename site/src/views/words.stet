@@ -51,9 +51,7 @@ pub fn instruction(design: Design, cut: Cut, act: Act) -> Text {
 
 // Shapes that touch or lie inside this one share its opening, and so are cut along with it.
 fn neighbors(design: Design, cut: Cut) -> Text {
-  others = design.shapes.filter(
-    shape => shape.id != cut.shape and cut.follows(shape.id)
-  )
+  others = design.shapes.filter(shape => shape.id != cut.shape and cut.follows(shape.id))
   var names = others.map(shape => "“{shape.name}”")
   last = names.pop() else return ""
   " The line also follows {if names.is_empty() { last } else { "{names.join(", ")} and {last}" }}."
