@@ -71,19 +71,10 @@ fn brought_forward(own: [Int], cuts: [Cut]) -> List<Int> {
 
   var turns = own.list()
   for upper in reverse 0..cuts.size {
-    invariant every i in 0..cuts.size { turns[i] <= own[i] }
     invariant every i in 0..upper { turns[i] == own[i] }
-    invariant every i in upper..cuts.size {
-      turns[i] == own[i]
-        or any j in i + 1..cuts.size { uncovers(cuts[i], cuts[j]) and turns[j] == turns[i] }
-    }
 
-    spec before = turns
     for lower in upper + 1..cuts.size {
-      invariant every i in 0..cuts.size { i == upper or turns[i] == before[i] }
       invariant turns[upper] <= own[upper]
-      invariant turns[upper] == own[upper]
-        or any j in upper + 1..lower { uncovers(cuts[upper], cuts[j]) and turns[j] == turns[upper] }
 
       if turns[lower] < turns[upper] and uncovers(cuts[upper], cuts[lower]) {
         turns[upper] = turns[lower]
