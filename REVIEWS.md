@@ -35,3 +35,42 @@ README.md gives the first four as rules. Each was seen on the page.
 - **A crumb goes without a word.** An island that she draws 0.7 mm square has no flag.
 - **The Undo button, while she's clicking out a shape, undoes the edit before it,** though Ctrl+Z takes back a corner. Widen the panel to 400, click corners at (200, 100), (300, 100) and (300, 140), and press Undo and then Finish. The panel is 240 again, and two corners have been moved to x = 240 with no warning.
 - **Just after she clicks Step through, the right arrow opens Print guides,** since the tab has the focus. Elsewhere in Step through it's the key for the next step.
+
+## 2027-01-09, a second look, of b9a7a8f
+
+Points and designs are given as above. The code hasn't changed, so the two bugs above still stand.
+
+### What was tried
+
+All of it was on the built page in Chromium. Touch was emulated, and nothing was printed on paper.
+
+- **About 1,600 random designs,** checked against a model written for this review. They had spirals, scribbles, sawteeth, copies that touch exactly, two to five cloths, five sizes of panel and both orders. The finished face and every sheet's folds agreed with it, and neither the waste on a sheet nor a cut midway took cloth that's to be kept. Nothing panicked. The section differed from the face only at flagged gaps of 0 mm, and along a slit as below. Flags weren't checked again.
+- **The controls:** pinches and taps on a tablet and a phone, one button pressed several times, and keys in menus, in dialogs and on a zoomed face.
+- **Printing** in dark mode, with the widest title, and from Design.
+- **Titles** with slashes, quotes, markup and emoji, saved and opened again. All came back whole.
+- **150 edits in a row** on the blouse, which didn't slow it down.
+
+### Bugs
+
+**3. A pinch to zoom moves the shape under a finger.**
+- Input: the Reef fish as it opens, in Design, on an 820 × 1100 touch screen. Put one finger at (100, 62) and another at (135, 95), and spread them, each by 50 pixels across and 50 up or down.
+- Right answer: the face zooms, and the design stays as it is. The same pinch does that in Step through, and so does one in Design with both fingers on bare ground.
+- What it did: it didn't zoom. Fish moved 15 mm left and 15 mm up, that was saved, and 1 narrow place became 20. A pinch also changes the design on a phone, or when only the second finger is on a shape. With the Line tool, it adds a line. Undo takes the move back, until she reloads.
+
+**4. Pressing the allowance's + twice raises it once, and can remove a cloth.**
+- Input: two yellow boxes with no channels, from (100, 20) to (140, 40) and from (100, 43) to (140, 60), in a 1366 × 768 window. Click the + of Folding allowance twice, 5 pixels left of its middle, without moving the mouse.
+- Right answer: the allowance is 2.5 mm, and there are still four cloths.
+- What it did: the allowance is 2 mm, and the yellow cloth is gone, with no message. The first click raises a flag, and "Remove Layer 2" is then under the pointer.
+- More often the second click is just lost. On the Reef fish or the Sea turtle, three clicks give 2 mm and not 3, at each of seven window sizes. With the two boxes, so is a click on Add a cloth just after she types an allowance of 2.
+
+### For the owner to decide
+
+Each was seen on the page.
+
+- **The section runs along a level slit, and not across it.** Take a yellow line 3 mm wide from (60, 80) to (180, 80), with no channels. Its two long hems are never shown. After the cut and before the fold, the section has 40 mm of yellow where the face has only a hairline. It's worth trying with the cure for bug 2.
+- **A dot of just two allowances has almost no cutting line.** A yellow dot 3 mm wide has no flag, and its cut on the guide is under 0.1 mm across. Nothing says to snip outward, which she'd have to do to fold it.
+- **A held arrow key can use up Undo.** Each half millimetre is one of its 200 steps. Delete a shape, and hold arrows to move another just over 100 mm. The deleted one can't be brought back, though the page says that Undo lasts until she closes or reloads it.
+- **On a phone, a corner within about 12 mm of the last one ends the shape,** unless she has zoomed in. With Line, taps at (30, 80), (50, 80), (55, 72) and (60, 80) give a line with just the first two.
+- **An outline that overlaps itself leaves the overlap uncut.** A five-pointed star drawn in one stroke has a red middle. A freehand circle that runs an eighth of a turn past its start gets a sliver and two flags.
+- **The browser's own Print command, in Design, prints the workroom** on four pages, with no guides.
+- **Two keys surprise.** Once she has clicked or dragged a zoomed face, the arrows pan it, and don't move the shape or take the next step as Help says. Backspace deletes the selected shape while the New menu is open.
