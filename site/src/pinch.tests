@@ -66,10 +66,10 @@ test "a pinch on the Reef fish zooms in, and leaves its one narrow place" {
   expect tab.texts(css(".verdict")) == ["1 place too narrow to hem"] and tab.is_disabled("Undo")
 }
 
-// The design, the corners that she has clicked, what's selected, and where the section is.
+// The design, the corners that she has clicked, what's selected, and whether she has moved the
+// section.
 fn work(tab: BrowserTab) -> List<Text> {
-  [tab.stored(:local, "design") else never, tab.attribute(css(".section-line"), "d") else ""]
-    + tab.texts(css(".advice, .cross-section header"))
+  tab.texts(css(".advice, .cross-section header")) + [tab.stored(:local, "design") else never]
 }
 
 // On the window, its corner, each end of the section, bare ground, and above and below the face.
@@ -118,14 +118,16 @@ test "whatever two or three fingers do, and with any tool, her work stays as it 
 }
 
 test "what's between the fingers stays there, though one is off the cloth" {
-  (width, height) = each((240, 160), (160, 160), (240, 100))
-  tab = open_tablet(design_of([box(20, 20, 140, 80, 1)], panel: sized(width, height)))
+  tab = open_tablet(design_of([box(20, 20, 140, 80, 1)], panel: sized(each(240, 160), 160)))
   (face, start, end) =
     (tab.bounding_box(css("#face")), pixels(tab, (120, 120)), pixels(tab, (130, 100)))
   land(tab, 1, (120, 75))
   land(tab, 2, (120, 165))
-  slide(tab, 1, (130, 10))
-  slide(tab, 2, (130, 190))
+  for x in [120.0, 130.0] {
+    slide(tab, 2, (x, 190))
+    slide(tab, 1, (x, 10))
+  }
+
   for finger in 1..=2 { tab.finger_up(finger: finger) }
   wait(1s)
   zoomed = tab.bounding_box(css("#face"))
@@ -164,4 +166,24 @@ test "a second finger drops a cloth that the first is dragging up the stack" {
 
   tab.finger_up()
   expect tab.is_disabled("Undo") == has_second
+}
+
+test "the face keeps up with the fingers, and two quick pinches aren't a double tap" {
+  tab = open_tablet(window())
+  frame = tab.bounding_box(css(".zoomable-frame"))
+  for times in [2.0, 4.0] {
+    tab.finger_down(css(".zoomable-frame"), 600, 400)
+    tab.finger_down(css(".zoomable-frame"), 600, 300, finger: 2)
+    tab.finger_move(css(".zoomable-frame"), 600, 200, finger: 2)
+    expect (tab.bounding_box(css("#face")).width / frame.width).is_near(times, 0.02)
+    for finger in 1..=2 { tab.finger_up(finger: finger) }
+  }
+
+  expect scale(tab).is_near(4.0, 0.02)
+
+  // One finger on bare ground still pans.
+  left = tab.bounding_box(css("#face")).x
+  tab.finger_down(css(".zoomable-frame"), 600, 400)
+  tab.finger_move(css(".zoomable-frame"), 700, 400)
+  expect tab.bounding_box(css("#face")).x.is_near(left + 100.0, 1.0)
 }

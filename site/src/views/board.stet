@@ -1,5 +1,9 @@
 // The panel on the table: its face, and the marks that lie over it.
+import browser
+import page
+import extra/gestures { Motion }
 import extra/zoomable { Zoom, Zoomable }
+import extra/zoomable/zoom { Extent }
 import ../rules/geometry { Point }
 import ../rules/panel { usual_panel }
 import ../rules/pattern { Step }
@@ -7,6 +11,7 @@ import ../rules/section { Line }
 import ../state/crosshair
 import ../state/hand { contact_of }
 import ../state/pen
+import ../state/pinch
 import ../state/room
 import ../state/selection
 import ../state/slice
@@ -23,6 +28,9 @@ pub view Board() {
   var hovered: Point? = none
   var uses_keys = false
 
+  // The zoom as a finger lifts from a pinch, which the frame may take for a double tap.
+  var pinched_to: Zoom? = none
+
   live probed: Point? = if @uses_keys { crosshair.at } else { @hovered }
 
   // The frame has the usual panel's proportions, and any other is fitted into it. Handles and
@@ -31,10 +39,41 @@ pub view Board() {
   live scale = @bulk / @zoom.scale
   live line_weight = max(@scale, min(@bulk, 1.0))
 
+  live most_zoom = 8.0 * max(@bulk, 1.0)
+
+  // How much of the frame the face fills each way, before any zoom.
+  live width_share = F64(studio.panel.width) / (F64(usual_panel.width) * @bulk)
+  live height_share = F64(studio.panel.height) / (F64(usual_panel.height) * @bulk)
+
   task show_whole_panel {
     restart on studio.panel
 
     @zoom = Zoom.new()
+  }
+
+  // The frame can't follow a pinch by itself, since it isn't told of a finger that's on a shape or
+  // outside it.
+  fn hear_fingers() {
+    window.on_pointerdown(event => pinch.land(event), capture: true)
+    window.on_pointermove(event => follow(pinch.slide(event) else return), capture: true)
+    window.on_pointercancel(event => pinch.lift(event), capture: true)
+    window.on_pointerup(event => lift(event), capture: true)
+    window.on_pointerup(_ => @zoom = @pinched_to.take() else return)
+  }
+
+  fn lift(event: browser.PointerEvent) {
+    if pinch.is_under_way { @pinched_to = @zoom }
+    pinch.lift(event)
+  }
+
+  fn follow(motion: Motion) {
+    frame = page.rect(pinch.frame) else panic("the board has a frame")
+    @zoom.follow(
+      Motion { ..motion, x: motion.x - frame.x, y: motion.y - frame.y },
+      Extent(frame.width, frame.width * @width_share),
+      Extent(frame.height, frame.height * @height_share),
+      @most_zoom,
+    )
   }
 
   // A press that takes hold of nothing is left to the frame round the face, which pans.
@@ -57,10 +96,11 @@ pub view Board() {
 
   <div
     class="board"
-    style.--face-width="{100.0 * F64(studio.panel.width) / (F64(usual_panel.width) * @bulk)}%"
-    style.--face-height="{100.0 * F64(studio.panel.height) / (F64(usual_panel.height) * @bulk)}%"
+    style.--face-width="{100.0 * @width_share}%"
+    style.--face-height="{100.0 * @height_share}%"
+    on.mount={hear_fingers()}
   >
-    <Zoomable class="frame" label="The panel" zoom={edit @zoom} most={8.0 * max(@bulk, 1.0)} fills>
+    <Zoomable class="frame" label="The panel" zoom={edit @zoom} most={@most_zoom} fills>
       <svg
         id="face"
         class.drawing={pen.kind is not none}

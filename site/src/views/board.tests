@@ -67,7 +67,7 @@ test "a point can be dragged, added and removed, but an outline keeps three" {
   }
 }
 
-test "a drag that is interrupted changes nothing, and a second finger doesn't steer it" {
+test "a drag that is interrupted changes nothing, and nor does one that a second finger joins" {
   tab = open_with(window())
   tab.finger_down(css("#face"), 6000, 5600)
   tab.finger_move(css("#face"), 12_000, 5600)
@@ -80,7 +80,7 @@ test "a drag that is interrupted changes nothing, and a second finger doesn't st
   tab.finger_move(css("#face"), 20_000, 3000, finger: 2)
   tab.finger_up(finger: 2)
   tab.finger_up()
-  expect colors_at(tab, [65.0, 165.0], 65) == [red, green]
+  expect colors_at(tab, [65.0, 165.0], 65) == [green, red] and tab.is_disabled("Undo")
 }
 
 test "the section's ends can be dragged, but not together, and shapes stay put while stepping" {

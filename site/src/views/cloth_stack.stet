@@ -6,6 +6,7 @@ import ../rules/design { Layer, least_allowance, least_layers, most_allowance }
 import ../rules/dye { Dye }
 import ../rules/geometry { in_mm }
 import ../rules/shape { most_layers }
+import ../state/pinch
 import ../state/studio
 import ./length_field { LengthField }
 import ./swatch { Swatch }
@@ -22,7 +23,9 @@ pub view ClothStack() {
         <Icon name={icons.plus}/>"Add a cloth"
       </button>
     </h3>
+    // A pinch starts the list afresh, which drops a cloth that's being dragged.
     <Sortable
+      key={pinch.is_under_way}
       items={studio.design.layers}
       id={layer => layer.id}
       name={layer => "{layer.dye.name} cloth"}
