@@ -1,7 +1,7 @@
 // A control stays under the pointer while flags come and go.
-import test_tabs { BrowserTab, css, role }
+import test_tabs { BoundingBox, BrowserTab, css, role }
 import ./rules/design { Design }
-import ./rules/helpers { box, design_of }
+import ./rules/helpers { box, design_of, named }
 import ./rules/samples { Sample }
 import ./visitor { open_with }
 
@@ -54,4 +54,39 @@ test "three clicks raise the Reef fish's allowance three times, on any screen" {
   tab = open_sized(Sample.fish.design(), each((1366, 768), (820, 1100), (390, 800)))
   click_in_place(tab, "Increase Folding allowance", 3)
   expect tab.value("Folding allowance") == "3"
+}
+
+// Six boxes that are 3 mm apart. The first gap is so near the edge that its section is shorter.
+fn six_boxes() -> Design {
+  design_of(
+    List.filled_by(6, i => {
+      left = 9.0 + 23.0 * F64(i)
+      named("Box {i + 1}{" of six".repeat(i % 3)}", box(left, 9, left + 20.0, 17.7, 1))
+    }),
+    allowance: 130,
+  )
+}
+
+// Every control but the flags' own.
+fn controls(tab: BrowserTab) -> List<BoundingBox> {
+  tab.bounding_boxes(css(":is(button, input, select, #face):not(.flags *, .verdict *)"))
+}
+
+test "flags that come or go move no other control, on any screen and however it's scrolled" {
+  set_time_limit(180s)
+  size = each((1366, 768), (900, 560), (820, 1100), (390, 800), (320, 568))
+  tab = open_sized(six_boxes(), size)
+  tab.type("Folding allowance", "2.3")
+  tab.press("enter")
+  for screen in ["Select", "Box 2 of six", "Step through"] {
+    tab.click(screen)
+    for distance in [-5000.0, 5000.0] {
+      tab.scroll_by(css(".panel > :first-child"), 0, distance)
+      flagged = controls(tab)
+      tab.press("ctrl+z")
+      expect tab.count(css(".flags li")) == 0 and controls(tab) == flagged
+      tab.press("ctrl+shift+z")
+      expect tab.count(css(".flags li")) > 0 and controls(tab) == flagged
+    }
+  }
 }
