@@ -54,11 +54,11 @@ view Workroom() {
         <Inspector key={shape.id} shape={shape}/>
         <FlagList/>
       } else {
-        <FlagList/>
         <ShapeList/>
         <ClothStack/>
         <AllowanceField/>
         <PanelSize/>
+        <FlagList/>
       }
     </div>
   </div>

@@ -1,5 +1,5 @@
 // A control stays under the pointer while flags come and go.
-import test_tabs { BoundingBox, BrowserTab, css, role }
+import test_tabs { BoundingBox, BrowserTab, css, role, wait }
 import ./rules/design { Design }
 import ./rules/helpers { box, design_of, named }
 import ./rules/samples { Sample }
@@ -89,4 +89,18 @@ test "flags that come or go move no other control, on any screen and however it'
       expect tab.count(css(".flags li")) > 0 and controls(tab) == flagged
     }
   }
+}
+
+test "the count by the tools leads to the list, where the last flag can be reached too" {
+  set_time_limit(120s)
+  size = each((1366, 768), (390, 800))
+  tab = open_sized(six_boxes(), size)
+  tab.type("Folding allowance", "2")
+  tab.press("enter")
+  tab.click("5 places too narrow to hem")
+  wait(1s)
+  first = tab.bounding_boxes(css(".flags li"))[0]
+  expect first.y >= 0.0 and first.y + first.height <= F64(size.1)
+  tab.click("Look at place 5")
+  expect tab.is_visible("Follow the work")
 }

@@ -2,7 +2,10 @@
 
 header { display: flex; flex-wrap: wrap; align-items: center; gap: 0 12px; min-height: 32px; margin-bottom: 2px }
 header h2 { font-size: 1rem }
-header p { flex: 1 1 18rem; margin: 0; font-size: 0.8rem }
+header p { flex: auto; margin: 0; font-size: 0.8rem }
+
+/* A flag can change the length, which mustn't change where the heading wraps. */
+header .extent { flex: none; width: 8.2rem; white-space: nowrap }
 
 .rows { display: grid; grid-template-columns: auto minmax(0, 1fr); gap: 0 10px }
 .label { font-size: 0.75rem; line-height: 12px; text-align: end; color: var(--muted-foreground) }

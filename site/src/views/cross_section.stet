@@ -18,7 +18,8 @@ pub view CrossSection() {
   <section class="cross-section" aria-label="Cross section">
     <header>
       <h2>"Cross section"</h2>
-      <p class="muted">"{in_mm(@length)} from A to B. Drag those on the face to look elsewhere."</p>
+      <p class="muted extent">"{in_mm(@length)} from A to B."</p>
+      <p class="muted">"Drag those on the face to look elsewhere."</p>
       if slice.chosen is not none {
         <button class="small ghost" on.click={slice.choose(none)}>
           <Icon name={icons.locate_fixed}/>"Follow the work"

@@ -1,5 +1,14 @@
-.verdict { display: flex; align-items: center; gap: 6px; margin: 0; font-weight: 600; color: light-dark(var(--flag), #ffa36b) }
+/* It has room for the two lines that a small phone may need. */
+.verdict { display: flex; align-items: center; gap: 6px; height: 2em; margin: 0; font-weight: 600; line-height: 1; color: light-dark(var(--flag), #ffa36b) }
+.verdict button { color: inherit; font: inherit; text-decoration: underline }
 .verdict.clear { color: light-dark(#0b6b3b, #7fdca8) }
+
+/* Its height never depends on the flags. Even at the end of the page, one that shrank would scroll
+   the controls above it. */
+.flag-list { flex: 1 0 17rem; contain: size; overflow-y: auto; scroll-margin-block: 16px }
+.flag-list.for-step { flex: 0 0 9rem }
+.no-flags { margin: 0; padding: 10px; border: 1px dashed var(--outline); border-radius: var(--radius); font-size: 0.85rem }
+.for-step .no-flags { display: grid; place-items: center; height: 100%; text-align: center }
 
 .flags { display: grid; gap: 8px; margin: 0; padding: 0; list-style: none }
 

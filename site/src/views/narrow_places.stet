@@ -11,7 +11,7 @@ import ../state/studio
 import ./paths
 import ./words
 
-// One line, which stays put while she changes widths below it.
+// One line, which stays put while she changes widths below it, and takes her to the list.
 pub view Verdict() {
   live count = studio.pattern.flags.size
 
@@ -21,7 +21,9 @@ pub view Verdict() {
       "Every strip and channel has its {in_mm(2 * studio.design.allowance)}"
     } else {
       <Icon name={icons.triangle_alert}/>
-      "{@count.with_noun("place")} too narrow to hem"
+      <button class="link" on.click={Window.scroll_into_view("flag-list")}>
+        "{@count.with_noun("place")} too narrow to hem"
+      </button>
     }
   </p>
 }
@@ -36,13 +38,25 @@ pub view FlagList() {
     List<Flag>()
   }
 
-  if not @shown.is_empty() {
-    <ol class="flags" aria-label="Narrow places">
-      for i, flag in studio.pattern.flags key i {
-        if @shown.any(other => other.cause == flag.cause) { <FlagCard number={i + 1} flag={flag}/> }
-      }
-    </ol>
-  }
+  <div id="flag-list" class="flag-list" class.for-step={room.mode is :steps}>
+    if @shown.is_empty() {
+      <p class="no-flags muted">
+        if room.mode is :design {
+          "Any narrow places are listed here."
+        } else {
+          "A cut's narrow places are listed here, before it's made."
+        }
+      </p>
+    } else {
+      <ol class="flags" aria-label="Narrow places">
+        for i, flag in studio.pattern.flags key i {
+          if @shown.any(other => other.cause == flag.cause) {
+            <FlagCard number={i + 1} flag={flag}/>
+          }
+        }
+      </ol>
+    }
+  </div>
 }
 
 view FlagCard(number: Int, flag: Flag) {

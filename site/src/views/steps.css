@@ -2,7 +2,7 @@
 .orders button { flex: 1 }
 
 .transport { display: flex; gap: 6px }
-.transport .next { flex: 1 }
+.transport .next { flex: 1; width: 0; padding-inline: 0 }
 .transport .play { min-width: 5.6rem }
 
 .timeline { position: relative; height: 30px }
@@ -57,7 +57,11 @@
 
 .cut-steps ol { margin: 0; padding: 0; list-style: none }
 .cut-steps li { display: flex; align-items: center; gap: 2px; margin: 0 }
-.cut-steps .name { flex: 1; min-width: 0; overflow-wrap: anywhere }
+
+/* A name leaves room for its badge, so that it wraps the same way without one. */
+.cut-steps .name { position: relative; flex: 1; min-width: 0; padding-inline-end: 3.2rem; overflow-wrap: anywhere }
+.cut-steps .name:has(.swatch) { white-space: nowrap }
+.cut-steps .badge { position: absolute; inset: 50% 0 auto auto; padding-inline: 3px; translate: 0 -50% }
 .cut-steps h3 { overflow-wrap: anywhere }
 .cut-steps .done { color: var(--muted-foreground); text-decoration: line-through }
 .cut-steps [aria-current="step"] { background: var(--foreground); color: var(--background) }
