@@ -120,3 +120,21 @@ test "a full panel says so" {
   click_each(tab, [(100, 100)])
   expect tab.has_text(css(".toasts"), "A panel can have 60 shapes.") and tab.is_disabled("Undo")
 }
+
+test "the Undo button takes back the last corner, and leaves the edit before it" {
+  tab = open_with(design_of([]))
+  for control in ["Increase Folding allowance", "Outline"] { tab.click(control) }
+  click_each(tab, [(100, 60), (140, 60), (140, 100), (100, 100)])
+  for control in ["Undo", "Finish"] { tab.click(control) }
+  expect tab.count(css(".handle")) == 3 and colors_at(tab, [105.0, 135.0], 85) == [red, green]
+  tab.click("Done")
+  expect tab.value("Folding allowance") == "2"
+}
+
+test "the Undo button takes back a corner, though there's nothing else to undo" {
+  tab = open_blank("Outline")
+  click_each(tab, [(100, 60)])
+  expect tab.is_enabled("Undo")
+  tab.click("Undo")
+  expect tab.count(css(".handle")) == 0 and tab.is_disabled("Undo")
+}
