@@ -1,6 +1,7 @@
 // All that the pointer does on the face can be done with the keys. Each test begins with the
 // crosshair in the middle of the panel, at 120 and 80 mm.
 import json
+import random
 import test_tabs { BrowserTab, css, wait }
 import ./rules/design { Design }
 import ./rules/geometry { Point }
@@ -94,4 +95,37 @@ test "the crosshair starts in the middle of any panel, and is followed to its fa
   expect saved_points(tab) == [[at(30, 150.5)], [at(60, 301)]]
   wait(1s)
   expect tab.bounding_box(css(".crosshair")).overlaps(tab.bounding_box(css(".zoomable-frame")))
+}
+
+// What's left to take back: her corners, and her raisings of the allowance.
+fn undoable(tab: BrowserTab) -> (Int, Int) {
+  allowance = json.decode<Design>(tab.stored(:local, "design") else never).allowance
+  (tab.count(css(".handle")), (allowance - 150) / 50)
+}
+
+test "the Undo button and its key take back corners and then edits, however she mixed them" {
+  set_time_limit(180s)
+  (tool, uses_button) = (each("Line", "Outline"), each(false, true))
+  tab = open_with(design_of([]))
+  tab.click(tool)
+  var corners = 0, edits = 0
+  var rng = random.new(tool.size)
+  for _ in 0..30 {
+    match rng.below(4) {
+      0 => {
+        play(tab, "k shift+right space")
+        corners += 1
+      }
+      1 if edits < 5 => {
+        tab.click("Increase Folding allowance")
+        edits += 1
+      }
+      else => if corners + edits > 0 {
+        if uses_button { tab.click("Undo") } else { tab.press("ctrl+z") }
+        if corners > 0 { corners -= 1 } else { edits -= 1 }
+      }
+    }
+
+    expect undoable(tab) == (corners, edits) and tab.is_enabled("Undo") == (corners + edits > 0)
+  }
 }
