@@ -79,7 +79,7 @@ pub fn press(event: KeyEvent) {
   if event.key == "Enter" and not Window.find("button:focus", "").is_empty() { return }
 
   match @listener.press(event, @available) else return {
-    :undo => if pen.corners.is_empty() { studio.undo_change() } else { pen.take_back_corner() }
+    :undo => undo()
     :redo => studio.redo_change()
     :print => print_guides()
     :help => show_help(true)
@@ -100,6 +100,12 @@ pub fn press(event: KeyEvent) {
 fn would_overrun_flag(event: KeyEvent, is_at_flag: Bool) -> Bool {
   goes_on = event.key is "ArrowRight" | "Enter" | "p" | "P" and not event.in_text_field
   event.repeat and goes_on and is_at_flag
+}
+
+pub live can_undo = not pen.corners.is_empty() or studio.can_undo
+
+pub fn undo() {
+  if pen.corners.is_empty() { studio.undo_change() } else { pen.take_back_corner() }
 }
 
 pub fn show_help(is_shown: Bool) { @shows_help = is_shown }

@@ -23,8 +23,8 @@ pub view TopBar() {
         class="icon ghost"
         aria-label="Undo"
         data-tip="Undo"
-        disabled={not studio.can_undo}
-        on.click={studio.undo_change()}
+        disabled={not commands.can_undo}
+        on.click={commands.undo()}
       >
         <Icon name={icons.undo_2}/>
       </button>
