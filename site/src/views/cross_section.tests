@@ -1,4 +1,7 @@
 import test_tabs { BrowserTab, css }
+import ../rules/design { Order }
+import ../rules/helpers { at, box, channel, design_of, stroke }
+import ../rules/samples { Sample }
 import ../visitor { crowded, open_steps, open_with, window }
 
 with test_tabs
@@ -57,4 +60,44 @@ test "each layer and each band is in its own cloth's color" {
       rgb,
     )
   }
+}
+
+// Goes through the cut at this position, and reads what its layer shows at each step.
+fn expect_cut_shown(tab: BrowserTab, position: Int) {
+  tab.type("Steps done", "{3 * position}")
+  layer = tab.texts(css(".step h2"))[0].cut_last(' ').1?.to_int() else never
+  lane = ".lane[data-layer=\"{layer - 1}\"]"
+  line = tab.attribute(css(".section-line"), "d")
+  (hems, stitches) = (tab.count(css("{lane} .hem")), tab.count(css("{lane} .sewn")))
+  expect tab.count(css("{lane} .snip")) > 0
+  tab.type("Steps done", "{3 * position + 2}")
+  expect tab.count(css("{lane} .hem")) > hems and tab.count(css("{lane} .sewn")) == stitches
+  expect tab.attribute(css(".section-line"), "d") == line
+}
+
+test "the section shows each of the turtle's cuts, in either order" {
+  set_time_limit(180s)
+  var design = Sample.turtle.design()
+  design.order = each(Order.by_layer, Order.by_shape)
+  tab = open_steps(design)
+  expect tab.is_visible("Next: step 1 of 60")
+  for position in 0..20 { expect_cut_shown(tab, position) }
+}
+
+test "the section reaches a cut that's inside two wide channels" {
+  tab = open_steps(design_of([
+    box(80, 60, 140, 100, 3, channels: [channel(22, 2), channel(22, 1)]),
+  ]))
+  for position in 0..3 { expect_cut_shown(tab, position) }
+}
+
+test "a slit shows its width between two hems, whichever way it lies, and when it's selected" {
+  (from, to) =
+    each((at(60, 80), at(180, 80)), (at(120, 40), at(120, 120)), (at(80, 40), at(160, 120)))
+  tab = open_steps(design_of([stroke([from, to], 3, 1)]))
+  tab.type("Steps done", "2")
+  expect tab.texts(css(".above .band span")) == ["3"] and tab.count(css(".hem")) == 2
+  tab.click("Design")
+  tab.click(css(".shapes button"))
+  expect tab.texts(css(".above .band span")) == ["3"] and tab.count(css(".hem.sewn")) == 2
 }
