@@ -1,0 +1,92 @@
+import random
+import ./geometry { Point, mm, rounded }
+import ./helpers { at, by_shape, design_of, outline, stroke }
+import ./samples { Sample }
+import ./section { End, bands, cutting_places, pieces }
+import ./shape { Channel, Mirror }
+import ./tangles
+
+// The ends of a layer's cloth that are in sight and have a hem, after this many steps.
+fn hems(pattern: Pattern, layer: Size, steps: Int, line: Line) -> List<End> {
+  pieces(pattern, layer, steps * 100, line)
+    .flat_map(piece => [piece.start, piece.end])
+    .filter(end => 0 <= end.at <= line.length() and end.hem > 0)
+}
+
+// Whether there's a scissors mark before the cut, then a new hem, and then a new stitch.
+fn is_seen(pattern: Pattern, position: Size, line: Line) -> Bool {
+  cut = pattern.cuts[position]
+  [before, folded, sewn] =
+    [0, 2, 3].map(step => hems(pattern, cut.layer, 3 * position + step, line)) else never
+  not cutting_places(cut.edges, line).is_empty()
+    and folded.size > before.size
+    and sewn.count(end => end.is_sewn) > folded.count(end => end.is_sewn)
+}
+
+fn expect_every_cut_seen(design: Design) {
+  pattern = Pattern(design)
+  for position, cut in pattern.cuts {
+    line = line_for_cut(design, pattern, position)
+    expect line.is_usable(design.panel) and is_seen(pattern, position, line)
+    expect cut.pinches.is_empty()
+      or cut.pinches.any(pinch => pinch.middle().distance_to_segment(line.from, line.to) < 5.0)
+  }
+}
+
+test "every cut of every sample is seen to be cut, folded and sewn" {
+  set_time_limit(120s)
+  design = Sample.all[each(0..5)].design()
+  expect_every_cut_seen(if each(false, true) { by_shape(design) } else { design })
+}
+
+test "so is any cut, and a flagged one at its narrow place" (seed: u32) {
+  set_time_limit(180s)
+  design = tangles.sized_tangle(seed)
+  expect_every_cut_seen(if seed % 2 == 0 { by_shape(design) } else { design })
+  expect_every_cut_seen(tangles.scrap(seed))
+}
+
+// The widths of the colors that lie wholly between A and B, on the finished face.
+fn widths(pattern: Pattern, line: Line) -> List<Int> {
+  found =
+    bands(List.filled_by(4, layer => pieces(pattern, layer, pattern.end(), line)), line.length())
+  found[1..max(found.size - 1, 1)].map(band => band.to - band.from)
+}
+
+test "any straight slit is crossed from side to side, by one line for all its layers" (seed: u32) {
+  set_time_limit(180s)
+  var rng = random.new(seed)
+  angle = F64(if rng.chance(0.3) { 45 * rng.below(8) } else { rng.below(360) }).to_radians()
+  (width, middle) = (320 + rng.below(1 + rng.below(900)), at(60, 80))
+  channels =
+    List.filled_by(rng.below(3), i => Channel { width: 320 + rng.below(1000), shows: 2 - i })
+  is_line = rng.chance(0.7)
+  length = if is_line { 100 + rng.below(1 + rng.below(3000)) } else { 5 * width + 50 }
+  corners = [(-1, -1), (1, -1), (1, 1), (-1, 1)].map(((along, aside)) => {
+    (x, y) = (F64(along * length) / 2.0, if is_line { 0.0 } else { F64(aside * width) / 2.0 })
+    middle.plus(Point {
+      x: rounded(x * angle.cos() - y * angle.sin()),
+      y: rounded(x * angle.sin() + y * angle.cos()),
+    })
+  })
+
+  plain = if is_line {
+    stroke(corners[..2].list(), F64(width) / F64(mm), 3)
+  } else {
+    outline(corners.list(), 3)
+  }
+
+  design =
+    design_of([Shape { ..plain, channels, mirror: Mirror.all[rng.below(2)] }], allowance: 100)
+  pattern = Pattern(design)
+  lines = List.filled_by(3, position => line_for_cut(design, pattern, position))
+  expect lines.all(line => line == lines[0])
+  expected = channels.reversed().map(each => Int(each.width))
+    + [width]
+    + channels.map(each => Int(each.width))
+  for line in [lines[0], line_for_shape(pattern, design.shapes[0])] {
+    found = widths(pattern, line)
+    expect found.size == expected.size
+      and found.size.all_below(i => (found[i] - expected[i]).abs() <= 20)
+  }
+}
