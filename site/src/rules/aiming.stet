@@ -1,23 +1,138 @@
-// Where the cross section goes, when she hasn't placed it herself.
-import ./flags { worst_spot }
-import ./pattern { Pattern }
+// Where the cross section goes, when she hasn't placed it herself. Likely lines are tried in turn,
+// and each is judged by what it would show.
+import ./cuts { Cut }
 import ./design { Design }
-import ./section { Line, line_across, line_into }
+import ./flags { worst_spot }
+import ./geometry { Point, mm }
+import ./narrows { Pinch }
+import ./panel { Panel }
+import ./pattern { Pattern }
+import ./section { Line, cutting_places, folded_ends, line_across, line_into, line_through }
 import ./shape { Shape }
+import ./slit { Slit, slit_of }
+
+const usual_reach = 25 * mm
 
 pub fn line_for_shape(pattern: Pattern, shape: Shape) -> Line {
+  panel = pattern.panel
   for flag in pattern.flags {
-    if flag.shape_ids().has(shape.id) { return line_across(flag.spot(), pattern.panel) }
+    if flag.shape_ids().has(shape.id) { return line_across(flag.spot(), panel) }
   }
 
-  line_into(shape.line(), pattern.panel, margin: shape.reach())
+  level = line_into(shape.line(), panel, margin: shape.reach())
+  slit = slit_of(shape, panel) else return level
+  cuts = pattern.cuts.filter(cut => cut.follows(shape.id))
+  best([level] + lines_over(slit, shape.id, cuts, panel), cuts, slit)
 }
 
-// Across the cut's narrow place if it has one. Otherwise it's where the shape was first cut, so
-// that the layers can be seen to open there one after another.
 pub fn line_for_cut(design: Design, pattern: Pattern, position: Int) -> Line {
-  cut = pattern.cuts.get(position) else return line_into([design.panel.middle()], design.panel)
-  if worst_spot(cut.pinches) is some(pinch) { return line_across(pinch, design.panel) }
-  first = pattern.cuts.first_where(other => other.shape == cut.shape) else never
-  line_into(first.edges[0].fold, design.panel)
+  panel = pattern.panel
+  cut = pattern.cuts.get(position) else return line_into([panel.middle()], panel)
+  likely = if worst_spot(cut.pinches) is some(worst) {
+    line_at_flag(worst, cut, panel)
+  } else {
+    shape = design.shape(cut.shape) else panic("a cut is named for a shape of its design")
+    line_for_layers(shape, cut, pattern)
+  }
+
+  if shows(likely, cut) { return likely }
+  square = scattered(cut.points)
+    .map(point => line_through(point.at, point.toward_cloth(), usual_reach, panel))
+  square.first_where(line => shows(line, cut)) else likely
+}
+
+// Across the cut's worst narrow place, or failing that another of them. In a small hole, such a
+// line can pass beside the scissors. It's then moved over a little to meet them, or else turned.
+fn line_at_flag(worst: Pinch, cut: Cut, panel: Panel) -> Line {
+  for pinch in [worst] + scattered(cut.pinches) {
+    across = line_across(pinch, panel)
+    if shows(across, cut) { return across }
+    way = across.to.minus(across.from)
+    moved = line_through(scissors_near(pinch, cut), way, across.length() / 2, panel)
+    if moved.goes_across(pinch) and shows(moved, cut) { return moved }
+  }
+
+  turned = line_through(
+    worst.middle(),
+    scissors_near(worst, cut).minus(worst.middle()),
+    usual_reach,
+    panel,
+  )
+  if shows(turned, cut) { turned } else { line_across(worst, panel) }
+}
+
+fn scissors_near(pinch: Pinch, cut: Cut) -> Point {
+  middle = pinch.middle()
+  points = cut.edges.flat_map(edge => edge.cutting_line)
+  points.min_by(point => point.squared_distance(middle)) else panic("a cut has an edge")
+}
+
+// Across all of a shape's cuts if it can be, so that the layers are seen to open there in turn.
+fn line_for_layers(shape: Shape, in_hand: Cut, pattern: Pattern) -> Line {
+  cuts = pattern.cuts.filter(cut => cut.shape == shape.id)
+  slit = slit_of(shape, pattern.panel)
+  var lines = cuts.map(cut => line_into(cut.edges[0].fold, pattern.panel))
+  if slit is some(straight) { lines += lines_over(straight, shape.id, cuts, pattern.panel) }
+  others = cuts.filter(cut => cut.layer != in_hand.layer and cut.pinches.is_empty())
+  best(lines, [in_hand] + others, slit)
+}
+
+// Lines that are square to a slit, at its middle and then wherever else it has an edge.
+fn lines_over(slit: Slit, shape: Int, cuts: [Cut], panel: Panel) -> List<Line> {
+  var lines = List<Line>()
+  points = cuts.flat_map(cut => cut.points.filter(point => point.shape == shape))
+  for point in scattered(points) {
+    (from, to) = slit.axes.min_by(((from, to)) => point.at.distance_to_segment(from, to)) else never
+    along = to.minus(from)
+    for share in [0.5, F64(along.dot(point.at.minus(from))) / F64(along.dot(along))] {
+      middle = panel.nearest(from.toward(to, share))
+      lines.push_unique(
+        line_through(middle, along.turned(), max(slit.reach + 8 * mm, usual_reach), panel)
+      )
+    }
+  }
+
+  lines.filter(line => line.is_usable(panel))
+}
+
+// A few from all through a list, from its first. The golden ratio keeps them from falling at the
+// same place in each copy of a shape.
+fn scattered<T: Copy>(items: [T]) -> List<T> {
+  List.filled_by(min(items.size, 16), i => items[i * 618 % 1000 * items.size / 1000])
+}
+
+// The first line that shows the cuts best, where each cut matters more than all those after it.
+fn best(lines: [Line], cuts: [Cut], slit: Slit?) -> Line {
+  var found = lines[0], most = List<Int>()
+  for line in lines {
+    sights = cuts.map(cut => sight(line, cut, slit))
+    if sights.all(each => each is :full) { return line }
+    ranks = sights.map(each => Int(each))
+    if ranks > most { (found, most) = (line, ranks) }
+  }
+
+  found
+}
+
+// How well a line shows a cut, from the worst. A slit has to be crossed from side to side.
+type Sight = missed | aslant | one_sided | full
+
+fn sight(line: Line, cut: Cut, slit: Slit?) -> Sight {
+  if not shows(line, cut) { return :missed }
+  Slit { axes, reach } = slit else return :full
+  middles = axes.filter_map(axis => line.square_crossing(axis))
+  if middles.is_empty() { return :aslant }
+
+  ends = folded_ends(cut.edges, line)
+  has_both_sides = middles.any(middle => {
+    [-1, 1].all(side => ends.any(end => 0 < side * (end.at - middle) <= reach + 10))
+  })
+
+  if has_both_sides { :full } else { :one_sided }
+}
+
+// Whether a line would show a cut's scissors mark, and then a hem to stitch.
+fn shows(line: Line, cut: Cut) -> Bool {
+  folded_ends(cut.edges, line).any(end => end.hem > 0)
+    and not cutting_places(cut.edges, line).is_empty()
 }

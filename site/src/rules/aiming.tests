@@ -1,8 +1,8 @@
 import random
 import ./geometry { Point, mm, rounded }
-import ./helpers { at, by_shape, design_of, outline, stroke }
+import ./helpers { at, box, by_shape, design_of, outline, stroke }
 import ./samples { Sample }
-import ./section { End, bands, cutting_places, pieces }
+import ./section { End, bands, pieces, squeezes }
 import ./shape { Channel, Mirror }
 import ./tangles
 
@@ -29,7 +29,7 @@ fn expect_every_cut_seen(design: Design) {
     line = line_for_cut(design, pattern, position)
     expect line.is_usable(design.panel) and is_seen(pattern, position, line)
     expect cut.pinches.is_empty()
-      or cut.pinches.any(pinch => pinch.middle().distance_to_segment(line.from, line.to) < 5.0)
+      or cut.pinches.any(pinch => pinch.middle().distance_to_segment(line.from, line.to) < 40.0)
   }
 }
 
@@ -44,6 +44,38 @@ test "so is any cut, and a flagged one at its narrow place" (seed: u32) {
   design = tangles.sized_tangle(seed)
   expect_every_cut_seen(if seed % 2 == 0 { by_shape(design) } else { design })
   expect_every_cut_seen(tangles.scrap(seed))
+}
+
+test "a dot has a scissors mark, though its cutting line is only a prick" {
+  for tenths in 10..=32 {
+    design = design_of([stroke([at(60.13, 80.27)], F64(tenths) / 10.0, 1)])
+    expect_every_cut_seen(design)
+    pattern = Pattern(design)
+    expect squeezes(pattern.flags, 0, line_for_cut(design, pattern, 0)).size
+      == if tenths < 30 { 1 } else { 0 }
+  }
+}
+
+test "a hem shows where the section goes from tip to tip" {
+  diamond = outline([at(40, 80), at(60, 70), at(80, 80), at(60, 90)], 2)
+  expect_every_cut_seen(design_of([Shape { ..diamond, repeats: each(1, 2), spacing: 4200 }]))
+}
+
+test "a level line into a shape's first cut is kept, if it shows each of its layers" (seed: u32) {
+  set_time_limit(180s)
+  design = tangles.tangle(seed)
+  pattern = Pattern(design)
+  for shape in design.shapes {
+    first = pattern.cuts.first_where(cut => cut.shape == shape.id) else continue
+    level = line_into(first.edges[0].fold, design.panel)
+    unflagged = List<Size>.filled_by(pattern.cuts.size, i => i).filter(i => {
+      pattern.cuts[i].shape == shape.id and pattern.cuts[i].pinches.is_empty()
+    })
+
+    if slit_of(shape, design.panel) is none and unflagged.all(i => is_seen(pattern, i, level)) {
+      expect unflagged.all(i => line_for_cut(design, pattern, i) == level)
+    }
+  }
 }
 
 // The widths of the colors that lie wholly between A and B, on the finished face.
@@ -89,4 +121,21 @@ test "any straight slit is crossed from side to side, by one line for all its la
     expect found.size == expected.size
       and found.size.all_below(i => (found[i] - expected[i]).abs() <= 20)
   }
+}
+
+test "a slit is crossed where it's itself, though its middle is covered or off the panel" {
+  (slit, other) = each(
+    (stroke([at(60, 80), at(180, 80)], 3, 1), stroke([at(120, 80)], 30, 0)),
+    (stroke([at(60, 80), at(180, 80)], 3, 1), box(110, 80, 130, 130, 1)),
+    (Shape { ..stroke([at(20, 2), at(220, 14)], 3, 1), mirror: :down }, box(60, 60, 70, 70, 0)),
+    (
+      Shape { ..stroke([at(60, 80), at(120, 81), at(180, 80)], 3, 1), is_smooth: true },
+      box(20, 20, 30, 30, 0),
+    ),
+  )
+
+  design = design_of([slit, other])
+  pattern = Pattern(design)
+  line = line_for_layers(design.shapes[0], pattern.cuts[0], pattern)
+  expect widths(pattern, line).map(width => (width + 5) / 10) == [30]
 }

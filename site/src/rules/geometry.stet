@@ -27,6 +27,9 @@ pub fn Point.dot(self, other: Point) -> Int { @x * other.x + @y * other.y }
 // This is positive if `other` points to the right of this direction, as seen on the screen.
 pub fn Point.cross(self, other: Point) -> Int { @x * other.y - @y * other.x }
 
+// This direction, after a quarter turn to the right.
+pub fn Point.turned(self) -> Point { Point { x: -@y, y: @x } }
+
 pub fn Point.squared_distance(self, other: Point) -> Int {
   (@x - other.x) * (@x - other.x) + (@y - other.y) * (@y - other.y)
 }

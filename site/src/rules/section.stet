@@ -1,7 +1,7 @@
 // What a slice through the panel shows. Places in it are distances from the start of its line.
 import ./cuts { Edge }
 import ./flags { Flag }
-import ./geometry { Loop, Point, bounds, crossings, mm, rounded }
+import ./geometry { Loop, Point, Segment, bounds, crossings, mm, rounded }
 import ./narrows { Pinch }
 import ./panel { Panel, most_side }
 import ./pattern { Pattern, Percent, Step, edge_at, turned }
@@ -23,6 +23,18 @@ fn Line.along(self, point: Point) -> F64 {
 
 fn Line.aside(self, point: Point) -> Int { @to.minus(@from).cross(point.minus(@from)) }
 
+// Where the line crosses a segment, if it does so within about three degrees of square.
+pub fn Line.square_crossing(self, segment: Segment) -> Int? {
+  (heading, way) = (@to.minus(@from), segment.1.minus(segment.0))
+  (first, second) = (@aside(segment.0), @aside(segment.1))
+  if (first > 0) == (second > 0) or 20 * heading.dot(way).abs() > heading.cross(way).abs() {
+    return none
+  }
+
+  at = rounded(@along(segment.0.toward(segment.1, F64(first) / F64(first - second))))
+  if 0 <= at <= @length() { at } else { none }
+}
+
 // A level line that enters a loop halfway down its left side, through a margin round it.
 pub fn line_into(points: Loop, panel: Panel, margin: Int = 0) -> Line {
   middle = bounds(points).middle()
@@ -41,9 +53,22 @@ pub fn line_across(pinch: Pinch, panel: Panel) -> Line {
   if span.dot(span) == 0 { return line_into([middle], panel) }
 
   // Near the panel's edge the line is shorter, since to bend it would make the place look wider.
-  share = F64(min(panel.depth_of(middle), 16 * mm)) / F64(span.dot(span)).sqrt()
-  (ahead, behind) =
-    (middle.toward(middle.plus(span), share), middle.toward(middle.minus(span), share))
+  line_through(middle, span, min(panel.depth_of(middle), 16 * mm), panel)
+}
+
+// A line that goes this far each way from a point, or to the panel's edge, from left to right.
+pub fn line_through(middle: Point, way: Point, reach: Int, panel: Panel) -> Line {
+  [ahead, behind] = [middle.plus(way), middle.minus(way)].map(next => {
+    var share = F64(reach) / max(middle.distance(next), 1.0)
+    for (from, to, side) in [(middle.x, next.x, panel.width), (middle.y, next.y, panel.height)] {
+      if to != from {
+        share = min(share, F64((if to > from { side } else { 0 }) - from) / F64(to - from))
+      }
+    }
+
+    middle.toward(next, share)
+  }) else never
+
   if ahead.x < behind.x {
     Line { from: ahead, to: behind }
   } else {
@@ -93,15 +118,19 @@ fn ends_on(edge: Edge, turn: Percent, sewn: Percent, line: Line) -> List<End> {
   points = edge_at(edge, turn)
   var ends = List<End>()
   for i, from in points {
-    to = points[(i + 1) % points.size]
+    next = (i + 1) % points.size
+    to = points[next]
     (first, second) = (line.aside(from), line.aside(to))
     if (first > 0) == (second > 0) { continue }
+
+    // The very point of a corner has no hem, but the edge beside it has.
+    hem = max(edge.cutting_line[i].distance(from), edge.cutting_line[next].distance(to))
 
     // A hem looks longer where the line meets it at a slant, up to a limit at a glancing one.
     squareness = F64((first - second).abs()) / (from.distance(to) * line.from.distance(line.to))
     ends.push(End {
       at: rounded(line.along(from.toward(to, F64(first) / F64(first - second)))),
-      hem: rounded(edge.cutting_line[i].distance(from) / max(squareness, 0.4)),
+      hem: rounded(hem / max(squareness, 0.4)),
       is_sewn: i * 100 < points.size * sewn,
       blur: rounded(3.0 / squareness),
     })
@@ -112,8 +141,20 @@ fn ends_on(edge: Edge, turn: Percent, sewn: Percent, line: Line) -> List<End> {
 
 // The places where a cut that hasn't been made yet will cross the line.
 pub fn cutting_places(edges: [Edge], line: Line) -> List<Int> {
-  places = edges.flat_map(edge => ends_on(edge, 0, 0, line)).map(end => end.at)
-  places.filter(at => 0 <= at <= line.length()).sorted()
+  edges.flat_map(edge => places_on(edge, line)).filter(at => 0 <= at <= line.length()).sorted()
+}
+
+// In a small hole the cutting line shrinks to a prick, which counts if it's within a hair.
+fn places_on(edge: Edge, line: Line) -> List<Int> {
+  ends = ends_on(edge, 0, 0, line)
+  if not ends.is_empty() { return ends.map(end => end.at) }
+  nearest = edge.cutting_line.min_by(point => line.aside(point).abs()) else return []
+  if line.aside(nearest).abs() <= 10 * line.length() { [rounded(line.along(nearest))] } else { [] }
+}
+
+// The ends that a cut leaves on the line, once it's folded.
+pub fn folded_ends(edges: [Edge], line: Line) -> List<End> {
+  edges.flat_map(edge => ends_on(edge, 100, 0, line)).filter(end => 0 <= end.at <= line.length())
 }
 
 // A stretch of the line along which one layer shows.
@@ -186,7 +227,7 @@ pub fn squeezes(flags: [Flag], layer: Size, line: Line) -> List<Squeeze> {
 }
 
 // A line that runs along a narrow strip doesn't show its width. A circle is as wide every way.
-fn Line.goes_across(self, pinch: Pinch) -> Bool {
+pub fn Line.goes_across(self, pinch: Pinch) -> Bool {
   (heading, direction) = (@to.minus(@from), pinch.direction())
   pinch.middle().distance_to_segment(@from, @to) < 40.0
     and (pinch.is_circle() or heading.dot(direction).abs() >= heading.cross(direction).abs())

@@ -1,4 +1,5 @@
-// The fingers that are on the page. Once there are two, they only zoom and pan until all have lifted.
+// The fingers that are on the page. Once there are two, they only zoom and pan until all have
+// lifted.
 import browser
 import extra/gestures { Motion }
 import ../rules/section { Line }
