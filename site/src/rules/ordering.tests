@@ -1,9 +1,11 @@
 import ./cloth { Cloth, topmost }
 import ./design { Design }
 import ./flags { Flag }
+import ./geometry { Point }
 import ./helpers { at, box, by_shape, channel, design_of, named, run_together, stroke, two_windows }
 import ./pattern { Pattern }
 import ./samples { Sample }
+import ./shape { Depth }
 import ./tangles
 
 fn listed(design: Design) -> Text {
@@ -55,6 +57,76 @@ test "a shape with no cut of its own brings nothing forward" {
     named("Apart", box(120, 20, 140, 40, 1)),
     named("Bar", box(50, 20, 90, 60, 1)),
   ]) == "Apart 1, Bar 1"
+}
+
+fn slits() -> Shape {
+  slit = stroke([at(20, 120), at(20, 145)], 4, 2, channels: [channel(3, 1)])
+  Shape { ..slit, name: "Slits", repeats: 12, spacing: 1500 }
+}
+
+fn rim(left: F64, right: F64, width: F64, fill: Depth) -> Shape {
+  corners: List<Point> = [at(left, 40), at(right, 40), at(right, 80), at(left, 80), at(left, 40)]
+  named("Rim", stroke(corners, width, fill))
+}
+
+fn is_green(shapes: [Shape], point: Point, steps: Int) -> Bool {
+  topmost(Pattern(by_shape(design_of(shapes))).stack(steps * 100), point) == 2
+}
+
+test "a fish is finished first, though a later rim covers the edge of its fill" {
+  fish = named("Fish", box(40, 40, 120, 80, 2, channels: [channel(8, 1)]))
+  shapes = [fish, slits(), rim(40, 120, 4, 3)]
+  expect listed_by_shape(shapes) == "Fish 1, Rim 2, Slits 1, Slits 2, Rim 3"
+  expect is_green(shapes, at(80, 60), 6)
+}
+
+test "a copy is finished with its shape, though a later rim covers its edge" {
+  windows = Shape { ..box(40, 40, 80, 80, 2), name: "Win", repeats: 2, spacing: 8000 }
+  shapes = [windows, named("Bar", box(20, 120, 60, 130, 1)), rim(120, 160, 6, 2)]
+  expect listed_by_shape(shapes) == "Win 1, Rim 1, Win 2, Rim 2, Bar 1"
+  expect is_green(shapes, at(140, 60), 12)
+}
+
+test "a fish is finished first, though its cuts are named for its fin" {
+  shapes = [named("Fish", box(40, 60, 120, 100, 2)), slits(), named("Fin", box(70, 50, 90, 70, 2))]
+  expect listed_by_shape(shapes) == "Fin 1, Fin 2, Slits 1, Slits 2"
+  expect is_green(shapes, at(60, 80), 6)
+}
+
+test "a ground doesn't wait for a spot that hides it" {
+  spot = named("Spot", stroke([at(80, 60)], 10, 2))
+  expect listed_by_shape([named("Ground", box(40, 40, 120, 80, 1)), slits(), spot])
+    == "Ground 1, Slits 1, Slits 2, Spot 2"
+}
+
+test "each sample's cuts come in these orders" {
+  set_time_limit(120s)
+  expect listed(Sample.fish.design())
+    == "Fish 1, Eye 1, Bubbles 1, Waves 1, Slits 1, Fish 2, Eye 2, Bubbles 2, Waves 2, "
+      + "Slits 2, Fish 3, Eye 3, Slits 3"
+  expect listed(by_shape(Sample.fish.design()))
+    == "Fish 1, Fish 2, Fish 3, Eye 1, Eye 2, Eye 3, Bubbles 1, Bubbles 2, Waves 1, Waves 2, "
+      + "Slits 1, Slits 2, Slits 3"
+  expect listed(Sample.turtle.design())
+    == "Head 1, Diamond 1, Suns 1, Slits 1, Front flippers 2, Back flippers 2, Head 2, "
+      + "Shell 2, Diamond 2, Suns 2, Slits 2, Front flippers 3, Back flippers 3, Head 3, "
+      + "Shell 3, Suns 3, Slits 3, Eyes 4, Shell 4, Suns 4"
+  expect listed(by_shape(Sample.turtle.design()))
+    == "Head 1, Front flippers 2, Front flippers 3, Back flippers 2, Back flippers 3, "
+      + "Head 2, Head 3, Eyes 4, Shell 2, Shell 3, Shell 4, Diamond 1, Diamond 2, Suns 1, "
+      + "Suns 2, Suns 3, Suns 4, Slits 1, Slits 2, Slits 3"
+  expect listed(Sample.lesson.design()) == "Diamond 1, Suns 1, Diamond 2, Suns 2"
+  expect listed(by_shape(Sample.lesson.design())) == "Diamond 1, Diamond 2, Suns 1, Suns 2"
+  expect listed(Sample.blouse.design())
+    == "Fish 1, Eyes 1, Sun 1, Outer bubbles 1, Inner bubbles 1, Outer slits 1, "
+      + "Inner slits 1, Side slits 1, Middle slits 1, Fish 2, Eyes 2, Sun 2, Outer bubbles 2, "
+      + "Inner bubbles 2, Outer slits 2, Inner slits 2, Side slits 2, Middle slits 2, Fish 3, "
+      + "Eyes 3, Sun 3, Outer bubbles 3, Inner bubbles 3"
+  expect listed(by_shape(Sample.blouse.design()))
+    == "Fish 1, Fish 2, Fish 3, Eyes 1, Eyes 2, Eyes 3, Sun 1, Sun 2, Sun 3, "
+      + "Outer bubbles 1, Outer bubbles 2, Outer bubbles 3, Inner bubbles 1, Inner bubbles 2, "
+      + "Inner bubbles 3, Outer slits 1, Outer slits 2, Inner slits 1, Inner slits 2, "
+      + "Side slits 1, Side slits 2, Middle slits 1, Middle slits 2"
 }
 
 test "a shape on a later ring's island needn't wait for the ring" {
