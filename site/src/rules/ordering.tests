@@ -1,11 +1,12 @@
 import ./cloth { Cloth, topmost }
 import ./design { Design }
+import ./drawing { Drawing, compass, spot_at }
 import ./flags { Flag }
-import ./geometry { Point }
+import ./geometry { Point, bounds, crossings }
 import ./helpers { at, box, by_shape, channel, design_of, named, run_together, stroke, two_windows }
 import ./pattern { Pattern }
 import ./samples { Sample }
-import ./shape { Depth }
+import ./shape { Depth, most_layers }
 import ./tangles
 
 fn listed(design: Design) -> Text {
@@ -191,24 +192,64 @@ test "when a cut begins, all that will ever be taken from over its line has been
   }
 }
 
-// A slow version, which finishes a shape by making whatever is in the way of each of its cuts.
-fn slowly_ordered(design: Design) -> List<Cut> {
-  cuts = Pattern(design).cuts
-  var made = List<Cut>()
-  for shape in design.shapes {
-    if not cuts.any(cut => cut.shape == shape.id) { continue }
-    var needed = cuts.filter(cut => {
-      cut.shape == shape.id or cut.points.map(point => point.shape).has(shape.id)
-    })
-
-    for _ in design.layers {
-      needed = cuts.filter(cut => needed.any(other => other == cut or is_in_the_way(cut, other)))
+// Points in a cut's opening, this far apart each way.
+fn points_in(cut: Cut, step: Int) -> List<Point> {
+  folds = cut.edges.map(edge => edge.fold)
+  around = bounds(folds.flatten())
+  var points = List<Point>()
+  for row in around.top / step..=around.bottom / step {
+    for span in folds.flat_map(fold => crossings(fold, row * step)).sorted().chunks(2) {
+      for column in span[0].ceil_div(step)..span[1].ceil_div(step) {
+        points.push(Point { x: column * step, y: row * step })
+      }
     }
-
-    made += needed.filter(cut => not made.has(cut))
   }
 
-  made
+  points
+}
+
+// The positions of the shapes that the model shows in a cut's opening. The `sure` ones show all
+// over a circle 0.75 mm across, and the `possible` ones include slivers.
+data Showing { sure: Set<Int>, possible: Set<Int> }
+
+fn showing_in(cut: Cut, drawing: Drawing) -> Showing {
+  var sure = Set<Int>(), possible = Set<Int>()
+  for point in points_in(cut, 70) {
+    front = drawing.front(spot_at(point)) else continue
+    if sure.has(front) { continue }
+    if spot_at(point)
+        .around(38.0)
+        .all(spot => drawing.front(spot) == front and not drawing.has_cloth(cut.layer, spot)) {
+      sure.add(front)
+    }
+  }
+
+  for point in points_in(cut, 50) {
+    for way in 0..3 {
+      spot = spot_at(point).moved(compass(0.5 + 2.1 * F64(way)), 0.001)
+      front = drawing.front(spot) else continue
+      if not possible.has(front) and not drawing.has_cloth(cut.layer, spot) { possible.add(front) }
+    }
+  }
+
+  Showing { sure, possible }
+}
+
+// A slow version of a shape's turn. It has the positions of the cuts that are named for the shape,
+// follow it or show it, and of whatever is in their way.
+fn slow_turn(shape: Shape, cuts: [Cut], shows_it: [Bool], covers: [List<Bool>]) -> List<Int> {
+  all = List.filled_by(cuts.size, i => i)
+  var needed = all.filter(i => {
+    shows_it[i]
+      or cuts[i].shape == shape.id
+      or cuts[i].points.map(point => point.shape).has(shape.id)
+  })
+
+  for _ in 0..most_layers {
+    needed = all.filter(i => needed.any(other => other == i or covers[i][other]))
+  }
+
+  needed
 }
 
 fn is_in_the_way(upper: Cut, lower: Cut) -> Bool {
@@ -217,10 +258,37 @@ fn is_in_the_way(upper: Cut, lower: Cut) -> Bool {
     and lower.edges.any(edge => edge.cutting_line.any(point => not cloth.covers(point)))
 }
 
-test "no cut comes before a shape that could be finished without it" (seed: u32) {
-  set_time_limit(180s)
+test "each shape's turn opens all the places where it shows, and takes no needless cut" (
+  seed: u32,
+) {
+  set_time_limit(300s)
   design = tangles.tangle(seed)
-  expect Pattern(by_shape(design)).cuts == slowly_ordered(design)
+  (cuts, drawing) = (Pattern(by_shape(design)).cuts, Drawing(design.shapes, design.panel))
+  showing = cuts.map(cut => showing_in(cut, drawing))
+  covers = cuts.map(upper => cuts.map(lower => is_in_the_way(upper, lower)))
+
+  // How many cuts may have been made when a turn ends. Only slivers leave more than one answer.
+  var ends: List<Int> = [0]
+  for position, shape in design.shapes {
+    must = slow_turn(shape, cuts, showing.map(each => each.sure.has(position)), covers)
+    may = slow_turn(
+      shape,
+      cuts,
+      showing.map(each => each.sure.has(position) or each.possible.has(position)),
+      covers,
+    )
+    ends = List.filled_by(cuts.size + 1, end => end).filter(end => {
+      must.all(i => i < end) and ends.any(start => {
+        start <= end
+          and (end - start).all_below(i => may.has(start + i))
+          and cuts[start..end].map(cut => (cut.layer, cut.number)).is_sorted()
+      })
+    })
+
+    expect not ends.is_empty()
+  }
+
+  expect ends.has(cuts.size)
 }
 
 test "a ground that's first in the list takes in none of the deeper cuts that lie on it" (
