@@ -1,6 +1,9 @@
 // The choice of order, as she meets it on the page.
 import test_tabs { BrowserTab, css, open_blank_tab, open_tab, role, wait }
-import ./rules/helpers { box, by_shape, channel, design_of, named, run_together, two_windows }
+import ./rules/geometry { Point }
+import ./rules/helpers {
+  at, box, by_shape, channel, design_of, named, run_together, stroke, two_windows,
+}
 import ./visitor { black, colors_at, drag_through, green, open_steps, red, yellow }
 
 with test_tabs
@@ -45,6 +48,19 @@ test "the list says why a later shape's cut comes early" {
   expect listed(tab)
     == ["Bar", "Layer 1, red narrow", "Deep", "Layer 2, yellow", "Near", "Layer 1, red narrow"]
   expect tab.has_text(css(".panel .hint"), "a later one's cut comes early")
+}
+
+test "a fish is green before the next shape is begun, though a rim covers the edge of its fill" {
+  edge: List<Point> = [at(40, 40), at(120, 40), at(120, 80), at(40, 80), at(40, 40)]
+  tab = open_steps(by_shape(design_of([
+    named("Fish", box(40, 40, 120, 80, 2, channels: [channel(8, 1)])),
+    named("Bar", box(20, 120, 60, 130, 1)),
+    named("Rim", stroke(edge, 4, 3)),
+  ])))
+
+  tab.type("Steps done", "6")
+  expect tab.texts(css(".cut-steps h3")) == ["Fish", "Rim", "Bar", "Rim"]
+  expect colors_at(tab, [80.0], 60) == [green]
 }
 
 // The colors in the section's top row, from A to B.

@@ -14,7 +14,8 @@ pub data Edge { fold: Loop, cutting_line: Loop, is_island: Bool }
 
 // `shape` is a shape's id, and `number` the cut's on its layer's guide. `points` has those of all
 // the folds, and `pinches` the narrow places that start from them. `soundings` has a few points of
-// the cutting lines, to tell what lies over it.
+// the cutting lines, to tell what lies over it. `reveals` has the ids of the shapes that show in
+// its openings, on the finished face.
 pub data Cut {
   layer: Depth,
   shape: Int,
@@ -23,13 +24,14 @@ pub data Cut {
   edges: List<Edge>,
   pinches: List<Pinch>,
   soundings: List<Point>,
+  reveals: List<Int>,
 }
 
 // Whether the shape with this id puts any of the cut's edges where they are.
 pub fn Cut.follows(self, shape: Int) -> Bool { @points.any(point => point.shape == shape) }
 
 // A cut, before the edges have been measured against the others in their layer.
-data Tracing { shape: Int, loops: List<TracedLoop> }
+data Tracing { shape: Int, loops: List<TracedLoop>, reveals: List<Int> = [] }
 
 type TracedLoop { fold: Loop, points: List<EdgePoint>, is_island: Bool }
   claim @points.size == @fold.size and every i, point in @points { is_point_of(point, @fold, i) }
@@ -92,11 +94,9 @@ fn by_shape(design: Design, folds: [Fold]) -> List<Tracing> {
   var tracings = design.shapes.map(shape => Tracing { shape: shape.id, loops: [] })
   for fold in folds {
     points = edge_points(fold.points, fold.makers)
-    tracings[fold.opener].loops.push(TracedLoop {
-      fold: fold.points,
-      points,
-      is_island: fold.is_island,
-    })
+    edit tracing = tracings[fold.opener]
+    tracing.loops.push(TracedLoop { fold: fold.points, points, is_island: fold.is_island })
+    for id in fold.reveals { tracing.reveals.push_unique(id) }
   }
 
   tracings.retain(tracing => not tracing.loops.is_empty())
@@ -135,7 +135,16 @@ fn cut_along(
 
   marks = narrows.pinches(points, survey, limit)
   pinches = with_small_pieces(marks, tracing.loops, limit)
-  Cut { layer, shape: tracing.shape, number, points, soundings: soundings(edges), edges, pinches }
+  Cut {
+    layer,
+    shape: tracing.shape,
+    number,
+    points,
+    soundings: soundings(edges),
+    edges,
+    pinches,
+    reveals: tracing.reveals,
+  }
 }
 
 fn with_small_pieces(marks: [Pinch], loops: [TracedLoop], limit: Size) -> List<Pinch> {

@@ -130,7 +130,9 @@ pub fn Drawing.shows(self, spot: Spot) -> Int {
 
 // The position of the frontmost shape that's drawn over a spot.
 pub fn Drawing.front(self, spot: Spot) -> Int? {
-  @figures.find_last_where(figure => figure.distance(spot) < figure.bands[figure.bands.size - 1].outer)
+  @figures.find_last_where(
+    figure => figure.distance(spot) < figure.bands[figure.bands.size - 1].outer
+  )
 }
 
 pub fn Drawing.has_cloth(self, layer: Int, spot: Spot) -> Bool { @shows(spot) <= layer }

@@ -1,8 +1,8 @@
 // Works out where each layer has cloth in the finished panel. That's kept for each node of the
 // grid, and found afresh for a point between them.
 import ./closeup { Closeup, Nearby }
-import ./geometry { Point, mm }
-import ./grid { Grid, far, measure, node, pitch, unreached }
+import ./geometry { Loop, Point, mm }
+import ./grid { Grid, far, measure, node, nodes_after_crossings, pitch, unreached }
 import ./panel { Panel }
 import ./shape { Depth, Ring, Shape }
 
@@ -46,21 +46,24 @@ pub fn Field.among(self, shapes: [Nearby], point: Point) -> Int {
   with_border(clearance, point, @grid.panel)
 }
 
-// `fields` has each layer but the base.
-pub type Relief { pub readonly fields: List<Field>, closeup: Frozen<Closeup> }
+// `fields` has each layer but the base. `fronts` has the position of the frontmost shape at each
+// node that any shape covers.
+pub type Relief { pub readonly fields: List<Field>, fronts: List<u8>, closeup: Frozen<Closeup> }
 
 pub fn Relief.new(shapes: [Shape], base: Depth, panel: Panel) -> Relief {
   grid = Grid(panel)
   var layers = List.filled(base, List.filled(grid.columns * grid.rows, far))
   var closeup = Closeup(grid)
   var distances = List.filled(grid.columns * grid.rows, unreached)
-  for shape in shapes {
-    rings = shape.rings()
+  var fronts = List.filled(grid.columns * grid.rows, u8(0))
+  for position, shape in shapes {
+    (rings, reach) = (shape.rings(), shape.reach())
     tiles = measure(edit distances, shape, grid)
     closeup.add(shape, tiles, distances)
     for at in 0..distances.size {
       distance = replace(edit distances[at], unreached)
       if distance == unreached { continue }
+      if distance < reach { fronts[at] = u8(position) }
       for layer in 0..layers.size {
         edit clearance = layers[layer][at]
         clearance = layered(clearance, rings, distance, layer)
@@ -75,7 +78,21 @@ pub fn Relief.new(shapes: [Shape], base: Depth, panel: Panel) -> Relief {
     keep_border(edit fields[layer])
   }
 
-  Relief { fields, closeup: shared }
+  Relief { fields, fronts, closeup: shared }
+}
+
+// The positions of the shapes that show on the finished face, at the nodes inside one opening's
+// folds.
+pub fn Relief.showing(self, folds: [Loop], field: Field) -> List<Int> {
+  var found = List<Int>()
+  for span in nodes_after_crossings(folds, field.grid).chunks(2) {
+    for at in span[0]..span[1] {
+      // A fold is only traced to within a hair, so it can take in a node that has cloth.
+      if field.clearances[at] <= 0 { found.push_unique(@fronts[at]) }
+    }
+  }
+
+  found
 }
 
 pub fn Relief.owner(self, point: Point, slack: Size = 0) -> Int { @closeup.owner(point, slack) }

@@ -1,5 +1,5 @@
 // A fine grid over the panel, and the distance from each of its nodes to a shape.
-import ./geometry { Point, Segment, bounds, crossings, mm }
+import ./geometry { Loop, Point, Segment, bounds, crossing, crossings, mm }
 import ./panel { Panel }
 import ./shape { Shape }
 
@@ -121,6 +121,23 @@ fn mark_inside(edit distances: [Int], line: [Point], grid: Grid) {
       }
     }
   }
+}
+
+// The next node along a row, wherever some loops cross one. These are in order, so the nodes inside
+// the loops run from the first up to the second, from the third up to the fourth, and so on.
+pub fn nodes_after_crossings(loops: [Loop], grid: Grid) -> List<Int> {
+  var found = List<Int>()
+  for points in loops {
+    for i, from in points {
+      to = points[(i + 1) % points.size]
+      for row in first_node(min(from.y, to.y))..first_node(max(from.y, to.y)) {
+        x = crossing(from, to, row * pitch) else panic("the step passes this row")
+        found.push(row * grid.columns + first_node(x))
+      }
+    }
+  }
+
+  found.sorted()
 }
 
 fn first_node(from: Int) -> Int { max(from.ceil_div(pitch), 0) }

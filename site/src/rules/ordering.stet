@@ -29,8 +29,7 @@ pub fn shape_by_shape(shapes: [Shape], cuts: [Cut]) -> List<Size> {
     every earlier in 0..later { not uncovers(cuts[result[later]], cuts[result[earlier]]) }
   }
 
-  ids = shapes.map(shape => shape.id).filter(id => cuts.any(cut => cut.shape == id))
-  in_turn(brought_forward(cuts.map(cut => own_turn(cut, ids)), cuts))
+  in_turn(brought_forward(cuts.map(cut => own_turn(cut, shapes)), cuts))
 }
 
 // The positions in the order of their turns. Those with the same turn stay in order.
@@ -46,10 +45,16 @@ fn in_turn(turns: [Int]) -> List<Size> {
   List<Size>.filled_by(turns.size, i => i).sorted_by(i => (turns[i], i))
 }
 
-// Each shape that has a cut of its own has a turn. This is the first whose shape the cut is part
-// of.
-fn own_turn(cut: Cut, ids: [Int]) -> Int {
-  ids.find_where(id => cut.shape == id or cut.follows(id)) else panic("a cut's shape has a turn")
+// Every shape has a turn. This is that of the first which can't be finished without the cut.
+fn own_turn(cut: Cut, shapes: [Shape]) -> Int {
+  // No shape waits past its turn for a cut that opens a place where it shows.
+  claim every turn, shape in shapes {
+    if cut.reveals.has(shape.id) { result <= turn }
+  }
+
+  shapes.find_where(
+    shape => cut.shape == shape.id or cut.reveals.has(shape.id) or cut.follows(shape.id)
+  ) else panic("a cut's shape has a turn")
 }
 
 // Each cut takes the turn of the first that it uncovers, if that's before its own.

@@ -52,12 +52,12 @@ test "a shape is finished down to its deepest cloth, though that's opened by ano
   ]) == "Body 1, Fin 2, Slit 1"
 }
 
-test "a shape with no cut of its own brings nothing forward" {
+test "a shape with no cut of its own has a turn too" {
   expect listed_by_shape([
     named("Joined", box(20, 40, 60, 80, 1)),
     named("Apart", box(120, 20, 140, 40, 1)),
     named("Bar", box(50, 20, 90, 60, 1)),
-  ]) == "Apart 1, Bar 1"
+  ]) == "Bar 1, Apart 1"
 }
 
 fn slits() -> Shape {

@@ -7,8 +7,9 @@ import ./panel { Panel }
 import ./shape { Depth, Shape }
 
 // One closed edge. `opener` is the position of the shape whose opening it bounds, and `makers` has
-// for each point the id of the shape that puts the edge there.
-pub data Fold { opener: Int, points: Loop, makers: List<Int>, is_island: Bool }
+// for each point the id of the shape that puts the edge there. An opening's rim has in `reveals`
+// the ids of the shapes that show in it.
+pub data Fold { opener: Int, points: Loop, makers: List<Int>, is_island: Bool, reveals: List<Int> }
 
 // A traced point is within this of the true edge.
 const slack = 5
@@ -23,9 +24,12 @@ fn folds_in(field: Field, relief: Relief, shapes: [Shape]) -> List<Fold> {
   var folds = List<Fold>()
   for opening in contour.openings(field) {
     opener = relief.owner(opening.inside)
-    for i, points in [opening.rim] + opening.islands {
+    loops = [opening.rim] + opening.islands
+    for i, points in loops {
       makers = points.map(point => shapes[relief.owner(point, slack: slack)].id)
-      folds.push(Fold { opener, points, makers, is_island: i > 0 })
+      showing = if i == 0 { relief.showing(loops, field) } else { List<Int>() }
+      reveals = showing.map(position => shapes[position].id)
+      folds.push(Fold { opener, points, makers, is_island: i > 0, reveals })
     }
   }
 
