@@ -72,6 +72,7 @@ fn line_for_layers(shape: Shape, in_hand: Cut, pattern: Pattern) -> Line {
   cuts = pattern.cuts.filter(cut => cut.shape == shape.id)
   slit = slit_of(shape, pattern.panel)
   var lines = cuts.map(cut => line_into(cut.edges[0].fold, pattern.panel))
+  lines.dedup()
   if slit is some(straight) { lines += lines_over(straight, shape.id, cuts, pattern.panel) }
   others = cuts.filter(cut => cut.layer != in_hand.layer and cut.pinches.is_empty())
   best(lines, [in_hand] + others, slit)
