@@ -68,6 +68,7 @@ main, [role="tabpanel"] { display: flex; flex: 1; flex-direction: column; min-he
 .name-field { flex: 1; width: 0; min-width: 5rem; font-weight: 600 }
 .hint { margin: 0; color: var(--muted-foreground); font-size: 0.82rem }
 .cloths > li { margin: 0; padding-block: 2px }
+.cut-steps .name:has(.swatch) { white-space: nowrap }
 .cut-steps .name .swatch { margin-right: 8px; vertical-align: -0.2em }
 
 /* The zoom buttons sit on the table, where they hide none of the cloth. */

@@ -60,7 +60,6 @@
 
 /* A name leaves room for its badge, so that it wraps the same way without one. */
 .cut-steps .name { position: relative; flex: 1; min-width: 0; padding-inline-end: 3.2rem; overflow-wrap: anywhere }
-.cut-steps .name:has(.swatch) { white-space: nowrap }
 .cut-steps .badge { position: absolute; inset: 50% 0 auto auto; padding-inline: 3px; translate: 0 -50% }
 .cut-steps h3 { overflow-wrap: anywhere }
 .cut-steps .done { color: var(--muted-foreground); text-decoration: line-through }
