@@ -5,6 +5,30 @@ import ./visitor {
 
 with test_tabs
 
+// This is the example in README.md.
+test "she mends the Reef fish's narrow strip, plays it through and gets its guides" {
+  set_time_limit(180s)
+  tab = open_tab("/")
+  tab.set_frame_rate(4)
+  expect tab.texts(css(".verdict, .flags strong"))
+    == ["1 place too narrow to hem", "1.9 mm strip in layer 1, red"]
+  tab.click("Adjust Bubbles")
+  expect tab.value("Middle width") == "7"
+  tab.type("Middle width", "4.5")
+  tab.press("enter")
+  expect tab.texts(css(".verdict")) == ["Every strip and channel has its 3 mm"]
+
+  tab.click("Step through")
+  expect tab.is_visible("Next: step 1 of 39")
+  tab.click("Play")
+  wait(50s)
+  expect tab.is_visible("The mola is finished")
+
+  tab.click("Print guides")
+  expect tab.texts(css(".sheet h2"))
+    == ["Reef fish", "Layer 1, red", "Layer 2, yellow", "Layer 3, turquoise", "Base, black"]
+}
+
 test "the arrows move a shape that was clicked on the face, half a millimetre at a time" {
   tab = open_with(crowded())
   drag_through(tab, [(50, 25)])

@@ -97,6 +97,19 @@ test "the crosshair starts in the middle of any panel, and is followed to its fa
   expect tab.bounding_box(css(".crosshair")).overlaps(tab.bounding_box(css(".zoomable-frame")))
 }
 
+test "Undo goes back 200 steps, and each press of an arrow is one" {
+  set_time_limit(180s)
+  tab = open_with(design_of([box(20, 20, 40, 40, 1)]))
+  drag_through(tab, [(30, 24)])
+  play(tab, "right ".repeat(201))
+  for _ in 0..200 {
+    expect tab.is_enabled("Undo")
+    tab.click("Undo")
+  }
+
+  expect tab.is_disabled("Undo") and saved_points(tab) == [box(20.5, 20, 40.5, 40, 1).points]
+}
+
 // What's left to take back: her corners, and her raisings of the allowance.
 fn undoable(tab: BrowserTab) -> (Int, Int) {
   allowance = json.decode<Design>(tab.stored(:local, "design") else never).allowance

@@ -60,6 +60,14 @@ test "a shape with no cut of its own has a turn too" {
   ]) == "Bar 1, Apart 1"
 }
 
+test "a shape that's hidden brings no cut forward, though it has the color of what covers it" {
+  expect listed_by_shape([
+    named("Hidden", box(50, 50, 60, 60, 2)),
+    named("Bar", box(20, 120, 60, 130, 1)),
+    named("Cover", box(40, 40, 120, 80, 2)),
+  ]) == "Bar 1, Cover 1, Cover 2"
+}
+
 fn slits() -> Shape {
   slit = stroke([at(20, 120), at(20, 145)], 4, 2, channels: [channel(3, 1)])
   Shape { ..slit, name: "Slits", repeats: 12, spacing: 1500 }

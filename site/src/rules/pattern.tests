@@ -73,6 +73,14 @@ test "a row that runs far off the panel stops at the border" {
   expect pattern.cuts.map(cut => cut.edges.size) == [8] and pattern.flags.is_empty()
 }
 
+test "a star that's drawn in one stroke has its arms cut, and not its middle" {
+  star = outline([at(120, 40), at(144, 112), at(82, 68), at(158, 68), at(96, 112)], 1)
+  pattern = Pattern(design_of([star]))
+  stack = pattern.stack(pattern.end())
+  expect topmost(stack, at(120, 80)) == 0
+  expect [at(120, 60), at(98, 72), at(142, 72)].all(point => topmost(stack, point) == 1)
+}
+
 type Across = Int where 0 <= it <= 12
 type Millimetres = Int where 1 <= it <= 8
 type InStack = Int where 0 <= it <= 3

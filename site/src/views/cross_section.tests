@@ -1,8 +1,9 @@
 import test_tabs { BrowserTab, css }
 import ../rules/design { Order }
+import ../rules/geometry { Point }
 import ../rules/helpers { at, box, channel, design_of, stroke }
 import ../rules/samples { Sample }
-import ../visitor { crowded, open_steps, open_with, window }
+import ../visitor { crowded, drag_through, loops_in, open_steps, open_with, window }
 
 with test_tabs
 
@@ -100,4 +101,24 @@ test "a slit shows its width between two hems, whichever way it lies, and when i
   tab.click("Design")
   tab.click(css(".shapes button"))
   expect tab.texts(css(".above .band span")) == ["3"] and tab.count(css(".hem.sewn")) == 2
+}
+
+// Whether A and B are at these points on the face, to within 0.1 mm.
+fn runs_between(tab: BrowserTab, from: Point, to: Point) -> Bool {
+  ends = loops_in(tab, ".section-line")[0]
+  ends[0].distance(from) <= 10.0 and ends[1].distance(to) <= 10.0
+}
+
+test "a box is crossed as a slit only if it's five times as long as it's wide" {
+  (right, from, to) = each((110.0, at(85, 55), at(85, 105)), (109.0, at(52, 80), at(102, 80)))
+  expect runs_between(open_steps(design_of([box(60, 75, right, 85, 1)])), from, to)
+}
+
+test "a section that she has dragged stays there for the next cut, until she follows the work" {
+  tab = open_steps(design_of([box(20, 20, 60, 60, 1), box(150, 100, 190, 140, 1)]))
+  drag_through(tab, [(62, 40), (82, 40)])
+  tab.type("Steps done", "3")
+  expect runs_between(tab, at(12, 40), at(82, 40)) and tab.count(css(".snip")) == 0
+  tab.click("Follow the work")
+  expect runs_between(tab, at(142, 120), at(192, 120)) and tab.count(css(".snip")) == 2
 }

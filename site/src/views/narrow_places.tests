@@ -21,6 +21,19 @@ test "a narrow strip is listed with its width, and marked where it is" {
   expect tab.count(css(".flag-mark, .flags")) == 0
 }
 
+test "a strip is taken to the nearest tenth, so 2.96 mm passes and 2.93 doesn't" {
+  (left, flags): (F64, List<Text>) = each((42.96, []), (42.93, ["2.9 mm strip in layer 1, red"]))
+  tab = open_with(design_of([box(20, 20, 40, 40, 1), box(left, 20, 60, 40, 1)]))
+  expect tab.texts(css(".flags strong")) == flags
+}
+
+test "a crumb is left out with no flag, and a slightly larger island is kept and flagged" {
+  (end, color, flags): (F64, Text, List<Text>) =
+    each((50.7, yellow, []), (51, red, ["1 mm strip in layer 1, red"]))
+  tab = open_with(design_of([box(20, 20, 80, 80, 1), box(50, 50, end, end, 0)]))
+  expect colors_at(tab, [50.35], 50.35) == [color] and tab.texts(css(".flags strong")) == flags
+}
+
 test "a step lists only the flags that it would cut" {
   tab = open_steps(crowded())
   for steps in 0..=9 {
