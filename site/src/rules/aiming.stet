@@ -4,7 +4,7 @@ import ./cuts { Cut }
 import ./design { Design }
 import ./flags { worst_spot }
 import ./geometry { Point, mm }
-import ./narrows { Pinch }
+import ./narrows { Mark }
 import ./panel { Panel }
 import ./pattern { Pattern }
 import ./section { Line, cutting_places, folded_ends, line_across, line_into, line_through }
@@ -28,7 +28,7 @@ pub fn line_for_shape(pattern: Pattern, shape: Shape) -> Line {
 pub fn line_for_cut(design: Design, pattern: Pattern, position: Int) -> Line {
   panel = pattern.panel
   cut = pattern.cuts.get(position) else return line_into([panel.middle()], panel)
-  likely = if worst_spot(cut.pinches) is some(worst) {
+  likely = if worst_spot(cut.marks) is some(worst) {
     line_at_flag(worst, cut, panel)
   } else {
     shape = design.shape(cut.shape) else panic("a cut is named for a shape of its design")
@@ -43,13 +43,13 @@ pub fn line_for_cut(design: Design, pattern: Pattern, position: Int) -> Line {
 
 // Across the cut's worst narrow place, or failing that another of them. In a small hole, such a
 // line can pass beside the scissors. It's then moved over a little to meet them, or else turned.
-fn line_at_flag(worst: Pinch, cut: Cut, panel: Panel) -> Line {
-  for pinch in [worst] + scattered(cut.pinches) {
-    across = line_across(pinch, panel)
+fn line_at_flag(worst: Mark, cut: Cut, panel: Panel) -> Line {
+  for mark in [worst] + scattered(cut.marks) {
+    across = line_across(mark, panel)
     if shows(across, cut) { return across }
     way = across.to.minus(across.from)
-    moved = line_through(scissors_near(pinch, cut), way, across.length() / 2, panel)
-    if moved.goes_across(pinch) and shows(moved, cut) { return moved }
+    moved = line_through(scissors_near(mark, cut), way, across.length() / 2, panel)
+    if moved.goes_across(mark) and shows(moved, cut) { return moved }
   }
 
   turned = line_through(
@@ -61,8 +61,8 @@ fn line_at_flag(worst: Pinch, cut: Cut, panel: Panel) -> Line {
   if shows(turned, cut) { turned } else { line_across(worst, panel) }
 }
 
-fn scissors_near(pinch: Pinch, cut: Cut) -> Point {
-  middle = pinch.middle()
+fn scissors_near(mark: Mark, cut: Cut) -> Point {
+  middle = mark.middle()
   points = cut.edges.flat_map(edge => edge.cutting_line)
   points.min_by(point => point.squared_distance(middle)) else panic("a cut has an edge")
 }
@@ -74,7 +74,7 @@ fn line_for_layers(shape: Shape, in_hand: Cut, pattern: Pattern) -> Line {
   var lines = cuts.map(cut => line_into(cut.edges[0].fold, pattern.panel))
   lines.dedup()
   if slit is some(straight) { lines += lines_over(straight, shape.id, cuts, pattern.panel) }
-  others = cuts.filter(cut => cut.layer != in_hand.layer and cut.pinches.is_empty())
+  others = cuts.filter(cut => cut.layer != in_hand.layer and cut.marks.is_empty())
   best(lines, [in_hand] + others, slit)
 }
 

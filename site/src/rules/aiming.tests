@@ -28,8 +28,8 @@ fn expect_every_cut_seen(design: Design) {
   for position, cut in pattern.cuts {
     line = line_for_cut(design, pattern, position)
     expect line.is_usable(design.panel) and is_seen(pattern, position, line)
-    expect cut.pinches.is_empty()
-      or cut.pinches.any(pinch => pinch.middle().distance_to_segment(line.from, line.to) < 40.0)
+    expect cut.marks.is_empty()
+      or cut.marks.any(mark => mark.middle().distance_to_segment(line.from, line.to) < 40.0)
   }
 }
 
@@ -69,7 +69,7 @@ test "a level line into a shape's first cut is kept, if it shows each of its lay
     first = pattern.cuts.first_where(cut => cut.shape == shape.id) else continue
     level = line_into(first.edges[0].fold, design.panel)
     unflagged = List<Size>.filled_by(pattern.cuts.size, i => i).filter(i => {
-      pattern.cuts[i].shape == shape.id and pattern.cuts[i].pinches.is_empty()
+      pattern.cuts[i].shape == shape.id and pattern.cuts[i].marks.is_empty()
     })
 
     if slit_of(shape, design.panel) is none and unflagged.all(i => is_seen(pattern, i, level)) {

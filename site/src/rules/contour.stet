@@ -18,7 +18,7 @@ pub data Opening { rim: Loop, islands: List<Loop> = [], inside: Point }
 data Trail { start: Gap, points: Loop, box: Bounds, area: Int, is_closed: Bool }
 
 pub fn openings(field: Field) -> List<Opening> {
-  all = trails(field).filter(trail => not is_speck(trail.box))
+  all = trails(field).filter(trail => not is_crumb(trail.box))
   rims = all.filter(trail => trail.area > 0)
   var found = rims.map(rim => Opening { rim: rim.fold(), inside: rim.start.in_opening() })
   for island in all {
@@ -34,7 +34,7 @@ pub fn openings(field: Field) -> List<Opening> {
 fn Trail.fold(self) -> Loop { evened(@points, tolerance, F64(pitch)) }
 
 // Shapes that almost meet can leave a crumb between them, which is no part of the design.
-fn is_speck(box: Bounds) -> Bool {
+fn is_crumb(box: Bounds) -> Bool {
   max(box.right - box.left, box.bottom - box.top) < 3 * pitch / 2
 }
 

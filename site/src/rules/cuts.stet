@@ -2,7 +2,7 @@
 import ./design { Allowance, Design }
 import ./edge { EdgePoint, Survey, edge_points }
 import ./geometry { Loop, Point }
-import ./narrows { Pinch, Side, limit_for }
+import ./narrows { Mark, Side, limit_for }
 import ./necks { fall_short, has_room_or_mark, is_point_of, marks_every_neck }
 import ./scissors { cutting_point }
 import ./shape { Depth }
@@ -13,7 +13,7 @@ import ./uncovering { soundings }
 pub data Edge { fold: Loop, cutting_line: Loop, is_island: Bool }
 
 // `shape` is a shape's id, and `number` the cut's on its layer's guide. `points` has those of all
-// the folds, and `pinches` the narrow places that start from them. `soundings` has a few points of
+// the folds, and `marks` the narrow places that start from them. `soundings` has a few points of
 // the cutting lines, to tell what lies over it. `reveals` has the ids of the shapes that show in
 // its openings, on the finished face.
 pub data Cut {
@@ -22,7 +22,7 @@ pub data Cut {
   number: Int,
   points: List<EdgePoint>,
   edges: List<Edge>,
-  pinches: List<Pinch>,
+  marks: List<Mark>,
   soundings: List<Point>,
   reveals: List<Int>,
 }
@@ -43,7 +43,7 @@ pub spec fn are_marked(cuts: [Cut], allowance: Allowance) -> Bool {
   every cut in cuts {
     every other in cuts {
       if other.layer == cut.layer {
-        marks_every_neck(cut.pinches, cut.points, other.points, 2 * allowance - 5)
+        marks_every_neck(cut.marks, cut.points, other.points, 2 * allowance - 5)
       }
     }
   }
@@ -53,7 +53,7 @@ pub spec fn are_marked(cuts: [Cut], allowance: Allowance) -> Bool {
 // allowances, less a tenth of a millimetre.
 pub spec fn marks_small_pieces(cut: Cut, allowance: Allowance) -> Bool {
   every edge in cut.edges {
-    has_room_or_mark(edge.fold, edge.is_island, cut.pinches, 2 * allowance - 10)
+    has_room_or_mark(edge.fold, edge.is_island, cut.marks, 2 * allowance - 10)
   }
 }
 
@@ -79,18 +79,19 @@ pub fn cuts_for(design: Design) -> List<Cut> {
   claim are_marked(result, design.allowance)
   claim every cut in result { marks_small_pieces(cut, design.allowance) }
   claim every cut in result { cut.layer < design.base() }
-  claim every cut in result { fall_short(cut.pinches, design.allowance) }
+  claim every cut in result { fall_short(cut.marks, design.allowance) }
 
   folds = folds_by_layer(design.shapes, design.base(), design.panel)
   var cuts = List<Cut>()
   for layer in 0..design.base() {
-    cuts += measured(by_shape(design, folds[layer]), layer, design.allowance)
+    cuts += measured(by_opener(design, folds[layer]), layer, design.allowance)
   }
 
   cuts
 }
 
-fn by_shape(design: Design, folds: [Fold]) -> List<Tracing> {
+// Gathers a layer's folds by the shape whose opening they bound.
+fn by_opener(design: Design, folds: [Fold]) -> List<Tracing> {
   var tracings = design.shapes.map(shape => Tracing { shape: shape.id, loops: [] })
   for fold in folds {
     points = edge_points(fold.points, fold.makers)
@@ -107,7 +108,7 @@ fn measured(tracings: [Tracing], layer: Depth, allowance: Allowance) -> List<Cut
   claim every cut in result { cut.layer == layer and measures_its_folds(cut) }
   claim are_marked(result, allowance)
   claim every cut in result { marks_small_pieces(cut, allowance) }
-  claim every cut in result { fall_short(cut.pinches, allowance) }
+  claim every cut in result { fall_short(cut.marks, allowance) }
 
   survey = Survey(tracings.flat_map(tracing => tracing.points()))
   List.filled_by(tracings.size, i => cut_along(tracings[i], layer, i + 1, survey, allowance))
@@ -122,9 +123,9 @@ fn cut_along(
 ) -> Cut {
   claim result.layer == layer and result.points == tracing.points()
   claim measures_its_folds(result)
-  claim marks_every_neck(result.pinches, result.points, survey.points, 2 * allowance - 5)
+  claim marks_every_neck(result.marks, result.points, survey.points, 2 * allowance - 5)
   claim marks_small_pieces(result, allowance)
-  claim fall_short(result.pinches, allowance)
+  claim fall_short(result.marks, allowance)
 
   (points, limit) = (tracing.points(), limit_for(allowance))
   edges = tracing.loops.map(traced => Edge {
@@ -133,8 +134,8 @@ fn cut_along(
     is_island: traced.is_island,
   })
 
-  marks = narrows.pinches(points, survey, limit)
-  pinches = with_small_pieces(marks, tracing.loops, limit)
+  lines = narrows.marks_along(points, survey, limit)
+  marks = with_small_pieces(lines, tracing.loops, limit)
   Cut {
     layer,
     shape: tracing.shape,
@@ -142,33 +143,33 @@ fn cut_along(
     points,
     soundings: soundings(edges),
     edges,
-    pinches,
+    marks,
     reveals: tracing.reveals,
   }
 }
 
-fn with_small_pieces(marks: [Pinch], loops: [TracedLoop], limit: Size) -> List<Pinch> {
+fn with_small_pieces(marks: [Mark], loops: [TracedLoop], limit: Size) -> List<Mark> {
   proved require limit > 5 and every mark in marks { mark.width < limit }
   claim every mark in marks { result.has(mark) }
-  claim every pinch in result { pinch.width < limit }
+  claim every mark in result { mark.width < limit }
   claim every traced in loops {
     has_room_or_mark(traced.fold, traced.is_island, result, limit - 5)
   }
 
   groups = narrows.by_edge(marks)
-  var pinches = marks.list()
+  var all = marks.list()
   for done, traced in loops {
     invariant every i in 0..done {
-      has_room_or_mark(loops[i].fold, loops[i].is_island, pinches, limit - 5)
+      has_room_or_mark(loops[i].fold, loops[i].is_island, all, limit - 5)
     }
 
     edge = traced.fold.first() else continue
     side: Side = if traced.is_island { :strip } else { :channel }
     own = groups.get((edge, side)) else []
-    if narrows.pinch_of_whole(traced.fold, traced.points, side, own, limit) is some(pinch) {
-      pinches.push(pinch)
+    if narrows.mark_of_whole(traced.fold, traced.points, side, own, limit) is some(mark) {
+      all.push(mark)
     }
   }
 
-  pinches
+  all
 }

@@ -5,12 +5,12 @@ import ./shape { Shape }
 
 // The narrowest strip or channel that is marked, as it would be shown.
 fn narrowest(shapes: [Shape], side: Side, allowance: Allowance = 150) -> Text? {
-  pinches = cuts_for(design_of(shapes, allowance: allowance)).flat_map(cut => cut.pinches)
-  in_mm(try pinches.filter(pinch => pinch.side == side).map(pinch => pinch.width).min())
+  marks = cuts_for(design_of(shapes, allowance: allowance)).flat_map(cut => cut.marks)
+  in_mm(try marks.filter(mark => mark.side == side).map(mark => mark.width).min())
 }
 
 fn is_clear(shapes: [Shape], allowance: Allowance = 150) -> Bool {
-  cuts_for(design_of(shapes, allowance: allowance)).all(cut => cut.pinches.is_empty())
+  cuts_for(design_of(shapes, allowance: allowance)).all(cut => cut.marks.is_empty())
 }
 
 // The left, top, right and bottom of a loop, in tenths of a millimetre.
@@ -67,7 +67,7 @@ test "a narrow channel is marked, but a narrow step between two layers isn't" {
 test "a strip in a lower layer is marked there, though the top layer has none" {
   cuts =
     cuts_for(design_of([box(10, 10, 90, 60, 1), box(20, 20, 40, 40, 2), box(42, 20, 60, 40, 2)]))
-  expect cuts.map(cut => (cut.layer, cut.pinches.is_empty())) == [(0, true), (1, false), (1, false)]
+  expect cuts.map(cut => (cut.layer, cut.marks.is_empty())) == [(0, true), (1, false), (1, false)]
 }
 
 test "a corner that points at an edge makes a narrow place" {
@@ -77,8 +77,8 @@ test "a corner that points at an edge makes a narrow place" {
 
 test "a long taper and a tiny triangle are marked, and an ordinary corner isn't" {
   expect narrowest([outline([at(20, 30), at(80, 22), at(80, 38)], 1)], :channel) is not none
-  speck = outline([at(50, 50), at(53, 50), at(51.5, 52.6)], 0)
-  expect narrowest([box(20, 20, 90, 90, 1), speck], :strip) is not none
+  tiny = outline([at(50, 50), at(53, 50), at(51.5, 52.6)], 0)
+  expect narrowest([box(20, 20, 90, 90, 1), tiny], :strip) is not none
   expect is_clear([outline([at(20, 20), at(50, 20), at(35, 46)], 1)])
 }
 
@@ -152,7 +152,7 @@ test "the gap between two dots is marked if it's narrow, and measured to a tenth
   }
 
   design = design_of([stroke([at(120, 80)], 6, 1), stroke([second], F64(radius) / 50.0, 1)])
-  widths = cuts_for(design).map(cut => cut.pinches.map(pinch => pinch.width).min())
+  widths = cuts_for(design).map(cut => cut.marks.map(mark => mark.width).min())
   if gap <= 285 {
     expect widths.size == 2 and widths.all(width => ((width else 9999) - gap).abs() <= 10)
   }
@@ -162,7 +162,7 @@ test "the gap between two dots is marked if it's narrow, and measured to a tenth
 
 test "a very thin neck is measured between its edges, and not between their points" {
   dots = [stroke([at(120, 80)], 6, 1), stroke([at(115.16, 82.91)], 4, 1)]
-  widths = cuts_for(design_of(dots)).flat_map(cut => cut.pinches).map(pinch => pinch.width)
+  widths = cuts_for(design_of(dots)).flat_map(cut => cut.marks).map(mark => mark.width)
 
   // The dots are 0.65 mm apart, and their nearest traced points are over a tenth farther.
   expect 60 <= (widths.min() else never) <= 72

@@ -1,29 +1,29 @@
-// Gathers the pinches into flags, one for each thing that the artisan would have to change.
+// Gathers the marks into flags, one for each thing that the artisan would have to change.
 import ./cuts { Cut }
-import ./narrows { Pinch, Side }
+import ./narrows { Mark, Side }
 import ./shape { Depth }
 
 // `shapes` has the ids of the shapes on the two sides, which may be the same one.
 pub data Cause { layer: Depth, side: Side, shapes: (Int, Int) }
 
 // `cuts` has the position of each cut that makes an edge of the narrow place, from the first.
-pub data Flag { cause: Cause, cuts: List<Int>, pinches: List<Pinch>, narrowest: Pinch }
+pub data Flag { cause: Cause, cuts: List<Int>, marks: List<Mark>, narrowest: Mark }
 
-pub spec fn is_flagged(flags: [Flag], cut: Int, pinch: Pinch) -> Bool {
-  any flag in flags { flag.cuts.has(cut) and flag.pinches.has(pinch) }
+pub spec fn is_flagged(flags: [Flag], cut: Int, mark: Mark) -> Bool {
+  any flag in flags { flag.cuts.has(cut) and flag.marks.has(mark) }
 }
 
 pub spec fn are_flagged(flags: [Flag], cuts: [Cut]) -> Bool {
   every position, cut in cuts {
-    every pinch in cut.pinches { is_flagged(flags, position, pinch) }
+    every mark in cut.marks { is_flagged(flags, position, mark) }
   }
 }
 
 // A flag names the layer of each of its cuts, the side of each of its marks, and their least width.
 pub spec fn is_well_named(flag: Flag, cuts: [Cut]) -> Bool {
   (every cut in flag.cuts { 0 <= cut < cuts.size and cuts[cut].layer == flag.cause.layer })
-    and every pinch in flag.pinches {
-      pinch.side == flag.cause.side and flag.narrowest.width <= pinch.width
+    and every mark in flag.marks {
+      mark.side == flag.cause.side and flag.narrowest.width <= mark.width
     }
 }
 
@@ -32,55 +32,55 @@ pub fn flags_for(cuts: [Cut]) -> List<Flag> {
   claim are_flagged(result, cuts)
   claim every flag in result { is_well_named(flag, cuts) }
   claim every flag in result {
-    every cut in flag.cuts { not cuts[cut].pinches.is_empty() }
+    every cut in flag.cuts { not cuts[cut].marks.is_empty() }
   }
 
   claim every flag in result {
-    flag.pinches.has(flag.narrowest)
-      and every pinch in flag.pinches { cuts.any(cut => cut.pinches.has(pinch)) }
+    flag.marks.has(flag.narrowest)
+      and every mark in flag.marks { cuts.any(cut => cut.marks.has(mark)) }
   }
 
   var flags = List<Flag>()
   for position, cut in cuts {
-    for pinch in cut.pinches { add(edit flags, cut.layer, position, pinch) }
+    for mark in cut.marks { add(edit flags, cut.layer, position, mark) }
   }
 
   flags
 }
 
-fn add(edit flags: List<Flag>, layer: Depth, cut: Int, pinch: Pinch) {
-  claim is_flagged(flags, cut, pinch)
+fn add(edit flags: List<Flag>, layer: Depth, cut: Int, mark: Mark) {
+  claim is_flagged(flags, cut, mark)
   claim every position: Int {
-    every other: Pinch {
+    every other: Mark {
       if is_flagged(old flags, position, other) { is_flagged(flags, position, other) }
     }
   }
 
-  (from, to) = (pinch.from.shape, pinch.to.shape)
-  cause = Cause { layer, side: pinch.side, shapes: (min(from, to), max(from, to)) }
+  (from, to) = (mark.from.shape, mark.to.shape)
+  cause = Cause { layer, side: mark.side, shapes: (min(from, to), max(from, to)) }
   at = flags.find_where(flag => flag.cause == cause) else {
-    flags.push(Flag { cause, cuts: [cut], pinches: [pinch], narrowest: pinch })
+    flags.push(Flag { cause, cuts: [cut], marks: [mark], narrowest: mark })
     return
   }
 
   edit flag = flags[at]
   flag.cuts.push_unique(cut)
-  flag.pinches.push(pinch)
-  if pinch.width < flag.narrowest.width { flag.narrowest = pinch }
+  flag.marks.push(mark)
+  if mark.width < flag.narrowest.width { flag.narrowest = mark }
 }
 
-// The pinch to point at, which is halfway along the longest stretch that is about the narrowest.
+// The mark to point at, which is halfway along the longest stretch that is about the narrowest.
 // The very narrowest of a straight strip may be at its end, where there's least to see.
-pub fn worst_spot(pinches: [Pinch]) -> Pinch? {
-  least = try pinches.map(pinch => pinch.width).min()
-  var stretches = List<List<Pinch>>()
-  for pinch in pinches {
-    if pinch.width > least + 4 { continue }
+pub fn worst_spot(marks: [Mark]) -> Mark? {
+  least = try marks.map(mark => mark.width).min()
+  var stretches = List<List<Mark>>()
+  for mark in marks {
+    if mark.width > least + 4 { continue }
     if edit stretches.last() is some(stretch)
-        and stretch[stretch.size - 1].from.is_beside(pinch.from) {
-      stretch.push(pinch)
+        and stretch[stretch.size - 1].from.is_beside(mark.from) {
+      stretch.push(mark)
     } else {
-      stretches.push([pinch])
+      stretches.push([mark])
     }
   }
 
@@ -99,7 +99,7 @@ pub fn Flag.reordered(self, sequence: [Size]) -> Flag {
   Flag { ..self, cuts }
 }
 
-pub fn Flag.spot(self) -> Pinch { worst_spot(@pinches) else panic("a flag has a pinch") }
+pub fn Flag.spot(self) -> Mark { worst_spot(@marks) else panic("a flag has a mark") }
 
 pub fn Flag.shape_ids(self) -> List<Int> {
   (first, second) = @cause.shapes

@@ -39,9 +39,9 @@ test "every gap in a row of teeth is marked" {
   tooth = outline([at(30.2, 50.2), at(40.2, 50.2), at(35.2, 41.5)], 1)
   row = Shape { ..tooth, repeats: 6, spacing: 1240 }
   expect titles([row]) == ["2.4 mm strip in layer 1"]
-  pinches = Pattern(design_of([row])).flags[0].pinches
+  marks = Pattern(design_of([row])).flags[0].marks
   for n in 0..5 {
-    expect pinches.any(pinch => pinch.middle().distance(at(41.4 + 12.4 * F64(n), 50.2)) < 10.0)
+    expect marks.any(mark => mark.middle().distance(at(41.4 + 12.4 * F64(n), 50.2)) < 10.0)
   }
 }
 
@@ -90,9 +90,9 @@ test "an island that a ruler shows to be too narrow is flagged with its circle t
 test "every hole in a row of small triangles is marked" {
   row = Shape { ..small_triangle(1), repeats: 10, spacing: 900 }
   expect titles([row]) == ["2.4 mm channel in layer 1"]
-  pinches = Pattern(design_of([row])).flags[0].pinches
+  marks = Pattern(design_of([row])).flags[0].marks
   for n in 0..10 {
-    expect pinches.any(pinch => pinch.middle().distance(at(42.4 + 9.0 * F64(n), 48.8)) < 10.0)
+    expect marks.any(mark => mark.middle().distance(at(42.4 + 9.0 * F64(n), 48.8)) < 10.0)
   }
 }
 
@@ -245,7 +245,7 @@ test "wherever it sits, a dot of two allowances passes and one that's 0.2 mm sma
     for flag in flags {
       expect (flag.narrowest.width - width).abs() <= 10
         and (flag.cause.side is :strip) == (fill == 0)
-      expect Set.of(flag.pinches.map(pinch => pinch.from.place.edge)).size == 3
+      expect Set.of(flag.marks.map(mark => mark.from.place.edge)).size == 3
     }
   }
 }
@@ -292,14 +292,14 @@ test "a slit or a ring that's flagged between its edges needs no circle" {
   for shapes in [ring, slit] {
     flags = Pattern(design_of(shapes)).flags.filter(flag => flag.cause.side is :channel)
     expect flags.size == 1 and flags[0].narrowest.width <= 200
-    expect not flags[0].pinches.any(pinch => pinch.is_circle())
+    expect not flags[0].marks.any(mark => mark.is_circle())
   }
 }
 
 test "a small piece with a taper is one flag, which gives the taper's width" {
   [flag] =
     Pattern(design_of([outline([at(40, 50), at(45, 48.6), at(45, 51.4)], 1)])).flags else never
-  circles = flag.pinches.filter(pinch => pinch.is_circle())
+  circles = flag.marks.filter(mark => mark.is_circle())
   expect circles.map(circle => in_mm(circle.width)) == ["2.1 mm"] and flag.narrowest.width < 150
 }
 
@@ -314,6 +314,6 @@ test "every copy of a hole that three shapes leave is in one flag" {
   shapes =
     ([outline(corners, 1)] + sides).map(shape => Shape { ..shape, repeats: 8, spacing: 1717 })
   flags = Pattern(design_of(shapes)).flags
-  expect flags.map(flag => (flag.cause.shapes, flag.pinches.size)) == [((2, 4), 8)]
+  expect flags.map(flag => (flag.cause.shapes, flag.marks.size)) == [((2, 4), 8)]
   expect titles(shapes) == ["2.4 mm channel in layer 1"]
 }

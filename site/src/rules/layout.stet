@@ -2,7 +2,7 @@
 // overlaps agree.
 import ./geometry { Bounds, Point, bounds, mm }
 import ./panel { Panel }
-import ./sheets { Part, join_marks, mark_side, parts }
+import ./sheets { Part, join_marks, join_mark_side, parts }
 
 // A cut has its number within its layer, and a flag the one that it has in the summary.
 pub type Subject = cut(Int) | flag(Int)
@@ -48,7 +48,7 @@ pub fn Layout.new(panel: Panel, inked: [Point]) -> Layout {
     ink: Set.of(inked.map(point => square_at(point.x, point.y, mm))),
   }
 
-  for mark in join_marks(panel) { layout.reserve(bounds([mark]).grown(mark_side / 2)) }
+  for mark in join_marks(panel) { layout.reserve(bounds([mark]).grown(join_mark_side / 2)) }
   layout
 }
 

@@ -14,18 +14,18 @@ pub type Side = strip | channel
 
 // A line across a narrow place, from one edge to the other. If it has a `center`, it's instead the
 // largest circle in a small island or hole, and the two points only name its edge and shapes.
-pub data Pinch { from: EdgePoint, to: EdgePoint, side: Side, width: Size, center: Point? = none }
+pub data Mark { from: EdgePoint, to: EdgePoint, side: Side, width: Size, center: Point? = none }
 
-fn Pinch.squared_length(self) -> Int { @from.at.squared_distance(@to.at) }
-pub fn Pinch.is_circle(self) -> Bool { @center is not none }
+fn Mark.squared_length(self) -> Int { @from.at.squared_distance(@to.at) }
+pub fn Mark.is_circle(self) -> Bool { @center is not none }
 
-pub fn Pinch.middle(self) -> Point {
+pub fn Mark.middle(self) -> Point {
   @center else @from.just_inside().toward(@to.just_inside(), 0.5)
 }
 
 // The way across that is square to both edges. The line between the two points can be well off
 // that, but at a corner it's the only one that shows the width.
-pub fn Pinch.direction(self) -> Point {
+pub fn Mark.direction(self) -> Point {
   if @is_circle() { return @from.toward_cloth() }
   if @from.is_corner() or @to.is_corner() { return @to.just_inside().minus(@from.just_inside()) }
   along = @from.after.minus(@from.before).minus(@to.after.minus(@to.before))
@@ -124,18 +124,18 @@ fn side_between(from: EdgePoint, to: EdgePoint) -> Side {
 }
 
 // The place is known to be under the limit, and rounding mustn't bring it up to that.
-fn pinch_between(from: EdgePoint, to: EdgePoint, limit: Size) -> Pinch {
-  Pinch { from, to, side: side_between(from, to), width: min(width_between(from, to), limit - 1) }
+fn mark_between(from: EdgePoint, to: EdgePoint, limit: Size) -> Mark {
+  Mark { from, to, side: side_between(from, to), width: min(width_between(from, to), limit - 1) }
 }
 
 // For each of these points, the narrowest line across the cloth and across the opening, if those
 // are too narrow. A line that changes side measures neither, so it's left out once the shorter gap
 // that it crosses is seen to be marked.
-pub fn pinches(points: [EdgePoint], layer: Survey, limit: Size) -> List<Pinch> {
+pub fn marks_along(points: [EdgePoint], layer: Survey, limit: Size) -> List<Mark> {
   claim marks_every_neck(result, points, layer.points, limit)
-  claim every pinch in result { is_too_short(pinch, limit) }
+  claim every mark in result { is_too_short(mark, limit) }
 
-  var marks = List<Pinch>(), doubts = List<Pinch>()
+  var marks = List<Mark>(), doubts = List<Mark>()
   for done, point in points {
     invariant every i in 0..done {
       every to in layer.points {
@@ -157,8 +157,8 @@ pub fn pinches(points: [EdgePoint], layer: Survey, limit: Size) -> List<Pinch> {
 
 // A neck has been dealt with, or else is still in doubt.
 spec fn is_noted(
-  marks: [Pinch],
-  doubts: [Pinch],
+  marks: [Mark],
+  doubts: [Mark],
   from: EdgePoint,
   to: EdgePoint,
   limit: Int,
@@ -167,14 +167,14 @@ spec fn is_noted(
 }
 
 // The marks, and each doubt that has no shorter mark near it.
-fn settled(marks: [Pinch], doubts: [Pinch], limit: Size) -> List<Pinch> {
+fn settled(marks: [Mark], doubts: [Mark], limit: Size) -> List<Mark> {
   proved require every mark in marks { not is_screened(mark.from, mark.to) }
   claim every mark in marks { result.has(mark) }
   claim every doubt in doubts {
     result.has(doubt) or has_stand_in(marks, doubt.from, doubt.to, 2 * limit)
   }
 
-  claim every pinch in result { marks.has(pinch) or doubts.has(pinch) }
+  claim every mark in result { marks.has(mark) or doubts.has(mark) }
 
   marks.list() + doubts.filter(doubt => not marks.any(mark => {
     mark.from.at.squared_distance(doubt.from.at) <= 4 * limit * limit
@@ -183,22 +183,22 @@ fn settled(marks: [Pinch], doubts: [Pinch], limit: Size) -> List<Pinch> {
 }
 
 // The lines from one point. `doubts` has those that change side, and have no shorter mark there.
-data Findings { marks: List<Pinch>, doubts: List<Pinch> }
+data Findings { marks: List<Mark>, doubts: List<Mark> }
 
 fn findings_at(from: EdgePoint, layer: Survey, limit: Size) -> Findings {
   claim every to in layer.points {
     if is_narrow_neck(from, to, limit) { is_noted(result.marks, result.doubts, from, to, limit) }
   }
 
-  claim every pinch in result.marks {
-    is_too_short(pinch, limit) and not is_screened(pinch.from, pinch.to)
+  claim every mark in result.marks {
+    is_too_short(mark, limit) and not is_screened(mark.from, mark.to)
   }
 
-  claim every pinch in result.doubts { is_too_short(pinch, limit) }
+  claim every mark in result.doubts { is_too_short(mark, limit) }
 
   nearby = layer.near(from.at, limit)
 
-  var marks = List<Pinch>(), screened = List<EdgePoint>()
+  var marks = List<Mark>(), screened = List<EdgePoint>()
   for done, to in nearby {
     invariant every i in 0..done {
       if is_narrow_neck(from, nearby[i], limit) {
@@ -210,8 +210,8 @@ fn findings_at(from: EdgePoint, layer: Survey, limit: Size) -> Findings {
       }
     }
 
-    invariant every pinch in marks {
-      pinch.from == from and is_too_short(pinch, limit) and not is_screened(from, pinch.to)
+    invariant every mark in marks {
+      mark.from == from and is_too_short(mark, limit) and not is_screened(from, mark.to)
     }
 
     invariant every other in screened { squared_gap(from.at, other.at) < limit * limit }
@@ -225,17 +225,17 @@ fn findings_at(from: EdgePoint, layer: Survey, limit: Size) -> Findings {
     side = side_between(from, to)
     if marks.find_where(other => other.side == side) is some(at) {
       if from.at.squared_distance(to.at) < marks[at].squared_length() {
-        marks[at] = pinch_between(from, to, limit)
+        marks[at] = mark_between(from, to, limit)
       }
     } else {
-      marks.push(pinch_between(from, to, limit))
+      marks.push(mark_between(from, to, limit))
     }
   }
 
   Findings { doubts: doubts_at(from, screened, marks, limit), marks }
 }
 
-fn doubts_at(from: EdgePoint, screened: [EdgePoint], marks: [Pinch], limit: Size) -> List<Pinch> {
+fn doubts_at(from: EdgePoint, screened: [EdgePoint], marks: [Mark], limit: Size) -> List<Mark> {
   proved require every mark in marks { mark.from == from and not is_screened(from, mark.to) }
   claim every to in screened {
     is_marked(result, from, to) or has_stand_in(marks, from, to, 2 * limit)
@@ -245,11 +245,11 @@ fn doubts_at(from: EdgePoint, screened: [EdgePoint], marks: [Pinch], limit: Size
     doubt.from == from and screened.has(doubt.to) and doubt.width < limit
   }
 
-  var doubts = List<Pinch>()
+  var doubts = List<Mark>()
   for to in screened {
     gap = from.at.squared_distance(to.at)
     if marks.all(mark => mark.squared_length() >= gap) {
-      doubts.push(pinch_between(from, to, limit))
+      doubts.push(mark_between(from, to, limit))
     }
   }
 
@@ -257,12 +257,12 @@ fn doubts_at(from: EdgePoint, screened: [EdgePoint], marks: [Pinch], limit: Size
 }
 
 // The marks that start from each edge, on each side of it.
-pub fn by_edge(marks: [Pinch]) -> Map<(Point, Side), List<Pinch>> {
+pub fn by_edge(marks: [Mark]) -> Map<(Point, Side), List<Mark>> {
   claim every key, group in result {
     every mark in group { marks.has(mark) and (mark.from.place.edge, mark.side) == key }
   }
 
-  var groups = Map<(Point, Side), List<Pinch>>()
+  var groups = Map<(Point, Side), List<Mark>>()
   for mark in marks {
     groups.get_or_insert((mark.from.place.edge, mark.side), []).push(mark)
   }
@@ -276,18 +276,18 @@ const lost_to_tracing = 5
 
 // Marks an island or a hole that has no room for a circle as wide as the limit, unless the `marks`
 // that start from its fold already give as small a width.
-pub fn pinch_of_whole(
+pub fn mark_of_whole(
   fold: [Point],
   points: [EdgePoint],
   side: Side,
-  marks: [Pinch],
+  marks: [Mark],
   limit: Size,
-) -> Pinch? {
+) -> Mark? {
   proved require not fold.is_empty() and limit > lost_to_tracing
   proved require every point in points { point.place.edge == fold[0] }
   proved require every mark in marks { mark.width < limit }
-  claim if result is some(pinch) {
-    pinch.width < limit and pinch.side == side and pinch.from.place.edge == fold[0]
+  claim if result is some(mark) {
+    mark.width < limit and mark.side == side and mark.from.place.edge == fold[0]
   } else {
     not marks.is_empty()
       or any center: Point { holds_circle(fold, center, limit - lost_to_tracing) }
@@ -303,7 +303,7 @@ pub fn pinch_of_whole(
   circle = largest_circle(fold, centers_along(points, side, enough), enough)
   if circle.width >= enough { return span }
   (from, to) = span.map(each => (each.from, each.to)) else touching(circle, points)
-  Pinch { from, to, side, width: circle.width, center: circle.center }
+  Mark { from, to, side, width: circle.width, center: circle.center }
 }
 
 // The centers of circles that are a little wider than this, and are set against a fold every few
@@ -330,7 +330,7 @@ const small_loop = 50.0 * F64(mm)
 
 // Measures a small loop as calipers would. A round or square piece is as wide as its circle, and
 // this gives that width more closely.
-fn narrowest_span(points: [EdgePoint], side: Side, limit: Size) -> Pinch? {
+fn narrowest_span(points: [EdgePoint], side: Side, limit: Size) -> Mark? {
   if points.sum(point => point.at.distance(point.after)) > small_loop { return none }
   spans = points.filter_map(point => span_from(point, points, side, limit))
   narrowest = try spans.min_by(span => span.width)
@@ -339,7 +339,7 @@ fn narrowest_span(points: [EdgePoint], side: Side, limit: Size) -> Pinch? {
 
 // A line across the whole loop, square to its edge at one point, unless that's over the limit. It
 // starts from the far side, which may be a corner.
-fn span_from(point: EdgePoint, points: [EdgePoint], side: Side, limit: Size) -> Pinch? {
+fn span_from(point: EdgePoint, points: [EdgePoint], side: Side, limit: Size) -> Mark? {
   heading = point.heading()
   along = if side is :strip { Point { x: -heading.x, y: -heading.y } } else { heading }
   length = F64(along.dot(along)).sqrt()
@@ -353,5 +353,5 @@ fn span_from(point: EdgePoint, points: [EdgePoint], side: Side, limit: Size) -> 
 
   (from, width) = (points[farthest], F64(most - least) / length)
   across = from.at.stepped(from.at.plus(Point { x: -along.y, y: along.x }), width)
-  Pinch { from, to: EdgePoint { ..point, at: across }, side, width: rounded(width) }
+  Mark { from, to: EdgePoint { ..point, at: across }, side, width: rounded(width) }
 }

@@ -2,7 +2,7 @@
 // no code with the search that they check, except for `surrounds`.
 import ./edge { EdgePoint }
 import ./geometry { Point, surrounds }
-import ./narrows { Pinch }
+import ./narrows { Mark }
 
 pub spec fn squared_gap(a: Point, b: Point) -> Int {
   (a.x - b.x) * (a.x - b.x) + (a.y - b.y) * (a.y - b.y)
@@ -57,39 +57,38 @@ spec fn is_right_of(start: Point, end: Point, point: Point) -> Bool {
   (end.x - start.x) * (point.y - start.y) > (end.y - start.y) * (point.x - start.x)
 }
 
-// One of the pinches starts at `from`, on the same side as `to`, and is no longer than the gap.
-pub spec fn is_marked(pinches: [Pinch], from: EdgePoint, to: EdgePoint) -> Bool {
-  any pinch in pinches {
-    pinch.from == from
-      and (pinch.side is :strip) == is_on_cloth_side(from, to.at)
-      and squared_gap(from.at, pinch.to.at) <= squared_gap(from.at, to.at)
+// One of the marks starts at `from`, on the same side as `to`, and is no longer than the gap.
+pub spec fn is_marked(marks: [Mark], from: EdgePoint, to: EdgePoint) -> Bool {
+  any mark in marks {
+    mark.from == from
+      and (mark.side is :strip) == is_on_cloth_side(from, to.at)
+      and squared_gap(from.at, mark.to.at) <= squared_gap(from.at, to.at)
   }
 }
 
-// One of the pinches is shorter than the gap, isn't screened, and starts within `reach` of `from`.
-pub spec fn has_stand_in(pinches: [Pinch], from: EdgePoint, to: EdgePoint, reach: Int) -> Bool {
-  any pinch in pinches {
-    squared_gap(pinch.from.at, pinch.to.at) < squared_gap(from.at, to.at)
-      and not is_screened(pinch.from, pinch.to)
-      and squared_gap(pinch.from.at, from.at) <= reach * reach
+// One of the marks is shorter than the gap, isn't screened, and starts within `reach` of `from`.
+pub spec fn has_stand_in(marks: [Mark], from: EdgePoint, to: EdgePoint, reach: Int) -> Bool {
+  any mark in marks {
+    squared_gap(mark.from.at, mark.to.at) < squared_gap(from.at, to.at)
+      and not is_screened(mark.from, mark.to)
+      and squared_gap(mark.from.at, from.at) <= reach * reach
   }
 }
 
 // A neck that's screened may have a shorter gap marked in its place.
-pub spec fn is_answered(pinches: [Pinch], from: EdgePoint, to: EdgePoint, limit: Int) -> Bool {
-  is_marked(pinches, from, to)
-    or (is_screened(from, to) and has_stand_in(pinches, from, to, 2 * limit))
+pub spec fn is_answered(marks: [Mark], from: EdgePoint, to: EdgePoint, limit: Int) -> Bool {
+  is_marked(marks, from, to) or (is_screened(from, to) and has_stand_in(marks, from, to, 2 * limit))
 }
 
 pub spec fn marks_every_neck(
-  pinches: [Pinch],
+  marks: [Mark],
   points: [EdgePoint],
   others: [EdgePoint],
   limit: Int,
 ) -> Bool {
   every from in points {
     every to in others {
-      if is_narrow_neck(from, to, limit) { is_answered(pinches, from, to, limit) }
+      if is_narrow_neck(from, to, limit) { is_answered(marks, from, to, limit) }
     }
   }
 }
@@ -101,20 +100,20 @@ pub spec fn holds_circle(fold: [Point], center: Point, width: Int) -> Bool {
 }
 
 // An island's fold holds a circle this wide or is marked as a strip, and a hole's as a channel.
-pub spec fn has_room_or_mark(fold: [Point], is_island: Bool, pinches: [Pinch], width: Int) -> Bool {
+pub spec fn has_room_or_mark(fold: [Point], is_island: Bool, marks: [Mark], width: Int) -> Bool {
   fold.is_empty()
     or (any center: Point { holds_circle(fold, center, width) })
-    or any pinch in pinches {
-      pinch.from.place.edge == fold[0] and (pinch.side is :strip) == is_island
+    or any mark in marks {
+      mark.from.place.edge == fold[0] and (mark.side is :strip) == is_island
     }
 }
 
-// The pinch's ends are less than `limit` apart, and it gives a width that's less too.
-pub spec fn is_too_short(pinch: Pinch, limit: Int) -> Bool {
-  squared_gap(pinch.from.at, pinch.to.at) < limit * limit and pinch.width < limit
+// The mark's ends are less than `limit` apart, and it gives a width that's less too.
+pub spec fn is_too_short(mark: Mark, limit: Int) -> Bool {
+  squared_gap(mark.from.at, mark.to.at) < limit * limit and mark.width < limit
 }
 
-// Each pinch's width, to the nearest tenth of a millimetre, is less than two allowances.
-pub spec fn fall_short(pinches: [Pinch], allowance: Int) -> Bool {
-  every pinch in pinches { (pinch.width + 5) / 10 * 10 < 2 * allowance }
+// Each mark's width, to the nearest tenth of a millimetre, is less than two allowances.
+pub spec fn fall_short(marks: [Mark], allowance: Int) -> Bool {
+  every mark in marks { (mark.width + 5) / 10 * 10 < 2 * allowance }
 }

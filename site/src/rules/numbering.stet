@@ -18,7 +18,7 @@ pub fn labels_for(panel: Panel, layer: Int, cuts: [Cut], flags: [Flag]) -> List<
 
   claim every part in parts(panel) {
     every i, flag in flags {
-      if flag.cause.layer == layer and any pinch in flag.pinches { is_mark_on_sheet(pinch, part) } {
+      if flag.cause.layer == layer and any mark in flag.marks { is_mark_on_sheet(mark, part) } {
         shows_number(result, :flag(i + 1), part)
       }
     }
@@ -49,8 +49,7 @@ spec fn shows_number(labels: [Label], subject: Subject, part: Part) -> Bool {
 
 fn inked_points(cuts: [Cut]) -> List<Point> {
   cuts.flat_map(cut => {
-    cut.edges.flat_map(edge => edge.fold + edge.cutting_line)
-      + cut.pinches.map(pinch => pinch.middle())
+    cut.edges.flat_map(edge => edge.fold + edge.cutting_line) + cut.marks.map(mark => mark.middle())
   })
 }
 
@@ -154,19 +153,19 @@ fn farthest_onto(part: Part, cut: Cut) -> Point {
 fn number_flag(edit layout: Layout, number: Int, flag: Flag, sheets: [Part]) {
   claim every label in old layout.labels { layout.labels.has(label) }
   claim every part in sheets {
-    if any pinch in flag.pinches { is_mark_on_sheet(pinch, part) } {
+    if any mark in flag.marks { is_mark_on_sheet(mark, part) } {
       shows_number(layout.labels, :flag(number), part)
     }
   }
 
   subject = Subject.flag(number)
-  homes = sheets.filter(part => flag.pinches.any(pinch => part.may_show_mark(pinch)))
+  homes = sheets.filter(part => flag.marks.any(mark => part.may_show_mark(mark)))
   for done, part in homes {
     invariant every i in 0..done { shows_number(layout.labels, subject, homes[i]) }
 
     if is_numbered(layout.labels, subject, part) { continue }
-    spot = worst_spot(flag.pinches.filter(pinch => part.box().has(pinch.middle())))
-      else flag.pinches.first_where(pinch => part.may_show_mark(pinch))
+    spot = worst_spot(flag.marks.filter(mark => part.box().has(mark.middle())))
+      else flag.marks.first_where(mark => part.may_show_mark(mark))
       else panic("the flag is on this sheet")
     layout.add(pointing_at(layout, subject, spot.middle(), part, homes))
   }

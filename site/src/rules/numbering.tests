@@ -33,10 +33,10 @@ fn drawn(pattern: Pattern, layer: Int) -> List<(Subject, List<Point>)> {
     found.push(
       (
         :flag(i + 1),
-        flag.pinches.flat_map(pinch => {
-          center = pinch.center else return along([pinch.from.at, pinch.to.at])
+        flag.marks.flat_map(mark => {
+          center = mark.center else return along([mark.from.at, mark.to.at])
           List.filled_by(48, n => {
-            (angle, radius) = (F64(n), F64(pinch.width) / 2.0)
+            (angle, radius) = (F64(n), F64(mark.width) / 2.0)
             center.plus(Point {
               x: rounded(radius * angle.cos()),
               y: rounded(radius * angle.sin()),

@@ -51,11 +51,11 @@ pub type Pattern {
   // A flag is on the right layer's guide, and on no cut that has nothing marked.
   claim every flag in @flags { is_well_named(flag, @cuts) }
   claim every flag in @flags {
-    every cut in flag.cuts { not @cuts[cut].pinches.is_empty() }
+    every cut in flag.cuts { not @cuts[cut].marks.is_empty() }
   }
   // No flag names a width that would be enough.
   claim every flag in @flags {
-    fall_short(flag.pinches, @allowance) and flag.pinches.has(flag.narrowest)
+    fall_short(flag.marks, @allowance) and flag.marks.has(flag.narrowest)
   }
 
 pub fn Pattern.new(design: Design) -> Pattern {
@@ -123,7 +123,7 @@ pub fn Pattern.end(self) -> Int { @step_count() * ticks_per_step }
 // The flags to show before a step is taken.
 pub fn Pattern.warnings(self, step: Step) -> List<Flag> {
   claim if step.act is :cut and step.cut < @cuts.size {
-    every pinch in @cuts[step.cut].pinches { is_flagged(result, step.cut, pinch) }
+    every mark in @cuts[step.cut].marks { is_flagged(result, step.cut, mark) }
   }
 
   @flags.filter(flag => step.act is :cut and flag.cuts.has(step.cut))
@@ -132,7 +132,7 @@ pub fn Pattern.warnings(self, step: Step) -> List<Flag> {
 pub fn Pattern.has_warnings(self, number: Size) -> Bool {
   // That's so just before the scissors begin a cut that has a mark.
   claim result
-    == (number % 3 == 0 and number / 3 < @cuts.size and not @cuts[number / 3].pinches.is_empty())
+    == (number % 3 == 0 and number / 3 < @cuts.size and not @cuts[number / 3].marks.is_empty())
 
   not @warnings(step_at(number)).is_empty()
 }

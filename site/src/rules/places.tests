@@ -1,5 +1,5 @@
 // A slow model of the narrow places in what she has drawn. It rolls a disc along each edge, and
-// shares nothing with the search for pinches.
+// shares nothing with the search for marks.
 import ./drawing { Brink, Drawing, Outline, Spot, compass, origin }
 
 // A disc that lies wholly on the cloth or wholly off it, and touches an edge at `from` and at `to`.

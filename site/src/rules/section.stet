@@ -2,7 +2,7 @@
 import ./cuts { Edge }
 import ./flags { Flag }
 import ./geometry { Loop, Point, Segment, bounds, crossings, mm, rounded }
-import ./narrows { Pinch }
+import ./narrows { Mark }
 import ./panel { Panel, most_side }
 import ./pattern { Pattern, Percent, Step, edge_at, turned }
 
@@ -48,8 +48,8 @@ pub fn line_into(points: Loop, panel: Panel, margin: Int = 0) -> Line {
 }
 
 // A line that goes straight across a narrow place, from left to right.
-pub fn line_across(pinch: Pinch, panel: Panel) -> Line {
-  (middle, span) = (pinch.middle(), pinch.direction())
+pub fn line_across(mark: Mark, panel: Panel) -> Line {
+  (middle, span) = (mark.middle(), mark.direction())
   if span.dot(span) == 0 { return line_into([middle], panel) }
 
   // Near the panel's edge the line is shorter, since to bend it would make the place look wider.
@@ -208,18 +208,18 @@ fn End.among(self, others: [End]) -> End {
 pub data Squeeze { at: Int, width: Size }
 
 pub fn squeezes(flags: [Flag], layer: Size, line: Line) -> List<Squeeze> {
-  var crossed = List<Pinch>()
+  var crossed = List<Mark>()
   for flag in flags {
     if flag.cause.layer != layer { continue }
-    crossed += flag.pinches.filter(pinch => line.goes_across(pinch))
+    crossed += flag.marks.filter(mark => line.goes_across(mark))
   }
 
-  // Several pinches cross each place, and the narrowest stands for them all.
+  // Several marks cross each place, and the narrowest stands for them all.
   var found = List<Squeeze>()
-  for pinch in crossed.sorted_by(each => each.width) {
-    at = rounded(line.along(pinch.middle()))
-    if found.all(other => (other.at - at).abs() > pinch.width + mm) {
-      found.push(Squeeze { at, width: pinch.width })
+  for mark in crossed.sorted_by(each => each.width) {
+    at = rounded(line.along(mark.middle()))
+    if found.all(other => (other.at - at).abs() > mark.width + mm) {
+      found.push(Squeeze { at, width: mark.width })
     }
   }
 
@@ -227,8 +227,8 @@ pub fn squeezes(flags: [Flag], layer: Size, line: Line) -> List<Squeeze> {
 }
 
 // A line that runs along a narrow strip doesn't show its width. A circle is as wide every way.
-pub fn Line.goes_across(self, pinch: Pinch) -> Bool {
-  (heading, direction) = (@to.minus(@from), pinch.direction())
-  pinch.middle().distance_to_segment(@from, @to) < 40.0
-    and (pinch.is_circle() or heading.dot(direction).abs() >= heading.cross(direction).abs())
+pub fn Line.goes_across(self, mark: Mark) -> Bool {
+  (heading, direction) = (@to.minus(@from), mark.direction())
+  mark.middle().distance_to_segment(@from, @to) < 40.0
+    and (mark.is_circle() or heading.dot(direction).abs() >= heading.cross(direction).abs())
 }

@@ -1,6 +1,6 @@
 // How a layer's guide is split over sheets of paper.
 import ./geometry { Bounds, Loop, Point, bounds, mm }
-import ./narrows { Pinch }
+import ./narrows { Mark }
 import ./panel { Extent, Panel }
 
 // This much of the panel prints at full size on A4 or Letter paper, sideways.
@@ -79,19 +79,19 @@ pub fn Part.may_show(self, points: [Point]) -> Bool {
   not points.is_empty() and bounds(points).grown(line_reach).overlaps(@box())
 }
 
-pub fn Part.may_show_mark(self, pinch: Pinch) -> Bool {
-  claim if is_mark_on_sheet(pinch, self) { result }
+pub fn Part.may_show_mark(self, mark: Mark) -> Bool {
+  claim if is_mark_on_sheet(mark, self) { result }
 
-  center = pinch.center else return @may_show([pinch.from.at, pinch.to.at])
-  bounds([center]).grown(pinch.width / 2 + line_reach).overlaps(@box())
+  center = mark.center else return @may_show([mark.from.at, mark.to.at])
+  bounds([center]).grown(mark.width / 2 + line_reach).overlaps(@box())
 }
 
 // An end of the mark is on the sheet, or its center if it's a circle.
-pub spec fn is_mark_on_sheet(pinch: Pinch, part: Part) -> Bool {
-  if pinch.center is some(center) {
+pub spec fn is_mark_on_sheet(mark: Mark, part: Part) -> Bool {
+  if mark.center is some(center) {
     is_on_sheet(center, part)
   } else {
-    is_on_sheet(pinch.from.at, part) or is_on_sheet(pinch.to.at, part)
+    is_on_sheet(mark.from.at, part) or is_on_sheet(mark.to.at, part)
   }
 }
 
@@ -106,12 +106,12 @@ pub fn Part.loops_among(self, loops: [Loop]) -> List<Loop> {
 }
 
 // A mark for lining up two sheets fits in a square of this side.
-pub const mark_side = 5 * mm
+pub const join_mark_side = 5 * mm
 
 // The centers of those marks. There's one in the top left corner of each overlap, and one in the
 // bottom right. So they're far apart, and each is in the border or where four sheets meet.
 pub fn join_marks(panel: Panel) -> List<Point> {
-  inset = Point { x: mark_side / 2, y: mark_side / 2 }
+  inset = Point { x: join_mark_side / 2, y: join_mark_side / 2 }
   var marks = List<Point>()
   for part in parts(panel) {
     Bounds { left, top, right, bottom } = part.box()
@@ -136,5 +136,5 @@ pub fn join_marks(panel: Panel) -> List<Point> {
 // Where a part ends, one way. If it's little more than its overlap, it makes do with the marks
 // there.
 fn end_of(start: Int, end: Int, side: Extent) -> Int {
-  if side < start + overlap + mark_side { start + overlap } else { min(end, side) }
+  if side < start + overlap + join_mark_side { start + overlap } else { min(end, side) }
 }

@@ -13,7 +13,7 @@ test "the parts begin at the top left, and come row by row" {
   expect corners == [0.0, 150.0, 300.0, 450.0].flat_map(y => [at(0, y), at(230, y), at(460, y)])
 }
 
-fn square_at(mark: Point) -> Bounds { bounds([mark]).grown(mark_side / 2) }
+fn square_at(mark: Point) -> Bounds { bounds([mark]).grown(join_mark_side / 2) }
 
 test "at every size, each overlap has two whole marks on the panel, and no mark is cut or covered" {
   set_time_limit(120s)

@@ -1,4 +1,4 @@
-// The panel on the table: its face, and the marks that lie over it.
+// The panel on the table: its face, and what lies over that.
 import browser
 import page
 import extra/gestures { Motion }
@@ -125,7 +125,7 @@ pub view Board() {
         } else if pen.kind is not none {
           <Draft corners={pen.corners} trail={hand.trail} scale={@scale}/>
         } else {
-          <Marks scale={@scale}/>
+          <Overlay scale={@scale}/>
         }
         if @uses_keys { <Crosshair scale={@scale}/> }
       </svg>
@@ -142,8 +142,8 @@ fn centered(place: Int, side: Int, shown: F64) -> F64 {
   (F64(place) / F64(side)).clamp(half, 1.0 - half)
 }
 
-view Marks(scale: F64) {
-  if room.step is some(step) { <StepMarks step={step}/> }
+view Overlay(scale: F64) {
+  if room.step is some(step) { <Chalk step={step}/> }
   for i, flag in studio.pattern.flags key i { <FlagMark number={i + 1} flag={flag} scale={scale}/> }
   <SectionLine line={slice.line} scale={scale}/>
   if room.mode is :design and selection.shape is some(shape) {
@@ -152,7 +152,7 @@ view Marks(scale: F64) {
 }
 
 // The line that the step will follow, and as much of it as the scissors have cut.
-view StepMarks(step: Step) {
+view Chalk(step: Step) {
   live cut = studio.pattern.cuts[step.cut]
   live lines = @cut.edges.map(edge => if step.act is :cut { edge.cutting_line } else { edge.fold })
   live guide = paths.loops(@lines)

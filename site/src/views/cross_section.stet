@@ -49,7 +49,7 @@ pub view CrossSection() {
           for i, piece in found key i {
             <Run piece={piece} dye={studio.dyes[layer]} length={@length}/>
           }
-          <Marks layer={layer} line={slice.line}/>
+          <SqueezesAndSnips layer={layer} line={slice.line}/>
         </div>
       }
     </div>
@@ -96,7 +96,7 @@ view Hem(end: End, is_left: Bool, dye: Dye, length: Int, clashes: Bool) {
 }
 
 // A layer's narrow places, and where the scissors are about to go.
-view Marks(layer: Size, line: Line) {
+view SqueezesAndSnips(layer: Size, line: Line) {
   for i, squeeze in squeezes(studio.pattern.flags, layer, line) key i {
     <span
       class="squeeze"

@@ -8,11 +8,16 @@ import ./paths
 // This goes inside an <svg> whose units are the panel's.
 pub view Face(pattern: Pattern, dyes: [Dye], time: Int) {
   for layer in reverse 0..min(pattern.layer_count, dyes.size) {
-    <Sheet pattern={pattern} layer={layer} dye={dyes[layer]} time={pattern.time_for(layer, time)}/>
+    <ClothLayer
+      pattern={pattern}
+      layer={layer}
+      dye={dyes[layer]}
+      time={pattern.time_for(layer, time)}
+    />
   }
 }
 
-view Sheet(pattern: Pattern, layer: Size, dye: Dye, time: Int) {
+view ClothLayer(pattern: Pattern, layer: Size, dye: Dye, time: Int) {
   <path
     class="cloth"
     data-layer={layer}

@@ -9,7 +9,7 @@ import ../rules/numbering { labels_for }
 import ../rules/sheets { Part, join_marks, parts, sheet_height, sheet_width }
 import ../state/studio
 import ./face { Face }
-import ./narrow_places { Pinches, Verdict }
+import ./narrow_places { Marks, Verdict }
 import ./paths
 import ./swatch { Swatch }
 import ./words
@@ -218,8 +218,8 @@ view Lines(layer: Size, cuts: [Cut], labels: [Label], part: Part) {
   <path class="waste" d={@cutting_lines}/>
   for i, flag in studio.pattern.flags key i {
     if flag.cause.layer != layer { continue }
-    pinches = flag.pinches.filter(pinch => part.may_show_mark(pinch))
-    if not pinches.is_empty() { <g class="flag-mark"><Pinches pinches={pinches}/></g> }
+    marks = flag.marks.filter(mark => part.may_show_mark(mark))
+    if not marks.is_empty() { <g class="flag-mark"><Marks marks={marks}/></g> }
   }
   <path class="leaders" d={leaders(labels, part)}/>
   for i, mark in join_marks(studio.panel) key i {

@@ -159,7 +159,7 @@ test "a strip that crosses a join is one flag, which is marked and numbered on b
   expect tab.texts(css(".flag-number")).all(number => number == "1")
 
   // Each sheet has the marks on its own side of the join, and both have those in the overlap.
-  [left, right] = [1, 2].map(column => loops_in(tab, "{sheet(1, column)} .pinches")) else never
+  [left, right] = [1, 2].map(column => loops_in(tab, "{sheet(1, column)} .marks")) else never
   expect bounds(left.flatten()).left <= 20_010 and bounds(right.flatten()).right >= 26_990
   [on_left, on_right] =
     [left, right].map(marks => marks.filter(mark => 23_000 <= mark[0].x <= 24_000)) else never
@@ -247,7 +247,7 @@ fn drawn(tab: BrowserTab) -> List<Text?> {
       "above",
       "folding",
       "leaders",
-      "flag-mark:first-of-type .pinches",
+      "flag-mark:first-of-type .marks",
     ] {
       found.push(tab.attribute(css("{guide} .{class}"), "d"))
     }

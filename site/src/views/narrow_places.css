@@ -41,7 +41,7 @@
 
 .flag-mark { pointer-events: none }
 .halo { fill: none; stroke: var(--mark, white); stroke-width: 90; stroke-linecap: round }
-.pinches { fill: none; stroke: var(--flag); stroke-width: 22 }
+.marks { fill: none; stroke: var(--flag); stroke-width: 22 }
 .leader { stroke: var(--mark, white); stroke-width: 45 }
 circle { fill: var(--flag); stroke: white; stroke-width: 55 }
 text { fill: white; font-size: 380px; font-weight: 700; text-anchor: middle; dominant-baseline: central }

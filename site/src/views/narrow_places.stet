@@ -2,7 +2,7 @@
 import icons { Icon }
 import ../rules/flags { Flag }
 import ../rules/geometry { Point, in_mm }
-import ../rules/narrows { Pinch }
+import ../rules/narrows { Mark }
 import ../rules/panel { Panel }
 import ../rules/section { line_across }
 import ../state/room
@@ -89,7 +89,7 @@ pub view FlagMark(number: Int, flag: Flag, scale: F64) {
   live pin = pin_offset(flag.spot(), studio.panel)
 
   <g class="flag-mark">
-    <Pinches pinches={flag.pinches}/>
+    <Marks marks={flag.marks}/>
     <g class="pin" transform="translate({@spot.x} {@spot.y}) scale({scale})">
       <path class="leader" d="M0 0 {@pin.x} {@pin.y}"/>
       <circle cx={@pin.x} cy={@pin.y} r="310"/>
@@ -98,24 +98,24 @@ pub view FlagMark(number: Int, flag: Flag, scale: F64) {
   </g>
 }
 
-pub view Pinches(pinches: [Pinch]) {
-  live lines = pinches.map(path_of).join("")
+pub view Marks(marks: [Mark]) {
+  live lines = marks.map(path_of).join("")
 
   <path class="halo" d={@lines}/>
-  <path class="pinches" d={@lines}/>
+  <path class="marks" d={@lines}/>
 }
 
-fn path_of(pinch: Pinch) -> Text {
-  if pinch.center is some(center) {
-    paths.circle(center, pinch.width)
+fn path_of(mark: Mark) -> Text {
+  if mark.center is some(center) {
+    paths.circle(center, mark.width)
   } else {
-    paths.line([pinch.from.at, pinch.to.at])
+    paths.line([mark.from.at, mark.to.at])
   }
 }
 
 // The number stands to one side of the line across the place, which the section takes. It's on the
 // side that's nearer the middle of the panel, so that it isn't cut off.
-fn pin_offset(spot: Pinch, panel: Panel) -> Point {
+fn pin_offset(spot: Mark, panel: Panel) -> Point {
   (origin, across) = (Point { x: 0, y: 0 }, spot.direction())
   aside = Point { x: -across.y, y: across.x }
   inward = panel.middle().minus(spot.middle())

@@ -13,7 +13,7 @@ test "a narrow strip is listed with its width, and marked where it is" {
     "Between “Left” and “Right”. It needs 3 mm to hide both hems.",
   ]
 
-  marks = loops_in(tab, "#face .pinches").flatten()
+  marks = loops_in(tab, "#face .marks").flatten()
   expect marks.size > 100
     and marks.all(point => point.distance_to_segment(at(41, 20), at(41, 40)) < 150.0)
   tab.click("Decrease Folding allowance")
@@ -122,7 +122,7 @@ test "each small hole in a row has its circle, on the face and on its layer's gu
   tab = open_with(design_of([Shape { ..small_triangle(1), repeats: 10, spacing: 900 }]))
   expect tab.texts(css(".flags strong")) == ["2.4 mm channel in layer 1, red"]
   expect tab.has_text(css(".flags p"), "The hole needs room for a circle 3 mm across")
-  circles = loops_in(tab, "#face .pinches")
+  circles = loops_in(tab, "#face .marks")
   expect circles.size == 10
   for n, circle in circles.sorted_by(each => each[0].x) {
     expect circle.all(point => point.distance(at(42.4 + 9.0 * F64(n), 48.8)).is_near(120.0, 5.0))
@@ -130,7 +130,7 @@ test "each small hole in a row has its circle, on the face and on its layer's gu
 
   tab.click("Print guides")
   expect tab.count(css(".flag-mark")) == 1
-  expect loops_in(tab, `.guide[data-layer="0"] .pinches`) == circles
+  expect loops_in(tab, `.guide[data-layer="0"] .marks`) == circles
 }
 
 test "Play goes through the top layer, and stops before a small hole in the next" {

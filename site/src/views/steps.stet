@@ -54,7 +54,7 @@ view Timeline() {
       for position, cut in studio.pattern.cuts key position {
         <span
           style.background-color={studio.dyes[cut.layer].color}
-          class.flagged={not cut.pinches.is_empty()}
+          class.flagged={not cut.marks.is_empty()}
         ></span>
       }
     </div>
@@ -163,7 +163,7 @@ view CutRow(position: Size, cut: Cut, children: view()) {
     <span class="name">
       children()
       " "
-      if not cut.pinches.is_empty() { <span class="badge warning">"narrow"</span> }
+      if not cut.marks.is_empty() { <span class="badge warning">"narrow"</span> }
     </span>
     for act in Act.all {
       number = Step { cut: position, act }.number()

@@ -47,7 +47,7 @@ test "each step changes the face as its words say" {
 }
 
 // Each layer's holes and stitches as the face draws them, from the top cloth down.
-fn sheets(tab: BrowserTab) -> List<(Text?, Text?)> {
+fn layers_drawn(tab: BrowserTab) -> List<(Text?, Text?)> {
   [0, 1, 2, 3].list().map(layer => {
     cloth = "#face .cloth[data-layer=\"{layer}\"]"
     (tab.attribute(css(cloth), "d"), tab.attribute(css("{cloth} + .stitches"), "d"))
@@ -57,10 +57,10 @@ fn sheets(tab: BrowserTab) -> List<(Text?, Text?)> {
 fn layers_changed(tab: BrowserTab) -> Text {
   var changed = ""
   for steps in 1..=15 {
-    before = sheets(tab)
+    before = layers_drawn(tab)
     tab.type("Steps done", "{steps}")
-    for layer, sheet in sheets(tab) {
-      if sheet != before[layer] { changed.add("{layer}") }
+    for layer, after in layers_drawn(tab) {
+      if after != before[layer] { changed.add("{layer}") }
     }
   }
 

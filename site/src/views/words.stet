@@ -104,7 +104,7 @@ pub fn flag_reason(design: Design, flag: Flag) -> Text {
       + "and the largest that fits is {in_mm(flag.narrowest.width)}."
   }
 
-  has_circle = flag.pinches.any(pinch => pinch.is_circle())
+  has_circle = flag.marks.any(mark => mark.is_circle())
   room = if has_circle { " Each {piece} also needs room for a circle that wide." } else { "" }
   "{place}. It needs {needed} {purpose}.{room}"
 }
