@@ -1,11 +1,12 @@
 // Turns a design into its cuts. One cut is all that one shape opens in one layer.
 import ./design { Allowance, Design }
-import ./edge { EdgePoint, Survey, edge_points }
+import ./edge { EdgePoint, Survey, TracedLoop }
 import ./geometry { Loop, Point }
-import ./narrows { Mark, Side, limit_for }
+import ./narrows { Mark, limit_for }
 import ./necks { fall_short, has_room_or_mark, is_point_of, marks_every_neck }
 import ./scissors { cutting_point }
 import ./shape { Depth }
+import ./small_pieces { with_small_pieces }
 import ./tracing { Fold, folds_by_layer }
 import ./uncovering { soundings }
 
@@ -32,9 +33,6 @@ pub fn Cut.follows(self, shape: Int) -> Bool { @points.any(point => point.shape 
 
 // A cut, before the edges have been measured against the others in their layer.
 data Tracing { shape: Int, loops: List<TracedLoop>, reveals: List<Int> = [] }
-
-type TracedLoop { fold: Loop, points: List<EdgePoint>, is_island: Bool }
-  claim @points.size == @fold.size and every i, point in @points { is_point_of(point, @fold, i) }
 
 fn Tracing.points(self) -> List<EdgePoint> { @loops.flat_map(traced => traced.points) }
 
@@ -94,9 +92,8 @@ pub fn cuts_for(design: Design) -> List<Cut> {
 fn by_opener(design: Design, folds: [Fold]) -> List<Tracing> {
   var tracings = design.shapes.map(shape => Tracing { shape: shape.id, loops: [] })
   for fold in folds {
-    points = edge_points(fold.points, fold.makers)
     edit tracing = tracings[fold.opener]
-    tracing.loops.push(TracedLoop { fold: fold.points, points, is_island: fold.is_island })
+    tracing.loops.push(TracedLoop(fold.points, fold.makers, fold.is_island))
     for id in fold.reveals { tracing.reveals.push_unique(id) }
   }
 
@@ -146,30 +143,4 @@ fn cut_along(
     marks,
     reveals: tracing.reveals,
   }
-}
-
-fn with_small_pieces(marks: [Mark], loops: [TracedLoop], limit: Size) -> List<Mark> {
-  proved require limit > 5 and every mark in marks { mark.width < limit }
-  claim every mark in marks { result.has(mark) }
-  claim every mark in result { mark.width < limit }
-  claim every traced in loops {
-    has_room_or_mark(traced.fold, traced.is_island, result, limit - 5)
-  }
-
-  groups = narrows.by_edge(marks)
-  var all = marks.list()
-  for done, traced in loops {
-    invariant every i in 0..done {
-      has_room_or_mark(loops[i].fold, loops[i].is_island, all, limit - 5)
-    }
-
-    edge = traced.fold.first() else continue
-    side: Side = if traced.is_island { :strip } else { :channel }
-    own = groups.get((edge, side)) else []
-    if narrows.mark_of_whole(traced.fold, traced.points, side, own, limit) is some(mark) {
-      all.push(mark)
-    }
-  }
-
-  all
 }

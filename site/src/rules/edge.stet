@@ -49,7 +49,20 @@ pub fn EdgePoint.just_inside(self) -> Point {
   @at.stepped(@at.stepped(@before, 1000.0).toward(@at.stepped(@after, 1000.0), 0.5), 3.0)
 }
 
-pub fn edge_points(points: Loop, shapes: [Int]) -> List<EdgePoint> {
+// A fold, with what's known about each of its points.
+pub type TracedLoop {
+  pub readonly fold: Loop,
+  pub readonly points: List<EdgePoint>,
+  pub readonly is_island: Bool,
+}
+  claim @points.size == @fold.size and every i, point in @points { is_point_of(point, @fold, i) }
+
+// `shapes` has for each point the id of the shape that puts the edge there.
+pub fn TracedLoop.new(fold: Loop, shapes: [Int], is_island: Bool) -> TracedLoop {
+  TracedLoop { fold, points: edge_points(fold, shapes), is_island }
+}
+
+fn edge_points(points: Loop, shapes: [Int]) -> List<EdgePoint> {
   claim result.size == points.size and every i, point in result { is_point_of(point, points, i) }
 
   List.filled_by(points.size, i => EdgePoint {
