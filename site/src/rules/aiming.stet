@@ -4,7 +4,7 @@ import ./cuts { Cut }
 import ./design { Design }
 import ./flags { worst_spot }
 import ./geometry { Point, mm }
-import ./narrows { Mark }
+import ./marks { Mark }
 import ./panel { Panel }
 import ./pattern { Pattern }
 import ./section { Line, cutting_places, folded_ends, line_across, line_into, line_through }

@@ -2,8 +2,9 @@
 import ./design { Allowance, Design }
 import ./edge { EdgePoint, Survey, TracedLoop }
 import ./geometry { Loop, Point }
-import ./narrows { Mark, limit_for }
-import ./necks { fall_short, has_room_or_mark, is_point_of, marks_every_neck }
+import ./marks { Mark }
+import ./narrows { limit_for, marks_along }
+import ./necks { fall_short, has_room_or_mark, is_point_of, lines_among, marks_every_neck }
 import ./scissors { cutting_point }
 import ./shape { Depth }
 import ./small_pieces { with_small_pieces }
@@ -41,7 +42,7 @@ pub spec fn are_marked(cuts: [Cut], allowance: Allowance) -> Bool {
   every cut in cuts {
     every other in cuts {
       if other.layer == cut.layer {
-        marks_every_neck(cut.marks, cut.points, other.points, 2 * allowance - 5)
+        marks_every_neck(lines_among(cut.marks), cut.points, other.points, 2 * allowance - 5)
       }
     }
   }
@@ -120,7 +121,7 @@ fn cut_along(
 ) -> Cut {
   claim result.layer == layer and result.points == tracing.points()
   claim measures_its_folds(result)
-  claim marks_every_neck(result.marks, result.points, survey.points, 2 * allowance - 5)
+  claim marks_every_neck(lines_among(result.marks), result.points, survey.points, 2 * allowance - 5)
   claim marks_small_pieces(result, allowance)
   claim fall_short(result.marks, allowance)
 
@@ -131,8 +132,7 @@ fn cut_along(
     is_island: traced.is_island,
   })
 
-  lines = narrows.marks_along(points, survey, limit)
-  marks = with_small_pieces(lines, tracing.loops, limit)
+  marks = with_small_pieces(marks_along(points, survey, limit), tracing.loops, limit)
   Cut {
     layer,
     shape: tracing.shape,

@@ -1,12 +1,12 @@
 import ./geometry { Bounds, Point, bounds, in_mm, rounded }
 import ./helpers { at, box, channel, design_of, outline, stroke }
-import ./narrows { Side }
+import ./marks { Side }
 import ./shape { Shape }
 
 // The narrowest strip or channel that is marked, as it would be shown.
 fn narrowest(shapes: [Shape], side: Side, allowance: Allowance = 150) -> Text? {
   marks = cuts_for(design_of(shapes, allowance: allowance)).flat_map(cut => cut.marks)
-  in_mm(try marks.filter(mark => mark.side == side).map(mark => mark.width).min())
+  in_mm(try marks.filter(mark => mark.side() == side).map(mark => mark.width()).min())
 }
 
 fn is_clear(shapes: [Shape], allowance: Allowance = 150) -> Bool {
@@ -152,7 +152,7 @@ test "the gap between two dots is marked if it's narrow, and measured to a tenth
   }
 
   design = design_of([stroke([at(120, 80)], 6, 1), stroke([second], F64(radius) / 50.0, 1)])
-  widths = cuts_for(design).map(cut => cut.marks.map(mark => mark.width).min())
+  widths = cuts_for(design).map(cut => cut.marks.map(mark => mark.width()).min())
   if gap <= 285 {
     expect widths.size == 2 and widths.all(width => ((width else 9999) - gap).abs() <= 10)
   }
@@ -162,7 +162,7 @@ test "the gap between two dots is marked if it's narrow, and measured to a tenth
 
 test "a very thin neck is measured between its edges, and not between their points" {
   dots = [stroke([at(120, 80)], 6, 1), stroke([at(115.16, 82.91)], 4, 1)]
-  widths = cuts_for(design_of(dots)).flat_map(cut => cut.marks).map(mark => mark.width)
+  widths = cuts_for(design_of(dots)).flat_map(cut => cut.marks).map(mark => mark.width())
 
   // The dots are 0.65 mm apart, and their nearest traced points are over a tenth farther.
   expect 60 <= (widths.min() else never) <= 72

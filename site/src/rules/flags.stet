@@ -1,6 +1,6 @@
 // Gathers the marks into flags, one for each thing that the artisan would have to change.
 import ./cuts { Cut }
-import ./narrows { Mark, Side }
+import ./marks { Mark, Side }
 import ./shape { Depth }
 
 // `shapes` has the ids of the shapes on the two sides, which may be the same one.
@@ -23,7 +23,7 @@ pub spec fn are_flagged(flags: [Flag], cuts: [Cut]) -> Bool {
 pub spec fn is_well_named(flag: Flag, cuts: [Cut]) -> Bool {
   (every cut in flag.cuts { 0 <= cut < cuts.size and cuts[cut].layer == flag.cause.layer })
     and every mark in flag.marks {
-      mark.side == flag.cause.side and flag.narrowest.width <= mark.width
+      mark.side() == flag.cause.side and flag.narrowest.width() <= mark.width()
     }
 }
 
@@ -56,8 +56,8 @@ fn add(edit flags: List<Flag>, layer: Depth, cut: Int, mark: Mark) {
     }
   }
 
-  (from, to) = (mark.from.shape, mark.to.shape)
-  cause = Cause { layer, side: mark.side, shapes: (min(from, to), max(from, to)) }
+  (from, to) = mark.shapes()
+  cause = Cause { layer, side: mark.side(), shapes: (min(from, to), max(from, to)) }
   at = flags.find_where(flag => flag.cause == cause) else {
     flags.push(Flag { cause, cuts: [cut], marks: [mark], narrowest: mark })
     return
@@ -66,18 +66,18 @@ fn add(edit flags: List<Flag>, layer: Depth, cut: Int, mark: Mark) {
   edit flag = flags[at]
   flag.cuts.push_unique(cut)
   flag.marks.push(mark)
-  if mark.width < flag.narrowest.width { flag.narrowest = mark }
+  if mark.width() < flag.narrowest.width() { flag.narrowest = mark }
 }
 
 // The mark to point at, which is halfway along the longest stretch that is about the narrowest.
 // The very narrowest of a straight strip may be at its end, where there's least to see.
 pub fn worst_spot(marks: [Mark]) -> Mark? {
-  least = try marks.map(mark => mark.width).min()
+  least = try marks.map(mark => mark.width()).min()
   var stretches = List<List<Mark>>()
   for mark in marks {
-    if mark.width > least + 4 { continue }
+    if mark.width() > least + 4 { continue }
     if edit stretches.last() is some(stretch)
-        and stretch[stretch.size - 1].from.is_beside(mark.from) {
+        and stretch[stretch.size - 1].anchor().is_beside(mark.anchor()) {
       stretch.push(mark)
     } else {
       stretches.push([mark])

@@ -17,7 +17,7 @@ fn window() -> Shape { box(15, 20, 70, 60, 1) }
 
 fn titles(shapes: [Shape], allowance: Allowance = 150) -> List<Text> {
   Pattern(design_of(shapes, allowance: allowance)).flags.map(
-    flag => "{in_mm(flag.narrowest.width)} {flag.cause.side.name} in layer {flag.cause.layer + 1}"
+    flag => "{in_mm(flag.narrowest.width())} {flag.cause.side.name} in layer {flag.cause.layer + 1}"
   )
 }
 
@@ -205,8 +205,8 @@ test "a gap at a corner is measured from its very point, and a full one passes" 
     expect tips.all(tip => reaches(pattern, tip))
     expect pattern.flags.is_empty() == (gap > needed)
     expect pattern.flags.all(flag => (flag.cause.side is :strip) == (fill == 1))
-    flag = pattern.flags.min_by(each => each.narrowest.width) else continue
-    expect (flag.narrowest.width - gap).abs() <= 10
+    flag = pattern.flags.min_by(each => each.narrowest.width()) else continue
+    expect (flag.narrowest.width() - gap).abs() <= 10
     expect (width_in_section(pattern, flag) - gap).abs() <= 10
     expect pattern.cuts.size.all_below(cut => pattern.has_warnings(3 * cut))
   }
@@ -243,9 +243,9 @@ test "wherever it sits, a dot of two allowances passes and one that's 0.2 mm sma
     flags = pattern_of([Shape { ..dot, repeats: 3, spacing: 1717 }], fill, 10 * tenths).flags
     expect flags.size == if less == 0 { 0 } else { 1 }
     for flag in flags {
-      expect (flag.narrowest.width - width).abs() <= 10
+      expect (flag.narrowest.width() - width).abs() <= 10
         and (flag.cause.side is :strip) == (fill == 0)
-      expect Set.of(flag.marks.map(mark => mark.from.place.edge)).size == 3
+      expect Set.of(flag.marks.map(mark => mark.anchor().place.edge)).size == 3
     }
   }
 }
@@ -279,7 +279,7 @@ test "however a triangle lies, it passes with room for two allowances, and else 
     flags = pattern_of([piece], fill, 10 * tenths).flags
     expect flags.size == if width == needed { 0 } else { 1 }
     for flag in flags {
-      expect ((flag.narrowest.width + 5) / 10 * 10 - width).abs() <= 10
+      expect ((flag.narrowest.width() + 5) / 10 * 10 - width).abs() <= 10
       expect (flag.cause.side is :strip) == (fill == 0)
       expect section.line_across(flag.spot(), usual_panel).middle().distance(place(shift)) <= 10.0
     }
@@ -291,16 +291,16 @@ test "a slit or a ring that's flagged between its edges needs no circle" {
   slit = [stroke([at(30, 50), at(70, 63)], 2, 1)].list()
   for shapes in [ring, slit] {
     flags = Pattern(design_of(shapes)).flags.filter(flag => flag.cause.side is :channel)
-    expect flags.size == 1 and flags[0].narrowest.width <= 200
-    expect not flags[0].marks.any(mark => mark.is_circle())
+    expect flags.size == 1 and flags[0].narrowest.width() <= 200
+    expect not flags[0].marks.any(mark => mark is :circle(_))
   }
 }
 
 test "a small piece with a taper is one flag, which gives the taper's width" {
   [flag] =
     Pattern(design_of([outline([at(40, 50), at(45, 48.6), at(45, 51.4)], 1)])).flags else never
-  circles = flag.marks.filter(mark => mark.is_circle())
-  expect circles.map(circle => in_mm(circle.width)) == ["2.1 mm"] and flag.narrowest.width < 150
+  circles = flag.marks.filter(mark => mark is :circle(_))
+  expect circles.map(circle => in_mm(circle.width())) == ["2.1 mm"] and flag.narrowest.width() < 150
 }
 
 test "a piece that's just short between calipers is flagged, though it has no neck that is" {

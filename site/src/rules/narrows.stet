@@ -2,33 +2,10 @@
 import ./design { Allowance }
 import ./edge { EdgePoint, Survey }
 import ./geometry { Point, rounded }
+import ./marks { LineMark, Side }
 import ./necks {
-  has_stand_in, is_answered, is_marked, is_narrow_neck, is_on_cloth_side, is_screened,
-  is_too_short, marks_every_neck, squared_gap,
-}
-
-// What lies between two edges. A strip of cloth needs room to hide a hem from each side, and a
-// channel has to hold enough cloth to make them.
-pub type Side = strip | channel
-
-// A line across a narrow place, from one edge to the other. If it has a `center`, it's instead the
-// largest circle in a small island or hole, and the two points only name its edge and shapes.
-pub data Mark { from: EdgePoint, to: EdgePoint, side: Side, width: Size, center: Point? = none }
-
-fn Mark.squared_length(self) -> Int { @from.at.squared_distance(@to.at) }
-pub fn Mark.is_circle(self) -> Bool { @center is not none }
-
-pub fn Mark.middle(self) -> Point {
-  @center else @from.just_inside().toward(@to.just_inside(), 0.5)
-}
-
-// The way across that is square to both edges. The line between the two points can be well off
-// that, but at a corner it's the only one that shows the width.
-pub fn Mark.direction(self) -> Point {
-  if @is_circle() { return @from.toward_cloth() }
-  if @from.is_corner() or @to.is_corner() { return @to.just_inside().minus(@from.just_inside()) }
-  along = @from.after.minus(@from.before).minus(@to.after.minus(@to.before))
-  Point { x: -along.y, y: along.x }
+  has_stand_in, is_answered, is_marked, is_narrow_neck, is_on_cloth_side, is_screened, is_too_short,
+  marks_every_neck, squared_gap,
 }
 
 // A place is too narrow if it's under this. Widths are taken to the nearest tenth of a millimetre,
@@ -123,18 +100,23 @@ fn side_between(from: EdgePoint, to: EdgePoint) -> Side {
 }
 
 // The place is known to be under the limit, and rounding mustn't bring it up to that.
-fn mark_between(from: EdgePoint, to: EdgePoint, limit: Size) -> Mark {
-  Mark { from, to, side: side_between(from, to), width: min(width_between(from, to), limit - 1) }
+fn mark_between(from: EdgePoint, to: EdgePoint, limit: Size) -> LineMark {
+  LineMark {
+    from,
+    to,
+    side: side_between(from, to),
+    width: min(width_between(from, to), limit - 1),
+  }
 }
 
 // For each of these points, the narrowest line across the cloth and across the opening, if those
 // are too narrow. A line that changes side measures neither, so it's left out once the shorter gap
 // that it crosses is seen to be marked.
-pub fn marks_along(points: [EdgePoint], layer: Survey, limit: Size) -> List<Mark> {
+pub fn marks_along(points: [EdgePoint], layer: Survey, limit: Size) -> List<LineMark> {
   claim marks_every_neck(result, points, layer.points, limit)
   claim every mark in result { is_too_short(mark, limit) }
 
-  var marks = List<Mark>(), doubts = List<Mark>()
+  var marks = List<LineMark>(), doubts = List<LineMark>()
   for done, point in points {
     invariant every i in 0..done {
       every to in layer.points {
@@ -156,8 +138,8 @@ pub fn marks_along(points: [EdgePoint], layer: Survey, limit: Size) -> List<Mark
 
 // A neck has been dealt with, or else is still in doubt.
 spec fn is_noted(
-  marks: [Mark],
-  doubts: [Mark],
+  marks: [LineMark],
+  doubts: [LineMark],
   from: EdgePoint,
   to: EdgePoint,
   limit: Int,
@@ -166,7 +148,7 @@ spec fn is_noted(
 }
 
 // The marks, and each doubt that has no shorter mark near it.
-fn settled(marks: [Mark], doubts: [Mark], limit: Size) -> List<Mark> {
+fn settled(marks: [LineMark], doubts: [LineMark], limit: Size) -> List<LineMark> {
   proved require every mark in marks { not is_screened(mark.from, mark.to) }
   claim every mark in marks { result.has(mark) }
   claim every doubt in doubts {
@@ -182,7 +164,7 @@ fn settled(marks: [Mark], doubts: [Mark], limit: Size) -> List<Mark> {
 }
 
 // The lines from one point. `doubts` has those that change side, and have no shorter mark there.
-data Findings { marks: List<Mark>, doubts: List<Mark> }
+data Findings { marks: List<LineMark>, doubts: List<LineMark> }
 
 fn findings_at(from: EdgePoint, layer: Survey, limit: Size) -> Findings {
   claim every to in layer.points {
@@ -197,7 +179,7 @@ fn findings_at(from: EdgePoint, layer: Survey, limit: Size) -> Findings {
 
   nearby = layer.near(from.at, limit)
 
-  var marks = List<Mark>(), screened = List<EdgePoint>()
+  var marks = List<LineMark>(), screened = List<EdgePoint>()
   for done, to in nearby {
     invariant every i in 0..done {
       if is_narrow_neck(from, nearby[i], limit) {
@@ -234,7 +216,12 @@ fn findings_at(from: EdgePoint, layer: Survey, limit: Size) -> Findings {
   Findings { doubts: doubts_at(from, screened, marks, limit), marks }
 }
 
-fn doubts_at(from: EdgePoint, screened: [EdgePoint], marks: [Mark], limit: Size) -> List<Mark> {
+fn doubts_at(
+  from: EdgePoint,
+  screened: [EdgePoint],
+  marks: [LineMark],
+  limit: Size,
+) -> List<LineMark> {
   proved require every mark in marks { mark.from == from and not is_screened(from, mark.to) }
   claim every to in screened {
     is_marked(result, from, to) or has_stand_in(marks, from, to, 2 * limit)
@@ -244,7 +231,7 @@ fn doubts_at(from: EdgePoint, screened: [EdgePoint], marks: [Mark], limit: Size)
     doubt.from == from and screened.has(doubt.to) and doubt.width < limit
   }
 
-  var doubts = List<Mark>()
+  var doubts = List<LineMark>()
   for to in screened {
     gap = from.at.squared_distance(to.at)
     if marks.all(mark => mark.squared_length() >= gap) {

@@ -3,6 +3,7 @@ import ./cuts { Edge }
 import ./design { Design }
 import ./drawing { Brink, Drawing, Outline, Spot, compass, origin, spot_at }
 import ./flags { Flag }
+import ./marks { CircleMark, Mark }
 import ./pattern { Pattern, step_at }
 import ./places { Place, fits_calipers, places, stretch, tight_circle }
 import ./tangles { scrap, sized_tangle, tangle }
@@ -20,11 +21,15 @@ fn is_warned(pattern: Pattern, layer: Int, place: Place, end: Spot) -> Bool {
 
 fn describes(flag: Flag, place: Place) -> Bool {
   (flag.cause.side is :strip) == place.is_cloth
-    and (not place.is_neck or F64(flag.narrowest.width) <= place.width + 10.0)
-    and flag.marks.any(mark => {
-      place.center.distance_to(spot_at(mark.from.at), spot_at(mark.to.at))
-        <= place.width / 2.0 + 100.0
-    })
+    and (not place.is_neck or F64(flag.narrowest.width()) <= place.width + 10.0)
+    and flag.marks.any(mark => distance_from(mark, place.center) <= place.width / 2.0 + 100.0)
+}
+
+fn distance_from(mark: Mark, spot: Spot) -> F64 {
+  match mark {
+    :line(line) => spot.distance_to(spot_at(line.from.at), spot_at(line.to.at))
+    :circle(circle) => spot.distance(spot_at(circle.center))
+  }
 }
 
 // A neck is only a corner if its ends are about 3 mm apart along one edge. A taper is if it's under
@@ -45,7 +50,7 @@ fn is_in_unmarked_piece(pattern: Pattern, layer: Int, place: Place, outline: Out
     and fits_calipers(whole, F64(2 * pattern.allowance - 20))
     and flags
       .flat_map(flag => flag.marks)
-      .all(mark => whole.all(spot => spot.distance(spot_at(mark.from.at)) > 10.0))
+      .all(mark => whole.all(spot => spot.distance(spot_at(mark.anchor().at)) > 10.0))
 }
 
 // Whether what lies beyond this end of a place is too slight for the page to keep: a crumb, a
@@ -96,7 +101,9 @@ test "a thin strip is marked all along, though the points on its two sides are o
 test "a line that changes side is marked when there's no shorter gap to stand for it" {
   // A hairline's tip is traced inside out here, and is 2.35 mm from another edge.
   marks = Pattern(tangle(2947)).cuts.flat_map(cut => cut.marks)
-  expect marks.filter(mark => changes_side(mark.from, mark.to)).map(mark => (mark.side, mark.width))
+  expect marks
+      .filter(mark => mark is :line(line) and changes_side(line.from, line.to))
+      .map(mark => (mark.side(), mark.width()))
     == [(Side.strip, 235)]
 }
 
@@ -140,8 +147,8 @@ fn missed_pieces(design: Design) -> List<(Int, Point)> {
         else continue
       is_flagged = pattern.warnings(step_at(3 * position)).any(flag => {
         (flag.cause.side is :strip) == edge.is_island
-          and F64(flag.narrowest.width) <= room + 10.0
-          and flag.marks.any(mark => edge.fold.has(mark.from.at))
+          and F64(flag.narrowest.width()) <= room + 10.0
+          and flag.marks.any(mark => edge.fold.has(mark.anchor().at))
       })
 
       if room >= 15.0 and not is_flagged { found.push((cut.layer, edge.fold[0])) }
@@ -189,13 +196,13 @@ fn End.is_point(self) -> Bool {
     or @ways.any(one => @ways.any(other => degrees_between(one, other) > 155.0))
 }
 
-// Whether a mark is between two drawn edges that are too near, in one of the ways that README.md
+// Whether a line is between two drawn edges that are too near, in one of the ways that README.md
 // calls narrow.
-fn is_founded(mark: Mark, outline: Outline, needed: F64) -> Bool {
-  (from, to) = (end_at(mark.from.at, mark.side, outline), end_at(mark.to.at, mark.side, outline))
+fn is_founded(line: LineMark, outline: Outline, needed: F64) -> Bool {
+  (from, to) = (end_at(line.from.at, line.side, outline), end_at(line.to.at, line.side, outline))
   if not from.is_on_edge() or not to.is_on_edge() { return false }
   gaps = from.brinks.flat_map(one => to.brinks.map(other => one.at.distance(other.at)))
-  if gaps.all(gap => gap >= needed or gap > F64(mark.width) + 10.0) { return false }
+  if gaps.all(gap => gap >= needed or gap > F64(line.width) + 10.0) { return false }
 
   // The line can be off square by a step along the edge.
   slant = 30.0 + 50.0.atan2(from.at.distance(to.at)).to_degrees()
@@ -205,7 +212,7 @@ fn is_founded(mark: Mark, outline: Outline, needed: F64) -> Bool {
   })
 
   // Beside the very neck, there's no telling how the edges slant.
-  is_tight = mark.width < 80 and angles.any(angle => angle > 90.0)
+  is_tight = line.width < 80 and angles.any(angle => angle > 90.0)
   is_tight
     or (is_square and (from.is_point() or to.is_point() or angles.any(angle => angle > 140.0)))
     or is_across_teeth(from, to, outline)
@@ -232,16 +239,16 @@ fn is_tiny_piece(fold: [Point], outline: Outline, needed: F64) -> Bool {
 // Whether a circle is in the drawn piece, and is as wide as one can grow there, to within 0.1 mm.
 // One under 0.15 mm wide only has to be beside an edge.
 fn is_largest_circle(
-  mark: Mark,
+  circle: CircleMark,
   drawing: Drawing,
   layer: Int,
   outline: Outline,
   needed: F64,
 ) -> Bool {
-  (center, width) = (spot_at(mark.middle()), F64(mark.width))
+  (center, width) = (spot_at(circle.center), F64(circle.width))
   if width < 15.0 { return not outline.near(center, 10.0).is_empty() }
   room = tight_circle(outline, [center], needed) else return false
-  drawing.has_cloth(layer, center.moved(compass(1.0), 0.01)) == (mark.side is :strip)
+  drawing.has_cloth(layer, center.moved(compass(1.0), 0.01)) == (circle.side is :strip)
     and outline.near(center, width / 2.0)
       .all(brink => brink.at.distance(center) > width / 2.0 - 10.0)
     and room.is_near(width, 10.0)
@@ -258,11 +265,10 @@ fn unfounded(design: Design) -> List<(Int, Point)> {
     for mark in pattern.flags
         .filter(flag => flag.cause.layer == layer)
         .flat_map(flag => flag.marks) {
-      is_fine = if mark.is_circle() {
-        is_largest_circle(mark, drawing, layer, kept, needed)
-      } else {
-        is_founded(mark, outline, needed)
-          or folds.any(fold => fold.has(mark.from.at) and is_tiny_piece(fold, outline, needed))
+      is_fine = match mark {
+        :circle(circle) => is_largest_circle(circle, drawing, layer, kept, needed)
+        :line(line) => is_founded(line, outline, needed)
+          or folds.any(fold => fold.has(line.from.at) and is_tiny_piece(fold, outline, needed))
       }
 
       if not is_fine { found.push((layer, mark.middle())) }

@@ -1,8 +1,8 @@
 // What it means for every narrow place to be marked. This file is only for the claims, and shares
-// no code with the search that they check, except for `surrounds`.
+// no code with the search that they check, except for `surrounds` and the reading of a mark.
 import ./edge { EdgePoint }
 import ./geometry { Point, surrounds }
-import ./narrows { Mark }
+import ./marks { LineMark, Mark }
 
 pub spec fn squared_gap(a: Point, b: Point) -> Int {
   (a.x - b.x) * (a.x - b.x) + (a.y - b.y) * (a.y - b.y)
@@ -58,7 +58,7 @@ spec fn is_right_of(start: Point, end: Point, point: Point) -> Bool {
 }
 
 // One of the marks starts at `from`, on the same side as `to`, and is no longer than the gap.
-pub spec fn is_marked(marks: [Mark], from: EdgePoint, to: EdgePoint) -> Bool {
+pub spec fn is_marked(marks: [LineMark], from: EdgePoint, to: EdgePoint) -> Bool {
   any mark in marks {
     mark.from == from
       and (mark.side is :strip) == is_on_cloth_side(from, to.at)
@@ -67,7 +67,7 @@ pub spec fn is_marked(marks: [Mark], from: EdgePoint, to: EdgePoint) -> Bool {
 }
 
 // One of the marks is shorter than the gap, isn't screened, and starts within `reach` of `from`.
-pub spec fn has_stand_in(marks: [Mark], from: EdgePoint, to: EdgePoint, reach: Int) -> Bool {
+pub spec fn has_stand_in(marks: [LineMark], from: EdgePoint, to: EdgePoint, reach: Int) -> Bool {
   any mark in marks {
     squared_gap(mark.from.at, mark.to.at) < squared_gap(from.at, to.at)
       and not is_screened(mark.from, mark.to)
@@ -76,12 +76,12 @@ pub spec fn has_stand_in(marks: [Mark], from: EdgePoint, to: EdgePoint, reach: I
 }
 
 // A neck that's screened may have a shorter gap marked in its place.
-pub spec fn is_answered(marks: [Mark], from: EdgePoint, to: EdgePoint, limit: Int) -> Bool {
+pub spec fn is_answered(marks: [LineMark], from: EdgePoint, to: EdgePoint, limit: Int) -> Bool {
   is_marked(marks, from, to) or (is_screened(from, to) and has_stand_in(marks, from, to, 2 * limit))
 }
 
 pub spec fn marks_every_neck(
-  marks: [Mark],
+  marks: [LineMark],
   points: [EdgePoint],
   others: [EdgePoint],
   limit: Int,
@@ -91,6 +91,11 @@ pub spec fn marks_every_neck(
       if is_narrow_neck(from, to, limit) { is_answered(marks, from, to, limit) }
     }
   }
+}
+
+// Only a line can mark a neck.
+pub spec fn lines_among(marks: [Mark]) -> [LineMark] {
+  marks.filter_map(mark => if mark is :line(line) { some(line) } else { none })
 }
 
 // The circle is inside the fold, and has none of the fold's points inside it.
@@ -104,16 +109,16 @@ pub spec fn has_room_or_mark(fold: [Point], is_island: Bool, marks: [Mark], widt
   fold.is_empty()
     or (any center: Point { holds_circle(fold, center, width) })
     or any mark in marks {
-      mark.from.place.edge == fold[0] and (mark.side is :strip) == is_island
+      mark.anchor().place.edge == fold[0] and (mark.side() is :strip) == is_island
     }
 }
 
 // The mark's ends are less than `limit` apart, and it gives a width that's less too.
-pub spec fn is_too_short(mark: Mark, limit: Int) -> Bool {
+pub spec fn is_too_short(mark: LineMark, limit: Int) -> Bool {
   squared_gap(mark.from.at, mark.to.at) < limit * limit and mark.width < limit
 }
 
 // Each mark's width, to the nearest tenth of a millimetre, is less than two allowances.
 pub spec fn fall_short(marks: [Mark], allowance: Int) -> Bool {
-  every mark in marks { (mark.width + 5) / 10 * 10 < 2 * allowance }
+  every mark in marks { (mark.width() + 5) / 10 * 10 < 2 * allowance }
 }

@@ -2,6 +2,7 @@ import random
 import ./design { Design }
 import ./geometry { Bounds }
 import ./helpers { at, box, design_of, sized, stroke }
+import ./marks { Mark }
 import ./pattern { Pattern }
 import ./samples { Sample }
 import ./sheets { join_marks }
@@ -19,6 +20,19 @@ fn along(line: [Point]) -> List<Point> {
   )
 }
 
+fn along_mark(mark: Mark) -> List<Point> {
+  match mark {
+    :line(line) => along([line.from.at, line.to.at])
+    :circle(circle) => List.filled_by(48, n => {
+      (angle, radius) = (F64(n), F64(circle.width) / 2.0)
+      circle.center.plus(Point {
+        x: rounded(radius * angle.cos()),
+        y: rounded(radius * angle.sin()),
+      })
+    })
+  }
+}
+
 // Each subject in a layer, with the points that are drawn for it.
 fn drawn(pattern: Pattern, layer: Int) -> List<(Subject, List<Point>)> {
   var found = List<(Subject, List<Point>)>()
@@ -30,21 +44,7 @@ fn drawn(pattern: Pattern, layer: Int) -> List<(Subject, List<Point>)> {
 
   for i, flag in pattern.flags {
     if flag.cause.layer != layer { continue }
-    found.push(
-      (
-        :flag(i + 1),
-        flag.marks.flat_map(mark => {
-          center = mark.center else return along([mark.from.at, mark.to.at])
-          List.filled_by(48, n => {
-            (angle, radius) = (F64(n), F64(mark.width) / 2.0)
-            center.plus(Point {
-              x: rounded(radius * angle.cos()),
-              y: rounded(radius * angle.sin()),
-            })
-          })
-        }),
-      )
-    )
+    found.push((:flag(i + 1), flag.marks.flat_map(along_mark)))
   }
 
   found

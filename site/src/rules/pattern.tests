@@ -29,13 +29,14 @@ test "a cut opens all but the allowance, and the fold opens the rest" {
 test "a strip is flagged before each cut that makes it, and before no other step" {
   pattern =
     Pattern(design_of([box(100, 20, 120, 40, 1), box(20, 20, 40, 40, 1), box(42, 20, 60, 40, 1)]))
-  expect pattern.flags.map(flag => (flag.cause.shapes, flag.narrowest.width / 10)) == [((2, 3), 20)]
+  expect pattern.flags.map(flag => (flag.cause.shapes, flag.narrowest.width() / 10))
+    == [((2, 3), 20)]
   expect List.filled_by(9, n => pattern.warnings(step_at(n)).size) == [0, 0, 0, 1, 0, 0, 1, 0, 0]
 }
 
 test "a flag gives the width of the channel, even at its round ends" {
   pattern = Pattern(design_of([stroke([at(30, 50), at(70, 63)], 5, 1)], allowance: 400))
-  expect pattern.flags.map(flag => geometry.in_mm(flag.narrowest.width)) == ["5 mm"]
+  expect pattern.flags.map(flag => geometry.in_mm(flag.narrowest.width())) == ["5 mm"]
 }
 
 test "only the steps before the first changed cut are shared" {
@@ -63,7 +64,7 @@ test "on the largest panel, mirrors, the border, a long row and a flag are all i
   expect [at(493, 250), at(465, 110), at(210, 40)].all(point => topmost(stack, point) == 0)
   expect pattern.cuts.map(cut => cut.edges.size) == [4, 1, 50, 1]
   expect pattern.flags.map(flag => {
-    "{geometry.in_mm(flag.narrowest.width)} {flag.cause.side.name} in {flag.cause.layer + 1}"
+    "{geometry.in_mm(flag.narrowest.width())} {flag.cause.side.name} in {flag.cause.layer + 1}"
   }) == ["2.4 mm channel in 1"]
 }
 

@@ -9,7 +9,7 @@ import ./tangles { sized_tangle }
 fn titles(design: Design) -> List<Text> {
   Pattern(design).flags.map(flag => {
     names = flag.shape_ids().map(id => design.shape(id)?.name else "").join(" and ")
-    "{in_mm(flag.narrowest.width)} {flag.cause.side.name} in {flag.cause.layer + 1} by {names}"
+    "{in_mm(flag.narrowest.width())} {flag.cause.side.name} in {flag.cause.layer + 1} by {names}"
   })
 }
 

@@ -6,7 +6,7 @@ fn narrow_places(sample: Sample) -> List<Text> {
   Pattern(design).flags.map(flag => {
     (first, second) = flag.cause.shapes
     names = [first, second].map(id => design.shape(id)?.name else "").join(" and ")
-    "{flag.cause.layer + 1}: {flag.cause.side.name} of {in_mm(flag.narrowest.width)} by {names}"
+    "{flag.cause.layer + 1}: {flag.cause.side.name} of {in_mm(flag.narrowest.width())} by {names}"
   })
 }
 

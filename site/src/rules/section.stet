@@ -2,7 +2,7 @@
 import ./cuts { Edge }
 import ./flags { Flag }
 import ./geometry { Loop, Point, Segment, bounds, crossings, mm, rounded }
-import ./narrows { Mark }
+import ./marks { Mark }
 import ./panel { Panel, most_side }
 import ./pattern { Pattern, Percent, Step, edge_at, turned }
 
@@ -216,10 +216,10 @@ pub fn squeezes(flags: [Flag], layer: Size, line: Line) -> List<Squeeze> {
 
   // Several marks cross each place, and the narrowest stands for them all.
   var found = List<Squeeze>()
-  for mark in crossed.sorted_by(each => each.width) {
+  for mark in crossed.sorted_by(each => each.width()) {
     at = rounded(line.along(mark.middle()))
-    if found.all(other => (other.at - at).abs() > mark.width + mm) {
-      found.push(Squeeze { at, width: mark.width })
+    if found.all(other => (other.at - at).abs() > mark.width() + mm) {
+      found.push(Squeeze { at, width: mark.width() })
     }
   }
 
@@ -230,5 +230,5 @@ pub fn squeezes(flags: [Flag], layer: Size, line: Line) -> List<Squeeze> {
 pub fn Line.goes_across(self, mark: Mark) -> Bool {
   (heading, direction) = (@to.minus(@from), mark.direction())
   mark.middle().distance_to_segment(@from, @to) < 40.0
-    and (mark.is_circle() or heading.dot(direction).abs() >= heading.cross(direction).abs())
+    and (mark is :circle(_) or heading.dot(direction).abs() >= heading.cross(direction).abs())
 }

@@ -1,6 +1,6 @@
 // How a layer's guide is split over sheets of paper.
 import ./geometry { Bounds, Loop, Point, bounds, mm }
-import ./narrows { Mark }
+import ./marks { Mark }
 import ./panel { Extent, Panel }
 
 // This much of the panel prints at full size on A4 or Letter paper, sideways.
@@ -82,16 +82,17 @@ pub fn Part.may_show(self, points: [Point]) -> Bool {
 pub fn Part.may_show_mark(self, mark: Mark) -> Bool {
   claim if is_mark_on_sheet(mark, self) { result }
 
-  center = mark.center else return @may_show([mark.from.at, mark.to.at])
-  bounds([center]).grown(mark.width / 2 + line_reach).overlaps(@box())
+  match mark {
+    :line(line) => @may_show([line.from.at, line.to.at])
+    :circle(circle) => bounds([circle.center]).grown(circle.width / 2 + line_reach).overlaps(@box())
+  }
 }
 
 // An end of the mark is on the sheet, or its center if it's a circle.
 pub spec fn is_mark_on_sheet(mark: Mark, part: Part) -> Bool {
-  if mark.center is some(center) {
-    is_on_sheet(center, part)
-  } else {
-    is_on_sheet(mark.from.at, part) or is_on_sheet(mark.to.at, part)
+  match mark {
+    :line(line) => is_on_sheet(line.from.at, part) or is_on_sheet(line.to.at, part)
+    :circle(circle) => is_on_sheet(circle.center, part)
   }
 }
 

@@ -2,45 +2,45 @@
 import ./circle { Circle, largest_circle }
 import ./edge { EdgePoint, TracedLoop }
 import ./geometry { Point, mm, rounded, surrounds }
-import ./narrows { Mark, Side }
+import ./marks { CircleMark, LineMark, Mark, Side }
 import ./necks { has_room_or_mark, holds_circle }
 
-// The marks, and one more for each of these loops that needs it.
-pub fn with_small_pieces(marks: [Mark], loops: [TracedLoop], limit: Size) -> List<Mark> {
-  proved require limit > 5 and every mark in marks { mark.width < limit }
-  claim every mark in marks { result.has(mark) }
-  claim every mark in result { mark.width < limit }
+// The lines across necks and tapers, and then a mark for each of these loops that still needs one.
+pub fn with_small_pieces(lines: [LineMark], loops: [TracedLoop], limit: Size) -> List<Mark> {
+  proved require limit > 5 and every line in lines { line.width < limit }
+  claim every line in lines { result.has(:line(line)) }
+  claim every mark in result { mark.width() < limit }
   claim every traced in loops {
     has_room_or_mark(traced.fold, traced.is_island, result, limit - 5)
   }
 
-  groups = by_edge(marks)
-  var all = marks.list()
+  groups = by_edge(lines)
+  var marks = lines.map(line => Mark.line(line))
   for done, traced in loops {
     invariant every i in 0..done {
-      has_room_or_mark(loops[i].fold, loops[i].is_island, all, limit - 5)
+      has_room_or_mark(loops[i].fold, loops[i].is_island, marks, limit - 5)
     }
 
     edge = traced.fold.first() else continue
     side: Side = if traced.is_island { :strip } else { :channel }
     own = groups.get((edge, side)) else []
     if mark_of_whole(traced.fold, traced.points, side, own, limit) is some(mark) {
-      all.push(mark)
+      marks.push(mark)
     }
   }
 
-  all
+  marks
 }
 
-// The marks that start from each edge, on each side of it.
-fn by_edge(marks: [Mark]) -> Map<(Point, Side), List<Mark>> {
+// The lines that start from each edge, on each side of it.
+fn by_edge(lines: [LineMark]) -> Map<(Point, Side), List<LineMark>> {
   claim every key, group in result {
-    every mark in group { marks.has(mark) and (mark.from.place.edge, mark.side) == key }
+    every line in group { lines.has(line) and (line.from.place.edge, line.side) == key }
   }
 
-  var groups = Map<(Point, Side), List<Mark>>()
-  for mark in marks {
-    groups.get_or_insert((mark.from.place.edge, mark.side), []).push(mark)
+  var groups = Map<(Point, Side), List<LineMark>>()
+  for line in lines {
+    groups.get_or_insert((line.from.place.edge, line.side), []).push(line)
   }
 
   groups
@@ -50,36 +50,42 @@ fn by_edge(marks: [Mark]) -> Map<(Point, Side), List<Mark>> {
 // one that fits what she drew. It counts as narrower than another width only by more than this.
 const lost_to_tracing = 5
 
-// Marks an island or a hole that has no room for a circle as wide as the limit, unless the `marks`
+// Marks an island or a hole that has no room for a circle as wide as the limit, unless the `lines`
 // that start from its fold already give as small a width.
 fn mark_of_whole(
   fold: [Point],
   points: [EdgePoint],
   side: Side,
-  marks: [Mark],
+  lines: [LineMark],
   limit: Size,
 ) -> Mark? {
   proved require not fold.is_empty() and limit > lost_to_tracing
   proved require every point in points { point.place.edge == fold[0] }
-  proved require every mark in marks { mark.width < limit }
+  proved require every line in lines { line.width < limit }
   claim if result is some(mark) {
-    mark.width < limit and mark.side == side and mark.from.place.edge == fold[0]
+    mark.width() < limit and mark.side() == side and mark.anchor().place.edge == fold[0]
   } else {
-    not marks.is_empty()
+    not lines.is_empty()
       or any center: Point { holds_circle(fold, center, limit - lost_to_tracing) }
   }
 
   // If another edge lies inside this one, the gap between them is no wider than the largest circle.
-  if marks.any(mark => mark.to.place.edge != fold[0] and surrounds(fold, mark.to.at)) {
+  if lines.any(line => line.to.place.edge != fold[0] and surrounds(fold, line.to.at)) {
     return none
   }
 
   span = narrowest_span(points, side, limit)
-  enough = (span?.width else marks.map(mark => mark.width).min() else limit) - lost_to_tracing
+  enough = (span?.width else lines.map(line => line.width).min() else limit) - lost_to_tracing
   circle = largest_circle(fold, centers_along(points, side, enough), enough)
-  if circle.width >= enough { return span }
+  if circle.width >= enough { return span.map(line => Mark.line(line)) }
   (from, to) = span.map(each => (each.from, each.to)) else touching(circle, points)
-  Mark { from, to, side, width: circle.width, center: circle.center }
+  :circle(CircleMark {
+    center: circle.center,
+    anchor: from,
+    shapes: (from.shape, to.shape),
+    side,
+    width: circle.width,
+  })
 }
 
 // The centers of circles that are a little wider than this, and are set against a fold every few
@@ -106,7 +112,7 @@ const small_loop = 50.0 * F64(mm)
 
 // Measures a small loop as calipers would. A round or square piece is as wide as its circle, and
 // this gives that width more closely.
-fn narrowest_span(points: [EdgePoint], side: Side, limit: Size) -> Mark? {
+fn narrowest_span(points: [EdgePoint], side: Side, limit: Size) -> LineMark? {
   if points.sum(point => point.at.distance(point.after)) > small_loop { return none }
   spans = points.filter_map(point => span_from(point, points, side, limit))
   narrowest = try spans.min_by(span => span.width)
@@ -115,7 +121,7 @@ fn narrowest_span(points: [EdgePoint], side: Side, limit: Size) -> Mark? {
 
 // A line across the whole loop, square to its edge at one point, unless that's over the limit. It
 // starts from the far side, which may be a corner.
-fn span_from(point: EdgePoint, points: [EdgePoint], side: Side, limit: Size) -> Mark? {
+fn span_from(point: EdgePoint, points: [EdgePoint], side: Side, limit: Size) -> LineMark? {
   heading = point.heading()
   along = if side is :strip { Point { x: -heading.x, y: -heading.y } } else { heading }
   length = F64(along.dot(along)).sqrt()
@@ -129,5 +135,5 @@ fn span_from(point: EdgePoint, points: [EdgePoint], side: Side, limit: Size) -> 
 
   (from, width) = (points[farthest], F64(most - least) / length)
   across = from.at.stepped(from.at.plus(Point { x: -along.y, y: along.x }), width)
-  Mark { from, to: EdgePoint { ..point, at: across }, side, width: rounded(width) }
+  LineMark { from, to: EdgePoint { ..point, at: across }, side, width: rounded(width) }
 }

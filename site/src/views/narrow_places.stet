@@ -2,7 +2,7 @@
 import icons { Icon }
 import ../rules/flags { Flag }
 import ../rules/geometry { Point, in_mm }
-import ../rules/narrows { Mark }
+import ../rules/marks { Mark }
 import ../rules/panel { Panel }
 import ../rules/section { line_across }
 import ../state/room
@@ -106,10 +106,9 @@ pub view Marks(marks: [Mark]) {
 }
 
 fn path_of(mark: Mark) -> Text {
-  if mark.center is some(center) {
-    paths.circle(center, mark.width)
-  } else {
-    paths.line([mark.from.at, mark.to.at])
+  match mark {
+    :line(line) => paths.line([line.from.at, line.to.at])
+    :circle(circle) => paths.circle(circle.center, circle.width)
   }
 }
 

@@ -79,7 +79,7 @@ pub fn seam_length(cut: Cut) -> Text {
 }
 
 pub fn flag_title(design: Design, flag: Flag) -> Text {
-  "{in_mm(flag.narrowest.width)} {flag.cause.side.name} in {layer_name(design, flag.cause.layer).lower_ascii()}"
+  "{in_mm(flag.narrowest.width())} {flag.cause.side.name} in {layer_name(design, flag.cause.layer).lower_ascii()}"
 }
 
 pub fn flag_reason(design: Design, flag: Flag) -> Text {
@@ -99,12 +99,12 @@ pub fn flag_reason(design: Design, flag: Flag) -> Text {
   }
 
   // A ruler across such a piece shows more than the flag's width.
-  if flag.narrowest.is_circle() {
+  if flag.narrowest is :circle(_) {
     return "{place}. The {piece} needs room for a circle {needed} across, "
-      + "and the largest that fits is {in_mm(flag.narrowest.width)}."
+      + "and the largest that fits is {in_mm(flag.narrowest.width())}."
   }
 
-  has_circle = flag.marks.any(mark => mark.is_circle())
+  has_circle = flag.marks.any(mark => mark is :circle(_))
   room = if has_circle { " Each {piece} also needs room for a circle that wide." } else { "" }
   "{place}. It needs {needed} {purpose}.{room}"
 }
