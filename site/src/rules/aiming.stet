@@ -3,15 +3,21 @@
 import ./cuts { Cut }
 import ./design { Design }
 import ./flags { worst_spot }
-import ./geometry { Point, mm }
+import ./geometry { Loop, Point, Segment, bounds, crossings, mm, rounded }
 import ./marks { Mark }
 import ./panel { Panel }
 import ./pattern { Pattern }
-import ./section { Line, cutting_places, folded_ends, line_across, line_into, line_through }
+import ./section { Line, cutting_places, folded_ends }
 import ./shape { Shape }
 import ./slit { Slit, slit_of }
 
+// A line goes this far each way from its middle, or less if it's for a close look at a narrow
+// place.
 const usual_reach = 25 * mm
+const close_reach = 16 * mm
+
+// A line begins this far before the edge that it's to show.
+const lead_in = 8 * mm
 
 pub fn line_for_shape(pattern: Pattern, shape: Shape) -> Line {
   panel = pattern.panel
@@ -88,7 +94,7 @@ fn lines_over(slit: Slit, shape: Int, cuts: [Cut], panel: Panel) -> List<Line> {
     for share in [0.5, F64(along.dot(point.at.minus(from))) / F64(along.dot(along))] {
       middle = panel.nearest(from.toward(to, share))
       lines.push_unique(
-        line_through(middle, along.turned(), max(slit.reach + 8 * mm, usual_reach), panel)
+        line_through(middle, along.turned(), max(slit.reach + lead_in, usual_reach), panel)
       )
     }
   }
@@ -96,10 +102,53 @@ fn lines_over(slit: Slit, shape: Int, cuts: [Cut], panel: Panel) -> List<Line> {
   lines.filter(line => line.is_usable(panel))
 }
 
+// A level line that enters a loop halfway down its left side, through a margin round it.
+fn line_into(points: Loop, panel: Panel, margin: Int = 0) -> Line {
+  middle = bounds(points).middle()
+  side = crossings(points, middle.y).min() else middle.x
+  start = panel.nearest(Point {
+    x: min(max(side - margin - lead_in, 0), panel.width - 2 * usual_reach),
+    y: middle.y,
+  })
+
+  Line { from: start, to: Point { x: start.x + 2 * usual_reach, y: start.y } }
+}
+
+// A line that goes straight across a narrow place, from left to right.
+pub fn line_across(mark: Mark, panel: Panel) -> Line {
+  (middle, span) = (mark.middle(), mark.direction())
+  if span.dot(span) == 0 { return line_into([middle], panel) }
+
+  // Near the panel's edge the line is shorter, since to bend it would make the place look wider.
+  line_through(middle, span, min(panel.depth_of(middle), close_reach), panel)
+}
+
+// A line that goes this far each way from a point, or to the panel's edge, from left to right.
+fn line_through(middle: Point, way: Point, reach: Int, panel: Panel) -> Line {
+  [ahead, behind] = [middle.plus(way), middle.minus(way)].map(next => {
+    var share = F64(reach) / max(middle.distance(next), 1.0)
+    for (from, to, side) in [(middle.x, next.x, panel.width), (middle.y, next.y, panel.height)] {
+      if to != from {
+        share = min(share, F64((if to > from { side } else { 0 }) - from) / F64(to - from))
+      }
+    }
+
+    middle.toward(next, share)
+  }) else never
+
+  if ahead.x < behind.x {
+    Line { from: ahead, to: behind }
+  } else {
+    Line { from: behind, to: ahead }
+  }
+}
+
+const most_tries = 16
+
 // A few from all through a list, from its first. The golden ratio keeps them from falling at the
 // same place in each copy of a shape.
 fn scattered<T: Copy>(items: [T]) -> List<T> {
-  List.filled_by(min(items.size, 16), i => items[i * 618 % 1000 * items.size / 1000])
+  List.filled_by(min(items.size, most_tries), i => items[i * 618 % 1000 * items.size / 1000])
 }
 
 // The first line that shows the cuts best, where each cut matters more than all those after it.
@@ -118,18 +167,37 @@ fn best(lines: [Line], cuts: [Cut], slit: Slit?) -> Line {
 // How well a line shows a cut, from the worst. A slit has to be crossed from side to side.
 type Sight = missed | aslant | one_sided | full
 
+// A traced fold may be this much farther from a slit's middle than its reach.
+const fold_slack = mm / 10
+
 fn sight(line: Line, cut: Cut, slit: Slit?) -> Sight {
   if not shows(line, cut) { return :missed }
   Slit { axes, reach } = slit else return :full
-  middles = axes.filter_map(axis => line.square_crossing(axis))
+  middles = axes.filter_map(axis => square_crossing(line, axis))
   if middles.is_empty() { return :aslant }
 
   ends = folded_ends(cut.edges, line)
   has_both_sides = middles.any(middle => {
-    [-1, 1].all(side => ends.any(end => 0 < side * (end.at - middle) <= reach + 10))
+    [-1, 1].all(side => ends.any(end => 0 < side * (end.at - middle) <= reach + fold_slack))
   })
 
   if has_both_sides { :full } else { :one_sided }
+}
+
+// A line is square to another if it leans by no more than one in this many, or about three degrees.
+const square_slope = 20
+
+// Where a line crosses a segment, if it does so squarely.
+fn square_crossing(line: Line, segment: Segment) -> Int? {
+  (heading, way) = (line.to.minus(line.from), segment.1.minus(segment.0))
+  (first, second) = (line.aside(segment.0), line.aside(segment.1))
+  if (first > 0) == (second > 0)
+      or square_slope * heading.dot(way).abs() > heading.cross(way).abs() {
+    return none
+  }
+
+  at = rounded(line.along(segment.0.toward(segment.1, F64(first) / F64(first - second))))
+  if 0 <= at <= line.length() { at } else { none }
 }
 
 // Whether a line would show a cut's scissors mark, and then a hem to stitch.

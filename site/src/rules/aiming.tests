@@ -1,6 +1,6 @@
 import random
-import ./geometry { Point, mm, rounded }
-import ./helpers { at, box, by_shape, design_of, outline, stroke }
+import ./helpers { at, box, by_shape, design_of, outline, sized, stroke }
+import ./panel { usual_panel }
 import ./samples { Sample }
 import ./section { End, bands, pieces, squeezes }
 import ./shape { Channel, Mirror }
@@ -59,6 +59,20 @@ test "a dot has a scissors mark, though its cutting line is only a prick" {
 test "a hem shows where the section goes from tip to tip" {
   diamond = outline([at(40, 80), at(60, 70), at(80, 80), at(60, 90)], 2)
   expect_every_cut_seen(design_of([Shape { ..diamond, repeats: each(1, 2), spacing: 4200 }]))
+}
+
+test "the line across a narrow place is square to it" {
+  pattern = Pattern(design_of([box(20, 20, 40, 40, 1), box(20, 42, 40, 60, 1)]))
+  line = line_across(pattern.flags[0].spot(), usual_panel)
+  expect line.from.x == line.to.x
+    and rounded(F64(line.middle().y) / 10.0) == 410
+    and line.is_usable(usual_panel)
+  expect 2800 < line.from.x < 3200
+}
+
+test "the line into a shape stays on the smallest panel" {
+  expect line_into(box(45, 45, 60, 60, 1).points, sized(60, 60))
+    == Line { from: at(10, 52.5), to: at(60, 52.5) }
 }
 
 test "a level line into a shape's first cut is kept, if it shows each of its layers" (seed: u32) {

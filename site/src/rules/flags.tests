@@ -1,3 +1,4 @@
+import ./aiming { line_across }
 import ./design { Allowance }
 import ./geometry { Point, in_mm, rounded }
 import ./helpers { at, box, design_of, full_triangle, outline, small_triangle, stroke }
@@ -171,7 +172,7 @@ fn reaches(pattern: Pattern, tip: Point) -> Bool {
 
 // How wide the finished panel's band is in the middle of the section across a flag.
 fn width_in_section(pattern: Pattern, flag: Flag) -> Int {
-  line = section.line_across(flag.spot(), usual_panel)
+  line = line_across(flag.spot(), usual_panel)
   layers = List.filled_by(4, layer => section.pieces(pattern, layer, pattern.end(), line))
   band = section.bands(layers, line.length()).first_where(each => 2 * each.to >= line.length())
     else never
@@ -281,7 +282,7 @@ test "however a triangle lies, it passes with room for two allowances, and else 
     for flag in flags {
       expect ((flag.narrowest.width() + 5) / 10 * 10 - width).abs() <= 10
       expect (flag.cause.side is :strip) == (fill == 0)
-      expect section.line_across(flag.spot(), usual_panel).middle().distance(place(shift)) <= 10.0
+      expect line_across(flag.spot(), usual_panel).middle().distance(place(shift)) <= 10.0
     }
   }
 }

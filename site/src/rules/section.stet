@@ -1,7 +1,7 @@
 // What a slice through the panel shows. Places in it are distances from the start of its line.
 import ./cuts { Edge }
 import ./flags { Flag }
-import ./geometry { Loop, Point, Segment, bounds, crossings, mm, rounded }
+import ./geometry { Point, mm, rounded }
 import ./marks { Mark }
 import ./panel { Panel, most_side }
 import ./pattern { Pattern, Percent, Step, edge_at, turned }
@@ -17,64 +17,13 @@ pub fn Line.is_usable(self, panel: Panel) -> Bool {
   @length() >= shortest and panel.has(@from) and panel.has(@to)
 }
 
-fn Line.along(self, point: Point) -> F64 {
+// How far along the line a point is, from its start.
+pub fn Line.along(self, point: Point) -> F64 {
   F64(@to.minus(@from).dot(point.minus(@from))) / @from.distance(@to)
 }
 
-fn Line.aside(self, point: Point) -> Int { @to.minus(@from).cross(point.minus(@from)) }
-
-// Where the line crosses a segment, if it does so within about three degrees of square.
-pub fn Line.square_crossing(self, segment: Segment) -> Int? {
-  (heading, way) = (@to.minus(@from), segment.1.minus(segment.0))
-  (first, second) = (@aside(segment.0), @aside(segment.1))
-  if (first > 0) == (second > 0) or 20 * heading.dot(way).abs() > heading.cross(way).abs() {
-    return none
-  }
-
-  at = rounded(@along(segment.0.toward(segment.1, F64(first) / F64(first - second))))
-  if 0 <= at <= @length() { at } else { none }
-}
-
-// A level line that enters a loop halfway down its left side, through a margin round it.
-pub fn line_into(points: Loop, panel: Panel, margin: Int = 0) -> Line {
-  middle = bounds(points).middle()
-  side = crossings(points, middle.y).min() else middle.x
-  start = panel.nearest(Point {
-    x: min(max(side - margin - 8 * mm, 0), panel.width - 50 * mm),
-    y: middle.y,
-  })
-
-  Line { from: start, to: Point { x: start.x + 50 * mm, y: start.y } }
-}
-
-// A line that goes straight across a narrow place, from left to right.
-pub fn line_across(mark: Mark, panel: Panel) -> Line {
-  (middle, span) = (mark.middle(), mark.direction())
-  if span.dot(span) == 0 { return line_into([middle], panel) }
-
-  // Near the panel's edge the line is shorter, since to bend it would make the place look wider.
-  line_through(middle, span, min(panel.depth_of(middle), 16 * mm), panel)
-}
-
-// A line that goes this far each way from a point, or to the panel's edge, from left to right.
-pub fn line_through(middle: Point, way: Point, reach: Int, panel: Panel) -> Line {
-  [ahead, behind] = [middle.plus(way), middle.minus(way)].map(next => {
-    var share = F64(reach) / max(middle.distance(next), 1.0)
-    for (from, to, side) in [(middle.x, next.x, panel.width), (middle.y, next.y, panel.height)] {
-      if to != from {
-        share = min(share, F64((if to > from { side } else { 0 }) - from) / F64(to - from))
-      }
-    }
-
-    middle.toward(next, share)
-  }) else never
-
-  if ahead.x < behind.x {
-    Line { from: ahead, to: behind }
-  } else {
-    Line { from: behind, to: ahead }
-  }
-}
+// How far a point is to the right of the line, times the line's length.
+pub fn Line.aside(self, point: Point) -> Int { @to.minus(@from).cross(point.minus(@from)) }
 
 // Where a layer's cloth stops, and how much of it is turned under there. Tracing may have
 // moved the place by up to `blur`.
@@ -83,7 +32,12 @@ pub data End { at: Int, hem: Int = 0, is_sewn: Bool = false, blur: Int = 0 }
 // An unbroken run of one layer. Its ends may be beyond those of the line.
 pub data Piece { start: End, end: End }
 
-pub fn Piece.has_clashing_hems(self) -> Bool { @start.hem + @end.hem > @end.at - @start.at + 5 }
+// Widths are taken to the nearest tenth of a millimetre, so hems may overlap by half of that.
+const allowed_overlap = mm / 20
+
+pub fn Piece.has_clashing_hems(self) -> Bool {
+  @start.hem + @end.hem > @end.at - @start.at + allowed_overlap
+}
 
 pub fn pieces(pattern: Pattern, layer: Size, time: Int, line: Line) -> List<Piece> {
   // The whole panel is within this distance, so these two ends are always out of sight.
@@ -114,6 +68,12 @@ pub proof fn a_step_changes_only_its_row(
   }
 }
 
+// Two layers that are cut along one line may be traced this far apart.
+const tracing_blur = 3.0
+
+// A hem looks longer where the line meets it at a slant, but no more so than at this sine.
+const least_squareness = 0.4
+
 fn ends_on(edge: Edge, turn: Percent, sewn: Percent, line: Line) -> List<End> {
   points = edge_at(edge, turn)
   var ends = List<End>()
@@ -126,13 +86,13 @@ fn ends_on(edge: Edge, turn: Percent, sewn: Percent, line: Line) -> List<End> {
     // The very point of a corner has no hem, but the edge beside it has.
     hem = max(edge.cutting_line[i].distance(from), edge.cutting_line[next].distance(to))
 
-    // A hem looks longer where the line meets it at a slant, up to a limit at a glancing one.
+    // This is the sine of the angle between the line and the edge.
     squareness = F64((first - second).abs()) / (from.distance(to) * line.from.distance(line.to))
     ends.push(End {
       at: rounded(line.along(from.toward(to, F64(first) / F64(first - second)))),
-      hem: rounded(hem / max(squareness, 0.4)),
+      hem: rounded(hem / max(squareness, least_squareness)),
       is_sewn: i * 100 < points.size * sewn,
-      blur: rounded(3.0 / squareness),
+      blur: rounded(tracing_blur / squareness),
     })
   }
 
@@ -144,12 +104,18 @@ pub fn cutting_places(edges: [Edge], line: Line) -> List<Int> {
   edges.flat_map(edge => places_on(edge, line)).filter(at => 0 <= at <= line.length()).sorted()
 }
 
-// In a small hole the cutting line shrinks to a prick, which counts if it's within a hair.
+// In a small hole the cutting line shrinks to a prick, which counts if the line passes this near.
+const prick_reach = mm / 10
+
 fn places_on(edge: Edge, line: Line) -> List<Int> {
   ends = ends_on(edge, 0, 0, line)
   if not ends.is_empty() { return ends.map(end => end.at) }
   nearest = edge.cutting_line.min_by(point => line.aside(point).abs()) else return []
-  if line.aside(nearest).abs() <= 10 * line.length() { [rounded(line.along(nearest))] } else { [] }
+  if line.aside(nearest).abs() <= prick_reach * line.length() {
+    [rounded(line.along(nearest))]
+  } else {
+    []
+  }
 }
 
 // The ends that a cut leaves on the line, once it's folded.
@@ -207,6 +173,9 @@ fn End.among(self, others: [End]) -> End {
 // A narrow place that the line passes through.
 pub data Squeeze { at: Int, width: Size }
 
+// Two narrow places are shown as one unless they're this much more than a width apart.
+const least_between_squeezes = mm
+
 pub fn squeezes(flags: [Flag], layer: Size, line: Line) -> List<Squeeze> {
   var crossed = List<Mark>()
   for flag in flags {
@@ -218,7 +187,7 @@ pub fn squeezes(flags: [Flag], layer: Size, line: Line) -> List<Squeeze> {
   var found = List<Squeeze>()
   for mark in crossed.sorted_by(each => each.width()) {
     at = rounded(line.along(mark.middle()))
-    if found.all(other => (other.at - at).abs() > mark.width() + mm) {
+    if found.all(other => (other.at - at).abs() > mark.width() + least_between_squeezes) {
       found.push(Squeeze { at, width: mark.width() })
     }
   }
@@ -226,9 +195,12 @@ pub fn squeezes(flags: [Flag], layer: Size, line: Line) -> List<Squeeze> {
   found
 }
 
+// A line shows a narrow place if it passes this near the middle of its mark.
+const mark_reach = 0.4 * F64(mm)
+
 // A line that runs along a narrow strip doesn't show its width. A circle is as wide every way.
 pub fn Line.goes_across(self, mark: Mark) -> Bool {
   (heading, direction) = (@to.minus(@from), mark.direction())
-  mark.middle().distance_to_segment(@from, @to) < 40.0
+  mark.middle().distance_to_segment(@from, @to) < mark_reach
     and (mark is :circle(_) or heading.dot(direction).abs() >= heading.cross(direction).abs())
 }

@@ -33,13 +33,6 @@ test "the hems clash under a narrow strip, and just meet under one of two allowa
   expect squeezes(pattern.flags, 1, line) == []
 }
 
-test "the line across a narrow place is square to it" {
-  pattern = Pattern(design_of([box(20, 20, 40, 40, 1), box(20, 42, 40, 60, 1)]))
-  line = line_across(pattern.flags[0].spot(), usual_panel)
-  expect line.from.x == line.to.x and tenths(line.middle().y) == 410 and line.is_usable(usual_panel)
-  expect 2800 < line.from.x < 3200
-}
-
 test "a small hole's circle shows in a section that goes through it any way" {
   flags = Pattern(design_of([small_triangle(1)])).flags
   line = each(level(32.4, 52.4, 48.8), Line { from: at(42.4, 38.8), to: at(42.4, 58.8) })
@@ -93,8 +86,4 @@ test "a section can run from corner to corner of the largest panel" {
   line = Line { from: at(0, 1), to: at(499, 500) }
   found = bands(List.filled_by(4, layer => pieces(pattern, layer, 300, line)), line.length())
   expect found.map(band => (band.layer, tenths(band.to))) == [(0, 6647), (1, 6774), (0, 7057)]
-}
-
-test "the line into a shape stays on the smallest panel" {
-  expect line_into(box(45, 45, 60, 60, 1).points, sized(60, 60)) == level(10, 60, 52.5)
 }

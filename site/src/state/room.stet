@@ -1,7 +1,7 @@
 // Which part of the job is showing.
+import ../rules/aiming { line_across }
 import ../rules/flags { Flag }
 import ../rules/pattern { Step }
-import ../rules/section { line_across }
 import ./bench
 import ./pen
 import ./selection

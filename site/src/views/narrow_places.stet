@@ -1,10 +1,10 @@
 // The flags, as a list and as marks on the face.
 import icons { Icon }
+import ../rules/aiming { line_across }
 import ../rules/flags { Flag }
 import ../rules/geometry { Point, in_mm }
 import ../rules/marks { Mark }
 import ../rules/panel { Panel }
-import ../rules/section { line_across }
 import ../state/room
 import ../state/slice
 import ../state/studio
