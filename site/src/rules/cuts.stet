@@ -104,6 +104,7 @@ fn by_opener(design: Design, folds: [Fold]) -> List<Tracing> {
 
 fn measured(tracings: [Tracing], layer: Depth, allowance: Allowance) -> List<Cut> {
   claim every cut in result { cut.layer == layer and measures_its_folds(cut) }
+  claim every i, cut in result { cut.number == i + 1 }
   claim are_marked(result, allowance)
   claim every cut in result { marks_small_pieces(cut, allowance) }
   claim every cut in result { fall_short(cut.marks, allowance) }
@@ -119,7 +120,7 @@ fn cut_along(
   survey: Survey,
   allowance: Allowance,
 ) -> Cut {
-  claim result.layer == layer and result.points == tracing.points()
+  claim result.layer == layer and result.number == number and result.points == tracing.points()
   claim measures_its_folds(result)
   claim marks_every_neck(lines_among(result.marks), result.points, survey.points, 2 * allowance - 5)
   claim marks_small_pieces(result, allowance)

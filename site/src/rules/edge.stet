@@ -31,10 +31,7 @@ pub fn EdgePoint.heading(self) -> Point {
 }
 
 // The way that is square to the edge here, and leads into the cloth.
-pub fn EdgePoint.toward_cloth(self) -> Point {
-  along = @heading()
-  Point { x: -along.y, y: along.x }
-}
+pub fn EdgePoint.toward_cloth(self) -> Point { @heading().turned() }
 
 // Whether the edge turns here by more than about ten degrees.
 pub fn EdgePoint.is_corner(self) -> Bool {

@@ -70,8 +70,7 @@ pub fn Mark.direction(self) -> Point {
 // that, but at a corner it's the only one that shows the width.
 fn LineMark.direction(self) -> Point {
   if @from.is_corner() or @to.is_corner() { return @to.just_inside().minus(@from.just_inside()) }
-  along = @from.after.minus(@from.before).minus(@to.after.minus(@to.before))
-  Point { x: -along.y, y: along.x }
+  @from.after.minus(@from.before).minus(@to.after.minus(@to.before)).turned()
 }
 
 pub fn LineMark.squared_length(self) -> Int { @from.at.squared_distance(@to.at) }

@@ -11,8 +11,8 @@ import ./sheets { Part, is_mark_on_sheet, is_on_sheet, parts }
 pub fn labels_for(panel: Panel, layer: Int, cuts: [Cut], flags: [Flag]) -> List<Label> {
   // A sheet has the whole number of each cut and flag that's on it.
   claim every part in parts(panel) {
-    every i, cut in cuts {
-      if is_cut_on_sheet(cut, part) { shows_number(result, :cut(i + 1), part) }
+    every cut in cuts {
+      if is_cut_on_sheet(cut, part) { shows_number(result, :cut(cut.number), part) }
     }
   }
 
@@ -27,12 +27,12 @@ pub fn labels_for(panel: Panel, layer: Int, cuts: [Cut], flags: [Flag]) -> List<
   var layout = Layout(panel, inked_points(cuts))
   sheets = parts(panel)
   homes = cuts.map(cut => sheets.filter(part => has_line_on(cut, part)))
-  for i, cut in cuts { number_cut(edit layout, i + 1, cut, homes[i]) }
+  for i, cut in cuts { number_cut(edit layout, cut, homes[i]) }
   for i, flag in flags {
     if flag.cause.layer == layer { number_flag(edit layout, i + 1, flag, sheets) }
   }
 
-  for i, cut in cuts { number_openings(edit layout, i + 1, cut, homes[i]) }
+  for i, cut in cuts { number_openings(edit layout, cut, homes[i]) }
   layout.labels
 }
 
@@ -73,11 +73,11 @@ fn within(part: Part, choices: [Label]) -> List<Label> {
   choices.filter(label => part.box().holds(label.box()))
 }
 
-fn number_cut(edit layout: Layout, number: Int, cut: Cut, homes: [Part]) {
+fn number_cut(edit layout: Layout, cut: Cut, homes: [Part]) {
   claim every label in old layout.labels { layout.labels.has(label) }
-  claim every part in homes { shows_number(layout.labels, :cut(number), part) }
+  claim every part in homes { shows_number(layout.labels, :cut(cut.number), part) }
 
-  subject = Subject.cut(number)
+  subject = Subject.cut(cut.number)
   for part in homes {
     if is_numbered(layout.labels, subject, part) { continue }
     layout.add(cut_label(layout, subject, cut, part, homes))
@@ -109,10 +109,10 @@ fn pointing_at(
   layout.clearest(within(part, choices), homes) else layout.nearest_room(choices[0], part, homes)
 }
 
-fn number_openings(edit layout: Layout, number: Int, cut: Cut, homes: [Part]) {
+fn number_openings(edit layout: Layout, cut: Cut, homes: [Part]) {
   claim every label in old layout.labels { layout.labels.has(label) }
 
-  subject = Subject.cut(number)
+  subject = Subject.cut(cut.number)
   targets = layout.labels.filter(label => label.subject == subject).map(label => label.target)
   for edge in cut.edges {
     if edge.is_island { continue }
@@ -134,11 +134,7 @@ fn beside(subject: Subject, edge: Edge) -> List<Label> {
   List.filled_by(edge.fold.size.ceil_div(5), i => {
     target = edge.fold[5 * i]
     along = edge.fold[(5 * i + 1) % edge.fold.size].minus(target)
-    Label {
-      subject,
-      at: target.stepped(target.plus(Point { x: -along.y, y: along.x }), 240.0),
-      target,
-    }
+    Label { subject, at: target.stepped(target.plus(along.turned()), 240.0), target }
   })
 }
 

@@ -9,7 +9,7 @@ import ./sheets { join_marks }
 import ./tangles { tangle }
 
 fn labels_of(pattern: Pattern, layer: Int) -> List<Label> {
-  labels_for(pattern.panel, layer, pattern.cuts.filter(cut => cut.layer == layer), pattern.flags)
+  labels_for(pattern.panel, layer, pattern.cuts_in(layer), pattern.flags)
 }
 
 // Points all along a line, ten to each step.

@@ -134,6 +134,6 @@ fn span_from(point: EdgePoint, points: [EdgePoint], side: Side, limit: Size) -> 
   }
 
   (from, width) = (points[farthest], F64(most - least) / length)
-  across = from.at.stepped(from.at.plus(Point { x: -along.y, y: along.x }), width)
+  across = from.at.stepped(from.at.plus(along.turned()), width)
   LineMark { from, to: EdgePoint { ..point, at: across }, side, width: rounded(width) }
 }

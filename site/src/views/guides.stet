@@ -92,7 +92,9 @@ table advice(order: Order) -> Str {
 view CutsOfLayer(layer: Size) {
   <ol class="order">
     for i, cut in cuts_in(layer) key i {
-      <li>"{words.shape_name(studio.design, cut.shape)}, {words.seam_length(cut)} of seam"</li>
+      <li value={cut.number}>
+        "{words.shape_name(studio.design, cut.shape)}, {words.seam_length(cut)} of seam"
+      </li>
     }
   </ol>
 }

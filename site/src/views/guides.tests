@@ -48,6 +48,7 @@ test "a narrow place is on its own layer's guide, and the cuts are numbered in o
     and tab.texts(css(".flag-number")) == ["1"]
   expect tab.texts(css(".order li")).map(line => Text(line.cut(',').0))
     == ["Alone", "Left", "Right"]
+  expect tab.texts(css(`.order li[value="2"]`))[0].starts_with("Left")
 }
 
 test "on paper a guide is at full size and fits a sheet, even from a phone" {

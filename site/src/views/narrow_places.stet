@@ -115,8 +115,7 @@ fn path_of(mark: Mark) -> Text {
 // The number stands to one side of the line across the place, which the section takes. It's on the
 // side that's nearer the middle of the panel, so that it isn't cut off.
 fn pin_offset(spot: Mark, panel: Panel) -> Point {
-  (origin, across) = (Point { x: 0, y: 0 }, spot.direction())
-  aside = Point { x: -across.y, y: across.x }
+  (origin, aside) = (Point { x: 0, y: 0 }, spot.direction().turned())
   inward = panel.middle().minus(spot.middle())
   distance = if aside.dot(inward) < 0 { -900.0 } else { 900.0 }
   origin.toward(aside, distance / max(origin.distance(aside), 1.0))
