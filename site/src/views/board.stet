@@ -3,9 +3,8 @@ import browser
 import page
 import extra/gestures { Motion }
 import extra/zoomable { Zoom, Zoomable }
-import extra/zoomable/zoom { Extent }
+import ../rules/framing
 import ../rules/geometry { Point }
-import ../rules/panel { usual_panel }
 import ../rules/pattern { Step }
 import ../rules/section { Line }
 import ../state/crosshair
@@ -32,18 +31,7 @@ pub view Board() {
   var pinched_to: Zoom? = none
 
   live probed: Point? = if @uses_keys { crosshair.at } else { @hovered }
-
-  // The frame has the usual panel's proportions, and any other is fitted into it. Handles and
-  // numbers keep their size on the screen, and lines grow with the zoom once they're at full size.
-  live bulk = studio.panel.bulk()
-  live scale = @bulk / @zoom.scale
-  live line_weight = max(@scale, min(@bulk, 1.0))
-
-  live most_zoom = 8.0 * max(@bulk, 1.0)
-
-  // How much of the frame the face fills each way, before any zoom.
-  live width_share = F64(studio.panel.width) / (F64(usual_panel.width) * @bulk)
-  live height_share = F64(studio.panel.height) / (F64(usual_panel.height) * @bulk)
+  live scale = framing.handle_scale(studio.panel, @zoom)
 
   task show_whole_panel {
     restart on studio.panel
@@ -68,12 +56,8 @@ pub view Board() {
 
   fn follow(motion: Motion) {
     frame = page.rect(pinch.frame) else panic("the board has a frame")
-    @zoom.follow(
-      Motion { ..motion, x: motion.x - frame.x, y: motion.y - frame.y },
-      Extent(frame.width, frame.width * @width_share),
-      Extent(frame.height, frame.height * @height_share),
-      @most_zoom,
-    )
+    in_frame = Motion { ..motion, x: motion.x - frame.x, y: motion.y - frame.y }
+    framing.follow(edit @zoom, in_frame, studio.panel, frame.width, frame.height)
   }
 
   // A press that takes hold of nothing is left to the frame round the face, which pans.
@@ -85,27 +69,24 @@ pub view Board() {
     }
   }
 
-  fn center_on_crosshair() {
-    (panel, at) = (studio.panel, crosshair.at)
-    @zoom = Zoom.new(
-      scale: @zoom.scale,
-      x: centered(at.x, panel.width, F64(usual_panel.width) * @scale),
-      y: centered(at.y, panel.height, F64(usual_panel.height) * @scale),
-    )
-  }
-
   <div
     class="board"
-    style.--face-width="{100.0 * @width_share}%"
-    style.--face-height="{100.0 * @height_share}%"
+    style.--face-width="{100.0 * framing.width_share(studio.panel)}%"
+    style.--face-height="{100.0 * framing.height_share(studio.panel)}%"
     on.mount={hear_fingers()}
   >
-    <Zoomable class="frame" label="The panel" zoom={edit @zoom} most={@most_zoom} fills>
+    <Zoomable
+      class="frame"
+      label="The panel"
+      zoom={edit @zoom}
+      most={framing.most_zoom(studio.panel)}
+      fills
+    >
       <svg
         id="face"
         class.drawing={pen.kind is not none}
         viewBox="0 0 {studio.panel.width} {studio.panel.height}"
-        style.--line-weight={@line_weight}
+        style.--line-weight={framing.line_weight(studio.panel, @zoom)}
         role="img"
         aria-label="The face of the panel"
         on.pointerdown={press(event)}
@@ -130,16 +111,12 @@ pub view Board() {
         if @uses_keys { <Crosshair scale={@scale}/> }
       </svg>
     </Zoomable>
-    <CrosshairKeys is_active={edit @uses_keys} on.key={center_on_crosshair()}/>
+    <CrosshairKeys
+      is_active={edit @uses_keys}
+      on.key={@zoom = framing.centered_on(crosshair.at, studio.panel, @zoom)}
+    />
     if @probed is some(point) and hand.held is none { <Probe point={point}/> }
   </div>
-}
-
-// The share of a side to put in the middle of the frame, which shows this much of it. The panel
-// stops where its edge meets the frame's.
-fn centered(place: Int, side: Int, shown: F64) -> F64 {
-  half = min(shown / F64(side), 1.0) / 2.0
-  (F64(place) / F64(side)).clamp(half, 1.0 - half)
 }
 
 view Overlay(scale: F64) {
