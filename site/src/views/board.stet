@@ -1,7 +1,4 @@
 // The panel on the table: its face, and what lies over that.
-import browser
-import page
-import extra/gestures { Motion }
 import extra/zoomable { Zoom, Zoomable }
 import ../rules/framing
 import ../rules/geometry { Point }
@@ -10,7 +7,6 @@ import ../rules/section { Line }
 import ../state/crosshair
 import ../state/hand { contact_of }
 import ../state/pen
-import ../state/pinch
 import ../state/room
 import ../state/selection
 import ../state/slice
@@ -19,6 +15,7 @@ import ./crosshair_keys { Crosshair, CrosshairKeys }
 import ./face { Face }
 import ./narrow_places { FlagMark }
 import ./paths
+import ./pinch { PinchToZoom }
 import ./probe { Probe }
 import ./sketch { Draft, Handles, QuickFace }
 
@@ -27,9 +24,6 @@ pub view Board() {
   var hovered: Point? = none
   var uses_keys = false
 
-  // The zoom as a finger lifts from a pinch, which the frame may take for a double tap.
-  var pinched_to: Zoom? = none
-
   live probed: Point? = if @uses_keys { crosshair.at } else { @hovered }
   live scale = framing.handle_scale(studio.panel, @zoom)
 
@@ -37,27 +31,6 @@ pub view Board() {
     restart on studio.panel
 
     @zoom = Zoom.new()
-  }
-
-  // The frame can't follow a pinch by itself, since it isn't told of a finger that's on a shape or
-  // outside it.
-  fn hear_fingers() {
-    window.on_pointerdown(event => pinch.land(event), capture: true)
-    window.on_pointermove(event => follow(pinch.slide(event) else return), capture: true)
-    window.on_pointercancel(event => pinch.lift(event), capture: true)
-    window.on_pointerup(event => lift(event), capture: true)
-    window.on_pointerup(_ => @zoom = @pinched_to.take() else return)
-  }
-
-  fn lift(event: browser.PointerEvent) {
-    if pinch.is_under_way { @pinched_to = @zoom }
-    pinch.lift(event)
-  }
-
-  fn follow(motion: Motion) {
-    frame = page.rect(pinch.frame) else panic("the board has a frame")
-    in_frame = Motion { ..motion, x: motion.x - frame.x, y: motion.y - frame.y }
-    framing.follow(edit @zoom, in_frame, studio.panel, frame.width, frame.height)
   }
 
   // A press that takes hold of nothing is left to the frame round the face, which pans.
@@ -69,11 +42,11 @@ pub view Board() {
     }
   }
 
-  <div
+  <PinchToZoom
     class="board"
     style.--face-width="{100.0 * framing.width_share(studio.panel)}%"
     style.--face-height="{100.0 * framing.height_share(studio.panel)}%"
-    on.mount={hear_fingers()}
+    zoom={edit @zoom}
   >
     <Zoomable
       class="frame"
@@ -116,7 +89,7 @@ pub view Board() {
       on.key={@zoom = framing.centered_on(crosshair.at, studio.panel, @zoom)}
     />
     if @probed is some(point) and hand.held is none { <Probe point={point}/> }
-  </div>
+  </PinchToZoom>
 }
 
 view Overlay(scale: F64) {

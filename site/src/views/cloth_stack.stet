@@ -6,9 +6,9 @@ import ../rules/design { Layer, least_allowance, least_layers, most_allowance }
 import ../rules/dye { Dye }
 import ../rules/geometry { in_mm }
 import ../rules/shape { most_layers }
-import ../state/pinch
 import ../state/studio
 import ./length_field { LengthField }
+import ./pinch
 import ./swatch { Swatch }
 
 pub view ClothStack() {

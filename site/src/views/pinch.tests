@@ -2,10 +2,10 @@
 import json
 import random
 import test_tabs { BrowserTab, css, open_blank_tab, wait }
-import ./rules/design { Design }
-import ./rules/helpers { box, design_of, sized }
-import ./rules/samples { Sample }
-import ./visitor { colors_at, green, red, window }
+import ../rules/design { Design }
+import ../rules/helpers { box, design_of, sized }
+import ../rules/samples { Sample }
+import ../visitor { colors_at, green, red, window }
 
 with test_tabs
 
@@ -26,12 +26,12 @@ fn pixels(tab: BrowserTab, place: Place) -> Place {
   (frame.x + place.0 * frame.width / 240.0, frame.y + place.1 * frame.height / 160.0)
 }
 
-fn land(tab: BrowserTab, finger: Int, place: Place) {
+fn put_finger(tab: BrowserTab, finger: Int, place: Place) {
   (x, y) = pixels(tab, place)
   tab.finger_down(css(".app"), x, y, finger: finger)
 }
 
-fn slide(tab: BrowserTab, finger: Int, place: Place) {
+fn move_finger(tab: BrowserTab, finger: Int, place: Place) {
   (x, y) = pixels(tab, place)
   tab.finger_move(css(".app"), x, y, finger: finger)
 }
@@ -54,11 +54,11 @@ test "a pinch on the Reef fish zooms in, and leaves its one narrow place" {
 
   tab = open_tablet(Sample.fish.design())
   tab.click(tool)
-  land(tab, 1, (x, y))
-  slide(tab, 1, (x - drag, y))
-  land(tab, 2, (135, 95))
-  slide(tab, 1, (x - drag - 15.0, y - 15.0))
-  slide(tab, 2, (150, 110))
+  put_finger(tab, 1, (x, y))
+  move_finger(tab, 1, (x - drag, y))
+  put_finger(tab, 2, (135, 95))
+  move_finger(tab, 1, (x - drag - 15.0, y - 15.0))
+  move_finger(tab, 2, (150, 110))
   for finger in 1..=2 { tab.finger_up(finger: finger) }
 
   (across, down) = (135.0 - x + drag, 95.0 - y)
@@ -84,34 +84,34 @@ test "whatever two or three fingers do, and with any tool, her work stays as it 
   tab.click(control)
   if control is "Outline" | "Line" {
     for corner in [(150.0, 100.0), (200.0, 100.0)] {
-      land(tab, 1, corner)
+      put_finger(tab, 1, corner)
       tab.finger_up()
     }
 
     expect tab.is_visible("2 corners so far")
   }
 
-  before = work(tab)
+  as_it_was = work(tab)
   var rng = random.new(control.size)
   for first in landings {
     var places = landings.filter(place => place != first)
     rng.shuffle(edit places)
     var down: List<Int> = [1]
-    land(tab, 1, first)
-    if first.1 > 0.0 and first.1 < 160.0 and rng.chance(0.6) { slide(tab, 1, (110, 120)) }
+    put_finger(tab, 1, first)
+    if first.1 > 0.0 and first.1 < 160.0 and rng.chance(0.6) { move_finger(tab, 1, (110, 120)) }
 
     // A finger that's left may go on moving, and another may join it.
     for finger in 2..=2 + rng.below(2) {
-      land(tab, finger, places[finger])
+      put_finger(tab, finger, places[finger])
       down.push(finger)
       rng.shuffle(edit down)
-      slide(tab, down[0], (240.0 * rng.float(), 160.0 * rng.float()))
+      move_finger(tab, down[0], (240.0 * rng.float(), 160.0 * rng.float()))
       tab.finger_up(finger: down.remove(rng.below(2)))
-      slide(tab, down[0], (240.0 * rng.float(), 160.0 * rng.float()))
+      move_finger(tab, down[0], (240.0 * rng.float(), 160.0 * rng.float()))
     }
 
     tab.finger_up(finger: down[0])
-    expect work(tab) == before and tab.count(css(".quick-face")) == 0
+    expect work(tab) == as_it_was and tab.count(css(".quick-face")) == 0
     tab.press_in(css(".zoomable-frame"), "0")
     expect scale(tab).is_near(1.0, 0.001)
   }
@@ -121,11 +121,11 @@ test "what's between the fingers stays there, though one is off the cloth" {
   tab = open_tablet(design_of([box(20, 20, 140, 80, 1)], panel: sized(each(240, 160), 160)))
   (face, start, end) =
     (tab.bounding_box(css("#face")), pixels(tab, (120, 120)), pixels(tab, (130, 100)))
-  land(tab, 1, (120, 75))
-  land(tab, 2, (120, 165))
+  put_finger(tab, 1, (120, 75))
+  put_finger(tab, 2, (120, 165))
   for x in [120.0, 130.0] {
-    slide(tab, 2, (x, 190))
-    slide(tab, 1, (x, 10))
+    move_finger(tab, 2, (x, 190))
+    move_finger(tab, 1, (x, 10))
   }
 
   for finger in 1..=2 { tab.finger_up(finger: finger) }
@@ -138,16 +138,16 @@ test "what's between the fingers stays there, though one is off the cloth" {
 
 test "one finger drags a shape again, once a pinch has ended or been interrupted" {
   tab = open_tablet(window())
-  land(tab, 1, (60, 55))
-  land(tab, 2, (170, 40))
+  put_finger(tab, 1, (60, 55))
+  put_finger(tab, 2, (170, 40))
   if each(false, true) {
     tab.cancel_touch()
   } else {
     for finger in 1..=2 { tab.finger_up(finger: finger) }
   }
 
-  land(tab, 1, (60, 55))
-  slide(tab, 1, (160, 55))
+  put_finger(tab, 1, (60, 55))
+  move_finger(tab, 1, (160, 55))
   tab.finger_up()
   expect colors_at(tab, [65.0, 165.0], 65) == [red, green] and scale(tab).is_near(1.0, 0.001)
 }
@@ -160,7 +160,7 @@ test "a second finger drops a cloth that the first is dragging up the stack" {
   wait(1s)
   tab.finger_move(handle, 10, -80)
   if has_second {
-    land(tab, 2, (170, 40))
+    put_finger(tab, 2, (170, 40))
     tab.finger_up(finger: 2)
   }
 
