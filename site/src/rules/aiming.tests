@@ -1,8 +1,8 @@
 import random
-import ./helpers { at, box, by_shape, design_of, outline, sized, stroke }
+import ./helpers { at, bands_along, box, by_shape, design_of, outline, sized, stroke, tenths }
 import ./panel { usual_panel }
 import ./samples { Sample }
-import ./section { End, bands, pieces, squeezes }
+import ./section { End, pieces, squeezes }
 import ./shape { Channel, Mirror }
 import ./tangles
 
@@ -47,12 +47,12 @@ test "so is any cut, and a flagged one at its narrow place" (seed: u32) {
 }
 
 test "a dot has a scissors mark, though its cutting line is only a prick" {
-  for tenths in 10..=32 {
-    design = design_of([stroke([at(60.13, 80.27)], F64(tenths) / 10.0, 1)])
+  for width in 100..=320 by 10 {
+    design = design_of([stroke([at(60.13, 80.27)], F64(width) / 100.0, 1)])
     expect_every_cut_seen(design)
     pattern = Pattern(design)
     expect squeezes(pattern.flags, 0, line_for_cut(design, pattern, 0)).size
-      == if tenths < 30 { 1 } else { 0 }
+      == if width < 300 { 1 } else { 0 }
   }
 }
 
@@ -64,9 +64,7 @@ test "a hem shows where the section goes from tip to tip" {
 test "the line across a narrow place is square to it" {
   pattern = Pattern(design_of([box(20, 20, 40, 40, 1), box(20, 42, 40, 60, 1)]))
   line = line_across(pattern.flags[0].spot(), usual_panel)
-  expect line.from.x == line.to.x
-    and rounded(F64(line.middle().y) / 10.0) == 410
-    and line.is_usable(usual_panel)
+  expect line.from.x == line.to.x and tenths(line.middle().y) == 410 and line.is_usable(usual_panel)
   expect 2800 < line.from.x < 3200
 }
 
@@ -94,8 +92,7 @@ test "a level line into a shape's first cut is kept, if it shows each of its lay
 
 // The widths of the colors that lie wholly between A and B, on the finished face.
 fn widths(pattern: Pattern, line: Line) -> List<Int> {
-  found =
-    bands(List.filled_by(4, layer => pieces(pattern, layer, pattern.end(), line)), line.length())
+  found = bands_along(line, pattern, pattern.end())
   found[1..max(found.size - 1, 1)].map(band => band.to - band.from)
 }
 

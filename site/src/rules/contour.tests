@@ -1,18 +1,11 @@
 import ./cloth { Cloth }
 import ./field { Relief }
-import ./geometry { Bounds, bounds, rounded }
-import ./helpers { at, box, channel, outline, stroke }
+import ./helpers { Shift, at, box, channel, extent, outline, stroke }
 import ./panel { usual_panel }
 import ./shape { Shape }
 
 fn traced(shapes: [Shape], layer: Int) -> List<Opening> {
   openings(Relief(shapes, 3, usual_panel).fields[layer])
-}
-
-// The left, top, right and bottom of a loop, in tenths of a millimetre.
-fn extent(points: Loop) -> List<Int> {
-  Bounds { left, top, right, bottom } = bounds(points)
-  [left, top, right, bottom].map(length => rounded(F64(length) / 10.0))
 }
 
 test "each layer's opening nests inside the one above, by a channel's width" {
@@ -54,7 +47,6 @@ test "a dot's edge is a circle, to a twentieth of a millimetre" {
 }
 
 type Hairline = Int where 2 <= it < 50
-type Shift = Int where 0 <= it < 50
 
 test "a sliver that passes between the nodes is kept, and so is what it surrounds" (
   gap: Hairline,

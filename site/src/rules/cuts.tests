@@ -1,5 +1,5 @@
-import ./geometry { Bounds, Point, bounds, in_mm, rounded }
-import ./helpers { at, box, channel, design_of, outline, stroke }
+import ./geometry { Point, in_mm, rounded }
+import ./helpers { Shift, at, box, channel, design_of, extent, outline, stroke }
 import ./marks { Side }
 import ./shape { Shape }
 
@@ -11,12 +11,6 @@ fn narrowest(shapes: [Shape], side: Side, allowance: Allowance = 150) -> Text? {
 
 fn is_clear(shapes: [Shape], allowance: Allowance = 150) -> Bool {
   cuts_for(design_of(shapes, allowance: allowance)).all(cut => cut.marks.is_empty())
-}
-
-// The left, top, right and bottom of a loop, in tenths of a millimetre.
-fn extent(points: Loop) -> List<Int> {
-  Bounds { left, top, right, bottom } = bounds(points)
-  [left, top, right, bottom].map(length => rounded(F64(length) / 10.0))
 }
 
 test "cuts go from the top layer down, and the base has none" {
@@ -82,8 +76,7 @@ test "a long taper and a tiny triangle are marked, and an ordinary corner isn't"
   expect is_clear([outline([at(20, 20), at(50, 20), at(35, 46)], 1)])
 }
 
-// A shift moves a shape off the grid, and a turn is in degrees.
-type Shift = Int where 0 <= it < 50
+// A turn is in degrees.
 type Turn = Int where 0 <= it < 180
 type Halves = Int where 2 <= it <= 8
 

@@ -1,10 +1,11 @@
 import ./aiming { line_across }
 import ./design { Allowance }
 import ./geometry { Point, in_mm, rounded }
-import ./helpers { at, box, design_of, full_triangle, outline, small_triangle, stroke }
+import ./helpers {
+  Shift, at, bands_along, box, design_of, flags_in, full_triangle, outline, small_triangle, stroke,
+}
 import ./panel { usual_panel }
 import ./pattern { Pattern, step_at }
-import ./section
 import ./shape { Shape }
 
 // These two triangles point at each other, 2.2 mm apart.
@@ -17,9 +18,7 @@ fn right(fill: Depth) -> Shape {
 fn window() -> Shape { box(15, 20, 70, 60, 1) }
 
 fn titles(shapes: [Shape], allowance: Allowance = 150) -> List<Text> {
-  Pattern(design_of(shapes, allowance: allowance)).flags.map(
-    flag => "{in_mm(flag.narrowest.width())} {flag.cause.side.name} in layer {flag.cause.layer + 1}"
-  )
+  flags_in(design_of(shapes, allowance: allowance))
 }
 
 test "two points that are too near are flagged before each of their cuts" {
@@ -122,8 +121,7 @@ test "a tooth of 45 degrees needs no room of its own" {
   expect titles([outline(points, 1)], allowance: 400) == []
 }
 
-// A shift moves a place off the grid. Turns and angles are in degrees.
-type Shift = Int where 0 <= it < 50
+// Turns and angles are in degrees.
 type Turn = Int where 0 <= it < 360
 type Tenths = Int where 10 <= it <= 40
 
@@ -173,8 +171,7 @@ fn reaches(pattern: Pattern, tip: Point) -> Bool {
 // How wide the finished panel's band is in the middle of the section across a flag.
 fn width_in_section(pattern: Pattern, flag: Flag) -> Int {
   line = line_across(flag.spot(), usual_panel)
-  layers = List.filled_by(4, layer => section.pieces(pattern, layer, pattern.end(), line))
-  band = section.bands(layers, line.length()).first_where(each => 2 * each.to >= line.length())
+  band = bands_along(line, pattern, pattern.end()).first_where(each => 2 * each.to >= line.length())
     else never
   band.to - band.from
 }

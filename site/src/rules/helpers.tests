@@ -1,8 +1,13 @@
-// Short ways to write designs in tests. Their lengths are in millimetres.
+// Short ways for tests to write designs, with lengths in millimetres, and to read their patterns.
 import ./design { Allowance, Design }
-import ./geometry { Point, rounded }
+import ./geometry { Bounds, Loop, Point, bounds, in_mm, rounded }
 import ./panel { Panel, usual_panel }
+import ./pattern { Pattern }
+import ./section { Band, Line, bands, pieces }
 import ./shape { Channel, Depth, Shape }
+
+// Moves a place off the tracing grid, by this many hundredths of a millimetre.
+pub type Shift = Int where 0 <= it < 50
 
 pub fn at(x: F64, y: F64) -> Point { Point { x: rounded(x * 100.0), y: rounded(y * 100.0) } }
 
@@ -78,4 +83,27 @@ pub fn run_together() -> Design {
     named("Near", box(92, 20, 130, 60, 1)),
     named("Bar", box(50, 20, 90, 60, 1)),
   ])
+}
+
+pub fn tenths(length: Int) -> Int { rounded(F64(length) / 10.0) }
+
+// The left, top, right and bottom of a loop, in tenths of a millimetre.
+pub fn extent(points: Loop) -> List<Int> {
+  Bounds { left, top, right, bottom } = bounds(points)
+  [left, top, right, bottom].map(tenths)
+}
+
+// Each flag in words, as "2 mm strip in layer 1", and if asked, "by Left and Right".
+pub fn flags_in(design: Design, with_shapes: Bool = false) -> List<Text> {
+  Pattern(design).flags.map(flag => {
+    names = flag.shape_ids().map(id => design.shape(id)?.name else never).join(" and ")
+    "{in_mm(flag.narrowest.width())} {flag.cause.side.name} in layer {flag.cause.layer + 1}"
+      + if with_shapes { " by {names}" } else { "" }
+  })
+}
+
+// What a section shows from above, at this time.
+pub fn bands_along(line: Line, pattern: Pattern, time: Int) -> List<Band> {
+  layers = List.filled_by(pattern.layer_count, layer => pieces(pattern, layer, time, line))
+  bands(layers, line.length())
 }

@@ -2,7 +2,7 @@ import ./cloth { topmost }
 import ./drawing { Drawing, Spot, spot_at }
 import ./field
 import ./geometry { Point }
-import ./helpers { at, box, channel, design_of, outline, sized, stroke }
+import ./helpers { at, box, channel, design_of, flags_in, outline, sized, stroke }
 import ./panel { usual_panel }
 import ./shape { Channel, Depth, Mirror, Shape }
 import ./tangles { sized_tangle, tangle }
@@ -35,8 +35,8 @@ test "a strip is flagged before each cut that makes it, and before no other step
 }
 
 test "a flag gives the width of the channel, even at its round ends" {
-  pattern = Pattern(design_of([stroke([at(30, 50), at(70, 63)], 5, 1)], allowance: 400))
-  expect pattern.flags.map(flag => geometry.in_mm(flag.narrowest.width())) == ["5 mm"]
+  design = design_of([stroke([at(30, 50), at(70, 63)], 5, 1)], allowance: 400)
+  expect flags_in(design) == ["5 mm channel in layer 1"]
 }
 
 test "only the steps before the first changed cut are shared" {
@@ -46,26 +46,23 @@ test "only the steps before the first changed cut are shared" {
 }
 
 test "on the largest panel, mirrors, the border, a long row and a flag are all in their places" {
-  pattern = Pattern(
-    design_of(
-      [
-        Shape { ..stroke([at(30, 40)], 10, 1), mirror: :both },
-        box(480, 200, 500, 300, 1),
-        Shape { ..stroke([at(15, 100), at(15, 120)], 3, 1), repeats: 50, spacing: 900 },
-        outline([at(440, 450), at(444.8, 450), at(442.4, 446.8)], 1),
-      ],
-      panel: sized(500, 500),
-    )
+  design = design_of(
+    [
+      Shape { ..stroke([at(30, 40)], 10, 1), mirror: :both },
+      box(480, 200, 500, 300, 1),
+      Shape { ..stroke([at(15, 100), at(15, 120)], 3, 1), repeats: 50, spacing: 900 },
+      outline([at(440, 450), at(444.8, 450), at(442.4, 446.8)], 1),
+    ],
+    panel: sized(500, 500),
   )
 
+  pattern = Pattern(design)
   stack = pattern.stack(pattern.end())
   yellow = [at(30, 40), at(470, 40), at(30, 460), at(470, 460), at(491, 250), at(456, 110)]
   expect yellow.all(point => topmost(stack, point) == 1)
   expect [at(493, 250), at(465, 110), at(210, 40)].all(point => topmost(stack, point) == 0)
   expect pattern.cuts.map(cut => cut.edges.size) == [4, 1, 50, 1]
-  expect pattern.flags.map(flag => {
-    "{geometry.in_mm(flag.narrowest.width())} {flag.cause.side.name} in {flag.cause.layer + 1}"
-  }) == ["2.4 mm channel in 1"]
+  expect flags_in(design) == ["2.4 mm channel in layer 1"]
 }
 
 test "a row that runs far off the panel stops at the border" {

@@ -1,17 +1,9 @@
 import ./cloth { topmost }
 import ./design { Design }
-import ./geometry { in_mm }
-import ./helpers { at, box, channel, design_of, sized, stroke }
+import ./helpers { at, box, channel, design_of, flags_in, sized, stroke }
 import ./pattern { Pattern }
 import ./samples { Sample }
 import ./tangles { sized_tangle }
-
-fn titles(design: Design) -> List<Text> {
-  Pattern(design).flags.map(flag => {
-    names = flag.shape_ids().map(id => design.shape(id)?.name else "").join(" and ")
-    "{in_mm(flag.narrowest.width())} {flag.cause.side.name} in {flag.cause.layer + 1} by {names}"
-  })
-}
 
 fn row(spacing: Spacing) -> Design {
   design_of([Shape { ..stroke([at(100, 60), at(100, 100)], 3, 1), repeats: 2, spacing }])
@@ -20,7 +12,7 @@ fn row(spacing: Spacing) -> Design {
 test "a drawing that keeps its size moves with the panel's middle" {
   fish = Sample.fish.design().resized(sized(400, 330), :keep)
   expect fish.shapes[2].points == [at(152, 162)]
-  expect titles(fish) == ["1.9 mm strip in 1 by Fish and Bubbles"]
+  expect flags_in(fish, with_shapes: true) == ["1.9 mm strip in layer 1 by Fish and Bubbles"]
   expect fish.resized(sized(240, 160), :keep) == Sample.fish.design()
   expect row(1000).resized(sized(241, 159), :keep).shapes[0].points[0] == at(100.5, 59.5)
 }
@@ -42,13 +34,13 @@ test "channels and copies that run off the panel aren't in the way" {
 }
 
 test "scaling goes by the smaller factor, and leaves a line its width" {
-  expect titles(row(1000)) == []
+  expect flags_in(row(1000)) == []
   small = row(1000).resized(sized(120, 100), :scale)
   expect small.shapes == [Shape { ..row(500).shapes[0], points: [at(50, 40), at(50, 60)] }]
-  expect titles(small) == ["2 mm strip in 1 by Line"]
+  expect flags_in(small, with_shapes: true) == ["2 mm strip in layer 1 by Line"]
   large = row(1000).resized(sized(480, 400), :scale)
   expect large.shapes == [Shape { ..row(2000).shapes[0], points: [at(200, 160), at(200, 240)] }]
-  expect titles(large) == []
+  expect flags_in(large) == []
   expect row(1000).resized(sized(480, 80), :scale).shapes[0].points == [at(230, 30), at(230, 50)]
 }
 

@@ -1,18 +1,9 @@
 import ./geometry { in_mm }
-import ./pattern { Pattern }
-
-fn narrow_places(sample: Sample) -> List<Text> {
-  design = sample.design()
-  Pattern(design).flags.map(flag => {
-    (first, second) = flag.cause.shapes
-    names = [first, second].map(id => design.shape(id)?.name else "").join(" and ")
-    "{flag.cause.layer + 1}: {flag.cause.side.name} of {in_mm(flag.narrowest.width())} by {names}"
-  })
-}
+import ./helpers { flags_in }
 
 test "the fish has one narrow place to mend, and the other samples have none" {
-  expect Sample.all.map(narrow_places)
-    == [["1: strip of 1.9 mm by Fish and Bubbles"], [], [], [], []]
+  expect Sample.all.map(sample => flags_in(sample.design(), with_shapes: true))
+    == [["1.9 mm strip in layer 1 by Fish and Bubbles"], [], [], [], []]
 }
 
 test "that is the width which the drawn lines give, with no grid" {

@@ -1,9 +1,8 @@
 import ./cloth { topmost }
-import ./helpers { at, box, channel, design_of, sized, small_triangle, stroke }
+import ./helpers { at, bands_along, box, channel, design_of, sized, small_triangle, stroke, tenths }
 import ./panel { usual_panel }
 
 fn level(from: F64, to: F64, y: F64) -> Line { Line { from: at(from, y), to: at(to, y) } }
-fn tenths(length: Int) -> Int { rounded(F64(length) / 10.0) }
 
 // Each end that's in sight, with its hem, in tenths of a millimetre.
 fn ends(pattern: Pattern, layer: Size, time: Int, line: Line) -> List<(Int, Int, Bool)> {
@@ -57,7 +56,7 @@ test "at any time and angle, the section shows the colors that the face does" (
   ]))
 
   stack = pattern.stack(time)
-  found = bands(List.filled_by(4, layer => pieces(pattern, layer, time, line)), line.length())
+  found = bands_along(line, pattern, time)
   expect found.sum(band => band.to - band.from) == line.length()
   for band in found {
     point = line.from.toward(line.to, F64(band.from + band.to) / F64(2 * line.length()))
@@ -77,13 +76,13 @@ test "an edge that two layers share has no band of the lower one along it" {
   ]))
 
   line = Line { from: at(57.42, 98.9), to: at(107.57, 74.05) }
-  found = bands(List.filled_by(4, layer => pieces(pattern, layer, 500, line)), line.length())
+  found = bands_along(line, pattern, 500)
   expect found.map(band => band.layer) == [0, 2]
 }
 
 test "a section can run from corner to corner of the largest panel" {
   pattern = Pattern(design_of([box(470, 470, 480, 480, 1)], panel: sized(500, 500)))
   line = Line { from: at(0, 1), to: at(499, 500) }
-  found = bands(List.filled_by(4, layer => pieces(pattern, layer, 300, line)), line.length())
+  found = bands_along(line, pattern, 300)
   expect found.map(band => (band.layer, tenths(band.to))) == [(0, 6647), (1, 6774), (0, 7057)]
 }
