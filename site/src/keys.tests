@@ -1,12 +1,11 @@
 // All that the pointer does on the face can be done with the keys. Each test begins with the
 // crosshair in the middle of the panel, at 120 and 80 mm.
-import json
 import random
 import test_tabs { BrowserTab, css, wait }
 import ./rules/design { Design }
 import ./rules/geometry { Point }
 import ./rules/helpers { at, box, design_of, sized }
-import ./visitor { drag_through, open_steps, open_with }
+import ./visitor { drag_through, open_steps, open_with, saved_design }
 
 with test_tabs
 
@@ -17,7 +16,7 @@ fn play(tab: BrowserTab, keys: Str) {
 fn square() -> Design { design_of([box(115, 75, 130, 85, 1)]) }
 
 fn saved_points(tab: BrowserTab) -> List<List<Point>> {
-  json.decode<Design>(tab.stored(:local, "design") else never).shapes.map(shape => shape.points)
+  saved_design(tab).shapes.map(shape => shape.points)
 }
 
 test "each kind of shape can be drawn with the keys" {
@@ -112,7 +111,7 @@ test "Undo goes back 200 steps, and each press of an arrow is one" {
 
 // What's left to take back: her corners, and her raisings of the allowance.
 fn undoable(tab: BrowserTab) -> (Int, Int) {
-  allowance = json.decode<Design>(tab.stored(:local, "design") else never).allowance
+  allowance = saved_design(tab).allowance
   (tab.count(css(".handle")), (allowance - 150) / 50)
 }
 

@@ -4,13 +4,14 @@ import ./rules/geometry { Point }
 import ./rules/helpers {
   at, box, by_shape, channel, design_of, named, run_together, stroke, two_windows,
 }
-import ./visitor { black, colors_at, drag_through, green, open_steps, red, yellow }
+import ./visitor {
+  black, colors_at, drag_through, green, open_file, open_steps, red, rgb, steps_done, yellow,
+}
 
 with test_tabs
 
 fn chosen(tab: BrowserTab) -> List<Text> { tab.texts(css(`.orders [aria-pressed="true"]`)) }
 fn listed(tab: BrowserTab) -> List<Text> { tab.texts(css(".cut-steps :is(h3, .name)")) }
-fn steps_done(tab: BrowserTab) -> Int { tab.value("Steps done").to_int() else never }
 
 test "the list, the timeline and the keys follow the order that she chooses" {
   tab = open_steps(two_windows())
@@ -27,8 +28,8 @@ test "the list, the timeline and the keys follow the order that she chooses" {
   ]
 
   expect tab.count(css(".panel .hint")) == 0
-  for i, rgb in ["196, 24, 44", "252, 208, 31", "196, 24, 44", "252, 208, 31", "14, 138, 76"] {
-    expect tab.count(css(".track span:nth-child({i + 1})[style*=\"{rgb}\"]")) == 1
+  for i, color in [red, yellow, red, yellow, green] {
+    expect tab.count(css(".track span:nth-child({i + 1})[style*=\"{rgb(color)}\"]")) == 1
   }
 
   tab.click("Cut Right in layer 1")
@@ -65,15 +66,9 @@ test "a fish is green before the next shape is begun, though a rim covers the ed
 
 // The colors in the section's top row, from A to B.
 fn seen_from_above(tab: BrowserTab) -> List<Text> {
-  colors = [
-    ("196, 24, 44", red),
-    ("252, 208, 31", yellow),
-    ("14, 138, 76", green),
-    ("26, 23, 28", black),
-  ]
   List.filled_by(tab.count(css(".above .band")), i => {
     style = tab.attribute(css(".above .band:nth-child({i + 1})"), "style") else ""
-    Text(colors.first_where(((rgb, _)) => style.contains(rgb))?.1 else "")
+    Text([red, yellow, green, black].first_where(color => style.contains(rgb(color))) else "")
   })
 }
 
@@ -144,8 +139,7 @@ test "the order is still there after a reload, a change of size, and in a saved 
   expect tab.attribute(css("#face"), "viewBox") == "0 0 30000 16000"
   tab.click("Save to a file")
   other = open_tab("/", browser: "other")
-  other.add_file("hers.json", "application/json", tab.downloads()[0].body)
-  other.type(css("input[type=file]"), "hers.json")
+  open_file(other, tab.downloads()[0].body)
   other.click("Step through")
   expect chosen(other) == ["Shape by shape"] and listed(other) == listed(tab)
 }
@@ -167,8 +161,7 @@ test "a design that was kept with no order opens layer by layer" {
 test "an older file or a sample opens layer by layer, whatever the order was before" {
   tab = open_steps(by_shape(two_windows()))
   if each(false, true) {
-    tab.add_file("old.json", "application/json", unordered)
-    tab.type(css("input[type=file]"), "old.json")
+    open_file(tab, unordered)
   } else {
     tab.click("New")
     tab.click(role(:menuitem, "First lesson"))

@@ -1,4 +1,5 @@
 // Helpers for the page's tests. Their lengths are in millimetres.
+import codec
 import json
 import test_tabs { BrowserTab, css, open_blank_tab }
 import ./rules/design { Design }
@@ -10,6 +11,12 @@ pub const red = "#c4182c"
 pub const yellow = "#fcd01f"
 pub const green = "#0e8a4c"
 pub const black = "#1a171c"
+
+// One of those colors as the browser writes it in a style, such as "196, 24, 44".
+pub fn rgb(color: Str) -> Text {
+  bytes = codec.from_hex(color.replace("#", "")) else never
+  bytes.map(byte => "{byte}").join(", ")
+}
 
 pub fn open_with(design: Design) -> BrowserTab {
   tab = open_blank_tab()
@@ -24,6 +31,18 @@ pub fn open_steps(design: Design) -> BrowserTab {
   tab.click("Step through")
   tab
 }
+
+// She picks a file that has these contents.
+pub fn open_file(tab: BrowserTab, contents: [u8]) {
+  tab.add_file("hers.json", "application/json", contents)
+  tab.type(css("input[type=file]"), "hers.json")
+}
+
+pub fn saved_design(tab: BrowserTab) -> Design {
+  json.decode<Design>(tab.stored(:local, "design") else never)
+}
+
+pub fn steps_done(tab: BrowserTab) -> Int { tab.value("Steps done").to_int() else never }
 
 // A green window in a yellow channel 5 mm wide, with an allowance of 2 mm.
 pub fn window() -> Design {

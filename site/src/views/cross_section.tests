@@ -3,7 +3,9 @@ import ../rules/design { Order }
 import ../rules/geometry { Point }
 import ../rules/helpers { at, box, channel, design_of, stroke }
 import ../rules/samples { Sample }
-import ../visitor { crowded, drag_through, loops_in, open_steps, open_with, window }
+import ../visitor {
+  crowded, drag_through, green, loops_in, open_steps, open_with, red, rgb, window, yellow,
+}
 
 with test_tabs
 
@@ -47,18 +49,18 @@ test "while she designs, the section goes to the shape that she selects" {
   expect tab.texts(css(".above .band span")) == ["2"] and tab.texts(css(".squeeze")) == ["2 mm"]
 }
 
-fn has_color(tab: BrowserTab, selector: Str, rgb: Str) -> Bool {
-  tab.count(css(selector)) > 0 and tab.count(css("{selector}:not([style*=\"{rgb}\"])")) == 0
+fn has_color(tab: BrowserTab, selector: Str, color: Str) -> Bool {
+  tab.count(css(selector)) > 0 and tab.count(css("{selector}:not([style*=\"{rgb(color)}\"])")) == 0
 }
 
 test "each layer and each band is in its own cloth's color" {
   tab = open_with(window())
-  for layer, rgb in ["196, 24, 44", "252, 208, 31", "14, 138, 76"] {
-    expect has_color(tab, ".lane[data-layer=\"{layer}\"] > :is(.piece, .hem)", rgb)
+  for layer, color in [red, yellow, green] {
+    expect has_color(tab, ".lane[data-layer=\"{layer}\"] > :is(.piece, .hem)", color)
     expect has_color(
       tab,
       ".above > :is(:nth-child({layer + 1}), :nth-last-child({layer + 1}))",
-      rgb,
+      color,
     )
   }
 }

@@ -1,7 +1,7 @@
 import json
 import test_tabs { BrowserTab, css, open_blank_tab, role }
 import ../rules/helpers { box, design_of, sized }
-import ../visitor { colors_at, open_with, red, window, yellow }
+import ../visitor { colors_at, open_file, open_with, red, window, yellow }
 
 with test_tabs
 
@@ -25,12 +25,10 @@ test "a saved file opens again, and any other is refused" {
   tab.click("New")
   tab.click(role(:menuitem, "Blank panel"))
   tab.click("Replace it")
-  tab.add_file("notes.json", "application/json", `{"title":"Notes"}`)
-  tab.type(css("input[type=file]"), "notes.json")
+  open_file(tab, `{"title":"Notes"}`)
   expect tab.has_text(css(".toasts"), "That file isn't a design")
     and tab.value("Design's title") == "My mola"
-  tab.add_file("lesson.json", "application/json", file.body)
-  tab.type(css("input[type=file]"), "lesson.json")
+  open_file(tab, file.body)
   expect tab.value("Design's title") == "Lesson 2" and tab.texts(css(".shapes li")) == ["Window"]
 }
 
@@ -51,8 +49,7 @@ test "a look at a sample doesn't cost her the design that she was making" {
 
 fn open_lesson(tab: BrowserTab, is_file: Bool) {
   if is_file {
-    tab.add_file("lesson.json", "application/json", json.encode(Sample.lesson.design()))
-    tab.type(css("input[type=file]"), "lesson.json")
+    open_file(tab, json.encode(Sample.lesson.design()))
   } else {
     tab.click("New")
     tab.click(role(:menuitem, "First lesson"))
@@ -84,11 +81,6 @@ const unsized = `{"title":"Old","allowance":150,"layers":[{"id":0,"dye":"red"},`
   + `{"id":1,"dye":"yellow"}],"shapes":[{"id":1,"name":"Dot","form":{"stroke":1000},`
   + `"points":[{"x":11400,"y":15000}],"fill":1,"channels":[],"is_smooth":false,`
   + `"mirror":"across","repeats":1,"spacing":1000}]}`
-
-fn open_file(tab: BrowserTab, text: Str) {
-  tab.add_file("hers.json", "application/json", text)
-  tab.type(css("input[type=file]"), "hers.json")
-}
 
 test "a design that was saved with no size opens at 240 × 160, from the browser or a file" {
   tab = open_blank_tab()

@@ -2,7 +2,8 @@ import test_tabs { BrowserTab, css, open_tab, role }
 import ../rules/helpers { at, box, design_of, stroke }
 import ../rules/shape { Shape }
 import ../visitor {
-  colors_at, crowded, drag_through, green, open_steps, open_with, red, window, yellow,
+  black, colors_at, crowded, drag_through, green, open_file, open_steps, open_with, red, window,
+  yellow,
 }
 
 with test_tabs
@@ -23,7 +24,7 @@ test "the fish goes onto a blouse panel with its one flag, and Undo makes it the
   flags = tab.texts(css(".flags li"))
   resize(tab, "400", "330")
   expect size(tab) == "400 × 330 mm" and tab.attribute(css("#face"), "viewBox") == "0 0 40000 33000"
-  expect colors_at(tab, [72.0, 152.0, 156.0], 162) == [red, "#1a171c", yellow]
+  expect colors_at(tab, [72.0, 152.0, 156.0], 162) == [red, black, yellow]
   expect tab.texts(css(".flags li")) == flags and flags.size == 1
   tab.click("Undo")
   expect size(tab) == "240 × 160 mm" and tab.is_disabled("Undo")
@@ -41,8 +42,7 @@ test "the size is still there after a reload, and in a saved file" {
   expect size(tab) == "400 × 330 mm"
   tab.click("Save to a file")
   other = open_tab("/", browser: "other")
-  other.add_file("hers.json", "application/json", tab.downloads()[0].body)
-  other.type(css("input[type=file]"), "hers.json")
+  open_file(other, tab.downloads()[0].body)
   expect size(other) == "400 × 330 mm" and colors_at(other, [65.0, 145.0], 150) == [red, green]
 }
 

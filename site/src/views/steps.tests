@@ -2,13 +2,13 @@ import test_tabs { BrowserTab, css, wait }
 import ../rules/geometry { crossings, in_mm }
 import ../rules/helpers { box, by_shape, channel, design_of }
 import ../rules/shape { Shape }
-import ../visitor { colors_at, crowded, green, loops_in, open_steps, red, window, yellow }
+import ../visitor {
+  colors_at, crowded, green, loops_in, open_steps, red, steps_done, window, yellow,
+}
 
 with test_tabs
 
 fn heading(tab: BrowserTab) -> List<Text> { tab.texts(css(".step .count, .step h2")) }
-
-fn steps_done(tab: BrowserTab) -> Int { tab.value("Steps done").to_int() else never }
 
 fn take_step(tab: BrowserTab) {
   tab.click("Next step")
