@@ -102,3 +102,12 @@ pub fn drag_through(tab: BrowserTab, places: [(F64, F64)]) {
   hold_through(tab, places)
   tab.pointer_up()
 }
+
+pub fn click_each(tab: BrowserTab, places: [(F64, F64)]) {
+  for place in places { drag_through(tab, [place]) }
+}
+
+// The keys are separated by spaces.
+pub fn press_each(tab: BrowserTab, keys: Str) {
+  for key in keys.words() { tab.press(key) }
+}

@@ -39,7 +39,9 @@ test "every cut of every sample is seen to be cut, folded and sewn" {
   expect_every_cut_seen(if each(false, true) { by_shape(design) } else { design })
 }
 
-test "so is any cut, and a flagged one at its narrow place" (seed: u32) {
+test "any cut is seen to be cut, folded and sewn, and a flagged one at its narrow place" (
+  seed: u32,
+) {
   set_time_limit(180s)
   design = tangles.sized_tangle(seed)
   expect_every_cut_seen(if seed % 2 == 0 { by_shape(design) } else { design })

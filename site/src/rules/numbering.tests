@@ -95,7 +95,7 @@ test "a tangle that lies over the joins has all its numbers, whole and clear of 
   expect faults(design_of(shapes, allowance: design.allowance, panel: panel)) == []
 }
 
-test "so has each sample, and each of its openings has a number" {
+test "each sample has all its numbers, whole and clear, and one for each opening" {
   set_time_limit(120s)
   design = each(Sample.all).design()
   expect faults(design) == []
@@ -107,7 +107,7 @@ test "so has each sample, and each of its openings has a number" {
   }
 }
 
-test "so has a sheet that takes in only the tips of many close slits" {
+test "a sheet that takes in only the tips of many close slits has all its numbers, whole and clear" {
   set_time_limit(120s)
   slits = List.filled_by(
     60,

@@ -120,6 +120,8 @@ test "each sample's cuts come in these orders" {
     == "Head 1, Diamond 1, Suns 1, Slits 1, Front flippers 2, Back flippers 2, Head 2, "
       + "Shell 2, Diamond 2, Suns 2, Slits 2, Front flippers 3, Back flippers 3, Head 3, "
       + "Shell 3, Suns 3, Slits 3, Eyes 4, Shell 4, Suns 4"
+
+  // The head is cut first, since that opens the flippers too.
   expect listed(by_shape(Sample.turtle.design()))
     == "Head 1, Front flippers 2, Front flippers 3, Back flippers 2, Back flippers 3, "
       + "Head 2, Head 3, Eyes 4, Shell 2, Shell 3, Shell 4, Diamond 1, Diamond 2, Suns 1, "
@@ -142,12 +144,6 @@ test "a shape on a later ring's island needn't wait for the ring" {
   ring = stroke([at(20, 20), at(80, 20), at(80, 80), at(20, 80), at(20, 20)], 4, 2)
   expect listed_by_shape([named("Inner", box(40, 40, 60, 60, 2)), named("Ring", ring)])
     == "Inner 1, Inner 2, Ring 1, Ring 2"
-}
-
-test "the turtle's head is cut first, since that opens its flippers" {
-  expect listed(by_shape(Sample.turtle.design())).starts_with(
-    "Head 1, Front flippers 2, Front flippers 3, Back flippers 2, Back flippers 3, Head 2, Head 3, "
-  )
 }
 
 test "the blouse's fish are finished in nine steps, and its eyes come next" {

@@ -6,7 +6,7 @@ test "the fish has one narrow place to mend, and the other samples have none" {
     == [["1.9 mm strip in layer 1 by Fish and Bubbles"], [], [], [], []]
 }
 
-test "that is the width which the drawn lines give, with no grid" {
+test "the fish's strip is 1.9 mm wide between the drawn lines too, with no grid" {
   [body, _, _, _, bubbles, ..] = fish() else never
   gap = body.distance_from(body.line(), bubbles.points[0]) - F64(body.reach() + bubbles.reach())
   expect in_mm(rounded(gap)) == "1.9 mm"

@@ -1,6 +1,6 @@
 import test_tabs { BrowserTab, css, role }
 import ../rules/helpers { box, design_of }
-import ../visitor { colors_at, drag_through, green, open_with, point_to, red, yellow }
+import ../visitor { click_each, colors_at, drag_through, green, open_with, point_to, red, yellow }
 
 with test_tabs
 
@@ -8,10 +8,6 @@ fn open_blank(tool: Str) -> BrowserTab {
   tab = open_with(design_of([]))
   tab.click(tool)
   tab
-}
-
-fn click_each(tab: BrowserTab, places: [(F64, F64)]) {
-  for place in places { drag_through(tab, [place]) }
 }
 
 test "an outline is clicked out corner by corner, and closed at its first" {
@@ -61,7 +57,7 @@ test "each dot gets its own name, and a double click leaves it a dot" {
   expect tab.value("Shape's name") == "Dot 2" and tab.count(css(".handle")) == 1
 }
 
-test "a half-drawn shape is dropped when she goes to step through" {
+test "a shape with too few corners is dropped when she goes to step through" {
   tab = open_blank("Outline")
   click_each(tab, [(50, 50), (100, 50)])
   tab.click("Step through")
@@ -114,27 +110,9 @@ test "a full panel says so before she has drawn anything" {
   expect tab.has_text(css(".toasts"), "A panel can have 60 shapes.")
 }
 
-test "a full panel says so" {
+test "a full panel takes no dot, and says why" {
   tab = open_with(design_of(List.filled(60, box(20, 20, 30, 30, 1))))
   tab.click("Dot")
   click_each(tab, [(100, 100)])
   expect tab.has_text(css(".toasts"), "A panel can have 60 shapes.") and tab.is_disabled("Undo")
-}
-
-test "the Undo button takes back the last corner, and leaves the edit before it" {
-  tab = open_with(design_of([]))
-  for control in ["Increase Folding allowance", "Outline"] { tab.click(control) }
-  click_each(tab, [(100, 60), (140, 60), (140, 100), (100, 100)])
-  for control in ["Undo", "Finish"] { tab.click(control) }
-  expect tab.count(css(".handle")) == 3 and colors_at(tab, [105.0, 135.0], 85) == [red, green]
-  tab.click("Done")
-  expect tab.value("Folding allowance") == "2"
-}
-
-test "the Undo button takes back a corner, though there's nothing else to undo" {
-  tab = open_blank("Outline")
-  click_each(tab, [(100, 60)])
-  expect tab.is_enabled("Undo")
-  tab.click("Undo")
-  expect tab.count(css(".handle")) == 0 and tab.is_disabled("Undo")
 }

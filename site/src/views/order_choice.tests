@@ -1,10 +1,10 @@
 // The choice of order, as she meets it on the page.
 import test_tabs { BrowserTab, css, open_blank_tab, open_tab, role, wait }
-import ./rules/geometry { Point }
-import ./rules/helpers {
+import ../rules/geometry { Point }
+import ../rules/helpers {
   at, box, by_shape, channel, design_of, named, run_together, stroke, two_windows,
 }
-import ./visitor {
+import ../visitor {
   black, colors_at, drag_through, green, open_file, open_steps, red, rgb, steps_done, yellow,
 }
 
